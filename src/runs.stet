@@ -1,0 +1,100 @@
+// One pass of the measuring car: what each sensor read, against the odometer.
+import sorted
+import ./units { Amount, Millimeters, Position, Reading }
+
+// Two rows that are more than this many usual spacings apart have lost the rows between them.
+const gap_in_spacings = 2
+
+// One measured quantity, such as gauge. It has a reading for each position, or none where the
+// sensor gave nothing.
+pub data Channel { name: Text, readings: List<Reading?> }
+
+pub type Run {
+  pub readonly positions: List<Position>,
+  pub readonly channels: List<Channel>,
+  pub readonly spacing: Millimeters,  // the usual distance between rows
+}
+  claim @positions.size >= 2 and @spacing >= 1
+  claim every i in 1..@positions.size { @positions[i - 1] < @positions[i] }
+  claim every channel in @channels { channel.readings.size == @positions.size }
+
+pub type InvalidRun =
+  | too_short
+  | not_increasing(index: Int)
+  | wrong_size(channel: Text)
+  | repeated_channel(channel: Text)
+
+pub InvalidRun is Shown {
+  fn text(self) -> Text {
+    match self {
+      :too_short => "a run needs at least two rows"
+      :not_increasing(index) => "the distance at index {index} isn't above the one before it"
+      :wrong_size(channel) => "channel {channel} doesn't have a reading for each distance"
+      :repeated_channel(channel) => "two channels are named {channel}"
+    }
+  }
+}
+
+pub fn Run.new(take positions: List<Position>, take channels: List<Channel>) -> Run {
+  if positions.size < 2 { fail InvalidRun.too_short }
+  for i in 1..positions.size {
+    if positions[i - 1] >= positions[i] { fail InvalidRun.not_increasing(i) }
+  }
+
+  var names = Set<Text>()
+  for channel in channels {
+    if channel.readings.size != positions.size { fail InvalidRun.wrong_size(channel.name) }
+    if names.has(channel.name) { fail InvalidRun.repeated_channel(channel.name) }
+    names.add(channel.name)
+  }
+
+  spacing = median(List.filled_by(positions.size - 1, i => positions[i + 1] - positions[i]))
+  if spacing < 1 { panic("the positions increase") }
+  Run { positions, channels, spacing }
+}
+
+pub fn Run.start(self) -> Position { @positions[0] }
+
+pub fn Run.end(self) -> Position { @positions[@positions.size - 1] }
+
+pub fn Run.find_channel(self, name: Str) -> Int? {
+  @channels.find_where(channel => channel.name == name)
+}
+
+// The middle one of a channel's readings, or none if it has none.
+pub fn Run.median_reading(self, channel: Int) -> Reading? {
+  present = @channels[channel].readings.filter_map(reading => reading?.units)
+  if present.is_empty() { return none }
+  Reading.of(Amount.units(median(present)))
+}
+
+// What the channel read at this position, on a straight line between the rows on either side.
+// Returns none outside the run and next to a missing reading: a hole is never filled in.
+pub fn Run.reading_at(self, channel: Int, at: Millimeters) -> Amount? {
+  if not (@start() <= at <= @end()) { return none }
+  readings = @channels[channel].readings
+  row = @last_row_up_to(at)
+  left: Amount = try readings[row]
+  if @positions[row] == at { return left }
+  if @has_gap_after(row) { return none }
+
+  right: Amount = try readings[row + 1]
+  width = @positions[row + 1] - @positions[row]
+  rise = (right - left).mul_div(at - @positions[row], width, :half_even)
+    else panic("a part of the rise is no larger than all of it")
+  left + rise
+}
+
+fn Run.last_row_up_to(self, at: Millimeters) -> Int {
+  @positions.partition_point(position => position <= at) - 1
+}
+
+fn Run.has_gap_after(self, row: Int) -> Bool {
+  @positions[row + 1] - @positions[row] > gap_in_spacings * @spacing
+}
+
+fn median(take numbers: List<Int>) -> Int {
+  middle = (numbers.size - 1) / 2
+  sorted.select_nth(edit numbers, middle, (a, b) => a < b)
+  numbers[middle]
+}

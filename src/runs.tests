@@ -1,0 +1,30 @@
+fn level(take readings: List<Reading?>) -> Channel { Channel { name: "level", readings } }
+
+test "a run that makes no sense is refused" {
+  expect Run([0], []) fails :too_short
+  expect Run([0, 250, 250], []) fails :not_increasing(2)
+  expect Run([500, 250, 0], []) fails :not_increasing(1)
+  expect Run([0, 250], [level([1.0])]) fails :wrong_size("level")
+  expect Run([0, 250], [level([1.0, 2.0]), level([1.0, 2.0])]) fails :repeated_channel("level")
+}
+
+test "a reading between two rows is on the line between them" {
+  run = Run([0, 250, 500], [level([1.0, 2.0, -3.0])])
+  expect run.reading_at(0, 0) == 1.0
+  expect run.reading_at(0, 50) == 1.2
+  expect run.reading_at(0, 400) == -1.0
+  expect run.reading_at(0, 500) == -3.0
+}
+
+test "nothing is made up outside the run, beside a missing reading or across lost rows" {
+  run = Run([0, 250, 500, 750, 2000], [level([1.0, none, 3.0, 4.0, 5.0])])
+  expect run.spacing == 250
+  expect run.reading_at(0, each(-1, 1, 250, 499, 751, 1999, 2001)) is none
+  expect run.reading_at(0, 750) == 4.0
+}
+
+test "the median leaves out missing readings" {
+  run = Run([0, 1, 2, 3], [level([9.0, none, 1.0, 2.0])])
+  expect run.median_reading(0) == 2.0
+  expect Run([0, 1], [level([none, none])]).median_reading(0) is none
+}
