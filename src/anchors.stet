@@ -123,12 +123,31 @@ pub fn Corridor.new(take anchors: List<Anchor>, limits: Limits) -> Corridor {
 
 // The offsets that every anchor allows at this place in the earlier run.
 pub fn Corridor.offsets_at(self, at: Position) -> Offsets {
-  var low = Int.min_value(), high = Int.max_value()
+  claim result.low <= result.high
+  claim @anchors.all(anchor => anchor.offset() - @reach(anchor, at) <= result.low)
+  claim @anchors.all(anchor => anchor.offset() + @reach(anchor, at) >= result.high)
+  claim @anchors.any(anchor => anchor.offset() - @reach(anchor, at) == result.low)
+  claim @anchors.any(anchor => anchor.offset() + @reach(anchor, at) == result.high)
+
+  first = @anchors[0]
+  var low = first.offset() - @reach(first, at), high = first.offset() + @reach(first, at)
   for anchor in @anchors {
-    reach = @limits.anchor_tolerance + @limits.allowance(anchor.earlier, at)
-    low = max(low, anchor.offset() - reach)
-    high = min(high, anchor.offset() + reach)
+    invariant @anchors.any(other => other.offset() - @reach(other, at) == low)
+    invariant @anchors.any(other => other.offset() + @reach(other, at) == high)
+
+    low = max(low, anchor.offset() - @reach(anchor, at))
+    high = min(high, anchor.offset() + @reach(anchor, at))
   }
 
   Offsets { low, high }
+}
+
+// The anchors leave room for this offset at this place.
+pub spec fn Corridor.allows(self, at: Position, offset: Int) -> Bool {
+  every anchor in @anchors { (offset - anchor.offset()).abs() <= @reach(anchor, at) }
+}
+
+// How far the offset at a place may be from this anchor's.
+fn Corridor.reach(self, anchor: Anchor, at: Position) -> Millimeters {
+  @limits.anchor_tolerance + @limits.allowance(anchor.earlier, at)
 }
