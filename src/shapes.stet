@@ -1,0 +1,124 @@
+// What matching looks at: the short waves in a channel, and how alike two pieces of them are.
+import math { dot }
+import ./runs { Run }
+import ./units { Millimeters }
+
+// Shapes are sampled once a step, and compared a cell at a time, at shifts of one tick.
+pub const ticks_per_step = 5
+pub const steps_per_cell = 40
+
+// Track geometry is measured every 250 mm. Finer steps would make a cell too short for its waves.
+const shortest_step = 250
+
+// A sample's shape is how far it stands out from the samples up to this many steps away.
+const trend_steps = 10
+const fewest_trend_pairs = 3
+
+// No cell counts as more alike than this, so that one of them can't outvote its neighbors.
+const greatest_fit = 0.99
+
+pub data Grid { tick: Millimeters } where tick >= 1
+
+// The grid suits the coarser of the two runs.
+pub fn Grid.of(earlier: Run, new: Run) -> Grid {
+  Grid { tick: max(max(earlier.spacing, new.spacing), shortest_step).ceil_div(ticks_per_step) }
+}
+
+pub fn Grid.step(self) -> Millimeters { @tick * ticks_per_step }
+
+pub fn Grid.cell(self) -> Millimeters { @step() * steps_per_cell }
+
+// A channel's shape at `count` steps, from step `first` after the run's start. It has no level or
+// slope, so a sensor's bias or a curve doesn't affect it. It's 0 where readings are missing.
+pub fn shape(run: Run, channel: Int, grid: Grid, first: Int, count: Size) -> List<F64> {
+  border = trend_steps + 1
+  samples = List.filled_by(count + 2 * border, i => {
+    sample(run, channel, run.start() + (first - border + i) * grid.step(), grid.step())
+  })
+
+  rough = List.filled_by(count + 2, i => without_trend(samples[i..i + 2 * trend_steps + 1]))
+  List.filled_by(count, i => (rough[i] + 2.0 * rough[i + 1] + rough[i + 2]) / 4.0)
+}
+
+// The mean reading over one step, in millionths. These are whole numbers, so that a level or
+// steadily rising signal has a shape of exactly 0.
+fn sample(run: Run, channel: Int, center: Millimeters, step: Millimeters) -> Int? {
+  parts = max(step / run.spacing, 1)
+  var total: i128 = 0, found = 0
+  for part in 0..parts {
+    if run.reading_at(channel, center + (2 * part + 1 - parts) * run.spacing / 2) is some(reading) {
+      total += reading.units
+      found += 1
+    }
+  }
+
+  if found == 0 { none } else { Int(total / found) }
+}
+
+// How far the middle sample is above those around it. They're taken in pairs, one from each side,
+// so that a slope still cancels out next to a hole.
+fn without_trend(samples: [Int?]) -> F64 {
+  middle = samples[trend_steps] else return 0.0
+  var total = 0, pairs = 0
+  for away in 1..=trend_steps {
+    if samples[trend_steps - away] is some(left) and samples[trend_steps + away] is some(right) {
+      total += 2 * middle - left - right
+      pairs += 1
+    }
+  }
+
+  if pairs < fewest_trend_pairs { 0.0 } else { F64(total) / F64(2 * pairs) }
+}
+
+// Whether enough of a cell has any shape. A few samples would fit almost anything.
+pub fn has_shape(cell: [F64]) -> Bool { 2 * cell.count(value => value != 0.0) >= cell.size }
+
+// Whether a cell has waves, and not just a sensor's noise, which forgets itself within two steps.
+pub fn has_waves(cell: [F64]) -> Bool {
+  has_shape(cell) and dot(cell[2..], cell[..cell.size - 2]) > 0.4 * dot(cell, cell)
+}
+
+// A piece of the new run's shape, made ready for many cells to be slid along it.
+pub type Target {
+  shape: List<F64>,
+  energy: List<F64>,   // of the cell that starts at each step
+  overlap: List<F64>,  // the product of that cell and the one a step later
+}
+
+pub fn Target.new(take shape: List<F64>) -> Target {
+  require shape.size >= steps_per_cell
+
+  starts = shape.size - steps_per_cell + 1
+  energy = List.filled_by(starts, i => dot(cell_at(shape, i), cell_at(shape, i)))
+  overlap = List.filled_by(starts - 1, i => dot(cell_at(shape, i), cell_at(shape, i + 1)))
+  Target { shape, energy, overlap }
+}
+
+// Adds to each score how well the cell fits that many ticks after step `first`. With a correlation
+// of r, that's about -ln(1 - r²): 0 for no likeness, 1 for r = 0.8 and 4.6 at most. It ignores
+// size, so a defect that has grown still fits its old self, and a new one spoils only its own cell.
+pub fn Target.add_scores(self, cell: [F64], first: Int, edit scores: [F64]) {
+  require cell.size == steps_per_cell, scores.size % ticks_per_step == 0
+
+  cell_energy = dot(cell, cell)
+  var next_product = dot(cell, cell_at(@shape, first))
+  for step in 0..scores.size / ticks_per_step {
+    at = first + step
+    product = replace(edit next_product, dot(cell, cell_at(@shape, at + 1)))
+    for tick in 0..ticks_per_step {
+      // Between steps the target is a blend of two cells, and so its sums are blends of theirs.
+      far = F64(tick) / F64(ticks_per_step)
+      near = 1.0 - far
+      blended = near * product + far * next_product
+      if blended <= 0.0 { continue }
+      energy =
+        near * near * @energy[at] + 2.0 * near * far * @overlap[at] + far * far * @energy[at + 1]
+
+      // Rounding can leave a blend that cancels out with less energy than its product implies.
+      fit = blended * blended / max(cell_energy * energy, blended * blended)
+      scores[step * ticks_per_step + tick] -= (1.0 - greatest_fit * fit).ln()
+    }
+  }
+}
+
+pub fn cell_at(shape: [F64], first: Int) -> [F64] { shape[first..first + steps_per_cell] }
