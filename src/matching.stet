@@ -1,0 +1,254 @@
+// Decides, for each cell of the earlier run, whether its surroundings fit the new run in just one
+// place. Each cell is judged on nearby track alone, so a sure match never vouches for a distant
+// one.
+import math
+import parallel
+import ./anchors { Corridor, Offsets }
+import ./runs { Run }
+import ./shapes { Grid, Target, cell_at, steps_per_cell, ticks_per_step }
+import ./units { Millimeters, Position }
+
+// A cell's window is itself and this many cells on each side.
+const neighbors = 2
+pub const cells_per_window = 2 * neighbors + 1
+
+// Cells are worked on in blocks, which bounds the memory and lets the cores share them.
+const cells_per_block = 64
+const ticks_per_cell = steps_per_cell * ticks_per_step
+
+// The search goes this far outside the corridor. That shows how well track fits by chance, and
+// whether it fits better somewhere that the anchors rule out.
+const spare_ticks = ticks_per_cell
+
+// How far a window's score, and its middle cell's own, must be above chance to count as a match.
+const window_evidence = 5.0
+const cell_evidence = 0.5
+
+// A shift is plausible if its score is within a fixed margin, plus a share, of the best one's.
+const fixed_margin = 1.5
+const margin_share = 0.1
+
+// The same channel in each run, by index.
+pub data ChannelPair { earlier: Int, new: Int }
+
+// The best offset for the middle of a cell, and the range of the plausible ones.
+pub data Pin { at: Position, offset: Millimeters, plausible: Offsets }
+
+pub type Finding =
+  | pinned(Pin)
+  | flat        // too little shape to tell one offset from the next
+  | repetitive  // separate offsets fit about equally well
+  | mismatch    // there's shape, but nothing that the anchors allow fits it
+
+pub data Cell { at: Position, finding: Finding }
+
+pub data Search {
+  earlier: read Run,
+  new: read Run,
+  channels: [ChannelPair],
+  corridor: read Corridor,
+  grid: Grid,
+  max_uncertainty: Millimeters,
+}
+
+// The cells in order. Those in a long gap in the earlier run's rows are left out.
+pub fn Search.cells(self) -> List<Cell> {
+  var blocks = List<Int>()
+  for position in @earlier.positions {
+    block = (position - @earlier.start()) / (@grid.cell() * cells_per_block)
+    if blocks.last() != block { blocks.push(block) }
+  }
+
+  parallel.map(blocks, block => @block(block * cells_per_block)).flat_map(cells => cells)
+}
+
+// Shifts, in ticks, from `low` to `high`. At a shift of 0 the two runs start together.
+data Shifts { low: Int, high: Int }
+
+fn Search.offset_of(self, shift: Int) -> Millimeters {
+  @new.start() - @earlier.start() + shift * @grid.tick
+}
+
+fn Search.middle_of(self, cell: Int) -> Millimeters {
+  @earlier.start() + cell * @grid.cell() + @grid.cell() / 2
+}
+
+fn Search.allowed_shifts(self, cell: Int) -> Shifts {
+  offsets = @corridor.offsets_at(@middle_of(cell))
+  Shifts {
+    low: (offsets.low - @offset_of(0)).floor_div(@grid.tick),
+    high: (offsets.high - @offset_of(0)).ceil_div(@grid.tick),
+  }
+}
+
+fn Search.block(self, first: Int) -> List<Cell> {
+  whole_run = (@earlier.end() - @middle_of(0)).floor_div(@grid.cell()) + 1
+  count = min(cells_per_block, whole_run - first)
+  if count <= 0 { return [] }
+
+  allowed = List.filled_by(count, i => @allowed_shifts(first + i))
+  searched = @searched_shifts(first, allowed)
+  padded_steps = (count + 2 * neighbors) * steps_per_cell
+  earlier_shapes = @channels.map(channel => {
+    shapes.shape(
+      @earlier,
+      channel.earlier,
+      @grid,
+      (first - neighbors) * steps_per_cell,
+      padded_steps,
+    )
+  })
+
+  rows = @score_rows(first - neighbors, count + 2 * neighbors, earlier_shapes, searched)
+  ticks_of_drift = (@corridor.limits.drift * ticks_per_cell).ceil_div(1_000_000)
+
+  List.filled_by(count, i => {
+    at = @middle_of(first + i)
+    scores = window_scores(rows[i..i + cells_per_window], ticks_of_drift)
+    inside = Shifts {
+      low: max(allowed[i].low - searched.low, 0),
+      high: min(allowed[i].high - searched.low, scores.size - 1),
+    }
+
+    finding: Finding = match find_peak(scores, rows[i + neighbors], inside) {
+      some(peak) => @finding_for(at, peak, searched.low)
+      none
+        if earlier_shapes.any(
+          shape => shapes.has_waves(cell_at(shape, (i + neighbors) * steps_per_cell))
+        ) => :mismatch
+      none => :flat
+    }
+
+    Cell { at, finding }
+  })
+}
+
+// The shifts to try for a block, in whole steps. Those that miss the new run altogether are left
+// out, so a short run can be placed on a long one.
+fn Search.searched_shifts(self, first: Int, allowed: [Shifts]) -> Shifts {
+  var low = allowed[0].low, high = allowed[0].high
+  for shifts in allowed { (low, high) = (min(low, shifts.low), max(high, shifts.high)) }
+  low = max(low, -(first + allowed.size) * ticks_per_cell)
+  high = min(high, (@new.end() - @new.start()) / @grid.tick - first * ticks_per_cell)
+  if low > high { return Shifts { low: 0, high: -1 } }
+  Shifts {
+    low: (low - spare_ticks).floor_div(ticks_per_step) * ticks_per_step,
+    high: (high + spare_ticks).ceil_div(ticks_per_step) * ticks_per_step - 1,
+  }
+}
+
+// For each of `count` cells, its score at each shift, added up over the channels.
+fn Search.score_rows(
+  self,
+  first: Int,
+  count: Size,
+  earlier_shapes: [List<F64>],
+  searched: Shifts,
+) -> List<List<F64>> {
+  width = searched.high - searched.low + 1
+  var rows = List.filled(count, List.filled(width, 0.0))
+  if width == 0 { return rows }
+
+  target_start = first * steps_per_cell + searched.low / ticks_per_step
+  target_steps = count * steps_per_cell + width / ticks_per_step
+  for c, channel in @channels {
+    target = Target(shapes.shape(@new, channel.new, @grid, target_start, target_steps))
+    for i in 0..count {
+      cell = cell_at(earlier_shapes[c], i * steps_per_cell)
+      if shapes.has_shape(cell) { target.add_scores(cell, i * steps_per_cell, edit rows[i]) }
+    }
+  }
+
+  rows
+}
+
+// For each shift of the middle cell, the best total of the window's cells, where the shift may
+// change by `drift` from one cell to the next.
+fn window_scores(rows: [List<F64>], drift: Int) -> List<F64> {
+  var before = List.filled(rows[0].size, 0.0), after = List.filled(rows[0].size, 0.0)
+  for away in 0..neighbors {
+    add_to(edit before, rows[away])
+    spread_best(edit before, drift)
+    add_to(edit after, rows[rows.size - 1 - away])
+    spread_best(edit after, drift)
+  }
+
+  add_to(edit before, rows[neighbors])
+  add_to(edit before, after)
+  before
+}
+
+fn add_to(edit totals: [F64], scores: [F64]) {
+  for i in 0..totals.size { totals[i] += scores[i] }
+}
+
+// Replaces each score with the best one within `reach` of it. The reach doubles on each round.
+fn spread_best(edit scores: [F64], reach: Int) {
+  var done = 0
+  while done < reach {
+    jump = min(done + 1, reach - done)
+    for i in jump..scores.size { scores[i - jump] = max(scores[i - jump], scores[i]) }
+    for i in reverse jump..scores.size { scores[i] = max(scores[i], scores[i - jump]) }
+    done += jump
+  }
+}
+
+// The plausible shifts around the best one, as indexes into the scores.
+data Peak { center: F64, plausible: Shifts, has_rival: Bool }
+
+// Returns none unless a shift inside the corridor fits much better than chance, and no shift
+// outside it fits clearly better still.
+fn find_peak(scores: [F64], own_scores: [F64], inside: Shifts) -> Peak? {
+  if inside.low > inside.high { return none }
+  allowed = scores[inside.low..inside.high + 1]
+  best = inside.low + try allowed.find_max_by(score => score)
+  if scores[best] - mean(scores) < window_evidence { return none }
+
+  margin = fixed_margin + margin_share * scores[best]
+  if scores.any(score => score > scores[best] + margin) { return none }
+
+  floor = scores[best] - margin
+  var low = best, high = best
+  while low > 0 and scores[low - 1] >= floor { low -= 1 }
+  while high + 1 < scores.size and scores[high + 1] >= floor { high += 1 }
+
+  var has_rival = false
+  for i in inside.low..=inside.high {
+    if scores[i] >= floor and not (low <= i <= high) { has_rival = true }
+  }
+
+  // Its neighbors can't speak for a cell that doesn't fit, since a wheel may have slipped there.
+  if not has_rival and own_scores[best] - mean(own_scores) < cell_evidence { return none }
+
+  var weighted = 0.0, weight = 0.0
+  for i in low..=high {
+    weighted += F64(i) * (scores[i] - floor)
+    weight += scores[i] - floor
+  }
+
+  Peak { center: weighted / weight, plausible: Shifts { low, high }, has_rival }
+}
+
+fn Search.finding_for(self, at: Position, peak: Peak, first_shift: Int) -> Finding {
+  if peak.has_rival { return :repetitive }
+
+  center = (peak.center * F64(@grid.tick)).round().to_int() else panic("a peak has some weight")
+  offset = @offset_of(first_shift) + center
+
+  // The true offset may be up to half a tick from the nearest one that was tried.
+  half_tick = @grid.tick.ceil_div(2)
+  plausible = Offsets {
+    low: @offset_of(first_shift + peak.plausible.low) - half_tick,
+    high: @offset_of(first_shift + peak.plausible.high) + half_tick,
+  }
+
+  pin = Pin { at, offset, plausible }
+  if pin.uncertainty(offset) > @max_uncertainty { :flat } else { :pinned(pin) }
+}
+
+// How far this offset could be from the true one.
+pub fn Pin.uncertainty(self, offset: Millimeters) -> Millimeters {
+  max(offset - @plausible.low, @plausible.high - offset)
+}
+
+fn mean(scores: [F64]) -> F64 { math.sum(scores) / F64(scores.size) }

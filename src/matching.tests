@@ -1,0 +1,50 @@
+import ./anchors { Limits }
+import ./made_up { Patch, PatchKind, Scenario }
+
+fn cells_of(scenario: Scenario) -> List<Cell> {
+  survey = scenario.survey()
+  corridor = Corridor(survey.anchors, Limits {})
+  channels = [ChannelPair { earlier: 0, new: 0 }, ChannelPair { earlier: 1, new: 1 }]
+  grid = Grid.of(survey.earlier, survey.new)
+  Search {
+    earlier: survey.earlier,
+    new: survey.new,
+    channels,
+    corridor,
+    grid,
+    max_uncertainty: 500,
+  }.cells()
+}
+
+test "ordinary track is pinned at its true offset" {
+  scenario = Scenario { seed: each(1, 2, 3) }
+  cells = cells_of(scenario)
+  expect cells.map(cell => cell.at) == List.filled_by(100, i => 5000 + i * 10_000)
+  for cell in cells {
+    :pinned(pin) = cell.finding else panic("the cell at {cell.at} is {cell.finding}")
+    true_offset = scenario.true_new(pin.at) - pin.at
+    expect (pin.offset - true_offset).abs() <= scenario.spacing / 2
+    expect pin.plausible.low <= true_offset <= pin.plausible.high
+  }
+}
+
+fn findings_in_patch(kind: PatchKind) -> List<Finding> {
+  cells = cells_of(Scenario { patches: [Patch { from: 300_000, to: 700_000, kind }] })
+  cells[33..67].map(cell => cell.finding)
+}
+
+test "flat, repetitive and relaid track isn't pinned" {
+  expect findings_in_patch(:flat).count(finding => finding is :flat) >= 30
+  expect findings_in_patch(:repetitive).all(finding => finding is :repetitive)
+  expect findings_in_patch(:relaid).count(finding => finding is :mismatch) >= 30
+  expect not findings_in_patch(each(PatchKind.all)).any(finding => finding is :pinned(_))
+}
+
+test "the best score spreads exactly as far as its reach" (numbers: List<u8>, reach: u8) {
+  var scores = numbers.map(n => F64(n))
+  spread_best(edit scores, reach)
+  for i, score in scores {
+    near = numbers[max(i - reach, 0)..min(i + reach + 1, numbers.size)]
+    expect near.max().map(n => F64(n)) == score
+  }
+}
