@@ -91,7 +91,7 @@ fn Scenario.measure(self, pass: Pass, tracks: [Track], edit rng: random.Rng) -> 
     }
   }
 
-  Run(positions, channels) catch e { panic("a made-up run is valid") }
+  Run(positions, channels) catch _ { panic("a made-up run is valid") }
 }
 
 fn to_reading(value: F64) -> Reading {
