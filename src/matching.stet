@@ -42,6 +42,10 @@ pub type Finding =
 
 pub data Cell { at: Position, finding: Finding }
 
+pub fn Cell.pin(self) -> Pin? {
+  if @finding is :pinned(pin) { pin } else { none }
+}
+
 pub data Search {
   earlier: read Run,
   new: read Run,

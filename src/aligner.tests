@@ -1,0 +1,97 @@
+import ./coverage { Cause }
+import ./made_up { Patch, PatchKind, Scenario }
+import ./runs { Channel }
+
+fn aligned(scenario: Scenario, options: Options = Options {}) -> Alignment {
+  survey = scenario.survey()
+  align(survey.earlier, survey.new, survey.anchors, options)
+}
+
+// Wherever the track counts as matched, the true place is within the stated uncertainty.
+fn is_honest(alignment: Alignment, true_new: fn(Int) -> Int) -> Bool {
+  for span in alignment.coverage.matched {
+    for at in span.from..=span.to by 1000 {
+      if (alignment.mapping.to_new(at) - true_new(at)).abs() > span.uncertainty { return false }
+    }
+  }
+
+  true
+}
+
+test "ordinary track is matched from end to end, to within half a row" (seed: Int) {
+  scenario = Scenario { seed, length: 400_000, anchor_spacing: 400_000 }
+  alignment = aligned(scenario)
+  expect alignment.coverage.ambiguous == []
+  for at in 0..=400_000 by 1000 {
+    expect (alignment.mapping.to_new(at) - scenario.true_new(at)).abs() <= 125
+  }
+}
+
+table cause_of(kind: PatchKind) -> Cause {
+  :flat       => :flat
+  :repetitive => :repetitive
+  :missing    => :missing
+  :relaid     => :mismatch
+}
+
+test "a flat, repetitive, missing or relaid patch is flagged, and little else" (
+  seed: Int,
+  kind: PatchKind,
+) {
+  patches: List<Patch> = [Patch { from: 200_000, to: 400_000, kind }]
+  scenario = Scenario { seed, length: 600_000, anchor_spacing: 600_000, patches }
+  alignment = aligned(scenario)
+  expect alignment.coverage.ambiguous.size == 1
+  stretch = alignment.coverage.ambiguous[0]
+  expect stretch.cause == cause_of(kind)
+  expect 175_000 <= stretch.from <= 235_000 and 365_000 <= stretch.to <= 425_000
+  expect is_honest(alignment, at => scenario.true_new(at))
+}
+
+test "a short flat patch is bridged, since the drift leaves it only one match" {
+  scenario = Scenario { patches: [Patch { from: 300_000, to: 330_000, kind: :flat }] }
+  alignment = aligned(scenario)
+  expect alignment.coverage.ambiguous == []
+  expect is_honest(alignment, at => scenario.true_new(at))
+}
+
+test "one anchor is enough, and a large drift is followed if it's allowed" {
+  scenario = Scenario { drift: 40_000, length: 600_000 }
+  alignment = aligned(scenario, Options { limits: Limits { drift: 50_000 } })
+  expect alignment.coverage.ambiguous == []
+  expect is_honest(alignment, at => scenario.true_new(at))
+}
+
+test "more drift than is allowed is flagged, and not passed off as a match" {
+  scenario = Scenario { drift: 15_000, length: 600_000 }
+  alignment = aligned(scenario)
+  expect alignment.coverage.ambiguous.any(
+    stretch => stretch.cause == :mismatch and stretch.to - stretch.from > 300_000
+  )
+  expect is_honest(alignment, at => scenario.true_new(at))
+}
+
+test "a wrong anchor that contradicts no other is flagged where it misleads" {
+  scenario = Scenario { anchor_spacing: 2_000_000 }
+  survey = scenario.survey()
+  wrong = Anchor {
+    name: "wrong",
+    earlier: 1_000_000,
+    new: scenario.true_new(1_000_000) + each(1600, 3000, -4000),
+  }
+
+  alignment = align(survey.earlier, survey.new, [survey.anchors[0], wrong])
+  expect alignment.coverage.uncertainty_at(990_000) is none
+  expect alignment.coverage.uncertainty_at(10_000) is not none
+  expect is_honest(alignment, at => scenario.true_new(at))
+}
+
+test "runs that share no track, or no channel, aren't matched" {
+  survey = Scenario { length: 100_000 }.survey()
+  far = Anchor { name: "far", earlier: 0, new: each(-5_000_000, 5_000_000) }
+  expect align(survey.earlier, survey.new, [far]).coverage.ambiguous
+    == [coverage.Stretch { from: 0, to: 100_000, cause: :missing }]
+
+  other = Run([0, 250], [Channel { name: "twist", readings: [0.0, 0.0] }])
+  expect align(survey.earlier, other, [far]) fails NoCommonChannel {}
+}

@@ -1,0 +1,117 @@
+// Decides where the mapping can be trusted: between pins that it passes close to, as long as the
+// allowed drift leaves it no room to stray between them.
+import ./coverage { Cause, Coverage, Span }
+import ./mapping { Mapping }
+import ./matching { Cell, Pin, Search }
+import ./units { Millimeters, Position }
+
+// A cell is probed at this many places to see whether it has readings.
+const probes_per_cell = 8
+
+// A pin near the end of a run vouches for this many cells beyond it, as its own window does.
+const cells_beyond_last_pin = 2
+
+data Evidence { search: read Search, cells: [Cell], mapping: read Mapping }
+
+// A place where the mapping is known to be off by no more than `uncertainty`.
+data Fix { at: Position, uncertainty: Millimeters }
+
+pub fn assess(search: Search, cells: [Cell], pins: [Pin], mapping: Mapping) -> Coverage {
+  evidence = Evidence { search, cells, mapping }
+  fixes = pins.filter_map(pin => evidence.fix_at(pin))
+  matched = evidence.spans_between(fixes).filter(span => evidence.is_trusted(span))
+  Coverage(
+    search.earlier.start(),
+    search.earlier.end(),
+    matched,
+    (from, to) => evidence.cause_between(from, to),
+  )
+}
+
+// Leaves out a pin that's too loose even for the span to the next cell. Its neighbors may do
+// better.
+fn Evidence.fix_at(self, pin: Pin) -> Fix? {
+  uncertainty = pin.uncertainty(@mapping.to_new(pin.at) - pin.at)
+  to_next_cell = @allowance(pin.at - @search.grid.cell() / 2, pin.at) * 2
+  if uncertainty + to_next_cell <= @search.max_uncertainty {
+    Fix { at: pin.at, uncertainty }
+  } else {
+    none
+  }
+}
+
+// Away from a fix, the true offset and the mapping's can each use the whole allowance, in opposite
+// directions. No place between two fixes is more than half the way from one of them.
+fn Evidence.spans_between(self, fixes: [Fix]) -> List<Span> {
+  first = fixes.first() else return []
+  last = fixes[fixes.size - 1]
+  var spans = List<Span>()
+  if @span_beyond(first, @search.earlier.start()) is some(span) { spans.push(span) }
+  for i in 1..fixes.size {
+    (left, right) = (fixes[i - 1], fixes[i])
+    uncertainty = max(left.uncertainty, right.uncertainty) + @allowance(left.at, right.at)
+    spans.push(Span { from: left.at, to: right.at, uncertainty })
+  }
+
+  if @span_beyond(last, @search.earlier.end()) is some(span) { spans.push(span) }
+  spans
+}
+
+fn Evidence.span_beyond(self, fix: Fix, end: Position) -> Span? {
+  if not (0 < (end - fix.at).abs() <= cells_beyond_last_pin * @search.grid.cell()) { return none }
+  uncertainty = fix.uncertainty + 2 * @allowance(fix.at, end)
+  Span { from: min(fix.at, end), to: max(fix.at, end), uncertainty }
+}
+
+fn Evidence.is_trusted(self, span: Span) -> Bool {
+  span.uncertainty <= @search.max_uncertainty
+    and not @cells_between(span.from, span.to).any(cell => @lacks_readings(cell))
+}
+
+fn Evidence.cause_between(self, from: Millimeters, to: Millimeters) -> Cause {
+  causes = @cells_between(from, to).map(cell => @cause_of(cell))
+  cells_without_rows = max((to - from - 1) / @search.grid.cell() - causes.size, 0)
+  Cause.all.max_by(
+    cause => causes.count(each => each == cause)
+      + if cause == :missing { cells_without_rows } else { 0 }
+  ) else panic("there are causes")
+}
+
+fn Evidence.cause_of(self, cell: Cell) -> Cause {
+  if @lacks_readings(cell) { return :missing }
+  match cell.finding {
+    :flat => :flat
+    :repetitive => :repetitive
+    :mismatch => :mismatch
+    :pinned(pin) => {
+      is_followed = pin.plausible.low <= @mapping.to_new(pin.at) - pin.at <= pin.plausible.high
+      if is_followed { :flat } else { :mismatch }
+    }
+  }
+}
+
+// Whether most of the cell has no channel that both runs measured.
+fn Evidence.lacks_readings(self, cell: Cell) -> Bool {
+  var measured = 0
+  for probe in 0..probes_per_cell {
+    at = cell.at + (2 * probe + 1 - probes_per_cell) * @search.grid.cell() / (2 * probes_per_cell)
+    if @search.channels.any(
+      channel => @search.earlier.reading_at(channel.earlier, at) is not none
+        and @search.new.reading_at(channel.new, @mapping.to_new(at)) is not none
+    ) {
+      measured += 1
+    }
+  }
+
+  2 * measured < probes_per_cell
+}
+
+fn Evidence.cells_between(self, from: Millimeters, to: Millimeters) -> [Cell] {
+  @cells[
+    @cells.partition_point(cell => cell.at <= from)..@cells.partition_point(cell => cell.at < to)
+  ]
+}
+
+fn Evidence.allowance(self, from: Position, to: Position) -> Millimeters {
+  @search.corridor.limits.allowance(from, to)
+}
