@@ -2,26 +2,41 @@
 // Every place in an answer is on the earlier run's odometer, unless its name says otherwise.
 import ./anchors { Anchor, Corridor, Limits, Tolerance }
 import ./chain
+import ./changes { ChannelChanges, Comparison, Rule, Threshold }
 import ./confidence
 import ./coverage { Coverage }
 import ./mapping { Mapping }
 import ./matching { ChannelPair, Search }
 import ./runs { Run }
 import ./shapes { Grid }
-import ./units { Millimeters }
+import ./units { Millimeters, Reading }
 
 pub data Options {
   limits: Limits = Limits {},
   // A stretch is ambiguous if the mapping could be off by more than this. The default suits the
   // runs' spacing and the allowed drift, and is 500 mm for rows 250 mm apart and 0.5%.
   max_uncertainty: Tolerance? = none,
+  // The least change that counts, in a channel's own unit, and other values for named channels.
+  threshold: Threshold = 2.0,
+  thresholds: Map<Text, Threshold> = Map(),
+  // What perfect track reads, by channel. The default is the median of the earlier run.
+  nominals: Map<Text, Reading> = Map(),
 }
 
-pub data Alignment { mapping: Mapping, coverage: Coverage }
+pub type Alignment {
+  pub readonly mapping: Mapping,
+  pub readonly coverage: Coverage,
+  pub readonly channels: List<ChannelChanges>,  // one for each channel that both runs have
+}
+  // No change touches an ambiguous stretch.
+  claim every channel in @channels { changes.are_clear(channel.changes, @coverage) }
 
 pub data NoCommonChannel {}
 
-// Fails with anchors.Contradictions, anchors.NoAnchors or NoCommonChannel.
+// An option names a channel that the runs don't both have.
+pub data UnknownChannel { name: Text }
+
+// Fails with anchors.Contradictions, anchors.NoAnchors, NoCommonChannel or UnknownChannel.
 pub fn align(
   earlier: Run,
   new: Run,
@@ -34,13 +49,20 @@ pub fn align(
 
   claim if succeeds {
     every anchor in anchors {
-      (result.mapping.to_new(anchor.earlier) - anchor.new).abs() <= options.limits.anchor_tolerance
+      if result.mapping.to_new(anchor.earlier) returns mapped {
+        (mapped - anchor.new).abs() <= options.limits.anchor_tolerance
+      }
     }
   }
 
   corridor = Corridor(anchors, options.limits)
   channels = common_channels(earlier, new)
   if channels.is_empty() { fail NoCommonChannel {} }
+  for name in options.thresholds.keys() + options.nominals.keys() {
+    if earlier.find_channel(name) is none or new.find_channel(name) is none {
+      fail UnknownChannel { name }
+    }
+  }
 
   grid = Grid.of(earlier, new)
   max_uncertainty = options.max_uncertainty else default_max_uncertainty(grid, options.limits)
@@ -48,7 +70,22 @@ pub fn align(
   cells = search.cells()
   pins = chain.longest_chain(cells.filter_map(cell => cell.pin()), options.limits)
   fitted = chain.mapping_through(pins, corridor, pin_reach: 2 * grid.cell())
-  Alignment { mapping: fitted, coverage: confidence.assess(search, cells, pins, fitted) }
+  coverage = confidence.assess(search, cells, pins, fitted)
+  var found = List<ChannelChanges>()
+  for channel in channels {
+    rule = options.rule_for(earlier, channel.earlier)
+    found.push(Comparison { earlier, new, channel, mapping: fitted, coverage, rule }.changes())
+  }
+
+  Alignment { mapping: fitted, coverage, channels: found }
+}
+
+fn Options.rule_for(self, earlier: Run, channel: Int) -> Rule {
+  name = earlier.channels[channel].name
+
+  // With no earlier readings there's nothing to judge, so the nominal is never used.
+  nominal = @nominals.get(name) else earlier.median_reading(channel) else 0.0
+  Rule { threshold: @thresholds.get(name) else @threshold, nominal }
 }
 
 fn common_channels(earlier: Run, new: Run) -> List<ChannelPair> {

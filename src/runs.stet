@@ -85,6 +85,39 @@ pub fn Run.reading_at(self, channel: Int, at: Millimeters) -> Amount? {
   left + rise
 }
 
+// The readings from the last row at or before `from` to the first at or after `to`, or as far as
+// the run goes. Returns none if any is missing, since that one might have been the highest.
+pub fn Run.readings_around(
+  self,
+  channel: Int,
+  from: Millimeters,
+  to: Millimeters,
+) -> List<Reading>? {
+  require from <= to
+
+  claim if result is some(found) {
+    every row in 0..@positions.size {
+      if from <= @positions[row] <= to {
+        @channels[channel].readings[row] is some(reading) and found.has(reading)
+      }
+    }
+  }
+
+  first = max(@last_row_up_to(from), 0)
+  last = min(@last_row_up_to(to - 1) + 1, @positions.size - 1)
+  var found = List<Reading>()
+  for row in first..last + 1 {
+    invariant every done in first..row {
+      @channels[channel].readings[done] is some(reading) and found.has(reading)
+    }
+
+    if row < last and @has_gap_after(row) { return none }
+    found.push(try @channels[channel].readings[row])
+  }
+
+  found
+}
+
 fn Run.last_row_up_to(self, at: Millimeters) -> Int {
   @positions.partition_point(position => position <= at) - 1
 }

@@ -28,3 +28,13 @@ test "the median leaves out missing readings" {
   expect run.median_reading(0) == 2.0
   expect Run([0, 1], [level([none, none])]).median_reading(0) is none
 }
+
+test "the readings around a place reach a row on each side, unless one is missing" {
+  run = Run([0, 250, 500, 750, 1000, 3000], [level([1.0, 2.0, 3.0, none, 5.0, 6.0])])
+  expect run.readings_around(0, 240, 260) == [1.0, 2.0, 3.0]
+  expect run.readings_around(0, 250, 500) == [2.0, 3.0]
+  expect run.readings_around(0, -100, 0) == [1.0]
+  expect run.readings_around(0, 3000, 3100) == [6.0]
+  expect run.readings_around(0, 400, 501) is none
+  expect run.readings_around(0, 1000, 1001) is none
+}

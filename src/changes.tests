@@ -1,0 +1,126 @@
+import ./aligner { Alignment, Options }
+import ./made_up { Defect, Patch, PatchKind, Scenario, Survey }
+import ./runs { Channel }
+
+const short = Scenario { length: 400_000, anchor_spacing: 400_000 }
+
+fn aligned(survey: Survey, options: Options = Options {}) -> Alignment {
+  aligner.align(survey.earlier, survey.new, survey.anchors, options)
+}
+
+fn all_changes(alignment: Alignment) -> List<Change> {
+  alignment.channels.flat_map(channel => channel.changes)
+}
+
+fn dip(at: Int, width: Int, earlier_depth: F64, new_depth: F64) -> Defect {
+  Defect { at, width, earlier_depth, new_depth }
+}
+
+// The run with one channel's readings passed through a function of the position.
+fn altered(run: Run, channel: Int, alter: fn(Int, Reading) -> Reading?) -> Run {
+  var channels = copy run.channels
+  for row, position in run.positions {
+    if channels[channel].readings[row] is some(reading) {
+      channels[channel].readings[row] = alter(position, reading)
+    }
+  }
+
+  Run(run.positions, channels)
+}
+
+test nearest_if_changed {
+  [1.0, 3.1, 2.0], 5.1, 2.0      => 3.1
+  [1.0, 3.1, 2.0], 5.099999, 2.0 => none
+  [1.0, 3.1, 2.0], -1.0, 2.0     => 1.0
+  [0.0, 9.0], 4.5, 2.0           => none
+}
+
+test kind_of {
+  -3.0, -6.0, 0.0        => :deterioration
+  -6.0, 1.0, 0.0         => :improvement
+  -3.0, 3.0, 0.0         => :deterioration
+  1433.0, 1430.0, 1435.0 => :deterioration
+}
+
+test "a dip that has grown shows, at its place and nearly its full size" (seed: Int) {
+  alignment = aligned(Scenario { ..short, seed, defects: [dip(200_000, 4000, 8.0, 12.0)] }.survey())
+  [change] = all_changes(alignment) else panic("there's one change")
+  expect change.peak.kind == :deterioration
+  expect 198_000 < change.from <= 200_000 <= change.to < 202_000
+  expect -4.6 <= change.peak.amount() <= -3.0
+}
+
+test "a new dip shows, even one that swamps the track's shape" {
+  defect = dip(each(200_000, 205_000), each(1000, 8000, 25_000), 0.0, 30.0)
+  changes = all_changes(aligned(Scenario { ..short, defects: [defect] }.survey()))
+  expect changes.any(
+    change => change.peak.kind == :deterioration
+      and change.from <= defect.at <= change.to
+      and change.peak.amount() < -25.0
+  )
+}
+
+test "a defect in a single reading shows" {
+  survey = short.survey()
+  spike_at = survey.new.positions[each(300, 701, 1102)]
+  new = altered(survey.new, 1, (at, reading) => if at == spike_at {
+    reading + 3.0
+  } else {
+    reading
+  })
+
+  alignment = aligned(Survey { ..survey, new })
+  expect all_changes(alignment).map(change => (change.peak.new_at, change.peak.kind))
+    == [(spike_at, :deterioration)]
+}
+
+test "gauge that has spread over a long stretch shows, and isn't taken for a sensor's bias" {
+  survey = short.survey()
+  new = altered(survey.new, 1, (at, reading) => if 100_000 < at < 350_000 {
+    reading + 6.0
+  } else {
+    reading
+  })
+
+  [change] = all_changes(aligned(Survey { ..survey, new })) else panic("there's one change")
+  expect change.peak.kind == :deterioration and change.to - change.from > 248_000
+}
+
+test "a repair is an improvement" {
+  changes =
+    all_changes(aligned(Scenario { ..short, defects: [dip(200_000, 5000, 12.0, 6.0)] }.survey()))
+  expect changes.max_by(change => change.peak.amount())?.peak.kind == :improvement
+}
+
+test "steep defects that haven't changed aren't reported" (seed: Int) {
+  defects = List.filled_by(10, i => dip(20_000 + i * 37_130, 2000 + i * 300, 15.0, 15.0))
+  alignment = aligned(Scenario { ..short, seed, defects }.survey())
+  expect alignment.coverage.ambiguous == []
+  expect all_changes(alignment) == []
+}
+
+test "nothing is claimed in an ambiguous stretch, and a defect beside it still shows" {
+  patches: List<Patch> = [Patch { from: 100_000, to: 300_000, kind: each(PatchKind.all) }]
+  defects: List<Defect> = [dip(200_000, 4000, 0.0, 9.0), dip(345_000, 4000, 6.0, 12.0)]
+  [change] = all_changes(aligned(Scenario { ..short, patches, defects }.survey()))
+    else panic("there's one change")
+  expect change.from <= 345_000 <= change.to
+}
+
+test "a dead sensor is counted, and doesn't hide a defect in another channel" {
+  survey = Scenario { ..short, defects: [dip(200_000, 4000, 6.0, 12.0)] }.survey()
+  alignment = aligned(Survey { ..survey, new: altered(survey.new, 1, (_, _) => none) })
+  expect alignment.channels.map(channel => channel.changes.size) == [1, 0]
+  expect alignment.channels[0].unjudged == 0 and alignment.channels[1].unjudged > 1590
+}
+
+test "a channel can have its own threshold and nominal" {
+  survey = Scenario { ..short, defects: [dip(200_000, 4000, 6.0, 12.0)] }.survey()
+  expect all_changes(aligned(survey, Options { thresholds: Map.of_pairs([("level", 7.0)]) })) == []
+  expect all_changes(aligned(survey, Options { nominals: Map.of_pairs([("level", -20.0)]) }))
+      .map(change => change.peak.kind)
+    == [:improvement]
+  expect aligned(survey, Options {
+    nominals: Map.of_pairs([("levle", 0.0)]),
+  }) fails aligner.UnknownChannel { name: "levle" }
+}
