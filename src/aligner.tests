@@ -1,6 +1,7 @@
 import ./coverage { Cause }
 import ./made_up { Patch, PatchKind, Scenario }
 import ./runs { Channel }
+import ./units { Position }
 
 fn aligned(scenario: Scenario, options: Options = Options {}) -> Alignment {
   survey = scenario.survey()
@@ -94,4 +95,15 @@ test "runs that share no track, or no channel, aren't matched" {
 
   other = Run([0, 250], [Channel { name: "twist", readings: [0.0, 0.0] }])
   expect align(survey.earlier, other, [far]) fails NoCommonChannel {}
+}
+
+test "a wheel slip is flagged, wherever in a cell it comes" {
+  scenario = Scenario { length: 400_000, anchor_spacing: 400_000 }
+  survey = scenario.survey()
+  slip_at = scenario.true_new(200_000 + 1000 * each(0..10))
+  slipped: List<Position> =
+    survey.new.positions.map(at => if at > slip_at { at + 20_000 } else { at })
+  alignment = align(survey.earlier, Run(slipped, survey.new.channels), survey.anchors[..1])
+  expect alignment.coverage.uncertainty_at(150_000) is not none
+  expect alignment.coverage.matched.all(span => scenario.true_new(span.to) <= slip_at)
 }

@@ -19,7 +19,8 @@ data Fix { at: Position, uncertainty: Millimeters }
 pub fn assess(search: Search, cells: [Cell], pins: [Pin], mapping: Mapping) -> Coverage {
   evidence = Evidence { search, cells, mapping }
   fixes = pins.filter_map(pin => evidence.fix_at(pin))
-  matched = evidence.spans_between(fixes).filter(span => evidence.is_trusted(span))
+  trusted = evidence.spans_between(fixes).filter(span => evidence.is_trusted(span))
+  matched = evidence.without_loose_ends(trusted)
   Coverage(
     search.earlier.start(),
     search.earlier.end(),
@@ -41,7 +42,8 @@ fn Evidence.fix_at(self, pin: Pin) -> Fix? {
 }
 
 // Away from a fix, the true offset and the mapping's can each use the whole allowance, in opposite
-// directions. No place between two fixes is more than half the way from one of them.
+// directions. Between two fixes, the error is at most the mean of what each of them leaves room
+// for.
 fn Evidence.spans_between(self, fixes: [Fix]) -> List<Span> {
   first = fixes.first() else return []
   last = fixes[fixes.size - 1]
@@ -49,7 +51,7 @@ fn Evidence.spans_between(self, fixes: [Fix]) -> List<Span> {
   if @span_beyond(first, @search.earlier.start()) is some(span) { spans.push(span) }
   for i in 1..fixes.size {
     (left, right) = (fixes[i - 1], fixes[i])
-    uncertainty = max(left.uncertainty, right.uncertainty) + @allowance(left.at, right.at)
+    uncertainty = (left.uncertainty + right.uncertainty).ceil_div(2) + @allowance(left.at, right.at)
     spans.push(Span { from: left.at, to: right.at, uncertainty })
   }
 
@@ -68,9 +70,26 @@ fn Evidence.is_trusted(self, span: Span) -> Bool {
     and not @cells_between(span.from, span.to).any(cell => @lacks_readings(cell))
 }
 
+// A cell can be pinned though a wheel slipped partway through it. So where matched track meets an
+// ambiguous stretch, the whole of the last pin's cell is given up.
+fn Evidence.without_loose_ends(self, spans: [Span]) -> List<Span> {
+  var kept = List<Span>()
+  for i, span in spans {
+    var from = span.from, to = span.to
+    if from != (spans.get(i - 1)?.to else @search.earlier.start()) {
+      from += @search.grid.cell() / 2
+    }
+
+    if to != (spans.get(i + 1)?.from else @search.earlier.end()) { to -= @search.grid.cell() / 2 }
+    if from < to { kept.push(Span { ..span, from, to }) }
+  }
+
+  kept
+}
+
 fn Evidence.cause_between(self, from: Millimeters, to: Millimeters) -> Cause {
   causes = @cells_between(from, to).map(cell => @cause_of(cell))
-  cells_without_rows = max((to - from - 1) / @search.grid.cell() - causes.size, 0)
+  cells_without_rows = max((to - from) / @search.grid.cell() - causes.size, 0)
   Cause.all.max_by(
     cause => causes.count(each => each == cause)
       + if cause == :missing { cells_without_rows } else { 0 }
