@@ -2,11 +2,12 @@
 // Every place in an answer is on the earlier run's odometer, unless its name says otherwise.
 import ./anchors { Anchor, Corridor, Limits, Tolerance }
 import ./chain
-import ./changes { ChannelChanges, Comparison, Rule, Threshold }
+import ./changes { Change, Comparison, Rule, Threshold }
 import ./confidence
 import ./coverage { Coverage }
 import ./mapping { Mapping }
 import ./matching { ChannelPair, Search }
+import ./resampling
 import ./runs { Run }
 import ./shapes { Grid }
 import ./units { Millimeters, Reading }
@@ -23,10 +24,18 @@ pub data Options {
   nominals: Map<Text, Reading> = Map(),
 }
 
+pub data AlignedChannel {
+  name: Text,
+  rule: Rule,
+  resampled: List<Reading?>,  // the new run's readings, at the earlier run's rows
+  changes: List<Change>,
+  unjudged: Int,  // new readings in matched track that couldn't be judged, for lack of a reading
+}
+
 pub type Alignment {
   pub readonly mapping: Mapping,
   pub readonly coverage: Coverage,
-  pub readonly channels: List<ChannelChanges>,  // one for each channel that both runs have
+  pub readonly channels: List<AlignedChannel>,  // one for each channel that both runs have
 }
   // No change touches an ambiguous stretch.
   claim every channel in @channels { changes.are_clear(channel.changes, @coverage) }
@@ -55,6 +64,12 @@ pub fn align(
     }
   }
 
+  claim if succeeds {
+    every channel in result.channels {
+      resampling.is_empty_where_ambiguous(channel.resampled, earlier.positions, result.coverage)
+    }
+  }
+
   corridor = Corridor(anchors, options.limits)
   channels = common_channels(earlier, new)
   if channels.is_empty() { fail NoCommonChannel {} }
@@ -71,10 +86,17 @@ pub fn align(
   pins = chain.longest_chain(cells.filter_map(cell => cell.pin()), options.limits)
   fitted = chain.mapping_through(pins, corridor, pin_reach: 2 * grid.cell())
   coverage = confidence.assess(search, cells, pins, fitted)
-  var found = List<ChannelChanges>()
+  var found = List<AlignedChannel>()
   for channel in channels {
     rule = options.rule_for(earlier, channel.earlier)
-    found.push(Comparison { earlier, new, channel, mapping: fitted, coverage, rule }.changes())
+    findings = Comparison { earlier, new, channel, mapping: fitted, coverage, rule }.changes()
+    found.push(AlignedChannel {
+      name: earlier.channels[channel.earlier].name,
+      rule,
+      resampled: resampling.resample(new, channel.new, earlier.positions, fitted, coverage),
+      changes: findings.changes,
+      unjudged: findings.unjudged,
+    })
   }
 
   Alignment { mapping: fitted, coverage, channels: found }

@@ -107,3 +107,19 @@ test "a wheel slip is flagged, wherever in a cell it comes" {
   expect alignment.coverage.uncertainty_at(150_000) is not none
   expect alignment.coverage.matched.all(span => scenario.true_new(span.to) <= slip_at)
 }
+
+test "the resampled run lies on the earlier one, and is empty where the match is ambiguous" {
+  patches: List<Patch> = [Patch { from: 200_000, to: 400_000, kind: :flat }]
+  survey = Scenario { length: 600_000, noise: 0.01, patches }.survey()
+  alignment = align(survey.earlier, survey.new, survey.anchors)
+  for c, channel in alignment.channels {
+    expect channel.resampled.size == 2401
+    expect channel.resampled[900..1500].all(reading => reading is none)
+    for row in 1..2399 {
+      if 700 < row < 1700 { continue }
+      expect channel.resampled[row] is some(new)
+        and survey.earlier.channels[c].readings[row] is some(earlier)
+        and (new - earlier).abs() < 0.2
+    }
+  }
+}

@@ -106,9 +106,7 @@ pub fn Comparison.judge(self, row: Int) -> Verdict {
 }
 
 // The changes in one channel, in order along the track.
-pub data ChannelChanges {
-  channel: Text,
-  rule: Rule,
+pub data Findings {
   changes: List<Change>,
   unjudged: Int,  // the new readings in matched track that had a reading missing in either run
 }
@@ -129,7 +127,7 @@ spec fn shows(changes: [Change], difference: Difference) -> Bool {
   )
 }
 
-pub fn Comparison.changes(self) -> ChannelChanges {
+pub fn Comparison.changes(self) -> Findings {
   claim are_clear(result.changes, @coverage)
   claim every row in 0..@new.positions.size {
     if @judge(row) returns :changed(difference) { shows(result.changes, difference) }
@@ -149,7 +147,7 @@ pub fn Comparison.changes(self) -> ChannelChanges {
     }
   }
 
-  ChannelChanges { channel: @new.channels[@channel.new].name, rule: @rule, changes, unjudged }
+  Findings { changes, unjudged }
 }
 
 // Adds the difference to the last change if it carries that on, and otherwise starts a new one.

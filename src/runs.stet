@@ -70,15 +70,15 @@ pub fn Run.median_reading(self, channel: Int) -> Reading? {
 
 // What the channel read at this position, on a straight line between the rows on either side.
 // Returns none outside the run and next to a missing reading: a hole is never filled in.
-pub fn Run.reading_at(self, channel: Int, at: Millimeters) -> Amount? {
+pub fn Run.reading_at(self, channel: Int, at: Millimeters) -> Reading? {
   if not (@start() <= at <= @end()) { return none }
   readings = @channels[channel].readings
   row = @last_row_up_to(at)
-  left: Amount = try readings[row]
+  left = try readings[row]
   if @positions[row] == at { return left }
   if @has_gap_after(row) { return none }
 
-  right: Amount = try readings[row + 1]
+  right = try readings[row + 1]
   width = @positions[row + 1] - @positions[row]
   rise = (right - left).mul_div(at - @positions[row], width, :half_even)
     else panic("a part of the rise is no larger than all of it")
