@@ -1,0 +1,119 @@
+// Runs and anchors as CSV text, with distances in meters.
+import csv
+import ./anchors { Anchor }
+import ./runs { Channel, Run }
+import ./units { Position, Reading, amount_text, meters_text }
+
+// What's wrong with a file, and the line that it's on, if it's on one.
+pub data InvalidInput { line: Int?, message: Text }
+
+pub InvalidInput is Shown {
+  fn text(self) -> Text {
+    if @line is some(line) { "line {line}: {@message}" } else { @message }
+  }
+}
+
+// The first column is the distance, whatever its name, and each other column is a channel.
+pub fn read_run(text: Str) -> Run {
+  var rows = open(text)
+  if rows.names.size < 2 or rows.names[0].to_float() is not none {
+    fail InvalidInput { line: 1, message: "expected a header, such as distance_m,level,gauge" }
+  }
+
+  var positions = List<Position>()
+  var channels = rows.names[1..].map(name => Channel { name, readings: [] })
+  while next(edit rows) {
+    position = position_in(rows, 0)
+    if positions.last() is some(previous) and position <= previous {
+      fail InvalidInput {
+        line: rows.line,
+        message: "the distance has to rise by at least a millimeter, but {meters_text(position)} follows {meters_text(previous)}",
+      }
+    }
+
+    positions.push(position)
+    for i in 0..channels.size { channels[i].readings.push(reading_in(rows, i + 1)) }
+  }
+
+  Run(positions, channels) catch e { fail InvalidInput { line: none, message: "{e}" } }
+}
+
+// The columns are earlier_m, new_m and, if the anchors have names, name. They may be in any order.
+pub fn read_anchors(text: Str) -> List<Anchor> {
+  var rows = open(text)
+  (some(earlier), some(new)) = (rows.names.find("earlier_m"), rows.names.find("new_m"))
+    else fail InvalidInput { line: 1, message: "expected the header name,earlier_m,new_m" }
+
+  var anchors = List<Anchor>()
+  while next(edit rows) {
+    given = rows.get("name")?.trim() else ""
+    name: Text = if given.is_empty() { "line {rows.line}" } else { given }
+    anchors.push(Anchor { name, earlier: position_in(rows, earlier), new: position_in(rows, new) })
+  }
+
+  anchors
+}
+
+pub fn run_text(run: Run) -> Text {
+  var out = writer(["distance_m"] + run.channels.map(channel => channel.name))
+  for row, position in run.positions {
+    out.write_cell(meters_text(position))
+    for channel in run.channels { out.write_cell(cell_text(channel.readings[row])) }
+    out.end_row()
+  }
+
+  out.take_text()
+}
+
+pub fn anchors_text(anchors: [Anchor]) -> Text {
+  var out = writer(["name", "earlier_m", "new_m"])
+  for anchor in anchors {
+    out.write_row([anchor.name, meters_text(anchor.earlier), meters_text(anchor.new)])
+  }
+
+  out.take_text()
+}
+
+pub fn writer(header: [Text]) -> csv.Writer {
+  var out = csv.Writer.for_programs(',', line_ending: :lf)
+  out.write_row(header)
+  out
+}
+
+pub fn cell_text(amount: units.Amount?) -> Text {
+  if amount is some(value) { amount_text(value) } else { "" }
+}
+
+fn open(text: Str) -> csv.Reader {
+  var rows = csv.named_reader(text, csv.guess_separator(text)) catch e { fail invalid_csv(e) }
+  rows.rename_columns(name => name.trim()) catch e { fail invalid_csv(e) }
+  rows
+}
+
+fn next(edit rows: csv.Reader) -> Bool {
+  rows.next() catch e { fail invalid_csv(e) }
+}
+
+fn invalid_csv(e: csv.ParseError) -> InvalidInput {
+  InvalidInput { line: e.line, message: "{e.kind.message()}" }
+}
+
+fn position_in(rows: csv.Reader, column: Int) -> Position {
+  units.position_from_meters(number_in(rows, column))
+    else fail invalid_cell(rows, column, "is not within a million kilometers of 0")
+}
+
+fn reading_in(rows: csv.Reader, column: Int) -> Reading? {
+  cell = rows.row[column].trim()
+  if cell.is_empty() or cell.equals_no_case_ascii("nan") or cell == "NA" { return none }
+  units.reading_from_float(number_in(rows, column))
+    else fail invalid_cell(rows, column, "is not within a billion of 0")
+}
+
+fn number_in(rows: csv.Reader, column: Int) -> F64 {
+  rows.row[column].trim().to_float() else fail invalid_cell(rows, column, "is not a number")
+}
+
+fn invalid_cell(rows: csv.Reader, column: Int, problem: Str) -> InvalidInput {
+  InvalidInput { line: rows.line, message: "{rows.names[column]} \"{rows.row[column]}\" {problem}" }
+}
