@@ -1,0 +1,79 @@
+// Words an alignment, or the anchors that prevent one, for a person.
+import printf { replace_control_chars }
+import ./aligner { AlignedChannel, Alignment }
+import ./anchors { Anchor, Contradiction }
+import ./runs { Run }
+import ./units { amount_text, meters_text }
+
+pub fn summary(earlier: Run, new: Run, alignment: Alignment) -> Text {
+  length = earlier.end() - earlier.start()
+  matched = alignment.coverage.matched.sum(span => span.to - span.from)
+  offsets =
+    [earlier.start(), earlier.end()].map(at => meters_text(alignment.mapping.to_new(at) - at))
+  var text = """
+    Matched {meters_text(matched)} m of the earlier run's {meters_text(length)} m.
+    The new odometer's offset goes from {offsets[0]} m to {offsets[1]} m.
+
+    """
+
+  ambiguous = alignment.coverage.ambiguous
+  if not ambiguous.is_empty() { text.add("\nAmbiguous, so no change is claimed:\n") }
+  for stretch in ambiguous {
+    text.add("  {range_text(stretch.from, stretch.to)}: {stretch.cause.description}\n")
+  }
+
+  for channel in alignment.channels { text.add("\n" + channel_summary(channel)) }
+  for channel in earlier.channels + new.channels {
+    if not alignment.channels.any(aligned => aligned.name == channel.name) {
+      text.add("\n{replace_control_chars(channel.name)}: not compared, since only one run has it\n")
+    }
+  }
+
+  text
+}
+
+fn channel_summary(channel: AlignedChannel) -> Text {
+  count = channel.changes.size.with_noun("change", "changes")
+  rule =
+    "{amount_text(channel.rule.threshold)} or more (nominal {amount_text(channel.rule.nominal)})"
+  var text = "{replace_control_chars(channel.name)}: {count} of {rule}\n"
+  for change in channel.changes {
+    peak = change.peak
+    readings = "from {amount_text(peak.earlier)} to {amount_text(peak.new)}"
+    text.add(
+      "  {range_text(change.from, change.to)}: {peak.kind} {readings} at {meters_text(peak.at)} m\n"
+    )
+  }
+
+  if channel.unjudged > 0 {
+    count_text = channel.unjudged.with_noun("row", "rows")
+    text.add("  {count_text} of matched track not compared, for lack of readings\n")
+  }
+
+  text
+}
+
+fn range_text(from: Int, to: Int) -> Text { "{meters_text(from)} to {meters_text(to)} m" }
+
+pub fn contradictions(anchors: [Anchor], pairs: [Contradiction]) -> Text {
+  var text = "These anchors contradict each other, so nothing was aligned:\n"
+  for pair in pairs {
+    (a, b) = (anchors[pair.first], anchors[pair.second])
+    problem = match pair.reason {
+      :reversed => "are in opposite orders in the two runs"
+      :too_much_drift => {
+        (before, after) = ((b.earlier - a.earlier).abs(), (b.new - a.new).abs())
+        "are {meters_text(before)} m apart in the earlier run, but {meters_text(after)} m in the new"
+      }
+    }
+
+    text.add("  {anchor_text(a)} and {anchor_text(b)} {problem}\n")
+  }
+
+  text
+}
+
+// Several anchors may have one name, so this gives its place too.
+fn anchor_text(anchor: Anchor) -> Text {
+  "{replace_control_chars(anchor.name)} ({meters_text(anchor.earlier)} m)"
+}
