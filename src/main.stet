@@ -6,9 +6,10 @@ import ./aligner
 import ./anchors { Anchor, Contradictions, Limits, NoAnchors }
 import ./changes { Threshold }
 import ./inputs
+import ./outputs
 import ./report
 import ./runs { Run }
-import ./units { Amount, Reading }
+import ./units { Reading }
 
 // Aligns repeated railway track measurements despite odometer drift.
 type Command =
@@ -21,6 +22,7 @@ type Percent = Decimal(4) where 0 <= it <= 100, "must be from 0 to 100"
 type Length = Decimal(3) where 0 <= it <= 1_000_000_000, "must be from 0 to a billion meters"
 
 data Settings {
+  out: cli.File?,  // also write the results as CSV files in this folder
   drift: Percent = 0.5,  // how far the odometers may drift apart, in percent of the distance
   anchor_tolerance: Length = 1.0,  // how far an anchor may be off
   max_uncertainty: Length?,  // flag a stretch if its match could be off by more than this
@@ -30,6 +32,7 @@ data Settings {
 }
 
 Settings is cli.Cli {
+  out as "--out FOLDER"
   drift as "--drift PERCENT"
   anchor_tolerance as "--anchor-tolerance METERS"
   max_uncertainty as "--max-uncertainty METERS"
@@ -63,8 +66,35 @@ fn read_input<T: Owned>(file: cli.File, parse: fn(Str) -> T fails inputs.Invalid
 }
 
 fn print(text: Str) {
-  io.with_stdout(add => add(text)) catch e {
-    fail Stop { exit_code: output_lost, message: "the output is incomplete: {e}" }
+  io.with_stdout(add => add(text)) catch e { fail lost(e) }
+}
+
+fn lost(e: io.Error) -> Stop {
+  Stop { exit_code: output_lost, message: "the output is incomplete: {e}" }
+}
+
+// The files that --out gets.
+type Output = mapping | resampled | changes | ambiguous
+
+fn save_outputs(folder: Path, earlier: Run, alignment: aligner.Alignment) {
+  io.make_folders(folder)
+  for output in Output.all {
+    text = match output {
+      :mapping => outputs.mapping_text(earlier, alignment)
+      :resampled => outputs.resampled_text(earlier, alignment)
+      :changes => outputs.changes_text(alignment)
+      :ambiguous => outputs.ambiguous_text(alignment)
+    }
+
+    io.save("{folder}/{output.name}.csv", text)
+  }
+}
+
+fn refuse_to_overwrite(input: cli.File, folder: Path) {
+  for output in Output.all {
+    if io.is_same_file(input.path(), "{folder}/{output.name}.csv") catch e { fail lost(e) } {
+      fail Stop { exit_code: bad_input, message: "--out would overwrite {input.text()}" }
+    }
   }
 }
 
@@ -91,14 +121,27 @@ fn align(earlier: Run, new: Run, anchors: [Anchor], settings: Settings) -> align
   }
 }
 
+fn compare_files(
+  earlier_file: cli.File,
+  new_file: cli.File,
+  anchors_file: cli.File,
+  settings: Settings,
+) {
+  earlier = read_input(earlier_file, text => inputs.read_run(text))
+  new = read_input(new_file, text => inputs.read_run(text))
+  anchors = read_input(anchors_file, text => inputs.read_anchors(text))
+  alignment = align(earlier, new, anchors, settings)
+  if settings.out?.path() is some(folder) {
+    for input in [earlier_file, new_file, anchors_file] { refuse_to_overwrite(input, folder) }
+    save_outputs(folder, earlier, alignment) catch e { fail lost(e) }
+  }
+
+  print(report.summary(earlier, new, alignment))
+}
+
 fn run(command: Command) {
   match command {
-    :align(earlier_file, new_file, anchors_file, settings) => {
-      earlier = read_input(earlier_file, text => inputs.read_run(text))
-      new = read_input(new_file, text => inputs.read_run(text))
-      anchors = read_input(anchors_file, text => inputs.read_anchors(text))
-      print(report.summary(earlier, new, align(earlier, new, anchors, settings)))
-    }
+    :align(earlier, new, anchors, settings) => compare_files(earlier, new, anchors, settings)
   }
 }
 

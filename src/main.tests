@@ -98,3 +98,42 @@ test "bad input is refused, with its file and line" with scenarios {
     }
   })
 }
+
+fn lines_of(path: Str) -> List<Text> {
+  text = read_file(path) else panic("{path} is missing")
+  text.lines().map(line => "{line}")
+}
+
+test "--out gets the mapping, the resampled run, the changes and the ambiguous stretches"
+    with scenarios {
+  with_tool(() => {
+    expect run_command("align a.csv b.csv posts.csv --out results").exit_code == 0
+    expect lines_of("results/ambiguous.csv") == ["from_m,to_m,cause", "140.000,210.000,missing"]
+    expect lines_of("results/changes.csv") == [
+      "channel,kind,from_m,to_m,peak_m,peak_new_m,earlier,new,change",
+      "level,deterioration,79.534,80.782,80.033,92.590,-5.298,-10.412,-5.114",
+    ]
+
+    mapping = lines_of("results/mapping.csv")
+    expect mapping[..2] == ["earlier_m,new_m", "0.000,12.352"]
+      and mapping.last() == "300.000,313.075"
+
+    resampled = lines_of("results/resampled.csv")
+    expect resampled.size == 1202
+    expect resampled[0]
+      == "earlier_m,new_m,match,uncertainty_m,level_earlier,level_new,level_change,gauge_earlier,gauge_new,gauge_change"
+    expect resampled[321]
+      == "80.000,92.556,matched,0.259,-5.298,-10.380992,-5.082992,1435.07,1435.025064,-0.044936"
+    expect resampled[581] == "145.000,157.798,ambiguous,,-0.088,,,1435.709,,"
+  })
+}
+
+test "--out never overwrites an input, and says so if it can't be written" with scenarios {
+  with_tool(() => {
+    write_file("mapping.csv", "earlier_m,new_m\n0,12\n")
+    expect run_command("align a.csv b.csv mapping.csv --out .")
+      == refusal("--out would overwrite mapping.csv")
+    expect read_file("mapping.csv") == "earlier_m,new_m\n0,12\n"
+    expect run_command("align a.csv b.csv posts.csv --out a.csv").exit_code == 3
+  })
+}

@@ -1,0 +1,80 @@
+// An alignment as CSV tables, for other programs to read. Distances are in meters.
+import ./aligner { Alignment }
+import ./inputs { cell_text, writer }
+import ./runs { Run }
+import ./units { Amount, amount_text, meters_text }
+
+// The knots of the mapping, with the run's two ends. It runs straight between them.
+pub fn mapping_text(earlier: Run, alignment: Alignment) -> Text {
+  var places = (alignment.mapping.earlier + [earlier.start(), earlier.end()]).sorted()
+  places.dedup()
+  var out = writer(["earlier_m", "new_m"])
+  for at in places {
+    out.write_row([meters_text(at), meters_text(alignment.mapping.to_new(at))])
+  }
+
+  out.take_text()
+}
+
+// A row for each of the earlier run's, with both runs' readings and their difference.
+pub fn resampled_text(earlier: Run, alignment: Alignment) -> Text {
+  var header: List<Text> = ["earlier_m", "new_m", "match", "uncertainty_m"]
+  for channel in alignment.channels {
+    for part in ["earlier", "new", "change"] { header.push("{channel.name}_{part}") }
+  }
+
+  columns = alignment.channels.map(channel => {
+    earlier.find_channel(channel.name) else panic("both runs have each aligned channel")
+  })
+
+  var out = writer(header)
+  for row, at in earlier.positions {
+    uncertainty = alignment.coverage.uncertainty_at(at)
+    out.write_cell(meters_text(at))
+    out.write_cell(meters_text(alignment.mapping.to_new(at)))
+    out.write_cell(if uncertainty is none { "ambiguous" } else { "matched" })
+    out.write_cell(uncertainty.map(length => meters_text(length)) else "")
+    for i, channel in alignment.channels {
+      before = earlier.channels[columns[i]].readings[row]
+      after = channel.resampled[row]
+      out.write_cell(cell_text(before))
+      out.write_cell(cell_text(after))
+      out.write_cell(cell_text(difference(before, after)))
+    }
+
+    out.end_row()
+  }
+
+  out.take_text()
+}
+
+fn difference(before: Amount?, after: Amount?) -> Amount? { (try after) - (try before) }
+
+pub fn changes_text(alignment: Alignment) -> Text {
+  var out = writer([
+    "channel", "kind", "from_m", "to_m", "peak_m", "peak_new_m", "earlier", "new", "change",
+  ])
+  for channel in alignment.channels {
+    for change in channel.changes {
+      peak = change.peak
+      out.write_cell(channel.name)
+      out.write_cell(peak.kind.name)
+      for at in [change.from, change.to, peak.at, peak.new_at] { out.write_cell(meters_text(at)) }
+      out.write_cell(amount_text(peak.earlier))
+      out.write_cell(amount_text(peak.new))
+      out.write_cell(amount_text(peak.amount()))
+      out.end_row()
+    }
+  }
+
+  out.take_text()
+}
+
+pub fn ambiguous_text(alignment: Alignment) -> Text {
+  var out = writer(["from_m", "to_m", "cause"])
+  for stretch in alignment.coverage.ambiguous {
+    out.write_row([meters_text(stretch.from), meters_text(stretch.to), stretch.cause.name])
+  }
+
+  out.take_text()
+}
