@@ -9,7 +9,7 @@ import ./units { Amount, Millimeters, Position, Reading }
 // Changed readings that are no further apart than this belong to one change.
 const joining_distance = 1000
 
-pub type Threshold = Reading where it > 0
+pub type Threshold = Amount where it > 0
 
 pub data Rule {
   threshold: Threshold,  // the least change that counts

@@ -5,6 +5,7 @@ import system
 import ./aligner
 import ./anchors { Anchor, Contradictions, Limits, NoAnchors }
 import ./changes { Threshold }
+import ./demo
 import ./inputs
 import ./outputs
 import ./report
@@ -15,8 +16,21 @@ import ./units { Reading }
 type Command =
   // compare two runs' CSV files
   | align(earlier: cli.File, new: cli.File, anchors: cli.File, Settings)
+  | demo(Demo, Settings)  // make up two runs with a known drift, and compare them
 
 Command is cli.Cli
+
+data Demo {
+  seed: Int = 1,                // which made-up track to use
+  kilometers: Kilometers = 3,   // how long it is
+  true_drift: TrueDrift = 0.3,  // how fast its odometers really drift, in percent
+}
+
+Demo is cli.Cli { true_drift as "--true-drift PERCENT" }
+
+// These keep both made-up odometers rising, and within the range of a position.
+type Kilometers = Int where demo.shortest_kilometers <= it <= 500_000
+type TrueDrift = Decimal(4) where 0 <= it <= 50, "must be from 0 to 50"
 
 type Percent = Decimal(4) where 0 <= it <= 100, "must be from 0 to 100"
 type Length = Decimal(3) where 0 <= it <= 1_000_000_000, "must be from 0 to a billion meters"
@@ -139,9 +153,28 @@ fn compare_files(
   print(report.summary(earlier, new, alignment))
 }
 
+fn compare_made_up(choice: Demo, settings: Settings) {
+  scenario = demo.scenario(choice.seed, choice.kilometers * 1_000_000, choice.true_drift.units)
+  survey = scenario.survey()
+  alignment = align(survey.earlier, survey.new, survey.anchors, settings)
+  if settings.out?.path() is some(folder) {
+    {
+      save_outputs(folder, survey.earlier, alignment)
+      io.save("{folder}/made_up_earlier.csv", inputs.run_text(survey.earlier))
+      io.save("{folder}/made_up_new.csv", inputs.run_text(survey.new))
+      io.save("{folder}/made_up_anchors.csv", inputs.anchors_text(survey.anchors))
+    } catch e {
+      fail lost(e)
+    }
+  }
+
+  print(report.summary(survey.earlier, survey.new, alignment) + demo.truth(scenario, alignment))
+}
+
 fn run(command: Command) {
   match command {
     :align(earlier, new, anchors, settings) => compare_files(earlier, new, anchors, settings)
+    :demo(choice, settings) => compare_made_up(choice, settings)
   }
 }
 

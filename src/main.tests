@@ -137,3 +137,17 @@ test "--out never overwrites an input, and says so if it can't be written" with 
     expect run_command("align a.csv b.csv posts.csv --out a.csv").exit_code == 3
   })
 }
+
+test "the demo finds what it planted, and its files give the same answer again" with scenarios {
+  with_tool(() => {
+    shown = run_command("demo --out made")
+    expect lines_of("made/ambiguous.csv")[1..].filter_map(line => line.cut_last(',').1)
+      == ["flat", "repetitive", "missing"]
+    expect lines_of("made/changes.csv")[1..].map(line => "{line.cut('.').0}")
+      == ["level,deterioration,249", "level,deterioration,1749", "level,improvement,2598"]
+
+    again =
+      run_command("align made/made_up_earlier.csv made/made_up_new.csv made/made_up_anchors.csv")
+    expect shown.stdout.starts_with(again.stdout + "\nThe truth about these made-up runs:\n")
+  })
+}
