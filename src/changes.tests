@@ -124,3 +124,12 @@ test "a channel can have its own threshold and nominal" {
     nominals: Map.of_pairs([("levle", 0.0)]),
   }) fails aligner.UnknownChannel { name: "levle" }
 }
+
+test "a lone dip on smooth track is its own landmark, so its growth shows" {
+  patches: List<Patch> = [Patch { from: -10_000, to: 410_000, kind: :flat }]
+  at = 200_000 + 1000 * each(0..10)
+  alignment = aligned(Scenario { ..short, patches, defects: [dip(at, 3000, 5.0, 10.0)] }.survey())
+  expect alignment.coverage.ambiguous.map(stretch => stretch.cause) == [:flat, :flat]
+  [change] = all_changes(alignment) else panic("there's one change")
+  expect change.peak.kind == :deterioration and change.from <= at <= change.to
+}

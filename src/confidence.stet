@@ -18,7 +18,7 @@ data Fix { at: Position, uncertainty: Millimeters }
 
 pub fn assess(search: Search, cells: [Cell], pins: [Pin], mapping: Mapping) -> Coverage {
   evidence = Evidence { search, cells, mapping }
-  fixes = pins.filter_map(pin => evidence.fix_at(pin))
+  fixes = evidence.with_flat_neighbors(pins.filter_map(pin => evidence.fix_at(pin)))
   trusted = evidence.spans_between(fixes).filter(span => evidence.is_trusted(span))
   matched = evidence.without_loose_ends(trusted)
   Coverage(
@@ -39,6 +39,26 @@ fn Evidence.fix_at(self, pin: Pin) -> Fix? {
   } else {
     none
   }
+}
+
+// Adds a looser fix in each flat cell beside one. Nothing there speaks against the match, and
+// without it a lone defect on smooth track would be pinned, but have no matched track around it.
+fn Evidence.with_flat_neighbors(self, fixes: [Fix]) -> List<Fix> {
+  var all = copy fixes
+  for fix in fixes {
+    for cell in @cells_between(fix.at - 2 * @search.grid.cell(), fix.at + 2 * @search.grid.cell()) {
+      if cell.finding is :flat and not @lacks_readings(cell) {
+        all.push(Fix {
+          at: cell.at,
+          uncertainty: fix.uncertainty + 2 * @allowance(fix.at, cell.at),
+        })
+      }
+    }
+  }
+
+  all.sort_by(fix => (fix.at, fix.uncertainty))
+  all.dedup_by(fix => fix.at)
+  all
 }
 
 // Away from a fix, the true offset and the mapping's can each use the whole allowance, in opposite

@@ -20,8 +20,12 @@ const ticks_per_cell = steps_per_cell * ticks_per_step
 // whether it fits better somewhere that the anchors rule out.
 const spare_ticks = ticks_per_cell
 
-// How far a window's score, and its middle cell's own, must be above chance to count as a match.
-const window_evidence = 5.0
+// How far above chance a window's score must be to count as a match. Each cell with waves gives
+// chance another try, so less is asked of a lone dip on smooth track.
+const evidence_per_wavy_cell = 1.0
+const least_window_evidence = 2.5
+
+// How far above chance the middle cell's own score must be.
 const cell_evidence = 0.5
 
 // A shift is plausible if its score is within a fixed margin, plus a share, of the best one's.
@@ -92,40 +96,34 @@ fn Search.block(self, first: Int) -> List<Cell> {
 
   allowed = List.filled_by(count, i => @allowed_shifts(first + i))
   searched = @searched_shifts(first, allowed)
-  padded_steps = (count + 2 * neighbors) * steps_per_cell
-  earlier_shapes = @channels.map(channel => {
-    shapes.shape(
-      @earlier,
-      channel.earlier,
-      @grid,
-      (first - neighbors) * steps_per_cell,
-      padded_steps,
-    )
-  })
 
-  rows = @score_rows(first - neighbors, count + 2 * neighbors, earlier_shapes, searched)
-  ticks_of_drift = (@corridor.limits.drift * ticks_per_cell).ceil_div(1_000_000)
+  // The windows at the block's ends reach into the blocks beside it.
+  (padded_first, padded_count) = (first - neighbors, count + 2 * neighbors)
+  (first_step, steps) = (padded_first * steps_per_cell, padded_count * steps_per_cell)
+  earlier_shapes =
+    @channels.map(pair => shapes.shape(@earlier, pair.earlier, @grid, first_step, steps))
+  rows = @score_rows(padded_first, padded_count, earlier_shapes, searched)
+  has_waves = List.filled_by(padded_count, i => {
+    earlier_shapes.any(shape => shapes.has_waves(cell_at(shape, i * steps_per_cell)))
+  })
 
   List.filled_by(count, i => {
+    window = Window {
+      rows: rows[i..i + cells_per_window],
+      has_waves: has_waves[i..i + cells_per_window],
+      allowed: Shifts {
+        low: max(allowed[i].low, searched.low) - searched.low,
+        high: min(allowed[i].high, searched.high) - searched.low,
+      },
+    }
+
     at = @middle_of(first + i)
-    scores = window_scores(rows[i..i + cells_per_window], ticks_of_drift)
-    inside = Shifts {
-      low: max(allowed[i].low - searched.low, 0),
-      high: min(allowed[i].high - searched.low, scores.size - 1),
-    }
-
-    finding: Finding = match find_peak(scores, rows[i + neighbors], inside) {
-      some(peak) => @finding_for(at, peak, searched.low)
-      none
-        if earlier_shapes.any(
-          shape => shapes.has_waves(cell_at(shape, (i + neighbors) * steps_per_cell))
-        ) => :mismatch
-      none => :flat
-    }
-
-    Cell { at, finding }
+    Cell { at, finding: @finding_for(at, window, searched.low) }
   })
 }
+
+// A row of scores for each cell, and the part of a row that the anchors allow for the middle cell.
+data Window { rows: [List<F64>], has_waves: [Bool], allowed: Shifts }
 
 // The shifts to try for a block, in whole steps. Those that miss the new run altogether are left
 // out, so a short run can be placed on a long one.
@@ -202,11 +200,18 @@ data Peak { center: F64, plausible: Shifts, has_rival: Bool }
 
 // Returns none unless a shift inside the corridor fits much better than chance, and no shift
 // outside it fits clearly better still.
-fn find_peak(scores: [F64], own_scores: [F64], inside: Shifts) -> Peak? {
+fn find_peak(window: Window, drift: Int) -> Peak? {
+  inside = window.allowed
   if inside.low > inside.high { return none }
+
+  scores = window_scores(window.rows, drift)
+  own_scores = window.rows[neighbors]
   allowed = scores[inside.low..inside.high + 1]
   best = inside.low + try allowed.find_max_by(score => score)
-  if scores[best] - mean(scores) < window_evidence { return none }
+  wavy_cells = F64(window.has_waves.count(has_waves => has_waves))
+  if scores[best] - mean(scores) < max(evidence_per_wavy_cell * wavy_cells, least_window_evidence) {
+    return none
+  }
 
   margin = fixed_margin + margin_share * scores[best]
   if scores.any(score => score > scores[best] + margin) { return none }
@@ -233,7 +238,10 @@ fn find_peak(scores: [F64], own_scores: [F64], inside: Shifts) -> Peak? {
   Peak { center: weighted / weight, plausible: Shifts { low, high }, has_rival }
 }
 
-fn Search.finding_for(self, at: Position, peak: Peak, first_shift: Int) -> Finding {
+fn Search.finding_for(self, at: Position, window: Window, first_shift: Int) -> Finding {
+  ticks_of_drift = (@corridor.limits.drift * ticks_per_cell).ceil_div(1_000_000)
+  peak = find_peak(window, ticks_of_drift)
+    else return if window.has_waves[neighbors] { :mismatch } else { :flat }
   if peak.has_rival { return :repetitive }
 
   center = (peak.center * F64(@grid.tick)).round().to_int() else panic("a peak has some weight")
