@@ -25,13 +25,27 @@ pub data Difference {
   new_at: Position,
   earlier: Reading,
   new: Reading,
-  kind: Kind,
+  growth: Amount,  // how much further from the nominal it is now
 }
 
-// Changed readings of one kind, from `from` to `to`, and the one that changed the most.
+// Readings from `from` to `to` that have all risen or all fallen. The peak speaks for them, since
+// the flanks of one new dip can pass the nominal and look like improvements by themselves.
 pub data Change { from: Millimeters, to: Millimeters, peak: Difference }
 
 pub fn Difference.amount(self) -> Amount { @new - @earlier }
+
+pub fn Difference.kind(self) -> Kind {
+  if @growth < 0 { :improvement } else { :deterioration }
+}
+
+// A reading that has grown by the threshold always comes first, so no repair beside it can hide it.
+fn Difference.outranks(self, other: Difference, threshold: Threshold) -> Bool {
+  if max(@growth, other.growth) >= threshold {
+    @growth > other.growth
+  } else {
+    @amount().abs() > other.amount().abs()
+  }
+}
 
 // Returns the nearest earlier reading if the new one is clear of them all by the threshold. Any of
 // them could be the same place, so a reading that's among them or near one shows nothing.
@@ -54,8 +68,8 @@ pub spec fn is_clear_of(earlier: [Reading], new: Reading, threshold: Threshold) 
   earlier.all(other => new - other >= threshold) or earlier.all(other => other - new >= threshold)
 }
 
-pub fn kind_of(earlier: Reading, new: Reading, nominal: Reading) -> Kind {
-  if (new - nominal).abs() < (earlier - nominal).abs() { :improvement } else { :deterioration }
+pub fn growth(earlier: Reading, new: Reading, nominal: Reading) -> Amount {
+  (new - nominal).abs() - (earlier - nominal).abs()
 }
 
 pub data Comparison {
@@ -81,7 +95,12 @@ pub fn Comparison.judge(self, row: Int) -> Verdict {
       and @earlier.readings_around(@channel.earlier, place - uncertainty, place + uncertainty)
         is some(around)
       and is_clear_of(around, reading, @rule.threshold) {
-    result is :changed(difference) and difference.at == place and difference.new == reading
+    result is :changed(difference)
+      and difference.at == place
+      and difference.new == reading
+      and around.has(difference.earlier)
+      and difference.growth
+        == (reading - @rule.nominal).abs() - (difference.earlier - @rule.nominal).abs()
   }
 
   // A reading isn't called changed if the earlier run had a similar one that may be the same place.
@@ -102,7 +121,7 @@ pub fn Comparison.judge(self, row: Int) -> Verdict {
   nearby = @earlier.readings_around(@channel.earlier, at - uncertainty, at + uncertainty)
     else return :missing
   earlier = nearest_if_changed(nearby, new, @rule.threshold) else return :same
-  :changed(Difference { at, new_at, earlier, new, kind: kind_of(earlier, new, @rule.nominal) })
+  :changed(Difference { at, new_at, earlier, new, growth: growth(earlier, new, @rule.nominal) })
 }
 
 // The changes in one channel, in order along the track.
@@ -117,33 +136,35 @@ pub spec fn are_clear(changes: [Change], coverage: Coverage) -> Bool {
   }
 }
 
-// One of the changes takes in this reading, and has its kind and a peak that's at least as large.
-spec fn shows(changes: [Change], difference: Difference) -> Bool {
+// One of the changes takes in this reading. If the reading has grown by the threshold, that change
+// is a deterioration, whose peak has grown at least as much.
+spec fn shows(changes: [Change], difference: Difference, threshold: Threshold) -> Bool {
   changes.any(
     change => change.from <= difference.at <= change.to
-      and change.peak.kind == difference.kind
-      and (change.peak.new - change.peak.earlier).abs()
-        >= (difference.new - difference.earlier).abs()
+      and (difference.growth < threshold
+        or (change.peak.kind() == :deterioration and change.peak.growth >= difference.growth))
   )
 }
 
 pub fn Comparison.changes(self) -> Findings {
   claim are_clear(result.changes, @coverage)
   claim every row in 0..@new.positions.size {
-    if @judge(row) returns :changed(difference) { shows(result.changes, difference) }
+    if @judge(row) returns :changed(difference) {
+      shows(result.changes, difference, @rule.threshold)
+    }
   }
 
   var changes = List<Change>(), unjudged = 0
   for row in 0..@new.positions.size {
     invariant are_clear(changes, @coverage)
     invariant every done in 0..row {
-      if @judge(done) returns :changed(difference) { shows(changes, difference) }
+      if @judge(done) returns :changed(difference) { shows(changes, difference, @rule.threshold) }
     }
 
     match @judge(row) {
       :not_matched | :same => {}
       :missing => unjudged += 1
-      :changed(difference) => record(edit changes, difference, @coverage)
+      :changed(difference) => record(edit changes, difference, @coverage, @rule.threshold)
     }
   }
 
@@ -151,21 +172,26 @@ pub fn Comparison.changes(self) -> Findings {
 }
 
 // Adds the difference to the last change if it carries that on, and otherwise starts a new one.
-fn record(edit changes: List<Change>, difference: Difference, coverage: Coverage) {
+fn record(
+  edit changes: List<Change>,
+  difference: Difference,
+  coverage: Coverage,
+  threshold: Threshold,
+) {
   proved require are_clear(changes, coverage), coverage.is_clear(difference.at, difference.at)
 
   claim are_clear(changes, coverage)
-  claim shows(changes, difference)
+  claim shows(changes, difference, threshold)
   claim every other: Difference {
-    if shows(old changes, other) { shows(changes, other) }
+    if shows(old changes, other, threshold) { shows(changes, other, threshold) }
   }
 
   if edit changes.last() is some(last)
-      and last.peak.kind == difference.kind
+      and (last.peak.amount() > 0) == (difference.amount() > 0)
       and last.to <= difference.at <= last.to + joining_distance
       and coverage.ambiguity_between(last.from, difference.at) is none {
     last.to = difference.at
-    if difference.amount().abs() > last.peak.amount().abs() { last.peak = difference }
+    if difference.outranks(last.peak, threshold) { last.peak = difference }
     return
   }
 

@@ -35,17 +35,38 @@ test nearest_if_changed {
   [0.0, 9.0], 4.5, 2.0           => none
 }
 
-test kind_of {
-  -3.0, -6.0, 0.0        => :deterioration
-  -6.0, 1.0, 0.0         => :improvement
-  -3.0, 3.0, 0.0         => :deterioration
-  1433.0, 1430.0, 1435.0 => :deterioration
+test growth {
+  -3.0, -6.0, 0.0        => 3.0
+  -6.0, 1.0, 0.0         => -5.0
+  -3.0, 3.0, 0.0         => 0.0
+  1433.0, 1430.0, 1435.0 => 3.0
+}
+
+// The kinds of the changes that pairs of earlier and new readings make, at rows 250 mm apart.
+fn kinds_of(readings: [(Reading, Reading)]) -> List<Kind> {
+  span = coverage.Span { from: 0, to: 10_000, uncertainty: 0 }
+  matched = Coverage(0, 10_000, [span], (_, _) => :flat)
+  var changes = List<Change>()
+  for row, (earlier, new) in readings {
+    at = row * 250
+    difference = Difference { at, new_at: at, earlier, new, growth: growth(earlier, new, 0.0) }
+    record(edit changes, difference, matched, 2.0)
+  }
+
+  changes.map(change => change.peak.kind())
+}
+
+test "the flank of a dip or a repair is part of it, and a repair can't hide growth beside it" {
+  expect kinds_of([(1.586, -7.145), (1.275, -1.262)]) == [:deterioration]
+  expect kinds_of([(-0.5, 1.6), (-9.0, 0.0)]) == [:improvement]
+  expect kinds_of([(-12.0, -1.0), (1.0, 4.0)]) == [:deterioration]
+  expect kinds_of([(-9.0, -1.0), (0.0, -4.0)]) == [:improvement, :deterioration]
 }
 
 test "a dip that has grown shows, at its place and nearly its full size" (seed: Int) {
   alignment = aligned(Scenario { ..short, seed, defects: [dip(200_000, 4000, 8.0, 12.0)] }.survey())
   [change] = all_changes(alignment) else panic("there's one change")
-  expect change.peak.kind == :deterioration
+  expect change.peak.kind() == :deterioration
   expect 198_000 < change.from <= 200_000 <= change.to < 202_000
   expect -4.6 <= change.peak.amount() <= -3.0
 }
@@ -54,7 +75,7 @@ test "a new dip shows, even one that swamps the track's shape" {
   defect = dip(each(200_000, 205_000), each(1000, 8000, 25_000), 0.0, 30.0)
   changes = all_changes(aligned(Scenario { ..short, defects: [defect] }.survey()))
   expect changes.any(
-    change => change.peak.kind == :deterioration
+    change => change.peak.kind() == :deterioration
       and change.from <= defect.at <= change.to
       and change.peak.amount() < -25.0
   )
@@ -70,7 +91,7 @@ test "a defect in a single reading shows" {
   })
 
   alignment = aligned(Survey { ..survey, new })
-  expect all_changes(alignment).map(change => (change.peak.new_at, change.peak.kind))
+  expect all_changes(alignment).map(change => (change.peak.new_at, change.peak.kind()))
     == [(spike_at, :deterioration)]
 }
 
@@ -83,13 +104,13 @@ test "gauge that has spread over a long stretch shows, and isn't taken for a sen
   })
 
   [change] = all_changes(aligned(Survey { ..survey, new })) else panic("there's one change")
-  expect change.peak.kind == :deterioration and change.to - change.from > 248_000
+  expect change.peak.kind() == :deterioration and change.to - change.from > 248_000
 }
 
 test "a repair is an improvement" {
   changes =
     all_changes(aligned(Scenario { ..short, defects: [dip(200_000, 5000, 12.0, 6.0)] }.survey()))
-  expect changes.max_by(change => change.peak.amount())?.peak.kind == :improvement
+  expect changes.max_by(change => change.peak.amount())?.peak.kind() == :improvement
 }
 
 test "steep defects that haven't changed aren't reported" (seed: Int) {
@@ -118,7 +139,7 @@ test "a channel can have its own threshold and nominal" {
   survey = Scenario { ..short, defects: [dip(200_000, 4000, 6.0, 12.0)] }.survey()
   expect all_changes(aligned(survey, Options { thresholds: Map.of_pairs([("level", 7.0)]) })) == []
   expect all_changes(aligned(survey, Options { nominals: Map.of_pairs([("level", -20.0)]) }))
-      .map(change => change.peak.kind)
+      .map(change => change.peak.kind())
     == [:improvement]
   expect aligned(survey, Options {
     nominals: Map.of_pairs([("levle", 0.0)]),
@@ -131,5 +152,5 @@ test "a lone dip on smooth track is its own landmark, so its growth shows" {
   alignment = aligned(Scenario { ..short, patches, defects: [dip(at, 3000, 5.0, 10.0)] }.survey())
   expect alignment.coverage.ambiguous.map(stretch => stretch.cause) == [:flat, :flat]
   [change] = all_changes(alignment) else panic("there's one change")
-  expect change.peak.kind == :deterioration and change.from <= at <= change.to
+  expect change.peak.kind() == :deterioration and change.from <= at <= change.to
 }

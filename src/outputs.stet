@@ -58,7 +58,7 @@ pub fn changes_text(alignment: Alignment) -> Text {
     for change in channel.changes {
       peak = change.peak
       out.write_cell(channel.name)
-      out.write_cell(peak.kind.name)
+      out.write_cell(peak.kind().name)
       for at in [change.from, change.to, peak.at, peak.new_at] { out.write_cell(meters_text(at)) }
       out.write_cell(amount_text(peak.earlier))
       out.write_cell(amount_text(peak.new))

@@ -41,7 +41,7 @@ fn channel_summary(channel: AlignedChannel) -> Text {
     peak = change.peak
     readings = "from {amount_text(peak.earlier)} to {amount_text(peak.new)}"
     text.add(
-      "  {range_text(change.from, change.to)}: {peak.kind} {readings} at {meters_text(peak.at)} m\n"
+      "  {range_text(change.from, change.to)}: {peak.kind()} {readings} at {meters_text(peak.at)} m\n"
     )
   }
 
