@@ -123,3 +123,85 @@ test "the resampled run lies on the earlier one, and is empty where the match is
     }
   }
 }
+
+fn only_rows(run: Run, keep: fn(Int) -> Bool) -> Run {
+  rows = List.filled_by(run.positions.size, row => row).filter(row => keep(row))
+  channels = run.channels.map(channel => Channel {
+    ..channel,
+    readings: rows.map(row => channel.readings[row]),
+  })
+
+  Run(rows.map(row => run.positions[row]), channels)
+}
+
+test "runs with different spacings are matched" {
+  scenario = Scenario { length: 400_000, spacing: 50 }
+  survey = scenario.survey()
+  (earlier_skip, new_skip) = each((1, 5), (10, 1), (6, 5), (2, 2))
+  earlier = only_rows(survey.earlier, row => row % earlier_skip == 0)
+  alignment = align(earlier, only_rows(survey.new, row => row % new_skip == 0), survey.anchors)
+  expect alignment.coverage.ambiguous == []
+  expect is_honest(alignment, at => scenario.true_new(at))
+}
+
+test "track that the earlier run has no rows for, or the new run never reached, is flagged" {
+  scenario = Scenario { length: 3_000_000 }
+  survey = scenario.survey()
+  earlier = only_rows(survey.earlier, row => not (2000 < row < 8000))
+  alignment = align(earlier, only_rows(survey.new, row => 400 < row < 10_000), survey.anchors)
+  expect alignment.coverage.ambiguous.map(stretch => stretch.cause)
+    == [:missing, :missing, :missing]
+  expect [150_000, 450_000, 2_050_000, 2_450_000].all(
+    at => alignment.coverage.uncertainty_at(at) is not none
+  )
+  expect is_honest(alignment, at => scenario.true_new(at))
+}
+
+fn with_last_row_at(run: Run, at: Position) -> Run {
+  Run(run.positions[..run.positions.size - 1] + [at], run.channels)
+}
+
+test "a stray row a million kilometers away costs nothing" {
+  survey = Scenario { length: 200_000 }.survey()
+  far = 1_000_000_000_000
+  alignment =
+    align(with_last_row_at(survey.earlier, far), with_last_row_at(survey.new, far), survey.anchors)
+  expect alignment.coverage.ambiguous
+    == [coverage.Stretch { from: 190_000, to: far, cause: :missing }]
+}
+
+table Spacing | length: Int {
+  dense       | 1
+  usual       | 250
+  vast        | 1_000_000_000
+}
+
+// The readings repeat until there are enough rows.
+data AnyRun { start: i32, spacing: Spacing, rows: u8, readings: List<Reading?> }
+
+fn AnyRun.run(self) -> Run {
+  size = Int(@rows) * 2 + 2
+  readings = List.filled_by(size, row => if @readings.is_empty() {
+    none
+  } else {
+    @readings[row % @readings.size]
+  })
+
+  Run(List.filled_by(size, row => @start + row * @spacing.length), [
+    Channel { name: "level", readings },
+  ])
+}
+
+test "any two runs get an answer that accounts for all of the track" (
+  earlier: AnyRun,
+  new: AnyRun,
+  shift: i16,
+  limits: Limits,
+) {
+  run = earlier.run()
+  anchor = Anchor { name: "start", earlier: earlier.start, new: Int(new.start) + shift }
+  alignment = align(run, new.run(), [anchor], Options { limits })
+  matched = alignment.coverage.matched.sum(span => span.to - span.from)
+  ambiguous = alignment.coverage.ambiguous.sum(stretch => stretch.to - stretch.from)
+  expect matched + ambiguous == run.end() - run.start()
+}

@@ -55,7 +55,7 @@ pub fn read_anchors(text: Str) -> List<Anchor> {
 }
 
 pub fn run_text(run: Run) -> Text {
-  var out = writer(["distance_m"] + run.channels.map(channel => channel.name))
+  var out = writer(["distance_m"] + run.channel_names())
   for row, position in run.positions {
     out.write_cell(meters_text(position))
     for channel in run.channels { out.write_cell(cell_text(channel.readings[row])) }

@@ -73,6 +73,8 @@ pub fn Search.cells(self) -> List<Cell> {
 // Shifts, in ticks, from `low` to `high`. At a shift of 0 the two runs start together.
 data Shifts { low: Int, high: Int }
 
+const no_shifts = Shifts { low: 0, high: -1 }
+
 fn Search.offset_of(self, shift: Int) -> Millimeters {
   @new.start() - @earlier.start() + shift * @grid.tick
 }
@@ -95,13 +97,16 @@ fn Search.block(self, first: Int) -> List<Cell> {
   if count <= 0 { return [] }
 
   allowed = List.filled_by(count, i => @allowed_shifts(first + i))
-  searched = @searched_shifts(first, allowed)
 
   // The windows at the block's ends reach into the blocks beside it.
   (padded_first, padded_count) = (first - neighbors, count + 2 * neighbors)
   (first_step, steps) = (padded_first * steps_per_cell, padded_count * steps_per_cell)
   earlier_shapes =
     @channels.map(pair => shapes.shape(@earlier, pair.earlier, @grid, first_step, steps))
+
+  // A stray row far from any anchor has a vast corridor, and nothing to search it with.
+  is_blank = earlier_shapes.all(shape => shape.all(value => value == 0.0))
+  searched = if is_blank { no_shifts } else { @searched_shifts(first, allowed) }
   rows = @score_rows(padded_first, padded_count, earlier_shapes, searched)
   has_waves = List.filled_by(padded_count, i => {
     earlier_shapes.any(shape => shapes.has_waves(cell_at(shape, i * steps_per_cell)))
@@ -132,7 +137,7 @@ fn Search.searched_shifts(self, first: Int, allowed: [Shifts]) -> Shifts {
   for shifts in allowed { (low, high) = (min(low, shifts.low), max(high, shifts.high)) }
   low = max(low, -(first + allowed.size) * ticks_per_cell)
   high = min(high, (@new.end() - @new.start()) / @grid.tick - first * ticks_per_cell)
-  if low > high { return Shifts { low: 0, high: -1 } }
+  if low > high { return no_shifts }
   Shifts {
     low: (low - spare_ticks).floor_div(ticks_per_step) * ticks_per_step,
     high: (high + spare_ticks).ceil_div(ticks_per_step) * ticks_per_step - 1,

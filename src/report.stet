@@ -23,9 +23,9 @@ pub fn summary(earlier: Run, new: Run, alignment: Alignment) -> Text {
   }
 
   for channel in alignment.channels { text.add("\n" + channel_summary(channel)) }
-  for channel in earlier.channels + new.channels {
-    if not alignment.channels.any(aligned => aligned.name == channel.name) {
-      text.add("\n{replace_control_chars(channel.name)}: not compared, since only one run has it\n")
+  for name in earlier.channel_names() + new.channel_names() {
+    if not alignment.channels.any(aligned => aligned.name == name) {
+      text.add("\n{replace_control_chars(name)}: not compared, since only one run has it\n")
     }
   }
 

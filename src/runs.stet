@@ -57,6 +57,8 @@ pub fn Run.start(self) -> Position { @positions[0] }
 
 pub fn Run.end(self) -> Position { @positions[@positions.size - 1] }
 
+pub fn Run.channel_names(self) -> List<Text> { @channels.map(channel => channel.name) }
+
 pub fn Run.find_channel(self, name: Str) -> Int? {
   @channels.find_where(channel => channel.name == name)
 }

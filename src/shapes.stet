@@ -10,6 +10,9 @@ pub const steps_per_cell = 40
 // Track geometry is measured every 250 mm. Finer steps would make a cell too short for its waves.
 const shortest_step = 250
 
+// A step of a denser run is averaged over at most this many places.
+const most_parts = 32
+
 // A sample's shape is how far it stands out from the samples up to this many steps away.
 const trend_steps = 10
 const fewest_trend_pairs = 3
@@ -43,10 +46,11 @@ pub fn shape(run: Run, channel: Int, grid: Grid, first: Int, count: Size) -> Lis
 // The mean reading over one step, in millionths. These are whole numbers, so that a level or
 // steadily rising signal has a shape of exactly 0.
 fn sample(run: Run, channel: Int, center: Millimeters, step: Millimeters) -> Int? {
-  parts = max(step / run.spacing, 1)
+  parts = (step / run.spacing).clamp(1, most_parts)
   var total: i128 = 0, found = 0
   for part in 0..parts {
-    if run.reading_at(channel, center + (2 * part + 1 - parts) * run.spacing / 2) is some(reading) {
+    if run.reading_at(channel, center + (2 * part + 1 - parts) * step / (2 * parts))
+        is some(reading) {
       total += reading.units
       found += 1
     }
