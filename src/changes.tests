@@ -154,3 +154,16 @@ test "a lone dip on smooth track is its own landmark, so its growth shows" {
   [change] = all_changes(alignment) else panic("there's one change")
   expect change.peak.kind() == :deterioration and change.from <= at <= change.to
 }
+
+test "a defect isn't called new where the earlier run has a hole" {
+  survey = Scenario { ..short, defects: [dip(200_000, 1000, 9.0, 9.0)] }.survey()
+  earlier = altered(survey.earlier, 0, (at, reading) => if (at - 200_000).abs() < 500 {
+    none
+  } else {
+    reading
+  })
+
+  alignment = aligned(Survey { ..survey, earlier })
+  expect alignment.coverage.ambiguous == []
+  expect all_changes(alignment) == [] and alignment.channels[0].unjudged >= 3
+}

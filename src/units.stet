@@ -23,8 +23,6 @@ pub fn reading_from_float(value: F64) -> Reading? {
   Reading.of(Amount.units(try (value * 1_000_000.0).round().to_int()))
 }
 
-pub fn to_float(amount: Amount) -> F64 { F64(amount.units) / 1_000_000.0 }
-
 pub fn meters_text(length: Millimeters) -> Text { Meters.units(length).text() }
 
 pub fn amount_text(amount: Amount) -> Text { amount.text().without_trailing_zeros() }
