@@ -21,3 +21,29 @@
 5. No change is ever claimed in an ambiguous stretch.
 6. A defect that has really grown still shows after alignment, however narrow it is.
 7. A defect that hasn't changed isn't reported just because the two runs are slightly out of line.
+
+## Other rules that a user would notice
+- Distances are rounded to the millimeter and readings to six places. Distances must be within a
+  million kilometers of 0, and readings within a billion.
+- A run whose distance falls or stands still is refused, so a run in the opposite direction has to
+  be turned around first.
+- Cells may be separated by commas, semicolons, tabs or bars. Numbers use a decimal point.
+- Two rows more than twice the run's median spacing apart have a hole between them. Holes are never
+  filled in.
+- Anchors may be in any order, and names may repeat. Two anchors that swap places by no more than
+  their tolerances explain don't contradict each other.
+- Beyond its outermost knots the mapping keeps its offset. In an ambiguous stretch it's a guess.
+- A flat, repetitive or reshaped stretch that's short enough for the drift to leave one match (about
+  50 m by default) isn't ambiguous. Nor is repetitive track so near an anchor that only one repeat
+  fits. A longer repetitive stretch is flagged: its repeats aren't counted through.
+- A hole that takes most of a cell from every channel is flagged as missing, with about a cell on
+  each side. Rows that are lost to a smaller hole, or in one channel, are counted as not compared.
+- An ambiguous stretch with several causes is given the commonest.
+- Matching uses waves shorter than about a cell, so a signal with only long waves counts as flat.
+- A constant difference between the runs is reported as a change. It isn't taken for a sensor's
+  bias, since gauge can really spread over a long stretch.
+- Changed readings within 1 m of each other that moved the same way are one change. Its size is
+  measured from the most alike of the nearby earlier readings, so it's the least that it can be.
+- For the same reason, the repair of a defect narrower than about a meter may not be listed.
+- A channel that only one run has is named in the report and not compared.
+- `--out` replaces its files one at a time, and refuses to replace an input.
