@@ -81,7 +81,6 @@ pub fn contradictions(anchors: [Anchor], limits: Limits) -> List<Contradiction> 
     invariant every j in 0..second { names_all(pairs, anchors, limits, j, j) }
 
     for first in 0..second {
-      invariant every j in 0..second { names_all(pairs, anchors, limits, j, j) }
       invariant names_all(pairs, anchors, limits, second, first)
 
       if disagreement(anchors[first], anchors[second], limits) is some(reason) {

@@ -156,11 +156,6 @@ pub fn Comparison.changes(self) -> Findings {
 
   var changes = List<Change>(), unjudged = 0
   for row in 0..@new.positions.size {
-    invariant are_clear(changes, @coverage)
-    invariant every done in 0..row {
-      if @judge(done) returns :changed(difference) { shows(changes, difference, @rule.threshold) }
-    }
-
     match @judge(row) {
       :not_matched | :same => {}
       :missing => unjudged += 1

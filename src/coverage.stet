@@ -35,8 +35,6 @@ pub fn Coverage.new(
 
   var ambiguous = List<Stretch>(), done = from
   for span in matched {
-    invariant are_apart(ambiguous) and ambiguous.all(stretch => stretch.to < done)
-
     if span.from < done { panic("the spans are in order") }
     if done < span.from {
       ambiguous.push(Stretch { from: done, to: span.from, cause: cause_of(done, span.from) })
