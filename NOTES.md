@@ -35,7 +35,8 @@
 - Beyond its outermost knots the mapping keeps its offset. In an ambiguous stretch it's a guess.
 - A flat, repetitive or reshaped stretch that's short enough for the drift to leave one match (about
   50 m by default) isn't ambiguous. Nor is repetitive track so near an anchor that only one repeat
-  fits. A longer repetitive stretch is flagged: its repeats aren't counted through.
+  fits. A longer repetitive stretch is flagged: its repeats aren't counted through. So is one where
+  more than five cells don't match, however little drift is allowed.
 - A hole that takes most of a cell from every channel is flagged as missing, with about a cell on
   each side. Rows that are lost to a smaller hole, or in one channel, are counted as not compared.
 - An ambiguous stretch with several causes is given the commonest.

@@ -205,3 +205,14 @@ test "any two runs get an answer that accounts for all of the track" (
   ambiguous = alignment.coverage.ambiguous.sum(stretch => stretch.to - stretch.from)
   expect matched + ambiguous == run.end() - run.start()
 }
+
+test "an odometer that strays and comes back is flagged, though so little drift is allowed" {
+  survey = Scenario { drift: 0 }.survey()
+  strayed: List<Position> =
+    survey.new.positions.map(at => at + max(200_000 - (at - 500_000).abs(), 0) / 100)
+  options = Options { limits: Limits { drift: 100 } }
+  alignment = align(survey.earlier, Run(strayed, survey.new.channels), survey.anchors, options)
+  expect alignment.coverage.ambiguous.map(stretch => stretch.cause) == [:mismatch]
+  expect alignment.coverage.uncertainty_at(500_000) is none
+  expect alignment.channels.all(channel => channel.changes.is_empty())
+}

@@ -85,9 +85,13 @@ fn Evidence.span_beyond(self, fix: Fix, end: Position) -> Span? {
   Span { from: min(fix.at, end), to: max(fix.at, end), uncertainty }
 }
 
+// A new defect can spoil a few cells. More than that suggests that the odometer has drifted further
+// than it's allowed to, and then the span's uncertainty means nothing.
 fn Evidence.is_trusted(self, span: Span) -> Bool {
-  span.uncertainty <= @search.max_uncertainty
-    and not @cells_between(span.from, span.to).any(cell => @lacks_readings(cell))
+  if span.uncertainty > @search.max_uncertainty { return false }
+  causes = @cells_between(span.from, span.to).map(cell => @cause_of(cell))
+  not causes.has(:missing)
+    and causes.count(cause => cause == :mismatch) <= matching.cells_per_window
 }
 
 // A cell can be pinned though a wheel slipped partway through it. So where matched track meets an
