@@ -1,4 +1,5 @@
 import ./coverage { Cause }
+import ./helpers { only_rows }
 import ./made_up { Patch, PatchKind, Scenario }
 import ./runs { Channel }
 import ./units { Position }
@@ -122,16 +123,6 @@ test "the resampled run lies on the earlier one, and is empty where the match is
         and (new - earlier).abs() < 0.2
     }
   }
-}
-
-fn only_rows(run: Run, keep: fn(Int) -> Bool) -> Run {
-  rows = List.filled_by(run.positions.size, row => row).filter(row => keep(row))
-  channels = run.channels.map(channel => Channel {
-    ..channel,
-    readings: rows.map(row => channel.readings[row]),
-  })
-
-  Run(rows.map(row => run.positions[row]), channels)
 }
 
 test "runs with different spacings are matched" {

@@ -1,5 +1,6 @@
 // These tests run the real main on a simulated machine.
 import server/scenarios { CommandResult, read_file, run_command, write_file }
+import ./helpers { Dropout }
 import ./made_up { Defect, Patch, Scenario }
 
 // The machine has a.csv, b.csv and posts.csv: 300 m of track with a grown dip and a hole.
@@ -149,5 +150,50 @@ test "the demo finds what it planted, and its files give the same answer again" 
     again =
       run_command("align made/made_up_earlier.csv made/made_up_new.csv made/made_up_anchors.csv")
     expect shown.stdout.starts_with(again.stdout + "\nThe truth about these made-up runs:\n")
+  })
+}
+
+// Aligns the demo's runs after a dropout, and gives the report to `check`. The tables go in out/.
+fn with_demo_report(dropout: Dropout, check: fn(Str)) {
+  survey = helpers.with_dropout(demo.scenario(1, 3_000_000, 3000).survey(), dropout)
+  scenarios.run(main, autostart: false, () => {
+    write_file("a.csv", inputs.run_text(survey.earlier))
+    write_file("b.csv", inputs.run_text(survey.new))
+    write_file("posts.csv", inputs.anchors_text(survey.anchors))
+    check(run_command("align a.csv b.csv posts.csv --out out").stdout)
+  })
+}
+
+test "rows that the new run lacks are counted, just as empty ones are" with scenarios {
+  recording = each(helpers.Recording.all)
+  with_demo_report(Dropout { pass: :new, recording, from: 1_763_000, to: 1_767_000 }, report => {
+    expect report == """
+      Matched 2420.000 m of the earlier run's 3000.000 m.
+      The new odometer's offset goes from 12.358 m to 15.907 m.
+
+      Ambiguous, so no change is claimed:
+        610.000 to 790.000 m: the signals are too flat to match
+        1210.000 to 1490.000 m: the signals repeat
+        2190.000 to 2310.000 m: readings are missing
+
+      level: 2 changes of 2 or more (nominal 0.002)
+        249.274 to 250.523 m: deterioration from -5.599 to -10.563 at 249.773 m
+        2598.284 to 2601.282 m: improvement from -11.505 to -3.323 at 2599.783 m
+        16 rows of matched track not compared, for lack of readings
+
+      gauge: 0 changes of 2 or more (nominal 1435.019)
+        16 rows of matched track not compared, for lack of readings
+
+      """
+  })
+}
+
+test "two lost rows are counted but one isn't, and the dip beside them still shows" with scenarios {
+  (from, to, mentions) = each((1_763_000, 1_763_500, 2), (1_763_090, 1_763_090, 0))
+  with_demo_report(Dropout { pass: :new, recording: :no_rows, from, to }, report => {
+    expect report.count("not compared") == mentions
+    expect report.count("  2 rows of matched track not compared, for lack of readings\n")
+      == mentions
+    expect report.contains("deterioration from -0.339 to -9.153 at 1750.0")
   })
 }
