@@ -1,6 +1,6 @@
 import ./coverage { Cause }
-import ./helpers { only_rows }
-import ./made_up { Patch, PatchKind, Scenario }
+import ./helpers { Dropout, Pass, only_rows, with_dropout }
+import ./made_up { Patch, PatchKind, Scenario, Survey }
 import ./runs { Channel }
 import ./units { Position }
 
@@ -206,4 +206,90 @@ test "an odometer that strays and comes back is flagged, though so little drift 
   expect alignment.coverage.ambiguous.map(stretch => stretch.cause) == [:mismatch]
   expect alignment.coverage.uncertainty_at(500_000) is none
   expect alignment.channels.all(channel => channel.changes.is_empty())
+}
+
+// Fills each of the run's holes with rows, one at a time, and counts those in matched track.
+fn lost_rows_in_matched_track(new: Run, alignment: Alignment) -> Int {
+  var count = 0
+  for row in 1..new.positions.size {
+    (from, length) = (new.positions[row - 1], new.positions[row] - new.positions[row - 1])
+    if length <= 2 * new.spacing { continue }
+    steps = (F64(length) / F64(new.spacing)).round().to_int() else panic("the hole is finite")
+    for step in 1..steps {
+      at = alignment.mapping.to_earlier(from + length * step / steps)
+      if alignment.coverage.uncertainty_at(at) is not none { count += 1 }
+    }
+  }
+
+  count
+}
+
+type Meter = Int where 0 <= it <= 200
+type LostRows = Int where 1 <= it <= 60
+type Holes = List<(Meter, LostRows)> where it.size <= 6
+
+// The earlier run is the shorter and has a flat patch, so that holes cross the ends of matched
+// track. After a hole, the new run's rows may be out of step with those before it.
+test "the new run's holes count as the rows that would fill them" (
+  seed: Int,
+  holes: Holes,
+  lag: u8,
+) {
+  patches: List<Patch> = [Patch { from: 60_000, to: 150_000, kind: :flat }]
+  scenario = Scenario { seed, length: 220_000, patches }
+  var survey = scenario.survey(), last = 0
+  for (meter, rows) in holes {
+    from = survey.new.start() + meter * 1000 + 250
+    survey = with_dropout(survey, Dropout {
+      pass: :new,
+      recording: :no_rows,
+      from,
+      to: from + rows * 250 - 1,
+    })
+
+    last = max(last, from)
+  }
+
+  lagged: List<Position> = survey.new.positions.map(at => if at >= last { at + lag } else { at })
+  new = Run(lagged, survey.new.channels)
+  alignment = align(only_rows(survey.earlier, row => 10 <= row <= 790), new, survey.anchors)
+  expected = lost_rows_in_matched_track(new, alignment)
+  expect alignment.channels.map(channel => channel.unjudged) == [expected, expected]
+}
+
+fn is_mentioned(alignment: Alignment, from: Int, to: Int) -> Bool {
+  alignment.coverage.ambiguity_between(from, to) is not none
+    or alignment.channels.all(channel => channel.unjudged > 0)
+}
+
+table Density | skip: Int {
+  fine        | 1
+  usual       | 5
+  coarse      | 10
+}
+
+// The new run stops short, so that the earlier one has track that's matched but has no new rows.
+test "no hole in either run is passed over in silence" (
+  seed: Int,
+  pass: Pass,
+  densities: (Density, Density),
+  place: u8,
+  rows: LostRows,
+) {
+  scenario = Scenario { seed, length: 80_000, spacing: 50, drift: 0 }
+  whole = scenario.survey()
+  survey = Survey {
+    ..whole,
+    earlier: only_rows(whole.earlier, row => row % densities.0.skip == 0),
+    new: only_rows(whole.new, row => row % densities.1.skip == 0 and row <= 1540),
+  }
+
+  // The hole is counted back from the run's end, and leaves its last row.
+  run = if pass == :new { survey.new } else { survey.earlier }
+  end = run.positions.size - 1 - place % 80
+  (from, to) = (run.positions[end - rows - 2], run.positions[end])
+  cut = with_dropout(survey, Dropout { pass, recording: :no_rows, from: from + 1, to: to - 1 })
+  alignment = align(cut.earlier, cut.new, cut.anchors, Options { limits: Limits { drift: 100 } })
+  offset = if pass == :new { scenario.start_offset } else { 0 }
+  expect is_mentioned(alignment, from - offset, to - offset)
 }
