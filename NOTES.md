@@ -21,6 +21,8 @@
 5. No change is ever claimed in an ambiguous stretch.
 6. A defect that has really grown still shows after alignment, however narrow it is.
 7. A defect that hasn't changed isn't reported just because the two runs are slightly out of line.
+8. A hole in either run, in track that the earlier run spans, is never passed over in silence: it's
+   in an ambiguous stretch, or it's counted as not compared.
 
 ## Other rules that a user would notice
 - Distances are rounded to the millimeter and readings to six places. Distances must be within a
@@ -39,6 +41,11 @@
   more than five cells don't match, however little drift is allowed.
 - A hole that takes most of a cell from every channel is flagged as missing, with about a cell on
   each side. Rows that are lost to a smaller hole, or in one channel, are counted as not compared.
+- A hole in the new run counts as the rows that would fill it: its length over the run's median
+  spacing, rounded with a half going up, less one. They're spread evenly, and those in matched track
+  are counted in every compared channel.
+- A hole in the earlier run counts as the new run's rows that it leaves nothing to compare with. If
+  there are none, as where the new run is coarser or has ended, it counts as its own lost rows.
 - An ambiguous stretch with several causes is given the commonest.
 - Matching uses waves shorter than about a cell, so a signal with only long waves counts as flat.
 - A constant difference between the runs is reported as a change. It isn't taken for a sensor's

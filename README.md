@@ -53,6 +53,9 @@ found, 1 if anchors contradict each other, 2 for bad input and 3 if output could
 An ambiguous stretch is unknown, and not sound. "No match within the allowed drift" deserves a look:
 it means a wrong anchor, a wheel slip, too small a `--drift`, or track that has wholly changed shape.
 
+A dropout is a few meters of empty cells, or of no rows at all, in either run. If it's too short to
+make a stretch ambiguous, each channel says how many "rows of matched track" were "not compared".
+
 ## The library
 
 src/aligner.stet is the entry, and only src/main.stet touches files. Distances are whole millimeters,
@@ -116,4 +119,5 @@ Only tested:
 - That the match is right, that the true offset is within the uncertainty, and that flat, repetitive
   and missing stretches are flagged while ordinary track isn't. These are statistical. They were
   tuned and tested on made-up track, and never on a real car's data.
+- That every hole is flagged or counted, and the count of rows that weren't compared.
 - The resampled values, reading and writing CSV, the report and the command.

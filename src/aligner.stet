@@ -5,6 +5,7 @@ import ./chain
 import ./changes { Change, Comparison, Rule, Threshold }
 import ./confidence
 import ./coverage { Coverage }
+import ./holes
 import ./mapping { Mapping }
 import ./matching { ChannelPair, Search }
 import ./resampling
@@ -29,7 +30,7 @@ pub data AlignedChannel {
   rule: Rule,
   resampled: List<Reading?>,  // the new run's readings, at the earlier run's rows
   changes: List<Change>,
-  unjudged: Int,  // new readings in matched track that couldn't be judged, for lack of a reading
+  unjudged: Int,  // rows of matched track, present or lost, that lacked a reading to judge by
 }
 
 pub type Alignment {
@@ -86,6 +87,7 @@ pub fn align(
   pins = chain.longest_chain(cells.filter_map(cell => cell.pin()), options.limits)
   fitted = chain.mapping_through(pins, corridor, pin_reach: 2 * grid.cell())
   coverage = confidence.assess(search, cells, pins, fitted)
+  lost_rows = holes.lost_rows(earlier, new, fitted, coverage)
   var found = List<AlignedChannel>()
   for channel in channels {
     rule = options.rule_for(earlier, channel.earlier)
@@ -95,7 +97,7 @@ pub fn align(
       rule,
       resampled: resampling.resample(new, channel.new, earlier.positions, fitted, coverage),
       changes: findings.changes,
-      unjudged: findings.unjudged,
+      unjudged: findings.unjudged + lost_rows,
     })
   }
 

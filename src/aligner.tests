@@ -257,6 +257,39 @@ test "the new run's holes count as the rows that would fill them" (
   expect alignment.channels.map(channel => channel.unjudged) == [expected, expected]
 }
 
+test "a hole in the earlier run is counted once" {
+  survey = Scenario { length: 100_000, drift: 0 }.survey()
+  cut = with_dropout(survey, Dropout {
+    pass: :earlier,
+    recording: :no_rows,
+    from: 98_000,
+    to: 99_000,
+  })
+
+  // The new run has no rows there, since it has ended or has a hole of its own.
+  (from, to, rows) = each((97_000, 100_000, 5), (97_000, 99_500, 11))
+  both = with_dropout(cut, Dropout {
+    pass: :new,
+    recording: :no_rows,
+    from: from + 12_340,
+    to: to + 12_340,
+  })
+
+  expect align(both.earlier, both.new, both.anchors).channels.map(channel => channel.unjudged)
+    == [rows, rows]
+
+  // Here it has, so those are counted, as they are if the earlier run's cells are empty.
+  blank = with_dropout(survey, Dropout {
+    pass: :earlier,
+    recording: :empty_cells,
+    from: 98_000,
+    to: 99_000,
+  })
+
+  expect align(cut.earlier, cut.new, cut.anchors).channels[0].unjudged
+    == align(blank.earlier, blank.new, blank.anchors).channels[0].unjudged
+}
+
 fn is_mentioned(alignment: Alignment, from: Int, to: Int) -> Bool {
   alignment.coverage.ambiguity_between(from, to) is not none
     or alignment.channels.all(channel => channel.unjudged > 0)

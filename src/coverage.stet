@@ -63,6 +63,12 @@ pub fn Coverage.ambiguity_between(self, from: Millimeters, to: Millimeters) -> S
   if stretch.from <= to { stretch } else { none }
 }
 
+// All the ambiguous stretches that touch the track from `from` to `to`.
+pub fn Coverage.stretches_between(self, from: Millimeters, to: Millimeters) -> [Stretch] {
+  rest = @ambiguous[@ambiguous.partition_point(stretch => stretch.to < from)..]
+  rest[..rest.partition_point(stretch => stretch.from <= to)]
+}
+
 // How far off the mapping may be here. Returns none in an ambiguous stretch, or outside the run.
 pub fn Coverage.uncertainty_at(self, at: Millimeters) -> Millimeters? {
   claim if result is not none { @is_clear(at, at) }

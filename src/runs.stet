@@ -18,6 +18,16 @@ pub type Run {
   claim every i in 1..@positions.size { @positions[i - 1] < @positions[i] }
   claim every channel in @channels { channel.readings.size == @positions.size }
 
+// Track between two rows, and how many more would fill it at the run's usual spacing.
+pub data Hole { from: Position, to: Position, rows: Size }
+
+// Where one of the lost rows would be if they were spread evenly. The first is row 0.
+pub fn Hole.position(self, row: Int) -> Millimeters {
+  require 0 <= row < @rows
+
+  @from + ((@to - @from).mul_div(row + 1, @rows + 1, :floor) else panic("the row is in the hole"))
+}
+
 pub type InvalidRun =
   | too_short
   | not_increasing(index: Int)
@@ -105,8 +115,7 @@ pub fn Run.readings_around(
     }
   }
 
-  first = max(@last_row_up_to(from), 0)
-  last = min(@last_row_up_to(to - 1) + 1, @positions.size - 1)
+  (first, last) = @rows_around(from, to)
   var found = List<Reading>()
   for row in first..last + 1 {
     invariant every done in first..row {
@@ -118,6 +127,28 @@ pub fn Run.readings_around(
   }
 
   found
+}
+
+// The last row at or before `from` and the first at or after `to`, or as far as the run goes.
+pub fn Run.rows_around(self, from: Millimeters, to: Millimeters) -> (Int, Int) {
+  (max(@last_row_up_to(from), 0), min(@last_row_up_to(to - 1) + 1, @positions.size - 1))
+}
+
+pub fn Run.holes(self) -> List<Hole> {
+  var holes = List<Hole>()
+  for row in 0..@positions.size - 1 {
+    if @hole_after(row) is some(hole) { holes.push(hole) }
+  }
+
+  holes
+}
+
+pub fn Run.hole_after(self, row: Int) -> Hole? {
+  if not @has_gap_after(row) { return none }
+  (from, to) = (@positions[row], @positions[row + 1])
+
+  // The number of spacings is rounded to the nearest, with a half going up.
+  Hole { from, to, rows: (2 * (to - from) + @spacing) / (2 * @spacing) - 1 }
 }
 
 fn Run.last_row_up_to(self, at: Millimeters) -> Int {

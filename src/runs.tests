@@ -23,6 +23,12 @@ test "nothing is made up outside the run, beside a missing reading or across los
   expect run.reading_at(0, 750) == 4.0
 }
 
+test "a hole has the rows that would fill it at the usual spacing, with a half going up" {
+  (length, rows) = each((500, none), (501, 1), (624, 1), (625, 2), (750, 2), (4250, 16))
+  run = Run([0, 250, 500, 750, 750 + length], [])
+  expect run.holes().first()?.rows == rows
+}
+
 test "the median leaves out missing readings" {
   run = Run([0, 1, 2, 3], [level([9.0, none, 1.0, 2.0])])
   expect run.median_reading(0) == 2.0
