@@ -197,3 +197,31 @@ test "two lost rows are counted but one isn't, and the dip beside them still sho
     expect report.contains("deterioration from -0.339 to -9.153 at 1750.0")
   })
 }
+
+test "a short dropout is reported as missing readings, and not as flat track" with scenarios {
+  (dropout, from, to) = each(
+    (Dropout { pass: :new, recording: :empty_cells, from: 1_760_000, to: 1_772_000 }, 1740, 1770),
+    (Dropout { pass: :new, recording: :no_rows, from: 1_760_000, to: 1_772_000 }, 1740, 1770),
+    (Dropout { pass: :earlier, recording: :no_rows, from: 1_744_000, to: 1_756_000 }, 1730, 1770),
+    (Dropout { pass: :new, recording: :empty_cells, from: 1_755_000, to: 1_775_000 }, 1730, 1770),
+  )
+
+  with_demo_report(dropout, report => {
+    expect report.contains("\n  {from}.000 to {to}.000 m: readings are missing\n")
+    expect not report.contains("not compared")
+    expect lines_of("out/ambiguous.csv")[1..] == [
+      "610.000,790.000,flat",
+      "1210.000,1490.000,repetitive",
+      "{from}.000,{to}.000,missing",
+      "2190.000,2310.000,missing",
+    ]
+  })
+}
+
+test "a flat patch with a dropout in it is still reported as flat" with scenarios {
+  dropout = Dropout { pass: :new, recording: :empty_cells, from: 660_000, to: 672_000 }
+  with_demo_report(dropout, report => {
+    expect report.contains("\n  610.000 to 790.000 m: the signals are too flat to match\n")
+    expect not report.contains("not compared")
+  })
+}
