@@ -8,6 +8,12 @@
   a threshold, and ends up further from its channel's nominal value. The nominal is one number, so
   a channel whose design value varies along the line, such as cant, has to be given as its
   deviation from the design.
+- **Would the track in a dropout have matched?** The readings are gone, so that's estimated, and
+  rule 9 can't be certain. In a close call, such as a flat patch of 50 to 130 m with a dropout in
+  it, the estimate leans toward "missing", since that only costs another run.
+- **What if a dropout takes the one landmark from a long flat stretch?** The bit around the landmark
+  would have matched, but a mostly flat stretch keeps its cause, and a stretch has only one. Here
+  it's "missing" if most of the stretch would have matched, and otherwise flat.
 
 ## Rules that must always hold
 1. Two points never swap places: what comes first along the track in one run never comes second in
@@ -23,6 +29,7 @@
 7. A defect that hasn't changed isn't reported just because the two runs are slightly out of line.
 8. A hole in either run, in track that the earlier run spans, is never passed over in silence: it's
    in an ambiguous stretch, or it's counted as not compared.
+9. Track that would match but for lost readings is never called flat.
 
 ## Other rules that a user would notice
 - Distances are rounded to the millimeter and readings to six places. Distances must be within a
@@ -46,7 +53,12 @@
   are counted in every compared channel.
 - A hole in the earlier run counts as the new run's rows that it leaves nothing to compare with. If
   there are none, as where the new run is coarser or has ended, it counts as its own lost rows.
-- An ambiguous stretch with several causes is given the commonest.
+- An ambiguous stretch with several causes is given the commonest. All the track that would match
+  but for a dropout counts as missing, even if it's a flat patch short enough to bridge, and even if
+  only the channels that have shape were lost.
+- Lost track counts as flat if the other run shows no waves there and it's beside flat track. It
+  counts as repetitive or mismatched if the track on both sides is. Track that the new run never
+  reached is missing.
 - Matching uses waves shorter than about a cell, so a signal with only long waves counts as flat.
 - A constant difference between the runs is reported as a change. It isn't taken for a sensor's
   bias, since gauge can really spread over a long stretch.

@@ -55,6 +55,8 @@ it means a wrong anchor, a wheel slip, too small a `--drift`, or track that has 
 
 A dropout is a few meters of empty cells, or of no rows at all, in either run. If it's too short to
 make a stretch ambiguous, each channel says how many "rows of matched track" were "not compared".
+A stretch that's ambiguous only because of one says "readings are missing", so measure it again. One
+that's mostly flat, repetitive or mismatched anyway keeps that cause.
 
 ## The library
 
@@ -92,8 +94,10 @@ fn main() {
 3. The mapping is fitted through the longest chain of pins that agree (chain.stet, mapping.stet).
 4. The confidence measure is an uncertainty in meters: how far the plausible offsets reach from the
    mapping, plus what the drift allows between pins. Too much is ambiguous (confidence.stet).
+   The cause allows for what the cells in and beside a dropout would have shown (dropouts.stet).
 5. Each of the new run's own readings is compared with all the earlier ones that could be the same
    place. So slight misalignment isn't a change, and resampling can't blunt a spike (changes.stet).
+   Rows that are absent are counted with those that couldn't be compared (holes.stet).
 
 On four cores, 1,000 km of two channels (4 million rows a run) takes about 6 s and 450 MB with an
 anchor every kilometer. Time grows with the square of the distance from an anchor: with only one,
@@ -119,5 +123,6 @@ Only tested:
 - That the match is right, that the true offset is within the uncertainty, and that flat, repetitive
   and missing stretches are flagged while ordinary track isn't. These are statistical. They were
   tuned and tested on made-up track, and never on a real car's data.
+- The cause that's given for a stretch with a dropout, which is statistical too.
 - That every hole is flagged or counted, and the count of rows that weren't compared.
 - The resampled values, reading and writing CSV, the report and the command.

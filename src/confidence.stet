@@ -1,6 +1,7 @@
 // Decides where the mapping can be trusted: between pins that it passes close to, as long as the
 // allowed drift leaves it no room to stray between them.
 import ./coverage { Cause, Coverage, Span }
+import ./dropouts
 import ./mapping { Mapping }
 import ./matching { Cell, Pin, Search }
 import ./units { Millimeters, Position }
@@ -18,14 +19,15 @@ data Fix { at: Position, uncertainty: Millimeters }
 
 pub fn assess(search: Search, cells: [Cell], pins: [Pin], mapping: Mapping) -> Coverage {
   evidence = Evidence { search, cells, mapping }
-  fixes = evidence.with_flat_neighbors(pins.filter_map(pin => evidence.fix_at(pin)))
-  trusted = evidence.spans_between(fixes).filter(span => evidence.is_trusted(span))
-  matched = evidence.without_loose_ends(trusted)
+  fixes = pins.filter_map(pin => evidence.fix_at(pin))
+  measured = evidence.trusted_spans(fixes).filter(span => evidence.has_readings(span))
+  matched = evidence.without_loose_ends(measured)
+  real_causes = evidence.real_causes(fixes, matched)
   Coverage(
     search.earlier.start(),
     search.earlier.end(),
     matched,
-    (from, to) => evidence.cause_between(from, to),
+    (from, to) => evidence.cause_between(from, to, real_causes),
   )
 }
 
@@ -39,6 +41,10 @@ fn Evidence.fix_at(self, pin: Pin) -> Fix? {
   } else {
     none
   }
+}
+
+fn Evidence.trusted_spans(self, fixes: [Fix]) -> List<Span> {
+  @spans_between(@with_flat_neighbors(fixes)).filter(span => @is_trusted(span))
 }
 
 // Adds a looser fix in each flat cell beside one. Nothing there speaks against the match, and
@@ -89,9 +95,12 @@ fn Evidence.span_beyond(self, fix: Fix, end: Position) -> Span? {
 // than it's allowed to, and then the span's uncertainty means nothing.
 fn Evidence.is_trusted(self, span: Span) -> Bool {
   if span.uncertainty > @search.max_uncertainty { return false }
-  causes = @cells_between(span.from, span.to).map(cell => @cause_of(cell))
-  not causes.has(:missing)
-    and causes.count(cause => cause == :mismatch) <= matching.cells_per_window
+  mismatches = @cells_between(span.from, span.to).count(cell => @cause_of(cell) == :mismatch)
+  mismatches <= matching.cells_per_window
+}
+
+fn Evidence.has_readings(self, span: Span) -> Bool {
+  not @cells_between(span.from, span.to).any(cell => @lacks_readings(cell))
 }
 
 // A cell can be pinned though a wheel slipped partway through it. So where matched track meets an
@@ -111,8 +120,34 @@ fn Evidence.without_loose_ends(self, spans: [Span]) -> List<Span> {
   kept
 }
 
-fn Evidence.cause_between(self, from: Millimeters, to: Millimeters) -> Cause {
-  causes = @cells_between(from, to).map(cell => @cause_of(cell))
+// For each cell, its real cause, or none if no dropout has hidden that. A dropout costs more track
+// than its own cells. So the spans are worked out again with a good fix for each pin that it
+// spoiled, and all the track that would then be matched is put down to missing readings.
+fn Evidence.real_causes(self, fixes: [Fix], matched: [Span]) -> List<Cause?> {
+  var causes = dropouts.real_causes(@search, @cells, @mapping, matched), hoped_for = copy fixes
+  for i, cell in @cells {
+    if causes[i] == :missing {
+      hoped_for.push(Fix { at: cell.at, uncertainty: @search.grid.step() / 2 })
+    }
+  }
+
+  matchable = @without_loose_ends(@trusted_spans(hoped_for))
+  for i, cell in @cells {
+    if coverage.covers(matchable, cell.at) { causes[i] = :missing }
+  }
+
+  causes
+}
+
+fn Evidence.cause_between(
+  self,
+  from: Millimeters,
+  to: Millimeters,
+  real_causes: [Cause?],
+) -> Cause {
+  first = @cells.partition_point(cell => cell.at <= from)
+  cells = @cells_between(from, to)
+  causes = List.filled_by(cells.size, i => real_causes[first + i] else @cause_of(cells[i]))
   cells_without_rows = max((to - from) / @search.grid.cell() - causes.size, 0)
   Cause.all.max_by(
     cause => causes.count(each => each == cause)

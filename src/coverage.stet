@@ -8,7 +8,7 @@ pub table Cause | description: Str {
   mismatch      | "no match within the allowed drift"
 }
 
-// An ambiguous stretch, which includes both its ends. It has its commonest cause.
+// An ambiguous stretch, which includes both its ends. It has the commonest of its cells' causes.
 pub data Stretch { from: Millimeters, to: Millimeters, cause: Cause }
 
 // A matched piece of track, where the mapping is off by no more than `uncertainty`.
@@ -22,6 +22,11 @@ spec fn are_apart(stretches: [Stretch]) -> Bool {
   every j in 0..stretches.size {
     stretches[j].from <= stretches[j].to and every i in 0..j { stretches[i].to < stretches[j].from }
   }
+}
+
+// Whether one of the spans, which are in order, includes this place.
+pub fn covers(spans: [Span], at: Millimeters) -> Bool {
+  spans.get(spans.partition_point(span => span.to < at)) is some(span) and span.from <= at
 }
 
 // Whatever the spans leave uncovered between `from` and `to` is ambiguous.

@@ -9,7 +9,7 @@ import ./shapes { Grid, Target, cell_at, steps_per_cell, ticks_per_step }
 import ./units { Millimeters, Position }
 
 // A cell's window is itself and this many cells on each side.
-const neighbors = 2
+pub const neighbors = 2
 pub const cells_per_window = 2 * neighbors + 1
 
 // Cells are worked on in blocks, which bounds the memory and lets the cores share them.

@@ -73,6 +73,10 @@ pub fn Run.find_channel(self, name: Str) -> Int? {
   @channels.find_where(channel => channel.name == name)
 }
 
+pub fn Run.has_readings(self, channel: Int) -> Bool {
+  @channels[channel].readings.any(reading => reading is not none)
+}
+
 // The middle one of a channel's readings, or none if it has none.
 pub fn Run.median_reading(self, channel: Int) -> Reading? {
   present = @channels[channel].readings.filter_map(reading => reading?.units)
@@ -132,6 +136,20 @@ pub fn Run.readings_around(
 // The last row at or before `from` and the first at or after `to`, or as far as the run goes.
 pub fn Run.rows_around(self, from: Millimeters, to: Millimeters) -> (Int, Int) {
   (max(@last_row_up_to(from), 0), min(@last_row_up_to(to - 1) + 1, @positions.size - 1))
+}
+
+// How much of the track from `from` to `to` the channel has readings for.
+pub fn Run.measured_length(self, channel: Int, from: Millimeters, to: Millimeters) -> Millimeters {
+  readings = @channels[channel].readings
+  (first, last) = @rows_around(from, to)
+  var length = 0
+  for row in first..last {
+    if readings[row] is not none and readings[row + 1] is not none and not @has_gap_after(row) {
+      length += min(@positions[row + 1], to) - max(@positions[row], from)
+    }
+  }
+
+  length
 }
 
 pub fn Run.holes(self) -> List<Hole> {

@@ -29,6 +29,14 @@ test "a hole has the rows that would fill it at the usual spacing, with a half g
   expect run.holes().first()?.rows == rows
 }
 
+test "the measured length leaves out holes, missing readings and track outside the run" {
+  run = Run([0, 250, 500, 750, 1000, 3000, 3250], [level([1.0, 2.0, none, 4.0, 5.0, 6.0, 7.0])])
+  expect run.measured_length(0, -100, 4000) == 750
+  expect run.measured_length(0, 100, 800) == 200
+  expect run.measured_length(0, 1000, 3000) == 0
+  expect run.measured_length(0, -900, -100) == 0 and run.measured_length(0, 4000, 5000) == 0
+}
+
 test "the median leaves out missing readings" {
   run = Run([0, 1, 2, 3], [level([9.0, none, 1.0, 2.0])])
   expect run.median_reading(0) == 2.0
