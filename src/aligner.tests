@@ -353,6 +353,20 @@ test "track that's ambiguous only because of dropouts has the cause missing" (
   expect causes_of(survey).all(cause => cause == :missing)
 }
 
+test "dropouts close together don't pass for track that has changed shape" {
+  var survey = Scenario { ..in_step, seed: 0, length: 325_000 }.survey()
+  for (pass, from, to) in [
+    (Pass.new, 0, 33_800),
+    (:new, 50_000, 84_800),
+    (:new, 100_000, 139_300),
+    (:earlier, 150_000, 164_000),
+  ] {
+    survey = with_dropout(survey, Dropout { pass, recording: :no_rows, from, to })
+  }
+
+  expect causes_of(survey) == [:missing]
+}
+
 test "a long patch keeps its own cause with a dropout in it" (
   seed: Int,
   kind: PatchKind,

@@ -44,7 +44,8 @@ pub fn real_causes(
   for group in is_in_doubt.chunks_by(doubt => doubt) {
     (first, end) = (causes.size, causes.size + group.size)
     if group[0] {
-      sides = [first - 2, first - 1, end, end + 1].filter_map(i => cells.get(i)?.finding)
+      beside = [first - 2, first - 1, end, end + 1].filter(i => is_in_doubt.get(i) == false)
+      sides = beside.map(i => cells[i].finding)
       for cause in causes_in_doubt(losses[first..end], sides) { causes.push(cause) }
     } else {
       causes.grow_to(end, none)
@@ -55,7 +56,7 @@ pub fn real_causes(
 }
 
 // Takes the cells of a dropout, with any that seem flat beside it, and what was found in the two
-// cells on each side of those.
+// cells on each side of those, unless they're in doubt too.
 fn causes_in_doubt(losses: [Loss], sides: [matching.Finding]) -> List<Cause> {
   repeats = sides.any(side => side is :repetitive)
 
