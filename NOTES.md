@@ -10,7 +10,8 @@
   deviation from the design.
 - **Would the track in a dropout have matched?** The readings are gone, so that's estimated, and
   rule 9 can't be certain. In a close call, such as a flat patch of 50 to 130 m with a dropout in
-  it, the estimate leans toward "missing", since that only costs another run.
+  it, the estimate leans toward "missing", since that only costs another run. But about 1 in 100
+  such patches is called flat though it would just have matched.
 - **What if a dropout takes the one landmark from a long flat stretch?** The bit around the landmark
   would have matched, but a mostly flat stretch keeps its cause, and a stretch has only one. Here
   it's "missing" if most of the stretch would have matched, and otherwise flat.

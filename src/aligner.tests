@@ -411,6 +411,12 @@ test "flat track that would match but for a dropout isn't called flat" {
   expect causes_of(with_dropout(survey, dropout)) == [:missing]
 }
 
+test "flat track is still flat if a run loses a quarter of its rows all through it" {
+  whole =
+    Scenario { ..in_step, patches: [Patch { from: 100_000, to: 300_000, kind: :flat }] }.survey()
+  expect causes_of(Survey { ..whole, new: only_rows(whole.new, row => row % 8 < 6) }) == [:flat]
+}
+
 fn with_gauge(run: Run, reading: units.Reading?) -> Run {
   gauge = Channel { name: "gauge", readings: List.filled(run.positions.size, reading) }
   Run(run.positions, [run.channels[0], gauge])

@@ -1,5 +1,6 @@
 // A dropout misleads matching, in its own cells and in those beside them. This works out what they
 // would have shown, whichever run lost the readings, and whether its rows are empty or absent.
+import parallel
 import ./coverage { Cause, Span }
 import ./mapping { Mapping }
 import ./matching { Cell, ChannelPair, Search, neighbors }
@@ -8,7 +9,10 @@ import ./shapes { Grid, steps_per_cell }
 import ./units { Millimeters }
 
 // A channel that has this much of a cell's readings nearly always matches as if it had them all.
-const enough_percent = 80
+const percent_to_match = 80
+
+// If it has no waves, this much is enough to show that there was nothing to match.
+const percent_to_be_flat = 60
 
 type Loss =
   | harmless  // what's left is enough to judge the cell by
@@ -28,7 +32,7 @@ pub fn real_causes(
     pair => search.earlier.has_readings(pair.earlier) or search.new.has_readings(pair.new)
   )
 
-  losses = cells.map(cell => {
+  losses = parallel.map(cells, cell => {
     // No dropout makes ordinary track seem to repeat.
     is_sure = cell.finding is :repetitive or coverage.covers(matched, cell.at)
     if is_sure { Loss.harmless } else { loss_in(cell, search, channels, mapping) }
@@ -78,34 +82,36 @@ fn loss_in(cell: Cell, search: Search, channels: [ChannelPair], mapping: Mapping
   (from, to) = (cell.at - half, min(cell.at + half, search.earlier.end()))
   (new_from, new_to) = (mapping.to_new(from), mapping.to_new(to))
 
-  // For each channel, the runs that have enough of it.
-  measured = channels.map(pair => {
-    earlier = Piece { run: search.earlier, channel: pair.earlier, from, to }
-    new = Piece { run: search.new, channel: pair.new, from: new_from, to: new_to }
-    [earlier, new].filter(piece => piece.is_measured())
+  pairs = channels.map(pair => Pieces {
+    earlier: Piece { run: search.earlier, channel: pair.earlier, from, to },
+    new: Piece { run: search.new, channel: pair.new, from: new_from, to: new_to },
   })
 
-  if measured.all(is_in_both) { return :harmless }
+  if pairs.all(pair => pair.both_have(percent_to_match)) { return :harmless }
 
   // The channels that may have waves decide, and one of them that's in both runs is enough.
-  wavy = measured.filter(
-    pieces => pieces.is_empty() or pieces.any(piece => piece.has_waves(search.grid))
-  )
-
+  wavy = pairs.filter(pair => pair.may_have_waves(search.grid))
   if not wavy.is_empty() {
-    return if wavy.any(is_in_both) { :harmless } else { :telling }
+    return if wavy.any(pair => pair.both_have(percent_to_match)) { :harmless } else { :telling }
   }
 
-  if measured.any(is_in_both) { :harmless } else { :quiet }
+  if pairs.any(pair => pair.both_have(percent_to_be_flat)) { :harmless } else { :quiet }
 }
 
-fn is_in_both(pieces: List<Piece>) -> Bool { pieces.size == 2 }
+data Pieces { earlier: Piece, new: Piece }
+
+fn Pieces.both_have(self, percent: Int) -> Bool { @earlier.has(percent) and @new.has(percent) }
+
+fn Pieces.may_have_waves(self, grid: Grid) -> Bool {
+  measured = [@earlier, @new].filter(piece => piece.has(percent_to_match))
+  measured.is_empty() or measured.any(piece => piece.has_waves(grid))
+}
 
 // One channel of one run, over one cell, on that run's own odometer.
 data Piece { run: read Run, channel: Int, from: Millimeters, to: Millimeters }
 
-fn Piece.is_measured(self) -> Bool {
-  100 * @run.measured_length(@channel, @from, @to) >= enough_percent * (@to - @from)
+fn Piece.has(self, percent: Int) -> Bool {
+  100 * @run.measured_length(@channel, @from, @to) >= percent * (@to - @from)
 }
 
 fn Piece.has_waves(self, grid: Grid) -> Bool {
