@@ -1,6 +1,6 @@
 #!/bin/sh
 # Aligns 200 km of made-up track, 800,000 rows a run, from files: first with an anchor every
-# kilometer, and then with one at each end and one in the middle.
+# kilometer, then with one at each end and one in the middle, and then with thousands of holes.
 set -eu
 
 expect_findings() {
@@ -23,3 +23,15 @@ expect_findings made
 awk 'NR == 1 || NR % 100 == 2' made/made_up_anchors.csv > few.csv
 "$PROGRAM" align made/made_up_earlier.csv made/made_up_new.csv few.csv --out sparse > /dev/null
 expect_findings sparse
+
+# Every 100 m, the new run loses 15 m and, 50 m on, another 1 m: as holes, and as empty cells.
+lost='NR % 400 >= 100 && NR % 400 < 160 || NR % 400 >= 360 && NR % 400 < 364'
+awk "!($lost)" made/made_up_new.csv > holes.csv
+awk -F, "$lost"' { print $1 ",,"; next } { print }' made/made_up_new.csv > empty.csv
+for run in holes empty; do
+  "$PROGRAM" align made/made_up_earlier.csv $run.csv made/made_up_anchors.csv > $run.txt
+done
+
+cmp holes.txt empty.txt
+[ "$(grep -c 'too flat' holes.txt)" -eq 1 ] || { echo "holes: only one patch is flat"; exit 1; }
+[ "$(grep -c ' 8,764 rows of matched' holes.txt)" -eq 2 ] || { grep 'rows of' holes.txt; exit 1; }
