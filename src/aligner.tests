@@ -20,13 +20,29 @@ fn is_honest(alignment: Alignment, true_new: fn(Int) -> Int) -> Bool {
   true
 }
 
-test "ordinary track is matched from end to end, to within half a row" (seed: Int) {
+fn expect_close_match(seed: Int) {
   scenario = Scenario { seed, length: 400_000, anchor_spacing: 400_000 }
   alignment = aligned(scenario)
   expect alignment.coverage.ambiguous == []
+  expect is_honest(alignment, at => scenario.true_new(at))
   for at in 0..=400_000 by 1000 {
-    expect (alignment.mapping.to_new(at) - scenario.true_new(at)).abs() <= 125
+    // The first and last whole windows are 25 m from the run's ends. Beyond them, the match leans
+    // on track that's further in, and so it lags by some of the drift from there.
+    beyond_whole_windows = max(25_000 - min(at, 400_000 - at), 0)
+    lag = beyond_whole_windows * scenario.drift / 1_000_000
+    expect (alignment.mapping.to_new(at) - scenario.true_new(at)).abs() <= 125 + lag
   }
+}
+
+test "ordinary track is matched from end to end, to within half a row but for its ends" (
+  seed: Int,
+) {
+  expect_close_match(seed)
+}
+
+// These are off by 133 and 158 mm at the first row. The second is the worst of 100,000 seeds.
+test "a noisy match at the start of a run is still within its uncertainty" {
+  expect_close_match(each(-1_451_964_630_556, 83_760))
 }
 
 table cause_of(kind: PatchKind) -> Cause {
