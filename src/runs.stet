@@ -111,10 +111,20 @@ pub fn Run.readings_around(
 ) -> List<Reading>? {
   require from <= to
 
+  claim (result is none) == @lacks_readings(channel, from, to)
   claim if result is some(found) {
     every row in 0..@positions.size {
-      if from <= @positions[row] <= to {
-        @channels[channel].readings[row] is some(reading) and found.has(reading)
+      if @is_around(row, from, to) {
+        @reading(channel, row) is some(reading) and found.has(reading)
+      }
+    }
+  }
+
+  // A reading from further away could hide a defect's growth.
+  claim if result is some(found) {
+    found.size >= 1 and every reading in found {
+      any row in 0..@positions.size {
+        @is_around(row, from, to) and @reading(channel, row) == reading
       }
     }
   }
@@ -126,6 +136,10 @@ pub fn Run.readings_around(
       @channels[channel].readings[done] is some(reading) and found.has(reading)
     }
 
+    invariant found.size == row - first
+    invariant every i in 0..found.size { @reading(channel, first + i) == found[i] }
+    invariant every done in first..min(row, last) { not @has_hole_after(done) }
+
     if row < last and @has_gap_after(row) { return none }
     found.push(try @channels[channel].readings[row])
   }
@@ -133,8 +147,49 @@ pub fn Run.readings_around(
   found
 }
 
+pub spec fn Run.reading(self, channel: Int, row: Int) -> Reading? {
+  try (try @channels.get(channel)).readings.get(row)
+}
+
+// The row is from `from` to `to`, or else no other row is between it and that track.
+pub spec fn Run.is_around(self, row: Int, from: Int, to: Int) -> Bool {
+  0 <= row < @positions.size
+    and (row == 0 or @positions[row - 1] < to)
+    and (row == @positions.size - 1 or from < @positions[row + 1])
+}
+
+pub spec fn Run.has_hole_after(self, row: Int) -> Bool {
+  0 <= row < @positions.size - 1 and @positions[row + 1] - @positions[row] > 2 * @spacing
+}
+
+// A row around this track has no reading, or a hole overlaps it.
+pub spec fn Run.lacks_readings(self, channel: Int, from: Int, to: Int) -> Bool {
+  any row in 0..@positions.size {
+    (@is_around(row, from, to) and @reading(channel, row) is none)
+      or (@has_hole_after(row) and @positions[row] < to and from < @positions[row + 1])
+  }
+}
+
+// The rows around some of the run's track include all that are in it. Unless a hole overlaps it,
+// none of them is as much as two spacings away.
+pub proof fn rows_around_are_near(run: Run, channel: Int, row: Int, from: Int, to: Int) {
+  require 0 <= row < run.positions.size, from <= to, from <= run.end(), run.start() <= to
+
+  spec at = run.positions[row]
+  claim if from <= at <= to { run.is_around(row, from, to) }
+  claim if run.is_around(row, from, to) and not run.lacks_readings(channel, from, to) {
+    from - 2 * run.spacing < at < to + 2 * run.spacing
+  }
+}
+
 // The last row at or before `from` and the first at or after `to`, or as far as the run goes.
 pub fn Run.rows_around(self, from: Millimeters, to: Millimeters) -> (Int, Int) {
+  claim 0 <= result.0 < @positions.size and 0 <= result.1 < @positions.size
+  claim if from <= to { result.0 <= result.1 }
+  claim every row in 0..@positions.size {
+    (result.0 <= row <= result.1) == @is_around(row, from, to)
+  }
+
   (max(@last_row_up_to(from), 0), min(@last_row_up_to(to - 1) + 1, @positions.size - 1))
 }
 
