@@ -71,6 +71,20 @@ pub fn align(
     }
   }
 
+  // Every place in the earlier run is ambiguous, or else has an uncertainty within the limit.
+  claim if succeeds {
+    result.coverage.from == earlier.start() and result.coverage.to == earlier.end()
+  }
+
+  claim if succeeds {
+    every at in earlier.start()..=earlier.end() {
+      if result.coverage.is_clear(at, at) {
+        result.coverage.uncertainty_at(at) is some(uncertainty)
+          and is_within_limit(uncertainty, earlier, new, options)
+      }
+    }
+  }
+
   corridor = Corridor(anchors, options.limits)
   channels = common_channels(earlier, new)
   if channels.is_empty() { fail NoCommonChannel {} }
@@ -102,6 +116,12 @@ pub fn align(
   }
 
   Alignment { mapping: fitted, coverage, channels: found }
+}
+
+// The default limit is only promised for the usual spacing and drift, or less.
+spec fn is_within_limit(uncertainty: Int, earlier: Run, new: Run, options: Options) -> Bool {
+  if options.max_uncertainty is some(limit) { return uncertainty <= limit }
+  uncertainty <= 500 or max(earlier.spacing, new.spacing) > 250 or options.limits.drift > 5000
 }
 
 fn Options.rule_for(self, earlier: Run, channel: Int) -> Rule {

@@ -73,6 +73,15 @@ test "a short flat patch is bridged, since the drift leaves it only one match" {
   expect is_honest(alignment, at => scenario.true_new(at))
 }
 
+test "a tighter limit on the uncertainty flags that patch, and a looser one bridges a longer" {
+  (to, limit, stretches) =
+    each((350_000, none, 0), (350_000, 330, 1), (450_000, none, 1), (450_000, 1500, 0))
+  scenario = Scenario { patches: [Patch { from: 300_000, to, kind: :flat }] }
+  alignment = aligned(scenario, Options { max_uncertainty: limit })
+  expect alignment.coverage.ambiguous.size == stretches
+  expect is_honest(alignment, at => scenario.true_new(at))
+}
+
 test "one anchor is enough, and a large drift is followed if it's allowed" {
   scenario = Scenario { drift: 40_000, length: 600_000 }
   alignment = aligned(scenario, Options { limits: Limits { drift: 50_000 } })

@@ -18,6 +18,9 @@ data Evidence { search: read Search, cells: [Cell], mapping: read Mapping }
 data Fix { at: Position, uncertainty: Millimeters }
 
 pub fn assess(search: Search, cells: [Cell], pins: [Pin], mapping: Mapping) -> Coverage {
+  claim result.from == search.earlier.start() and result.to == search.earlier.end()
+  claim result.matched.all(span => span.uncertainty <= search.max_uncertainty)
+
   evidence = Evidence { search, cells, mapping }
   fixes = pins.filter_map(pin => evidence.fix_at(pin))
   measured = evidence.trusted_spans(fixes).filter(span => evidence.has_readings(span))
@@ -44,6 +47,8 @@ fn Evidence.fix_at(self, pin: Pin) -> Fix? {
 }
 
 fn Evidence.trusted_spans(self, fixes: [Fix]) -> List<Span> {
+  claim result.all(span => span.uncertainty <= @search.max_uncertainty)
+
   @spans_between(@with_flat_neighbors(fixes)).filter(span => @is_trusted(span))
 }
 
@@ -106,6 +111,8 @@ fn Evidence.has_readings(self, span: Span) -> Bool {
 // A cell can be pinned though a wheel slipped partway through it. So where matched track meets an
 // ambiguous stretch, the whole of the last pin's cell is given up.
 fn Evidence.without_loose_ends(self, spans: [Span]) -> List<Span> {
+  claim result.all(part => spans.any(span => span.uncertainty == part.uncertainty))
+
   var kept = List<Span>()
   for i, span in spans {
     var from = span.from, to = span.to

@@ -13,10 +13,43 @@ pub data Stretch { from: Millimeters, to: Millimeters, cause: Cause }
 
 // A matched piece of track, where the mapping is off by no more than `uncertainty`.
 pub data Span { from: Millimeters, to: Millimeters, uncertainty: Millimeters }
+  where uncertainty >= 0
 
-// Both lists are in order along the track.
-pub type Coverage { pub readonly matched: List<Span>, pub readonly ambiguous: List<Stretch> }
-  claim are_apart(@ambiguous)
+// The track from `from` to `to`. Both lists are in order along it.
+pub type Coverage {
+  pub readonly from: Millimeters,
+  pub readonly to: Millimeters,
+  pub readonly matched: List<Span>,
+  pub readonly ambiguous: List<Stretch>,
+}
+  claim are_apart(@ambiguous) and are_in_order(@matched)
+  claim @matched.all(span => @from <= span.from and span.to <= @to)
+  claim @ambiguous.all(stretch => @from <= stretch.from and stretch.to <= @to)
+
+  // Every place is matched or ambiguous, and it's only both where one ends and the other begins.
+  claim account_for(@matched, @ambiguous, @from, @to)
+  claim only_touch(@matched, @ambiguous)
+
+spec fn account_for(spans: [Span], stretches: [Stretch], from: Int, to: Int) -> Bool {
+  every at in from..=to { is_in_either(spans, stretches, at) }
+}
+
+spec fn is_in_either(spans: [Span], stretches: [Stretch], at: Int) -> Bool {
+  spans.any(span => span.from <= at <= span.to)
+    or stretches.any(stretch => stretch.from <= at <= stretch.to)
+}
+
+spec fn only_touch(spans: [Span], stretches: [Stretch]) -> Bool {
+  every span in spans {
+    every stretch in stretches { stretch.to <= span.from or span.to <= stretch.from }
+  }
+}
+
+spec fn are_in_order(spans: [Span]) -> Bool {
+  every j in 0..spans.size {
+    spans[j].from < spans[j].to and every i in 0..j { spans[i].to <= spans[j].from }
+  }
+}
 
 spec fn are_apart(stretches: [Stretch]) -> Bool {
   every j in 0..stretches.size {
@@ -36,10 +69,17 @@ pub fn Coverage.new(
   take matched: List<Span>,
   cause_of: fn(Millimeters, Millimeters) -> Cause,
 ) -> Coverage {
-  require matched.all(span => from <= span.from < span.to <= to)
+  require from < to, matched.all(span => from <= span.from < span.to <= to)
+
+  claim result.from == from and result.to == to and result.matched == old matched
 
   var ambiguous = List<Stretch>(), done = from
-  for span in matched {
+  for i, span in matched {
+    invariant done == if i == 0 { from } else { matched[i - 1].to }
+    invariant are_in_order(matched[..i]) and only_touch(matched[..i], ambiguous)
+    invariant ambiguous.all(stretch => from <= stretch.from and stretch.to < done)
+    invariant i == 0 or account_for(matched, ambiguous, from, done)
+
     if span.from < done { panic("the spans are in order") }
     if done < span.from {
       ambiguous.push(Stretch { from: done, to: span.from, cause: cause_of(done, span.from) })
@@ -52,13 +92,16 @@ pub fn Coverage.new(
     ambiguous.push(Stretch { from: done, to, cause: cause_of(done, to) })
   }
 
-  Coverage { matched, ambiguous }
+  Coverage { from, to, matched, ambiguous }
 }
 
 // No ambiguous stretch touches the track from `from` to `to`.
 pub spec fn Coverage.is_clear(self, from: Int, to: Int) -> Bool {
   every stretch in @ambiguous { stretch.to < from or to < stretch.from }
 }
+
+// The place is on the track, and in no ambiguous stretch.
+pub spec fn Coverage.is_matched(self, at: Int) -> Bool { @from <= at <= @to and @is_clear(at, at) }
 
 // The first ambiguous stretch that touches the track from `from` to `to`.
 pub fn Coverage.ambiguity_between(self, from: Millimeters, to: Millimeters) -> Stretch? {
@@ -76,8 +119,12 @@ pub fn Coverage.stretches_between(self, from: Millimeters, to: Millimeters) -> [
 
 // How far off the mapping may be here. Returns none in an ambiguous stretch, or outside the run.
 pub fn Coverage.uncertainty_at(self, at: Millimeters) -> Millimeters? {
-  claim if result is not none { @is_clear(at, at) }
+  claim (result is not none) == @is_matched(at)
+  claim if result is some(uncertainty) {
+    @matched.any(span => span.from <= at <= span.to and span.uncertainty == uncertainty)
+  }
 
+  prove if @from <= at <= @to { is_in_either(@matched, @ambiguous, at) }
   if @ambiguity_between(at, at) is not none { return none }
   span = try @matched.get(@matched.partition_point(span => span.to < at))
   if span.from <= at { span.uncertainty } else { none }
