@@ -1,6 +1,8 @@
 // The library's entry: aligns a new run of a measuring car with an earlier one. It uses no ports.
 // Every place in an answer is on the earlier run's odometer, unless its name says otherwise.
-import ./anchors { Anchor, Corridor, Limits, Tolerance }
+import ./anchors {
+  Anchor, Contradictions, Corridor, Limits, Tolerance, are_the_contradictions, can_all_hold,
+}
 import ./chain
 import ./changes { Change, Comparison, Rule, Threshold }
 import ./confidence
@@ -53,6 +55,19 @@ pub fn align(
   anchors: [Anchor],
   options: Options = Options {},
 ) -> Alignment {
+  // Anchors that can't both be right are named, and nothing but bad input is ever refused.
+  claim if not can_all_hold(anchors, options.limits) {
+    fails Contradictions(found) and are_the_contradictions(found.pairs, anchors, options.limits)
+  }
+
+  claim succeeds
+    == (anchors.size >= 1
+      and can_all_hold(anchors, options.limits)
+      and earlier.channels.any(channel => new.has_channel(channel.name))
+      and (options.thresholds.keys() + options.nominals.keys()).all(
+        name => earlier.has_channel(name) and new.has_channel(name)
+      ))
+
   claim if succeeds {
     mapping.keeps_to_drift(result.mapping.earlier, result.mapping.new, options.limits)
   }
@@ -133,6 +148,8 @@ fn Options.rule_for(self, earlier: Run, channel: Int) -> Rule {
 }
 
 fn common_channels(earlier: Run, new: Run) -> List<ChannelPair> {
+  claim result.is_empty() == not earlier.channels.any(channel => new.has_channel(channel.name))
+
   var pairs = List<ChannelPair>()
   for i, channel in earlier.channels {
     if new.find_channel(channel.name) is some(k) { pairs.push(ChannelPair { earlier: i, new: k }) }

@@ -45,6 +45,12 @@ pub spec fn can_both_hold(a: Anchor, b: Anchor, limits: Limits) -> Bool {
   unexplained * million <= limits.drift * (b.earlier - a.earlier).abs()
 }
 
+pub spec fn can_all_hold(anchors: [Anchor], limits: Limits) -> Bool {
+  every a in anchors {
+    every b in anchors { can_both_hold(a, b, limits) }
+  }
+}
+
 // How much the offset may change between two places. Each place's share is rounded by itself, so
 // that the allowances of short steps add up to that of the whole way.
 pub fn Limits.allowance(self, from: Position, to: Position) -> Millimeters {
@@ -69,12 +75,7 @@ fn disagreement(a: Anchor, b: Anchor, limits: Limits) -> Reason? {
 
 // Compares every pair, since tolerances can hide between neighbors what shows over a longer way.
 pub fn contradictions(anchors: [Anchor], limits: Limits) -> List<Contradiction> {
-  claim every pair in result {
-    0 <= pair.first < pair.second < anchors.size
-      and not can_both_hold(anchors[pair.first], anchors[pair.second], limits)
-  }
-
-  claim every j in 0..anchors.size { names_all(result, anchors, limits, j, j) }
+  claim are_the_contradictions(result, anchors, limits)
 
   var pairs = List<Contradiction>()
   for second in 0..anchors.size {
@@ -90,6 +91,18 @@ pub fn contradictions(anchors: [Anchor], limits: Limits) -> List<Contradiction> 
   }
 
   pairs
+}
+
+// The pairs name every two anchors that can't both be right, and no others.
+pub spec fn are_the_contradictions(
+  pairs: [Contradiction],
+  anchors: [Anchor],
+  limits: Limits,
+) -> Bool {
+  pairs.all(
+    pair => 0 <= pair.first < pair.second < anchors.size
+      and not can_both_hold(anchors[pair.first], anchors[pair.second], limits)
+  ) and every j in 0..anchors.size { names_all(pairs, anchors, limits, j, j) }
 }
 
 // Each of the first `count` anchors that contradicts anchor `second` is paired with it.
@@ -109,10 +122,11 @@ spec fn names_all(
 // The anchors may be in any order.
 pub fn Corridor.new(take anchors: List<Anchor>, limits: Limits) -> Corridor {
   claim if succeeds { result.anchors == old anchors and result.limits == limits }
-  claim succeeds
-    == ((old anchors).size >= 1 and every a in old anchors {
-      every b in old anchors { can_both_hold(a, b, limits) }
-    })
+  claim succeeds == ((old anchors).size >= 1 and can_all_hold(old anchors, limits))
+  claim if (old anchors).is_empty() { fails NoAnchors }
+  claim if not can_all_hold(old anchors, limits) {
+    fails Contradictions(found) and are_the_contradictions(found.pairs, old anchors, limits)
+  }
 
   if anchors.is_empty() { fail NoAnchors {} }
   pairs = contradictions(anchors, limits)

@@ -73,6 +73,10 @@ pub fn Run.find_channel(self, name: Str) -> Int? {
   @channels.find_where(channel => channel.name == name)
 }
 
+pub spec fn Run.has_channel(self, name: Str) -> Bool {
+  @channels.any(channel => channel.name == name)
+}
+
 pub fn Run.has_readings(self, channel: Int) -> Bool {
   @channels[channel].readings.any(reading => reading is not none)
 }
