@@ -1,4 +1,6 @@
 // The distance mapping between two runs, which can't put two points in the wrong order.
+part proofs/drift
+
 import ./anchors { Corridor, Limits }
 import ./units { Millimeters, Position }
 
@@ -7,6 +9,8 @@ import ./units { Millimeters, Position }
 pub type Mapping { pub readonly earlier: List<Position>, pub readonly new: List<Millimeters> }
   claim @earlier.size == @new.size and @new.size >= 1
   claim never_falls(@earlier) and never_falls(@new)
+  // This is why mapping a position, in either direction, can't overflow.
+  claim every knot in @new { knot.abs() <= 10_000_000_000_000 }
 
 // The offset that the mapping should have at a place in the earlier run, if it can.
 pub data Wish { at: Position, offset: Millimeters }
@@ -28,6 +32,28 @@ pub proof fn order_is_kept(mapping: Mapping, a: Millimeters, b: Millimeters) {
 
   claim mapping.to_new(a) <= mapping.to_new(b)
   claim mapping.to_earlier(a) <= mapping.to_earlier(b)
+}
+
+pub proof fn every_position_is_mapped(mapping: Mapping, at: Position) {
+  claim mapping.to_new(at) returns _ and mapping.to_earlier(at) returns _
+}
+
+// The two directions are one mapping: a new position goes back to within a millimeter of the
+// place that's mapped to it.
+pub proof fn directions_agree(mapping: Mapping, new: Position) {
+  spec place = mapping.to_earlier(new)
+  claim mapping.to_new(place - 1) <= new <= mapping.to_new(place + 1)
+}
+
+// The drift is kept to between any two places, but for 2 mm of rounding.
+pub proof fn drift_is_kept(mapping: Mapping, limits: Limits, a: Position, b: Position) {
+  require keeps_to_drift(mapping.earlier, mapping.new, limits), a <= b
+
+  claim (((mapping.to_new(b) - mapping.to_new(a)) - (b - a)).abs() - 2) * 1_000_000
+    < limits.drift * (b - a)
+
+  gains_little(mapping, limits, a, b, is_fast: true)
+  gains_little(mapping, limits, a, b, is_fast: false)
 }
 
 fn follow(from: [Int], to: [Int], at: Int) -> Int {
