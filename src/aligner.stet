@@ -100,6 +100,31 @@ pub fn align(
     }
   }
 
+  // Every channel that both runs have is compared, and no other.
+  claim if succeeds {
+    every channel in earlier.channels {
+      if new.has_channel(channel.name) { result.channels.any(found => found.name == channel.name) }
+    }
+  }
+
+  claim if succeeds {
+    every channel in result.channels {
+      earlier.has_channel(channel.name) and new.has_channel(channel.name)
+    }
+  }
+
+  // By the user's threshold and nominal, every reading that has changed shows, and nothing else
+  // does.
+  claim if succeeds {
+    every channel in result.channels { options.asks_for(channel.rule, channel.name) }
+  }
+
+  claim if succeeds {
+    every channel in result.channels {
+      is_faithful(channel, earlier, new, result.mapping, result.coverage)
+    }
+  }
+
   corridor = Corridor(anchors, options.limits)
   channels = common_channels(earlier, new)
   if channels.is_empty() { fail NoCommonChannel {} }
@@ -118,7 +143,12 @@ pub fn align(
   coverage = confidence.assess(search, cells, pins, fitted)
   lost_rows = holes.lost_rows(earlier, new, fitted, coverage)
   var found = List<AlignedChannel>()
-  for channel in channels {
+  for c, channel in channels {
+    invariant found.size == c
+    invariant every i in 0..c { found[i].name == earlier.channels[channels[i].earlier].name }
+    invariant every done in found { options.asks_for(done.rule, done.name) }
+    invariant every done in found { is_faithful(done, earlier, new, fitted, coverage) }
+
     rule = options.rule_for(earlier, channel.earlier)
     findings = Comparison { earlier, new, channel, mapping: fitted, coverage, rule }.changes()
     found.push(AlignedChannel {
@@ -131,6 +161,27 @@ pub fn align(
   }
 
   Alignment { mapping: fitted, coverage, channels: found }
+}
+
+spec fn Options.asks_for(self, rule: Rule, name: Text) -> Bool {
+  rule.threshold == (@thresholds.get(name) else @threshold)
+    and rule.nominal == (@nominals.get(name) else rule.nominal)
+}
+
+// The answer is true to the two runs' channels that have its name.
+spec fn is_faithful(
+  found: AlignedChannel,
+  earlier: Run,
+  new: Run,
+  mapping: Mapping,
+  coverage: Coverage,
+) -> Bool {
+  every channel: ChannelPair {
+    if earlier.is_named(channel.earlier, found.name) and new.is_named(channel.new, found.name) {
+      comparison = Comparison { earlier, new, channel, mapping, coverage, rule: found.rule }
+      comparison.all_show_in(found.changes) and comparison.are_real(found.changes)
+    }
+  }
 }
 
 // The default limit is only promised for the usual spacing and drift, or less.
@@ -149,6 +200,14 @@ fn Options.rule_for(self, earlier: Run, channel: Int) -> Rule {
 
 fn common_channels(earlier: Run, new: Run) -> List<ChannelPair> {
   claim result.is_empty() == not earlier.channels.any(channel => new.has_channel(channel.name))
+  claim every pair in result {
+    0 <= pair.earlier < earlier.channels.size
+      and new.is_named(pair.new, earlier.channels[pair.earlier].name)
+  }
+
+  claim every i, channel in earlier.channels {
+    if new.has_channel(channel.name) { result.any(pair => pair.earlier == i) }
+  }
 
   var pairs = List<ChannelPair>()
   for i, channel in earlier.channels {

@@ -87,6 +87,9 @@ pub type Verdict = not_matched | missing | same | changed(Difference)
 pub fn Comparison.judge(self, row: Int) -> Verdict {
   claim if result is :changed(difference) { @coverage.is_clear(difference.at, difference.at) }
 
+  claim (result is :changed(_)) == @has_changed(row)
+  claim if result is :changed(difference) { @is_difference_at(row, difference) }
+
   // A reading in matched track is always called changed if it's clear of the earlier ones around
   // it.
   spec place = @mapping.to_earlier(@new.positions[row])
@@ -147,6 +150,7 @@ spec fn shows(changes: [Change], difference: Difference, threshold: Threshold) -
 }
 
 pub fn Comparison.changes(self) -> Findings {
+  claim @all_show_in(result.changes) and @are_real(result.changes)
   claim are_clear(result.changes, @coverage)
   claim every row in 0..@new.positions.size {
     if @judge(row) returns :changed(difference) {
@@ -156,6 +160,11 @@ pub fn Comparison.changes(self) -> Findings {
 
   var changes = List<Change>(), unjudged = 0
   for row in 0..@new.positions.size {
+    invariant @are_real(changes)
+    invariant every done in 0..row {
+      if @has_changed(done) { @shows_in(changes, done) }
+    }
+
     match @judge(row) {
       :not_matched | :same => {}
       :missing => unjudged += 1
@@ -191,4 +200,98 @@ fn record(
   }
 
   changes.push(Change { from: difference.at, to: difference.at, peak: difference })
+}
+
+// What follows says what a change is, for claims. It goes by the runs' rows, and doesn't use the
+// code that looks them up or judges them.
+
+// Where a row of the new run is in the earlier one.
+pub spec fn Comparison.place(self, row: Int) -> Int {
+  @mapping.to_earlier(@new.positions.get(row) else 0)
+}
+
+// This row of the earlier run could be the same place as that one of the new run: it's within the
+// uncertainty, or is the next row beyond it.
+pub spec fn Comparison.could_be(self, earlier_row: Int, row: Int) -> Bool {
+  @coverage.uncertainty_at(@place(row)) is some(reach)
+    and @earlier.is_around(earlier_row, @place(row) - reach, @place(row) + reach)
+}
+
+// The row is in matched track, and neither run lacks a reading that it's judged by.
+pub spec fn Comparison.can_judge(self, row: Int) -> Bool {
+  @coverage.uncertainty_at(@place(row)) is some(reach)
+    and @new.reading(@channel.new, row) is not none
+    and not @earlier.lacks_readings(@channel.earlier, @place(row) - reach, @place(row) + reach)
+}
+
+// The reading is the threshold above all the earlier ones that it could be, or below them all.
+pub spec fn Comparison.has_changed(self, row: Int) -> Bool {
+  new = @new.reading(@channel.new, row) else return false
+  is_above = every i in 0..@earlier.positions.size {
+    if @could_be(i, row) and @earlier.reading(@channel.earlier, i) is some(other) {
+      new - other >= @rule.threshold
+    }
+  }
+
+  is_below = every i in 0..@earlier.positions.size {
+    if @could_be(i, row) and @earlier.reading(@channel.earlier, i) is some(other) {
+      other - new >= @rule.threshold
+    }
+  }
+
+  @can_judge(row) and (is_above or is_below)
+}
+
+// The reading is the threshold further from the nominal than all the earlier ones that it could be.
+pub spec fn Comparison.has_grown(self, row: Int) -> Bool {
+  new = @new.reading(@channel.new, row) else return false
+  every i in 0..@earlier.positions.size {
+    if @could_be(i, row) and @earlier.reading(@channel.earlier, i) is some(other) {
+      (new - @rule.nominal).abs() - (other - @rule.nominal).abs() >= @rule.threshold
+    }
+  }
+}
+
+// The difference gives this row's place and reading, an earlier reading that it could be, and which
+// of the two is nearer the nominal.
+pub spec fn Comparison.is_difference_at(self, row: Int, difference: Difference) -> Bool {
+  growth = (difference.new - @rule.nominal).abs() - (difference.earlier - @rule.nominal).abs()
+  difference.at == @place(row)
+    and @new.positions.get(row) == difference.new_at
+    and @new.reading(@channel.new, row) == difference.new
+    and difference.growth == growth
+    and (difference.kind() == :improvement) == (growth < 0)
+    and any i in 0..@earlier.positions.size {
+      @could_be(i, row) and @earlier.reading(@channel.earlier, i) == difference.earlier
+    }
+}
+
+// Each reading that has changed is part of a change, which is a deterioration if it has grown.
+pub spec fn Comparison.all_show_in(self, changes: [Change]) -> Bool {
+  every row in 0..@new.positions.size {
+    if @has_changed(row) { @shows_in(changes, row) }
+  }
+}
+
+spec fn Comparison.shows_in(self, changes: [Change], row: Int) -> Bool {
+  any change in changes {
+    change.from <= @place(row) <= change.to
+      and (not @has_grown(row)
+        or (change.peak.kind() == :deterioration and change.peak.growth >= @rule.threshold))
+  }
+}
+
+// Each change begins, peaks and ends at a reading that has changed.
+pub spec fn Comparison.are_real(self, changes: [Change]) -> Bool {
+  every change in changes {
+    @has_change_at(change.from) and @is_real(change.peak) and @has_change_at(change.to)
+  }
+}
+
+spec fn Comparison.has_change_at(self, at: Int) -> Bool {
+  any row in 0..@new.positions.size { @has_changed(row) and @place(row) == at }
+}
+
+spec fn Comparison.is_real(self, difference: Difference) -> Bool {
+  any row in 0..@new.positions.size { @has_changed(row) and @is_difference_at(row, difference) }
 }

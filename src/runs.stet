@@ -17,6 +17,9 @@ pub type Run {
   claim @positions.size >= 2 and @spacing >= 1
   claim every i in 1..@positions.size { @positions[i - 1] < @positions[i] }
   claim every channel in @channels { channel.readings.size == @positions.size }
+  claim every j in 0..@channels.size {
+    every i in 0..j { @channels[i].name != @channels[j].name }
+  }
 
 // Track between two rows, and how many more would fill it at the run's usual spacing.
 pub data Hole { from: Position, to: Position, rows: Size }
@@ -52,7 +55,11 @@ pub fn Run.new(take positions: List<Position>, take channels: List<Channel>) -> 
   }
 
   var names = Set<Text>()
-  for channel in channels {
+  for c, channel in channels {
+    invariant every j in 0..c {
+      names.has(channels[j].name) and every i in 0..j { channels[i].name != channels[j].name }
+    }
+
     if channel.readings.size != positions.size { fail InvalidRun.wrong_size(channel.name) }
     if names.has(channel.name) { fail InvalidRun.repeated_channel(channel.name) }
     names.add(channel.name)
@@ -75,6 +82,10 @@ pub fn Run.find_channel(self, name: Str) -> Int? {
 
 pub spec fn Run.has_channel(self, name: Str) -> Bool {
   @channels.any(channel => channel.name == name)
+}
+
+pub spec fn Run.is_named(self, channel: Int, name: Str) -> Bool {
+  0 <= channel < @channels.size and @channels[channel].name == name
 }
 
 pub fn Run.has_readings(self, channel: Int) -> Bool {
