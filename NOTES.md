@@ -53,7 +53,8 @@
   spacing, rounded with a half going up, less one. They're spread evenly, and those in matched track
   are counted in every compared channel.
 - A hole in the earlier run counts as the new run's rows that it leaves nothing to compare with. If
-  there are none, as where the new run is coarser or has ended, it counts as its own lost rows.
+  there are none, as where the new run is coarser or has ended, it counts as its own lost rows. So does
+  a stretch of its empty cells, in their own channel.
 - An ambiguous stretch with several causes is given the commonest. All the track that would match
   but for a dropout counts as missing, even if it's a flat patch short enough to bridge, and even if
   only the channels that have shape were lost.

@@ -7,7 +7,7 @@ import ./chain
 import ./changes { Change, Comparison, Rule, Threshold }
 import ./confidence
 import ./coverage { Coverage }
-import ./holes
+import ./holes { Aligned }
 import ./mapping { Mapping }
 import ./matching { ChannelPair, Search }
 import ./resampling
@@ -141,7 +141,8 @@ pub fn align(
   pins = chain.longest_chain(cells.filter_map(cell => cell.pin()), options.limits)
   fitted = chain.mapping_through(pins, corridor, pin_reach: 2 * grid.cell())
   coverage = confidence.assess(search, cells, pins, fitted)
-  lost_rows = holes.lost_rows(earlier, new, fitted, coverage)
+  aligned = Aligned { earlier, new, mapping: fitted, coverage }
+  lost_rows = aligned.lost_rows()
   var found = List<AlignedChannel>()
   for c, channel in channels {
     invariant found.size == c
@@ -156,7 +157,7 @@ pub fn align(
       rule,
       resampled: resampling.resample(new, channel.new, earlier.positions, fitted, coverage),
       changes: findings.changes,
-      unjudged: findings.unjudged + lost_rows,
+      unjudged: findings.unjudged + lost_rows + aligned.blank_rows(channel.earlier),
     })
   }
 

@@ -286,7 +286,7 @@ test "a hole in the earlier run is counted once" {
   survey = Scenario { length: 100_000, drift: 0 }.survey()
   cut = with_dropout(survey, Dropout {
     pass: :earlier,
-    recording: :no_rows,
+    recording: each(Recording.all),
     from: 98_000,
     to: 99_000,
   })
@@ -330,6 +330,7 @@ table Density | skip: Int {
 test "no hole in either run is passed over in silence" (
   seed: Int,
   pass: Pass,
+  recording: Recording,
   densities: (Density, Density),
   place: u8,
   rows: LostRows,
@@ -346,7 +347,7 @@ test "no hole in either run is passed over in silence" (
   run = if pass == :new { survey.new } else { survey.earlier }
   end = run.positions.size - 1 - place % 80
   (from, to) = (run.positions[end - rows - 2], run.positions[end])
-  cut = with_dropout(survey, Dropout { pass, recording: :no_rows, from: from + 1, to: to - 1 })
+  cut = with_dropout(survey, Dropout { pass, recording, from: from + 1, to: to - 1 })
   alignment = align(cut.earlier, cut.new, cut.anchors, Options { limits: Limits { drift: 100 } })
   offset = if pass == :new { scenario.start_offset } else { 0 }
   expect is_mentioned(alignment, from - offset, to - offset)

@@ -1,4 +1,5 @@
 import ./aligner { Alignment, Options }
+import ./helpers { only_rows }
 import ./made_up { Defect, Patch, PatchKind, Scenario, Survey }
 import ./runs { Channel }
 
@@ -133,6 +134,15 @@ test "a dead sensor is counted, and doesn't hide a defect in another channel" {
   alignment = aligned(Survey { ..survey, new: altered(survey.new, 1, (_, _) => none) })
   expect alignment.channels.map(channel => channel.changes.size) == [1, 0]
   expect alignment.channels[0].unjudged == 0 and alignment.channels[1].unjudged > 1590
+}
+
+test "empty cells in the earlier run count in their own channel, though the new run has ended" {
+  survey = Scenario { length: 100_000, drift: 0 }.survey()
+  earlier =
+    altered(survey.earlier, 1, (at, reading) => if 98_000 <= at <= 99_000 { none } else { reading })
+  alignment = aligned(Survey { ..survey, earlier, new: only_rows(survey.new, row => row < 388) })
+  expect alignment.coverage.ambiguous == []
+  expect alignment.channels.map(channel => channel.unjudged) == [0, 5]
 }
 
 test "a channel can have its own threshold and nominal" {

@@ -5,13 +5,24 @@ import ./mapping { Mapping }
 import ./runs { Hole, Run }
 import ./units { Millimeters }
 
-data Aligned { earlier: read Run, new: read Run, mapping: read Mapping, coverage: read Coverage }
+pub data Aligned {
+  earlier: read Run,
+  new: read Run,
+  mapping: read Mapping,
+  coverage: read Coverage,
+}
+
+// The rows that are absent from either run, which every channel has lost.
+pub fn Aligned.lost_rows(self) -> Int {
+  @new.holes().sum(hole => @matched_rows(hole)) + @unmentioned_rows(@earlier.holes())
+}
+
+// The empty cells in one of the earlier run's channels that nothing else would mention.
+pub fn Aligned.blank_rows(self, channel: Int) -> Int { @unmentioned_rows(@earlier.blanks(channel)) }
 
 // A hole in the earlier run is left out if it's mentioned anyway, so that it isn't counted twice.
-pub fn lost_rows(earlier: Run, new: Run, mapping: Mapping, coverage: Coverage) -> Int {
-  aligned = Aligned { earlier, new, mapping, coverage }
-  new.holes().sum(hole => aligned.matched_rows(hole))
-    + earlier.holes().filter(hole => not aligned.mentions(hole)).sum(hole => hole.rows)
+fn Aligned.unmentioned_rows(self, holes: [Hole]) -> Int {
+  holes.filter(hole => not @mentions(hole)).sum(hole => hole.rows)
 }
 
 // How many rows of a hole in the new run would be in matched track.

@@ -231,6 +231,23 @@ pub fn Run.holes(self) -> List<Hole> {
   holes
 }
 
+// Each stretch of a channel's empty cells, as a hole from the row before it to the row after, or as
+// far as the run goes.
+pub fn Run.blanks(self, channel: Int) -> List<Hole> {
+  readings = @channels[channel].readings
+  var blanks = List<Hole>(), first = 0
+  for row in 0..readings.size {
+    if readings[row] is not none {
+      first = row + 1
+    } else if row + 1 == readings.size or readings[row + 1] is not none {
+      (before, after) = (max(first - 1, 0), min(row + 1, readings.size - 1))
+      blanks.push(Hole { from: @positions[before], to: @positions[after], rows: row + 1 - first })
+    }
+  }
+
+  blanks
+}
+
 pub fn Run.hole_after(self, row: Int) -> Hole? {
   if not @has_gap_after(row) { return none }
   (from, to) = (@positions[row], @positions[row + 1])

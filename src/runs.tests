@@ -29,6 +29,12 @@ test "a hole has the rows that would fill it at the usual spacing, with a half g
   expect run.holes().first()?.rows == rows
 }
 
+test "empty cells in a row are one blank, which reaches the rows on either side" {
+  run = Run([0, 250, 500, 750, 1000, 1250], [level([none, 1.0, none, none, 2.0, none])])
+  expect run.blanks(0).map(blank => (blank.from, blank.to, blank.rows))
+    == [(0, 250, 1), (250, 1000, 2), (1000, 1250, 1)]
+}
+
 test "the measured length leaves out holes, missing readings and track outside the run" {
   run = Run([0, 250, 500, 750, 1000, 3000, 3250], [level([1.0, 2.0, none, 4.0, 5.0, 6.0, 7.0])])
   expect run.measured_length(0, -100, 4000) == 750
