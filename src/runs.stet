@@ -22,11 +22,14 @@ pub type Run {
   }
 
 // Track between two rows, and how many more would fill it at the run's usual spacing.
-pub data Hole { from: Position, to: Position, rows: Size }
+pub data Hole { from: Position, to: Position, rows: Size } where from < to and rows >= 1
 
 // Where one of the lost rows would be if they were spread evenly. The first is row 0.
 pub fn Hole.position(self, row: Int) -> Millimeters {
   require 0 <= row < @rows
+
+  claim @from <= result < @to
+  claim result == @from + ((@to - @from) * (row + 1)).floor_div(@rows + 1)
 
   @from + ((@to - @from).mul_div(row + 1, @rows + 1, :floor) else panic("the row is in the hole"))
 }
@@ -223,20 +226,80 @@ pub fn Run.measured_length(self, channel: Int, from: Millimeters, to: Millimeter
 }
 
 pub fn Run.holes(self) -> List<Hole> {
+  claim are_in_order(result)
+  claim every hole in result {
+    any row in 0..@positions.size { @is_hole_after(row, hole) }
+  }
+
+  claim every row in 0..@positions.size {
+    if @has_hole_after(row) { result.any(hole => @is_hole_after(row, hole)) }
+  }
+
   var holes = List<Hole>()
   for row in 0..@positions.size - 1 {
+    invariant are_in_order(holes) and holes.all(hole => hole.to <= @positions[row])
+
     if @hole_after(row) is some(hole) { holes.push(hole) }
   }
 
   holes
 }
 
+// Its rows and one more make up its length in spacings, rounded with a half going up.
+pub spec fn Run.is_hole_after(self, row: Int, hole: Hole) -> Bool {
+  @has_hole_after(row)
+    and hole.from == @positions[row]
+    and hole.to == @positions[row + 1]
+    and (2 * hole.rows + 1) * @spacing <= 2 * (hole.to - hole.from) < (2 * hole.rows + 3) * @spacing
+}
+
+spec fn are_in_order(holes: [Hole]) -> Bool {
+  every j in 0..holes.size {
+    every i in 0..j { holes[i].to <= holes[j].from }
+  }
+}
+
 // Each stretch of a channel's empty cells, as a hole from the row before it to the row after, or as
 // far as the run goes.
 pub fn Run.blanks(self, channel: Int) -> List<Hole> {
+  claim are_in_order(result)
+  claim every blank in result {
+    any first in 0..@positions.size { @is_blank_from(channel, first, blank) }
+  }
+
+  claim every row in 0..@positions.size {
+    if @reading(channel, row) is none {
+      result.any(blank => blank.from <= @positions[row] <= blank.to)
+    }
+  }
+
   readings = @channels[channel].readings
   var blanks = List<Hole>(), first = 0
   for row in 0..readings.size {
+    invariant 0 <= first <= row
+    invariant first == 0 or @reading(channel, first - 1) is not none
+    invariant every i in first..row { @reading(channel, i) is none }
+    invariant are_in_order(blanks)
+    invariant every blank in blanks {
+      any start in 0..@positions.size { @is_blank_from(channel, start, blank) }
+    }
+
+    spec is_open = row < readings.size and @reading(channel, row) is none
+
+    invariant every blank in blanks {
+      if is_open {
+        first > 0 and blank.to <= @positions[first - 1]
+      } else {
+        blank.to <= @positions[min(row, readings.size - 1)]
+      }
+    }
+
+    invariant every i in 0..if is_open { first } else { row } {
+      if @reading(channel, i) is none {
+        blanks.any(blank => blank.from <= @positions[i] <= blank.to)
+      }
+    }
+
     if readings[row] is not none {
       first = row + 1
     } else if row + 1 == readings.size or readings[row + 1] is not none {
@@ -248,7 +311,21 @@ pub fn Run.blanks(self, channel: Int) -> List<Hole> {
   blanks
 }
 
+// The blank's rows begin at `first` and are all empty, and the rows on either side aren't.
+spec fn Run.is_blank_from(self, channel: Int, first: Int, blank: Hole) -> Bool {
+  end = first + blank.rows
+  0 <= first < end <= @positions.size
+    and blank.from == @positions[max(first - 1, 0)]
+    and blank.to == @positions[min(end, @positions.size - 1)]
+    and (first == 0 or @reading(channel, first - 1) is not none)
+    and (end == @positions.size or @reading(channel, end) is not none)
+    and every row in first..end { @reading(channel, row) is none }
+}
+
 pub fn Run.hole_after(self, row: Int) -> Hole? {
+  claim (result is not none) == @has_hole_after(row)
+  claim if result is some(hole) { @is_hole_after(row, hole) }
+
   if not @has_gap_after(row) { return none }
   (from, to) = (@positions[row], @positions[row + 1])
 
