@@ -22,7 +22,7 @@ pub type Coverage {
   pub readonly matched: List<Span>,
   pub readonly ambiguous: List<Stretch>,
 }
-  claim are_apart(@ambiguous) and are_in_order(@matched)
+  claim @from < @to and are_apart(@ambiguous) and are_in_order(@matched)
   claim @matched.all(span => @from <= span.from and span.to <= @to)
   claim @ambiguous.all(stretch => @from <= stretch.from and stretch.to <= @to)
 
@@ -51,7 +51,7 @@ spec fn are_in_order(spans: [Span]) -> Bool {
   }
 }
 
-spec fn are_apart(stretches: [Stretch]) -> Bool {
+pub spec fn are_apart(stretches: [Stretch]) -> Bool {
   every j in 0..stretches.size {
     stretches[j].from <= stretches[j].to and every i in 0..j { stretches[i].to < stretches[j].from }
   }
@@ -113,6 +113,11 @@ pub fn Coverage.ambiguity_between(self, from: Millimeters, to: Millimeters) -> S
 
 // All the ambiguous stretches that touch the track from `from` to `to`.
 pub fn Coverage.stretches_between(self, from: Millimeters, to: Millimeters) -> [Stretch] {
+  claim are_apart(result) and result.all(stretch => @ambiguous.has(stretch))
+  claim every stretch in @ambiguous {
+    if from <= stretch.to and stretch.from <= to { result.has(stretch) }
+  }
+
   rest = @ambiguous[@ambiguous.partition_point(stretch => stretch.to < from)..]
   rest[..rest.partition_point(stretch => stretch.from <= to)]
 }

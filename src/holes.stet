@@ -1,6 +1,8 @@
 // Counts the rows that holes have cost in matched track. Comparing the runs goes by the new run's
 // rows, so it can't notice track that has none.
-import ./coverage { Coverage }
+part proofs/counts
+
+import ./coverage { Coverage, Stretch }
 import ./mapping { Mapping }
 import ./runs { Hole, Run }
 import ./units { Millimeters }
@@ -14,38 +16,59 @@ pub data Aligned {
 
 // The rows that are absent from either run, which every channel has lost.
 pub fn Aligned.lost_rows(self) -> Int {
+  claim result == @count_in_new(@new.holes()) + @count_in_earlier(@earlier.holes())
+
   @new.holes().sum(hole => @matched_rows(hole)) + @unmentioned_rows(@earlier.holes())
 }
 
 // The empty cells in one of the earlier run's channels that nothing else would mention.
-pub fn Aligned.blank_rows(self, channel: Int) -> Int { @unmentioned_rows(@earlier.blanks(channel)) }
+pub fn Aligned.blank_rows(self, channel: Int) -> Int {
+  claim result == @count_in_earlier(@earlier.blanks(channel))
+
+  @unmentioned_rows(@earlier.blanks(channel))
+}
 
 // A hole in the earlier run is left out if it's mentioned anyway, so that it isn't counted twice.
 fn Aligned.unmentioned_rows(self, holes: [Hole]) -> Int {
-  holes.filter(hole => not @mentions(hole)).sum(hole => hole.rows)
+  claim result == @count_in_earlier(holes)
+
+  holes.sum(hole => if @mentions(hole) { 0 } else { hole.rows })
 }
 
 // How many rows of a hole in the new run would be in matched track.
 fn Aligned.matched_rows(self, hole: Hole) -> Int {
+  claim result == @count_matched(hole)
+
   ambiguous =
     @coverage.stretches_between(@mapping.to_earlier(hole.from), @mapping.to_earlier(hole.to))
-  @rows_between(hole, @earlier.start(), @earlier.end())
+  proof matched_is_the_rest(self, hole, ambiguous)
+  @rows_between(hole, @coverage.from, @coverage.to)
     - ambiguous.sum(stretch => @rows_between(hole, stretch.from, stretch.to))
 }
 
 // This searches, since a stray row can leave a hole of billions of rows.
 fn Aligned.rows_between(self, hole: Hole, from: Millimeters, to: Millimeters) -> Int {
-  hole.rows.partition_point(row => @mapping.to_earlier(hole.position(row)) <= to)
-    - hole.rows.partition_point(row => @mapping.to_earlier(hole.position(row)) < from)
+  proved require from <= to
+
+  claim result == @count_between(hole, from, to)
+
+  first = hole.rows.partition_point(row => @mapping.to_earlier(hole.position(row)) < from)
+  end = hole.rows.partition_point(row => @mapping.to_earlier(hole.position(row)) <= to)
+  proof search_counts(self, hole, from, to, first, end)
+  end - first
 }
 
 // Whether a hole in the earlier run is in an ambiguous stretch, or some of the new run's rows are
 // counted there. Neither need be so where the new run is coarser, or has ended.
 fn Aligned.mentions(self, hole: Hole) -> Bool {
+  claim result == @is_mentioned(hole)
+
   if @coverage.ambiguity_between(hole.from + 1, hole.to - 1) is not none { return true }
 
   (first, last) = @new.rows_around(@mapping.to_new(hole.from), @mapping.to_new(hole.to))
-  for row in first..=last {
+  for row in first..last + 1 {
+    invariant every done in first..row { not @row_mentions(done, hole) }
+
     at = @mapping.to_earlier(@new.positions[row])
     if @coverage.uncertainty_at(at) is some(reach) and hole.from - reach < at < hole.to + reach {
       return true
@@ -57,4 +80,42 @@ fn Aligned.mentions(self, hole: Hole) -> Bool {
   }
 
   false
+}
+
+// What follows says what's counted, for claims. It takes the lost rows one at a time.
+
+// The rows that would fill these holes in the new run, and would be in matched track.
+pub spec fn Aligned.count_in_new(self, holes: [Hole]) -> Int {
+  holes.sum(hole => @count_matched(hole))
+}
+
+// The rows of these holes in the earlier run, leaving out the holes that are mentioned anyway.
+pub spec fn Aligned.count_in_earlier(self, holes: [Hole]) -> Int {
+  holes.sum(hole => if @is_mentioned(hole) { 0 } else { hole.rows })
+}
+
+spec fn Aligned.count_matched(self, hole: Hole) -> Int {
+  range_list(0, hole.rows).count(row => @coverage.is_matched(@lost_place(hole, row)))
+}
+
+// Where one of the rows that the new run has lost would be in the earlier run.
+pub spec fn Aligned.lost_place(self, hole: Hole, row: Int) -> Int {
+  @mapping.to_earlier(if 0 <= row < hole.rows { hole.position(row) } else { hole.from })
+}
+
+spec fn Aligned.is_mentioned(self, hole: Hole) -> Bool {
+  not @coverage.is_clear(hole.from + 1, hole.to - 1)
+    or any row in 0..@new.positions.size { @row_mentions(row, hole) }
+}
+
+// This row of the new run is around a hole in the earlier one. Either its uncertainty reaches into
+// that hole, or it begins a hole of its own that overlaps that one, and is counted.
+spec fn Aligned.row_mentions(self, row: Int, hole: Hole) -> Bool {
+  (from, to) = (@mapping.to_new(hole.from), @mapping.to_new(hole.to))
+  if not @new.is_around(row, from, to) { return false }
+  at = @mapping.to_earlier(@new.positions[row])
+  (@coverage.uncertainty_at(at) is some(reach) and hole.from - reach < at < hole.to + reach)
+    or (@new.is_around(row + 1, from, to)
+      and @new.hole_after(row) is some(other)
+      and @count_matched(other) > 0)
 }
