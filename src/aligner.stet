@@ -113,12 +113,13 @@ pub fn align(
     }
   }
 
-  // By the user's threshold and nominal, every reading that has changed shows, and nothing else
-  // does.
+  // Each is judged by the user's threshold and nominal.
   claim if succeeds {
     every channel in result.channels { options.asks_for(channel.rule, channel.name) }
   }
 
+  // Every reading that has changed shows, and nothing else does. The rows that weren't compared are
+  // counted exactly, and no hole is passed over in silence.
   claim if succeeds {
     every channel in result.channels {
       is_faithful(channel, earlier, new, result.mapping, result.coverage)
@@ -151,7 +152,9 @@ pub fn align(
     invariant every done in found { is_faithful(done, earlier, new, fitted, coverage) }
 
     rule = options.rule_for(earlier, channel.earlier)
-    findings = Comparison { earlier, new, channel, mapping: fitted, coverage, rule }.changes()
+    comparison = Comparison { earlier, new, channel, mapping: fitted, coverage, rule }
+    findings = comparison.changes()
+    proof holes.none_is_silent(comparison)
     found.push(AlignedChannel {
       name: earlier.channels[channel.earlier].name,
       rule,
@@ -180,7 +183,10 @@ spec fn is_faithful(
   every channel: ChannelPair {
     if earlier.is_named(channel.earlier, found.name) and new.is_named(channel.new, found.name) {
       comparison = Comparison { earlier, new, channel, mapping, coverage, rule: found.rule }
-      comparison.all_show_in(found.changes) and comparison.are_real(found.changes)
+      comparison.all_show_in(found.changes)
+        and comparison.are_real(found.changes)
+        and found.unjudged == holes.count_uncompared(comparison)
+        and (found.unjudged > 0 or holes.are_all_flagged(comparison))
     }
   }
 }

@@ -87,6 +87,7 @@ pub type Verdict = not_matched | missing | same | changed(Difference)
 pub fn Comparison.judge(self, row: Int) -> Verdict {
   claim if result is :changed(difference) { @coverage.is_clear(difference.at, difference.at) }
 
+  claim (result is :missing) == @is_unjudged(row)
   claim (result is :changed(_)) == @has_changed(row)
   claim if result is :changed(difference) { @is_difference_at(row, difference) }
 
@@ -151,6 +152,7 @@ spec fn shows(changes: [Change], difference: Difference, threshold: Threshold) -
 
 pub fn Comparison.changes(self) -> Findings {
   claim @all_show_in(result.changes) and @are_real(result.changes)
+  claim result.unjudged == @count_unjudged(@new.positions.size)
   claim are_clear(result.changes, @coverage)
   claim every row in 0..@new.positions.size {
     if @judge(row) returns :changed(difference) {
@@ -160,6 +162,7 @@ pub fn Comparison.changes(self) -> Findings {
 
   var changes = List<Change>(), unjudged = 0
   for row in 0..@new.positions.size {
+    invariant unjudged == @count_unjudged(row)
     invariant @are_real(changes)
     invariant every done in 0..row {
       if @has_changed(done) { @shows_in(changes, done) }
@@ -222,6 +225,14 @@ pub spec fn Comparison.can_judge(self, row: Int) -> Bool {
   @coverage.uncertainty_at(@place(row)) is some(reach)
     and @new.reading(@channel.new, row) is not none
     and not @earlier.lacks_readings(@channel.earlier, @place(row) - reach, @place(row) + reach)
+}
+
+pub spec fn Comparison.is_unjudged(self, row: Int) -> Bool {
+  @coverage.is_matched(@place(row)) and not @can_judge(row)
+}
+
+pub spec fn Comparison.count_unjudged(self, rows: Int) -> Int {
+  range_list(0, rows).count(row => @is_unjudged(row))
 }
 
 // The reading is the threshold above all the earlier ones that it could be, or below them all.

@@ -2,6 +2,7 @@
 // rows, so it can't notice track that has none.
 part proofs/counts
 
+import ./changes { Comparison }
 import ./coverage { Coverage, Stretch }
 import ./mapping { Mapping }
 import ./runs { Hole, Run }
@@ -82,16 +83,82 @@ fn Aligned.mentions(self, hole: Hole) -> Bool {
   false
 }
 
-// What follows says what's counted, for claims. It takes the lost rows one at a time.
+// No hole is passed over in silence. In particular, one that's left out as mentioned really is.
+pub proof fn none_is_silent(comparison: Comparison) {
+  require 0 <= comparison.channel.earlier < comparison.earlier.channels.size
 
-// The rows that would fill these holes in the new run, and would be in matched track.
-pub spec fn Aligned.count_in_new(self, holes: [Hole]) -> Int {
-  holes.sum(hole => @count_matched(hole))
+  claim if count_uncompared(comparison) returns count { count > 0 or are_all_flagged(comparison) }
+
+  if comparison.new.holes() returns new_holes
+      and comparison.earlier.holes() returns earlier_holes
+      and comparison.earlier.blanks(comparison.channel.earlier) returns blanks {
+    aligned = Aligned.of(comparison)
+    new_holes_show(aligned, new_holes)
+    earlier_holes_are_mentioned(aligned, earlier_holes)
+    earlier_holes_are_mentioned(aligned, blanks)
+    if count_uncompared(comparison) == 0 {
+      no_row_mentions(comparison, new_holes, earlier_holes, blanks)
+    }
+  }
 }
 
+// What follows says what's counted, for claims. It takes the lost rows one at a time.
+
+// All that one channel should report as not compared.
+pub spec fn count_uncompared(comparison: Comparison) -> Int {
+  aligned = Aligned.of(comparison)
+  comparison.count_unjudged(comparison.new.positions.size)
+    + aligned.count_in_new(comparison.new.holes())
+    + aligned.count_in_earlier(comparison.earlier.holes())
+    + aligned.count_in_earlier(comparison.earlier.blanks(comparison.channel.earlier))
+}
+
+// Wherever either run lacks readings in this channel, there's an ambiguous stretch, unless it's
+// off the ends of the earlier run.
+pub spec fn are_all_flagged(comparison: Comparison) -> Bool {
+  aligned = Aligned.of(comparison)
+  aligned.flags_in_new(comparison.new.holes())
+    and aligned.flags_in_earlier(comparison.earlier.holes())
+    and aligned.flags_in_earlier(comparison.earlier.blanks(comparison.channel.earlier))
+    and every row in 0..comparison.new.positions.size {
+      if comparison.new.reading(comparison.channel.new, row) is none {
+        not comparison.coverage.is_matched(comparison.place(row))
+      }
+    }
+}
+
+spec fn Aligned.of(comparison: Comparison) -> Aligned {
+  Aligned {
+    earlier: comparison.earlier,
+    new: comparison.new,
+    mapping: comparison.mapping,
+    coverage: comparison.coverage,
+  }
+}
+
+// The rows that would fill these holes in the new run, and would be in matched track.
+spec fn Aligned.count_in_new(self, holes: [Hole]) -> Int { holes.sum(hole => @count_matched(hole)) }
+
 // The rows of these holes in the earlier run, leaving out the holes that are mentioned anyway.
-pub spec fn Aligned.count_in_earlier(self, holes: [Hole]) -> Int {
+spec fn Aligned.count_in_earlier(self, holes: [Hole]) -> Int {
   holes.sum(hole => if @is_mentioned(hole) { 0 } else { hole.rows })
+}
+
+// Each of these holes in the new run has lost no row of matched track. So if the earlier run spans
+// it, it touches an ambiguous stretch.
+spec fn Aligned.flags_in_new(self, holes: [Hole]) -> Bool {
+  every hole in holes { @is_flagged(hole) }
+}
+
+spec fn Aligned.is_flagged(self, hole: Hole) -> Bool {
+  (from, to) = (@mapping.to_earlier(hole.from), @mapping.to_earlier(hole.to))
+  (from < @coverage.from or @coverage.to < to or not @coverage.is_clear(from, to))
+    and every row in 0..hole.rows { not @coverage.is_matched(@lost_place(hole, row)) }
+}
+
+// Each of these holes in the earlier run overlaps an ambiguous stretch.
+spec fn Aligned.flags_in_earlier(self, holes: [Hole]) -> Bool {
+  every hole in holes { not @coverage.is_clear(hole.from + 1, hole.to - 1) }
 }
 
 spec fn Aligned.count_matched(self, hole: Hole) -> Int {
@@ -99,7 +166,7 @@ spec fn Aligned.count_matched(self, hole: Hole) -> Int {
 }
 
 // Where one of the rows that the new run has lost would be in the earlier run.
-pub spec fn Aligned.lost_place(self, hole: Hole, row: Int) -> Int {
+spec fn Aligned.lost_place(self, hole: Hole, row: Int) -> Int {
   @mapping.to_earlier(if 0 <= row < hole.rows { hole.position(row) } else { hole.from })
 }
 

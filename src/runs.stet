@@ -232,7 +232,7 @@ pub fn Run.holes(self) -> List<Hole> {
   }
 
   claim every row in 0..@positions.size {
-    if @has_hole_after(row) { result.any(hole => @is_hole_after(row, hole)) }
+    if @has_hole_after(row) { @hole_after(row) is some(hole) and result.has(hole) }
   }
 
   var holes = List<Hole>()
@@ -312,7 +312,7 @@ pub fn Run.blanks(self, channel: Int) -> List<Hole> {
 }
 
 // The blank's rows begin at `first` and are all empty, and the rows on either side aren't.
-spec fn Run.is_blank_from(self, channel: Int, first: Int, blank: Hole) -> Bool {
+pub spec fn Run.is_blank_from(self, channel: Int, first: Int, blank: Hole) -> Bool {
   end = first + blank.rows
   0 <= first < end <= @positions.size
     and blank.from == @positions[max(first - 1, 0)]

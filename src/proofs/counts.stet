@@ -116,3 +116,104 @@ proof fn counts_add(size: Int, either: fn(Int) -> Bool, f: fn(Int) -> Bool, g: f
 
   if size > 0 { counts_add(size - 1, either, f, g) }
 }
+
+proof fn new_holes_show(aligned: Aligned, holes: [Hole]) {
+  claim aligned.count_in_new(holes) >= 0
+  claim if aligned.count_in_new(holes) == 0 {
+    aligned.flags_in_new(holes) and every hole in holes { aligned.count_matched(hole) == 0 }
+  }
+
+  if holes.last() is some(hole) {
+    new_holes_show(aligned, holes[..holes.size - 1])
+    uncounted_hole_is_flagged(aligned, hole)
+  }
+}
+
+proof fn earlier_holes_are_mentioned(aligned: Aligned, holes: [Hole]) {
+  claim aligned.count_in_earlier(holes) >= 0
+  claim if aligned.count_in_earlier(holes) == 0 {
+    every hole in holes { aligned.is_mentioned(hole) }
+  }
+
+  if holes.size > 0 {
+    earlier_holes_are_mentioned(aligned, holes[..holes.size - 1])
+  }
+}
+
+// Track that overlaps a blank has one of its empty cells around it.
+proof fn blank_is_noticed(run: Run, channel: Int, blank: Hole, from: Int, to: Int) {
+  require from <= to,
+    any first in 0..run.positions.size { run.is_blank_from(channel, first, blank) }
+
+  claim if blank.from < to and from < blank.to { run.lacks_readings(channel, from, to) }
+
+  prove every first in 0..run.positions.size {
+    if run.is_blank_from(channel, first, blank) and blank.from < to and from < blank.to {
+      run.lacks_readings(channel, from, to)
+    }
+  } by {
+    row = min(
+      max(run.positions.partition_point(at => at <= from) - 1, first),
+      first + blank.rows - 1,
+    )
+    prove run.is_around(row, from, to) and run.reading(channel, row) is none
+  }
+}
+
+proof fn uncounted_hole_is_flagged(aligned: Aligned, hole: Hole) {
+  claim aligned.count_matched(hole) > 0
+    or (aligned.count_matched(hole) == 0 and aligned.is_flagged(hole))
+
+  if aligned.count_matched(hole) == 0 {
+    prove every row in 0..hole.rows {
+      not aligned.coverage.is_matched(aligned.lost_place(hole, row))
+    } by {
+      prove range_list(0, hole.rows)[row] == row
+    }
+
+    prove not aligned.coverage.is_matched(aligned.lost_place(hole, 0))
+    mapping.order_is_kept(aligned.mapping, hole.from, hole.position(0))
+    mapping.order_is_kept(aligned.mapping, hole.position(0), hole.to)
+  }
+}
+
+// A row of the new run only mentions a hole or a blank if something is counted for it.
+proof fn no_row_mentions(
+  comparison: Comparison,
+  new_holes: [Hole],
+  earlier_holes: [Hole],
+  blanks: [Hole],
+) {
+  require new_holes == comparison.new.holes(), earlier_holes == comparison.earlier.holes()
+  require blanks == comparison.earlier.blanks(comparison.channel.earlier)
+  require comparison.count_unjudged(comparison.new.positions.size) == 0
+  require every hole in new_holes { Aligned.of(comparison).count_matched(hole) == 0 }
+
+  spec aligned = Aligned.of(comparison)
+  spec rows = comparison.new.positions.size
+  claim every row in 0..rows { not comparison.is_unjudged(row) }
+  claim every hole in earlier_holes {
+    every row in 0..rows { not aligned.row_mentions(row, hole) }
+  }
+
+  claim every hole in blanks {
+    every row in 0..rows { not aligned.row_mentions(row, hole) }
+  }
+
+  prove every row in 0..rows { not comparison.is_unjudged(row) } by {
+    prove range_list(0, rows)[row] == row
+  }
+
+  prove every row in 0..rows - 1 {
+    if comparison.new.hole_after(row) is some(hole) { new_holes.has(hole) }
+  }
+
+  prove every hole in blanks {
+    every row in 0..rows { not aligned.row_mentions(row, hole) }
+  } by {
+    at = comparison.place(row)
+    if comparison.coverage.uncertainty_at(at) is some(reach) {
+      blank_is_noticed(comparison.earlier, comparison.channel.earlier, hole, at - reach, at + reach)
+    }
+  }
+}
