@@ -468,3 +468,47 @@ test "a dead sensor doesn't change a patch's cause" {
   expect causes_of(Survey { ..whole, earlier, new: with_gauge(whole.new, none) })
     == [cause_of(kind)]
 }
+
+// At the largest scale, 200 m of track becomes most of a million kilometers.
+table Scale | times: Int {
+  usual     | 1
+  coarse    | 10
+  large     | 10_000
+  largest   | 4_000_000
+}
+
+// Where a run is put, in the range that an odometer can have.
+type Placing = lowest | zero | highest
+
+fn stretched(run: Run, scale: Scale, placing: Placing) -> Run {
+  start = match placing {
+    :lowest => -1_000_000_000_000
+    :zero => 0
+    :highest => 1_000_000_000_000 - (run.end() - run.start()) * scale.times
+  }
+
+  Run(run.positions.map(at => start + (at - run.start()) * scale.times), run.channels)
+}
+
+// The claims say nothing of a call that panics. These runs have a shape, so that they get pinned.
+test "runs that match get an answer at any scale, and with any limits" (
+  seed: Int,
+  scale: Scale,
+  placings: (Placing, Placing),
+  limits: Limits,
+  max_uncertainty: Tolerance?,
+  places: List<Position>,
+  dropouts: AnyDropouts,
+  kind: PatchKind,
+) {
+  patches: List<Patch> = [Patch { from: 60_000, to: 130_000, kind }]
+  var survey = Scenario { ..in_step, seed, length: 200_000, patches }.survey()
+  for i, dropout in dropouts { survey = with_dropout(survey, dropout.after(i * 15_000)) }
+  earlier = stretched(survey.earlier, scale, placings.0)
+  new = stretched(survey.new, scale, placings.1)
+  anchors = (places + [earlier.start()]).filter_map(at => {
+    Anchor { name: "post", earlier: at, new: try Position.of(at + new.start() - earlier.start()) }
+  })
+
+  expect align(earlier, new, anchors, Options { limits, max_uncertainty }) succeeds
+}

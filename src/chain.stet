@@ -74,7 +74,9 @@ fn offset_for(
   before = pins.get(next - 1)
   after = pins.get(next)
   if before is some(left) and after is some(right) and right.at - left.at <= 2 * pin_reach {
-    return left.offset + (right.offset - left.offset) * (at - left.at) / (right.at - left.at)
+    rise = (right.offset - left.offset).mul_div(at - left.at, right.at - left.at, :down)
+      else panic("a part of the rise is no larger than all of it")
+    return left.offset + rise
   }
 
   if before is some(pin) and at - pin.at <= pin_reach { return pin.offset }

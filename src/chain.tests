@@ -41,3 +41,15 @@ test "pins outrank an anchor beside them, and an anchor far from any pin is foll
   expect result.earlier == [0, 10_000, 15_000, 20_000, 900_000]
   expect result.new == [0, 10_020, 15_030, 20_040, 902_000]
 }
+
+test "an anchor between two pins is placed, however far apart they are" {
+  pins = [(0, 0), (80_000_000_000, -240_000_000)].map(((at, offset)) => Pin {
+    at,
+    offset,
+    plausible: Offsets { low: offset, high: offset },
+  })
+
+  anchor = Anchor { name: "post", earlier: 60_000_000_000, new: 59_820_000_500 }
+  result = mapping_through(pins, Corridor([anchor], Limits {}), 80_000_000_000)
+  expect result.to_new(anchor.earlier) == 59_820_000_000
+}
