@@ -1,5 +1,6 @@
 // Decides where the mapping can be trusted: between pins that it passes close to, as long as the
 // allowed drift leaves it no room to stray between them.
+import ./anchors { Limits }
 import ./coverage { Cause, Coverage, Span }
 import ./dropouts
 import ./mapping { Mapping }
@@ -21,10 +22,23 @@ pub fn assess(search: Search, cells: [Cell], pins: [Pin], mapping: Mapping) -> C
   claim result.from == search.earlier.start() and result.to == search.earlier.end()
   claim result.matched.all(span => span.uncertainty <= search.max_uncertainty)
 
+  // Track is only matched where a pin vouches for it.
+  claim every span in result.matched {
+    Grounds { pins, mapping, limits: search.corridor.limits }.support_span(span)
+  }
+
   evidence = Evidence { search, cells, mapping }
   fixes = pins.filter_map(pin => evidence.fix_at(pin))
+  spec grounds = Grounds { pins, mapping, limits: search.corridor.limits }
+  prove every fix in fixes { grounds.support(fix.at, fix.uncertainty) }
   measured = evidence.trusted_spans(fixes).filter(span => evidence.has_readings(span))
   matched = evidence.without_loose_ends(measured)
+  prove every span in measured { evidence.span_follows(fixes, span) }
+  prove every span in measured { grounds.support_span(span) } by {
+    support_spreads(evidence, grounds, fixes, span)
+  }
+
+  prove every span in matched { grounds.support_span(span) }
   real_causes = evidence.real_causes(fixes, matched)
   Coverage(
     search.earlier.start(),
@@ -48,6 +62,7 @@ fn Evidence.fix_at(self, pin: Pin) -> Fix? {
 
 fn Evidence.trusted_spans(self, fixes: [Fix]) -> List<Span> {
   claim result.all(span => span.uncertainty <= @search.max_uncertainty)
+  claim every span in result { @span_follows(fixes, span) }
 
   @spans_between(@with_flat_neighbors(fixes)).filter(span => @is_trusted(span))
 }
@@ -55,9 +70,15 @@ fn Evidence.trusted_spans(self, fixes: [Fix]) -> List<Span> {
 // Adds a looser fix in each flat cell beside one. Nothing there speaks against the match, and
 // without it a lone defect on smooth track would be pinned, but have no matched track around it.
 fn Evidence.with_flat_neighbors(self, fixes: [Fix]) -> List<Fix> {
+  claim every found in result { @follows(fixes, found.at, found.uncertainty) }
+
   var all = copy fixes
   for fix in fixes {
+    invariant every found in all { @follows(fixes, found.at, found.uncertainty) }
+
     for cell in @cells_between(fix.at - 2 * @search.grid.cell(), fix.at + 2 * @search.grid.cell()) {
+      invariant every found in all { @follows(fixes, found.at, found.uncertainty) }
+
       if cell.finding is :flat and not @lacks_readings(cell) {
         all.push(Fix {
           at: cell.at,
@@ -76,11 +97,15 @@ fn Evidence.with_flat_neighbors(self, fixes: [Fix]) -> List<Fix> {
 // directions. Between two fixes, the error is at most the mean of what each of them leaves room
 // for.
 fn Evidence.spans_between(self, fixes: [Fix]) -> List<Span> {
+  claim every span in result { @span_follows(fixes, span) }
+
   first = fixes.first() else return []
   last = fixes[fixes.size - 1]
   var spans = List<Span>()
   if @span_beyond(first, @search.earlier.start()) is some(span) { spans.push(span) }
   for i in 1..fixes.size {
+    invariant every span in spans { @span_follows(fixes, span) }
+
     (left, right) = (fixes[i - 1], fixes[i])
     uncertainty = (left.uncertainty + right.uncertainty).ceil_div(2) + @allowance(left.at, right.at)
     spans.push(Span { from: left.at, to: right.at, uncertainty })
@@ -111,7 +136,11 @@ fn Evidence.has_readings(self, span: Span) -> Bool {
 // A cell can be pinned though a wheel slipped partway through it. So where matched track meets an
 // ambiguous stretch, the whole of the last pin's cell is given up.
 fn Evidence.without_loose_ends(self, spans: [Span]) -> List<Span> {
-  claim result.all(part => spans.any(span => span.uncertainty == part.uncertainty))
+  claim result.all(
+    part => spans.any(
+      span => span.from <= part.from and part.to <= span.to and span.uncertainty == part.uncertainty
+    )
+  )
 
   var kept = List<Span>()
   for i, span in spans {
@@ -199,4 +228,41 @@ fn Evidence.cells_between(self, from: Millimeters, to: Millimeters) -> [Cell] {
 
 fn Evidence.allowance(self, from: Position, to: Position) -> Millimeters {
   @search.corridor.limits.allowance(from, to)
+}
+
+// What follows says what an uncertainty has to allow for, for claims.
+
+data Grounds { pins: [Pin], mapping: read Mapping, limits: Limits }
+
+// For some pin, the uncertainty takes in all of its plausible offsets, and the drift from there of
+// both the true offset and the mapping's.
+spec fn Grounds.support(self, at: Position, uncertainty: Int) -> Bool {
+  any pin in @pins {
+    offset = @mapping.to_new(pin.at) - pin.at
+    spare = uncertainty - 2 * @limits.allowance(pin.at, at)
+    offset - spare <= pin.plausible.low and pin.plausible.high <= offset + spare
+  }
+}
+
+spec fn Grounds.support_span(self, span: Span) -> Bool {
+  every at: Position {
+    if span.from <= at <= span.to { @support(at, span.uncertainty) }
+  }
+}
+
+spec fn Evidence.follows(self, fixes: [Fix], at: Position, uncertainty: Int) -> Bool {
+  any fix in fixes { fix.uncertainty + 2 * @allowance(fix.at, at) <= uncertainty }
+}
+
+spec fn Evidence.span_follows(self, fixes: [Fix], span: Span) -> Bool {
+  every at: Position {
+    if span.from <= at <= span.to { @follows(fixes, at, span.uncertainty) }
+  }
+}
+
+proof fn support_spreads(evidence: Evidence, grounds: Grounds, fixes: [Fix], span: Span) {
+  require grounds.limits == evidence.search.corridor.limits, evidence.span_follows(fixes, span)
+  require every fix in fixes { grounds.support(fix.at, fix.uncertainty) }
+
+  claim grounds.support_span(span)
 }
