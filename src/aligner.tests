@@ -1,5 +1,5 @@
 import ./coverage { Cause }
-import ./helpers { Dropout, Pass, Recording, only_rows, with_dropout }
+import ./helpers { Dropout, Pass, Recording, only_rows, with_columns, with_dropout }
 import ./made_up { Patch, PatchKind, Scenario, Survey }
 import ./runs { Channel }
 import ./units { Position }
@@ -467,6 +467,27 @@ test "a dead sensor doesn't change a patch's cause" {
   earlier = if each(false, true) { with_gauge(whole.earlier, none) } else { copy whole.earlier }
   expect causes_of(Survey { ..whole, earlier, new: with_gauge(whole.new, none) })
     == [cause_of(kind)]
+}
+
+test "the answer doesn't depend on the order of the columns, or on those that only one run has" (
+  seed: Int,
+  kind: PatchKind,
+  dropout: AnyDropout,
+) {
+  whole = Scenario {
+    ..in_step,
+    seed,
+    patches: [Patch { from: 150_000, to: 350_000, kind }],
+    defects: [made_up.Defect { at: 50_000, width: 4000, earlier_depth: 6.0, new_depth: 11.0 }],
+  }.survey()
+
+  survey = with_dropout(whole, dropout.after(100_000))
+  earlier = with_columns(survey.earlier, ["twist", "cant", "gauge", "level"])
+  new = with_columns(survey.new, ["level", "gauge", "speed", "wear"])
+  plain = align(survey.earlier, survey.new, survey.anchors)
+  shuffled = align(earlier, new, survey.anchors)
+  expect shuffled.mapping == plain.mapping and shuffled.coverage == plain.coverage
+  expect shuffled.channels.reversed() == plain.channels
 }
 
 // At the largest scale, 200 m of track becomes most of a million kilometers.

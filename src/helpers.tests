@@ -40,3 +40,12 @@ fn Dropout.cut(self, run: Run) -> Run {
     }),
   }))
 }
+
+// The run with these channels, in this order. One that it doesn't have is added with no readings.
+pub fn with_columns(run: Run, names: [Str]) -> Run {
+  Run(run.positions, names.map(name => if run.find_channel(name) is some(i) {
+    run.channels[i]
+  } else {
+    Channel { name, readings: List.filled(run.positions.size, none) }
+  }))
+}

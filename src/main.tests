@@ -129,6 +129,19 @@ test "--out gets the mapping, the resampled run, the changes and the ambiguous s
   })
 }
 
+test "a defect in a later channel reaches the report and the tables" with scenarios {
+  with_tool(() => {
+    earlier = inputs.read_run(read_file("a.csv") else panic("a.csv is missing"))
+    write_file("c.csv", inputs.run_text(helpers.with_columns(earlier, ["twist", "gauge", "level"])))
+    expect run_command("align c.csv b.csv posts.csv --out results").stdout
+      .contains("level: 1 change of 2 or more (nominal 0.02)\n  79.534 to 80.782 m: deterioration")
+    expect lines_of("results/changes.csv")[1..]
+      == ["level,deterioration,79.534,80.782,80.033,92.590,-5.298,-10.412,-5.114"]
+    expect lines_of("results/resampled.csv")[321]
+      == "80.000,92.556,matched,0.259,1435.07,1435.025064,-0.044936,-5.298,-10.380992,-5.082992"
+  })
+}
+
 test "--out never overwrites an input, and says so if it can't be written" with scenarios {
   with_tool(() => {
     write_file("mapping.csv", "earlier_m,new_m\n0,12\n")
