@@ -8,6 +8,9 @@
   a threshold, and ends up further from its channel's nominal value. The nominal is one number, so
   a channel whose design value varies along the line, such as cant, has to be given as its
   deviation from the design.
+- **Is a defect that only the new run's rows landed on new?** One that's narrower than the spacing
+  can fall between the earlier run's rows, or just off its end, and then an old one looks the same
+  as a new one. Rules 6 and 7 can't both hold there. It's reported, since a false alarm costs less.
 - **Would the track in a dropout have matched?** The readings are gone, so that's estimated, and
   rule 9 can't be certain. In a close call, such as a flat patch of 50 to 130 m with a dropout in
   it, the estimate leans toward "missing", since that only costs another run. But about 1 in 100

@@ -66,6 +66,24 @@ test "a flat, repetitive, missing or relaid patch is flagged, and little else" (
   expect is_honest(alignment, at => scenario.true_new(at))
 }
 
+test "a patch at either end of the run is flagged too, though it has an anchor in it" {
+  kind = each(PatchKind.all)
+  (from, to, end, inside) =
+    each((-10_000, 200_000, 0, 165_000), (200_000, 410_000, 400_000, 235_000))
+  scenario = Scenario {
+    length: 400_000,
+    anchor_spacing: 400_000,
+    patches: [Patch { from, to, kind }],
+  }
+
+  // This tolerance leaves room for several repeats, even at the anchor.
+  alignment = aligned(scenario, Options { limits: Limits { anchor_tolerance: 3000 } })
+  [stretch] = alignment.coverage.ambiguous else panic("there's one stretch")
+  expect stretch.cause == cause_of(kind)
+  expect stretch.from <= min(end, inside) and max(end, inside) <= stretch.to
+  expect is_honest(alignment, at => scenario.true_new(at))
+}
+
 test "a short flat patch is bridged, since the drift leaves it only one match" {
   scenario = Scenario { patches: [Patch { from: 300_000, to: 330_000, kind: :flat }] }
   alignment = aligned(scenario)

@@ -96,6 +96,27 @@ test "a defect in a single reading shows" {
     == [(spike_at, :deterioration)]
 }
 
+test "changed readings a meter apart are one change, and those any further apart are two" {
+  matched =
+    Coverage(0, 9000, [coverage.Span { from: 0, to: 9000, uncertainty: 0 }], (_, _) => :flat)
+  var changes = List<Change>()
+  for at in [1000, 2000, 3001] {
+    difference = Difference { at, new_at: at, earlier: 0.0, new: 3.0, growth: 3.0 }
+    record(edit changes, difference, matched, 2.0)
+  }
+
+  expect changes.map(change => (change.from, change.to)) == [(1000, 2000), (3001, 3001)]
+}
+
+// Rules 6 and 7 pull apart here, as NOTES.md says. The new run's rows are halfway between the old.
+test "an old defect that the earlier run's rows stepped over can't be told from a new one" {
+  survey =
+    Scenario { ..short, spacing: 125, drift: 0, defects: [dip(200_125, 200, 6.0, 6.0)] }.survey()
+  earlier = only_rows(survey.earlier, row => row % 2 == 0)
+  alignment = aligned(Survey { ..survey, earlier, new: only_rows(survey.new, row => row % 2 == 1) })
+  expect all_changes(alignment).map(change => change.peak.kind()) == [:deterioration]
+}
+
 test "gauge that has spread over a long stretch shows, and isn't taken for a sensor's bias" {
   survey = short.survey()
   new = altered(survey.new, 1, (at, reading) => if 100_000 < at < 350_000 {

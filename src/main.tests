@@ -56,6 +56,22 @@ test "the options reach the library" with scenarios {
   })
 }
 
+test "the limits are converted exactly" {
+  settings = Settings {
+    out: none,
+    drift: 1.2345,
+    anchor_tolerance: 2.501,
+    max_uncertainty: 0.753,
+    threshold_for: [],
+    nominal: [],
+  }
+
+  expect settings.options() == aligner.Options {
+    limits: Limits { drift: 12_345, anchor_tolerance: 2501 },
+    max_uncertainty: 753,
+  }
+}
+
 test "anchors that contradict each other are reported" with scenarios {
   with_tool(() => {
     write_file("bad.csv", "name,earlier_m,new_m\nbridge,0,12\nswitch,100,125\nsignal,110,122\n")
@@ -208,6 +224,13 @@ test "two lost rows are counted but one isn't, and the dip beside them still sho
     expect report.count("  2 rows of matched track not compared, for lack of readings\n")
       == mentions
     expect report.contains("deterioration from -0.339 to -9.153 at 1750.0")
+  })
+}
+
+test "a single row of empty cells is mentioned" with scenarios {
+  dropout = Dropout { pass: :new, recording: :empty_cells, from: 1_763_090, to: 1_763_090 }
+  with_demo_report(dropout, report => {
+    expect report.count("  1 row of matched track not compared, for lack of readings\n") == 2
   })
 }
 
