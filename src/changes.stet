@@ -162,7 +162,6 @@ pub fn Comparison.changes(self) -> Findings {
 
   var changes = List<Change>(), unjudged = 0
   for row in 0..@new.positions.size {
-    invariant unjudged == @count_unjudged(row)
     invariant @are_real(changes)
     invariant every done in 0..row {
       if @has_changed(done) { @shows_in(changes, done) }

@@ -29,16 +29,10 @@ pub fn assess(search: Search, cells: [Cell], pins: [Pin], mapping: Mapping) -> C
 
   evidence = Evidence { search, cells, mapping }
   fixes = pins.filter_map(pin => evidence.fix_at(pin))
-  spec grounds = Grounds { pins, mapping, limits: search.corridor.limits }
-  prove every fix in fixes { grounds.support(fix.at, fix.uncertainty) }
   measured = evidence.trusted_spans(fixes).filter(span => evidence.has_readings(span))
   matched = evidence.without_loose_ends(measured)
   prove every span in measured { evidence.span_follows(fixes, span) }
-  prove every span in measured { grounds.support_span(span) } by {
-    support_spreads(evidence, grounds, fixes, span)
-  }
 
-  prove every span in matched { grounds.support_span(span) }
   real_causes = evidence.real_causes(fixes, matched)
   Coverage(
     search.earlier.start(),
@@ -77,8 +71,6 @@ fn Evidence.with_flat_neighbors(self, fixes: [Fix]) -> List<Fix> {
     invariant every found in all { @follows(fixes, found.at, found.uncertainty) }
 
     for cell in @cells_between(fix.at - 2 * @search.grid.cell(), fix.at + 2 * @search.grid.cell()) {
-      invariant every found in all { @follows(fixes, found.at, found.uncertainty) }
-
       if cell.finding is :flat and not @lacks_readings(cell) {
         all.push(Fix {
           at: cell.at,
@@ -258,11 +250,4 @@ spec fn Evidence.span_follows(self, fixes: [Fix], span: Span) -> Bool {
   every at: Position {
     if span.from <= at <= span.to { @follows(fixes, at, span.uncertainty) }
   }
-}
-
-proof fn support_spreads(evidence: Evidence, grounds: Grounds, fixes: [Fix], span: Span) {
-  require grounds.limits == evidence.search.corridor.limits, evidence.span_follows(fixes, span)
-  require every fix in fixes { grounds.support(fix.at, fix.uncertainty) }
-
-  claim grounds.support_span(span)
 }

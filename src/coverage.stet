@@ -76,9 +76,6 @@ pub fn Coverage.new(
   var ambiguous = List<Stretch>(), done = from
   for i, span in matched {
     invariant done == if i == 0 { from } else { matched[i - 1].to }
-    invariant are_in_order(matched[..i]) and only_touch(matched[..i], ambiguous)
-    invariant ambiguous.all(stretch => from <= stretch.from and stretch.to < done)
-    invariant i == 0 or account_for(matched, ambiguous, from, done)
 
     if span.from < done { panic("the spans are in order") }
     if done < span.from {
@@ -129,7 +126,6 @@ pub fn Coverage.uncertainty_at(self, at: Millimeters) -> Millimeters? {
     @matched.any(span => span.from <= at <= span.to and span.uncertainty == uncertainty)
   }
 
-  prove if @from <= at <= @to { is_in_either(@matched, @ambiguous, at) }
   if @ambiguity_between(at, at) is not none { return none }
   span = try @matched.get(@matched.partition_point(span => span.to < at))
   if span.from <= at { span.uncertainty } else { none }

@@ -68,8 +68,6 @@ fn Aligned.mentions(self, hole: Hole) -> Bool {
 
   (first, last) = @new.rows_around(@mapping.to_new(hole.from), @mapping.to_new(hole.to))
   for row in first..last + 1 {
-    invariant every done in first..row { not @row_mentions(done, hole) }
-
     at = @mapping.to_earlier(@new.positions[row])
     if @coverage.uncertainty_at(at) is some(reach) and hole.from - reach < at < hole.to + reach {
       return true

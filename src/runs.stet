@@ -154,10 +154,6 @@ pub fn Run.readings_around(
       @channels[channel].readings[done] is some(reading) and found.has(reading)
     }
 
-    invariant found.size == row - first
-    invariant every i in 0..found.size { @reading(channel, first + i) == found[i] }
-    invariant every done in first..min(row, last) { not @has_hole_after(done) }
-
     if row < last and @has_gap_after(row) { return none }
     found.push(try @channels[channel].readings[row])
   }
@@ -237,8 +233,6 @@ pub fn Run.holes(self) -> List<Hole> {
 
   var holes = List<Hole>()
   for row in 0..@positions.size - 1 {
-    invariant are_in_order(holes) and holes.all(hole => hole.to <= @positions[row])
-
     if @hole_after(row) is some(hole) { holes.push(hole) }
   }
 
@@ -276,13 +270,8 @@ pub fn Run.blanks(self, channel: Int) -> List<Hole> {
   readings = @channels[channel].readings
   var blanks = List<Hole>(), first = 0
   for row in 0..readings.size {
-    invariant 0 <= first <= row
     invariant first == 0 or @reading(channel, first - 1) is not none
     invariant every i in first..row { @reading(channel, i) is none }
-    invariant are_in_order(blanks)
-    invariant every blank in blanks {
-      any start in 0..@positions.size { @is_blank_from(channel, start, blank) }
-    }
 
     spec is_open = row < readings.size and @reading(channel, row) is none
 

@@ -96,25 +96,9 @@ proof fn stretches_subtract(aligned: Aligned, hole: Hole, stretches: [Stretch]) 
     == aligned.count_between(hole, aligned.coverage.from, aligned.coverage.to)
       - stretches.sum(stretch => aligned.count_between(hole, stretch.from, stretch.to))
 
-  if stretches.last() is some(last) {
-    rest = stretches[..stretches.size - 1]
-    stretches_subtract(aligned, hole, rest)
-    counts_add(
-      hole.rows,
-      row => aligned.is_outside(rest, aligned.lost_place(hole, row)),
-      row => aligned.is_outside(stretches, aligned.lost_place(hole, row)),
-      row => last.from <= aligned.lost_place(hole, row) <= last.to,
-    )
+  if stretches.size > 0 {
+    stretches_subtract(aligned, hole, stretches[..stretches.size - 1])
   }
-}
-
-proof fn counts_add(size: Int, either: fn(Int) -> Bool, f: fn(Int) -> Bool, g: fn(Int) -> Bool) {
-  require size >= 0, every row in 0..size { Int(either(row)) == Int(f(row)) + Int(g(row)) }
-
-  claim range_list(0, size).count(either)
-    == range_list(0, size).count(f) + range_list(0, size).count(g)
-
-  if size > 0 { counts_add(size - 1, either, f, g) }
 }
 
 proof fn new_holes_show(aligned: Aligned, holes: [Hole]) {

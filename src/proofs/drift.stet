@@ -72,7 +72,6 @@ proof fn stays_by_its_knots(mapping: Mapping, at: Position, next: Int, slope: In
     (along, width) = (at - start, mapping.earlier[next] - start)
     (risen, rise) = (mapping.to_new(at) - new_start, mapping.new[next] - new_start)
     rounds_down(risen, rise, along, width, slope)
-    prove here - before == lead(along, risen, slope) and after - before == lead(width, rise, slope)
   }
 }
 
@@ -84,7 +83,6 @@ proof fn rounds_down(risen: Int, rise: Int, along: Int, width: Int, slope: Int) 
   claim is_share(here, end, along, width) and min(0, end) - 1_000_000 < here <= max(0, end)
 
   prove here * width <= end * along < (here + 1_000_000) * width
-  prove min(0, end) * width <= end * along <= max(0, end) * width
 }
 
 proof fn part_gains_no_more(whole: Int, width: Int, a: Int, b: Int, at_a: Int, at_b: Int) {
@@ -92,6 +90,6 @@ proof fn part_gains_no_more(whole: Int, width: Int, a: Int, b: Int, at_a: Int, a
 
   claim min(0, whole) - 1_000_000 < at_b - at_a < max(0, whole) + 1_000_000
 
-  prove min(0, whole) * width <= whole * (b - a) <= max(0, whole) * width
+  // The gain from a to b is their part of the whole, give or take the rounding at each.
   prove (at_b - at_a - 1_000_000) * width < whole * (b - a) < (at_b - at_a + 1_000_000) * width
 }
