@@ -5,7 +5,7 @@
   reported. Nothing tells which of two such anchors is wrong, so every contradicting pair is
   reported and nothing is aligned.
 - **What is deterioration?** The spec doesn't say. Here it's a reading that has moved by at least
-  a threshold, and ends up further from its channel's nominal value. The nominal is one number, so
+  a threshold, and ends up no nearer its channel's nominal value. The nominal is one number, so
   a channel whose design value varies along the line, such as cant, has to be given as its
   deviation from the design.
 - **Is a defect that only the new run's rows landed on new?** One that's narrower than the spacing
@@ -55,9 +55,9 @@
 - A hole in the new run counts as the rows that would fill it: its length over the run's median
   spacing, rounded with a half going up, less one. They're spread evenly, and those in matched track
   are counted in every compared channel.
-- A hole in the earlier run counts as the new run's rows that it leaves nothing to compare with. If
-  there are none, as where the new run is coarser or has ended, it counts as its own lost rows. So does
-  a stretch of its empty cells, in their own channel.
+- A hole in the earlier run counts as the new run's rows, present or lost, that it leaves nothing to
+  compare with. If there are none, as where the new run is coarser or has ended, and it touches no
+  ambiguous stretch, it counts as its own lost rows. So do its empty cells, in their own channel.
 - An ambiguous stretch with several causes is given the commonest. All the track that would match
   but for a dropout counts as missing, even if it's a flat patch short enough to bridge, and even if
   only the channels that have shape were lost.

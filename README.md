@@ -97,7 +97,7 @@ fn main() {
    The cause allows for what the cells in and beside a dropout would have shown (dropouts.stet).
 5. Each of the new run's own readings is compared with all the earlier ones that could be the same
    place. So slight misalignment isn't a change, and resampling can't blunt a spike (changes.stet).
-   Rows that are absent are counted with those that couldn't be compared (holes.stet).
+   Lost rows that this would miss are counted with those that couldn't be compared (holes.stet).
 
 On four cores, 1,000 km of two channels (4 million rows a run) takes about 6 s and 450 MB with an
 anchor every kilometer. Time grows with the square of the distance from an anchor: with only one,
@@ -105,24 +105,46 @@ anchor every kilometer. Time grows with the square of the distance from an ancho
 
 ## What's proved, and what's only tested
 
-Proved, for every call that returns:
-- The mapping never reverses two points, in either direction.
-- It passes within the tolerance of every anchor. Between any two of its knots, it drifts less than
-  a millimeter more than is allowed.
-- The check of the anchors lists exactly the pairs that the drift and tolerance can't explain, and
-  accepts any set of one or more that has no such pair.
+Proved of the library's `align`, for every call that doesn't panic:
+- The mapping never reverses two points, in either direction, and its two directions agree.
+- It passes within the tolerance of every anchor. Between any two places it drifts less than 2 mm
+  more than is allowed, which is rounding, and between two knots less than 1 mm more.
+- If the drift and tolerance can't explain some pairs of anchors, it fails with exactly those pairs.
+  Otherwise it only fails for having no anchor or no shared channel, or for an option that names a
+  channel that isn't shared.
+- Every place in the earlier run is in an ambiguous stretch, or else has an uncertainty within your
+  limit. If you set none, that's 0.5 m for rows up to 250 mm apart and up to 0.5% of drift.
 - No reported change touches an ambiguous stretch, and the resampled run is empty there.
-- A reading is never called changed if an earlier one within the uncertainty is missing, or is
-  closer to it than the threshold.
-- A reading that has an uncertainty, and is the threshold above or below all the earlier readings
-  found around it, is part of one of its channel's changes. If it's also that much further from the
-  nominal, the change is a deterioration. Looking up the uncertainty and those readings, and
-  gathering the channels into the answer, are only tested.
+- Every channel that both runs have is compared, by your threshold, and your nominal if you gave one.
+- A new reading in matched track is compared with the earlier ones within its uncertainty and the
+  next on each side, which is less than two spacings further, and with no others. It has changed if
+  none of those is missing, and it's the threshold above them all or below them all.
+- Every reading that has changed is part of a reported change. If it's also the threshold further
+  from the nominal than they all are, that change is a deterioration.
+- Every reported change begins, peaks and ends at a reading that has changed.
+- A channel's count of rows that weren't compared is exact, by the rules in NOTES.md. If it's 0,
+  every hole and every stretch of its empty cells, in either run, touches an ambiguous stretch. The
+  exception is where the new run's go past an end of the earlier run, and then they've cost no row
+  of matched track.
+
+Proved of the step that decides what's matched (confidence.stet), whatever pins it's given: each
+matched place's uncertainty takes in all the plausible offsets of some pin, plus twice the drift
+that's allowed from there. Finding the pins is only tested.
+
+Checked on every call, which panics otherwise: matched spans are in order and inside the earlier
+run, and no uncertainty is negative.
 
 Only tested:
 - That the match is right, that the true offset is within the uncertainty, and that flat, repetitive
-  and missing stretches are flagged while ordinary track isn't. These are statistical. They were
-  tuned and tested on made-up track, and never on a real car's data.
-- The cause that's given for a stretch with a dropout, which is statistical too.
-- That every hole is flagged or counted, and the count of rows that weren't compared.
+  and missing stretches are flagged while ordinary track isn't. Flagging everything would keep every
+  proof, and what's proved of changes is only true of the real track where the match is right.
+  These are statistical. They were tuned and tested on made-up track, and never on a real car's
+  data. On 100,000 ordinary made-up lines, the error was always within the uncertainty. It was at
+  most 158 mm at a run's ends, and 103 mm from 25 m in.
+- The cause that's given for a stretch, which is statistical too.
+- That `align` doesn't panic.
+- A run's median spacing, which decides what a hole is, the default nominal, and the default limit
+  on the uncertainty for coarser rows or more drift.
+- Which changed readings are joined into one change, and which of them is its peak.
+- The reason that's given for a contradiction.
 - The resampled values, reading and writing CSV, the report and the command.
