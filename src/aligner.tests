@@ -1,5 +1,5 @@
 import ./coverage { Cause }
-import ./helpers { Dropout, Pass, Recording, only_rows, with_columns, with_dropout }
+import ./helpers { Dropout, Pass, Recording, is_honest, only_rows, with_columns, with_dropout }
 import ./made_up { Patch, PatchKind, Scenario, Survey }
 import ./runs { Channel }
 import ./units { Position }
@@ -7,17 +7,6 @@ import ./units { Position }
 fn aligned(scenario: Scenario, options: Options = Options {}) -> Alignment {
   survey = scenario.survey()
   align(survey.earlier, survey.new, survey.anchors, options)
-}
-
-// Wherever the track counts as matched, the true place is within the stated uncertainty.
-fn is_honest(alignment: Alignment, true_new: fn(Int) -> Int) -> Bool {
-  for span in alignment.coverage.matched {
-    for at in span.from..=span.to by 1000 {
-      if (alignment.mapping.to_new(at) - true_new(at)).abs() > span.uncertainty { return false }
-    }
-  }
-
-  true
 }
 
 fn expect_close_match(seed: Int) {

@@ -1,3 +1,4 @@
+import ./aligner { Alignment }
 import ./made_up { Survey }
 import ./runs { Channel, Run }
 import ./units { Millimeters }
@@ -48,4 +49,15 @@ pub fn with_columns(run: Run, names: [Str]) -> Run {
   } else {
     Channel { name, readings: List.filled(run.positions.size, none) }
   }))
+}
+
+// Wherever the track counts as matched, the true place is within the stated uncertainty.
+pub fn is_honest(alignment: Alignment, true_new: fn(Int) -> Int) -> Bool {
+  for span in alignment.coverage.matched {
+    for at in span.from..=span.to by 1000 {
+      if (alignment.mapping.to_new(at) - true_new(at)).abs() > span.uncertainty { return false }
+    }
+  }
+
+  true
 }

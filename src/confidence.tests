@@ -1,0 +1,35 @@
+// Track that invites a false match, of kinds that made_up.stet doesn't make. The odometers agree,
+// so the true offset is 0 everywhere.
+import random
+import ./aligner { Alignment, Options }
+import ./anchors { Anchor, Tolerance }
+import ./runs { Channel, Run }
+
+// A run with a row every 250 mm. `height` is given a channel and a place.
+fn measured(from: Position, to: Position, channels: Size, height: fn(Int, Int) -> F64?) -> Run {
+  positions: List<Position> = List.filled_by((to - from) / 250 + 1, row => from + row * 250)
+  Run(positions, List.filled_by(channels, c => Channel {
+    name: "sensor {c}",
+    readings: positions.map(at => units.reading_from_float(try height(c, at))),
+  }))
+}
+
+// The anchor is right, but leaves room for any offset within `reach`.
+fn aligned(earlier: Run, new: Run, reach: Tolerance = 1000) -> Alignment {
+  options = Options { limits: Limits { anchor_tolerance: reach } }
+  aligner.align(earlier, new, [Anchor { name: "start", earlier: 0, new: 0 }], options)
+}
+
+// Flat track. `common` is the share of each channel's noise that they all have.
+fn noise(edit rng: random.Rng, channels: Size, common: F64) -> Run {
+  shaking = List.filled_by(2001, _ => rng.normal())
+  measured(0, 500_000, channels, (_, at) => {
+    0.1 * (common * shaking[at / 250] + (1.0 - common) * rng.normal())
+  })
+}
+
+test "flat track isn't matched by noise that four channels share" {
+  var rng = random.new(each(1..6))
+  earlier = noise(edit rng, 4, 1.0)
+  expect aligned(earlier, noise(edit rng, 4, 1.0)).coverage.matched == []
+}
