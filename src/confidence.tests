@@ -3,6 +3,7 @@
 import random
 import ./aligner { Alignment, Options }
 import ./anchors { Anchor, Tolerance }
+import ./made_up
 import ./runs { Channel, Run }
 
 // A run with a row every 250 mm. `height` is given a channel and a place.
@@ -32,4 +33,33 @@ test "flat track isn't matched by noise that four channels share" {
   var rng = random.new(each(1..6))
   earlier = noise(edit rng, 4, 1.0)
   expect aligned(earlier, noise(edit rng, 4, 1.0)).coverage.matched == []
+}
+
+type Channels = Int where 1 <= it <= 24
+type Quarters = Int where 0 <= it <= 4
+
+test "flat track isn't matched, however many channels there are and however alike" (
+  seed: Int,
+  channels: Channels,
+  common: Quarters,
+) {
+  var rng = random.new(seed)
+  earlier = noise(edit rng, channels, F64(common) / 4.0)
+  expect aligned(earlier, noise(edit rng, channels, F64(common) / 4.0)).coverage.matched == []
+}
+
+// Ordinary track, which every channel measures alike.
+fn ordinary(seed: Int, channels: Size) -> Run {
+  run = made_up.Scenario { seed, length: 500_000 }.survey().earlier
+  Run(run.positions, List.filled_by(channels, c => Channel {
+    ..run.channels[0],
+    name: "sensor {c}",
+  }))
+}
+
+test "more channels of the same shape don't match unrelated track, and still match the same track" {
+  (seed, channels) = (each(1..10), each(1, 2, 4, 8))
+  earlier = ordinary(seed, channels)
+  expect aligned(earlier, ordinary(-seed, channels)).coverage.matched == []
+  expect aligned(earlier, earlier).coverage.ambiguous == []
 }
