@@ -1,5 +1,6 @@
 // Track that invites a false match, of kinds that made_up.stet doesn't make. The odometers agree,
 // so the true offset is 0 everywhere.
+import math { tau }
 import random
 import ./aligner { Alignment, Options }
 import ./anchors { Anchor, Tolerance }
@@ -62,4 +63,20 @@ test "more channels of the same shape don't match unrelated track, and still mat
   earlier = ordinary(seed, channels)
   expect aligned(earlier, ordinary(-seed, channels)).coverage.matched == []
   expect aligned(earlier, earlier).coverage.ambiguous == []
+}
+
+fn dip(at: Int, middle: Int, width: Int, depth: F64) -> F64 {
+  across = F64(at - middle) / F64(width)
+  if across.abs() < 0.5 { -depth * (1.0 + (tau * across).cos()) / 2.0 } else { 0.0 }
+}
+
+test "a lone dip in one channel of many is still a landmark" {
+  var rng = random.new(1)
+  (channels, width) = (each(1, 6, 12), each(1000, 3000))
+  both = [5.0, 10.0].map(depth => measured(0, 200_000, channels, (c, at) => {
+    0.1 * rng.normal() + if c == 0 { dip(at, 105_000, width, depth) } else { 0.0 }
+  }))
+
+  expect aligned(both[0], both[1]).channels[0].changes.map(change => change.peak.kind())
+    == [:deterioration]
 }

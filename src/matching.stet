@@ -25,6 +25,11 @@ const spare_ticks = ticks_per_cell
 const evidence_per_wavy_cell = 1.0
 const least_window_evidence = 2.5
 
+// Chance grows with the channels, and fastest if they're alike, as the two rails' levels are. So if
+// it takes several to make up that evidence, it must be this many of chance's standard deviations.
+// It's so many because chance has a long tail: noise can reach 13.
+const deviations_to_match = 16.0
+
 // How far above chance the middle cell's own score must be.
 const cell_evidence = 0.5
 
@@ -75,6 +80,8 @@ data Shifts { low: Int, high: Int }
 
 const no_shifts = Shifts { low: 0, high: -1 }
 
+fn Shifts.has(self, shift: Int) -> Bool { @low <= shift <= @high }
+
 fn Search.offset_of(self, shift: Int) -> Millimeters {
   @new.start() - @earlier.start() + shift * @grid.tick
 }
@@ -114,7 +121,8 @@ fn Search.block(self, first: Int) -> List<Cell> {
 
   List.filled_by(count, i => {
     window = Window {
-      rows: rows[i..i + cells_per_window],
+      rows: rows.totals[i..i + cells_per_window],
+      strongest: rows.strongest[i..i + cells_per_window],
       has_waves: has_waves[i..i + cells_per_window],
       allowed: Shifts {
         low: max(allowed[i].low, searched.low) - searched.low,
@@ -128,7 +136,7 @@ fn Search.block(self, first: Int) -> List<Cell> {
 }
 
 // A row of scores for each cell, and the part of a row that the anchors allow for the middle cell.
-data Window { rows: [List<F64>], has_waves: [Bool], allowed: Shifts }
+data Window { rows: [List<F64>], strongest: [List<F64>], has_waves: [Bool], allowed: Shifts }
 
 // The shifts to try for a block, in whole steps. Those that miss the new run altogether are left
 // out, so a short run can be placed on a long one.
@@ -144,16 +152,20 @@ fn Search.searched_shifts(self, first: Int, allowed: [Shifts]) -> Shifts {
   }
 }
 
-// For each of `count` cells, its score at each shift, added up over the channels.
+// For each cell, its score at each shift: added up over the channels, and in the one that fits
+// best.
+data Rows { totals: List<List<F64>>, strongest: List<List<F64>> }
+
 fn Search.score_rows(
   self,
   first: Int,
   count: Size,
   earlier_shapes: [List<F64>],
   searched: Shifts,
-) -> List<List<F64>> {
+) -> Rows {
   width = searched.high - searched.low + 1
-  var rows = List.filled(count, List.filled(width, 0.0))
+  blank = List.filled(count, List.filled(width, 0.0))
+  var rows = Rows { totals: blank, strongest: blank }
   if width == 0 { return rows }
 
   target_start = first * steps_per_cell + searched.low / ticks_per_step
@@ -162,7 +174,11 @@ fn Search.score_rows(
     target = Target(shapes.shape(@new, channel.new, @grid, target_start, target_steps))
     for i in 0..count {
       cell = cell_at(earlier_shapes[c], i * steps_per_cell)
-      if shapes.has_shape(cell) { target.add_scores(cell, i * steps_per_cell, edit rows[i]) }
+      if not shapes.has_shape(cell) { continue }
+      var scores = List.filled(width, 0.0)
+      target.add_scores(cell, i * steps_per_cell, edit scores)
+      add_to(edit rows.totals[i], scores)
+      raise_to(edit rows.strongest[i], scores)
     }
   }
 
@@ -187,6 +203,10 @@ fn window_scores(rows: [List<F64>], drift: Int) -> List<F64> {
 
 fn add_to(edit totals: [F64], scores: [F64]) {
   for i in 0..totals.size { totals[i] += scores[i] }
+}
+
+fn raise_to(edit highest: [F64], scores: [F64]) {
+  for i in 0..highest.size { highest[i] = max(highest[i], scores[i]) }
 }
 
 // Replaces each score with the best one within `reach` of it. The reach doubles on each round.
@@ -214,33 +234,63 @@ fn find_peak(window: Window, drift: Int) -> Peak? {
   allowed = scores[inside.low..inside.high + 1]
   best = inside.low + try allowed.find_max_by(score => score)
   wavy_cells = F64(window.has_waves.count(has_waves => has_waves))
-  if scores[best] - mean(scores) < max(evidence_per_wavy_cell * wavy_cells, least_window_evidence) {
-    return none
-  }
+  needed = max(evidence_per_wavy_cell * wavy_cells, least_window_evidence)
+  chance = mean(scores)
+  evidence = scores[best] - chance
+  if evidence < needed { return none }
 
   margin = fixed_margin + margin_share * scores[best]
   if scores.any(score => score > scores[best] + margin) { return none }
 
   floor = scores[best] - margin
-  var low = best, high = best
-  while low > 0 and scores[low - 1] >= floor { low -= 1 }
-  while high + 1 < scores.size and scores[high + 1] >= floor { high += 1 }
-
-  var has_rival = false
-  for i in inside.low..=inside.high {
-    if scores[i] >= floor and not (low <= i <= high) { has_rival = true }
-  }
-
-  // Its neighbors can't speak for a cell that doesn't fit, since a wheel may have slipped there.
-  if not has_rival and own_scores[best] - mean(own_scores) < cell_evidence { return none }
-
+  plausible = shifts_around(best, scores, floor)
   var weighted = 0.0, weight = 0.0
-  for i in low..=high {
+  for i in plausible.low..=plausible.high {
     weighted += F64(i) * (scores[i] - floor)
     weight += scores[i] - floor
   }
 
-  Peak { center: weighted / weight, plausible: Shifts { low, high }, has_rival }
+  peak = Peak { center: weighted / weight, plausible, has_rival: false }
+  for i in inside.low..=inside.high {
+    if scores[i] >= floor and not plausible.has(i) { return Peak { ..peak, has_rival: true } }
+  }
+
+  hill = shifts_around(best, scores, chance)
+  if window.strongest_evidence(best, drift) < needed
+      and evidence < deviations_to_match * window.deviation_beside(hill) {
+    return none
+  }
+
+  // Its neighbors can't speak for a cell that doesn't fit, since a wheel may have slipped there.
+  if own_scores[best] - mean(own_scores) < cell_evidence { return none }
+  peak
+}
+
+// The unbroken range of shifts around the best one that score at least `floor`.
+fn shifts_around(best: Int, scores: [F64], floor: F64) -> Shifts {
+  var low = best, high = best
+  while low > 0 and scores[low - 1] >= floor { low -= 1 }
+  while high + 1 < scores.size and scores[high + 1] >= floor { high += 1 }
+  Shifts { low, high }
+}
+
+// How far above chance a shift scores, if each cell only counts its best channel.
+fn Window.strongest_evidence(self, shift: Int, drift: Int) -> F64 {
+  scores = window_scores(@strongest, drift)
+  scores[shift] - mean(scores)
+}
+
+// The standard deviation of the window's score by chance, going by the shifts that aren't
+// `skipped`.
+fn Window.deviation_beside(self, skipped: Shifts) -> F64 {
+  var variance = 0.0
+  for row in @rows {
+    others = row[..skipped.low] + row[skipped.high + 1..]
+    usual = mean(others)
+    variance += mean(others.map(score => (score - usual) * (score - usual)))
+  }
+
+  variance.sqrt()
 }
 
 fn Search.finding_for(self, at: Position, window: Window, first_shift: Int) -> Finding {

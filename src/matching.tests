@@ -47,7 +47,7 @@ fn peak_beside(elsewhere: F64) -> Peak? {
   scores[50] = elsewhere
   rows = List.filled(cells_per_window, scores)
   has_waves = List.filled(cells_per_window, true)
-  find_peak(Window { rows, has_waves, allowed: Shifts { low: 10, high: 20 } }, 0)
+  find_peak(Window { rows, strongest: rows, has_waves, allowed: Shifts { low: 10, high: 20 } }, 0)
 }
 
 test "a match doesn't count if there's a clearly better one that the anchors rule out" {
