@@ -80,3 +80,11 @@ test "a lone dip in one channel of many is still a landmark" {
   expect aligned(both[0], both[1]).channels[0].changes.map(change => change.peak.kind())
     == [:deterioration]
 }
+
+test "flat track isn't matched by a flicker in each run's last digit" {
+  both = [105_000, 105_750].map(flicker => {
+    measured(0, 200_000, 1, (_, at) => if at == flicker { 1435.1 } else { 1435.0 })
+  })
+
+  expect aligned(both[0], both[1]).coverage.matched == []
+}
