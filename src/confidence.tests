@@ -88,3 +88,40 @@ test "flat track isn't matched by a flicker in each run's last digit" {
 
   expect aligned(both[0], both[1]).coverage.matched == []
 }
+
+// Flat track, whose readings are rounded to a multiple of `resolution`. The sensor's noise is the
+// share `noisiness` of that.
+fn rounded(edit rng: random.Rng, channels: Size, resolution: F64, noisiness: F64) -> Run {
+  measured(0, 500_000, channels, (_, _) => 1435.0 + resolution * (noisiness * rng.normal()).round())
+}
+
+table Resolution | size: F64 {
+  fine           | 0.001
+  tenth          | 0.1
+  binary         | 0.125
+  whole          | 1.0
+}
+
+// With less noise than this the readings never flicker, and with more they always do.
+type Percent = Int where 15 <= it <= 35
+
+test "flat track isn't matched, however its readings are rounded" (
+  seed: Int,
+  resolution: Resolution,
+  percent: Percent,
+) {
+  var rng = random.new(seed)
+  (channels, noisiness) = (each(1, 3), F64(percent) / 100.0)
+  earlier = rounded(edit rng, channels, resolution.size, noisiness)
+  new = rounded(edit rng, channels, resolution.size, noisiness)
+  expect aligned(earlier, new).coverage.matched == []
+}
+
+test "ordinary track is still matched if its readings are rounded" {
+  (survey, size) = (made_up.Scenario { length: 400_000 }.survey(), each(Resolution.all).size)
+  both = [survey.earlier, survey.new].map(run => measured(run.start(), run.end(), 2, (c, at) => {
+    (F64((try run.reading_at(c, at)).units) / 1e6 / size).round() * size
+  }))
+
+  expect aligner.align(both[0], both[1], survey.anchors).coverage.ambiguous == []
+}
