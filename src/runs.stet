@@ -13,6 +13,8 @@ pub type Run {
   pub readonly positions: List<Position>,
   pub readonly channels: List<Channel>,
   pub readonly spacing: Millimeters,  // the usual distance between rows
+  // For each channel, the least that its reading ever moves between rows, or 0 if it never does.
+  pub readonly resolutions: List<Amount>,
 }
   claim @positions.size >= 2 and @spacing >= 1
   claim every i in 1..@positions.size { @positions[i - 1] < @positions[i] }
@@ -70,7 +72,20 @@ pub fn Run.new(take positions: List<Position>, take channels: List<Channel>) -> 
 
   spacing = median(List.filled_by(positions.size - 1, i => positions[i + 1] - positions[i]))
   if spacing < 1 { panic("the positions increase") }
-  Run { positions, channels, spacing }
+  resolutions = channels.map(channel => channel.resolution())
+  Run { positions, channels, spacing, resolutions }
+}
+
+fn Channel.resolution(self) -> Amount {
+  var least: Amount? = none
+  for row in 1..@readings.size {
+    if @readings[row - 1] is some(before) and @readings[row] is some(after) and before != after {
+      step: Amount = (after - before).abs()
+      least = min(least else step, step)
+    }
+  }
+
+  least else 0.0
 }
 
 pub fn Run.start(self) -> Position { @positions[0] }

@@ -58,3 +58,8 @@ test "the readings around a place reach a row on each side, unless one is missin
   expect run.readings_around(0, 400, 501) is none
   expect run.readings_around(0, 1000, 1001) is none
 }
+
+test "a channel's resolution is its least step from one row to the next" {
+  expect Run([0, 1, 2, 3, 4, 5], [level([1.0, 1.0, 0.75, none, 0.7, 2.0])]).resolutions == [0.25]
+  expect Run([0, 1], [level([3.0, 3.0])]).resolutions == [0.0]
+}

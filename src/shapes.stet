@@ -20,6 +20,9 @@ const fewest_trend_pairs = 3
 // No cell counts as more alike than this, so that one of them can't outvote its neighbors.
 const greatest_fit = 0.99
 
+// A cell's energy, in squared resolutions, that rounding the readings could account for.
+const rounding_energy = 2.5
+
 pub data Grid { tick: Millimeters } where tick >= 1
 
 // The grid suits the coarser of the two runs.
@@ -32,7 +35,8 @@ pub fn Grid.step(self) -> Millimeters { @tick * ticks_per_step }
 pub fn Grid.cell(self) -> Millimeters { @step() * steps_per_cell }
 
 // A channel's shape at `count` steps, from step `first` after the run's start. It has no level or
-// slope, so a sensor's bias or a curve doesn't affect it. It's 0 where readings are missing.
+// slope, so a sensor's bias or a curve doesn't affect it. It's 0 where readings are missing, and
+// its unit is the channel's resolution.
 pub fn shape(run: Run, channel: Int, grid: Grid, first: Int, count: Size) -> List<F64> {
   border = trend_steps + 1
   samples = List.filled_by(count + 2 * border, i => {
@@ -40,7 +44,8 @@ pub fn shape(run: Run, channel: Int, grid: Grid, first: Int, count: Size) -> Lis
   })
 
   rough = List.filled_by(count + 2, i => without_trend(samples[i..i + 2 * trend_steps + 1]))
-  List.filled_by(count, i => (rough[i] + 2.0 * rough[i + 1] + rough[i + 2]) / 4.0)
+  unit = F64(max(run.resolutions[channel].units, 1))
+  List.filled_by(count, i => (rough[i] + 2.0 * rough[i + 1] + rough[i + 2]) / (4.0 * unit))
 }
 
 // The mean reading over one step, in millionths. These are whole numbers, so that a level or
@@ -101,10 +106,11 @@ pub fn Target.new(take shape: List<F64>) -> Target {
 // Adds to each score how well the cell fits that many ticks after step `first`. With a correlation
 // of r, that's about -ln(1 - r²): 0 for no likeness, 1 for r = 0.8 and 4.6 at most. It ignores
 // size, so a defect that has grown still fits its old self, and a new one spoils only its own cell.
+// But a shape that's as small as rounding scores little, since any flicker is just like another.
 pub fn Target.add_scores(self, cell: [F64], first: Int, edit scores: [F64]) {
   require cell.size == steps_per_cell, scores.size % ticks_per_step == 0
 
-  cell_energy = dot(cell, cell)
+  cell_energy = max(dot(cell, cell), rounding_energy)
   var next_product = dot(cell, cell_at(@shape, first))
   for step in 0..scores.size / ticks_per_step {
     at = first + step
@@ -119,7 +125,7 @@ pub fn Target.add_scores(self, cell: [F64], first: Int, edit scores: [F64]) {
         near * near * @energy[at] + 2.0 * near * far * @overlap[at] + far * far * @energy[at + 1]
 
       // Rounding can leave a blend that cancels out with less energy than its product implies.
-      fit = blended * blended / max(cell_energy * energy, blended * blended)
+      fit = blended * blended / max(cell_energy * max(energy, rounding_energy), blended * blended)
       scores[step * ticks_per_step + tick] -= (1.0 - greatest_fit * fit).ln()
     }
   }
