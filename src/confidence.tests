@@ -4,6 +4,7 @@ import math { tau }
 import random
 import ./aligner { Alignment, Options }
 import ./anchors { Anchor, Tolerance }
+import ./helpers
 import ./made_up
 import ./runs { Channel, Run }
 
@@ -124,4 +125,48 @@ test "ordinary track is still matched if its readings are rounded" {
   }))
 
   expect aligner.align(both[0], both[1], survey.anchors).coverage.ambiguous == []
+}
+
+// Each run has its own noise, and the new one's rows are `lag` behind the earlier one's.
+fn aligned_ripple(seed: Int, wavelength: Int, lag: u8, reach: Tolerance) -> Alignment {
+  var rng = random.new(seed)
+  both = [0, -Int(lag)].map(from => measured(from, 200_000, 1, (_, at) => {
+    2.0 * (tau * F64(at) / F64(wavelength)).sin() + 0.03 * rng.normal()
+  }))
+
+  aligned(both[0], both[1], reach)
+}
+
+test "a ripple isn't matched at the repeat that happens to suit the rows" {
+  expect aligned_ripple(0, 758, 0, 758).coverage.matched == []
+}
+
+// What became of some joints.
+type Fate = unmeasured | repaired | deepened
+data Mishap { pass: helpers.Pass, fate: Fate, from: Int, to: Int }
+
+// Smooth rails with a dip at each joint. The anchor leaves room for a rail's length each way.
+fn aligned_joints(seed: Int, rail: Tolerance, mishap: Mishap) -> Alignment {
+  var rng = random.new(seed)
+  both = helpers.Pass.all.map(pass => {
+    beyond = if pass == :new { 50_100 } else { 0 }
+    measured(-beyond, 300_000 + beyond, 1, (_, at) => {
+      is_struck = pass == mishap.pass and mishap.from <= at <= mishap.to
+      depth = match mishap.fate {
+        :unmeasured if is_struck => return none
+        :repaired if is_struck => 0.0
+        :deepened if is_struck => 9.0
+        else => 5.0
+      }
+
+      dip(at.floor_mod(rail), rail / 2, 3000, depth) + 0.05 * rng.normal()
+    })
+  })
+
+  aligned(both[0], both[1], rail + 1000)
+}
+
+test "a joint isn't matched to the next one because its own self is missing or repaired" {
+  mishap = Mishap { pass: :new, fate: each(Fate.unmeasured, :repaired), from: 100_000, to: 175_000 }
+  expect aligned_joints(1, 25_000, mishap).coverage.matched == []
 }
