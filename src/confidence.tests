@@ -170,3 +170,32 @@ test "a joint isn't matched to the next one because its own self is missing or r
   mishap = Mishap { pass: :new, fate: each(Fate.unmeasured, :repaired), from: 100_000, to: 175_000 }
   expect aligned_joints(1, 25_000, mishap).coverage.matched == []
 }
+
+// From three rows to a third of a cell.
+type Wavelength = Int where 750 <= it <= 3300
+type Repeats = Int where 1 <= it <= 3
+
+test "no ripple is matched if the anchors leave room for another repeat" (
+  seed: Int,
+  wavelength: Wavelength,
+  lag: u8,
+  repeats: Repeats,
+) {
+  expect aligned_ripple(seed, wavelength, lag, repeats * wavelength).coverage.matched == []
+}
+
+type Rail = Int where 6000 <= it <= 25_000
+type Meters = Int where 0 <= it <= 100
+
+test "no jointed track is either, whatever became of some of its joints" (
+  seed: Int,
+  rail: Rail,
+  pass: helpers.Pass,
+  fate: Fate,
+  start: Meters,
+  length: Meters,
+) {
+  from = 50_000 + start * 1000
+  mishap = Mishap { pass, fate, from, to: from + length * 1000 }
+  expect aligned_joints(seed, rail, mishap).coverage.matched == []
+}
