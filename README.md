@@ -13,12 +13,12 @@ between them. Where more than one match is plausible, it flags the stretch and c
 
 `demo` makes up two runs with a known drift, aligns them, and prints the truth below the answer:
 
-    Matched 2420.000 m of the earlier run's 3000.000 m.
+    Matched 2380.000 m of the earlier run's 3000.000 m.
     The new odometer's offset goes from 12.358 m to 15.907 m.
 
     Ambiguous, so no change is claimed:
       610.000 to 790.000 m: the signals are too flat to match
-      1210.000 to 1490.000 m: the signals repeat
+      1190.000 to 1510.000 m: the signals repeat
       2190.000 to 2310.000 m: readings are missing
 
     level: 3 changes of 2 or more (nominal 0.002)

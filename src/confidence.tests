@@ -171,6 +171,12 @@ test "a joint isn't matched to the next one because its own self is missing or r
   expect aligned_joints(1, 25_000, mishap).coverage.matched == []
 }
 
+test "nor is it if every joint in its window is missing, so that only the wrong place fits" {
+  (seed, rail, from, to) = each((1244, 17_067, 100_696, 194_571), (2974, 23_278, 53_681, 150_203))
+  mishap = Mishap { pass: :new, fate: :unmeasured, from, to }
+  expect aligned_joints(seed, rail, mishap).coverage.matched == []
+}
+
 // From three rows to a third of a cell.
 type Wavelength = Int where 750 <= it <= 3300
 type Repeats = Int where 1 <= it <= 3

@@ -197,12 +197,12 @@ test "rows that the new run lacks are counted, just as empty ones are" with scen
   recording = each(helpers.Recording.all)
   with_demo_report(Dropout { pass: :new, recording, from: 1_763_000, to: 1_767_000 }, report => {
     expect report == """
-      Matched 2420.000 m of the earlier run's 3000.000 m.
+      Matched 2380.000 m of the earlier run's 3000.000 m.
       The new odometer's offset goes from 12.358 m to 15.907 m.
 
       Ambiguous, so no change is claimed:
         610.000 to 790.000 m: the signals are too flat to match
-        1210.000 to 1490.000 m: the signals repeat
+        1190.000 to 1510.000 m: the signals repeat
         2190.000 to 2310.000 m: readings are missing
 
       level: 2 changes of 2 or more (nominal 0.002)
@@ -247,7 +247,7 @@ test "a short dropout is reported as missing readings, and not as flat track" wi
     expect not report.contains("not compared")
     expect lines_of("out/ambiguous.csv")[1..] == [
       "610.000,790.000,flat",
-      "1210.000,1490.000,repetitive",
+      "1190.000,1510.000,repetitive",
       "{from}.000,{to}.000,missing",
       "2190.000,2310.000,missing",
     ]

@@ -37,6 +37,13 @@ const cell_evidence = 0.5
 const fixed_margin = 1.5
 const margin_share = 0.1
 
+// A cell fits another repeat as well if it scores this share there. Exact repeats can differ by
+// nearly that much, according to where the rows fall on them.
+const repeat_share = 0.5
+
+// Such cells make that repeat a rival, if they have this share of the best shift's evidence.
+const rival_share = 0.33
+
 // The same channel in each run, by index.
 pub data ChannelPair { earlier: Int, new: Int }
 
@@ -72,7 +79,24 @@ pub fn Search.cells(self) -> List<Cell> {
     if blocks.last() != block { blocks.push(block) }
   }
 
-  parallel.map(blocks, block => @block(block * cells_per_block)).flat_map(cells => cells)
+  found = parallel.map(blocks, block => @block(block * cells_per_block)).flat_map(cells => cells)
+  List.filled_by(found.size, i => {
+    if is_stray_repeat(found, i) { Cell { ..found[i], finding: :repetitive } } else { found[i] }
+  })
+}
+
+// A window's worth of pins beside track that repeats are likely to be on more repeats. If those fit
+// in only one place, the new run has lost the others, and their own may be among them.
+fn is_stray_repeat(cells: [Cell], i: Int) -> Bool {
+  around = near(cells, i, cells_per_window)
+  cells[i].finding is :pinned(_)
+    and around.any(cell => cell.finding is :repetitive)
+    and around.count(cell => cell.finding is :pinned(_)) <= cells_per_window
+}
+
+// The items within `reach` of item i.
+fn near<T>(items: [T], i: Int, reach: Int) -> [T] {
+  items[max(i - reach, 0)..min(i + reach + 1, items.size)]
 }
 
 // Shifts, in ticks, from `low` to `high`. At a shift of 0 the two runs start together.
@@ -164,8 +188,8 @@ fn Search.score_rows(
   searched: Shifts,
 ) -> Rows {
   width = searched.high - searched.low + 1
-  blank = List.filled(count, List.filled(width, 0.0))
-  var rows = Rows { totals: blank, strongest: blank }
+  zeros = List.filled(width, 0.0)
+  var rows = Rows { totals: List.filled(count, zeros), strongest: List.filled(count, zeros) }
   if width == 0 { return rows }
 
   target_start = first * steps_per_cell + searched.low / ticks_per_step
@@ -263,7 +287,35 @@ fn find_peak(window: Window, drift: Int) -> Peak? {
 
   // Its neighbors can't speak for a cell that doesn't fit, since a wheel may have slipped there.
   if own_scores[best] - mean(own_scores) < cell_evidence { return none }
+
+  rival_floor = chance + max(least_window_evidence, rival_share * evidence)
+  for i in inside.low..=inside.high {
+    if scores[i] < rival_floor or hill.has(i) { continue }
+    if window.repeated_score(best, i, drift) >= rival_floor {
+      return Peak { ..peak, has_rival: true }
+    }
+  }
+
   peak
+}
+
+// The score at shift `other` of the cells that fit about as well there as at `best`. The rest don't
+// rule that shift out, since a dropout or a repair may have taken what they would have fitted.
+fn Window.repeated_score(self, best: Int, other: Int, drift: Int) -> F64 {
+  var total = 0.0
+  for i, row in @rows {
+    reach = (i - neighbors).abs() * drift
+    score = best_near(row, other, reach)
+    if score >= repeat_share * best_near(row, best, reach) { total += score }
+  }
+
+  total
+}
+
+fn best_near(scores: [F64], shift: Int, reach: Int) -> F64 {
+  var best = scores[shift]
+  for score in near(scores, shift, reach) { best = max(best, score) }
+  best
 }
 
 // The unbroken range of shifts around the best one that score at least `floor`.
