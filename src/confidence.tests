@@ -205,3 +205,17 @@ test "no jointed track is either, whatever became of some of its joints" (
   mishap = Mishap { pass, fate, from, to: from + length * 1000 }
   expect aligned_joints(seed, rail, mishap).coverage.matched == []
 }
+
+// Smooth track had two dips that were alike. One has been repaired, and the other has grown.
+fn aligned_twins(seed: Int, repaired: Int, grown: Int, width: Int) -> Alignment {
+  var rng = random.new(seed)
+  both = [(5.0, 5.0), (0.0, 9.0)].map(depths => measured(0, 200_000, 1, (_, at) => {
+    dip(at, repaired, width, depths.0) + dip(at, grown, width, depths.1) + 0.05 * rng.normal()
+  }))
+
+  aligned(both[0], both[1], (grown - repaired).abs() + 1000)
+}
+
+test "a dip that could be either of two earlier ones isn't matched to the first" {
+  expect aligned_twins(1, 65_000, 125_000, 3000).channels[0].changes == []
+}
