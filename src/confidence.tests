@@ -219,3 +219,17 @@ fn aligned_twins(seed: Int, repaired: Int, grown: Int, width: Int) -> Alignment 
 test "a dip that could be either of two earlier ones isn't matched to the first" {
   expect aligned_twins(1, 65_000, 125_000, 3000).channels[0].changes == []
 }
+
+type Place = Int where 30_000 <= it <= 70_000
+type Apart = Int where 15_000 <= it <= 100_000
+type Width = Int where 1000 <= it <= 3000
+
+test "neither of two such dips is matched, wherever they are and whichever is left" (
+  seed: Int,
+  first: Place,
+  apart: Apart,
+  width: Width,
+) {
+  (repaired, grown) = each((Int(first), first + apart), (first + apart, Int(first)))
+  expect aligned_twins(seed, repaired, grown, width).coverage.matched == []
+}
