@@ -139,7 +139,8 @@ pub fn align(
   max_uncertainty = options.max_uncertainty else default_max_uncertainty(grid, options.limits)
   search = Search { earlier, new, channels, corridor, grid, max_uncertainty }
   cells = search.cells()
-  pins = chain.longest_chain(cells.filter_map(cell => cell.pin()), options.limits)
+  pins = chain.sure_pins(cells.filter_map(cell => cell.pin()), options.limits)
+    .filter(pin => not pin.is_stray_repeat(cells))
   fitted = chain.mapping_through(pins, corridor, pin_reach: 2 * grid.cell())
   coverage = confidence.assess(search, cells, pins, fitted)
   aligned = Aligned { earlier, new, mapping: fitted, coverage }

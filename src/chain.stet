@@ -1,12 +1,32 @@
 // Turns pins, each of which was found by itself, into one mapping.
 import ./anchors { Corridor, Limits }
 import ./mapping { Mapping, Wish }
-import ./matching { Pin }
+import ./matching { Pin, cells_per_window }
 import ./units { Millimeters }
+
+// The longest chain, less the pins that are in dispute. Those in one window may all rest on one
+// landmark, so it takes more than that to outvote a pin that disagrees with them.
+pub fn sure_pins(pins: [Pin], limits: Limits) -> List<Pin> {
+  chain = longest_chain(pins, limits)
+  var disputed = Set<Int>()
+  for pin in pins {
+    next = chain.partition_point(other => other.at < pin.at)
+    if chain.get(next) == pin { continue }
+
+    // These are enough to tell whether it's outvoted.
+    before = chain[..next].last_items(cells_per_window + 1)
+    after = chain[next..].first_items(cells_per_window + 1)
+    opponents = before.filter(other => not can_follow(other, pin, limits))
+      + after.filter(other => not can_follow(pin, other, limits))
+    if opponents.size <= cells_per_window { disputed.extend(opponents.map(other => other.at)) }
+  }
+
+  chain.filter(pin => not disputed.has(pin.at))
+}
 
 // The most pins that can follow one another without drifting too fast. This drops a chance match,
 // which would otherwise drag the mapping away from the true pins around it.
-pub fn longest_chain(pins: [Pin], limits: Limits) -> List<Pin> {
+fn longest_chain(pins: [Pin], limits: Limits) -> List<Pin> {
   var links = List<Link>()
   for i, pin in pins {
     var length = 1, previous: Int? = none

@@ -53,3 +53,9 @@ test "an anchor between two pins is placed, however far apart they are" {
   result = mapping_through(pins, Corridor([anchor], Limits {}), 80_000_000_000)
   expect result.to_new(anchor.earlier) == 59_820_000_000
 }
+
+test "it takes more than a window of pins to outvote one that disagrees" {
+  (agreeing, kept) = each((1, 0), (5, 0), (6, 6))
+  zeros = List.filled(agreeing, 0)
+  expect sure_pins(pins_at(each([9000] + zeros, zeros + [9000])), Limits {}).size == kept
+}

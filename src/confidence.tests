@@ -220,6 +220,11 @@ test "a dip that could be either of two earlier ones isn't matched to the first"
   expect aligned_twins(1, 65_000, 125_000, 3000).channels[0].changes == []
 }
 
+test "nor to the second, though the edge of the first seems to repeat" {
+  (seed, repaired, grown, width) = each((0, 101_992, 51_367, 1000), (1833, 117_732, 32_129, 2012))
+  expect aligned_twins(seed, repaired, grown, width).coverage.matched == []
+}
+
 type Place = Int where 30_000 <= it <= 70_000
 type Apart = Int where 15_000 <= it <= 100_000
 type Width = Int where 1000 <= it <= 3000

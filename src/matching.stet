@@ -79,18 +79,14 @@ pub fn Search.cells(self) -> List<Cell> {
     if blocks.last() != block { blocks.push(block) }
   }
 
-  found = parallel.map(blocks, block => @block(block * cells_per_block)).flat_map(cells => cells)
-  List.filled_by(found.size, i => {
-    if is_stray_repeat(found, i) { Cell { ..found[i], finding: :repetitive } } else { found[i] }
-  })
+  parallel.map(blocks, block => @block(block * cells_per_block)).flat_map(cells => cells)
 }
 
 // A window's worth of pins beside track that repeats are likely to be on more repeats. If those fit
 // in only one place, the new run has lost the others, and their own may be among them.
-fn is_stray_repeat(cells: [Cell], i: Int) -> Bool {
-  around = near(cells, i, cells_per_window)
-  cells[i].finding is :pinned(_)
-    and around.any(cell => cell.finding is :repetitive)
+pub fn Pin.is_stray_repeat(self, cells: [Cell]) -> Bool {
+  around = near(cells, cells.partition_point(cell => cell.at < @at), cells_per_window)
+  around.any(cell => cell.finding is :repetitive)
     and around.count(cell => cell.finding is :pinned(_)) <= cells_per_window
 }
 
@@ -275,8 +271,15 @@ fn find_peak(window: Window, drift: Int) -> Peak? {
   }
 
   peak = Peak { center: weighted / weight, plausible, has_rival: false }
+  var next_best = 0.0
   for i in inside.low..=inside.high {
-    if scores[i] >= floor and not plausible.has(i) { return Peak { ..peak, has_rival: true } }
+    if not plausible.has(i) { next_best = max(next_best, scores[i]) }
+  }
+
+  // If a shift that's no match comes close, then the best one is weak, and nothing repeats.
+  if next_best >= floor {
+    if next_best - chance < least_window_evidence { return none }
+    return Peak { ..peak, has_rival: true }
   }
 
   hill = shifts_around(best, scores, chance)

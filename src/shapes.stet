@@ -20,6 +20,10 @@ const fewest_trend_pairs = 3
 // No cell counts as more alike than this, so that one of them can't outvote its neighbors.
 const greatest_fit = 0.99
 
+// The few samples at the edge of a hole are just like any other edge, such as a dip's. So they can
+// add to a match, but not make one by themselves.
+const greatest_sliver_fit = 0.8
+
 // A cell's energy, in squared resolutions, that rounding the readings could account for.
 const rounding_energy = 2.5
 
@@ -92,6 +96,7 @@ pub type Target {
   shape: List<F64>,
   energy: List<F64>,   // of the cell that starts at each step
   overlap: List<F64>,  // the product of that cell and the one a step later
+  fit_limit: List<F64>,
 }
 
 pub fn Target.new(take shape: List<F64>) -> Target {
@@ -100,7 +105,11 @@ pub fn Target.new(take shape: List<F64>) -> Target {
   starts = shape.size - steps_per_cell + 1
   energy = List.filled_by(starts, i => dot(cell_at(shape, i), cell_at(shape, i)))
   overlap = List.filled_by(starts - 1, i => dot(cell_at(shape, i), cell_at(shape, i + 1)))
-  Target { shape, energy, overlap }
+  fit_limit = List.filled_by(starts, i => {
+    if has_shape(cell_at(shape, i)) { 1.0 } else { greatest_sliver_fit }
+  })
+
+  Target { shape, energy, overlap, fit_limit }
 }
 
 // Adds to each score how well the cell fits that many ticks after step `first`. With a correlation
@@ -126,7 +135,7 @@ pub fn Target.add_scores(self, cell: [F64], first: Int, edit scores: [F64]) {
 
       // Rounding can leave a blend that cancels out with less energy than its product implies.
       fit = blended * blended / max(cell_energy * max(energy, rounding_energy), blended * blended)
-      scores[step * ticks_per_step + tick] -= (1.0 - greatest_fit * fit).ln()
+      scores[step * ticks_per_step + tick] -= (1.0 - greatest_fit * min(fit, @fit_limit[at])).ln()
     }
   }
 }
