@@ -540,3 +540,11 @@ test "runs that match get an answer at any scale, and with any limits" (
 
   expect align(earlier, new, anchors, Options { limits, max_uncertainty }) succeeds
 }
+
+test "640 m that the earlier run has no rows for isn't matched, though little drift is allowed" {
+  whole = Scenario { length: 1_400_000, drift: 0 }.survey()
+  earlier = only_rows(whole.earlier, row => not (2560 <= row < 5120))
+  alignment = align(earlier, whole.new, whole.anchors, Options { limits: Limits { drift: 100 } })
+  expect alignment.coverage.ambiguous
+    == [coverage.Stretch { from: 630_000, to: 1_290_000, cause: :missing }]
+}
