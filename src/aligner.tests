@@ -548,3 +548,14 @@ test "640 m that the earlier run has no rows for isn't matched, though little dr
   expect alignment.coverage.ambiguous
     == [coverage.Stretch { from: 630_000, to: 1_290_000, cause: :missing }]
 }
+
+// Cells are worked on in blocks of 640 m, so a hole's ends are tried near those and away from them.
+test "a long hole in either run is flagged as missing, however far the limits could bridge" {
+  (pass, recording) = (each(Pass.all), each(Recording.all))
+  (from, to) = (each(600_000, 637_000, 643_000), each(1_277_000, 1_283_000, 1_922_000))
+  whole = Scenario { length: to + 60_000, drift: 0, start_offset: 0 }.survey()
+  cut = with_dropout(whole, Dropout { pass, recording, from, to })
+  options = Options { max_uncertainty: 100_000 }
+  expect align(cut.earlier, cut.new, cut.anchors, options).coverage.ambiguous
+    .any(stretch => stretch.cause == :missing and stretch.from <= from and to <= stretch.to)
+}
