@@ -122,7 +122,11 @@ fn Evidence.is_trusted(self, span: Span) -> Bool {
 }
 
 fn Evidence.has_readings(self, span: Span) -> Bool {
-  not @cells_between(span.from, span.to).any(cell => @lacks_readings(cell))
+  cells = @cells_between(span.from, span.to)
+
+  // A long gap in the earlier run's rows has no cells at all.
+  has_every_cell = span.to - span.from <= (cells.size + 1) * @search.grid.cell()
+  has_every_cell and not cells.any(cell => @lacks_readings(cell))
 }
 
 // A cell can be pinned though a wheel slipped partway through it. So where matched track meets an
