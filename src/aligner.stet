@@ -188,6 +188,7 @@ spec fn is_faithful(
         and comparison.are_real(found.changes)
         and found.unjudged == holes.count_uncompared(comparison)
         and (found.unjudged > 0 or holes.are_all_flagged(comparison))
+        and (found.unjudged > 0 or holes.is_all_reached(comparison))
     }
   }
 }

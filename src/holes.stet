@@ -125,6 +125,18 @@ pub spec fn are_all_flagged(comparison: Comparison) -> Bool {
     }
 }
 
+// The new run comes within two of its spacings of every earlier reading in matched track.
+pub spec fn is_all_reached(comparison: Comparison) -> Bool {
+  (earlier, new) = (comparison.earlier, comparison.new)
+  every row, at in earlier.positions {
+    if comparison.coverage.is_matched(at)
+        and earlier.reading(comparison.channel.earlier, row) is not none {
+      comparison.mapping.to_earlier(new.start() - 2 * new.spacing) <= at
+        and at <= comparison.mapping.to_earlier(new.end() + 2 * new.spacing)
+    }
+  }
+}
+
 spec fn Aligned.of(comparison: Comparison) -> Aligned {
   Aligned {
     earlier: comparison.earlier,
