@@ -161,7 +161,10 @@ pub fn align(
       rule,
       resampled: resampling.resample(new, channel.new, earlier.positions, fitted, coverage),
       changes: findings.changes,
-      unjudged: findings.unjudged + lost_rows + aligned.blank_rows(channel.earlier),
+      unjudged: findings.unjudged
+        + lost_rows
+        + aligned.blank_rows(channel.earlier)
+        + holes.unreached_rows(comparison),
     })
   }
 
@@ -186,7 +189,9 @@ spec fn is_faithful(
       comparison = Comparison { earlier, new, channel, mapping, coverage, rule: found.rule }
       comparison.all_show_in(found.changes)
         and comparison.are_real(found.changes)
-        and found.unjudged == holes.count_uncompared(comparison)
+        and found.unjudged
+          == holes.count_uncompared(comparison)
+            + holes.count_unreached(comparison, earlier.positions.size)
         and (found.unjudged > 0 or holes.are_all_flagged(comparison))
         and (found.unjudged > 0 or holes.is_all_reached(comparison))
     }

@@ -298,8 +298,9 @@ test "a hole in the earlier run is counted once" {
     to: 99_000,
   })
 
-  // The new run has no rows there, since it has ended or has a hole of its own.
-  (from, to, rows) = each((97_000, 100_000, 5), (97_000, 99_500, 11))
+  // The new run has no rows there, since it has ended or has a hole of its own. If it has ended,
+  // the hole's 5 rows are counted, and 6 more that it didn't reach.
+  (from, to, rows) = each((97_000, 100_000, 5 + 6), (97_000, 99_500, 11))
   both = with_dropout(cut, Dropout {
     pass: :new,
     recording: :no_rows,
@@ -558,4 +559,13 @@ test "a long hole in either run is flagged as missing, however far the limits co
   options = Options { max_uncertainty: 100_000 }
   expect align(cut.earlier, cut.new, cut.anchors, options).coverage.ambiguous
     .any(stretch => stretch.cause == :missing and stretch.from <= from and to <= stretch.to)
+}
+
+test "a new run that starts late or stops short is mentioned, unless it's by two rows or less" {
+  whole = Scenario { length: each(100_000, 104_750), drift: 0, start_offset: 0 }.survey()
+  (lost, is_late) = (each(0, 1, 3, 10, 19, 30, 39, 60), each(false, true))
+  size = whole.new.positions.size
+  new = only_rows(whole.new, row => if is_late { row >= lost } else { row < size - lost })
+  end = if is_late { whole.earlier.start() } else { whole.earlier.end() }
+  expect is_mentioned(align(whole.earlier, new, whole.anchors), end, end) == (lost > 2)
 }

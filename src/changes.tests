@@ -163,7 +163,9 @@ test "empty cells in the earlier run count in their own channel, though the new 
     altered(survey.earlier, 1, (at, reading) => if 98_000 <= at <= 99_000 { none } else { reading })
   alignment = aligned(Survey { ..survey, earlier, new: only_rows(survey.new, row => row < 388) })
   expect alignment.coverage.ambiguous == []
-  expect alignment.channels.map(channel => channel.unjudged) == [0, 5]
+
+  // The new run didn't reach the last 11 rows, of which 5 are the empty ones.
+  expect alignment.channels.map(channel => channel.unjudged) == [11, 6 + 5]
 }
 
 test "a channel can have its own threshold and nominal" {

@@ -29,6 +29,32 @@ pub fn Aligned.blank_rows(self, channel: Int) -> Int {
   @unmentioned_rows(@earlier.blanks(channel))
 }
 
+// A channel's earlier readings in matched track that are further from the new run than a hole is
+// long. Any two runs end a little apart, so the nearer ones aren't worth a mention.
+pub fn unreached_rows(comparison: Comparison) -> Int {
+  claim result == count_unreached(comparison, comparison.earlier.positions.size)
+  claim result > 0 or (result == 0 and is_all_reached(comparison))
+
+  earlier = comparison.earlier
+  new = comparison.new
+  from = comparison.mapping.to_earlier(new.start()) - 2 * new.spacing
+  to = comparison.mapping.to_earlier(new.end()) + 2 * new.spacing
+  var count = 0
+  for row, at in earlier.positions {
+    invariant count == count_unreached(comparison, row)
+    invariant count > 0
+      or (count == 0 and every done in 0..row { not is_unreached(comparison, done) })
+
+    if not (from <= at <= to)
+        and comparison.coverage.uncertainty_at(at) is not none
+        and earlier.channels[comparison.channel.earlier].readings[row] is not none {
+      count += 1
+    }
+  }
+
+  count
+}
+
 // A hole in the earlier run is left out if it's mentioned anyway, so that it isn't counted twice.
 fn Aligned.unmentioned_rows(self, holes: [Hole]) -> Int {
   claim result == @count_in_earlier(holes)
@@ -85,7 +111,9 @@ fn Aligned.mentions(self, hole: Hole) -> Bool {
 pub proof fn none_is_silent(comparison: Comparison) {
   require 0 <= comparison.channel.earlier < comparison.earlier.channels.size
 
-  claim if count_uncompared(comparison) returns count { count > 0 or are_all_flagged(comparison) }
+  claim if count_uncompared(comparison) returns count {
+    count > 0 or (count == 0 and are_all_flagged(comparison))
+  }
 
   if comparison.new.holes() returns new_holes
       and comparison.earlier.holes() returns earlier_holes
@@ -102,7 +130,7 @@ pub proof fn none_is_silent(comparison: Comparison) {
 
 // What follows says what's counted, for claims. It takes the lost rows one at a time.
 
-// All that one channel should report as not compared.
+// What one channel should report as not compared, apart from track that the new run didn't reach.
 pub spec fn count_uncompared(comparison: Comparison) -> Int {
   aligned = Aligned.of(comparison)
   comparison.count_unjudged(comparison.new.positions.size)
@@ -127,14 +155,20 @@ pub spec fn are_all_flagged(comparison: Comparison) -> Bool {
 
 // The new run comes within two of its spacings of every earlier reading in matched track.
 pub spec fn is_all_reached(comparison: Comparison) -> Bool {
-  (earlier, new) = (comparison.earlier, comparison.new)
-  every row, at in earlier.positions {
-    if comparison.coverage.is_matched(at)
-        and earlier.reading(comparison.channel.earlier, row) is not none {
-      comparison.mapping.to_earlier(new.start() - 2 * new.spacing) <= at
-        and at <= comparison.mapping.to_earlier(new.end() + 2 * new.spacing)
-    }
-  }
+  every row in 0..comparison.earlier.positions.size { not is_unreached(comparison, row) }
+}
+
+pub spec fn count_unreached(comparison: Comparison, rows: Int) -> Int {
+  range_list(0, rows).count(row => is_unreached(comparison, row))
+}
+
+spec fn is_unreached(comparison: Comparison, row: Int) -> Bool {
+  at = comparison.earlier.positions.get(row) else return false
+  slack = 2 * comparison.new.spacing
+  comparison.coverage.is_matched(at)
+    and comparison.earlier.reading(comparison.channel.earlier, row) is not none
+    and (at < comparison.mapping.to_earlier(comparison.new.start()) - slack
+      or comparison.mapping.to_earlier(comparison.new.end()) + slack < at)
 }
 
 spec fn Aligned.of(comparison: Comparison) -> Aligned {

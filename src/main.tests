@@ -265,6 +265,6 @@ test "a flat patch with a dropout in it is still reported as flat" with scenario
 test "matched track that the new run stopped short of is mentioned" with scenarios {
   dropout = Dropout { pass: :new, recording: :no_rows, from: 3_012_000, to: 3_020_000 }
   with_demo_report(dropout, report => {
-    expect report.count("  14 rows of matched track not compared, for lack of readings\n") == 2
+    expect report.count("  15 rows of matched track not compared, for lack of readings\n") == 2
   })
 }
