@@ -252,7 +252,7 @@ fn find_peak(window: Window, drift: Int) -> Peak? {
   scores = window_scores(window.rows, drift)
   own_scores = window.rows[neighbors]
   allowed = scores[inside.low..inside.high + 1]
-  best = inside.low + try allowed.find_max_by(score => score)
+  best = inside.low + (allowed.find_max_by(score => score) else panic("some shift is allowed"))
   wavy_cells = F64(window.has_waves.count(has_waves => has_waves))
   needed = max(evidence_per_wavy_cell * wavy_cells, least_window_evidence)
   chance = mean(scores)

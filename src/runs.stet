@@ -114,7 +114,7 @@ pub fn Run.has_readings(self, channel: Int) -> Bool {
 pub fn Run.median_reading(self, channel: Int) -> Reading? {
   present = @channels[channel].readings.filter_map(reading => reading?.units)
   if present.is_empty() { return none }
-  Reading.of(Amount.units(median(present)))
+  Reading.of(Amount.units(median(present))) else panic("the median is one of the readings")
 }
 
 // What the channel read at this position, on a straight line between the rows on either side.
