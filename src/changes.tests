@@ -200,3 +200,14 @@ test "a defect isn't called new where the earlier run has a hole" {
   expect alignment.coverage.ambiguous == []
   expect all_changes(alignment) == [] and alignment.channels[0].unjudged >= 3
 }
+
+// Rules 6 and 7 pull apart here too, as NOTES.md says.
+test "growth on the steep side of an old dip shows in the resampled run, but isn't a change" {
+  defects: List<Defect> = [dip(200_000, 4000, 12.0, 12.0), dip(201_000, 600, 0.0, 4.0)]
+  survey = Scenario { ..short, defects }.survey()
+  alignment = aligned(survey)
+  expect all_changes(alignment) == []
+  expect alignment.channels[0].resampled[804] is some(new)
+    and survey.earlier.channels[0].readings[804] is some(earlier)
+    and earlier - new > 2.0
+}
