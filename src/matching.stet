@@ -264,13 +264,7 @@ fn find_peak(window: Window, drift: Int) -> Peak? {
 
   floor = scores[best] - margin
   plausible = shifts_around(best, scores, floor)
-  var weighted = 0.0, weight = 0.0
-  for i in plausible.low..=plausible.high {
-    weighted += F64(i) * (scores[i] - floor)
-    weight += scores[i] - floor
-  }
-
-  peak = Peak { center: weighted / weight, plausible, has_rival: false }
+  peak = Peak { center: plausible.center(scores, floor), plausible, has_rival: false }
   var next_best = 0.0
   for i in inside.low..=inside.high {
     if not plausible.has(i) { next_best = max(next_best, scores[i]) }
@@ -300,6 +294,17 @@ fn find_peak(window: Window, drift: Int) -> Peak? {
   }
 
   peak
+}
+
+// The mean of the shifts, weighted by how far each one scores above `floor`.
+fn Shifts.center(self, scores: [F64], floor: F64) -> F64 {
+  var weighted = 0.0, weight = 0.0
+  for i in @low..=@high {
+    weighted += F64(i) * (scores[i] - floor)
+    weight += scores[i] - floor
+  }
+
+  weighted / weight
 }
 
 // The score at shift `other` of the cells that fit about as well there as at `best`. The rest don't
