@@ -1,13 +1,28 @@
 # Notes
 
 ## Open questions about the spec
+- **Should growth be listed where a slight misalignment could explain it?** It isn't, so rule 7 wins
+  over rule 6. A reading has to be clear of all the earlier ones within about two rows. So 4 mm more
+  on the side of a 12 mm dip isn't listed, nor is a 10 mm dip that widens from 2 m to 3 m. With rows
+  1 m apart, 15 of 100 new 4 mm dips were missed, and at 250 mm none. Such growth only shows in the
+  resampled run. The alternative is a second list, of possible changes, with false alarms in it.
+- **Is a lone landmark the same one in both runs?** It's taken to be. If a dip on smooth track is
+  repaired and a like one forms within the anchors' reach, they're matched and no change is listed.
+  The alternative is to flag every lone dip, which would hide its growth.
+- **Should anchors alone be enough to match flat track?** They aren't, even exact ones every 20 m,
+  so a new defect there is in an ambiguous stretch. Trusting them would let a wrong one go unseen.
+- **Is a mismatch in a run's first or last 20 m a defect or a wheel slip?** It's taken for a defect,
+  so a slip there gives false changes. Flagging it would hide a real new defect there.
+- **Should the library be a package?** It's modules to import by path, and `stet add` refuses this
+  folder. A package needs a name, a fixed public interface, and the command moved.
 - **Should alignment go on when anchors contradict each other?** The spec only says that they're
   reported. Nothing tells which of two such anchors is wrong, so every contradicting pair is
-  reported and nothing is aligned.
+  reported and nothing is aligned. That's a lot if they're all wrong: 2,000 anchors with one column
+  in feet give 2 million lines. The alternative is to print the first few and a count.
 - **What is deterioration?** The spec doesn't say. Here it's a reading that has moved by at least
   a threshold, and ends up no nearer its channel's nominal value. The nominal is one number, so
   a channel whose design value varies along the line, such as cant, has to be given as its
-  deviation from the design.
+  deviation from the design. Otherwise a dip in a curve's cant is called an improvement.
 - **Is a defect that only the new run's rows landed on new?** One that's narrower than the spacing
   can fall between the earlier run's rows, or just off its end, and then an old one looks the same
   as a new one. Rules 6 and 7 can't both hold there. It's reported, since a false alarm costs less.
@@ -29,10 +44,12 @@
 4. Where flat, repetitive or missing signals leave several plausible matches, the stretch is
    flagged as ambiguous.
 5. No change is ever claimed in an ambiguous stretch.
-6. A defect that has really grown still shows after alignment, however narrow it is.
+6. A defect that has really grown still shows after alignment, however narrow it is, unless a slight
+   misalignment could explain it.
 7. A defect that hasn't changed isn't reported just because the two runs are slightly out of line.
 8. A hole in either run, in track that the earlier run spans, is never passed over in silence: it's
-   in an ambiguous stretch, or it's counted as not compared.
+   in an ambiguous stretch, or it's counted as not compared. Nor is track that the new run stopped
+   short of.
 9. Track that would match but for lost readings is never called flat.
 
 ## Other rules that a user would notice
@@ -58,6 +75,13 @@
 - A hole in the earlier run counts as the new run's rows, present or lost, that it leaves nothing to
   compare with. If there are none, as where the new run is coarser or has ended, and it touches no
   ambiguous stretch, it counts as its own lost rows. So do its empty cells, in their own channel.
+- Where the new run starts late or stops short, the earlier run's readings in matched track count as
+  not compared, if they're more than two of the new run's spacings beyond it.
+- A repetitive stretch is flagged with about a cell on each side. Up to five cells that fit in one
+  place aren't trusted if they're beside repeats, or if another cell's match contradicts them.
+- A signal that only flickers by its least step, as a rounded reading does, counts as flat.
+- A sensor that sticks at one value is believed, if another channel matches there. Its lost bumps
+  are listed as improvements.
 - An ambiguous stretch with several causes is given the commonest. All the track that would match
   but for a dropout counts as missing, even if it's a flat patch short enough to bridge, and even if
   only the channels that have shape were lost.

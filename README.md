@@ -55,6 +55,7 @@ it means a wrong anchor, a wheel slip, too small a `--drift`, or track that has 
 
 A dropout is a few meters of empty cells, or of no rows at all, in either run. If it's too short to
 make a stretch ambiguous, each channel says how many "rows of matched track" were "not compared".
+That includes the last few meters of a line, if the new run stopped short of them.
 A stretch that's ambiguous only because of one says "readings are missing", so measure it again. One
 that's mostly flat, repetitive or mismatched anyway keeps that cause.
 
@@ -89,9 +90,10 @@ fn main() {
 1. The anchors and the allowed drift give a corridor of possible offsets (anchors.stet).
 2. Each 10 m cell's short waves, with 20 m more on each side, are correlated with the new run at
    every offset in the corridor. A cell is pinned if one offset fits far better than chance and no
-   separate one comes close (shapes.stet, matching.stet). Cells are longer if rows are over 250 mm
-   apart.
-3. The mapping is fitted through the longest chain of pins that agree (chain.stet, mapping.stet).
+   separate one comes close, even in a part of that window (shapes.stet, matching.stet). Cells are
+   longer if rows are over 250 mm apart.
+3. The mapping is fitted through the longest chain of pins that agree, less any few that another pin
+   disputes (chain.stet, mapping.stet).
 4. The confidence measure is an uncertainty in meters: how far the plausible offsets reach from the
    mapping, plus what the drift allows between pins. Too much is ambiguous (confidence.stet).
    The cause allows for what the cells in and beside a dropout would have shown (dropouts.stet).
@@ -101,7 +103,7 @@ fn main() {
 
 On four cores, 1,000 km of two channels (4 million rows a run) takes about 6 s and 450 MB with an
 anchor every kilometer. Time grows with the square of the distance from an anchor: with only one,
-100 km takes 2 s and 1,000 km takes 150 s.
+100 km takes 2 s and 1,000 km takes 4 minutes and 1.1 GB.
 
 ## What's proved, and what's only tested
 
@@ -118,14 +120,16 @@ Proved of the library's `align`, for every call that doesn't panic:
 - Every channel that both runs have is compared, by your threshold, and your nominal if you gave one.
 - A new reading in matched track is compared with the earlier ones within its uncertainty and the
   next on each side, which is less than two spacings further, and with no others. It has changed if
-  none of those is missing, and it's the threshold above them all or below them all.
+  none of those is missing, and it's the threshold above them all or below them all. So growth on a
+  steep slope, or right beside a larger defect, may not count as a change (see NOTES.md).
 - Every reading that has changed is part of a reported change. If it's also the threshold further
   from the nominal than they all are, that change is a deterioration.
 - Every reported change begins, peaks and ends at a reading that has changed.
 - A channel's count of rows that weren't compared is exact, by the rules in NOTES.md. If it's 0,
   every hole and every stretch of its empty cells, in either run, touches an ambiguous stretch. The
   exception is where the new run's go past an end of the earlier run, and then they've cost no row
-  of matched track.
+  of matched track. If it's 0, the new run also comes within two of its spacings of every earlier
+  reading in matched track.
 
 Proved of the step that decides what's matched (confidence.stet), whatever pins it's given: each
 matched place's uncertainty takes in all the plausible offsets of some pin, plus twice the drift
@@ -140,11 +144,12 @@ Only tested:
   proof, and what's proved of changes is only true of the real track where the match is right.
   These are statistical. They were tuned and tested on made-up track, and never on a real car's
   data. On 100,000 ordinary made-up lines, the error was always within the uncertainty. It was at
-  most 158 mm at a run's ends, and 103 mm from 25 m in.
+  most 158 mm at a run's ends, and 103 mm from 25 m in. A strong ripple with waves shorter than
+  about three rows can still be matched at the wrong repeat, or be off by more than the uncertainty.
 - The cause that's given for a stretch, which is statistical too.
 - That `align` doesn't panic.
-- A run's median spacing, which decides what a hole is, the default nominal, and the default limit
-  on the uncertainty for coarser rows or more drift.
+- A run's median spacing, which decides what a hole is, a channel's resolution, the default nominal,
+  and the default limit on the uncertainty for coarser rows or more drift.
 - Which changed readings are joined into one change, and which of them is its peak.
 - The reason that's given for a contradiction.
 - The resampled values, reading and writing CSV, the report and the command.
