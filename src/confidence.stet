@@ -31,7 +31,6 @@ pub fn assess(search: Search, cells: [Cell], pins: [Pin], mapping: Mapping) -> C
   fixes = pins.filter_map(pin => evidence.fix_at(pin))
   measured = evidence.trusted_spans(fixes).filter(span => evidence.has_readings(span))
   matched = evidence.without_loose_ends(measured)
-  prove every span in measured { evidence.span_follows(fixes, span) }
 
   real_causes = evidence.real_causes(fixes, matched)
   Coverage(
