@@ -13,6 +13,8 @@
   so a new defect there is in an ambiguous stretch. Trusting them would let a wrong one go unseen.
 - **Is a mismatch in a run's first or last 20 m a defect or a wheel slip?** It's taken for a defect,
   so a slip there gives false changes. Flagging it would hide a real new defect there.
+- **Should a long change list each of its peaks?** It has one. So if a channel shifts by 4 mm for
+  400 m, only the larger of two new defects there is named. The other is just inside the range.
 - **Should the library be a package?** It's modules to import by path, and `stet add` refuses this
   folder. A package needs a name, a fixed public interface, and the command moved.
 - **Should alignment go on when anchors contradict each other?** The spec only says that they're
