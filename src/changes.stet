@@ -1,13 +1,11 @@
 // Finds where a channel has changed between two aligned runs. It judges the new run's own readings,
 // since resampling them would blunt a narrow defect.
 import ./coverage { Coverage }
+import ./joining { shows }
 import ./mapping { Mapping }
 import ./matching { ChannelPair }
 import ./runs { Run }
 import ./units { Amount, Millimeters, Position, Reading }
-
-// Changed readings that are no further apart than this belong to one change.
-const joining_distance = 1000
 
 pub type Threshold = Amount where it > 0
 
@@ -34,17 +32,10 @@ pub data Change { from: Millimeters, to: Millimeters, peak: Difference }
 
 pub fn Difference.amount(self) -> Amount { @new - @earlier }
 
+pub fn Difference.has_risen(self) -> Bool { @new > @earlier }
+
 pub fn Difference.kind(self) -> Kind {
   if @growth < 0 { :improvement } else { :deterioration }
-}
-
-// A reading that has grown by the threshold always comes first, so no repair beside it can hide it.
-fn Difference.outranks(self, other: Difference, threshold: Threshold) -> Bool {
-  if max(@growth, other.growth) >= threshold {
-    @growth > other.growth
-  } else {
-    @amount().abs() > other.amount().abs()
-  }
 }
 
 // Returns the nearest earlier reading if the new one is clear of them all by the threshold. Any of
@@ -140,16 +131,6 @@ pub spec fn are_clear(changes: [Change], coverage: Coverage) -> Bool {
   }
 }
 
-// One of the changes takes in this reading. If the reading has grown by the threshold, that change
-// is a deterioration, whose peak has grown at least as much.
-spec fn shows(changes: [Change], difference: Difference, threshold: Threshold) -> Bool {
-  changes.any(
-    change => change.from <= difference.at <= change.to
-      and (difference.growth < threshold
-        or (change.peak.kind() == :deterioration and change.peak.growth >= difference.growth))
-  )
-}
-
 pub fn Comparison.changes(self) -> Findings {
   claim @all_show_in(result.changes) and @are_real(result.changes)
   claim result.unjudged == @count_unjudged(@new.positions.size)
@@ -160,48 +141,27 @@ pub fn Comparison.changes(self) -> Findings {
     }
   }
 
-  var changes = List<Change>(), unjudged = 0
+  var changed = List<Difference>(), unjudged = 0
   for row in 0..@new.positions.size {
-    invariant @are_real(changes)
+    invariant every difference in changed { @is_real(difference) }
     invariant every done in 0..row {
-      if @has_changed(done) { @shows_in(changes, done) }
+      if @has_changed(done) {
+        changed.any(difference => @is_difference_at(done, difference))
+      }
+    }
+
+    invariant every done in 0..row {
+      if @judge(done) returns :changed(difference) { changed.has(difference) }
     }
 
     match @judge(row) {
       :not_matched | :same => {}
       :missing => unjudged += 1
-      :changed(difference) => record(edit changes, difference, @coverage, @rule.threshold)
+      :changed(difference) => changed.push(difference)
     }
   }
 
-  Findings { changes, unjudged }
-}
-
-// Adds the difference to the last change if it carries that on, and otherwise starts a new one.
-fn record(
-  edit changes: List<Change>,
-  difference: Difference,
-  coverage: Coverage,
-  threshold: Threshold,
-) {
-  proved require are_clear(changes, coverage), coverage.is_clear(difference.at, difference.at)
-
-  claim are_clear(changes, coverage)
-  claim shows(changes, difference, threshold)
-  claim every other: Difference {
-    if shows(old changes, other, threshold) { shows(changes, other, threshold) }
-  }
-
-  if edit changes.last() is some(last)
-      and (last.peak.amount() > 0) == (difference.amount() > 0)
-      and last.to <= difference.at <= last.to + joining_distance
-      and coverage.ambiguity_between(last.from, difference.at) is none {
-    last.to = difference.at
-    if difference.outranks(last.peak, threshold) { last.peak = difference }
-    return
-  }
-
-  changes.push(Change { from: difference.at, to: difference.at, peak: difference })
+  Findings { changes: joining.join(changed, @coverage, @rule.threshold), unjudged }
 }
 
 // What follows says what a change is, for claims. It goes by the runs' rows, and doesn't use the

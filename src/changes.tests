@@ -43,27 +43,6 @@ test growth {
   1433.0, 1430.0, 1435.0 => 3.0
 }
 
-// The kinds of the changes that pairs of earlier and new readings make, at rows 250 mm apart.
-fn kinds_of(readings: [(Reading, Reading)]) -> List<Kind> {
-  span = coverage.Span { from: 0, to: 10_000, uncertainty: 0 }
-  matched = Coverage(0, 10_000, [span], (_, _) => :flat)
-  var changes = List<Change>()
-  for row, (earlier, new) in readings {
-    at = row * 250
-    difference = Difference { at, new_at: at, earlier, new, growth: growth(earlier, new, 0.0) }
-    record(edit changes, difference, matched, 2.0)
-  }
-
-  changes.map(change => change.peak.kind())
-}
-
-test "the flank of a dip or a repair is part of it, and a repair can't hide growth beside it" {
-  expect kinds_of([(1.586, -7.145), (1.275, -1.262)]) == [:deterioration]
-  expect kinds_of([(-0.5, 1.6), (-9.0, 0.0)]) == [:improvement]
-  expect kinds_of([(-12.0, -1.0), (1.0, 4.0)]) == [:deterioration]
-  expect kinds_of([(-9.0, -1.0), (0.0, -4.0)]) == [:improvement, :deterioration]
-}
-
 test "a dip that has grown shows, at its place and nearly its full size" (seed: Int) {
   alignment = aligned(Scenario { ..short, seed, defects: [dip(200_000, 4000, 8.0, 12.0)] }.survey())
   [change] = all_changes(alignment) else panic("there's one change")
@@ -94,18 +73,6 @@ test "a defect in a single reading shows" {
   alignment = aligned(Survey { ..survey, new })
   expect all_changes(alignment).map(change => (change.peak.new_at, change.peak.kind()))
     == [(spike_at, :deterioration)]
-}
-
-test "changed readings a meter apart are one change, and those any further apart are two" {
-  matched =
-    Coverage(0, 9000, [coverage.Span { from: 0, to: 9000, uncertainty: 0 }], (_, _) => :flat)
-  var changes = List<Change>()
-  for at in [1000, 2000, 3001] {
-    difference = Difference { at, new_at: at, earlier: 0.0, new: 3.0, growth: 3.0 }
-    record(edit changes, difference, matched, 2.0)
-  }
-
-  expect changes.map(change => (change.from, change.to)) == [(1000, 2000), (3001, 3001)]
 }
 
 // Rules 6 and 7 pull apart here, as NOTES.md says. The new run's rows are halfway between the old.
