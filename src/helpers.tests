@@ -1,7 +1,9 @@
 import ./aligner { Alignment }
+import ./anchors { Anchor }
+import ./demo
 import ./made_up { Survey }
 import ./runs { Channel, Run }
-import ./units { Millimeters }
+import ./units { Millimeters, Reading }
 
 pub fn only_rows(run: Run, keep: fn(Int) -> Bool) -> Run {
   rows = List.filled_by(run.positions.size, row => row).filter(row => keep(row))
@@ -60,4 +62,28 @@ pub fn is_honest(alignment: Alignment, true_new: fn(Int) -> Int) -> Bool {
   }
 
   true
+}
+
+// What a channel reads from one place to another, inclusive. Where two overlap, the later counts.
+pub type Piece = (Millimeters, Millimeters, Reading?)
+
+// Both runs have the first 600 m of the demo's level, so they match exactly. A second channel,
+// twist, reads 0 but for these pieces.
+pub fn twist_survey(earlier: [Piece], new: [Piece]) -> Survey {
+  track = only_rows(demo.scenario(1, 3_000_000, 3000).survey().earlier, row => row <= 2400)
+  Survey {
+    earlier: with_twist(track, earlier),
+    new: with_twist(track, new),
+    anchors: [Anchor { name: "start", earlier: 0, new: 0 }],
+  }
+}
+
+fn with_twist(run: Run, pieces: [Piece]) -> Run {
+  var readings = List<Reading?>()
+  for at in run.positions {
+    piece = pieces.last_where(((from, to, _)) => from <= at <= to)
+    readings.push(if piece is some(found) { found.2 } else { 0.0 })
+  }
+
+  Run(run.positions, [run.channels[0], Channel { name: "twist", readings }])
 }

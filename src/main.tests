@@ -1,6 +1,6 @@
 // These tests run the real main on a simulated machine.
 import server/scenarios { CommandResult, read_file, run_command, write_file }
-import ./helpers { Dropout }
+import ./helpers { Dropout, Piece }
 import ./made_up { Defect, Patch, Scenario }
 
 // The machine has a.csv, b.csv and posts.csv: 300 m of track with a grown dip and a hole.
@@ -266,5 +266,46 @@ test "matched track that the new run stopped short of is mentioned" with scenari
   dropout = Dropout { pass: :new, recording: :no_rows, from: 3_012_000, to: 3_020_000 }
   with_demo_report(dropout, report => {
     expect report.count("  15 rows of matched track not compared, for lack of readings\n") == 2
+  })
+}
+
+// Aligns two runs that differ only in twist, and gives `check` the end of the report, from twist's
+// heading on. The tables go in out/.
+fn with_twist_report(earlier: [Piece], new: [Piece], check: fn(List<Str>)) {
+  survey = helpers.twist_survey(earlier, new)
+  scenarios.run(main, autostart: false, () => {
+    write_file("a.csv", inputs.run_text(survey.earlier))
+    write_file("b.csv", inputs.run_text(survey.new))
+    write_file("posts.csv", inputs.anchors_text(survey.anchors))
+    report = run_command("align a.csv b.csv posts.csv --drift 0 --anchor-tolerance 0 --out out")
+    lines = report.stdout.lines()
+    expect lines[0] == "Matched 600.000 m of the earlier run's 600.000 m."
+    expect lines[1] == "The new odometer's offset goes from 0.000 m to 0.000 m."
+    expect lines[3].starts_with("level: 0 changes") and lines[4] == ""
+    check(copy lines[5..])
+  })
+}
+
+const bump: List<Piece> = [
+  (100_000, 101_500, 3.0),
+  (100_250, 101_250, 6.0),
+  (100_500, 101_000, 9.0),
+  (100_750, 100_750, 12.0),
+]
+
+const possible_header = "channel,kind,from_m,to_m,peak_m,peak_new_m,earlier,new,change,doubt"
+
+test "growth on the side of a bump is a possible change" with scenarios {
+  with_twist_report(bump, bump + [(100_250, 100_250, 10.0)], lines => {
+    expect lines == [
+      "twist: 0 changes of 2 or more (nominal 0)",
+      "  100.250 to 100.250 m: possible deterioration from 6 to 10 at 100.250 m (could be misalignment)",
+    ]
+
+    expect lines_of("out/changes.csv").size == 1
+    expect lines_of("out/possible.csv") == [
+      possible_header,
+      "twist,deterioration,100.250,100.250,100.250,100.250,6,10,4,misalignment",
+    ]
   })
 }
