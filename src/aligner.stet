@@ -188,6 +188,7 @@ spec fn is_faithful(
     if earlier.is_named(channel.earlier, found.name) and new.is_named(channel.new, found.name) {
       comparison = Comparison { earlier, new, channel, mapping, coverage, rule: found.rule }
       comparison.all_show_in(found.changes)
+        and comparison.all_are_near(found.changes)
         and comparison.are_real(found.changes)
         and found.unjudged
           == holes.count_uncompared(comparison)

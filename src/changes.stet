@@ -251,6 +251,23 @@ spec fn Comparison.shows_in(self, changes: [Change], row: Int) -> Bool {
   }
 }
 
+// The reading was compared, and is the threshold from the earlier run at its mapped place.
+pub spec fn Comparison.differs(self, row: Int) -> Bool {
+  @can_judge(row)
+    and @new.reading(@channel.new, row) is some(new)
+    and @earlier.reading_at(@channel.earlier, @place(row)) is some(value)
+    and (new - value).abs() >= @rule.threshold
+}
+
+// Whoever visits these changes comes within a meter of every reading that differs.
+pub spec fn Comparison.all_are_near(self, changes: [Change]) -> Bool {
+  every row in 0..@new.positions.size {
+    if @differs(row) {
+      changes.any(change => change.from - 1000 <= @place(row) <= change.to + 1000)
+    }
+  }
+}
+
 // Each change begins, peaks and ends at a reading that has changed.
 pub spec fn Comparison.are_real(self, changes: [Change]) -> Bool {
   every change in changes {

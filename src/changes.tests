@@ -178,3 +178,25 @@ test "growth on the steep side of an old dip shows in the resampled run, but isn
     and survey.earlier.channels[0].readings[804] is some(earlier)
     and earlier - new > 2.0
 }
+
+type Shift = Int where 0 <= it <= 10_000
+type Widening = Int where 1000 <= it <= 2000
+type Side = Int where 600 <= it.abs() <= 1400
+
+fn is_deterioration_near(alignment: Alignment, at: Int) -> Bool {
+  all_changes(alignment).any(
+    change => change.peak.kind() == :deterioration and change.from - 2000 <= at <= change.to + 2000
+  )
+}
+
+test "a dip that has widened shows" (seed: Int, shift: Shift, widening: Widening) {
+  at = 200_000 + shift
+  defects: List<Defect> = [dip(at, 2000, 10.0, 0.0), dip(at, 2000 + widening, 0.0, 10.0)]
+  expect is_deterioration_near(aligned(Scenario { ..short, seed, defects }.survey()), at)
+}
+
+test "growth on either side of an old dip shows" (seed: Int, shift: Shift, side: Side) {
+  at = 200_000 + shift
+  defects: List<Defect> = [dip(at, 4000, 12.0, 12.0), dip(at + side, 1000, 0.0, 4.0)]
+  expect is_deterioration_near(aligned(Scenario { ..short, seed, defects }.survey()), at + side)
+}

@@ -120,6 +120,11 @@ pub fn Run.median_reading(self, channel: Int) -> Reading? {
 // What the channel read at this position, on a straight line between the rows on either side.
 // Returns none outside the run and next to a missing reading: a hole is never filled in.
 pub fn Run.reading_at(self, channel: Int, at: Millimeters) -> Reading? {
+  claim (result is none) == (at < @start() or @end() < at or @lacks_readings(channel, at, at))
+  claim if result is some(value) {
+    every row in 0..@positions.size { @is_on_line(channel, row, at, value) }
+  }
+
   if not (@start() <= at <= @end()) { return none }
   readings = @channels[channel].readings
   row = @last_row_up_to(at)
@@ -128,10 +133,27 @@ pub fn Run.reading_at(self, channel: Int, at: Millimeters) -> Reading? {
   if @has_gap_after(row) { return none }
 
   right = try readings[row + 1]
+  prove not @lacks_readings(channel, at, at)
   width = @positions[row + 1] - @positions[row]
   rise = (right - left).mul_div(at - @positions[row], width, :half_even)
     else panic("a part of the rise is no larger than all of it")
+  prove 2 * (rise.units * width - (right.units - left.units) * (at - @positions[row])).abs()
+    <= width
+  prove @is_on_line(channel, row, at, left + rise)
   left + rise
+}
+
+// If the place is at this row or before the next, the value is on the line between their readings,
+// to the nearest millionth.
+spec fn Run.is_on_line(self, channel: Int, row: Int, at: Int, value: Reading) -> Bool {
+  from = @positions.get(row) else return true
+  if at == from { return @reading(channel, row) == value }
+  to = @positions.get(row + 1) else return true
+  if not (from < at < to) { return true }
+  left = @reading(channel, row) else return false
+  right = @reading(channel, row + 1) else return false
+  error = (value.units - left.units) * (to - from) - (right.units - left.units) * (at - from)
+  2 * error.abs() <= to - from
 }
 
 // The readings from the last row at or before `from` to the first at or after `to`, or as far as
