@@ -1,11 +1,6 @@
 # Notes
 
 ## Open questions about the spec
-- **Should growth be listed where a slight misalignment could explain it?** It isn't, so rule 7 wins
-  over rule 6. A reading has to be clear of all the earlier ones within about two rows. So 4 mm more
-  on the side of a 12 mm dip isn't listed, nor is a 10 mm dip that widens from 2 m to 3 m. With rows
-  1 m apart, 15 of 100 new 4 mm dips were missed, and at 250 mm none. Such growth only shows in the
-  resampled run. The alternative is a second list, of possible changes, with false alarms in it.
 - **Is a lone landmark the same one in both runs?** It's taken to be. If a dip on smooth track is
   repaired and a like one forms within the anchors' reach, they're matched and no change is listed.
   The alternative is to flag every lone dip, which would hide its growth.
@@ -45,10 +40,13 @@
    never refused.
 4. Where flat, repetitive or missing signals leave several plausible matches, the stretch is
    flagged as ambiguous.
-5. No change is ever claimed in an ambiguous stretch.
-6. A defect that has really grown still shows after alignment, however narrow it is, unless a slight
-   misalignment could explain it.
-7. A defect that hasn't changed isn't reported just because the two runs are slightly out of line.
+5. No change, or possible change, ever touches an ambiguous stretch.
+6. A defect that has really grown still shows after alignment, however narrow it is. A compared
+   reading that differs by the threshold from the earlier run at its mapped place is in, or within
+   1 m of, a change or a possible change. One that has clearly grown by the threshold is in a
+   deterioration, never merely a possible one.
+7. A defect that hasn't changed isn't reported as a change just because the two runs are slightly
+   out of line. It may be a possible change.
 8. A hole in either run, in track that the earlier run spans, is never passed over in silence: it's
    in an ambiguous stretch, or it's counted as not compared. Nor is track that the new run stopped
    short of.
@@ -95,6 +93,8 @@
   bias, since gauge can really spread over a long stretch.
 - Changed readings within 1 m of each other that moved the same way are one change. Its size is
   measured from the most alike of the nearby earlier readings, so it's the least that it can be.
-- For the same reason, the repair of a defect narrower than about a meter may not be listed.
+- For the same reason, the repair of a defect narrower than about a meter may only be possible.
+- Doubtful readings are joined among themselves, in the same way. The meter between two readings is
+  measured on the earlier run's odometer, and the value between its rows is rounded to six places.
 - A channel that only one run has is named in the report and not compared.
 - `--out` replaces its files one at a time, and refuses to replace an input.

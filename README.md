@@ -45,7 +45,7 @@ The anchors file has a row for each landmark that both runs recorded, and needs 
 | `--threshold AMOUNT` | 2 | The least change that counts, in a channel's own unit |
 | `--threshold-for CHANNEL=AMOUNT` | | The same, for one channel |
 | `--nominal CHANNEL=AMOUNT` | the earlier run's median | What perfect track reads. Moving away from it is deterioration |
-| `--out FOLDER` | | Also write mapping.csv, resampled.csv, changes.csv and ambiguous.csv |
+| `--out FOLDER` | | Also write mapping.csv, resampled.csv, changes.csv, possible.csv and ambiguous.csv |
 
 Places are on the earlier run's odometer. The exit code is 0 if the runs were compared, whatever was
 found, 1 if anchors contradict each other, 2 for bad input and 3 if output couldn't be written.
@@ -58,6 +58,21 @@ make a stretch ambiguous, each channel says how many "rows of matched track" wer
 That includes the last few meters of a line, if the new run stopped short of them.
 A stretch that's ambiguous only because of one says "readings are missing", so measure it again. One
 that's mostly flat, repetitive or mismatched anyway keeps that cause.
+
+## Changes and possible changes
+
+Each channel has two lists, in order along the track. Its heading only counts the first.
+
+A reading has *changed* if it's the threshold above all the earlier readings that could be the same
+place, or below them all. It's *doubtful* if it hasn't, but is the threshold from the earlier run's
+value at its mapped place, and no changed reading within 1 m moved the same way. Doubtful readings
+make the possible changes. That's where growth on the side of an old dip shows, or a dip that has
+widened, but a steep defect that hasn't changed can be there too:
+
+    twist: 0 changes of 2 or more (nominal 0)
+      100.250 to 100.250 m: possible deterioration from 6 to 10 at 100.250 m (could be misalignment)
+
+possible.csv has the columns of changes.csv, and then `doubt`, which is `misalignment`.
 
 ## The library
 
@@ -81,6 +96,10 @@ fn main() {
     for change in channel.changes {
       Console.print("{channel.name}: {change.peak.kind()} at {change.peak.at} mm")
     }
+
+    for possible in channel.possible {
+      Console.print("{channel.name}: {possible.doubt.description} at {possible.change.peak.at} mm")
+    }
   }
 }
 ```
@@ -100,6 +119,8 @@ fn main() {
 5. Each of the new run's own readings is compared with all the earlier ones that could be the same
    place. So slight misalignment isn't a change, and resampling can't blunt a spike (changes.stet).
    Lost rows that this would miss are counted with those that couldn't be compared (holes.stet).
+6. Readings that have moved are joined into changes (joining.stet). Those that may not be real are
+   listed apart (doubts.stet).
 
 On four cores, 1,000 km of two channels (4 million rows a run) takes about 6 s and 450 MB with an
 anchor every kilometer. Time grows with the square of the distance from an anchor: with only one,
@@ -116,15 +137,16 @@ Proved of the library's `align`, for every call that doesn't panic:
   channel that isn't shared.
 - Every place in the earlier run is in an ambiguous stretch, or else has an uncertainty within your
   limit. If you set none, that's 0.5 m for rows up to 250 mm apart and up to 0.5% of drift.
-- No reported change touches an ambiguous stretch, and the resampled run is empty there.
+- Neither list touches an ambiguous stretch, and the resampled run is empty there.
 - Every channel that both runs have is compared, by your threshold, and your nominal if you gave one.
 - A new reading in matched track is compared with the earlier ones within its uncertainty and the
   next on each side, which is less than two spacings further, and with no others. It has changed if
-  none of those is missing, and it's the threshold above them all or below them all. So growth on a
-  steep slope, or right beside a larger defect, may not count as a change (see NOTES.md).
+  none of those is missing, and it's the threshold above them all or below them all.
 - Every reading that has changed is part of a reported change. If it's also the threshold further
   from the nominal than they all are, that change is a deterioration.
 - Every reported change begins, peaks and ends at a reading that has changed.
+- Every doubtful reading is part of a possible change. So a compared reading that's the threshold
+  from the earlier run at its mapped place is in, or within 1 m of, something in one of the lists.
 - A channel's count of rows that weren't compared is exact, by the rules in NOTES.md. If it's 0,
   every hole and every stretch of its empty cells, in either run, touches an ambiguous stretch. The
   exception is where the new run's go past an end of the earlier run, and then they've cost no row
@@ -134,6 +156,9 @@ Proved of the library's `align`, for every call that doesn't panic:
 Proved of the step that decides what's matched (confidence.stet), whatever pins it's given: each
 matched place's uncertainty takes in all the plausible offsets of some pin, plus twice the drift
 that's allowed from there. Finding the pins is only tested.
+
+Proved of the step that makes a channel's lists (changes.stet): every possible change begins, peaks
+and ends at a doubtful reading. That `align` adds nothing to that list is only tested.
 
 Checked on every call, which panics otherwise: matched spans are in order and inside the earlier
 run, and no uncertainty is negative.
@@ -150,6 +175,6 @@ Only tested:
 - That `align` doesn't panic.
 - A run's median spacing, which decides what a hole is, a channel's resolution, the default nominal,
   and the default limit on the uncertainty for coarser rows or more drift.
-- Which changed readings are joined into one change, and which of them is its peak.
+- Which readings are joined into one change, and which of them is its peak.
 - The reason that's given for a contradiction.
 - The resampled values, reading and writing CSV, the report and the command.

@@ -7,6 +7,7 @@ import ./chain
 import ./changes { Change, Comparison, Rule, Threshold }
 import ./confidence
 import ./coverage { Coverage }
+import ./doubts { PossibleChange }
 import ./holes { Aligned }
 import ./mapping { Mapping }
 import ./matching { ChannelPair, Search }
@@ -32,6 +33,7 @@ pub data AlignedChannel {
   rule: Rule,
   resampled: List<Reading?>,  // the new run's readings, at the earlier run's rows
   changes: List<Change>,
+  possible: List<PossibleChange>,  // changes that may not be real, each with the reason
   unjudged: Int,  // rows of matched track, present or lost, that lacked a reading to judge by
 }
 
@@ -40,8 +42,9 @@ pub type Alignment {
   pub readonly coverage: Coverage,
   pub readonly channels: List<AlignedChannel>,  // one for each channel that both runs have
 }
-  // No change touches an ambiguous stretch.
+  // Neither list touches an ambiguous stretch.
   claim every channel in @channels { changes.are_clear(channel.changes, @coverage) }
+  claim every channel in @channels { doubts.are_clear(channel.possible, @coverage) }
 
 pub data NoCommonChannel {}
 
@@ -118,8 +121,8 @@ pub fn align(
     every channel in result.channels { options.asks_for(channel.rule, channel.name) }
   }
 
-  // Every reading that has changed shows, and nothing else does. The rows that weren't compared are
-  // counted exactly, and no hole is passed over in silence.
+  // Every reading that has changed or is doubtful shows, and no other is a change. The rows that
+  // weren't compared are counted exactly, and no hole is passed over in silence.
   claim if succeeds {
     every channel in result.channels {
       is_faithful(channel, earlier, new, result.mapping, result.coverage)
@@ -161,6 +164,7 @@ pub fn align(
       rule,
       resampled: resampling.resample(new, channel.new, earlier.positions, fitted, coverage),
       changes: findings.changes,
+      possible: findings.possible,
       unjudged: findings.unjudged
         + lost_rows
         + aligned.blank_rows(channel.earlier)
@@ -188,8 +192,9 @@ spec fn is_faithful(
     if earlier.is_named(channel.earlier, found.name) and new.is_named(channel.new, found.name) {
       comparison = Comparison { earlier, new, channel, mapping, coverage, rule: found.rule }
       comparison.all_show_in(found.changes)
-        and comparison.all_are_near(found.changes)
         and comparison.are_real(found.changes)
+        and comparison.all_doubts_show_in(found.possible)
+        and comparison.all_are_near(found.changes, found.possible)
         and found.unjudged
           == holes.count_uncompared(comparison)
             + holes.count_unreached(comparison, earlier.positions.size)

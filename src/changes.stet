@@ -1,8 +1,11 @@
 // Finds where a channel has changed between two aligned runs. It judges the new run's own readings,
 // since resampling them would blunt a narrow defect.
+part proofs/possible
+
 import ./coverage { Coverage }
+import ./doubts { PossibleChange, are_in_order }
 import ./joining { shows }
-import ./mapping { Mapping }
+import ./mapping { Mapping, order_is_kept }
 import ./matching { ChannelPair }
 import ./runs { Run }
 import ./units { Amount, Millimeters, Position, Reading }
@@ -16,8 +19,9 @@ pub data Rule {
 
 pub type Kind = deterioration | improvement
 
-// One reading that has changed. `earlier` is the most alike of the earlier readings that could be
-// at the same place, so the real change is at least the difference between the two.
+// One reading that has moved. If it has changed, `earlier` is the most alike of the earlier
+// readings that could be at the same place, so the real change is at least the difference between
+// the two. If it's only doubtful, `earlier` is the earlier run's value at its mapped place.
 pub data Difference {
   at: Millimeters,
   new_at: Position,
@@ -73,14 +77,23 @@ pub data Comparison {
 }
 
 // Why a reading of the new run wasn't judged, or else what it showed.
-pub type Verdict = not_matched | missing | same | changed(Difference)
+pub type Verdict =
+  | not_matched
+  | missing
+  | same
+  | differs(Difference)  // from its mapped place, but not from every place that it could be
+  | changed(Difference)
 
 pub fn Comparison.judge(self, row: Int) -> Verdict {
-  claim if result is :changed(difference) { @coverage.is_clear(difference.at, difference.at) }
+  claim if result is :changed(difference) | :differs(difference) {
+    @coverage.is_clear(difference.at, difference.at)
+  }
 
   claim (result is :missing) == @is_unjudged(row)
   claim (result is :changed(_)) == @has_changed(row)
   claim if result is :changed(difference) { @is_difference_at(row, difference) }
+  claim (result is :differs(_)) == (@differs(row) and not @has_changed(row))
+  claim if result is :differs(difference) { @is_mapped_difference_at(row, difference) }
 
   // A reading in matched track is always called changed if it's clear of the earlier ones around
   // it.
@@ -115,13 +128,17 @@ pub fn Comparison.judge(self, row: Int) -> Verdict {
   new = @new.channels[@channel.new].readings[row] else return :missing
   nearby = @earlier.readings_around(@channel.earlier, at - uncertainty, at + uncertainty)
     else return :missing
-  earlier = nearest_if_changed(nearby, new, @rule.threshold) else return :same
-  :changed(Difference { at, new_at, earlier, new, growth: growth(earlier, new, @rule.nominal) })
+  nearest = nearest_if_changed(nearby, new, @rule.threshold)
+  earlier = nearest else @earlier.reading_at(@channel.earlier, at) else panic("none is missing")
+  if (new - earlier).abs() < @rule.threshold { return :same }
+  difference = Difference { at, new_at, earlier, new, growth: growth(earlier, new, @rule.nominal) }
+  if nearest is none { :differs(difference) } else { :changed(difference) }
 }
 
-// The changes in one channel, in order along the track.
+// What one channel shows. Both lists are in order along the track.
 pub data Findings {
   changes: List<Change>,
+  possible: List<PossibleChange>,
   unjudged: Int,  // the new readings in matched track that had a reading missing in either run
 }
 
@@ -133,23 +150,43 @@ pub spec fn are_clear(changes: [Change], coverage: Coverage) -> Bool {
 
 pub fn Comparison.changes(self) -> Findings {
   claim @all_show_in(result.changes) and @are_real(result.changes)
+  claim @all_doubts_show_in(result.possible) and @are_possible(result.possible)
+  claim @all_are_near(result.changes, result.possible)
   claim result.unjudged == @count_unjudged(@new.positions.size)
-  claim are_clear(result.changes, @coverage)
+  claim are_clear(result.changes, @coverage) and doubts.are_clear(result.possible, @coverage)
   claim every row in 0..@new.positions.size {
     if @judge(row) returns :changed(difference) {
       shows(result.changes, difference, @rule.threshold)
     }
   }
 
-  var changed = List<Difference>(), unjudged = 0
-  for row in 0..@new.positions.size {
-    invariant every difference in changed { @is_real(difference) }
-    invariant every done in 0..row {
-      if @has_changed(done) {
-        changed.any(difference => @is_difference_at(done, difference))
-      }
-    }
+  verdicts = @verdicts()
+  changes = joining.join(verdicts.changed, @coverage, @rule.threshold)
+  doubted = joining.join(@doubtful(verdicts), @coverage, @rule.threshold)
+  possible = doubted.map(change => PossibleChange { change, doubt: :misalignment })
+  prove every i in 0..doubted.size { possible[i].change == doubted[i] }
+  prove @all_show_in(changes) and @are_real(changes)
+  prove @all_doubts_show_in(possible)
+  prove @are_possible(possible)
+  proof differing_is_near(self, changes, possible)
+  Findings { changes, possible, unjudged: verdicts.unjudged }
+}
 
+// What all of the new run's rows showed, in their order.
+data Verdicts { changed: List<Difference>, differing: List<Difference>, unjudged: Int }
+
+fn Comparison.verdicts(self) -> Verdicts {
+  claim @are_the_changed(result.changed, @new.positions.size) and are_in_order(result.changed)
+  claim @are_the_differing(result.differing, @new.positions.size)
+  claim result.unjudged == @count_unjudged(@new.positions.size)
+  claim every row in 0..@new.positions.size {
+    if @judge(row) returns :changed(difference) { result.changed.has(difference) }
+  }
+
+  var changed = List<Difference>(), differing = List<Difference>(), unjudged = 0
+  for row in 0..@new.positions.size {
+    invariant @are_the_changed(changed, row) and are_in_order(changed)
+    invariant @are_the_differing(differing, row)
     invariant every done in 0..row {
       if @judge(done) returns :changed(difference) { changed.has(difference) }
     }
@@ -157,11 +194,52 @@ pub fn Comparison.changes(self) -> Findings {
     match @judge(row) {
       :not_matched | :same => {}
       :missing => unjudged += 1
-      :changed(difference) => changed.push(difference)
+      :differs(difference) => differing.push(difference)
+      :changed(difference) => {
+        prove every done in 0..row { @place(done) <= @place(row) } by {
+          order_is_kept(@mapping, @new.positions[done], @new.positions[row])
+        }
+
+        changed.push(difference)
+      }
     }
   }
 
-  Findings { changes: joining.join(changed, @coverage, @rule.threshold), unjudged }
+  Verdicts { changed, differing, unjudged }
+}
+
+fn Comparison.doubtful(self, verdicts: Verdicts) -> List<Difference> {
+  proved require @are_the_changed(verdicts.changed, @new.positions.size)
+  proved require @are_the_differing(verdicts.differing, @new.positions.size)
+  proved require are_in_order(verdicts.changed)
+
+  claim every difference in result { @is_doubt(difference) }
+  claim every row in 0..@new.positions.size {
+    if @is_doubtful(row) { result.any(difference => difference.at == @place(row)) }
+  }
+
+  prove every row in 0..@new.positions.size {
+    every difference in verdicts.differing {
+      if @differs(row) and not @has_changed(row) and @is_mapped_difference_at(row, difference) {
+        @is_doubtful(row)
+          == not any other in verdicts.changed { doubts.go_together(difference, other) }
+      }
+    }
+  } by {
+    doubtful_unless_flank(self, verdicts.changed, row, difference)
+  }
+
+  var doubtful = List<Difference>()
+  for i, difference in verdicts.differing {
+    invariant every found in doubtful { @is_doubt(found) }
+    invariant every done in verdicts.differing[..i] {
+      doubtful.has(done) or any other in verdicts.changed { doubts.go_together(done, other) }
+    }
+
+    if not doubts.is_flank(difference, verdicts.changed) { doubtful.push(difference) }
+  }
+
+  doubtful
 }
 
 // What follows says what a change is, for claims. It goes by the runs' rows, and doesn't use the
@@ -196,20 +274,25 @@ pub spec fn Comparison.count_unjudged(self, rows: Int) -> Int {
 
 // The reading is the threshold above all the earlier ones that it could be, or below them all.
 pub spec fn Comparison.has_changed(self, row: Int) -> Bool {
+  @can_judge(row) and (@is_above_all(row) or @is_below_all(row))
+}
+
+spec fn Comparison.is_above_all(self, row: Int) -> Bool {
   new = @new.reading(@channel.new, row) else return false
-  is_above = every i in 0..@earlier.positions.size {
+  every i in 0..@earlier.positions.size {
     if @could_be(i, row) and @earlier.reading(@channel.earlier, i) is some(other) {
       new - other >= @rule.threshold
     }
   }
+}
 
-  is_below = every i in 0..@earlier.positions.size {
+spec fn Comparison.is_below_all(self, row: Int) -> Bool {
+  new = @new.reading(@channel.new, row) else return false
+  every i in 0..@earlier.positions.size {
     if @could_be(i, row) and @earlier.reading(@channel.earlier, i) is some(other) {
       other - new >= @rule.threshold
     }
   }
-
-  @can_judge(row) and (is_above or is_below)
 }
 
 // The reading is the threshold further from the nominal than all the earlier ones that it could be.
@@ -222,17 +305,33 @@ pub spec fn Comparison.has_grown(self, row: Int) -> Bool {
   }
 }
 
-// The difference gives this row's place and reading, an earlier reading that it could be, and which
-// of the two is nearer the nominal.
-pub spec fn Comparison.is_difference_at(self, row: Int, difference: Difference) -> Bool {
+// The difference gives this row's place and reading, and whether that's nearer the nominal than the
+// earlier value that it gives.
+spec fn Comparison.is_from_row(self, row: Int, difference: Difference) -> Bool {
   growth = (difference.new - @rule.nominal).abs() - (difference.earlier - @rule.nominal).abs()
   difference.at == @place(row)
     and @new.positions.get(row) == difference.new_at
     and @new.reading(@channel.new, row) == difference.new
     and difference.growth == growth
     and (difference.kind() == :improvement) == (growth < 0)
-    and any i in 0..@earlier.positions.size {
-      @could_be(i, row) and @earlier.reading(@channel.earlier, i) == difference.earlier
+}
+
+// The difference is between this row and an earlier reading that it could be.
+pub spec fn Comparison.is_difference_at(self, row: Int, difference: Difference) -> Bool {
+  @is_from_row(row, difference) and any i in 0..@earlier.positions.size {
+    @could_be(i, row) and @earlier.reading(@channel.earlier, i) == difference.earlier
+  }
+}
+
+// There's a difference for each of the first rows that has changed, and no other.
+spec fn Comparison.are_the_changed(self, differences: [Difference], rows: Int) -> Bool {
+  differences.all(difference => any row in 0..rows {
+    @has_changed(row) and @is_difference_at(row, difference)
+  })
+    and every row in 0..rows {
+      if @has_changed(row) {
+        differences.any(difference => @is_difference_at(row, difference))
+      }
     }
 }
 
@@ -248,23 +347,6 @@ spec fn Comparison.shows_in(self, changes: [Change], row: Int) -> Bool {
     change.from <= @place(row) <= change.to
       and (not @has_grown(row)
         or (change.peak.kind() == :deterioration and change.peak.growth >= @rule.threshold))
-  }
-}
-
-// The reading was compared, and is the threshold from the earlier run at its mapped place.
-pub spec fn Comparison.differs(self, row: Int) -> Bool {
-  @can_judge(row)
-    and @new.reading(@channel.new, row) is some(new)
-    and @earlier.reading_at(@channel.earlier, @place(row)) is some(value)
-    and (new - value).abs() >= @rule.threshold
-}
-
-// Whoever visits these changes comes within a meter of every reading that differs.
-pub spec fn Comparison.all_are_near(self, changes: [Change]) -> Bool {
-  every row in 0..@new.positions.size {
-    if @differs(row) {
-      changes.any(change => change.from - 1000 <= @place(row) <= change.to + 1000)
-    }
   }
 }
 

@@ -13,6 +13,10 @@ fn all_changes(alignment: Alignment) -> List<Change> {
   alignment.channels.flat_map(channel => channel.changes)
 }
 
+fn all_possible(alignment: Alignment) -> List<Change> {
+  alignment.channels.flat_map(channel => channel.possible.map(possible => possible.change))
+}
+
 fn dip(at: Int, width: Int, earlier_depth: F64, new_depth: F64) -> Defect {
   Defect { at, width, earlier_depth, new_depth }
 }
@@ -168,12 +172,13 @@ test "a defect isn't called new where the earlier run has a hole" {
   expect all_changes(alignment) == [] and alignment.channels[0].unjudged >= 3
 }
 
-// Rules 6 and 7 pull apart here too, as NOTES.md says.
-test "growth on the steep side of an old dip shows in the resampled run, but isn't a change" {
+test "growth on the steep side of an old dip is a possible change, and is in the resampled run" {
   defects: List<Defect> = [dip(200_000, 4000, 12.0, 12.0), dip(201_000, 600, 0.0, 4.0)]
   survey = Scenario { ..short, defects }.survey()
   alignment = aligned(survey)
   expect all_changes(alignment) == []
+  [possible] = all_possible(alignment) else panic("there's one possible change")
+  expect possible.peak.kind() == :deterioration and (possible.peak.at - 201_000).abs() <= 125
   expect alignment.channels[0].resampled[804] is some(new)
     and survey.earlier.channels[0].readings[804] is some(earlier)
     and earlier - new > 2.0
@@ -184,7 +189,7 @@ type Widening = Int where 1000 <= it <= 2000
 type Side = Int where 600 <= it.abs() <= 1400
 
 fn is_deterioration_near(alignment: Alignment, at: Int) -> Bool {
-  all_changes(alignment).any(
+  (all_changes(alignment) + all_possible(alignment)).any(
     change => change.peak.kind() == :deterioration and change.from - 2000 <= at <= change.to + 2000
   )
 }

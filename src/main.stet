@@ -88,7 +88,7 @@ fn lost(e: io.Error) -> Stop {
 }
 
 // The files that --out gets.
-type Output = mapping | resampled | changes | ambiguous
+type Output = mapping | resampled | changes | possible | ambiguous
 
 fn save_outputs(folder: Path, earlier: Run, alignment: aligner.Alignment) {
   io.make_folders(folder)
@@ -97,6 +97,7 @@ fn save_outputs(folder: Path, earlier: Run, alignment: aligner.Alignment) {
       :mapping => outputs.mapping_text(earlier, alignment)
       :resampled => outputs.resampled_text(earlier, alignment)
       :changes => outputs.changes_text(alignment)
+      :possible => outputs.possible_text(alignment)
       :ambiguous => outputs.ambiguous_text(alignment)
     }
 

@@ -160,10 +160,11 @@ test "a defect in a later channel reaches the report and the tables" with scenar
 
 test "--out never overwrites an input, and says so if it can't be written" with scenarios {
   with_tool(() => {
-    write_file("mapping.csv", "earlier_m,new_m\n0,12\n")
-    expect run_command("align a.csv b.csv mapping.csv --out .")
-      == refusal("--out would overwrite mapping.csv")
-    expect read_file("mapping.csv") == "earlier_m,new_m\n0,12\n"
+    name = each("mapping.csv", "possible.csv")
+    write_file(name, "earlier_m,new_m\n0,12\n")
+    expect run_command("align a.csv b.csv {name} --out .")
+      == refusal("--out would overwrite {name}")
+    expect read_file(name) == "earlier_m,new_m\n0,12\n"
     expect run_command("align a.csv b.csv posts.csv --out a.csv").exit_code == 3
   })
 }
@@ -307,5 +308,58 @@ test "growth on the side of a bump is a possible change" with scenarios {
       possible_header,
       "twist,deterioration,100.250,100.250,100.250,100.250,6,10,4,misalignment",
     ]
+  })
+}
+
+test "a possible change is at least the threshold" with scenarios {
+  with_twist_report(bump, bump + [(100_250, 100_250, 8.0)], lines => {
+    expect lines[1..] == [
+      "  100.250 to 100.250 m: possible deterioration from 6 to 8 at 100.250 m (could be misalignment)",
+    ]
+  })
+}
+
+test "a little less than the threshold is in neither list" with scenarios {
+  with_twist_report(bump, bump + [(100_250, 100_250, 7.999)], lines => {
+    expect lines == ["twist: 0 changes of 2 or more (nominal 0)"]
+    expect lines_of("out/possible.csv") == [possible_header]
+  })
+}
+
+test "a reading within a meter of a change that moved the same way isn't listed again"
+    with scenarios {
+  with_twist_report(bump, bump + [(100_250, 100_250, 10.0), (101_250, 101_250, 20.0)], lines => {
+    expect lines == [
+      "twist: 1 change of 2 or more (nominal 0)",
+      "  101.250 to 101.250 m: deterioration from 9 to 20 at 101.250 m",
+    ]
+  })
+}
+
+test "possible changes come after the changes, and before the rows not compared" with scenarios {
+  new = bump + [(100_250, 100_250, 10.0), (101_500, 101_500, 20.0), (50_000, 50_000, none)]
+  with_twist_report(bump, new, lines => {
+    expect lines == [
+      "twist: 1 change of 2 or more (nominal 0)",
+      "  101.500 to 101.500 m: deterioration from 6 to 20 at 101.500 m",
+      "  100.250 to 100.250 m: possible deterioration from 6 to 10 at 100.250 m (could be misalignment)",
+      "  1 row of matched track not compared, for lack of readings",
+    ]
+  })
+}
+
+test "nothing is possible in the demo, even if a reading in an ambiguous stretch moves"
+    with scenarios {
+  with_tool(() => {
+    shown = run_command("demo --out made")
+    expect not shown.stdout.contains("possible")
+    expect lines_of("made/possible.csv") == [possible_header]
+
+    new = read_file("made/made_up_new.csv") else panic("the new run is missing")
+    expect new.count("\n713.090,-6.051,") == 1
+    write_file("c.csv", new.replace("\n713.090,-6.051,", "\n713.090,-9.051,"))
+    edited = run_command("align made/made_up_earlier.csv c.csv made/made_up_anchors.csv --out out")
+    expect shown.stdout.starts_with(edited.stdout + "\nThe truth about these made-up runs:\n")
+    expect lines_of("out/possible.csv") == [possible_header]
   })
 }

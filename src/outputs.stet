@@ -1,5 +1,6 @@
 // An alignment as CSV tables, for other programs to read. Distances are in meters.
 import ./aligner { Alignment }
+import ./changes { Change }
 import ./inputs { cell_text, writer }
 import ./runs { Run }
 import ./units { Amount, amount_text, meters_text }
@@ -50,20 +51,31 @@ pub fn resampled_text(earlier: Run, alignment: Alignment) -> Text {
 
 fn difference(before: Amount?, after: Amount?) -> Amount? { (try after) - (try before) }
 
+const change_columns: List<Text> = [
+  "channel", "kind", "from_m", "to_m", "peak_m", "peak_new_m", "earlier", "new", "change",
+]
+
+fn change_cells(channel: Str, change: Change) -> List<Text> {
+  peak = change.peak
+  var cells: List<Text> = [channel, peak.kind().name]
+  for at in [change.from, change.to, peak.at, peak.new_at] { cells.push(meters_text(at)) }
+  cells + [amount_text(peak.earlier), amount_text(peak.new), amount_text(peak.amount())]
+}
+
 pub fn changes_text(alignment: Alignment) -> Text {
-  var out = writer([
-    "channel", "kind", "from_m", "to_m", "peak_m", "peak_new_m", "earlier", "new", "change",
-  ])
+  var out = writer(change_columns)
   for channel in alignment.channels {
-    for change in channel.changes {
-      peak = change.peak
-      out.write_cell(channel.name)
-      out.write_cell(peak.kind().name)
-      for at in [change.from, change.to, peak.at, peak.new_at] { out.write_cell(meters_text(at)) }
-      out.write_cell(amount_text(peak.earlier))
-      out.write_cell(amount_text(peak.new))
-      out.write_cell(amount_text(peak.amount()))
-      out.end_row()
+    for change in channel.changes { out.write_row(change_cells(channel.name, change)) }
+  }
+
+  out.take_text()
+}
+
+pub fn possible_text(alignment: Alignment) -> Text {
+  var out = writer(change_columns + ["doubt"])
+  for channel in alignment.channels {
+    for possible in channel.possible {
+      out.write_row(change_cells(channel.name, possible.change) + [possible.doubt.name])
     }
   }
 

@@ -2,6 +2,7 @@
 import printf { replace_control_chars }
 import ./aligner { AlignedChannel, Alignment }
 import ./anchors { Anchor, Contradiction }
+import ./changes { Difference }
 import ./runs { Run }
 import ./units { amount_text, meters_text }
 
@@ -38,10 +39,13 @@ fn channel_summary(channel: AlignedChannel) -> Text {
     "{amount_text(channel.rule.threshold)} or more (nominal {amount_text(channel.rule.nominal)})"
   var text = "{replace_control_chars(channel.name)}: {count} of {rule}\n"
   for change in channel.changes {
-    peak = change.peak
-    readings = "from {amount_text(peak.earlier)} to {amount_text(peak.new)}"
+    text.add("  {range_text(change.from, change.to)}: {peak_text(change.peak)}\n")
+  }
+
+  for possible in channel.possible {
+    (change, doubt) = (possible.change, possible.doubt.description)
     text.add(
-      "  {range_text(change.from, change.to)}: {peak.kind()} {readings} at {meters_text(peak.at)} m\n"
+      "  {range_text(change.from, change.to)}: possible {peak_text(change.peak)} ({doubt})\n"
     )
   }
 
@@ -51,6 +55,11 @@ fn channel_summary(channel: AlignedChannel) -> Text {
   }
 
   text
+}
+
+fn peak_text(peak: Difference) -> Text {
+  readings = "from {amount_text(peak.earlier)} to {amount_text(peak.new)}"
+  "{peak.kind()} {readings} at {meters_text(peak.at)} m"
 }
 
 fn range_text(from: Int, to: Int) -> Text { "{meters_text(from)} to {meters_text(to)} m" }

@@ -1,0 +1,110 @@
+// Says what a possible change is, for claims.
+part of changes
+
+// The difference is between this row and the earlier run's value at its mapped place.
+spec fn Comparison.is_mapped_difference_at(self, row: Int, difference: Difference) -> Bool {
+  @is_from_row(row, difference) and @mapped_value(row) == difference.earlier
+}
+
+spec fn Comparison.mapped_value(self, row: Int) -> Reading? {
+  @earlier.reading_at(@channel.earlier, @place(row))
+}
+
+// The reading was compared, and is the threshold from the earlier run at its mapped place.
+pub spec fn Comparison.differs(self, row: Int) -> Bool {
+  @can_judge(row)
+    and @new.reading(@channel.new, row) is some(new)
+    and @mapped_value(row) is some(value)
+    and (new - value).abs() >= @rule.threshold
+}
+
+// Whoever visits both lists comes within a meter of every reading that differs.
+pub spec fn Comparison.all_are_near(self, changes: [Change], possible: [PossibleChange]) -> Bool {
+  every row in 0..@new.positions.size {
+    if @differs(row) {
+      changes.any(change => change.from - 1000 <= @place(row) <= change.to + 1000)
+        or possible.any(each => each.change.from - 1000 <= @place(row) <= each.change.to + 1000)
+    }
+  }
+}
+
+// The reading differs but hasn't changed, and no changed one within a meter moved the same way.
+spec fn Comparison.is_doubtful(self, row: Int) -> Bool {
+  @differs(row) and not @has_changed(row) and every other in 0..@new.positions.size {
+    if @has_changed(other) and (@place(other) - @place(row)).abs() <= 1000 {
+      @is_above_all(other) != @is_above_mapped_value(row)
+    }
+  }
+}
+
+spec fn Comparison.is_above_mapped_value(self, row: Int) -> Bool {
+  @new.reading(@channel.new, row) is some(new) and @mapped_value(row) is some(value) and new > value
+}
+
+// Each doubtful reading is part of a possible change.
+pub spec fn Comparison.all_doubts_show_in(self, possible: [PossibleChange]) -> Bool {
+  every row in 0..@new.positions.size {
+    if @is_doubtful(row) {
+      possible.any(each => each.change.from <= @place(row) <= each.change.to)
+    }
+  }
+}
+
+// Each possible change begins, peaks and ends at a doubtful reading.
+spec fn Comparison.are_possible(self, possible: [PossibleChange]) -> Bool {
+  every each in possible {
+    @has_doubt_at(each.change.from)
+      and @is_doubt(each.change.peak)
+      and @has_doubt_at(each.change.to)
+  }
+}
+
+spec fn Comparison.has_doubt_at(self, at: Int) -> Bool {
+  any row in 0..@new.positions.size { @is_doubtful(row) and @place(row) == at }
+}
+
+spec fn Comparison.is_doubt(self, difference: Difference) -> Bool {
+  any row in 0..@new.positions.size {
+    @is_doubtful(row) and @is_mapped_difference_at(row, difference)
+  }
+}
+
+// There's a difference for each of the first rows that differs but hasn't changed, and no other.
+spec fn Comparison.are_the_differing(self, differences: [Difference], rows: Int) -> Bool {
+  differences.all(difference => any row in 0..rows {
+    @differs(row) and not @has_changed(row) and @is_mapped_difference_at(row, difference)
+  })
+    and every row in 0..rows {
+      if @differs(row) and not @has_changed(row) {
+        differences.any(difference => @is_mapped_difference_at(row, difference))
+      }
+    }
+}
+
+proof fn doubtful_unless_flank(
+  comparison: Comparison,
+  changed: [Difference],
+  row: Int,
+  difference: Difference,
+) {
+  require comparison.are_the_changed(changed, comparison.new.positions.size)
+  require comparison.differs(row) and not comparison.has_changed(row)
+  require comparison.is_mapped_difference_at(row, difference)
+
+  claim comparison.is_doubtful(row)
+    == not any other in changed { doubts.go_together(difference, other) }
+
+  prove every other_row in 0..comparison.new.positions.size {
+    every other in changed {
+      if comparison.has_changed(other_row) and comparison.is_difference_at(other_row, other) {
+        comparison.is_above_all(other_row) == (other.new > other.earlier)
+      }
+    }
+  }
+}
+
+proof fn differing_is_near(comparison: Comparison, changes: [Change], possible: [PossibleChange]) {
+  require comparison.all_show_in(changes), comparison.all_doubts_show_in(possible)
+
+  claim comparison.all_are_near(changes, possible)
+}
