@@ -363,3 +363,15 @@ test "nothing is possible in the demo, even if a reading in an ambiguous stretch
     expect lines_of("out/possible.csv") == [possible_header]
   })
 }
+
+const spread: List<Piece> = [(300_000, 500_000, 4.0), (350_000, 350_000, 16.0)]
+
+test "each of two defects in a long change is named" with scenarios {
+  with_twist_report([], spread + [(450_000, 450_000, 13.0)], lines => {
+    expect lines == [
+      "twist: 2 changes of 2 or more (nominal 0)",
+      "  300.000 to 350.250 m: deterioration from 0 to 16 at 350.000 m",
+      "  350.500 to 500.000 m: deterioration from 0 to 13 at 450.000 m",
+    ]
+  })
+}
