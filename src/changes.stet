@@ -36,6 +36,8 @@ pub data Change { from: Millimeters, to: Millimeters, peak: Difference }
 
 pub fn Difference.amount(self) -> Amount { @new - @earlier }
 
+pub fn Difference.size(self) -> Amount { @amount().abs() }
+
 pub fn Difference.has_risen(self) -> Bool { @new > @earlier }
 
 pub fn Difference.kind(self) -> Kind {

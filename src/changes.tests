@@ -1,5 +1,6 @@
 import ./aligner { Alignment, Options }
-import ./helpers { only_rows }
+import ./anchors { Limits }
+import ./helpers { Piece, only_rows, twist_survey }
 import ./made_up { Defect, Patch, PatchKind, Scenario, Survey }
 import ./runs { Channel }
 
@@ -204,4 +205,22 @@ test "growth on either side of an old dip shows" (seed: Int, shift: Shift, side:
   at = 200_000 + shift
   defects: List<Defect> = [dip(at, 4000, 12.0, 12.0), dip(at + side, 1000, 0.0, 4.0)]
   expect is_deterioration_near(aligned(Scenario { ..short, seed, defects }.survey()), at + side)
+}
+
+const exactly = Options { limits: Limits { drift: 0, anchor_tolerance: 0 } }
+
+type Height = Int where 2 <= it <= 20
+type Rows = Int where 2 <= it <= 100
+type Spikes = List<(Rows, Height)> where 1 <= it.size <= 8
+
+test "every new defect in a long change is named" (base: Height, spikes: Spikes, is_fall: Bool) {
+  sign = if is_fall { -1 } else { 1 }
+  var pieces: List<Piece> = [(100_000, 400_000, Amount(sign * base))], at = 100_000
+  for (rows, height) in spikes {
+    at += rows * 250
+    pieces.push((at, at, Amount(sign * (base + height))))
+  }
+
+  expect all_changes(aligned(twist_survey([], pieces), exactly)).map(change => change.peak.at)
+    == pieces[1..].map(piece => piece.0)
 }

@@ -17,7 +17,7 @@ pub fn join(differences: [Difference], coverage: Coverage, threshold: Threshold)
   while first < differences.size {
     invariant every done in 0..first { shows(changes, differences[done], threshold) }
 
-    end = end_of_change(differences, first, coverage)
+    end = end_of_change(differences, first, coverage, threshold)
     changes.push(change_of(differences[first..end], threshold))
     first = end
   }
@@ -26,7 +26,12 @@ pub fn join(differences: [Difference], coverage: Coverage, threshold: Threshold)
 }
 
 // The index after the last of the differences in the change that begins at `first`.
-fn end_of_change(differences: [Difference], first: Int, coverage: Coverage) -> Int {
+fn end_of_change(
+  differences: [Difference],
+  first: Int,
+  coverage: Coverage,
+  threshold: Threshold,
+) -> Int {
   proved require 0 <= first < differences.size
   proved require coverage.is_clear(differences[first].at, differences[first].at)
 
@@ -35,6 +40,8 @@ fn end_of_change(differences: [Difference], first: Int, coverage: Coverage) -> I
   claim every i in first..result {
     differences[first].at <= differences[i].at <= differences[result - 1].at
   }
+
+  claim not has_two_peaks(differences, first, result, threshold)
 
   for next in first + 1..differences.size {
     if not carries_on(differences[next - 1], differences[next], coverage) { return next }
@@ -69,7 +76,7 @@ fn outranks(one: Difference, other: Difference, threshold: Threshold) -> Bool {
   if max(one.growth, other.growth) >= threshold {
     one.growth > other.growth
   } else {
-    one.amount().abs() > other.amount().abs()
+    one.size() > other.size()
   }
 }
 
@@ -88,4 +95,20 @@ pub spec fn is_made_of(change: Change, differences: [Difference]) -> Bool {
   differences.any(difference => difference.at == change.from)
     and differences.has(change.peak)
     and differences.any(difference => difference.at == change.to)
+}
+
+// Two of the differences in this range are the threshold larger than one that's between them.
+spec fn has_two_peaks(
+  differences: [Difference],
+  first: Int,
+  end: Int,
+  threshold: Threshold,
+) -> Bool {
+  any k in first..end {
+    any j in first..k {
+      any i in first..j {
+        min(differences[i].size(), differences[k].size()) - differences[j].size() >= threshold
+      }
+    }
+  }
 }
