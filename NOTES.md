@@ -8,8 +8,6 @@
   so a new defect there is in an ambiguous stretch. Trusting them would let a wrong one go unseen.
 - **Is a mismatch in a run's first or last 20 m a defect or a wheel slip?** It's taken for a defect,
   so a slip there gives false changes. Flagging it would hide a real new defect there.
-- **Should a long change list each of its peaks?** It has one. So if a channel shifts by 4 mm for
-  400 m, only the larger of two new defects there is named. The other is just inside the range.
 - **Should the library be a package?** It's modules to import by path, and `stet add` refuses this
   folder. A package needs a name, a fixed public interface, and the command moved.
 - **Should alignment go on when anchors contradict each other?** The spec only says that they're
@@ -91,8 +89,11 @@
 - Matching uses waves shorter than about a cell, so a signal with only long waves counts as flat.
 - A constant difference between the runs is reported as a change. It isn't taken for a sensor's
   bias, since gauge can really spread over a long stretch.
-- Changed readings within 1 m of each other that moved the same way are one change. Its size is
-  measured from the most alike of the nearby earlier readings, so it's the least that it can be.
+- Changed readings within 1 m of each other that moved the same way are one change, until it's
+  split. Its size is measured from the most alike of the nearby earlier readings, so it's the least
+  that it can be. Readings in its range that haven't changed play no part in splitting it.
+- A change's peak is the reading that has grown most, if any has grown by the threshold, and
+  otherwise the one that has moved most. In a tie, it's the first.
 - For the same reason, the repair of a defect narrower than about a meter may only be possible.
 - Doubtful readings are joined among themselves, in the same way. The meter between two readings is
   measured on the earlier run's odometer, and the value between its rows is rounded to six places.

@@ -72,6 +72,10 @@ widened, but a steep defect that hasn't changed can be there too:
     twist: 0 changes of 2 or more (nominal 0)
       100.250 to 100.250 m: possible deterioration from 6 to 10 at 100.250 m (could be misalignment)
 
+Each entry in either list names one peak. So where its readings' size, which is how far they moved,
+falls by the threshold from its highest and then rises by the threshold again, it ends at the lowest
+reading (the first, in a tie). Another begins at the next, with its own peak and kind.
+
 possible.csv has the columns of changes.csv, and then `doubt`, which is `misalignment`.
 
 ## The library
@@ -160,6 +164,9 @@ that's allowed from there. Finding the pins is only tested.
 Proved of the step that makes a channel's lists (changes.stet): every possible change begins, peaks
 and ends at a doubtful reading. That `align` adds nothing to that list is only tested.
 
+Proved of the step that decides where a change or a possible one ends (joining.stet): no two of its
+readings are the threshold larger than one between them.
+
 Checked on every call, which panics otherwise: matched spans are in order and inside the earlier
 run, and no uncertainty is negative.
 
@@ -175,6 +182,6 @@ Only tested:
 - That `align` doesn't panic.
 - A run's median spacing, which decides what a hole is, a channel's resolution, the default nominal,
   and the default limit on the uncertainty for coarser rows or more drift.
-- Which readings are joined into one change, and which of them is its peak.
+- Which readings are joined into one change, just where it's split, and which of them is its peak.
 - The reason that's given for a contradiction.
 - The resampled values, reading and writing CSV, the report and the command.

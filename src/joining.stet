@@ -25,7 +25,9 @@ pub fn join(differences: [Difference], coverage: Coverage, threshold: Threshold)
   changes
 }
 
-// The index after the last of the differences in the change that begins at `first`.
+// The index after the last of the differences in the change that begins at `first`. A change has
+// just one peak, so if its size falls by the threshold and rises by it again, it ends in the
+// trough.
 fn end_of_change(
   differences: [Difference],
   first: Int,
@@ -43,8 +45,30 @@ fn end_of_change(
 
   claim not has_two_peaks(differences, first, result, threshold)
 
+  var highest = differences[first].size(), trough = first  // the first lowest since the highest
   for next in first + 1..differences.size {
+    invariant first <= trough < next
+    invariant coverage.is_clear(differences[first].at, differences[next - 1].at)
+    invariant every j in first..next {
+      every i in first..=j { differences[i].at <= differences[j].at }
+    }
+
+    invariant every i in first..next { differences[i].size() <= highest }
+    invariant every j in first..next {
+      every i in first..j {
+        if differences[i].size() - differences[j].size() >= threshold {
+          differences[trough].size() <= differences[j].size()
+        }
+      }
+    }
+
+    invariant not has_two_peaks(differences, first, next, threshold)
+
     if not carries_on(differences[next - 1], differences[next], coverage) { return next }
+    (size, lowest) = (differences[next].size(), differences[trough].size())
+    if highest - lowest >= threshold and size - lowest >= threshold { return trough + 1 }
+    if size > highest or size < lowest { trough = next }
+    highest = max(highest, size)
   }
 
   differences.size

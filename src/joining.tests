@@ -28,3 +28,25 @@ test "changed readings a meter apart are one change, and those any further apart
   changes = joined([1000, 2000, 3001].map(at => moved(at, 0.0, 3.0)))
   expect changes.map(change => (change.from, change.to)) == [(1000, 2000), (3001, 3001)]
 }
+
+// The first and last row of each change that these new readings make, where the earlier run read 0.
+fn parts_of(readings: [Reading]) -> List<(Int, Int)> {
+  joined(List.filled_by(readings.size, row => moved(row * 250, 0.0, readings[row])))
+    .map(change => (change.from / 250, change.to / 250))
+}
+
+test parts_of {
+  [6.0, 4.0, 6.0]                     => [(0, 1), (2, 2)]
+  [-6.0, -4.0, -6.0]                  => [(0, 1), (2, 2)]
+  [5.999999, 4.0, 9.0]                => [(0, 2)]
+  [9.0, 4.0, 5.999999]                => [(0, 2)]
+  [9.0, 4.0, 5.0, 4.0, 5.0, 6.0]      => [(0, 1), (2, 5)]
+  [9.0, 5.0, 6.0, 4.0, 6.0]           => [(0, 3), (4, 4)]
+  [3.0, 2.0, 9.0, 8.0, 9.0]           => [(0, 4)]
+  [9.0, 2.0, 5.0, 4.0, 6.0]           => [(0, 1), (2, 4)]
+  [9.0, 2.0, 4.0, 2.0, 4.0, 2.0, 4.0] => [(0, 1), (2, 3), (4, 5), (6, 6)]
+}
+
+test "each part of a change has its own kind" {
+  expect kinds_of([(-9.0, 0.0), (-3.0, 0.0), (0.0, 6.0)]) == [:improvement, :deterioration]
+}

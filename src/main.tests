@@ -375,3 +375,33 @@ test "each of two defects in a long change is named" with scenarios {
     ]
   })
 }
+
+test "a second defect is named if it stands out by the threshold" with scenarios {
+  with_twist_report([], spread + [(450_000, 450_000, 6.0)], lines => {
+    expect lines == [
+      "twist: 2 changes of 2 or more (nominal 0)",
+      "  300.000 to 350.250 m: deterioration from 0 to 16 at 350.000 m",
+      "  350.500 to 500.000 m: deterioration from 0 to 6 at 450.000 m",
+    ]
+  })
+}
+
+test "a long change isn't split for less than the threshold" with scenarios {
+  with_twist_report([], spread + [(450_000, 450_000, 5.999)], lines => {
+    expect lines == [
+      "twist: 1 change of 2 or more (nominal 0)",
+      "  300.000 to 500.000 m: deterioration from 0 to 16 at 350.000 m",
+    ]
+  })
+}
+
+test "a possible change is split in the same way" with scenarios {
+  earlier: List<Piece> = [(100_000, 100_000, 9.0), (100_500, 100_500, 9.0), (101_000, 101_000, 9.0)]
+  new = earlier + [(99_750, 99_750, 6.0), (100_250, 100_250, 3.0), (100_750, 100_750, 5.0)]
+  with_twist_report(earlier, new, lines => {
+    expect lines[1..] == [
+      "  99.750 to 100.250 m: possible deterioration from 0 to 6 at 99.750 m (could be misalignment)",
+      "  100.750 to 100.750 m: possible deterioration from 0 to 5 at 100.750 m (could be misalignment)",
+    ]
+  })
+}
