@@ -405,3 +405,18 @@ test "a possible change is split in the same way" with scenarios {
     ]
   })
 }
+
+const old_dip: List<Piece> = [(200_000, 202_000, 8.0)]
+
+test "an improvement is only possible where the sensor reads one value for 10 m" with scenarios {
+  with_twist_report(old_dip, [(194_750, 194_750, 0.1), (205_250, 205_250, 0.1)], lines => {
+    expect lines == [
+      "twist: 0 changes of 2 or more (nominal 0)",
+      "  200.250 to 201.750 m: possible improvement from 8 to 0 at 200.250 m (the sensor may be stuck)",
+    ]
+
+    expect lines_of("out/changes.csv").size == 1
+    expect lines_of("out/possible.csv")
+      == [possible_header, "twist,improvement,200.250,201.750,200.250,200.250,8,0,-8,stuck"]
+  })
+}
