@@ -195,6 +195,7 @@ spec fn is_faithful(
         and comparison.are_real(found.changes)
         and comparison.all_doubts_show_in(found.possible)
         and comparison.all_are_near(found.changes, found.possible)
+        and comparison.doubts_held_readings(found.changes)
         and found.unjudged
           == holes.count_uncompared(comparison)
             + holes.count_unreached(comparison, earlier.positions.size)

@@ -224,3 +224,26 @@ test "every new defect in a long change is named" (base: Height, spikes: Spikes,
   expect all_changes(aligned(twist_survey([], pieces), exactly)).map(change => change.peak.at)
     == pieces[1..].map(piece => piece.0)
 }
+
+type Start = Int where 200 <= it <= 600
+type StuckRows = Int where 40 <= it <= 800
+type Value = Int where -3 <= it <= 3
+
+test "a sensor that sticks, at any value, reports no repair" (
+  seed: Int,
+  first: Start,
+  rows: StuckRows,
+  value: Value,
+) {
+  place = (first + rows / 2) * 250
+  survey = Scenario { ..short, seed, defects: [dip(place, 4000, 12.0, 12.0)] }.survey()
+  (from, to) = (survey.new.positions[first], survey.new.positions[first + rows])
+  new = altered(survey.new, 0, (at, reading) => if from <= at <= to {
+    Amount(value)
+  } else {
+    reading
+  })
+
+  expect all_changes(aligned(Survey { ..survey, new }))
+    .all(change => change.peak.kind() == :deterioration)
+}

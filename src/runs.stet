@@ -258,6 +258,24 @@ pub fn Run.measured_length(self, channel: Int, from: Millimeters, to: Millimeter
   length
 }
 
+// The place is among consecutive rows, with no hole or empty cell, that read exactly one value over
+// 10 m or more.
+pub spec fn Run.holds_at(self, channel: Int, at: Int) -> Bool {
+  any last in 0..@positions.size {
+    any first in 0..last {
+      @positions[first] <= at <= @positions[last]
+        and @positions[last] - @positions[first] >= 10_000
+        and every row in first..last { @repeats_after(channel, row) }
+    }
+  }
+}
+
+spec fn Run.repeats_after(self, channel: Int, row: Int) -> Bool {
+  @reading(channel, row) is some(value)
+    and @reading(channel, row + 1) == value
+    and not @has_hole_after(row)
+}
+
 pub fn Run.holes(self) -> List<Hole> {
   claim are_in_order(result)
   claim every hole in result {

@@ -69,6 +69,16 @@ spec fn Comparison.is_doubt(self, difference: Difference) -> Bool {
   }
 }
 
+// The change is an improvement that a stuck sensor could have given.
+spec fn Comparison.is_held_improvement(self, change: Change) -> Bool {
+  change.peak.kind() == :improvement and @new.holds_at(@channel.new, change.peak.new_at)
+}
+
+// No improvement is taken on the word of a sensor that may be stuck.
+pub spec fn Comparison.doubts_held_readings(self, changes: [Change]) -> Bool {
+  changes.all(change => not @is_held_improvement(change))
+}
+
 // There's a difference for each of the first rows that differs but hasn't changed, and no other.
 spec fn Comparison.are_the_differing(self, differences: [Difference], rows: Int) -> Bool {
   differences.all(difference => any row in 0..rows {
