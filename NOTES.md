@@ -78,8 +78,10 @@
 - A repetitive stretch is flagged with about a cell on each side. Up to five cells that fit in one
   place aren't trusted if they're beside repeats, or if another cell's match contradicts them.
 - A signal that only flickers by its least step, as a rounded reading does, counts as flat.
-- A sensor that sticks at one value is believed, if another channel matches there. Its lost bumps
-  are listed as improvements.
+- A held stretch is measured on the new run's odometer, and may run on into an ambiguous stretch.
+  It's judged after splitting, part by part. A changed reading that's put down to a stuck sensor
+  still keeps those beside it from being doubtful.
+- Possible changes are in order of where they begin, whatever their doubt.
 - An ambiguous stretch with several causes is given the commonest. All the track that would match
   but for a dropout counts as missing, even if it's a flat patch short enough to bridge, and even if
   only the channels that have shape were lost.

@@ -76,7 +76,15 @@ Each entry in either list names one peak. So where its readings' size, which is 
 falls by the threshold from its highest and then rises by the threshold again, it ends at the lowest
 reading (the first, in a tie). Another begins at the next, with its own peak and kind.
 
-possible.csv has the columns of changes.csv, and then `doubt`, which is `misalignment`.
+A channel of the new run is *held* where consecutive rows, with no hole or empty cell, read exactly
+one value over 10 m or more. An improvement whose peak is a held reading is only a possible change,
+marked "(the sensor may be stuck)". A deterioration stays where it is. That rule has limits:
+- A sensor that sticks for less than 10 m, or still flickers, is believed. So is the earlier run's.
+- A real repair that reads exactly one value for 10 m, as coarse rounding can, is doubted too.
+- Held track still counts as compared. A new defect there goes unseen, and a sensor that sticks away
+  from the nominal gives false deteriorations.
+
+possible.csv has the columns of changes.csv, and then `doubt`, which is `misalignment` or `stuck`.
 
 ## The library
 
@@ -146,8 +154,11 @@ Proved of the library's `align`, for every call that doesn't panic:
 - A new reading in matched track is compared with the earlier ones within its uncertainty and the
   next on each side, which is less than two spacings further, and with no others. It has changed if
   none of those is missing, and it's the threshold above them all or below them all.
-- Every reading that has changed is part of a reported change. If it's also the threshold further
-  from the nominal than they all are, that change is a deterioration.
+- Every reading that has changed is part of a reported change, or of a possible one whose doubt is
+  `stuck`. If it's also the threshold further from the nominal than they all are, it's part of a
+  change that's a deterioration, and never merely a possible one.
+- No reported change is an improvement whose peak is held. A possible one has the doubt `stuck` just
+  if it's such an improvement.
 - Every reported change begins, peaks and ends at a reading that has changed.
 - Every doubtful reading is part of a possible change. So a compared reading that's the threshold
   from the earlier run at its mapped place is in, or within 1 m of, something in one of the lists.
@@ -162,7 +173,8 @@ matched place's uncertainty takes in all the plausible offsets of some pin, plus
 that's allowed from there. Finding the pins is only tested.
 
 Proved of the step that makes a channel's lists (changes.stet): every possible change begins, peaks
-and ends at a doubtful reading. That `align` adds nothing to that list is only tested.
+and ends at doubtful readings, or else at changed ones and has the doubt `stuck`. That `align` adds
+nothing to that list is only tested.
 
 Proved of the step that decides where a change or a possible one ends (joining.stet): no two of its
 readings are the threshold larger than one between them.

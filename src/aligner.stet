@@ -191,11 +191,11 @@ spec fn is_faithful(
   every channel: ChannelPair {
     if earlier.is_named(channel.earlier, found.name) and new.is_named(channel.new, found.name) {
       comparison = Comparison { earlier, new, channel, mapping, coverage, rule: found.rule }
-      comparison.all_show_in(found.changes)
+      comparison.all_show_in(found.changes, found.possible)
         and comparison.are_real(found.changes)
         and comparison.all_doubts_show_in(found.possible)
         and comparison.all_are_near(found.changes, found.possible)
-        and comparison.doubts_held_readings(found.changes)
+        and comparison.doubts_held_readings(found.changes, found.possible)
         and found.unjudged
           == holes.count_uncompared(comparison)
             + holes.count_unreached(comparison, earlier.positions.size)

@@ -151,27 +151,80 @@ pub spec fn are_clear(changes: [Change], coverage: Coverage) -> Bool {
 }
 
 pub fn Comparison.changes(self) -> Findings {
-  claim @all_show_in(result.changes) and @are_real(result.changes)
+  claim @all_show_in(result.changes, result.possible) and @are_real(result.changes)
   claim @all_doubts_show_in(result.possible) and @are_possible(result.possible)
   claim @all_are_near(result.changes, result.possible)
+  claim @doubts_held_readings(result.changes, result.possible)
   claim result.unjudged == @count_unjudged(@new.positions.size)
   claim are_clear(result.changes, @coverage) and doubts.are_clear(result.possible, @coverage)
   claim every row in 0..@new.positions.size {
     if @judge(row) returns :changed(difference) {
       shows(result.changes, difference, @rule.threshold)
+        or (difference.growth < @rule.threshold and is_in_stuck(result.possible, difference.at))
     }
   }
 
   verdicts = @verdicts()
-  changes = joining.join(verdicts.changed, @coverage, @rule.threshold)
-  doubted = joining.join(@doubtful(verdicts), @coverage, @rule.threshold)
-  possible = doubted.map(change => PossibleChange { change, doubt: :misalignment })
-  prove every i in 0..doubted.size { possible[i].change == doubted[i] }
-  prove @all_show_in(changes) and @are_real(changes)
+  changed = joining.join(verdicts.changed, @coverage, @rule.threshold)
+  prove every row in 0..@new.positions.size {
+    if @has_changed(row) { @shows_in(changed, row) }
+  }
+
+  doubtful = joining.join(@doubtful(verdicts), @coverage, @rule.threshold)
+  (changes, possible) = @sort_out(changed, doubtful)
+  prove @all_show_in(changes, possible)
+  prove @are_real(changes)
   prove @all_doubts_show_in(possible)
   prove @are_possible(possible)
   proof differing_is_near(self, changes, possible)
   Findings { changes, possible, unjudged: verdicts.unjudged }
+}
+
+// Makes the two lists, from the joined readings that have changed and those that are doubtful.
+fn Comparison.sort_out(
+  self,
+  changed: [Change],
+  doubtful: [Change],
+) -> (List<Change>, List<PossibleChange>) {
+  claim @doubts_held_readings(result.0, result.1)
+  claim every change in result.0 { changed.has(change) }
+  claim every each in result.1 {
+    doubtful.has(each.change) or (each.doubt == :stuck and changed.has(each.change))
+  }
+
+  claim every change in changed {
+    result.0.has(change)
+      or (change.peak.kind() == :improvement
+        and result.1.has(PossibleChange { change, doubt: :stuck }))
+  }
+
+  claim every change in doubtful { result.1.any(each => each.change == change) }
+
+  var changes = List<Change>(), possible = List<PossibleChange>()
+  for change in changed {
+    if @may_be_stuck(change) {
+      possible.push(PossibleChange { change, doubt: :stuck })
+    } else {
+      changes.push(change)
+    }
+  }
+
+  for change in doubtful {
+    possible.push(PossibleChange {
+      change,
+      doubt: if @may_be_stuck(change) { :stuck } else { :misalignment },
+    })
+  }
+
+  possible.sort_by(each => each.change.from)
+  (changes, possible)
+}
+
+// A deterioration is never doubted for this, since a false alarm costs less than a missed defect.
+fn Comparison.may_be_stuck(self, change: Change) -> Bool {
+  claim result == @is_held_improvement(change)
+
+  change.peak.kind() == :improvement and @new.is_held_at(@channel.new, change.peak.new_at)
 }
 
 // What all of the new run's rows showed, in their order.
@@ -337,10 +390,13 @@ spec fn Comparison.are_the_changed(self, differences: [Difference], rows: Int) -
     }
 }
 
-// Each reading that has changed is part of a change, which is a deterioration if it has grown.
-pub spec fn Comparison.all_show_in(self, changes: [Change]) -> Bool {
+// Each reading that has changed is part of a change, which is a deterioration if it has grown. If
+// it hasn't grown, it may instead be put down to a stuck sensor.
+pub spec fn Comparison.all_show_in(self, changes: [Change], possible: [PossibleChange]) -> Bool {
   every row in 0..@new.positions.size {
-    if @has_changed(row) { @shows_in(changes, row) }
+    if @has_changed(row) {
+      @shows_in(changes, row) or (not @has_grown(row) and is_in_stuck(possible, @place(row)))
+    }
   }
 }
 
@@ -352,11 +408,13 @@ spec fn Comparison.shows_in(self, changes: [Change], row: Int) -> Bool {
   }
 }
 
-// Each change begins, peaks and ends at a reading that has changed.
 pub spec fn Comparison.are_real(self, changes: [Change]) -> Bool {
-  every change in changes {
-    @has_change_at(change.from) and @is_real(change.peak) and @has_change_at(change.to)
-  }
+  every change in changes { @is_of_changed(change) }
+}
+
+// The change begins, peaks and ends at a reading that has changed.
+spec fn Comparison.is_of_changed(self, change: Change) -> Bool {
+  @has_change_at(change.from) and @is_real(change.peak) and @has_change_at(change.to)
 }
 
 spec fn Comparison.has_change_at(self, at: Int) -> Bool {

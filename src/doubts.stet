@@ -6,6 +6,7 @@ import ./joining { joining_distance }
 
 pub table Doubt | description: Str {
   misalignment  | "could be misalignment"
+  stuck         | "the sensor may be stuck"
 }
 
 pub data PossibleChange { change: Change, doubt: Doubt }

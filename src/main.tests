@@ -420,3 +420,35 @@ test "an improvement is only possible where the sensor reads one value for 10 m"
       == [possible_header, "twist,improvement,200.250,201.750,200.250,200.250,8,0,-8,stuck"]
   })
 }
+
+test "an improvement is believed where the sensor reads one value for less" with scenarios {
+  with_twist_report(old_dip, [(194_750, 194_750, 0.1), (205_000, 205_000, 0.1)], lines => {
+    expect lines == [
+      "twist: 1 change of 2 or more (nominal 0)",
+      "  200.250 to 201.750 m: improvement from 8 to 0 at 200.250 m",
+    ]
+  })
+}
+
+test "a deterioration is a change, though the sensor reads one value" with scenarios {
+  with_twist_report([], [(300_000, 320_000, 5.0)], lines => {
+    expect lines == [
+      "twist: 1 change of 2 or more (nominal 0)",
+      "  300.000 to 320.000 m: deterioration from 0 to 5 at 300.000 m",
+    ]
+  })
+}
+
+test "possible changes are in order along the track, whichever list they came from" with scenarios {
+  earlier = bump + old_dip + [(50_000, 50_000, 7.0), (400_000, 400_000, 7.0)]
+  new = bump + [(100_250, 100_250, 10.0), (400_000, 400_000, 1.0)]
+  with_twist_report(earlier, new, lines => {
+    expect lines == [
+      "twist: 0 changes of 2 or more (nominal 0)",
+      "  50.000 to 50.000 m: possible improvement from 7 to 0 at 50.000 m (the sensor may be stuck)",
+      "  100.250 to 100.250 m: possible deterioration from 6 to 10 at 100.250 m (could be misalignment)",
+      "  200.250 to 201.750 m: possible improvement from 8 to 0 at 200.250 m (the sensor may be stuck)",
+      "  400.000 to 400.000 m: possible improvement from 7 to 1 at 400.000 m (could be misalignment)",
+    ]
+  })
+}

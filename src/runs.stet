@@ -5,6 +5,9 @@ import ./units { Amount, Millimeters, Position, Reading }
 // Two rows that are more than this many usual spacings apart have lost the rows between them.
 const gap_in_spacings = 2
 
+// A channel that reads one value for this far may have a stuck sensor.
+const held_length = 10_000
+
 // One measured quantity, such as gauge. It has a reading for each position, or none where the
 // sensor gave nothing.
 pub data Channel { name: Text, readings: List<Reading?> }
@@ -256,6 +259,40 @@ pub fn Run.measured_length(self, channel: Int, from: Millimeters, to: Millimeter
   }
 
   length
+}
+
+pub fn Run.is_held_at(self, channel: Int, at: Millimeters) -> Bool {
+  require @start() <= at <= @end()
+
+  claim result == @holds_at(channel, at)
+
+  var first = @last_row_up_to(at), last = first
+  while @positions[last] - @positions[first] < held_length {
+    invariant 0 <= first <= last < @positions.size and @positions[first] <= at
+    invariant last + 1 == @positions.size or at < @positions[last + 1]
+    invariant first == last or at <= @positions[last] or not @repeats_after(channel, last)
+    invariant every row in first..last { @repeats_after(channel, row) }
+
+    if @is_steady_after(channel, last) {
+      last += 1
+    } else if @is_steady_after(channel, first - 1) {
+      first -= 1
+    } else {
+      return false
+    }
+  }
+
+  at <= @positions[last]
+}
+
+fn Run.is_steady_after(self, channel: Int, row: Int) -> Bool {
+  claim result == @repeats_after(channel, row)
+
+  readings = @channels[channel].readings
+  0 <= row < readings.size - 1
+    and readings[row] is not none
+    and readings[row] == readings[row + 1]
+    and not @has_gap_after(row)
 }
 
 // The place is among consecutive rows, with no hole or empty cell, that read exactly one value over

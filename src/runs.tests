@@ -1,3 +1,5 @@
+import ./helpers
+
 fn level(take readings: List<Reading?>) -> Channel { Channel { name: "level", readings } }
 
 test "a run that makes no sense is refused" {
@@ -62,4 +64,27 @@ test "the readings around a place reach a row on each side, unless one is missin
 test "a channel's resolution is its least step from one row to the next" {
   expect Run([0, 1, 2, 3, 4, 5], [level([1.0, 1.0, 0.75, none, 0.7, 2.0])]).resolutions == [0.25]
   expect Run([0, 1], [level([3.0, 3.0])]).resolutions == [0.0]
+}
+
+// Rows 250 mm apart, whose readings are 1 from row 5 to `last`, and 0 elsewhere.
+fn held_until(last: Int) -> Run {
+  readings: List<Reading?> = List.filled_by(60, row => if 5 <= row <= last { 1.0 } else { 0.0 })
+  Run(List.filled_by(60, row => row * 250), [level(readings)])
+}
+
+test "a channel is held where it reads one value for 10 m, from the first row to the last" {
+  row = each(0..60)
+  expect held_until(45).is_held_at(0, row * 250) == (5 <= row <= 45)
+  expect not held_until(44).is_held_at(0, row * 250)
+}
+
+test "a hole or an empty cell ends what's held, but one lost row doesn't" {
+  run = held_until(45)
+  expect helpers.only_rows(run, row => row != 20).is_held_at(0, 2000)
+  expect not helpers.only_rows(run, row => row != 20 and row != 21).is_held_at(0, 2000)
+
+  var channels = copy run.channels
+  channels[0].readings[20] = none
+  expect not Run(run.positions, channels).is_held_at(0, 2000)
+  expect not Run(run.positions, [level(List.filled(60, none))]).is_held_at(0, 2000)
 }

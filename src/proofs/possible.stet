@@ -50,13 +50,16 @@ pub spec fn Comparison.all_doubts_show_in(self, possible: [PossibleChange]) -> B
   }
 }
 
-// Each possible change begins, peaks and ends at a doubtful reading.
+// A possible change is of doubtful readings, or of changed ones from a sensor that may be stuck.
 spec fn Comparison.are_possible(self, possible: [PossibleChange]) -> Bool {
   every each in possible {
-    @has_doubt_at(each.change.from)
-      and @is_doubt(each.change.peak)
-      and @has_doubt_at(each.change.to)
+    @is_of_doubtful(each.change) or (each.doubt == :stuck and @is_of_changed(each.change))
   }
+}
+
+// The change begins, peaks and ends at a doubtful reading.
+spec fn Comparison.is_of_doubtful(self, change: Change) -> Bool {
+  @has_doubt_at(change.from) and @is_doubt(change.peak) and @has_doubt_at(change.to)
 }
 
 spec fn Comparison.has_doubt_at(self, at: Int) -> Bool {
@@ -74,9 +77,19 @@ spec fn Comparison.is_held_improvement(self, change: Change) -> Bool {
   change.peak.kind() == :improvement and @new.holds_at(@channel.new, change.peak.new_at)
 }
 
-// No improvement is taken on the word of a sensor that may be stuck.
-pub spec fn Comparison.doubts_held_readings(self, changes: [Change]) -> Bool {
+// No improvement is taken on the word of a sensor that may be stuck, and nothing else is put down
+// to one.
+pub spec fn Comparison.doubts_held_readings(
+  self,
+  changes: [Change],
+  possible: [PossibleChange],
+) -> Bool {
   changes.all(change => not @is_held_improvement(change))
+    and possible.all(each => (each.doubt == :stuck) == @is_held_improvement(each.change))
+}
+
+spec fn is_in_stuck(possible: [PossibleChange], at: Int) -> Bool {
+  possible.any(each => each.doubt == :stuck and each.change.from <= at <= each.change.to)
 }
 
 // There's a difference for each of the first rows that differs but hasn't changed, and no other.
@@ -114,7 +127,7 @@ proof fn doubtful_unless_flank(
 }
 
 proof fn differing_is_near(comparison: Comparison, changes: [Change], possible: [PossibleChange]) {
-  require comparison.all_show_in(changes), comparison.all_doubts_show_in(possible)
+  require comparison.all_show_in(changes, possible), comparison.all_doubts_show_in(possible)
 
   claim comparison.all_are_near(changes, possible)
 }
