@@ -130,6 +130,11 @@ pub fn Comparison.judge(self, row: Int) -> Verdict {
   new = @new.channels[@channel.new].readings[row] else return :missing
   nearby = @earlier.readings_around(@channel.earlier, at - uncertainty, at + uncertainty)
     else return :missing
+
+  // This is the usual case, and saves looking up the value at the mapped place, which is among
+  // them.
+  if nearby.all(other => (new - other).abs() < @rule.threshold) { return :same }
+
   nearest = nearest_if_changed(nearby, new, @rule.threshold)
   earlier = nearest else @earlier.reading_at(@channel.earlier, at) else panic("none is missing")
   if (new - earlier).abs() < @rule.threshold { return :same }

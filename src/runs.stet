@@ -128,6 +128,15 @@ pub fn Run.reading_at(self, channel: Int, at: Millimeters) -> Reading? {
     every row in 0..@positions.size { @is_on_line(channel, row, at, value) }
   }
 
+  claim if result is some(value) {
+    (any row in 0..@positions.size {
+      @is_around(row, at, at) and @reading(channel, row) is some(low) and low <= value
+    })
+      and any row in 0..@positions.size {
+        @is_around(row, at, at) and @reading(channel, row) is some(high) and value <= high
+      }
+  }
+
   if not (@start() <= at <= @end()) { return none }
   readings = @channels[channel].readings
   row = @last_row_up_to(at)
@@ -143,6 +152,8 @@ pub fn Run.reading_at(self, channel: Int, at: Millimeters) -> Reading? {
   prove 2 * (rise.units * width - (right.units - left.units) * (at - @positions[row])).abs()
     <= width
   prove @is_on_line(channel, row, at, left + rise)
+  prove min(left, right) <= left + rise <= max(left, right)
+  prove @is_around(row, at, at) and @is_around(row + 1, at, at)
   left + rise
 }
 
