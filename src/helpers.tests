@@ -78,7 +78,7 @@ pub fn twist_survey(earlier: [Piece], new: [Piece]) -> Survey {
   }
 }
 
-fn with_twist(run: Run, pieces: [Piece]) -> Run {
+pub fn with_twist(run: Run, pieces: [Piece]) -> Run {
   var readings = List<Reading?>()
   for at in run.positions {
     piece = pieces.last_where(((from, to, _)) => from <= at <= to)
