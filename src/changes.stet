@@ -203,6 +203,14 @@ fn Comparison.sort_out(
         and result.1.has(PossibleChange { change, doubt: :stuck }))
   }
 
+  claim every difference: Difference {
+    if shows(changed, difference, @rule.threshold) {
+      shows(result.0, difference, @rule.threshold)
+        or (difference.growth < @rule.threshold and is_in_stuck(result.1, difference.at))
+    }
+  }
+
+  claim every i in 1..result.1.size { result.1[i - 1].change.from <= result.1[i].change.from }
   claim every change in doubtful { result.1.any(each => each.change == change) }
 
   var changes = List<Change>(), possible = List<PossibleChange>()
