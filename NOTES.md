@@ -1,33 +1,7 @@
 # Notes
 
 ## Open questions about the spec
-- **Is a lone landmark the same one in both runs?** It's taken to be. If a dip on smooth track is
-  repaired and a like one forms within the anchors' reach, they're matched and no change is listed.
-  The alternative is to flag every lone dip, which would hide its growth.
-- **Should anchors alone be enough to match flat track?** They aren't, even exact ones every 20 m,
-  so a new defect there is in an ambiguous stretch. Trusting them would let a wrong one go unseen.
-- **Is a mismatch in a run's first or last 20 m a defect or a wheel slip?** It's taken for a defect,
-  so a slip there gives false changes. Flagging it would hide a real new defect there.
-- **Should the library be a package?** It's modules to import by path, and `stet add` refuses this
-  folder. A package needs a name, a fixed public interface, and the command moved.
-- **Should alignment go on when anchors contradict each other?** The spec only says that they're
-  reported. Nothing tells which of two such anchors is wrong, so every contradicting pair is
-  reported and nothing is aligned. That's a lot if they're all wrong: 2,000 anchors with one column
-  in feet give 2 million lines. The alternative is to print the first few and a count.
-- **What is deterioration?** The spec doesn't say. Here it's a reading that has moved by at least
-  a threshold, and ends up no nearer its channel's nominal value. The nominal is one number, so
-  a channel whose design value varies along the line, such as cant, has to be given as its
-  deviation from the design. Otherwise a dip in a curve's cant is called an improvement.
-- **Is a defect that only the new run's rows landed on new?** One that's narrower than the spacing
-  can fall between the earlier run's rows, or just off its end, and then an old one looks the same
-  as a new one. Rules 6 and 7 can't both hold there. It's reported, since a false alarm costs less.
-- **Would the track in a dropout have matched?** The readings are gone, so that's estimated, and
-  rule 9 can't be certain. In a close call, such as a flat patch of 50 to 130 m with a dropout in
-  it, the estimate leans toward "missing", since that only costs another run. But about 1 in 100
-  such patches is called flat though it would just have matched.
-- **What if a dropout takes the one landmark from a long flat stretch?** The bit around the landmark
-  would have matched, but a mostly flat stretch keeps its cause, and a stretch has only one. Here
-  it's "missing" if most of the stretch would have matched, and otherwise flat.
+None.
 
 ## Rules that must always hold
 1. Two points never swap places: what comes first along the track in one run never comes second in
@@ -44,11 +18,13 @@
    1 m of, a change or a possible change. One that has clearly grown by the threshold is in a
    deterioration, never merely a possible one.
 7. A defect that hasn't changed isn't reported as a change just because the two runs are slightly
-   out of line. It may be a possible change.
+   out of line. It may be a possible change. But a slip in a run's first or last 20 m, waves shorter
+   than about three rows, and an old defect narrower than the spacing can give false changes.
 8. A hole in either run, in track that the earlier run spans, is never passed over in silence: it's
    in an ambiguous stretch, or it's counted as not compared. Nor is track that the new run stopped
    short of.
-9. Track that would match but for lost readings is never called flat.
+9. Track that would match but for lost readings is called missing, and not flat, as far as that can
+   be told. The readings are gone, so a stretch's cause is an estimate.
 
 ## Other rules that a user would notice
 - Distances are rounded to the millimeter and readings to six places. Distances must be within a
@@ -60,6 +36,8 @@
   filled in.
 - Anchors may be in any order, and names may repeat. Two anchors that swap places by no more than
   their tolerances explain don't contradict each other.
+- If anchors contradict each other, every such pair is printed, however many, and nothing is
+  aligned.
 - Beyond its outermost knots the mapping keeps its offset. In an ambiguous stretch it's a guess.
 - A flat, repetitive or reshaped stretch that's short enough for the drift to leave one match (about
   50 m by default) isn't ambiguous. Nor is repetitive track so near an anchor that only one repeat
@@ -88,7 +66,13 @@
 - Lost track counts as flat if the other run shows no waves there and it's beside flat track. It
   counts as repetitive or mismatched if the track on both sides is. Track that the new run never
   reached is missing.
+- In a close call, such as a flat patch of 50 to 130 m with a dropout in it, the cause leans toward
+  missing. If a dropout takes a flat stretch's one landmark, the stretch is missing if most of it
+  would have matched, and otherwise flat.
 - Matching uses waves shorter than about a cell, so a signal with only long waves counts as flat.
+- A deterioration has moved by the threshold, and ends up no nearer its channel's nominal. That's
+  one number, so a channel whose design value varies, such as cant, has to be given as its deviation
+  from the design. Otherwise a dip in a curve's cant is called an improvement.
 - A constant difference between the runs is reported as a change. It isn't taken for a sensor's
   bias, since gauge can really spread over a long stretch.
 - Changed readings within 1 m of each other that moved the same way are one change, until it's

@@ -2,7 +2,8 @@
 
 A library, with a small command, that aligns two runs of a track measuring car despite odometer
 drift. It gives a distance mapping, the new run resampled onto the earlier one, and the changes
-between them. Where more than one match is plausible, it flags the stretch and claims nothing there.
+and possible changes between them. Where more than one match is plausible, it flags the stretch and
+claims nothing there.
 
 ## Try it
 
@@ -86,15 +87,34 @@ marked "(the sensor may be stuck)". A deterioration stays where it is. That rule
 
 possible.csv has the columns of changes.csv, and then `doubt`, which is `misalignment` or `stuck`.
 
+## Limits
+
+- A lone landmark is taken for the same one in both runs. If a dip on smooth track is repaired and a
+  like one forms within the anchors' reach, they're matched, and no change is listed.
+- Anchors alone never match flat track, even exact ones, so a new defect there is in an ambiguous
+  stretch.
+- Three things can give false changes: a wheel slip in a run's first or last 20 m, waves shorter
+  than about three rows, and an old defect that's narrower than the spacing of the rows.
+- A stretch's cause is an estimate. About 1 in 100 short flat patches with a dropout in them is
+  called flat, though it would just have matched.
+
 ## The library
 
 src/aligner.stet is the entry, and only src/main.stet touches files. Distances are whole millimeters,
 and drift is in parts per million. Build a run with `Run(positions, channels)` or `inputs.read_run`.
 
+The library is modules and not a package, so `stet add` refuses it, and an import can't reach into
+another project. To use it in yours, copy the modules in, without the command:
+
+    cp -r railalign/src yours/src/railalign
+    rm yours/src/railalign/main.*
+
+They need no files or other access. This is then yours/src/main.stet:
+
 ```stet
-import ./aligner
-import ./anchors { Limits }
-import ./made_up { Defect, Scenario }
+import ./railalign/aligner
+import ./railalign/anchors { Limits }
+import ./railalign/made_up { Defect, Scenario }
 
 fn main() {
   dip = Defect { at: 400_000, width: 4000, earlier_depth: 6.0, new_depth: 11.0 }
@@ -196,4 +216,5 @@ Only tested:
   and the default limit on the uncertainty for coarser rows or more drift.
 - Which readings are joined into one change, just where it's split, and which of them is its peak.
 - The reason that's given for a contradiction.
+- The order of the lists.
 - The resampled values, reading and writing CSV, the report and the command.
