@@ -348,11 +348,45 @@ test "possible changes come after the changes, and before the rows not compared"
   })
 }
 
-test "nothing is possible in the demo, even if a reading in an ambiguous stretch moves"
+test "the demo's report has no possible changes" with scenarios {
+  scenarios.run(main, autostart: false, () => {
+    expect run_command("demo") == CommandResult {
+      stdout: """
+        Matched 2380.000 m of the earlier run's 3000.000 m.
+        The new odometer's offset goes from 12.358 m to 15.907 m.
+
+        Ambiguous, so no change is claimed:
+          610.000 to 790.000 m: the signals are too flat to match
+          1190.000 to 1510.000 m: the signals repeat
+          2190.000 to 2310.000 m: readings are missing
+
+        level: 3 changes of 2 or more (nominal 0.002)
+          249.274 to 250.523 m: deterioration from -5.599 to -10.563 at 249.773 m
+          1749.265 to 1750.762 m: deterioration from -0.339 to -9.153 at 1750.013 m
+          2598.284 to 2601.282 m: improvement from -11.505 to -3.323 at 2599.783 m
+
+        gauge: 0 changes of 2 or more (nominal 1435.019)
+
+        The truth about these made-up runs:
+          600.000 to 800.000 m is flat
+          1200.000 to 1500.000 m is repetitive
+          2200.000 to 2300.000 m is missing
+          the dip in level at 250.000 m was 6 mm deep and is now 11
+          the dip in level at 450.000 m was 12 mm deep and is now 12
+          the dip in level at 700.000 m was 0 mm deep and is now 6
+          the dip in level at 1750.000 m was 0 mm deep and is now 9
+          the dip in level at 2600.000 m was 12 mm deep and is now 3
+          in matched track, the mapping is off by 12 mm on average, and 61 at most
+
+        """,
+    }
+  })
+}
+
+test "the demo's possible.csv is empty, even if a reading in an ambiguous stretch moves"
     with scenarios {
   with_tool(() => {
     shown = run_command("demo --out made")
-    expect not shown.stdout.contains("possible")
     expect lines_of("made/possible.csv") == [possible_header]
 
     new = read_file("made/made_up_new.csv") else panic("the new run is missing")

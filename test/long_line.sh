@@ -1,6 +1,7 @@
 #!/bin/sh
 # Aligns 200 km of made-up track, 800,000 rows a run, from files: first with an anchor every
-# kilometer, then with one at each end and one in the middle, and then with thousands of holes.
+# kilometer, then with one at each end and one in the middle, then with thousands of holes, and
+# last with one sensor stuck and the other shifted all the way.
 set -eu
 
 expect_findings() {
@@ -12,6 +13,7 @@ expect_findings() {
   [ "$changes" = "deterioration 250 deterioration 1750 improvement 2600 " ] ||
     { echo "$1: changes: $changes"; exit 1; }
 
+  [ "$(wc -l < "$1/possible.csv")" -eq 1 ] || { echo "$1: there are possible changes"; exit 1; }
   [ "$(wc -l < "$1/resampled.csv")" -eq 800002 ] || { echo "$1: rows are missing"; exit 1; }
   awk -F, 'NR > 2 && ($1 <= earlier || $2 < new) { print "out of order: " $0; exit 1 }
     { earlier = $1 + 0; new = $2 + 0 }' "$1/mapping.csv"
@@ -35,3 +37,18 @@ done
 cmp holes.txt empty.txt
 [ "$(grep -c 'too flat' holes.txt)" -eq 1 ] || { echo "holes: only one patch is flat"; exit 1; }
 [ "$(grep -c ' 8,764 rows of matched' holes.txt)" -eq 2 ] || { grep 'rows of' holes.txt; exit 1; }
+
+# The level sticks at 0. Gauge spreads by 6 mm, with 9 mm more at one row a kilometer from 5.5 km.
+awk -F, 'NR == 1 || $2 == "" { print; next }
+  { printf "%s,0,%.3f\n", $1, $3 + (NR > 20000 && NR % 4000 == 2000 ? 15 : 6) }' \
+  made/made_up_new.csv > faulty.csv
+"$PROGRAM" align made/made_up_earlier.csv faulty.csv made/made_up_anchors.csv --out faulty > /dev/null
+if grep -m 3 '^level,improvement' faulty/changes.csv; then echo "faulty: false repairs"; exit 1; fi
+[ "$(grep -c '^level,improvement,.*,stuck$' faulty/possible.csv)" -gt 1000 ] ||
+  { echo "faulty: the lost bumps aren't listed"; exit 1; }
+
+# With only gauge to match by, 11 of the 195 defects make their own stretch ambiguous.
+named=$(awk -F, '$1 == "gauge" && $9 > 12' faulty/changes.csv | wc -l)
+flagged=$(awk -F, 'NR > 1 && $1 > 5000' faulty/ambiguous.csv | wc -l)
+[ "$named" -eq 184 ] && [ "$flagged" -eq 11 ] ||
+  { echo "faulty: $named defects are named, and $flagged flagged"; exit 1; }
