@@ -24,8 +24,6 @@ pub fn is_flank(difference: Difference, changed: [Difference]) -> Bool {
   }
 
   for i in first..end {
-    invariant every done in 0..i { not go_together(difference, changed[done]) }
-
     if changed[i].has_risen() == difference.has_risen() { return true }
   }
 

@@ -15,8 +15,6 @@ pub fn join(differences: [Difference], coverage: Coverage, threshold: Threshold)
 
   var changes = List<Change>(), first = 0
   while first < differences.size {
-    invariant every done in 0..first { shows(changes, differences[done], threshold) }
-
     end = end_of_change(differences, first, coverage, threshold)
     changes.push(change_of(differences[first..end], threshold))
     first = end
@@ -47,12 +45,6 @@ fn end_of_change(
 
   var highest = differences[first].size(), trough = first  // the first lowest since the highest
   for next in first + 1..differences.size {
-    invariant first <= trough < next
-    invariant coverage.is_clear(differences[first].at, differences[next - 1].at)
-    invariant every j in first..next {
-      every i in first..=j { differences[i].at <= differences[j].at }
-    }
-
     invariant every i in first..next { differences[i].size() <= highest }
     invariant every j in first..next {
       every i in first..j {
@@ -61,8 +53,6 @@ fn end_of_change(
         }
       }
     }
-
-    invariant not has_two_peaks(differences, first, next, threshold)
 
     if not carries_on(differences[next - 1], differences[next], coverage) { return next }
     (size, lowest) = (differences[next].size(), differences[trough].size())

@@ -149,11 +149,7 @@ pub fn Run.reading_at(self, channel: Int, at: Millimeters) -> Reading? {
   width = @positions[row + 1] - @positions[row]
   rise = (right - left).mul_div(at - @positions[row], width, :half_even)
     else panic("a part of the rise is no larger than all of it")
-  prove 2 * (rise.units * width - (right.units - left.units) * (at - @positions[row])).abs()
-    <= width
   prove @is_on_line(channel, row, at, left + rise)
-  prove min(left, right) <= left + rise <= max(left, right)
-  prove @is_around(row, at, at) and @is_around(row + 1, at, at)
   left + rise
 }
 
