@@ -25,6 +25,9 @@ None.
    short of.
 9. Track that would match but for lost readings is called missing, and not flat, as far as that can
    be told. The readings are gone, so a stretch's cause is an estimate.
+10. Every new reading that's over its limit is in a site that's over, wherever it lies.
+11. Every due reading is in a site, and nothing is forecast in an ambiguous stretch.
+12. A design never alters the mapping, the ambiguous stretches or which readings have changed.
 
 ## Other rules that a user would notice
 - Distances are rounded to the millimeter and readings to six places. Distances must be within a
@@ -70,9 +73,9 @@ None.
   missing. If a dropout takes a flat stretch's one landmark, the stretch is missing if most of it
   would have matched, and otherwise flat.
 - Matching uses waves shorter than about a cell, so a signal with only long waves counts as flat.
-- A deterioration has moved by the threshold, and ends up no nearer its channel's nominal. That's
-  one number, so a channel whose design value varies, such as cant, has to be given as its deviation
-  from the design. Otherwise a dip in a curve's cant is called an improvement.
+- A deterioration has moved by the threshold, and ends up no nearer the nominal at its mapped place.
+  Outside a design's sections that's one number, so there a dip in a curve's cant is called an
+  improvement.
 - A constant difference between the runs is reported as a change. It isn't taken for a sensor's
   bias, since gauge can really spread over a long stretch.
 - Changed readings within 1 m of each other that moved the same way are one change, until it's
@@ -84,4 +87,15 @@ None.
 - Doubtful readings are joined among themselves, in the same way. The meter between two readings is
   measured on the earlier run's odometer, and the value between its rows is rounded to six places.
 - A channel that only one run has is named in the report and not compared.
-- `--out` replaces its files one at a time, and refuses to replace an input.
+- A design's distances and values have the range and rounding of a run's, and are checked after
+  rounding. So a limit of 0.0000001 isn't above 0. Only an empty limit is none: `NA` is a bad number.
+- A section's rise from `start` is rounded to six places, with a half going to the even digit.
+- Only a design's first fault is reported, and before any anchors that contradict each other.
+- A site's meter is measured on the earlier run's odometer. A reading that's over or due on the other
+  side of the nominal ends a site, but a sound or missing one doesn't, and nor does a section's end.
+- Sites that are equally urgent are in the order of their peaks. Days are compared once they're
+  rounded down, and a growing reading that's just at its limit is due in 0 days.
+- Track beyond the earlier run's ends is outside matched track, so a site there is uncertain.
+- A held reading can be over or due, like any other.
+- `--out` replaces its files one at a time, and refuses to replace an input. Without `--design`, it
+  leaves an old work.csv as it is.
