@@ -7,6 +7,7 @@ import ./chain
 import ./changes { Change, Comparison, Rule, Threshold }
 import ./confidence
 import ./coverage { Coverage }
+import ./design { Profile }
 import ./doubts { PossibleChange }
 import ./holes { Aligned }
 import ./mapping { Mapping }
@@ -26,6 +27,8 @@ pub data Options {
   thresholds: Map<Text, Threshold> = Map(),
   // What perfect track reads, by channel. The default is the median of the earlier run.
   nominals: Map<Text, Reading> = Map(),
+  // Sections with their own nominal and limit, by channel.
+  design: Map<Text, Profile> = Map(),
 }
 
 pub data AlignedChannel {
@@ -67,7 +70,7 @@ pub fn align(
     == (anchors.size >= 1
       and can_all_hold(anchors, options.limits)
       and earlier.channels.any(channel => new.has_channel(channel.name))
-      and (options.thresholds.keys() + options.nominals.keys()).all(
+      and (options.thresholds.keys() + options.nominals.keys() + options.design.keys()).all(
         name => earlier.has_channel(name) and new.has_channel(name)
       ))
 
@@ -116,7 +119,7 @@ pub fn align(
     }
   }
 
-  // Each is judged by the user's threshold and nominal.
+  // Each is judged by the user's threshold, nominal and design.
   claim if succeeds {
     every channel in result.channels { options.asks_for(channel.rule, channel.name) }
   }
@@ -132,7 +135,7 @@ pub fn align(
   corridor = Corridor(anchors, options.limits)
   channels = common_channels(earlier, new)
   if channels.is_empty() { fail NoCommonChannel {} }
-  for name in options.thresholds.keys() + options.nominals.keys() {
+  for name in options.thresholds.keys() + options.nominals.keys() + options.design.keys() {
     if earlier.find_channel(name) is none or new.find_channel(name) is none {
       fail UnknownChannel { name }
     }
@@ -178,6 +181,7 @@ pub fn align(
 spec fn Options.asks_for(self, rule: Rule, name: Text) -> Bool {
   rule.threshold == (@thresholds.get(name) else @threshold)
     and rule.nominal == (@nominals.get(name) else rule.nominal)
+    and rule.profile.sections == (@design.get(name)?.sections else [])
 }
 
 // The answer is true to the two runs' channels that have its name.
@@ -214,9 +218,10 @@ spec fn is_within_limit(uncertainty: Int, earlier: Run, new: Run, options: Optio
 fn Options.rule_for(self, earlier: Run, channel: Int) -> Rule {
   name = earlier.channels[channel].name
 
-  // With no earlier readings there's nothing to judge, so the nominal is never used.
+  // With no earlier readings there's no change to judge, so this nominal is never used.
   nominal = @nominals.get(name) else earlier.median_reading(channel) else 0.0
-  Rule { threshold: @thresholds.get(name) else @threshold, nominal }
+  profile = @design.get(name) else Profile.empty()
+  Rule { threshold: @thresholds.get(name) else @threshold, nominal, profile }
 }
 
 fn common_channels(earlier: Run, new: Run) -> List<ChannelPair> {

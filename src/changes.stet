@@ -3,6 +3,7 @@
 part proofs/possible
 
 import ./coverage { Coverage }
+import ./design { Profile }
 import ./doubts { PossibleChange, are_in_order }
 import ./joining { shows }
 import ./mapping { Mapping, order_is_kept }
@@ -14,7 +15,12 @@ pub type Threshold = Amount where it > 0
 
 pub data Rule {
   threshold: Threshold,  // the least change that counts
-  nominal: Reading,      // what perfect track would read
+  nominal: Reading,      // what perfect track would read, outside the profile's sections
+  profile: Profile,
+}
+
+pub fn Rule.nominal_at(self, at: Millimeters) -> Reading {
+  if @profile.section_at(at) is some(section) { section.nominal_at(at) } else { @nominal }
 }
 
 pub type Kind = deterioration | improvement
@@ -27,7 +33,7 @@ pub data Difference {
   new_at: Position,
   earlier: Reading,
   new: Reading,
-  growth: Amount,  // how much further from the nominal it is now
+  growth: Amount,  // how much further it is now from the nominal at `at`
 }
 
 // Readings from `from` to `to` that have all risen or all fallen. The peak speaks for them, since
@@ -110,7 +116,7 @@ pub fn Comparison.judge(self, row: Int) -> Verdict {
       and difference.new == reading
       and around.has(difference.earlier)
       and difference.growth
-        == (reading - @rule.nominal).abs() - (difference.earlier - @rule.nominal).abs()
+        == (reading - @nominal(row)).abs() - (difference.earlier - @nominal(row)).abs()
   }
 
   // A reading isn't called changed if the earlier run had a similar one that may be the same place.
@@ -138,7 +144,8 @@ pub fn Comparison.judge(self, row: Int) -> Verdict {
   nearest = nearest_if_changed(nearby, new, @rule.threshold)
   earlier = nearest else @earlier.reading_at(@channel.earlier, at) else panic("none is missing")
   if (new - earlier).abs() < @rule.threshold { return :same }
-  difference = Difference { at, new_at, earlier, new, growth: growth(earlier, new, @rule.nominal) }
+  nominal = @rule.nominal_at(at)
+  difference = Difference { at, new_at, earlier, new, growth: growth(earlier, new, nominal) }
   if nearest is none { :differs(difference) } else { :changed(difference) }
 }
 
@@ -318,6 +325,9 @@ pub spec fn Comparison.place(self, row: Int) -> Int {
   @mapping.to_earlier(@new.positions.get(row) else 0)
 }
 
+// What the row, and the earlier values that it's compared with, are measured from.
+pub spec fn Comparison.nominal(self, row: Int) -> Reading { @rule.nominal_at(@place(row)) }
+
 // This row of the earlier run could be the same place as that one of the new run: it's within the
 // uncertainty, or is the next row beyond it.
 pub spec fn Comparison.could_be(self, earlier_row: Int, row: Int) -> Bool {
@@ -368,7 +378,7 @@ pub spec fn Comparison.has_grown(self, row: Int) -> Bool {
   new = @new.reading(@channel.new, row) else return false
   every i in 0..@earlier.positions.size {
     if @could_be(i, row) and @earlier.reading(@channel.earlier, i) is some(other) {
-      (new - @rule.nominal).abs() - (other - @rule.nominal).abs() >= @rule.threshold
+      (new - @nominal(row)).abs() - (other - @nominal(row)).abs() >= @rule.threshold
     }
   }
 }
@@ -376,7 +386,7 @@ pub spec fn Comparison.has_grown(self, row: Int) -> Bool {
 // The difference gives this row's place and reading, and whether that's nearer the nominal than the
 // earlier value that it gives.
 spec fn Comparison.is_from_row(self, row: Int, difference: Difference) -> Bool {
-  growth = (difference.new - @rule.nominal).abs() - (difference.earlier - @rule.nominal).abs()
+  growth = (difference.new - @nominal(row)).abs() - (difference.earlier - @nominal(row)).abs()
   difference.at == @place(row)
     and @new.positions.get(row) == difference.new_at
     and @new.reading(@channel.new, row) == difference.new

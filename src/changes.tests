@@ -1,5 +1,6 @@
 import ./aligner { Alignment, Options }
 import ./anchors { Limits }
+import ./design { Section }
 import ./helpers { Piece, only_rows, twist_survey }
 import ./made_up { Defect, Patch, PatchKind, Scenario, Survey }
 import ./runs { Channel }
@@ -208,6 +209,21 @@ test "growth on either side of an old dip shows" (seed: Int, shift: Shift, side:
 }
 
 const exactly = Options { limits: Limits { drift: 0, anchor_tolerance: 0 } }
+
+test "a design decides a change's kind and peak, inside its sections" {
+  earlier: List<Piece> = [(100_000, 300_000, 50.0)]
+  sags: List<Piece> = [(150_000, 150_000, 44.0), (150_250, 150_250, 42.0), (250_000, 250_000, 42.0)]
+  survey = twist_survey(earlier, earlier + sags)
+  curve = Profile([Section { from: 150_000, to: 150_250, start: 50.0, end: 45.0 }])
+  designed = Options { ..exactly, design: Map.of_pairs([("twist", curve)]) }
+  expect all_changes(aligned(survey, exactly)).map(change => (change.peak.at, change.peak.kind()))
+    == [(150_250, :improvement), (250_000, :improvement)]
+  expect all_changes(aligned(survey, designed)).map(change => (change.peak.at, change.peak.kind()))
+    == [(150_000, :deterioration), (250_000, :improvement)]
+  expect aligned(survey, Options {
+    design: Map.of_pairs([("cant", curve)]),
+  }) fails aligner.UnknownChannel { name: "cant" }
+}
 
 type Height = Int where 2 <= it <= 20
 type Rows = Int where 2 <= it <= 100

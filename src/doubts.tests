@@ -2,14 +2,15 @@
 // the lookups in the earlier run as given, since those have their own claims.
 import random
 import ./aligner { Alignment, Options }
-import ./helpers { Piece, only_rows, with_twist }
+import ./design { Profile, Section }
+import ./helpers { Piece, designed_at, drawn_sections, only_rows, with_twist }
 import ./made_up { Patch, Scenario, Survey }
 import ./units { Amount, Reading }
 
 const twist = 1
 const threshold: Amount = 2.0
 
-data Model { survey: read Survey, alignment: read Alignment, nominal: Reading }
+data Model { survey: read Survey, alignment: read Alignment, nominal: Reading, sections: [Section] }
 
 // The row measured from the nearest earlier reading if it has changed, which is what the Bool says,
 // and otherwise from the value at its mapped place. Returns none if it wasn't compared.
@@ -27,7 +28,8 @@ fn Model.measure(self, row: Int) -> (Difference, Bool)? {
     @survey.earlier.reading_at(twist, at) else panic("none is missing")
   }
 
-  growth = (new - @nominal).abs() - (earlier - @nominal).abs()
+  nominal = if designed_at(@sections, at) is some(designed) { designed.0 } else { @nominal }
+  growth = (new - nominal).abs() - (earlier - nominal).abs()
   (Difference { at, new_at, earlier, new, growth }, has_changed)
 }
 
@@ -155,9 +157,14 @@ test "both lists agree with a plain model" (seed: Int, nominal: Nominal, is_in_s
     new: with_twist(holed, pieces),
   }
 
-  options = Options { nominals: Map.of_pairs([("twist", Amount(nominal))]) }
+  sections = drawn_sections(edit rng)
+  options = Options {
+    nominals: Map.of_pairs([("twist", Amount(nominal))]),
+    design: Map.of_pairs([("twist", Profile(sections))]),
+  }
+
   alignment = aligner.align(survey.earlier, survey.new, survey.anchors, options)
   found = alignment.channels[twist]
   expect (found.changes, found.possible)
-    == Model { survey, alignment, nominal: Amount(nominal) }.lists()
+    == Model { survey, alignment, nominal: Amount(nominal), sections }.lists()
 }

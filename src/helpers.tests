@@ -1,9 +1,11 @@
+import random
 import ./aligner { Alignment }
 import ./anchors { Anchor }
 import ./demo
+import ./design { Limit, Section }
 import ./made_up { Survey }
 import ./runs { Channel, Run }
-import ./units { Millimeters, Reading }
+import ./units { Amount, Millimeters, Reading }
 
 pub fn only_rows(run: Run, keep: fn(Int) -> Bool) -> Run {
   rows = List.filled_by(run.positions.size, row => row).filter(row => keep(row))
@@ -86,4 +88,28 @@ pub fn with_twist(run: Run, pieces: [Piece]) -> Run {
   }
 
   Run(run.positions, [run.channels[0], Channel { name: "twist", readings }])
+}
+
+// Up to five sections from about 30 m on, in any order. Many touch, are level, or end on a row.
+pub fn drawn_sections(edit rng: random.Rng) -> List<Section> {
+  var sections = List<Section>(), from = 30_000
+  for _ in 0..rng.below(6) {
+    if rng.below(2) == 0 { from += rng.below(5000) }
+    to = (from + 1 + rng.below(25_000)).round_up(if rng.below(2) == 0 { 250 } else { 1 })
+    start = Amount(rng.between(-4, 4))
+    end = if rng.below(2) == 0 { start } else { Amount(rng.between(-4, 4)) }
+    limit: Limit? = if rng.below(5) == 0 { none } else { Amount(rng.between(1, 12)) }
+    sections.push(Section { from, to, start, end, limit })
+    from = to
+  }
+
+  rng.shuffle(edit sections)
+  sections
+}
+
+// A plain model of the design: the nominal and the limit at a place, if a section has it.
+pub fn designed_at(sections: [Section], at: Millimeters) -> (Amount, Limit?)? {
+  section = try sections.filter(each => each.from <= at <= each.to).max_by(each => each.from)
+  rise = (section.end - section.start) * (at - section.from)
+  (section.start + rise.div(section.to - section.from, :half_even), section.limit)
 }
