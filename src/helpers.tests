@@ -81,13 +81,18 @@ pub fn twist_survey(earlier: [Piece], new: [Piece]) -> Survey {
 }
 
 pub fn with_twist(run: Run, pieces: [Piece]) -> Run {
+  with_channel(Run(run.positions, [run.channels[0]]), "twist", pieces)
+}
+
+// Adds a channel that reads 0 but for these pieces.
+pub fn with_channel(run: Run, name: Str, pieces: [Piece]) -> Run {
   var readings = List<Reading?>()
   for at in run.positions {
     piece = pieces.last_where(((from, to, _)) => from <= at <= to)
     readings.push(if piece is some(found) { found.2 } else { 0.0 })
   }
 
-  Run(run.positions, [run.channels[0], Channel { name: "twist", readings }])
+  Run(run.positions, run.channels + [Channel { name, readings }])
 }
 
 // Up to five sections from about 30 m on, in any order. Many touch, are level, or end on a row.

@@ -1,6 +1,7 @@
-// Runs and anchors as CSV text, with distances in meters.
+// Runs, anchors and designs as CSV text, with distances in meters.
 import csv
 import ./anchors { Anchor }
+import ./design { Limit, Profile, Section }
 import ./runs { Channel, Run }
 import ./units { Position, Reading, amount_text, meters_text }
 
@@ -52,6 +53,48 @@ pub fn read_anchors(text: Str) -> List<Anchor> {
   }
 
   anchors
+}
+
+const design_columns: List<Text> = ["channel", "from_m", "to_m", "start", "end", "limit"]
+
+// Gives the sections of each channel, which both runs must have. The columns may be in any order.
+pub fn read_design(text: Str, earlier: Run, new: Run) -> Map<Text, Profile> {
+  var rows = open(text)
+  [channel, from, to, start, end, limit] = design_columns.filter_map(name => rows.names.find(name))
+    else fail InvalidInput { line: 1, message: "expected the header {design_columns.join(",")}" }
+
+  var channels = Map<Text, List<NumberedSection>>()
+  while next(edit rows) {
+    name = rows.row[channel].trim()
+    if earlier.find_channel(name) is none or new.find_channel(name) is none {
+      fail invalid_cell(rows, channel, "is not in both runs")
+    }
+
+    (first, last) = (position_in(rows, from), position_in(rows, to))
+    if first >= last { fail invalid_cell(rows, from, "is not below to_m") }
+    section = Section {
+      from: first,
+      to: last,
+      start: amount_in(rows, start),
+      end: amount_in(rows, end),
+      limit: limit_in(rows, limit),
+    }
+
+    channels.get_or_insert(name, []).push(NumberedSection { line: rows.line, section })
+  }
+
+  Map.of_pairs(channels.map((name, sections) => (name, profile_of(name, sections))))
+}
+
+data NumberedSection { line: Int, section: Section }
+
+fn profile_of(channel: Str, rows: [NumberedSection]) -> Profile {
+  Profile(rows.map(row => row.section)) catch overlap {
+    fail InvalidInput {
+      line: rows[overlap.second].line,
+      message: "this section of {channel} overlaps the one on line {rows[overlap.first].line}",
+    }
+  }
 }
 
 pub fn run_text(run: Run) -> Text {
@@ -106,6 +149,15 @@ fn position_in(rows: csv.Reader, column: Int) -> Position {
 fn reading_in(rows: csv.Reader, column: Int) -> Reading? {
   cell = rows.row[column].trim()
   if cell.is_empty() or cell.equals_no_case_ascii("nan") or cell == "NA" { return none }
+  amount_in(rows, column)
+}
+
+fn limit_in(rows: csv.Reader, column: Int) -> Limit? {
+  if rows.row[column].is_blank() { return none }
+  Limit.of(amount_in(rows, column)) else fail invalid_cell(rows, column, "is not above 0")
+}
+
+fn amount_in(rows: csv.Reader, column: Int) -> Reading {
   units.reading_from_float(number_in(rows, column))
     else fail invalid_cell(rows, column, "is not within a billion of 0")
 }

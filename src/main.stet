@@ -7,6 +7,7 @@ import ./anchors { Anchor, Contradictions, Limits, NoAnchors }
 import ./changes { Threshold }
 import ./demo
 import ./inputs
+import ./made_up { Survey }
 import ./outputs
 import ./report
 import ./runs { Run }
@@ -43,6 +44,7 @@ data Settings {
   threshold: Threshold = 2.0,  // the least change that counts, in a channel's own unit
   threshold_for: List<(Text, Threshold)>,  // the same, for one channel
   nominal: List<(Text, Reading)>,  // what perfect track reads (default: the earlier run's median)
+  design: cli.File?,  // a CSV file of sections, each with its own nominal and limit
 }
 
 Settings is cli.Cli {
@@ -53,6 +55,7 @@ Settings is cli.Cli {
   threshold as "--threshold AMOUNT"
   threshold_for as "--threshold-for CHANNEL=AMOUNT"
   nominal as "--nominal CHANNEL=AMOUNT"
+  design as "--design FILE"
 }
 
 const anchors_contradict: u8 = 1
@@ -105,16 +108,36 @@ fn save_outputs(folder: Path, earlier: Run, alignment: aligner.Alignment) {
   }
 }
 
-fn refuse_to_overwrite(input: cli.File, folder: Path) {
-  for output in Output.all {
-    if io.is_same_file(input.path(), "{folder}/{output.name}.csv") catch e { fail lost(e) } {
+// The files that the demo adds to those.
+type MadeUp = made_up_earlier | made_up_new | made_up_anchors
+
+fn save_made_up(folder: Path, survey: Survey) {
+  for file in MadeUp.all {
+    text = match file {
+      :made_up_earlier => inputs.run_text(survey.earlier)
+      :made_up_new => inputs.run_text(survey.new)
+      :made_up_anchors => inputs.anchors_text(survey.anchors)
+    }
+
+    io.save("{folder}/{file.name}.csv", text)
+  }
+}
+
+fn refuse_to_overwrite(input: cli.File, folder: Path, names: [Str]) {
+  for name in names {
+    if io.is_same_file(input.path(), "{folder}/{name}.csv") catch e { fail lost(e) } {
       fail Stop { exit_code: bad_input, message: "--out would overwrite {input.text()}" }
     }
   }
 }
 
 fn align(earlier: Run, new: Run, anchors: [Anchor], settings: Settings) -> aligner.Alignment {
-  aligner.align(earlier, new, anchors, settings.options()) catch e {
+  var options = settings.options()
+  if settings.design is some(file) {
+    options.design = read_input(file, text => inputs.read_design(text, earlier, new))
+  }
+
+  aligner.align(earlier, new, anchors, options) catch e {
     fail match e {
       Contradictions(found) => {
         print(report.contradictions(anchors, found.pairs))
@@ -147,7 +170,12 @@ fn compare_files(
   anchors = read_input(anchors_file, text => inputs.read_anchors(text))
   alignment = align(earlier, new, anchors, settings)
   if settings.out?.path() is some(folder) {
-    for input in [earlier_file, new_file, anchors_file] { refuse_to_overwrite(input, folder) }
+    names = Output.all.map(output => output.name)
+    for input in [earlier_file, new_file, anchors_file] {
+      refuse_to_overwrite(input, folder, names)
+    }
+
+    if settings.design is some(design) { refuse_to_overwrite(design, folder, names) }
     save_outputs(folder, earlier, alignment) catch e { fail lost(e) }
   }
 
@@ -159,14 +187,10 @@ fn compare_made_up(choice: Demo, settings: Settings) {
   survey = scenario.survey()
   alignment = align(survey.earlier, survey.new, survey.anchors, settings)
   if settings.out?.path() is some(folder) {
-    {
-      save_outputs(folder, survey.earlier, alignment)
-      io.save("{folder}/made_up_earlier.csv", inputs.run_text(survey.earlier))
-      io.save("{folder}/made_up_new.csv", inputs.run_text(survey.new))
-      io.save("{folder}/made_up_anchors.csv", inputs.anchors_text(survey.anchors))
-    } catch e {
-      fail lost(e)
-    }
+    names = Output.all.map(output => output.name) + MadeUp.all.map(file => file.name)
+    if settings.design is some(design) { refuse_to_overwrite(design, folder, names) }
+    save_outputs(folder, survey.earlier, alignment) catch e { fail lost(e) }
+    save_made_up(folder, survey) catch e { fail lost(e) }
   }
 
   print(report.summary(survey.earlier, survey.new, alignment) + demo.truth(scenario, alignment))

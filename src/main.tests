@@ -2,6 +2,7 @@
 import server/scenarios { CommandResult, read_file, run_command, write_file }
 import ./helpers { Dropout, Piece }
 import ./made_up { Defect, Patch, Scenario }
+import ./units { Amount }
 
 // The machine has a.csv, b.csv and posts.csv: 300 m of track with a grown dip and a hole.
 fn with_tool(scene: fn()) {
@@ -64,6 +65,7 @@ test "the limits are converted exactly" {
     max_uncertainty: 0.753,
     threshold_for: [],
     nominal: [],
+    design: none,
   }
 
   expect settings.options() == aligner.Options {
@@ -484,5 +486,97 @@ test "possible changes are in order along the track, whichever list they came fr
       "  200.250 to 201.750 m: possible improvement from 8 to 0 at 200.250 m (the sensor may be stuck)",
       "  400.000 to 400.000 m: possible improvement from 7 to 1 at 400.000 m (could be misalignment)",
     ]
+  })
+}
+
+fn write_design(path: Str, sections: [Str]) {
+  write_file(
+    path,
+    "channel,from_m,to_m,start,end,limit\n" + sections.map(row => "{row}\n").join(""),
+  )
+}
+
+// What the two channels after level read in one run.
+data Shape { twist: List<Piece> = [], cant: List<Piece> = [] }
+
+// The machine has two runs with these shapes, which match exactly, for `judged`.
+fn with_shapes(earlier: Shape, new: Shape, scene: fn()) {
+  survey = helpers.twist_survey(earlier.twist, new.twist)
+  scenarios.run(main, autostart: false, () => {
+    write_file("a.csv", inputs.run_text(helpers.with_channel(survey.earlier, "cant", earlier.cant)))
+    write_file("b.csv", inputs.run_text(helpers.with_channel(survey.new, "cant", new.cant)))
+    write_file("posts.csv", inputs.anchors_text(survey.anchors))
+    scene()
+  })
+}
+
+const align_exactly = "align a.csv b.csv posts.csv --drift 0 --anchor-tolerance 0"
+
+// The report's lines for a design with these sections. The tables go in out/.
+fn judged(sections: [Str], options: Str = "") -> List<Text> {
+  write_design("design.csv", sections)
+  result = run_command("{align_exactly} --design design.csv --out out {options}".trim())
+  expect result.exit_code == 0
+  result.stdout.lines().map(line => "{line}")
+}
+
+// Cant rises evenly from 0 at 400 m to 100 at 500 m, but the new run has a sag at 450 m.
+fn with_sagging_curve(scene: fn()) {
+  var cant: List<Piece> = [(500_000, 600_000, 100.0)]
+  for row in 0..400 {
+    cant.push((400_000 + row * 250, 400_000 + row * 250, Amount.units(row * 250_000)))
+  }
+
+  with_shapes(Shape { cant }, Shape { cant: cant + [(450_000, 450_000, 42.0)] }, () => scene())
+}
+
+test "a sag in a curve's cant is a deterioration, by the design" with scenarios {
+  with_sagging_curve(() => {
+    expect run_command(align_exactly).stdout.contains("improvement from 49.75 to 42 at 450.000 m")
+    for limit in ["5", "8", ""] {
+      expect judged(["cant,400,500,0,100,{limit}"])[5..9] == [
+        "twist: 0 changes of 2 or more (nominal 0)",
+        "",
+        "cant: 1 change of 2 or more (nominal by design, else 0)",
+        "  450.000 to 450.000 m: deterioration from 49.75 to 42 at 450.000 m",
+      ]
+    }
+  })
+}
+
+test "a bad design is refused by its line, and nothing is written" with scenarios {
+  (sections, problem) = each(
+    (
+      "level,0,100,0,0,5\nlevel,99.999,200,0,0,5",
+      "line 3: this section of level overlaps the one on line 2",
+    ),
+    ("level,100,100,0,0,5", `line 2: from_m "100" is not below to_m`),
+    ("level,0,100,0,0,0", `line 2: limit "0" is not above 0`),
+    ("cant,0,100,0,0,5", `line 2: channel "cant" is not in both runs`),
+  )
+
+  with_tool(() => {
+    write_design("design.csv", [sections])
+    for command in ["demo", "align a.csv b.csv posts.csv"] {
+      expect run_command("{command} --design design.csv --out out")
+        == refusal("design.csv: {problem}")
+      expect read_file("out/mapping.csv") is none
+    }
+  })
+}
+
+test "--out never overwrites the design" with scenarios {
+  (command, name) = each(
+    ("align a.csv b.csv posts.csv", "changes.csv"),
+    ("demo", "changes.csv"),
+    ("demo", "made_up_anchors.csv"),
+  )
+
+  with_tool(() => {
+    write_design(name, ["level,0,100,0,0,5"])
+    before = read_file(name)
+    expect run_command("{command} --design {name} --out .")
+      == refusal("--out would overwrite {name}")
+    expect read_file(name) == before and read_file("mapping.csv") is none
   })
 }

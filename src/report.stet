@@ -35,8 +35,9 @@ pub fn summary(earlier: Run, new: Run, alignment: Alignment) -> Text {
 
 fn channel_summary(channel: AlignedChannel) -> Text {
   count = channel.changes.size.with_noun("change", "changes")
-  rule =
-    "{amount_text(channel.rule.threshold)} or more (nominal {amount_text(channel.rule.nominal)})"
+  by_design = if channel.rule.profile.sections.is_empty() { "" } else { "by design, else " }
+  nominal = "nominal {by_design}{amount_text(channel.rule.nominal)}"
+  rule = "{amount_text(channel.rule.threshold)} or more ({nominal})"
   var text = "{replace_control_chars(channel.name)}: {count} of {rule}\n"
   for change in channel.changes {
     text.add("  {range_text(change.from, change.to)}: {peak_text(change.peak)}\n")
