@@ -16,6 +16,7 @@ import ./resampling
 import ./runs { Run }
 import ./shapes { Grid }
 import ./units { Millimeters, Reading }
+import ./work { Site }
 
 pub data Options {
   limits: Limits = Limits {},
@@ -44,6 +45,7 @@ pub type Alignment {
   pub readonly mapping: Mapping,
   pub readonly coverage: Coverage,
   pub readonly channels: List<AlignedChannel>,  // one for each channel that both runs have
+  pub readonly work: List<Site>,                // all the channels' sites, most urgent first
 }
   // Neither list touches an ambiguous stretch.
   claim every channel in @channels { changes.are_clear(channel.changes, @coverage) }
@@ -151,7 +153,7 @@ pub fn align(
   coverage = confidence.assess(search, cells, pins, fitted)
   aligned = Aligned { earlier, new, mapping: fitted, coverage }
   lost_rows = aligned.lost_rows()
-  var found = List<AlignedChannel>()
+  var found = List<AlignedChannel>(), sites = List<Site>()
   for c, channel in channels {
     invariant found.size == c
     invariant every i in 0..c { found[i].name == earlier.channels[channels[i].earlier].name }
@@ -162,8 +164,10 @@ pub fn align(
     comparison = Comparison { earlier, new, channel, mapping: fitted, coverage, rule }
     findings = comparison.changes()
     proof holes.none_is_silent(comparison)
+    name = earlier.channels[channel.earlier].name
+    sites.append(work.sites(name, comparison))
     found.push(AlignedChannel {
-      name: earlier.channels[channel.earlier].name,
+      name,
       rule,
       resampled: resampling.resample(new, channel.new, earlier.positions, fitted, coverage),
       changes: findings.changes,
@@ -175,7 +179,7 @@ pub fn align(
     })
   }
 
-  Alignment { mapping: fitted, coverage, channels: found }
+  Alignment { mapping: fitted, coverage, channels: found, work: work.ranked(sites) }
 }
 
 spec fn Options.asks_for(self, rule: Rule, name: Text) -> Bool {

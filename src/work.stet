@@ -1,0 +1,75 @@
+// The work list: where the new run is past the design's limits.
+import ./changes { Comparison }
+import ./coverage { Coverage }
+import ./design { Limit }
+import ./joining { joining_distance }
+import ./units { Amount, Millimeters, Position, Reading }
+
+// One new reading that calls for work.
+pub data Fault {
+  at: Millimeters,
+  new_at: Position,
+  new: Reading,
+  nominal: Reading,
+  limit: Limit,
+  is_matched: Bool,  // If not, its place is a guess, and so are its nominal and limit.
+}
+
+// A channel's faults from `from` to `to`. The peak is the most urgent of them.
+pub data Site { channel: Text, from: Millimeters, to: Millimeters, peak: Fault }
+
+pub fn Fault.distance(self) -> Amount { (@new - @nominal).abs() }
+
+fn Fault.is_above(self) -> Bool { @new > @nominal }
+
+// The shares of their limits are cross-multiplied, so that no rounding can make or break a tie.
+fn Fault.is_more_urgent_than(self, other: Fault) -> Bool {
+  i128(@distance().units) * other.limit.units > i128(other.distance().units) * @limit.units
+}
+
+// One channel's sites, in order along the track.
+pub fn sites(channel: Str, comparison: Comparison) -> List<Site> {
+  var sites = List<Site>()
+  if comparison.rule.profile.sections.is_empty() { return sites }
+  for row in 0..comparison.new.positions.size {
+    fault = fault_at(comparison, row) else continue
+    last = sites.size - 1
+    if last >= 0 and sites[last].carries_on_to(fault, comparison.coverage) {
+      sites[last].to = fault.at
+      if fault.is_more_urgent_than(sites[last].peak) { sites[last].peak = fault }
+    } else {
+      sites.push(Site { channel, from: fault.at, to: fault.at, peak: fault })
+    }
+  }
+
+  sites
+}
+
+fn fault_at(comparison: Comparison, row: Int) -> Fault? {
+  new = try comparison.new.channels[comparison.channel.new].readings[row]
+  new_at = comparison.new.positions[row]
+  at = comparison.mapping.to_earlier(new_at)
+  section = try comparison.rule.profile.section_at(at)
+  limit = try section.limit
+  nominal = section.nominal_at(at)
+  if (new - nominal).abs() <= limit { return none }
+  is_matched = comparison.coverage.uncertainty_at(at) is not none
+  Fault { at, new_at, new, nominal, limit, is_matched }
+}
+
+fn Site.carries_on_to(self, next: Fault, coverage: Coverage) -> Bool {
+  next.at <= @to + joining_distance
+    and next.is_above() == @peak.is_above()
+    and next.is_matched == @peak.is_matched
+    and (not next.is_matched or coverage.ambiguity_between(@to, next.at) is none)
+}
+
+// Puts the most urgent first. Ties go to the first along the track, and then keep their order.
+pub fn ranked(take sites: List<Site>) -> List<Site> {
+  sites.sort_with((one, other) => comes_before(one.peak, other.peak))
+  sites
+}
+
+fn comes_before(one: Fault, other: Fault) -> Bool {
+  one.is_more_urgent_than(other) or (not other.is_more_urgent_than(one) and one.at < other.at)
+}

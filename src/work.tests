@@ -1,0 +1,88 @@
+import ./aligner { Options }
+import ./anchors { Limits }
+import ./changes { Rule }
+import ./coverage { Span }
+import ./design { Profile, Section }
+import ./helpers { Piece, twist_survey, with_channel }
+import ./matching { ChannelPair }
+import ./runs { Channel, Run }
+import ./mapping
+
+fn limited_to(limit: Limit, from: Position = -10_000, to: Position = 600_000) -> Section {
+  Section { from, to, start: 0.0, end: 0.0, limit }
+}
+
+// The sites of one channel, whose rows are 250 mm apart from 0 in both runs. The track is matched
+// up to 2.1 m, and from 2.4 m to 4 m.
+fn sites_of(earlier: [Reading?], new: [Reading?], sections: [Section]) -> List<Site> {
+  runs = [earlier, new].map(readings => Run(List.filled_by(readings.size, row => row * 250), [
+    Channel { name: "twist", readings },
+  ]))
+
+  anchor = anchors.Anchor { name: "start", earlier: 0, new: 0 }
+  fitted = mapping.fit(anchors.Corridor([anchor], Limits {}), [mapping.Wish { at: 0, offset: 0 }])
+  spans = [(0, 2100), (2400, 4000)].map(((from, to)) => Span { from, to, uncertainty: 0 })
+  coverage = Coverage(0, 6000, spans, (_, _) => :flat)
+  sites("twist", Comparison {
+    earlier: runs[0],
+    new: runs[1],
+    channel: ChannelPair { earlier: 0, new: 0 },
+    mapping: fitted,
+    coverage,
+    rule: Rule { threshold: 2.0, nominal: 0.0, profile: Profile(sections) },
+  })
+}
+
+// The first row, peak and last row of each site, if these rows read so and the limit is 5.
+fn rows_of(readings: [(Int, Reading)]) -> List<(Int, Int, Int)> {
+  var new: List<Reading?> = List.filled(30, none)
+  for (row, reading) in readings { new[row] = reading }
+  sites_of(List.filled(25, none), new, [limited_to(5.0)])
+    .map(site => (site.from / 250, site.peak.at / 250, site.to / 250))
+}
+
+test rows_of {
+  [(0, 5.0), (1, -5.0)]           => []
+  [(0, 5.000001)]                 => [(0, 0, 0)]
+  [(0, 6.0), (4, 7.0), (8, 7.0)]  => [(0, 4, 8)]
+  [(0, 6.0), (5, 7.0)]            => [(0, 0, 0), (5, 5, 5)]
+  [(0, 6.0), (1, -5.0), (2, 6.0)] => [(0, 0, 2)]
+  [(0, 6.0), (1, -6.0), (2, 6.0)] => [(0, 0, 0), (1, 1, 1), (2, 2, 2)]
+}
+
+test "a site is in one stretch of matched track, or else outside it" {
+  expect rows_of([(8, 6.0), (10, 6.0)]) == [(8, 8, 8), (10, 10, 10)]
+  expect rows_of([(15, 6.0), (16, 6.0), (17, 6.0)]) == [(15, 15, 15), (16, 16, 17)]
+
+  // The earlier run ends at row 24.
+  expect rows_of([(23, 6.0), (26, 7.0)]) == [(23, 26, 26)]
+}
+
+test "a site's peak is furthest past its own limit, compared exactly" {
+  sections: List<Section> = [
+    limited_to(999_999_999.999998, to: 250),
+    limited_to(499_999_999.999999, from: 250),
+  ]
+  (second, peak): (Reading, Int) = each((500_000_000.0, 0), (500_000_000.000001, 250))
+  new: List<Reading?> = [1_000_000_000.0, second]
+  expect sites_of(new, new, sections).map(site => (site.from, site.peak.at, site.to))
+    == [(0, peak, 250)]
+}
+
+const exactly = Options { limits: Limits { drift: 0, anchor_tolerance: 0 } }
+
+test "ties go to the first along the track, and then to the channel that's reported first" {
+  twist: List<Piece> = [
+    (200_000, 200_000, 12.0),
+    (300_000, 300_000, 12.0),
+    (400_000, 400_000, 13.0),
+  ]
+  cant: List<Piece> = [(100_000, 100_000, -6.0), (199_750, 199_750, 5.5), (200_000, 200_000, 6.0)]
+  survey = twist_survey(twist, twist)
+  run = with_channel(survey.new, "cant", cant)
+  design: Map<Text, Profile> =
+    Map.of_pairs([("cant", Profile([limited_to(5.0)])), ("twist", Profile([limited_to(10.0)]))])
+  expect aligner.align(run, run, survey.anchors, Options { ..exactly, design }).work
+      .map(site => "{site.channel} {site.peak.at / 1000}")
+    == ["twist 400", "cant 100", "twist 200", "cant 200", "twist 300"]
+}
