@@ -16,7 +16,7 @@ import ./resampling
 import ./runs { Run }
 import ./shapes { Grid }
 import ./units { Millimeters, Reading }
-import ./work { Site }
+import ./work { Forecast, Site }
 
 pub data Options {
   limits: Limits = Limits {},
@@ -30,6 +30,8 @@ pub data Options {
   nominals: Map<Text, Reading> = Map(),
   // Sections with their own nominal and limit, by channel.
   design: Map<Text, Profile> = Map(),
+  // Without this, the work list only has what's already over its limit.
+  forecast: Forecast? = none,
 }
 
 pub data AlignedChannel {
@@ -165,7 +167,7 @@ pub fn align(
     findings = comparison.changes()
     proof holes.none_is_silent(comparison)
     name = earlier.channels[channel.earlier].name
-    sites.append(work.sites(name, comparison))
+    sites.append(work.sites(name, comparison, options.forecast))
     found.push(AlignedChannel {
       name,
       rule,

@@ -1,9 +1,17 @@
-// The work list: where the new run is past the design's limits.
+// The work list: where the new run is past the design's limits, or soon will be.
 import ./changes { Comparison }
 import ./coverage { Coverage }
 import ./design { Limit }
 import ./joining { joining_distance }
 import ./units { Amount, Millimeters, Position, Reading }
+
+pub type Days = Int where 1 <= it <= 100_000
+
+// The days between the two runs, and how many to look ahead from the new one.
+pub data Forecast { days: Days, ahead: Days }
+
+// A reading is past its limit, or will reach it in so many whole days.
+pub type State = over | due(days_left: Int)
 
 // One new reading that calls for work.
 pub data Fault {
@@ -12,6 +20,7 @@ pub data Fault {
   new: Reading,
   nominal: Reading,
   limit: Limit,
+  state: State,
   is_matched: Bool,  // If not, its place is a guess, and so are its nominal and limit.
 }
 
@@ -22,17 +31,23 @@ pub fn Fault.distance(self) -> Amount { (@new - @nominal).abs() }
 
 fn Fault.is_above(self) -> Bool { @new > @nominal }
 
-// The shares of their limits are cross-multiplied, so that no rounding can make or break a tie.
 fn Fault.is_more_urgent_than(self, other: Fault) -> Bool {
-  i128(@distance().units) * other.limit.units > i128(other.distance().units) * @limit.units
+  match (@state, other.state) {
+    // The shares of their limits are cross-multiplied, so that no rounding can make or break a tie.
+    (:over, :over) =>
+      i128(@distance().units) * other.limit.units > i128(other.distance().units) * @limit.units
+    (:over, :due(_)) => true
+    (:due(_), :over) => false
+    (:due(days), :due(other_days)) => days < other_days
+  }
 }
 
 // One channel's sites, in order along the track.
-pub fn sites(channel: Str, comparison: Comparison) -> List<Site> {
+pub fn sites(channel: Str, comparison: Comparison, forecast: Forecast?) -> List<Site> {
   var sites = List<Site>()
   if comparison.rule.profile.sections.is_empty() { return sites }
   for row in 0..comparison.new.positions.size {
-    fault = fault_at(comparison, row) else continue
+    fault = fault_at(comparison, row, forecast) else continue
     last = sites.size - 1
     if last >= 0 and sites[last].carries_on_to(fault, comparison.coverage) {
       sites[last].to = fault.at
@@ -45,16 +60,46 @@ pub fn sites(channel: Str, comparison: Comparison) -> List<Site> {
   sites
 }
 
-fn fault_at(comparison: Comparison, row: Int) -> Fault? {
+fn fault_at(comparison: Comparison, row: Int, forecast: Forecast?) -> Fault? {
   new = try comparison.new.channels[comparison.channel.new].readings[row]
   new_at = comparison.new.positions[row]
   at = comparison.mapping.to_earlier(new_at)
   section = try comparison.rule.profile.section_at(at)
   limit = try section.limit
   nominal = section.nominal_at(at)
-  if (new - nominal).abs() <= limit { return none }
+  distance: Amount = (new - nominal).abs()
+  state: State = if distance > limit {
+    :over
+  } else {
+    plan = try forecast
+    growth = distance - try earlier_distance(comparison, at, nominal)
+    :due(try plan.days_if_due(limit - distance, growth))
+  }
+
   is_matched = comparison.coverage.uncertainty_at(at) is not none
-  Fault { at, new_at, new, nominal, limit, is_matched }
+  Fault { at, new_at, new, nominal, limit, state, is_matched }
+}
+
+// The furthest from the nominal that the earlier run could have been here, so that misalignment
+// isn't taken for growth. Returns none outside matched track, or if a reading is missing.
+fn earlier_distance(comparison: Comparison, at: Millimeters, nominal: Reading) -> Amount? {
+  reach = try comparison.coverage.uncertainty_at(at)
+  nearby =
+    try comparison.earlier.readings_around(comparison.channel.earlier, at - reach, at + reach)
+  var furthest: Amount = 0.0
+  for reading in nearby { furthest = max(furthest, (reading - nominal).abs()) }
+  furthest
+}
+
+// The whole days until the margin is used up, if it's shrinking and they're within the forecast.
+fn Forecast.days_if_due(self, margin: Amount, growth: Amount) -> Int? {
+  require margin >= 0
+
+  if growth <= 0 { return none }
+
+  // More days than an Int can hold are beyond any forecast.
+  days_left = try margin.units.mul_div(@days, growth.units, :floor)
+  if days_left <= @ahead { days_left } else { none }
 }
 
 fn Site.carries_on_to(self, next: Fault, coverage: Coverage) -> Bool {

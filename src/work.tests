@@ -14,7 +14,12 @@ fn limited_to(limit: Limit, from: Position = -10_000, to: Position = 600_000) ->
 
 // The sites of one channel, whose rows are 250 mm apart from 0 in both runs. The track is matched
 // up to 2.1 m, and from 2.4 m to 4 m.
-fn sites_of(earlier: [Reading?], new: [Reading?], sections: [Section]) -> List<Site> {
+fn sites_of(
+  earlier: [Reading?],
+  new: [Reading?],
+  sections: [Section],
+  forecast: Forecast? = none,
+) -> List<Site> {
   runs = [earlier, new].map(readings => Run(List.filled_by(readings.size, row => row * 250), [
     Channel { name: "twist", readings },
   ]))
@@ -23,14 +28,18 @@ fn sites_of(earlier: [Reading?], new: [Reading?], sections: [Section]) -> List<S
   fitted = mapping.fit(anchors.Corridor([anchor], Limits {}), [mapping.Wish { at: 0, offset: 0 }])
   spans = [(0, 2100), (2400, 4000)].map(((from, to)) => Span { from, to, uncertainty: 0 })
   coverage = Coverage(0, 6000, spans, (_, _) => :flat)
-  sites("twist", Comparison {
-    earlier: runs[0],
-    new: runs[1],
-    channel: ChannelPair { earlier: 0, new: 0 },
-    mapping: fitted,
-    coverage,
-    rule: Rule { threshold: 2.0, nominal: 0.0, profile: Profile(sections) },
-  })
+  sites(
+    "twist",
+    Comparison {
+      earlier: runs[0],
+      new: runs[1],
+      channel: ChannelPair { earlier: 0, new: 0 },
+      mapping: fitted,
+      coverage,
+      rule: Rule { threshold: 2.0, nominal: 0.0, profile: Profile(sections) },
+    },
+    forecast,
+  )
 }
 
 // The first row, peak and last row of each site, if these rows read so and the limit is 5.
@@ -67,6 +76,42 @@ test "a site's peak is furthest past its own limit, compared exactly" {
   new: List<Reading?> = [1_000_000_000.0, second]
   expect sites_of(new, new, sections).map(site => (site.from, site.peak.at, site.to))
     == [(0, peak, 250)]
+}
+
+fn days_until(margin: Amount, growth: Amount, days: Days, ahead: Days) -> Int? {
+  Forecast { days, ahead }.days_if_due(margin, growth)
+}
+
+test days_until {
+  1.51, 1.0, 60, 90                              => 90
+  1.51, 1.0, 60, 89                              => none
+  0.0, 0.000001, 60, 1                           => 0
+  0.0, 0.0, 60, 60                               => none
+  1.0, -1.0, 60, 60                              => none
+  500_000_000.0, 500_000_000.0, 100_000, 100_000 => 100_000
+  999_999_999.0, 0.000001, 100_000, 100_000      => none
+}
+
+const two_months = Forecast { days: 60, ahead: 60 }
+
+test "only matched track is forecast" {
+  expect sites_of(List.filled(25, 0.0), List.filled(30, 4.0), [limited_to(5.0)], two_months)
+      .map(site => (site.from, site.to, site.peak.state))
+    == [(0, 2000, :due(15)), (2500, 3750, :due(15))]
+}
+
+test "a due reading has grown from the earlier one's distance, on either side of the nominal" {
+  expect sites_of([-3.0, 4.0, -4.5], [4.0, 3.0, 4.0], [limited_to(5.0)], two_months)
+      .map(site => (site.from, site.to, site.peak.state))
+    == [(0, 0, :due(60))]
+}
+
+test "over is more urgent than due, and due readings go by their whole days" {
+  earlier: List<Reading?> = [0.0, 0.0, 0.0, 0.0, 6.0]
+  (last, peak): (Reading, Int) = each((5.0, 250), (5.000001, 1000))
+  expect sites_of(earlier, [4.0, 4.99, 5.0, 4.0, last], [limited_to(5.0)], two_months)
+      .map(site => site.peak.at)
+    == [peak]
 }
 
 const exactly = Options { limits: Limits { drift: 0, anchor_tolerance: 0 } }
