@@ -12,6 +12,7 @@ import ./outputs
 import ./report
 import ./runs { Run }
 import ./units { Reading }
+import ./work { Days, Forecast }
 
 // Aligns repeated railway track measurements despite odometer drift.
 type Command =
@@ -45,7 +46,11 @@ data Settings {
   threshold_for: List<(Text, Threshold)>,  // the same, for one channel
   nominal: List<(Text, Reading)>,  // what perfect track reads (default: the earlier run's median)
   design: cli.File?,  // a CSV file of sections, each with its own nominal and limit
+  days: Days?,  // the days between the runs, to forecast what will reach its limit
+  ahead: Days?,  // how many days to look ahead (default: the same as --days)
 }
+  where days is none or design is not none, "--days needs --design",
+    ahead is none or days is not none, "--ahead needs --days"
 
 Settings is cli.Cli {
   out as "--out FOLDER"
@@ -56,6 +61,8 @@ Settings is cli.Cli {
   threshold_for as "--threshold-for CHANNEL=AMOUNT"
   nominal as "--nominal CHANNEL=AMOUNT"
   design as "--design FILE"
+  days as "--days N"
+  ahead as "--ahead DAYS"
 }
 
 const anchors_contradict: u8 = 1
@@ -72,6 +79,7 @@ fn Settings.options(self) -> aligner.Options {
     threshold: @threshold,
     thresholds: Map.of_pairs(@threshold_for),
     nominals: Map.of_pairs(@nominal),
+    forecast: @days.map(days => Forecast { days, ahead: @ahead else days }),
   }
 }
 
@@ -159,6 +167,11 @@ fn align(earlier: Run, new: Run, anchors: [Anchor], settings: Settings) -> align
   }
 }
 
+fn report_text(earlier: Run, new: Run, alignment: aligner.Alignment, settings: Settings) -> Text {
+  summary = report.summary(earlier, new, alignment)
+  if settings.design is none { summary } else { summary + report.work_list(alignment.work) }
+}
+
 fn compare_files(
   earlier_file: cli.File,
   new_file: cli.File,
@@ -179,7 +192,7 @@ fn compare_files(
     save_outputs(folder, earlier, alignment) catch e { fail lost(e) }
   }
 
-  print(report.summary(earlier, new, alignment))
+  print(report_text(earlier, new, alignment, settings))
 }
 
 fn compare_made_up(choice: Demo, settings: Settings) {
@@ -193,7 +206,8 @@ fn compare_made_up(choice: Demo, settings: Settings) {
     save_made_up(folder, survey) catch e { fail lost(e) }
   }
 
-  print(report.summary(survey.earlier, survey.new, alignment) + demo.truth(scenario, alignment))
+  text = report_text(survey.earlier, survey.new, alignment, settings)
+  print(text + demo.truth(scenario, alignment))
 }
 
 fn run(command: Command) {

@@ -66,6 +66,8 @@ test "the limits are converted exactly" {
     threshold_for: [],
     nominal: [],
     design: none,
+    days: none,
+    ahead: none,
   }
 
   expect settings.options() == aligner.Options {
@@ -578,5 +580,144 @@ test "--out never overwrites the design" with scenarios {
     expect run_command("{command} --design {name} --out .")
       == refusal("--out would overwrite {name}")
     expect read_file(name) == before and read_file("mapping.csv") is none
+  })
+}
+
+// The work list's heading and sites, which end the report.
+fn work_list(sections: [Str], options: Str = "") -> List<Text> {
+  lines = judged(sections, options)
+  heading = lines.find_where(line => line.starts_with("Work list")) else panic("there's a list")
+  expect lines[heading - 1] == ""
+  copy lines[heading..]
+}
+
+test "a sag is listed if it's further from the design than its limit" with scenarios {
+  with_sagging_curve(() => {
+    expect judged(["cant,400,500,0,100,5"])[9..] == [
+      "",
+      "Work list: 1 site",
+      "  cant 450.000 to 450.000 m: 42 at 450.000 m (nominal 50) is over the limit of 5",
+    ]
+
+    expect work_list(["cant,400,500,0,100,8"]) == ["Work list: 0 sites"]
+    expect work_list(["cant,400,500,0,100,"]) == ["Work list: 0 sites"]
+  })
+}
+
+test "a bump that hasn't changed is listed, by the section that has each place" with scenarios {
+  with_shapes(Shape { twist: bump }, Shape { twist: bump }, () => {
+    expect work_list(["twist,0,600,0,0,8"], "--days 60")[1..]
+      == ["  twist 100.500 to 101.000 m: 12 at 100.750 m (nominal 0) is over the limit of 8"]
+    expect work_list(["twist,0,600,0,0,12"], "--days 60") == ["Work list: 0 sites"]
+    expect work_list(["twist,100.75,600,0,0,20", "twist,0,100.75,0,0,8"], "--days 60")[1..]
+      == ["  twist 100.500 to 100.500 m: 9 at 100.500 m (nominal 0) is over the limit of 8"]
+  })
+}
+
+test "growth that's too little for a change is still forecast" with scenarios {
+  with_shapes(Shape { twist: bump }, Shape { twist: bump + [(100_750, 100_750, 13.0)] }, () => {
+    expect work_list(["twist,0,600,0,0,14.51"], "--days 60 --ahead 90")[1..] == [
+      "  twist 100.750 to 100.750 m: 13 at 100.750 m (nominal 0) reaches the limit of 14.51 in 90 days",
+    ]
+
+    expect work_list(["twist,0,600,0,0,14.51"], "--days 60 --ahead 89") == ["Work list: 0 sites"]
+    expect work_list(["twist,0,600,0,0,14.51"], "--days 60") == ["Work list: 0 sites"]
+    expect work_list(["twist,0,600,0,0,14.51"], "--days 1")[1].ends_with(" of 14.51 in 1 day")
+  })
+}
+
+test "a bump that's a row out of line isn't forecast" with scenarios {
+  later: List<Piece> = bump.map(((from, to, reading)) => (from + 250, to + 250, reading))
+  with_shapes(Shape { twist: bump }, Shape { twist: later }, () => {
+    expect work_list(["twist,0,600,0,0,14.51"], "--days 60 --ahead 90") == ["Work list: 0 sites"]
+  })
+}
+
+const six_sites = Shape {
+  twist: [
+    (200_000, 200_000, 8.0),
+    (300_000, 300_000, 15.0),
+    (301_000, 301_000, 9.0),
+    (301_250, 301_250, -11.0),
+    (400_000, 400_000, 11.0),
+    (401_250, 401_250, 11.0),
+  ],
+  cant: [(500_000, 500_000, 8.0)],
+}
+
+test "all the channels' sites make one list, most urgent first" with scenarios {
+  with_shapes(Shape {}, six_sites, () => {
+    sites = work_list(["twist,0,600,0,0,10", "cant,0,600,0,0,4"], "--days 60")
+    expect sites == [
+      "Work list: 6 sites",
+      "  cant 500.000 to 500.000 m: 8 at 500.000 m (nominal 0) is over the limit of 4",
+      "  twist 300.000 to 301.000 m: 15 at 300.000 m (nominal 0) is over the limit of 10",
+      "  twist 301.250 to 301.250 m: -11 at 301.250 m (nominal 0) is over the limit of 10",
+      "  twist 400.000 to 400.000 m: 11 at 400.000 m (nominal 0) is over the limit of 10",
+      "  twist 401.250 to 401.250 m: 11 at 401.250 m (nominal 0) is over the limit of 10",
+      "  twist 200.000 to 200.000 m: 8 at 200.000 m (nominal 0) reaches the limit of 10 in 15 days",
+    ]
+
+    expect work_list(["twist,0,600,0,0,10", "cant,0,600,0,0,4"])
+      == ["Work list: 5 sites"] + sites[1..6].map(line => line.replace("to 301.000", "to 300.000"))
+  })
+}
+
+test "a reading that wasn't compared can be over, but not due" with scenarios {
+  earlier = Shape { twist: [(200_000, 200_000, none), (300_000, 300_000, none)] }
+  with_shapes(earlier, Shape { twist: [(200_000, 200_000, 8.0), (300_000, 300_000, 15.0)] }, () => {
+    expect work_list(["twist,0,600,0,0,10"], "--days 60")[1..]
+      == ["  twist 300.000 to 300.000 m: 15 at 300.000 m (nominal 0) is over the limit of 10"]
+  })
+}
+
+const align_made = "align made/made_up_earlier.csv made/made_up_new.csv made/made_up_anchors.csv"
+
+test "a dip in an ambiguous stretch is listed, with its place uncertain" with scenarios {
+  scenarios.run(main, autostart: false, () => {
+    expect run_command("demo --out made").exit_code == 0
+    changes =
+      run_command(align_made).stdout.replace("nominal 0.002", "nominal by design, else 0.002")
+    write_design("five.csv", ["level,650,750,0,0,5"])
+    expect run_command("{align_made} --design five.csv --days 60").stdout == changes + """
+
+      Work list: 1 site
+        level 699.578 to 700.329 m: -6.075 at 700.079 m (nominal 0) is over the limit of 5 (place uncertain)
+
+      """
+
+    write_design("seven.csv", ["level,650,750,0,0,7"])
+    expect run_command("{align_made} --design seven.csv --days 60").stdout
+      == changes + "\nWork list: 0 sites\n"
+  })
+}
+
+test "a design with no sections only adds an empty list, before the demo's truth" with scenarios {
+  scenarios.run(main, autostart: false, () => {
+    write_design("design.csv", [])
+    plain = run_command("demo")
+    expect run_command("demo --design design.csv").stdout == plain.stdout.replace(
+      "1435.019)\n\nThe truth",
+      "1435.019)\n\nWork list: 0 sites\n\nThe truth",
+    )
+  })
+}
+
+test "days that are out of range, or have nothing to go with, are refused" with scenarios {
+  (options, problem) = each(
+    ("--days 60", "--days needs --design"),
+    ("--design design.csv --ahead 30", "--ahead needs --days"),
+    ("--design design.csv --days 0", "--days"),
+    ("--design design.csv --days 100001", "--days"),
+    ("--design design.csv --days 1.5", "--days"),
+    ("--design design.csv --days 60 --ahead 0", "--ahead"),
+    ("--design design.csv --days 60 --ahead 100001", "--ahead"),
+  )
+
+  scenarios.run(main, autostart: false, () => {
+    write_design("design.csv", ["level,0,100,0,0,5"])
+    result = run_command("demo {options} --out out")
+    expect result.exit_code == 2 and result.stdout == "" and read_file("out/mapping.csv") is none
+    expect result.stderr.lines()[0].contains(problem)
   })
 }

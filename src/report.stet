@@ -5,6 +5,7 @@ import ./anchors { Anchor, Contradiction }
 import ./changes { Difference }
 import ./runs { Run }
 import ./units { amount_text, meters_text }
+import ./work { Fault, Site }
 
 pub fn summary(earlier: Run, new: Run, alignment: Alignment) -> Text {
   length = earlier.end() - earlier.start()
@@ -61,6 +62,28 @@ fn channel_summary(channel: AlignedChannel) -> Text {
 fn peak_text(peak: Difference) -> Text {
   readings = "from {amount_text(peak.earlier)} to {amount_text(peak.new)}"
   "{peak.kind()} {readings} at {meters_text(peak.at)} m"
+}
+
+pub fn work_list(sites: [Site]) -> Text {
+  var text = "\nWork list: {sites.size.with_noun("site", "sites")}\n"
+  for site in sites {
+    channel = replace_control_chars(site.channel)
+    text.add("  {channel} {range_text(site.from, site.to)}: {fault_text(site.peak)}\n")
+  }
+
+  text
+}
+
+fn fault_text(fault: Fault) -> Text {
+  limit = "the limit of {amount_text(fault.limit)}"
+  state = match fault.state {
+    :over => "is over {limit}"
+    :due(days_left) => "reaches {limit} in {days_left.with_noun("day", "days")}"
+  }
+
+  reading = "{amount_text(fault.new)} at {meters_text(fault.at)} m"
+  doubt = if fault.is_matched { "" } else { " (place uncertain)" }
+  "{reading} (nominal {amount_text(fault.nominal)}) {state}{doubt}"
 }
 
 fn range_text(from: Int, to: Int) -> Text { "{meters_text(from)} to {meters_text(to)} m" }
