@@ -99,17 +99,22 @@ fn lost(e: io.Error) -> Stop {
 }
 
 // The files that --out gets.
-type Output = mapping | resampled | changes | possible | ambiguous
+type Output = mapping | resampled | changes | possible | ambiguous | work
 
-fn save_outputs(folder: Path, earlier: Run, alignment: aligner.Alignment) {
+fn Settings.outputs(self) -> List<Output> {
+  Output.all.filter(output => output != :work or @design is not none)
+}
+
+fn save_outputs(folder: Path, files: [Output], earlier: Run, alignment: aligner.Alignment) {
   io.make_folders(folder)
-  for output in Output.all {
+  for output in files {
     text = match output {
       :mapping => outputs.mapping_text(earlier, alignment)
       :resampled => outputs.resampled_text(earlier, alignment)
       :changes => outputs.changes_text(alignment)
       :possible => outputs.possible_text(alignment)
       :ambiguous => outputs.ambiguous_text(alignment)
+      :work => outputs.work_text(alignment)
     }
 
     io.save("{folder}/{output.name}.csv", text)
@@ -183,13 +188,13 @@ fn compare_files(
   anchors = read_input(anchors_file, text => inputs.read_anchors(text))
   alignment = align(earlier, new, anchors, settings)
   if settings.out?.path() is some(folder) {
-    names = Output.all.map(output => output.name)
+    names = settings.outputs().map(output => output.name)
     for input in [earlier_file, new_file, anchors_file] {
       refuse_to_overwrite(input, folder, names)
     }
 
     if settings.design is some(design) { refuse_to_overwrite(design, folder, names) }
-    save_outputs(folder, earlier, alignment) catch e { fail lost(e) }
+    save_outputs(folder, settings.outputs(), earlier, alignment) catch e { fail lost(e) }
   }
 
   print(report_text(earlier, new, alignment, settings))
@@ -200,9 +205,9 @@ fn compare_made_up(choice: Demo, settings: Settings) {
   survey = scenario.survey()
   alignment = align(survey.earlier, survey.new, survey.anchors, settings)
   if settings.out?.path() is some(folder) {
-    names = Output.all.map(output => output.name) + MadeUp.all.map(file => file.name)
+    names = settings.outputs().map(output => output.name) + MadeUp.all.map(file => file.name)
     if settings.design is some(design) { refuse_to_overwrite(design, folder, names) }
-    save_outputs(folder, survey.earlier, alignment) catch e { fail lost(e) }
+    save_outputs(folder, settings.outputs(), survey.earlier, alignment) catch e { fail lost(e) }
     save_made_up(folder, survey) catch e { fail lost(e) }
   }
 

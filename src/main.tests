@@ -570,7 +570,8 @@ test "a bad design is refused by its line, and nothing is written" with scenario
 test "--out never overwrites the design" with scenarios {
   (command, name) = each(
     ("align a.csv b.csv posts.csv", "changes.csv"),
-    ("demo", "changes.csv"),
+    ("align a.csv b.csv posts.csv", "work.csv"),
+    ("demo", "work.csv"),
     ("demo", "made_up_anchors.csv"),
   )
 
@@ -633,6 +634,8 @@ test "a bump that's a row out of line isn't forecast" with scenarios {
   })
 }
 
+const work_header = "channel,state,from_m,to_m,peak_m,peak_new_m,new,nominal,limit,days,match"
+
 const six_sites = Shape {
   twist: [
     (200_000, 200_000, 8.0),
@@ -658,6 +661,16 @@ test "all the channels' sites make one list, most urgent first" with scenarios {
       "  twist 200.000 to 200.000 m: 8 at 200.000 m (nominal 0) reaches the limit of 10 in 15 days",
     ]
 
+    expect lines_of("out/work.csv") == [
+      work_header,
+      "cant,over,500.000,500.000,500.000,500.000,8,0,4,,matched",
+      "twist,over,300.000,301.000,300.000,300.000,15,0,10,,matched",
+      "twist,over,301.250,301.250,301.250,301.250,-11,0,10,,matched",
+      "twist,over,400.000,400.000,400.000,400.000,11,0,10,,matched",
+      "twist,over,401.250,401.250,401.250,401.250,11,0,10,,matched",
+      "twist,due,200.000,200.000,200.000,200.000,8,0,10,15,matched",
+    ]
+
     expect work_list(["twist,0,600,0,0,10", "cant,0,600,0,0,4"])
       == ["Work list: 5 sites"] + sites[1..6].map(line => line.replace("to 301.000", "to 300.000"))
   })
@@ -679,12 +692,15 @@ test "a dip in an ambiguous stretch is listed, with its place uncertain" with sc
     changes =
       run_command(align_made).stdout.replace("nominal 0.002", "nominal by design, else 0.002")
     write_design("five.csv", ["level,650,750,0,0,5"])
-    expect run_command("{align_made} --design five.csv --days 60").stdout == changes + """
+    expect run_command("{align_made} --design five.csv --days 60 --out out").stdout == changes + """
 
       Work list: 1 site
         level 699.578 to 700.329 m: -6.075 at 700.079 m (nominal 0) is over the limit of 5 (place uncertain)
 
       """
+
+    expect lines_of("out/work.csv")[1..]
+      == ["level,over,699.578,700.329,700.079,713.340,-6.075,0,5,,uncertain"]
 
     write_design("seven.csv", ["level,650,750,0,0,7"])
     expect run_command("{align_made} --design seven.csv --days 60").stdout
@@ -695,11 +711,14 @@ test "a dip in an ambiguous stretch is listed, with its place uncertain" with sc
 test "a design with no sections only adds an empty list, before the demo's truth" with scenarios {
   scenarios.run(main, autostart: false, () => {
     write_design("design.csv", [])
-    plain = run_command("demo")
-    expect run_command("demo --design design.csv").stdout == plain.stdout.replace(
+    plain = run_command("demo --out out")
+    expect read_file("out/work.csv") is none
+    expect run_command("demo --design design.csv --out out").stdout == plain.stdout.replace(
       "1435.019)\n\nThe truth",
       "1435.019)\n\nWork list: 0 sites\n\nThe truth",
     )
+
+    expect lines_of("out/work.csv") == [work_header]
   })
 }
 
@@ -719,5 +738,16 @@ test "days that are out of range, or have nothing to go with, are refused" with 
     result = run_command("demo {options} --out out")
     expect result.exit_code == 2 and result.stdout == "" and read_file("out/mapping.csv") is none
     expect result.stderr.lines()[0].contains(problem)
+  })
+}
+
+test "an input named work.csv is only in the way if there's a design" with scenarios {
+  with_tool(() => {
+    write_file("work.csv", "earlier_m,new_m\n0,12\n")
+    write_design("design.csv", [])
+    expect run_command("align a.csv b.csv work.csv --out . --design design.csv")
+      == refusal("--out would overwrite work.csv")
+    expect run_command("align a.csv b.csv work.csv --out .").exit_code == 0
+    expect read_file("work.csv") == "earlier_m,new_m\n0,12\n"
   })
 }

@@ -82,6 +82,31 @@ pub fn possible_text(alignment: Alignment) -> Text {
   out.take_text()
 }
 
+pub fn work_text(alignment: Alignment) -> Text {
+  var out = writer([
+    "channel", "state", "from_m", "to_m", "peak_m", "peak_new_m", "new", "nominal", "limit", "days",
+    "match",
+  ])
+
+  for site in alignment.work {
+    peak = site.peak
+    (state, days): (Str, Text) = match peak.state {
+      :over => ("over", "")
+      :due(days_left) => ("due", "{days_left}")
+    }
+
+    out.write_cell(site.channel)
+    out.write_cell(state)
+    for at in [site.from, site.to, peak.at, peak.new_at] { out.write_cell(meters_text(at)) }
+    for amount in [peak.new, peak.nominal, peak.limit] { out.write_cell(amount_text(amount)) }
+    out.write_cell(days)
+    out.write_cell(if peak.is_matched { "matched" } else { "uncertain" })
+    out.end_row()
+  }
+
+  out.take_text()
+}
+
 pub fn ambiguous_text(alignment: Alignment) -> Text {
   var out = writer(["from_m", "to_m", "cause"])
   for stretch in alignment.coverage.ambiguous {
