@@ -3,7 +3,7 @@
 import random
 import ./aligner { Alignment, Options }
 import ./design { Profile, Section }
-import ./helpers { Piece, designed_at, drawn_sections, only_rows, with_twist }
+import ./helpers { Piece, designed_at, drawn_pieces, drawn_sections, only_rows, with_twist }
 import ./made_up { Patch, Scenario, Survey }
 import ./units { Amount, Reading }
 
@@ -124,16 +124,6 @@ fn Model.lists(self) -> (List<Change>, List<PossibleChange>) {
 }
 
 type Nominal = Int where -2 <= it <= 2
-
-// Pieces of a few rows, in whole numbers so that ties are common, on either side of the start of an
-// ambiguous stretch at 70 m. A few are empty.
-fn drawn_pieces(edit rng: random.Rng) -> List<Piece> {
-  List.filled_by(rng.below(50), _ => {
-    from = 30_000 + rng.below(45_000)
-    reading: Reading? = if rng.below(20) == 0 { none } else { Amount(rng.between(-9, 9)) }
-    (from, from + rng.below(2500), reading)
-  })
-}
 
 test "both lists agree with a plain model" (seed: Int, nominal: Nominal, is_in_step: Bool) {
   var rng = random.new(seed)

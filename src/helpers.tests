@@ -95,6 +95,16 @@ pub fn with_channel(run: Run, name: Str, pieces: [Piece]) -> Run {
   Run(run.positions, run.channels + [Channel { name, readings }])
 }
 
+// Pieces of a few rows, in whole numbers so that ties are common, on either side of the start of an
+// ambiguous stretch at 70 m. A few are empty.
+pub fn drawn_pieces(edit rng: random.Rng) -> List<Piece> {
+  List.filled_by(rng.below(50), _ => {
+    from = 30_000 + rng.below(45_000)
+    reading: Reading? = if rng.below(20) == 0 { none } else { Amount(rng.between(-9, 9)) }
+    (from, from + rng.below(2500), reading)
+  })
+}
+
 // Up to five sections from about 30 m on, in any order. Many touch, are level, or end on a row.
 pub fn drawn_sections(edit rng: random.Rng) -> List<Section> {
   var sections = List<Section>(), from = 30_000

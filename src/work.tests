@@ -1,9 +1,11 @@
-import ./aligner { Options }
+import random
+import ./aligner { Alignment, Options }
 import ./anchors { Limits }
 import ./changes { Rule }
 import ./coverage { Span }
 import ./design { Profile, Section }
-import ./helpers { Piece, twist_survey, with_channel }
+import ./helpers { Piece, designed_at, drawn_pieces, drawn_sections, twist_survey, with_channel }
+import ./made_up { Patch, Scenario, Survey }
 import ./matching { ChannelPair }
 import ./runs { Channel, Run }
 import ./mapping
@@ -130,4 +132,133 @@ test "ties go to the first along the track, and then to the channel that's repor
   expect aligner.align(run, run, survey.anchors, Options { ..exactly, design }).work
       .map(site => "{site.channel} {site.peak.at / 1000}")
     == ["twist 400", "cant 100", "twist 200", "cant 200", "twist 300"]
+}
+
+// A slow, plain model of README.md's rules for one channel. It takes the match and the lookups in
+// the earlier run as given, since those have their own claims.
+data Model {
+  survey: read Survey,
+  alignment: read Alignment,
+  channel: Int,
+  sections: [Section],
+  forecast: Forecast?,
+}
+
+fn Model.fault(self, row: Int) -> Fault? {
+  new_at = @survey.new.positions[row]
+  at = @alignment.mapping.to_earlier(new_at)
+  new = try @survey.new.channels[@channel].readings[row]
+  (nominal, some(limit)) = try designed_at(@sections, at) else return none
+  distance = (new - nominal).abs()
+  fault = Fault {
+    at,
+    new_at,
+    new,
+    nominal,
+    limit,
+    state: :over,
+    is_matched: @stretch_at(at) is not none,
+  }
+
+  if distance > limit { return fault }
+
+  reach = try @alignment.coverage.uncertainty_at(at)
+  nearby = try @survey.earlier.readings_around(@channel, at - reach, at + reach)
+  growth = try nearby.map(other => distance - (other - nominal).abs()).min()
+  if growth <= 0 { return none }
+  days_left = (limit - distance).units * (try @forecast).days / growth.units
+  if days_left > (try @forecast).ahead { none } else { Fault { ..fault, state: :due(days_left) } }
+}
+
+// Numbers the stretches of matched track.
+fn Model.stretch_at(self, at: Int) -> Int? {
+  ambiguous = @alignment.coverage.ambiguous
+  if at < @survey.earlier.start() or at > @survey.earlier.end() { return none }
+  if ambiguous.any(stretch => stretch.from <= at <= stretch.to) { return none }
+  ambiguous.count(stretch => stretch.to < at)
+}
+
+// The least is the most urgent. The drawn numbers are small enough for floats to order them.
+fn rank(fault: Fault) -> (F64, Int) {
+  match fault.state {
+    :over => (-F64((fault.new - fault.nominal).abs().units) / F64(fault.limit.units), fault.at)
+    :due(days_left) => (F64(days_left), fault.at)
+  }
+}
+
+fn Model.sites(self) -> List<Site> {
+  var groups = List<List<Fault>>()
+  for row in 0..@survey.new.positions.size {
+    fault = @fault(row) else continue
+    is_joined = groups.last()?.last() is some(last)
+      and fault.at - last.at <= 1000
+      and (fault.new > fault.nominal) == (last.new > last.nominal)
+      and @stretch_at(fault.at) == @stretch_at(last.at)
+    if not is_joined { groups.push([]) }
+    groups[groups.size - 1].push(fault)
+  }
+
+  groups.map(group => Site {
+    channel: @survey.new.channels[@channel].name,
+    from: group[0].at,
+    to: group[group.size - 1].at,
+    peak: group.min_by(fault => rank(fault)) else panic("there's a reading"),
+  })
+}
+
+// Two runs with drawn twist and cant, whose level is ambiguous from about 70 m.
+fn drawn_survey(edit rng: random.Rng, is_in_step: Bool) -> Survey {
+  var survey = Scenario {
+    seed: rng.below(1_000_000),
+    length: 120_000,
+    start_offset: if is_in_step { 0 } else { 90 },
+    drift: if is_in_step { 0 } else { 3000 },
+    patches: [Patch { from: 80_000, to: 130_000, kind: :missing }],
+  }.survey()
+
+  for name in ["twist", "cant"] {
+    before = drawn_pieces(edit rng)
+    after = before[..rng.below(before.size + 1)] + drawn_pieces(edit rng)
+    survey.earlier = with_channel(survey.earlier, name, before)
+    survey.new = with_channel(survey.new, name, after)
+  }
+
+  survey
+}
+
+test "the work list agrees with a plain model" (seed: Int, forecast: Forecast?, is_in_step: Bool) {
+  var rng = random.new(seed)
+  survey = drawn_survey(edit rng, is_in_step)
+  (twist, cant) = (drawn_sections(edit rng), drawn_sections(edit rng))
+  options = Options {
+    design: Map.of_pairs([("cant", Profile(cant)), ("twist", Profile(twist))]),
+    forecast,
+  }
+
+  alignment = aligner.align(survey.earlier, survey.new, survey.anchors, options)
+  sites = Model { survey, alignment, channel: 2, sections: twist, forecast }.sites()
+    + Model { survey, alignment, channel: 3, sections: cant, forecast }.sites()
+  expect alignment.work == sites.sorted_by(site => rank(site.peak))
+}
+
+// Where a channel's changes and possible changes lie, whichever list they're in.
+fn extents(channel: aligner.AlignedChannel) -> List<(Int, Int)> {
+  (channel.changes + channel.possible.map(possible => possible.change))
+    .map(change => (change.from, change.to))
+    .sorted()
+}
+
+test "a design alters neither the match nor what has changed" (seed: Int, is_in_step: Bool) {
+  var rng = random.new(seed)
+  survey = drawn_survey(edit rng, is_in_step)
+  var options = Options { forecast: two_months }
+  for name in survey.new.channel_names() {
+    options.design[name] = Profile(drawn_sections(edit rng))
+  }
+
+  plain = aligner.align(survey.earlier, survey.new, survey.anchors)
+  designed = aligner.align(survey.earlier, survey.new, survey.anchors, options)
+  expect designed.mapping == plain.mapping and designed.coverage == plain.coverage
+  expect designed.channels.map(channel => (extents(channel), channel.unjudged))
+    == plain.channels.map(channel => (extents(channel), channel.unjudged))
 }
