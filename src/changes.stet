@@ -20,6 +20,12 @@ pub data Rule {
 }
 
 pub fn Rule.nominal_at(self, at: Millimeters) -> Reading {
+  claim if @profile.sections.all(section => at < section.from or section.to < at) {
+    result == @nominal
+  }
+
+  claim if @profile.section_at(at) is some(section) { result == section.nominal_at(at) }
+
   if @profile.section_at(at) is some(section) { section.nominal_at(at) } else { @nominal }
 }
 

@@ -25,27 +25,68 @@ pub data Overlap { first: Int, second: Int }
 
 // The sections may be in any order. Fails with Overlap.
 pub fn Profile.new(sections: [Section]) -> Profile {
-  order = List.filled_by(sections.size, i => i).sorted_by(i => sections[i].from)
-  for k in 1..order.size {
-    (before, after) = (order[k - 1], order[k])
-    if sections[after].from < sections[before].to {
-      fail Overlap { first: min(before, after), second: max(before, after) }
-    }
+  claim succeeds == every j in 0..sections.size {
+    every i in 0..j { not overlap(sections[i], sections[j]) }
   }
 
-  Profile { sections: order.map(i => sections[i]) }
+  claim if fails Overlap(pair) {
+    0 <= pair.first < pair.second < sections.size
+      and overlap(sections[pair.first], sections[pair.second])
+  }
+
+  claim if succeeds {
+    sections.all(section => result.sections.has(section))
+      and result.sections.all(section => sections.has(section))
+  }
+
+  var order = List.filled_by(sections.size, i => i)
+  spec unsorted = order
+  order.sort_by(i => sections[i].from)
+  prove every i in 0..sections.size { unsorted[i] == i and order.has(i) }
+  prove every k in 0..order.size { 0 <= order[k] < sections.size }
+  prove every k in 1..order.size { order[k - 1] != order[k] }
+  var in_order = List<Section>()
+  for k, i in order {
+    invariant in_order.size == k and every done in 0..k { in_order[done] == sections[order[done]] }
+    invariant every b in 0..k {
+      every a in 0..b { in_order[a].to <= in_order[b].from }
+    }
+
+    if k > 0 and sections[i].from < in_order[k - 1].to {
+      fail Overlap { first: min(order[k - 1], i), second: max(order[k - 1], i) }
+    }
+
+    in_order.push(sections[i])
+  }
+
+  Profile { sections: in_order }
+}
+
+spec fn overlap(one: Section, other: Section) -> Bool {
+  one.from < other.to and other.from < one.to
 }
 
 pub fn Profile.empty() -> Profile { Profile { sections: [] } }
 
 // Where two sections touch, the one that begins there has the place.
 pub fn Profile.section_at(self, at: Millimeters) -> Section? {
+  claim (result is not none) == @sections.any(section => section.from <= at <= section.to)
+  claim if result is some(found) {
+    @sections.has(found)
+      and found.from <= at <= found.to
+      and @sections.all(other => other.from != at or other == found)
+  }
+
   section = try @sections.get(@sections.partition_point(section => section.from <= at) - 1)
   if at <= section.to { section } else { none }
 }
 
 pub fn Section.nominal_at(self, at: Millimeters) -> Reading {
   require @from <= at <= @to
+
+  // It's on the line, to the nearest millionth.
+  spec rise_so_far = (@end.units - @start.units) * (at - @from)
+  claim 2 * ((result.units - @start.units) * (@to - @from) - rise_so_far).abs() <= @to - @from
 
   rise = (@end - @start).mul_div(at - @from, @to - @from, :half_even)
     else panic("a part of the rise is no larger than all of it")
