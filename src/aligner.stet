@@ -53,6 +53,9 @@ pub type Alignment {
   claim every channel in @channels { changes.are_clear(channel.changes, @coverage) }
   claim every channel in @channels { doubts.are_clear(channel.possible, @coverage) }
 
+  // Nor does a forecast.
+  claim work.are_honest(@work, @coverage)
+
 pub data NoCommonChannel {}
 
 // An option names a channel that the runs don't both have.
@@ -136,6 +139,19 @@ pub fn align(
     }
   }
 
+  // Every reading that's over or due is in a site, and every site is made of such readings.
+  claim if succeeds {
+    every channel in result.channels {
+      has_its_work(
+        channel, result.work, earlier, new, result.mapping, result.coverage, options.forecast,
+      )
+    }
+  }
+
+  claim if succeeds {
+    every site in result.work { result.channels.any(channel => channel.name == site.channel) }
+  }
+
   corridor = Corridor(anchors, options.limits)
   channels = common_channels(earlier, new)
   if channels.is_empty() { fail NoCommonChannel {} }
@@ -161,6 +177,15 @@ pub fn align(
     invariant every i in 0..c { found[i].name == earlier.channels[channels[i].earlier].name }
     invariant every done in found { options.asks_for(done.rule, done.name) }
     invariant every done in found { is_faithful(done, earlier, new, fitted, coverage) }
+    invariant every done in found {
+      has_its_work(done, sites, earlier, new, fitted, coverage, options.forecast)
+    }
+
+    invariant every site in sites {
+      any i in 0..c { found[i].name == site.channel }
+    }
+
+    invariant work.are_honest(sites, coverage)
 
     rule = options.rule_for(earlier, channel.earlier)
     comparison = Comparison { earlier, new, channel, mapping: fitted, coverage, rule }
@@ -215,6 +240,24 @@ spec fn is_faithful(
   }
 }
 
+// The work list is true to the two runs' channels that have this one's name.
+spec fn has_its_work(
+  found: AlignedChannel,
+  sites: [Site],
+  earlier: Run,
+  new: Run,
+  mapping: Mapping,
+  coverage: Coverage,
+  forecast: Forecast?,
+) -> Bool {
+  every channel: ChannelPair {
+    if earlier.is_named(channel.earlier, found.name) and new.is_named(channel.new, found.name) {
+      comparison = Comparison { earlier, new, channel, mapping, coverage, rule: found.rule }
+      work.is_faithful(sites, found.name, comparison, forecast)
+    }
+  }
+}
+
 // The default limit is only promised for the usual spacing and drift, or less.
 spec fn is_within_limit(uncertainty: Int, earlier: Run, new: Run, options: Options) -> Bool {
   if options.max_uncertainty is some(limit) { return uncertainty <= limit }
@@ -239,6 +282,10 @@ fn common_channels(earlier: Run, new: Run) -> List<ChannelPair> {
 
   claim every i, channel in earlier.channels {
     if new.has_channel(channel.name) { result.any(pair => pair.earlier == i) }
+  }
+
+  claim every j in 0..result.size {
+    every i in 0..j { result[i].earlier < result[j].earlier }
   }
 
   var pairs = List<ChannelPair>()

@@ -1,8 +1,11 @@
 // The work list: where the new run is past the design's limits, or soon will be.
+part proofs/sites
+
 import ./changes { Comparison }
 import ./coverage { Coverage }
 import ./design { Limit }
 import ./joining { joining_distance }
+import ./mapping { order_is_kept }
 import ./units { Amount, Millimeters, Position, Reading }
 
 pub type Days = Int where 1 <= it <= 100_000
@@ -44,9 +47,29 @@ fn Fault.is_more_urgent_than(self, other: Fault) -> Bool {
 
 // One channel's sites, in order along the track.
 pub fn sites(channel: Str, comparison: Comparison, forecast: Forecast?) -> List<Site> {
+  claim is_faithful(result, channel, comparison, forecast)
+  claim are_honest(result, comparison.coverage) and result.all(site => site.channel == channel)
+
   var sites = List<Site>()
   if comparison.rule.profile.sections.is_empty() { return sites }
   for row in 0..comparison.new.positions.size {
+    invariant every done in 0..row { is_listed(sites, channel, comparison, done, forecast) }
+    invariant every site in sites {
+      site.channel == channel and is_real(site, comparison, forecast)
+    }
+
+    invariant are_honest(sites, comparison.coverage)
+    invariant sites.is_empty()
+      or any done in 0..row { sites[sites.size - 1].to == comparison.place(done) }
+
+    prove every done in 0..row { comparison.place(done) <= comparison.place(row) } by {
+      order_is_kept(
+        comparison.mapping,
+        comparison.new.positions[done],
+        comparison.new.positions[row],
+      )
+    }
+
     fault = fault_at(comparison, row, forecast) else continue
     last = sites.size - 1
     if last >= 0 and sites[last].carries_on_to(fault, comparison.coverage) {
@@ -61,6 +84,9 @@ pub fn sites(channel: Str, comparison: Comparison, forecast: Forecast?) -> List<
 }
 
 fn fault_at(comparison: Comparison, row: Int, forecast: Forecast?) -> Fault? {
+  claim (result is not none) == (is_over(comparison, row) or is_due(comparison, row, forecast))
+  claim if result is some(fault) { is_fault_at(comparison, row, forecast, fault) }
+
   new = try comparison.new.channels[comparison.channel.new].readings[row]
   new_at = comparison.new.positions[row]
   at = comparison.mapping.to_earlier(new_at)
@@ -72,8 +98,15 @@ fn fault_at(comparison: Comparison, row: Int, forecast: Forecast?) -> Fault? {
     :over
   } else {
     plan = try forecast
-    growth = distance - try earlier_distance(comparison, at, nominal)
-    :due(try plan.days_if_due(limit - distance, growth))
+    before = try earlier_distance(comparison, at, nominal)
+    prove was_at_most(comparison, row, before.units)
+    prove every other: Int {
+      if was_at_most(comparison, row, other) { other == before.units }
+    }
+
+    days_left = try plan.days_if_due(limit - distance, distance - before)
+    prove is_due_in(comparison, row, forecast, days_left)
+    :due(days_left)
   }
 
   is_matched = comparison.coverage.uncertainty_at(at) is not none
@@ -83,17 +116,33 @@ fn fault_at(comparison: Comparison, row: Int, forecast: Forecast?) -> Fault? {
 // The furthest from the nominal that the earlier run could have been here, so that misalignment
 // isn't taken for growth. Returns none outside matched track, or if a reading is missing.
 fn earlier_distance(comparison: Comparison, at: Millimeters, nominal: Reading) -> Amount? {
+  claim every row in 0..comparison.new.positions.size {
+    if at == comparison.place(row)
+        and nominal == comparison.nominal(row)
+        and comparison.new.reading(comparison.channel.new, row) is not none {
+      (result is not none) == comparison.can_judge(row)
+        and if result is some(furthest) {
+          was_at_most(comparison, row, furthest.units)
+        } else {
+          true
+        }
+    }
+  }
+
   reach = try comparison.coverage.uncertainty_at(at)
   nearby =
     try comparison.earlier.readings_around(comparison.channel.earlier, at - reach, at + reach)
-  var furthest: Amount = 0.0
-  for reading in nearby { furthest = max(furthest, (reading - nominal).abs()) }
-  furthest
+  furthest = nearby.max_by(reading => (reading - nominal).abs()) else panic("there's a reading")
+  (furthest - nominal).abs()
 }
 
 // The whole days until the margin is used up, if it's shrinking and they're within the forecast.
 fn Forecast.days_if_due(self, margin: Amount, growth: Amount) -> Int? {
   require margin >= 0
+
+  claim (result is not none)
+    == (growth > 0 and (margin.units * @days).floor_div(growth.units) <= @ahead)
+  claim if result is some(days_left) { days_left == (margin.units * @days).floor_div(growth.units) }
 
   if growth <= 0 { return none }
 
@@ -111,6 +160,8 @@ fn Site.carries_on_to(self, next: Fault, coverage: Coverage) -> Bool {
 
 // Puts the most urgent first. Ties go to the first along the track, and then keep their order.
 pub fn ranked(take sites: List<Site>) -> List<Site> {
+  claim result.all(site => (old sites).has(site)) and (old sites).all(site => result.has(site))
+
   sites.sort_with((one, other) => comes_before(one.peak, other.peak))
   sites
 }
