@@ -113,6 +113,13 @@ pub fn align(
     }
   }
 
+  // The match is made without the design. This is for `design_is_ignored`.
+  claim if succeeds {
+    Corridor(anchors, options.limits) returns allowed
+      and (result.mapping, result.coverage)
+        == match_runs(earlier, new, allowed, options.max_uncertainty)
+  }
+
   // Every channel that both runs have is compared, and no other.
   claim if succeeds {
     every channel in earlier.channels {
@@ -148,6 +155,8 @@ pub fn align(
     }
   }
 
+  // The most urgent site comes first, and each is in a channel that was compared.
+  claim if succeeds { work.is_ranked(result.work) }
   claim if succeeds {
     every site in result.work { result.channels.any(channel => channel.name == site.channel) }
   }
@@ -161,14 +170,7 @@ pub fn align(
     }
   }
 
-  grid = Grid.of(earlier, new)
-  max_uncertainty = options.max_uncertainty else default_max_uncertainty(grid, options.limits)
-  search = Search { earlier, new, channels, corridor, grid, max_uncertainty }
-  cells = search.cells()
-  pins = chain.sure_pins(cells.filter_map(cell => cell.pin()), options.limits)
-    .filter(pin => not pin.is_stray_repeat(cells))
-  fitted = chain.mapping_through(pins, corridor, pin_reach: 2 * grid.cell())
-  coverage = confidence.assess(search, cells, pins, fitted)
+  (fitted, coverage) = match_runs(earlier, new, corridor, options.max_uncertainty)
   aligned = Aligned { earlier, new, mapping: fitted, coverage }
   lost_rows = aligned.lost_rows()
   var found = List<AlignedChannel>(), sites = List<Site>()
@@ -207,6 +209,40 @@ pub fn align(
   }
 
   Alignment { mapping: fitted, coverage, channels: found, work: work.ranked(sites) }
+}
+
+// Fits the mapping, and flags where it could be off by more than the limit, or the default one.
+fn match_runs(
+  earlier: Run,
+  new: Run,
+  corridor: Corridor,
+  limit: Tolerance?,
+) -> (Mapping, Coverage) {
+  grid = Grid.of(earlier, new)
+  max_uncertainty = limit else default_max_uncertainty(grid, corridor.limits)
+  channels = common_channels(earlier, new)
+  search = Search { earlier, new, channels, corridor, grid, max_uncertainty }
+  cells = search.cells()
+  pins = chain.sure_pins(cells.filter_map(cell => cell.pin()), corridor.limits)
+    .filter(pin => not pin.is_stray_repeat(cells))
+  fitted = chain.mapping_through(pins, corridor, pin_reach: 2 * grid.cell())
+  (fitted, confidence.assess(search, cells, pins, fitted))
+}
+
+// Only the limits decide the match, so a design can't alter it.
+pub proof fn design_is_ignored(
+  earlier: Run,
+  new: Run,
+  anchors: [Anchor],
+  one: Options,
+  other: Options,
+) {
+  require one.limits == other.limits, one.max_uncertainty == other.max_uncertainty
+
+  claim if align(earlier, new, anchors, one) returns a
+      and align(earlier, new, anchors, other) returns b {
+    a.mapping == b.mapping and a.coverage == b.coverage
+  }
 }
 
 spec fn Options.asks_for(self, rule: Rule, name: Text) -> Bool {

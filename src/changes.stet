@@ -453,3 +453,10 @@ spec fn Comparison.has_change_at(self, at: Int) -> Bool {
 spec fn Comparison.is_real(self, difference: Difference) -> Bool {
   any row in 0..@new.positions.size { @has_changed(row) and @is_difference_at(row, difference) }
 }
+
+// Of the rule, only the threshold decides which readings have changed, so a design can't.
+pub proof fn nominal_is_ignored(comparison: Comparison, rule: Rule, row: Int) {
+  require rule.threshold == comparison.rule.threshold
+
+  claim Comparison { ..comparison, rule }.has_changed(row) == comparison.has_changed(row)
+}

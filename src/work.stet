@@ -161,6 +161,7 @@ fn Site.carries_on_to(self, next: Fault, coverage: Coverage) -> Bool {
 // Puts the most urgent first. Ties go to the first along the track, and then keep their order.
 pub fn ranked(take sites: List<Site>) -> List<Site> {
   claim result.all(site => (old sites).has(site)) and (old sites).all(site => result.has(site))
+  claim is_ranked(result)
 
   sites.sort_with((one, other) => comes_before(one.peak, other.peak))
   sites

@@ -122,3 +122,22 @@ pub spec fn are_honest(sites: [Site], coverage: Coverage) -> Bool {
       }
   }
 }
+
+// No site is more urgent than one before it, or as urgent and earlier along the track.
+pub spec fn is_ranked(sites: [Site]) -> Bool {
+  every j in 0..sites.size {
+    every i in 0..j { may_precede(sites[i].peak, sites[j].peak) }
+  }
+}
+
+spec fn may_precede(one: Fault, other: Fault) -> Bool {
+  lead = match (one.state, other.state) {
+    (:over, :over) => (one.new.units - one.nominal.units).abs() * other.limit.units
+      - (other.new.units - other.nominal.units).abs() * one.limit.units
+    (:over, :due(_)) => 1
+    (:due(_), :over) => -1
+    (:due(days), :due(other_days)) => other_days - days
+  }
+
+  lead > 0 or (lead == 0 and one.at <= other.at)
+}
