@@ -1,7 +1,7 @@
 #!/bin/sh
 # Aligns 200 km of made-up track, 800,000 rows a run, from files: first with an anchor every
-# kilometer, then with one at each end and one in the middle, then with thousands of holes, and
-# last with one sensor stuck and the other shifted all the way.
+# kilometer, then with one at each end and one in the middle, then with thousands of holes, then
+# with one sensor stuck and the other shifted all the way, and last with a design.
 set -eu
 
 expect_findings() {
@@ -52,3 +52,28 @@ named=$(awk -F, '$1 == "gauge" && $9 > 12' faulty/changes.csv | wc -l)
 flagged=$(awk -F, 'NR > 1 && $1 > 5000' faulty/ambiguous.csv | wc -l)
 [ "$named" -eq 184 ] && [ "$flagged" -eq 11 ] ||
   { echo "faulty: $named defects are named, and $flagged flagged"; exit 1; }
+
+# A design of 200,000 sections, in reverse order. With limits of 5, the four dips are listed, and
+# the one place where ordinary track is as rough: it reads -5.073.
+design() {
+  awk -v limit="$1" 'BEGIN { print "channel,from_m,to_m,start,end,limit"
+    for (m = 199998; m >= 0; m -= 2) {
+      print "level," m "," m + 2 ",0,0," limit; print "gauge," m "," m + 2 ",1435,1435," limit } }'
+}
+
+design 5 > design.csv
+"$PROGRAM" demo --kilometers 200 --design design.csv --days 60 --out judged > /dev/null
+for table in mapping ambiguous resampled; do cmp made/$table.csv judged/$table.csv; done
+sites=$(awk -F, 'NR > 1 { printf "%s %d %s, ", $2, int($5 / 10 + 0.5) * 10, $11 }' judged/work.csv)
+dips="over 450 matched, over 250 matched, over 1750 matched, over 700 uncertain"
+[ "$sites" = "$dips, over 124640 matched, " ] || { echo "judged: sites: $sites"; exit 1; }
+
+# With limits that most readings are past, the list is long, and still in order.
+design 0.5 > design.csv
+"$PROGRAM" align made/made_up_earlier.csv made/made_up_new.csv made/made_up_anchors.csv \
+  --design design.csv --days 60 --ahead 100000 --out strict > /dev/null
+awk -F, 'NR > 1 { rank = $2 == "due" ? $10 : -sqrt(($7 - $8) ^ 2); count[$2]++ }
+  NR > 2 && rank < last - 1e-7 { print "strict: out of order: " $0; exit 1 }
+  { last = rank }
+  END { if (count["over"] < 50000 || count["due"] < 100) { print "strict: too few sites"; exit 1 } }' \
+  strict/work.csv
