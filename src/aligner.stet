@@ -49,7 +49,7 @@ pub type Alignment {
   pub readonly channels: List<AlignedChannel>,  // one for each channel that both runs have
   pub readonly work: List<Site>,                // all the channels' sites, most urgent first
 }
-  // Neither list touches an ambiguous stretch.
+  // No change or possible change touches an ambiguous stretch.
   claim every channel in @channels { changes.are_clear(channel.changes, @coverage) }
   claim every channel in @channels { doubts.are_clear(channel.possible, @coverage) }
 

@@ -30,7 +30,7 @@ pub data Fault {
 // A channel's faults from `from` to `to`. The peak is the most urgent of them.
 pub data Site { channel: Text, from: Millimeters, to: Millimeters, peak: Fault }
 
-pub fn Fault.distance(self) -> Amount { (@new - @nominal).abs() }
+fn Fault.distance(self) -> Amount { (@new - @nominal).abs() }
 
 fn Fault.is_above(self) -> Bool { @new > @nominal }
 
@@ -121,11 +121,8 @@ fn earlier_distance(comparison: Comparison, at: Millimeters, nominal: Reading) -
         and nominal == comparison.nominal(row)
         and comparison.new.reading(comparison.channel.new, row) is not none {
       (result is not none) == comparison.can_judge(row)
-        and if result is some(furthest) {
-          was_at_most(comparison, row, furthest.units)
-        } else {
-          true
-        }
+        and (result is none
+          or (result is some(furthest) and was_at_most(comparison, row, furthest.units)))
     }
   }
 
