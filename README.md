@@ -3,7 +3,7 @@
 A library, with a small command, that aligns two runs of a track measuring car despite odometer
 drift. It gives a distance mapping, the new run resampled onto the earlier one, and the changes
 and possible changes between them. Where more than one match is plausible, it flags the stretch and
-claims nothing there.
+claims no change there. Given the track's design and limits, it also lists the work to be done.
 
 ## Try it
 
@@ -46,7 +46,10 @@ The anchors file has a row for each landmark that both runs recorded, and needs 
 | `--threshold AMOUNT` | 2 | The least change that counts, in a channel's own unit |
 | `--threshold-for CHANNEL=AMOUNT` | | The same, for one channel |
 | `--nominal CHANNEL=AMOUNT` | the earlier run's median | What perfect track reads. Moving away from it is deterioration |
-| `--out FOLDER` | | Also write mapping.csv, resampled.csv, changes.csv, possible.csv and ambiguous.csv |
+| `--design FILE` | | Sections with their own nominal and limit. It adds the work list |
+| `--days N` | | The days between the runs, from 1 to 100,000, to forecast by. It needs `--design` |
+| `--ahead DAYS` | N | How far to forecast, from 1 to 100,000. It needs `--days` |
+| `--out FOLDER` | | Also write mapping.csv, resampled.csv, changes.csv, possible.csv, ambiguous.csv and, with a design, work.csv |
 
 Places are on the earlier run's odometer. The exit code is 0 if the runs were compared, whatever was
 found, 1 if anchors contradict each other, 2 for bad input and 3 if output couldn't be written.
@@ -86,6 +89,52 @@ marked "(the sensor may be stuck)". A deterioration stays where it is. That rule
   from the nominal gives false deteriorations.
 
 possible.csv has the columns of changes.csv, and then `doubt`, which is `misalignment` or `stuck`.
+
+## The design and the work list
+
+Both commands take a design, which is a CSV file with these columns, in any order:
+
+    channel,from_m,to_m,start,end,limit
+    cant,400,500,0,100,5
+    twist,0,600,0,0,10
+
+Each row is a section of the earlier run's odometer, ends included. Along it the channel's nominal
+runs straight from `start` to `end`, rounded to six places. `limit` is how far a reading may be from
+that, or is empty for none. Sections may be in any order, and pass the run's ends. Two of a channel
+can't overlap, and where they touch, the one that begins there has the place. Outside its sections
+a channel has its usual nominal and no limit, so its heading says "(nominal by design, else 0)".
+
+A new reading, and the earlier values that it's compared with, are measured from the nominal at its
+mapped place. So a sag in a curve's cant is a deterioration.
+
+- A new reading is *over* if it's further than its limit from the nominal. It needn't have changed,
+  been compared, or lie in matched track.
+- A compared reading's *growth* is its distance from the nominal, less the greatest such distance
+  among the earlier readings that could be the same place. If it has a limit, isn't over, and has
+  grown at all, its days left are (limit − distance) × N / growth, rounded down. It's *due* if that's
+  at most `--ahead`. Without `--days`, nothing is due.
+- A channel's over and due readings make one *site* while each is within 1 m of the last, on the same
+  side of the nominal, and all are in one stretch of matched track, or all outside matched track.
+
+Over is more urgent than due. Among over, it's the greater distance divided by the limit, and among
+due, the fewer days. Ties go to the first along the track, then to the channel reported first. A
+site's most urgent reading is its peak, and all the channels' sites are ranked by their peaks:
+
+    Work list: 3 sites
+      twist 300.000 to 301.000 m: 15 at 300.000 m (nominal 0) is over the limit of 10
+      level 699.578 to 700.329 m: -6.075 at 700.079 m (nominal 0) is over the limit of 5 (place uncertain)
+      twist 200.000 to 200.000 m: 8 at 200.000 m (nominal 0) reaches the limit of 10 in 15 days
+
+work.csv has the same order, and the columns
+`channel,state,from_m,to_m,peak_m,peak_new_m,new,nominal,limit,days,match`. `state` is `over` or
+`due`, `days` is empty if it's over, and `match` is `matched` or `uncertain`. The list has limits:
+- A forecast is a straight line through two noisy runs. Noise near a limit can be due, and a defect
+  that's speeding up will get there sooner. Growth is the least that it can be, so on a steep ramp or
+  the side of an old dip it may not be forecast at all.
+- A site outside matched track is marked "(place uncertain)". Its place is a guess, so it may have
+  the wrong nominal and limit. Find it by `peak_new_m`, which is on the new run's odometer.
+- An empty list doesn't clear missing or held readings. What the new run didn't measure, or measured
+  with a stuck sensor, may be over its limit.
 
 ## Limits
 
@@ -136,6 +185,10 @@ fn main() {
 }
 ```
 
+For a work list, give `Options` a `design`, which maps a channel's name to its `Profile(sections)`
+(design.stet) or comes from `inputs.read_design`, and perhaps a `Forecast { days, ahead }`
+(work.stet). The sites are then in `alignment.work`.
+
 ## How it works
 
 1. The anchors and the allowed drift give a corridor of possible offsets (anchors.stet).
@@ -153,10 +206,12 @@ fn main() {
    Lost rows that this would miss are counted with those that couldn't be compared (holes.stet).
 6. Readings that have moved are joined into changes (joining.stet). Those that may not be real are
    listed apart (doubts.stet).
+7. Each new reading is held against the section that has its place (design.stet). Those that are
+   over or due are joined into sites and ranked (work.stet).
 
 On four cores, 1,000 km of two channels (4 million rows a run) takes about 6 s and 450 MB with an
 anchor every kilometer. Time grows with the square of the distance from an anchor: with only one,
-100 km takes 2 s and 1,000 km takes 4 minutes and 1.1 GB.
+100 km takes 2 s and 1,000 km takes 4 minutes and 1.1 GB. A design with a forecast adds about 2 s.
 
 ## What's proved, and what's only tested
 
@@ -165,12 +220,13 @@ Proved of the library's `align`, for every call that doesn't panic:
 - It passes within the tolerance of every anchor. Between any two places it drifts less than 2 mm
   more than is allowed, which is rounding, and between two knots less than 1 mm more.
 - If the drift and tolerance can't explain some pairs of anchors, it fails with exactly those pairs.
-  Otherwise it only fails for having no anchor or no shared channel, or for an option that names a
-  channel that isn't shared.
+  Otherwise it only fails for having no anchor or no shared channel, or for an option or a design
+  that names a channel that isn't shared.
 - Every place in the earlier run is in an ambiguous stretch, or else has an uncertainty within your
   limit. If you set none, that's 0.5 m for rows up to 250 mm apart and up to 0.5% of drift.
-- Neither list touches an ambiguous stretch, and the resampled run is empty there.
-- Every channel that both runs have is compared, by your threshold, and your nominal if you gave one.
+- No change or possible change touches an ambiguous stretch, and the resampled run is empty there.
+- Every channel that both runs have is compared, by your threshold, and by your nominal and sections
+  if you gave any.
 - A new reading in matched track is compared with the earlier ones within its uncertainty and the
   next on each side, which is less than two spacings further, and with no others. It has changed if
   none of those is missing, and it's the threshold above them all or below them all.
@@ -187,6 +243,17 @@ Proved of the library's `align`, for every call that doesn't panic:
   exception is where the new run's go past an end of the earlier run, and then they've cost no row
   of matched track. If it's 0, the new run also comes within two of its spacings of every earlier
   reading in matched track.
+- A design never alters the mapping, the ambiguous stretches or which readings have changed.
+- Every new reading that's over its limit is in a site of its channel that's over, wherever it lies.
+  Every due reading is in a site of its channel.
+- Every site begins, peaks and ends at a reading that's over or due. Its peak's place, reading,
+  nominal, limit and days left are right, and it's uncertain just if the peak is outside matched track.
+- A site that touches an ambiguous stretch is over, and is uncertain. So nothing is forecast there.
+- The sites are in order of their peaks' urgency, and then of their peaks' places.
+
+Proved of a channel's design (design.stet): its sections are refused just if two overlap, and then
+two that do are named. A place goes to the section that takes it in, or that begins there if two do,
+and its nominal is on that section's line, to the nearest millionth.
 
 Proved of the step that decides what's matched (confidence.stet), whatever pins it's given: each
 matched place's uncertainty takes in all the plausible offsets of some pin, plus twice the drift
@@ -216,5 +283,7 @@ Only tested:
   and the default limit on the uncertainty for coarser rows or more drift.
 - Which readings are joined into one change, just where it's split, and which of them is its peak.
 - The reason that's given for a contradiction.
-- The order of the lists.
+- Which readings are joined into one site, that its peak is the most urgent of them, and the order
+  of channels in a tie.
+- The order of the changes and the possible changes.
 - The resampled values, reading and writing CSV, the report and the command.
