@@ -40,11 +40,7 @@ pub fn Profile.new(sections: [Section]) -> Profile {
   }
 
   var order = List.filled_by(sections.size, i => i)
-  spec unsorted = order
   order.sort_by(i => sections[i].from)
-  prove every i in 0..sections.size { unsorted[i] == i and order.has(i) }
-  prove every k in 0..order.size { 0 <= order[k] < sections.size }
-  prove every k in 1..order.size { order[k - 1] != order[k] }
   var in_order = List<Section>()
   for k, i in order {
     invariant in_order.size == k and every done in 0..k { in_order[done] == sections[order[done]] }

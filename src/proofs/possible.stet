@@ -117,6 +117,7 @@ proof fn doubtful_unless_flank(
   claim comparison.is_doubtful(row)
     == not any other in changed { doubts.go_together(difference, other) }
 
+  // A changed reading is above all the earlier ones just if it's above the nearest of them.
   prove every other_row in 0..comparison.new.positions.size {
     every other in changed {
       if comparison.has_changed(other_row) and comparison.is_difference_at(other_row, other) {
