@@ -1,7 +1,10 @@
 # Notes
 
 ## Open questions about the spec
-None.
+- May a margin run into an ambiguous stretch? The ticket for `--margin` only names the earlier run's
+  ends, but rules 5 and 11 keep changes, possible changes and forecasts out of those stretches. So
+  for now there's no room there, and a crew gets less run-in on that side. A site that's over in
+  matched track stops there too, so that a site that touches one is still always marked uncertain.
 
 ## Rules that must always hold
 1. Two points never swap places: what comes first along the track in one run never comes second in
@@ -28,6 +31,9 @@ None.
 10. Every new reading that's over its limit is in a site that's over, wherever it lies.
 11. Every due reading is in a site, and nothing is forecast in an ambiguous stretch.
 12. A design never alters the mapping, the ambiguous stretches or which readings have changed.
+13. A range with a margin takes in all of the range without one, and gains no more than the margin
+    at either end.
+14. A margin never adds, drops or reorders an entry, or alters anything in it but its range.
 
 ## Other rules that a user would notice
 - Distances are rounded to the millimeter and readings to six places. Distances must be within a
@@ -97,5 +103,11 @@ None.
   rounded down, and a growing reading that's just at its limit is due in 0 days.
 - Track beyond the earlier run's ends is outside matched track, so a site there is uncertain.
 - A held reading can be over or due, like any other.
+- The margin of a change, a possible change or a site in matched track stops 1 mm short of an
+  ambiguous stretch, since a stretch includes its ends. It doesn't go on beyond the stretch, and what
+  it loses at one end isn't added at the other.
+- An uncertain site's margin only stops at the earlier run's ends. An end of a site that's already
+  past one stays where it is, and its other end still gains the margin.
+- A margin is judged by its value, like the other lengths, so `1.5000` is taken as 1.5.
 - `--out` replaces its files one at a time, and refuses to replace an input. Without `--design`, it
   leaves an old work.csv as it is.
