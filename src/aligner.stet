@@ -11,6 +11,7 @@ import ./design { Profile }
 import ./doubts { PossibleChange }
 import ./holes { Aligned }
 import ./mapping { Mapping }
+import ./margins { Margin }
 import ./matching { ChannelPair, Search }
 import ./resampling
 import ./runs { Run }
@@ -32,6 +33,8 @@ pub data Options {
   design: Map<Text, Profile> = Map(),
   // Without this, the work list only has what's already over its limit.
   forecast: Forecast? = none,
+  // What every change, possible change and site gains at each end, where there's room.
+  margin: Margin = 0,
 }
 
 pub data AlignedChannel {
@@ -48,6 +51,7 @@ pub type Alignment {
   pub readonly coverage: Coverage,
   pub readonly channels: List<AlignedChannel>,  // one for each channel that both runs have
   pub readonly work: List<Site>,                // all the channels' sites, most urgent first
+  pub readonly margin: Margin,                  // the most that a range has gained at each end
 }
   // No change or possible change touches an ambiguous stretch.
   claim every channel in @channels { changes.are_clear(channel.changes, @coverage) }
@@ -208,7 +212,27 @@ pub fn align(
     })
   }
 
-  Alignment { mapping: fitted, coverage, channels: found, work: work.ranked(sites) }
+  Alignment {
+    mapping: fitted,
+    coverage,
+    channels: found,
+    work: work.ranked(sites),
+    margin: 0,
+  }.with_margin(options.margin)
+}
+
+// This comes last, so that it plays no part in finding, joining, splitting or ranking.
+fn Alignment.with_margin(take self, margin: Margin) -> Alignment {
+  for edit channel in @channels {
+    for edit change in channel.changes { change = margins.widen_change(change, margin, @coverage) }
+    for edit possible in channel.possible {
+      possible.change = margins.widen_change(possible.change, margin, @coverage)
+    }
+  }
+
+  for edit site in @work { site = margins.widen_site(site, margin, @coverage) }
+  @margin = margin
+  self
 }
 
 // Fits the mapping, and flags where it could be off by more than the limit, or the default one.

@@ -119,6 +119,14 @@ pub fn Coverage.stretches_between(self, from: Millimeters, to: Millimeters) -> [
   rest[..rest.partition_point(stretch => stretch.from <= to)]
 }
 
+// The first and last places of the unbroken matched track that has this place in it.
+pub fn Coverage.room_around(self, at: Millimeters) -> (Millimeters, Millimeters) {
+  next = @ambiguous.partition_point(stretch => stretch.to < at)
+  first = if @ambiguous.get(next - 1) is some(before) { before.to + 1 } else { @from }
+  last = if @ambiguous.get(next) is some(after) { after.from - 1 } else { @to }
+  (first, last)
+}
+
 // How far off the mapping may be here. Returns none in an ambiguous stretch, or outside the run.
 pub fn Coverage.uncertainty_at(self, at: Millimeters) -> Millimeters? {
   claim (result is not none) == @is_matched(at)
