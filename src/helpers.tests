@@ -3,7 +3,7 @@ import ./aligner { Alignment }
 import ./anchors { Anchor }
 import ./demo
 import ./design { Limit, Section }
-import ./made_up { Survey }
+import ./made_up { Patch, Scenario, Survey }
 import ./runs { Channel, Run }
 import ./units { Amount, Millimeters, Reading }
 
@@ -103,6 +103,26 @@ pub fn drawn_pieces(edit rng: random.Rng) -> List<Piece> {
     reading: Reading? = if rng.below(20) == 0 { none } else { Amount(rng.between(-9, 9)) }
     (from, from + rng.below(2500), reading)
   })
+}
+
+// Two runs with drawn twist and cant, whose level is ambiguous from about 70 m.
+pub fn drawn_survey(edit rng: random.Rng, is_in_step: Bool) -> Survey {
+  var survey = Scenario {
+    seed: rng.below(1_000_000),
+    length: 120_000,
+    start_offset: if is_in_step { 0 } else { 90 },
+    drift: if is_in_step { 0 } else { 3000 },
+    patches: [Patch { from: 80_000, to: 130_000, kind: :missing }],
+  }.survey()
+
+  for name in ["twist", "cant"] {
+    before = drawn_pieces(edit rng)
+    after = before[..rng.below(before.size + 1)] + drawn_pieces(edit rng)
+    survey.earlier = with_channel(survey.earlier, name, before)
+    survey.new = with_channel(survey.new, name, after)
+  }
+
+  survey
 }
 
 // Up to five sections from about 30 m on, in any order. Many touch, are level, or end on a row.

@@ -1,6 +1,11 @@
-import ./coverage { Span }
+import random
+import ./aligner { AlignedChannel, Options }
 import ./changes { Difference }
-import ./work { Fault }
+import ./coverage { Span }
+import ./design { Profile }
+import ./doubts { PossibleChange }
+import ./helpers { drawn_sections, drawn_survey }
+import ./work { Fault, Forecast }
 
 // The track runs from 0 to 100 m, and is ambiguous from 40 to 50 m and from 70 to 80 m.
 fn track() -> Coverage {
@@ -58,4 +63,52 @@ test "an uncertain site only stops at the run's ends, and never shrinks" {
 
   site = site_over(from, to, is_matched: false)
   expect widen_site(site, margin, track()) == Site { ..site, from: wide.0, to: wide.1 }
+}
+
+// A plain model of README.md's rules: each end goes out by the margin, and is then pulled back by
+// whatever is in its way.
+fn modeled(from: Int, to: Int, is_matched: Bool, margin: Int, coverage: Coverage) -> (Int, Int) {
+  var first = from - margin, last = to + margin
+  if first < coverage.from { first = min(coverage.from, from) }
+  if last > coverage.to { last = max(coverage.to, to) }
+  for stretch in coverage.ambiguous {
+    if is_matched and first <= stretch.to < from { first = stretch.to + 1 }
+    if is_matched and to < stretch.from <= last { last = stretch.from - 1 }
+  }
+
+  (first, last)
+}
+
+fn modeled_change(change: Change, margin: Int, coverage: Coverage) -> Change {
+  (from, to) = modeled(change.from, change.to, true, margin, coverage)
+  Change { ..change, from, to }
+}
+
+test "a margin widens the ranges as a plain model does, and alters nothing else" (
+  seed: Int,
+  margin: Margin,
+  forecast: Forecast?,
+  is_in_step: Bool,
+) {
+  var rng = random.new(seed)
+  survey = drawn_survey(edit rng, is_in_step)
+  var options = Options { forecast }
+  for name in ["twist", "cant"] { options.design[name] = Profile(drawn_sections(edit rng)) }
+
+  tight = aligner.align(survey.earlier, survey.new, survey.anchors, options)
+  wide = aligner.align(survey.earlier, survey.new, survey.anchors, Options { ..options, margin })
+  expect wide.mapping == tight.mapping and wide.coverage == tight.coverage and wide.margin == margin
+  expect wide.channels == tight.channels.map(channel => AlignedChannel {
+    ..channel,
+    changes: channel.changes.map(change => modeled_change(change, margin, tight.coverage)),
+    possible: channel.possible.map(possible => PossibleChange {
+      ..possible,
+      change: modeled_change(possible.change, margin, tight.coverage),
+    }),
+  })
+
+  expect wide.work == tight.work.map(site => {
+    (from, to) = modeled(site.from, site.to, site.peak.is_matched, margin, tight.coverage)
+    Site { ..site, from, to }
+  })
 }

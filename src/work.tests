@@ -4,7 +4,7 @@ import ./anchors { Limits }
 import ./changes { Rule }
 import ./coverage { Span }
 import ./design { Profile, Section }
-import ./helpers { Piece, designed_at, drawn_pieces, drawn_sections, twist_survey, with_channel }
+import ./helpers { Piece, designed_at, drawn_sections, drawn_survey, twist_survey, with_channel }
 import ./made_up { Patch, Scenario, Survey }
 import ./matching { ChannelPair }
 import ./runs { Channel, Run }
@@ -204,26 +204,6 @@ fn Model.sites(self) -> List<Site> {
     to: group[group.size - 1].at,
     peak: group.min_by(fault => rank(fault)) else panic("there's a reading"),
   })
-}
-
-// Two runs with drawn twist and cant, whose level is ambiguous from about 70 m.
-fn drawn_survey(edit rng: random.Rng, is_in_step: Bool) -> Survey {
-  var survey = Scenario {
-    seed: rng.below(1_000_000),
-    length: 120_000,
-    start_offset: if is_in_step { 0 } else { 90 },
-    drift: if is_in_step { 0 } else { 3000 },
-    patches: [Patch { from: 80_000, to: 130_000, kind: :missing }],
-  }.survey()
-
-  for name in ["twist", "cant"] {
-    before = drawn_pieces(edit rng)
-    after = before[..rng.below(before.size + 1)] + drawn_pieces(edit rng)
-    survey.earlier = with_channel(survey.earlier, name, before)
-    survey.new = with_channel(survey.new, name, after)
-  }
-
-  survey
 }
 
 test "the work list agrees with a plain model" (seed: Int, forecast: Forecast?, is_in_step: Bool) {
