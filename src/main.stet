@@ -36,6 +36,7 @@ type TrueDrift = Decimal(4) where 0 <= it <= 50, "must be from 0 to 50"
 
 type Percent = Decimal(4) where 0 <= it <= 100, "must be from 0 to 100"
 type Length = Decimal(3) where 0 <= it <= 1_000_000_000, "must be from 0 to a billion meters"
+type MarginLength = Decimal(3) where 0 <= it <= 1000, "must be from 0 to 1,000 meters"
 
 data Settings {
   out: cli.File?,  // also write the results as CSV files in this folder
@@ -48,6 +49,7 @@ data Settings {
   design: cli.File?,  // a CSV file of sections, each with its own nominal and limit
   days: Days?,  // the days between the runs, to forecast what will reach its limit
   ahead: Days?,  // how many days to look ahead (default: the same as --days)
+  margin: MarginLength = 0.0,  // widen each change and site by this at each end, where there's room
 }
   where days is none or design is not none, "--days needs --design",
     ahead is none or days is not none, "--ahead needs --days"
@@ -63,6 +65,7 @@ Settings is cli.Cli {
   design as "--design FILE"
   days as "--days N"
   ahead as "--ahead DAYS"
+  margin as "--margin METERS"
 }
 
 const anchors_contradict: u8 = 1
@@ -80,6 +83,7 @@ fn Settings.options(self) -> aligner.Options {
     thresholds: Map.of_pairs(@threshold_for),
     nominals: Map.of_pairs(@nominal),
     forecast: @days.map(days => Forecast { days, ahead: @ahead else days }),
+    margin: @margin.units,
   }
 }
 

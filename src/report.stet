@@ -18,6 +18,11 @@ pub fn summary(earlier: Run, new: Run, alignment: Alignment) -> Text {
 
     """
 
+  if alignment.margin > 0 {
+    margin = meters_text(alignment.margin)
+    text.add("Changes and sites include a margin of up to {margin} m at each end.\n")
+  }
+
   ambiguous = alignment.coverage.ambiguous
   if not ambiguous.is_empty() { text.add("\nAmbiguous, so no change is claimed:\n") }
   for stretch in ambiguous {
