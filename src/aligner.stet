@@ -142,21 +142,12 @@ pub fn align(
     every channel in result.channels { options.asks_for(channel.rule, channel.name) }
   }
 
-  // Every reading that has changed or is doubtful shows, and no other is a change. The rows that
-  // weren't compared are counted exactly, and no hole is passed over in silence.
+  // The answer is the one without a margin, but for its wider ranges. In that one, every reading
+  // that has changed, or is doubtful, over or due, shows, and every entry is made of such readings.
+  // The rows that weren't compared are counted exactly, and no hole is passed over in silence.
   claim if succeeds {
-    every channel in result.channels {
-      is_faithful(channel, earlier, new, result.mapping, result.coverage)
-    }
-  }
-
-  // Every reading that's over or due is in a site, and every site is made of such readings.
-  claim if succeeds {
-    every channel in result.channels {
-      has_its_work(
-        channel, result.work, earlier, new, result.mapping, result.coverage, options.forecast,
-      )
-    }
+    tight = compare(earlier, new, result.mapping, result.coverage, options)
+    result.is_wider_than(tight, options.margin) and tight.is_true_to(earlier, new, options.forecast)
   }
 
   // The most urgent site comes first, and each is in a channel that was compared.
@@ -166,8 +157,7 @@ pub fn align(
   }
 
   corridor = Corridor(anchors, options.limits)
-  channels = common_channels(earlier, new)
-  if channels.is_empty() { fail NoCommonChannel {} }
+  if common_channels(earlier, new).is_empty() { fail NoCommonChannel {} }
   for name in options.thresholds.keys() + options.nominals.keys() + options.design.keys() {
     if earlier.find_channel(name) is none or new.find_channel(name) is none {
       fail UnknownChannel { name }
@@ -175,6 +165,33 @@ pub fn align(
   }
 
   (fitted, coverage) = match_runs(earlier, new, corridor, options.max_uncertainty)
+  compare(earlier, new, fitted, coverage, options).with_margin(options.margin)
+}
+
+// Compares the matched runs, channel by channel. The ranges have no margin yet.
+fn compare(
+  earlier: Run,
+  new: Run,
+  take fitted: Mapping,
+  take coverage: Coverage,
+  options: Options,
+) -> Alignment {
+  claim result.mapping == old fitted and result.coverage == old coverage
+  claim every channel in earlier.channels {
+    if new.has_channel(channel.name) { result.channels.any(found => found.name == channel.name) }
+  }
+
+  claim every channel in result.channels {
+    earlier.has_channel(channel.name)
+      and new.has_channel(channel.name)
+      and options.asks_for(channel.rule, channel.name)
+      and resampling.is_empty_where_ambiguous(channel.resampled, earlier.positions, result.coverage)
+  }
+
+  claim result.is_true_to(earlier, new, options.forecast) and work.is_ranked(result.work)
+  claim every site in result.work { result.channels.any(channel => channel.name == site.channel) }
+
+  channels = common_channels(earlier, new)
   aligned = Aligned { earlier, new, mapping: fitted, coverage }
   lost_rows = aligned.lost_rows()
   var found = List<AlignedChannel>(), sites = List<Site>()
@@ -212,27 +229,33 @@ pub fn align(
     })
   }
 
-  Alignment {
-    mapping: fitted,
-    coverage,
-    channels: found,
-    work: work.ranked(sites),
-    margin: 0,
-  }.with_margin(options.margin)
+  ranked = work.ranked(sites)
+  prove every done in found {
+    has_its_work(done, ranked, earlier, new, fitted, coverage, options.forecast)
+  }
+
+  Alignment { mapping: fitted, coverage, channels: found, work: ranked, margin: 0 }
 }
 
 // This comes last, so that it plays no part in finding, joining, splitting or ranking.
 fn Alignment.with_margin(take self, margin: Margin) -> Alignment {
-  for edit channel in @channels {
-    for edit change in channel.changes { change = margins.widen_change(change, margin, @coverage) }
-    for edit possible in channel.possible {
-      possible.change = margins.widen_change(possible.change, margin, @coverage)
-    }
-  }
+  claim result.is_wider_than(old self, margin)
 
+  for edit channel in @channels { channel.add_margin(margin, @coverage) }
   for edit site in @work { site = margins.widen_site(site, margin, @coverage) }
   @margin = margin
   self
+}
+
+fn AlignedChannel.add_margin(edit self, margin: Margin, coverage: Coverage) {
+  claim if changes.are_clear(old @changes, coverage) and doubts.are_clear(old @possible, coverage) {
+    @is_wider_than(old self, margin, coverage)
+  }
+
+  for edit change in @changes { change = margins.widen_change(change, margin, coverage) }
+  for edit possible in @possible {
+    possible.change = margins.widen_change(possible.change, margin, coverage)
+  }
 }
 
 // Fits the mapping, and flags where it could be off by more than the limit, or the default one.
@@ -269,10 +292,51 @@ pub proof fn design_is_ignored(
   }
 }
 
+// A margin only widens the ranges that the same call would give without one.
+pub proof fn margin_only_widens(earlier: Run, new: Run, anchors: [Anchor], options: Options) {
+  claim if align(earlier, new, anchors, options) returns wide
+      and align(earlier, new, anchors, Options { ..options, margin: 0 }) returns tight {
+    wide.is_wider_than(tight, options.margin)
+  }
+}
+
+// It's the same answer, entry for entry, but that each range has gained the margin.
+spec fn Alignment.is_wider_than(self, tight: Alignment, margin: Int) -> Bool {
+  @mapping == tight.mapping
+    and @coverage == tight.coverage
+    and @margin == margin
+    and margins.are_wider_sites(@work, tight.work, margin, tight.coverage)
+    and @channels.size == tight.channels.size
+    and every c in 0..@channels.size {
+      @channels[c].is_wider_than(tight.channels[c], margin, tight.coverage)
+    }
+}
+
+spec fn AlignedChannel.is_wider_than(
+  self,
+  tight: AlignedChannel,
+  margin: Int,
+  coverage: Coverage,
+) -> Bool {
+  @name == tight.name
+    and @rule == tight.rule
+    and @resampled == tight.resampled
+    and @unjudged == tight.unjudged
+    and margins.are_wider_changes(@changes, tight.changes, margin, coverage)
+    and margins.are_wider_possible(@possible, tight.possible, margin, coverage)
+}
+
 spec fn Options.asks_for(self, rule: Rule, name: Text) -> Bool {
   rule.threshold == (@thresholds.get(name) else @threshold)
     and rule.nominal == (@nominals.get(name) else rule.nominal)
     and rule.profile.sections == (@design.get(name)?.sections else [])
+}
+
+spec fn Alignment.is_true_to(self, earlier: Run, new: Run, forecast: Forecast?) -> Bool {
+  every channel in @channels {
+    is_faithful(channel, earlier, new, @mapping, @coverage)
+      and has_its_work(channel, @work, earlier, new, @mapping, @coverage, forecast)
+  }
 }
 
 // The answer is true to the two runs' channels that have its name.

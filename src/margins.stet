@@ -1,6 +1,9 @@
 // Widens the listed ranges, so that a crew has track to find a place on, and to run in and out on.
+part proofs/widened
+
 import ./changes { Change }
 import ./coverage { Coverage }
+import ./doubts { PossibleChange }
 import ./units { Millimeters }
 import ./work { Site }
 
@@ -8,12 +11,21 @@ import ./work { Site }
 pub type Margin = Int where 0 <= it <= 1_000_000
 
 pub fn widen_change(change: Change, margin: Margin, coverage: Coverage) -> Change {
+  claim if change.from <= change.peak.at <= change.to
+      and coverage.is_clear(change.from, change.to) {
+    is_wider_change(result, change, margin, coverage)
+  }
+
   (from, to) = widen(change.from, change.to, margin, coverage.room_around(change.peak.at))
   Change { ..change, from, to }
 }
 
 // Only a site that's marked as uncertain may touch an ambiguous stretch.
 pub fn widen_site(take site: Site, margin: Margin, coverage: Coverage) -> Site {
+  claim if work.are_honest([old site], coverage) {
+    is_wider_site(result, old site, margin, coverage)
+  }
+
   room = if site.peak.is_matched {
     coverage.room_around(site.peak.at)
   } else {
