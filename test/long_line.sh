@@ -77,3 +77,19 @@ awk -F, 'NR > 1 { rank = $2 == "due" ? $10 : -sqrt(($7 - $8) ^ 2); count[$2]++ }
   { last = rank }
   END { if (count["over"] < 50000 || count["due"] < 100) { print "strict: too few sites"; exit 1 } }' \
   strict/work.csv
+
+# The widest margin leaves that long list as it is but for its ranges, and none of its sites in
+# matched track then touches an ambiguous stretch.
+"$PROGRAM" align made/made_up_earlier.csv made/made_up_new.csv made/made_up_anchors.csv \
+  --design design.csv --days 60 --ahead 100000 --margin 1000 --out wide > /dev/null
+for table in mapping ambiguous resampled; do cmp strict/$table.csv wide/$table.csv; done
+for table in changes possible work; do
+  cut -d, -f1,2,5- strict/$table.csv > unranged.csv
+  cut -d, -f1,2,5- wide/$table.csv | cmp unranged.csv -
+done
+
+awk -F, 'FNR == 1 { next }
+  NR == FNR { from[NR] = $1; to[NR] = $2; next }
+  $11 == "matched" { for (i in from) if ($3 <= to[i] && from[i] <= $4) { print "wide: " $0; exit 1 } }
+  $5 > 4000 && $5 < 199000 && $4 - $3 < 1999.999 { print "wide: too short: " $0; exit 1 }' \
+  wide/ambiguous.csv wide/work.csv
