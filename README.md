@@ -49,6 +49,7 @@ The anchors file has a row for each landmark that both runs recorded, and needs 
 | `--design FILE` | | Sections with their own nominal and limit. It adds the work list |
 | `--days N` | | The days between the runs, from 1 to 100,000, to forecast by. It needs `--design` |
 | `--ahead DAYS` | N | How far to forecast, from 1 to 100,000. It needs `--days` |
+| `--margin METERS` | 0 | What each listed range gains at each end, from 0 to 1,000, with up to three decimals |
 | `--out FOLDER` | | Also write mapping.csv, resampled.csv, changes.csv, possible.csv, ambiguous.csv and, with a design, work.csv |
 
 Places are on the earlier run's odometer. The exit code is 0 if the runs were compared, whatever was
@@ -136,6 +137,24 @@ work.csv has the same order, and the columns
 - An empty list doesn't clear missing or held readings. What the new run didn't measure, or measured
   with a stuck sensor, may be over its limit.
 
+## The margin
+
+A crew only finds a place to within some meters, and a tamper needs track to run in and out on.
+`--margin` widens every change, possible change and site at each end, in the report and in `from_m`
+and `to_m` of changes.csv, possible.csv and work.csv. A wider range isn't the defect's own length,
+so the report then has a third line. The CSV files don't say that they have a margin.
+
+    Changes and sites include a margin of up to 10.000 m at each end.
+    ...
+      239.274 to 260.523 m: deterioration from -5.599 to -10.563 at 249.773 m
+
+Entries are found, joined, split and ranked before the margin is added. Their ranges may then
+overlap, and they stay separate, each with its own peak. A range never shrinks, but an end gains
+less than the margin where there's no room:
+- It isn't taken back past the earlier run's start, or on past its end.
+- It stops 1 mm short of an ambiguous stretch, since nothing is claimed or forecast there. So a crew
+  may need more run-in on that side. Only a site that's marked "(place uncertain)" doesn't stop.
+
 ## Limits
 
 - A lone landmark is taken for the same one in both runs. If a dip on smooth track is repaired and a
@@ -187,7 +206,8 @@ fn main() {
 
 For a work list, give `Options` a `design`, which maps a channel's name to its `Profile(sections)`
 (design.stet) or comes from `inputs.read_design`, and perhaps a `Forecast { days, ahead }`
-(work.stet). The sites are then in `alignment.work`.
+(work.stet). The sites are then in `alignment.work`. For a margin, give `Options` a `margin`, in
+millimeters. The ranges in the answer then include it, and `alignment.margin` says what it was.
 
 ## How it works
 
@@ -208,6 +228,7 @@ For a work list, give `Options` a `design`, which maps a channel's name to its `
    listed apart (doubts.stet).
 7. Each new reading is held against the section that has its place (design.stet). Those that are
    over or due are joined into sites and ranked (work.stet).
+8. Last, each listed range gains the margin, where there's room (margins.stet).
 
 On four cores, 1,000 km of two channels (4 million rows a run) takes about 6 s and 450 MB with an
 anchor every kilometer. Time grows with the square of the distance from an anchor: with only one,
@@ -235,7 +256,7 @@ Proved of the library's `align`, for every call that doesn't panic:
   change that's a deterioration, and never merely a possible one.
 - No reported change is an improvement whose peak is held. A possible one has the doubt `stuck` just
   if it's such an improvement.
-- Every reported change begins, peaks and ends at a reading that has changed.
+- Without its margin, every reported change begins, peaks and ends at a reading that has changed.
 - Every doubtful reading is part of a possible change. So a compared reading that's the threshold
   from the earlier run at its mapped place is in, or within 1 m of, something in one of the lists.
 - A channel's count of rows that weren't compared is exact, by the rules in NOTES.md. If it's 0,
@@ -246,10 +267,16 @@ Proved of the library's `align`, for every call that doesn't panic:
 - A design never alters the mapping, the ambiguous stretches or which readings have changed.
 - Every new reading that's over its limit is in a site of its channel that's over, wherever it lies.
   Every due reading is in a site of its channel.
-- Every site begins, peaks and ends at a reading that's over or due. Its peak's place, reading,
-  nominal, limit and days left are right, and it's uncertain just if the peak is outside matched track.
+- Without its margin, every site begins, peaks and ends at a reading that's over or due. Its peak's
+  place, reading, nominal, limit and days left are right, and it's uncertain just if the peak is
+  outside matched track.
 - A site that touches an ambiguous stretch is over, and is uncertain. So nothing is forecast there.
 - The sites are in order of their peaks' urgency, and then of their peaks' places.
+- A range with a margin takes in all of the range without one, and gains no more than the margin at
+  either end. It gains nothing beyond the earlier run's ends. It gains the whole margin unless one of
+  those is in the way, or an ambiguous stretch is and it isn't an uncertain site.
+- A margin never adds, drops or reorders an entry, or alters anything in it but its range. Nor does
+  it alter the mapping, the ambiguous stretches, the resampled run or the counts.
 
 Proved of a channel's design (design.stet): its sections are refused just if two overlap, and then
 two that do are named. A place goes to the section that takes it in, or that begins there if two do,
@@ -260,8 +287,8 @@ matched place's uncertainty takes in all the plausible offsets of some pin, plus
 that's allowed from there. Finding the pins is only tested.
 
 Proved of the step that makes a channel's lists (changes.stet): every possible change begins, peaks
-and ends at doubtful readings, or else at changed ones and has the doubt `stuck`. That `align` adds
-nothing to that list is only tested.
+and ends at doubtful readings, or else at changed ones and has the doubt `stuck`. That's before the
+margin, and that `align` adds nothing to that list is only tested.
 
 Proved of the step that decides where a change or a possible one ends (joining.stet): no two of its
 readings are the threshold larger than one between them.
