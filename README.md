@@ -236,62 +236,76 @@ anchor every kilometer. Time grows with the square of the distance from an ancho
 
 ## What's proved, and what's only tested
 
-Proved of the library's `align`, for every call that doesn't panic:
+The proofs are about the library's `align`, and hold for every call that doesn't panic. They have
+two gaps:
+- That the match is right is only tested. Each rule goes by where the mapping puts a reading. In an
+  ambiguous stretch that's a guess, so a reading may be held to the wrong section's limit, or to
+  none, and be left off the work list.
+- Readings are only compared in matched track, and how much is matched is only tested. So it isn't
+  proved that every defect that has grown is listed. New defects close together can themselves make
+  their track ambiguous.
+
+Proved of the match:
 - The mapping never reverses two points, in either direction, and its two directions agree.
-- It passes within the tolerance of every anchor. Between any two places it drifts less than 2 mm
-  more than is allowed, which is rounding, and between two knots less than 1 mm more.
-- If the drift and tolerance can't explain some pairs of anchors, it fails with exactly those pairs.
-  Otherwise it only fails for having no anchor or no shared channel, or for an option or a design
-  that names a channel that isn't shared.
+- It passes within the tolerance of every anchor, and never drifts more than you allow, but for less
+  than 2 mm of rounding.
+- If the drift and tolerance can't explain some pairs of anchors, `align` fails with exactly those
+  pairs. Otherwise it only fails for having no anchor or no shared channel, or for an option or a
+  design that names a channel that isn't shared.
 - Every place in the earlier run is in an ambiguous stretch, or else has an uncertainty within your
   limit. If you set none, that's 0.5 m for rows up to 250 mm apart and up to 0.5% of drift.
 - No change or possible change touches an ambiguous stretch, and the resampled run is empty there.
+
+Proved of the changes:
 - Every channel that both runs have is compared, by your threshold, and by your nominal and sections
   if you gave any.
-- A new reading in matched track is compared with the earlier ones within its uncertainty and the
-  next on each side, which is less than two spacings further, and with no others. It has changed if
-  none of those is missing, and it's the threshold above them all or below them all.
-- Every reading that has changed is part of a reported change, or of a possible one whose doubt is
-  `stuck`. If it's also the threshold further from the nominal than they all are, it's part of a
-  change that's a deterioration, and never merely a possible one.
-- No reported change is an improvement whose peak is held. A possible one has the doubt `stuck` just
-  if it's such an improvement.
-- Without its margin, every reported change begins, peaks and ends at a reading that has changed.
-- Every doubtful reading is part of a possible change. So a compared reading that's the threshold
+- A new reading in matched track is compared with just the earlier ones that could be the same
+  place: those within its uncertainty, and the next on each side. It has changed if none of those is
+  missing, and it's the threshold above them all or below them all.
+- Every reading that has changed is inside a change, or a possible one that's put down to a stuck
+  sensor. If it's also the threshold further from the nominal than all those earlier readings, it's
+  inside a deterioration, and never merely a possible one.
+- An improvement whose peak is a held reading is only ever a possible change. Those are put down to
+  a stuck sensor, and nothing else is.
+- Without its margin, every change begins, peaks and ends at a reading that has changed.
+- Every doubtful reading is inside a possible change. So a compared reading that's the threshold
   from the earlier run at its mapped place is in, or within 1 m of, something in one of the lists.
-- A channel's count of rows that weren't compared is exact, by the rules in NOTES.md. If it's 0,
-  every hole and every stretch of its empty cells, in either run, touches an ambiguous stretch. The
-  exception is where the new run's go past an end of the earlier run, and then they've cost no row
-  of matched track. If it's 0, the new run also comes within two of its spacings of every earlier
-  reading in matched track.
+
+Proved of missing readings:
+- A channel's count of rows that weren't compared is exact, by the rules in NOTES.md.
+- If that count is 0, each hole or stretch of its empty cells, in either run, touches an ambiguous
+  stretch. Or else it goes past an end of the earlier run, and has cost no row of matched track.
+- If it's 0, the new run also didn't start late or stop short of any earlier reading in matched
+  track by more than two of its own rows.
+
+Proved of the design and the work list:
 - A design never alters the mapping, the ambiguous stretches or which readings have changed.
-- Every new reading that's over its limit is in a site of its channel that's over, wherever it lies.
-  Every due reading is in a site of its channel.
-- Without its margin, every site begins, peaks and ends at a reading that's over or due. Its peak's
-  place, reading, nominal, limit and days left are right, and it's uncertain just if the peak is
-  outside matched track.
+- Every new reading that's over the limit at its mapped place is in a site of its channel that's
+  over, even outside matched track. Every due reading is in a site of its channel.
+- Without its margin, every site begins, peaks and ends at a reading that's over or due.
+- A site gives its peak's own reading and mapped place, the nominal and limit there, and the right
+  days left. It's uncertain just if that place is outside matched track.
 - A site that touches an ambiguous stretch is over, and is uncertain. So nothing is forecast there.
 - The sites are in order of their peaks' urgency, and then of their peaks' places.
+
+Proved of the margin:
 - A range with a margin takes in all of the range without one, and gains no more than the margin at
-  either end. It gains nothing beyond the earlier run's ends. It gains the whole margin unless one of
-  those is in the way, or an ambiguous stretch is and it isn't an uncertain site.
+  either end.
+- Each end gains the whole margin, unless it first meets an end of the earlier run or an ambiguous
+  stretch, where it stops. An uncertain site only stops at the run's ends.
 - A margin never adds, drops or reorders an entry, or alters anything in it but its range. Nor does
   it alter the mapping, the ambiguous stretches, the resampled run or the counts.
 
-Proved of a channel's design (design.stet): its sections are refused just if two overlap, and then
-two that do are named. A place goes to the section that takes it in, or that begins there if two do,
-and its nominal is on that section's line, to the nearest millionth.
-
-Proved of the step that decides what's matched (confidence.stet), whatever pins it's given: each
-matched place's uncertainty takes in all the plausible offsets of some pin, plus twice the drift
-that's allowed from there. Finding the pins is only tested.
-
-Proved of the step that makes a channel's lists (changes.stet): every possible change begins, peaks
-and ends at doubtful readings, or else at changed ones and has the doubt `stuck`. That's before the
-margin, and that `align` adds nothing to that list is only tested.
-
-Proved of the step that decides where a change or a possible one ends (joining.stet): no two of its
-readings are the threshold larger than one between them.
+These are proved of one step each. That the rest of the program keeps to them is only tested.
+- A channel's sections are refused just if two overlap, and then two that do are named. A place goes
+  to the section that takes it in, or that begins there if two do. Its nominal is on that section's
+  line, to the nearest millionth (design.stet).
+- Track is only matched on the strength of a pin. Its uncertainty covers all of that pin's plausible
+  offsets, plus twice the drift that's allowed from there (confidence.stet).
+- Without its margin, every possible change begins, peaks and ends at doubtful readings, or else at
+  changed ones that are put down to a stuck sensor (changes.stet).
+- No change or possible change has two peaks: among the readings that it's made of, no two have
+  moved the threshold further than one between them (joining.stet).
 
 Checked on every call, which panics otherwise: matched spans are in order and inside the earlier
 run, and no uncertainty is negative.
@@ -299,10 +313,9 @@ run, and no uncertainty is negative.
 Only tested:
 - That the match is right, that the true offset is within the uncertainty, and that flat, repetitive
   and missing stretches are flagged while ordinary track isn't. Flagging everything would keep every
-  proof, and what's proved of changes is only true of the real track where the match is right.
-  These are statistical. They were tuned and tested on made-up track, and never on a real car's
-  data. On 100,000 ordinary made-up lines, the error was always within the uncertainty. It was at
-  most 158 mm at a run's ends, and 103 mm from 25 m in. A strong ripple with waves shorter than
+  proof. These are statistical. They were tuned and tested on made-up track, and never on a real
+  car's data. On 100,000 ordinary made-up lines, the error was always within the uncertainty. It was
+  at most 158 mm at a run's ends, and 103 mm from 25 m in. A strong ripple with waves shorter than
   about three rows can still be matched at the wrong repeat, or be off by more than the uncertainty.
 - The cause that's given for a stretch, which is statistical too.
 - That `align` doesn't panic.
