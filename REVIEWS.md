@@ -1,5 +1,101 @@
 # Reviews
 
+## 2027-01-07, of commit 954a1fb
+
+This looked where the review below didn't, chiefly at channels that disagree and at an odometer that
+errs and recovers. The folder `d` is from `railalign demo --out d`.
+
+### Bug 1: a column that repeats overrules a good channel
+
+**It hides a grown defect.** The input is the demo's level, with no drift, and a twist channel that
+has the same 1.5 m ripple in both runs, from 150 to 350 m:
+
+    railalign demo --true-drift 0 --out z
+    ripple() {
+      cut -d, -f1,2 z/made_up_$1.csv | awk -F, -v offset=$2 '{ x = $1 - offset
+        print $0 "," (NR == 1 ? "twist" : x > 150 && x < 350 ? sin(x * 6.2832 / 1.5) : 0) }' > $1.csv
+    }
+    ripple earlier 0; ripple new 12.34
+    railalign align earlier.csv new.csv z/made_up_anchors.csv
+
+The right answer has level's deterioration from -5.599 to -10.767 at 250 m, as it does without the
+twist column. Level leaves just one match there, and twist agrees with it. SPEC.md and rule 6 say
+that a grown defect must still show, unless several matches are plausible.
+
+The program says "140.000 to 370.000 m: the signals repeat", and doesn't list it. With the ripple all
+along, 80 m is matched where 2,380 m was, and all three changes are lost. With gauge as a second
+good channel, they're all found.
+
+**It also gives a wrong match, with no warning,** if the repeats come from the car and not the track.
+Here the logger adds a frame counter:
+
+    for run in earlier new; do
+      cut -d, -f1,2 d/made_up_$run.csv | awk '{ print $0 "," (NR == 1 ? "frame" : NR % 16) }' > $run.csv
+    done
+    railalign align earlier.csv new.csv d/made_up_anchors.csv --threshold-for frame=100 --out o
+
+The right answer has no change at 450 m, where the dip is 12 mm deep in both runs (rule 7). That track
+is either matched at its true place, or flagged.
+
+The program lists an "improvement from -10.332 to -2.536" and a "deterioration from -2.704 to -10.421"
+there. resampled.csv calls 450 m matched to within 0.177 m, but it's off by 0.95 m. The real changes
+at 1750 and 2600 m are lost. With gauge too, only 280 m is matched, and no change is listed.
+
+A channel with a 2.9 m wave from an out-of-round wheel, 0.8 mm high, does the same. On 21 of 24
+made-up lines, matched track was off by more than its uncertainty, and 5 had false changes.
+
+### Bug 2: a slip that's soon made up gives false changes in mid-run
+
+The new run's odometer gains 2 m at 455 m, and loses it again 20 m later, as when a wheel spins and
+then slides, or a fix corrects it. The track is the demo's, with both channels:
+
+    awk -F, -v OFS=, '{ level[NR] = $2; gauge[NR] = $3 }
+      $1 > 455 && $1 < 475 { $2 = level[NR - 8]; $3 = gauge[NR - 8] } 1' d/made_up_new.csv > new.csv
+    printf 'channel,from_m,to_m,start,end,limit\nlevel,0,3000,0,0,15\n' > design.csv
+    railalign align d/made_up_earlier.csv new.csv d/made_up_anchors.csv --design design.csv --days 60
+
+**The right answer** has no change and no site near 450 m, since that dip hasn't changed. Rule 7 and
+README.md only allow a slip to give false changes in a run's first or last 20 m. README.md says that
+a wheel slip shows as "no match within the allowed drift".
+
+**The program** flags nothing there. It lists an "improvement from -7.878 to 0.077" and a
+"deterioration from 0.111 to -11.486". That dip then heads the work list, as due in 18 days, above
+the two that have really grown. With `--out`, it's matched to within 0.446 m, though it's off by 2 m.
+
+On made-up lines with a slip of 1 m and an old dip in the slipped track, there were false changes on
+100 of 100 if it was made up after 10 or 20 m, on 91 after 30 m, and on none after 50 m.
+
+### More on the bug in the review below
+
+One new dip is enough, if it's near a stretch that's already ambiguous. In the demo's level alone, a
+new dip of 8 mm at 2180 m moves the start of "readings are missing" from 2190 to 2160 m, and isn't
+listed. A new dip 20 m before an 8 m dropout went unlisted on 24 of 40 one-channel lines.
+
+### For the owner to decide
+
+- A design that misses the track gives "Work list: 0 sites" and no warning. With `level,0,3,0,0,8`,
+  in kilometers by mistake, the demo's three sites vanish. Nothing says how much track has no limit.
+- Every column that both runs have steers the match, and no option leaves one out (see bug 1).
+- One reading with an extra digit undoes the rule on flickers. Flat track that flickered by 0.1 was
+  never matched. With one reading of 0.01 in each run, parts were matched on 53 of 100 lines, up to
+  3 m off. No false change came of it.
+- Where the design steps, matched track can be held to the wrong section too. A true step in gauge
+  gave a false site that wasn't marked uncertain, on 1 of 40 lines.
+- A logger's `-9999` for no reading is believed, as in "improvement from -9999 to 1.221".
+- If anchors contradict each other, an earlier answer's files stay in `--out`. The exit code is 1.
+
+### Tried, with no bug found
+
+- Up to 20 more channels of noise or unrelated waves, a curve's cant, and columns of time or
+  kilometers. Track with only waves of 3 to 25 m, both alike and unrelated.
+- About 1,200 lines with one slip of 0.3 to 2 m beside an old dip. None had a false change, though
+  up to 17 in 100 were off by more than the uncertainty.
+- Runs with different spacings, rows 1 mm apart, and a true drift at or just over the limit.
+- 1,500 drawn calls with extreme distances, readings, designs and options. None panicked or took 30 s.
+- Headers with commas in files that use semicolons or tabs, trailing commas, stray quotes, repeated
+  options, swapped runs, one run given twice, and two commands writing to one `--out` at once.
+- README.md's steps for copying the library into another project, and its example.
+
 ## 2027-01-07, of commit 87763c2
 
 ### Bug: two new defects close together hide each other
