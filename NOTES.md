@@ -1,10 +1,7 @@
 # Notes
 
 ## Open questions about the spec
-- May a margin run into an ambiguous stretch? The ticket for `--margin` only names the earlier run's
-  ends, but rules 5 and 11 keep changes, possible changes and forecasts out of those stretches. So
-  for now there's no room there, and a crew gets less run-in on that side. A site that's over in
-  matched track stops there too, so that a site that touches one is still always marked uncertain.
+None.
 
 ## Rules that must always hold
 1. Two points never swap places: what comes first along the track in one run never comes second in
@@ -105,7 +102,8 @@
 - A held reading can be over or due, like any other.
 - The margin of a change, a possible change or a site in matched track stops 1 mm short of an
   ambiguous stretch, since a stretch includes its ends. It doesn't go on beyond the stretch, and what
-  it loses at one end isn't added at the other.
+  it loses at one end isn't added at the other. That holds for a site that's over, too, so a site
+  that touches a stretch is always marked uncertain.
 - An uncertain site's margin only stops at the earlier run's ends. An end of a site that's already
   past one stays where it is, and its other end still gains the margin.
 - A margin is judged by its value, like the other lengths, so `1.5000` is taken as 1.5.
