@@ -1,9 +1,8 @@
 import ./aligner { Alignment, Options }
 import ./anchors { Limits }
 import ./design { Section }
-import ./helpers { Piece, only_rows, twist_survey }
+import ./helpers { Piece, altered, only_rows, twist_survey }
 import ./made_up { Defect, Patch, PatchKind, Scenario, Survey }
-import ./runs { Channel }
 
 const short = Scenario { length: 400_000, anchor_spacing: 400_000 }
 
@@ -21,18 +20,6 @@ fn all_possible(alignment: Alignment) -> List<Change> {
 
 fn dip(at: Int, width: Int, earlier_depth: F64, new_depth: F64) -> Defect {
   Defect { at, width, earlier_depth, new_depth }
-}
-
-// The run with one channel's readings passed through a function of the position.
-fn altered(run: Run, channel: Int, alter: fn(Int, Reading) -> Reading?) -> Run {
-  var channels = copy run.channels
-  for row, position in run.positions {
-    if channels[channel].readings[row] is some(reading) {
-      channels[channel].readings[row] = alter(position, reading)
-    }
-  }
-
-  Run(run.positions, channels)
 }
 
 test nearest_if_changed {

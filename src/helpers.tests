@@ -17,6 +17,18 @@ pub fn only_rows(run: Run, keep: fn(Int) -> Bool) -> Run {
   Run(rows.map(row => run.positions[row]), channels)
 }
 
+// The run with one channel's readings passed through a function of the position.
+pub fn altered(run: Run, channel: Int, alter: fn(Int, Reading) -> Reading?) -> Run {
+  var channels = copy run.channels
+  for row, position in run.positions {
+    if channels[channel].readings[row] is some(reading) {
+      channels[channel].readings[row] = alter(position, reading)
+    }
+  }
+
+  Run(run.positions, channels)
+}
+
 pub type Pass = earlier | new
 
 // How a car records the track that it didn't measure.
@@ -53,6 +65,14 @@ pub fn with_columns(run: Run, names: [Str]) -> Run {
   } else {
     Channel { name, readings: List.filled(run.positions.size, none) }
   }))
+}
+
+pub fn level_only(survey: Survey) -> Survey {
+  Survey {
+    ..survey,
+    earlier: with_columns(survey.earlier, ["level"]),
+    new: with_columns(survey.new, ["level"]),
+  }
 }
 
 // Wherever the track counts as matched, the true place is within the stated uncertainty.

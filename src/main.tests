@@ -924,3 +924,93 @@ test "a margin that's out of range, too fine or not a number is refused" with sc
     }
   })
 }
+
+fn demo_survey() -> Survey { demo.scenario(1, 3_000_000, 3000).survey() }
+
+// Aligns the runs by a design with these sections, if there are any, and gives `check` the report.
+// The tables go in out/.
+fn with_report(survey: Survey, sections: [Str], options: Str, check: fn(Str)) {
+  scenarios.run(main, autostart: false, () => {
+    write_file("a.csv", inputs.run_text(survey.earlier))
+    write_file("b.csv", inputs.run_text(survey.new))
+    write_file("posts.csv", inputs.anchors_text(survey.anchors))
+    write_design("design.csv", sections)
+    design = if sections.is_empty() { "" } else { "--design design.csv " }
+    result = run_command("align a.csv b.csv posts.csv {design}--out out {options}".trim())
+    expect result.exit_code == 0
+    check(result.stdout)
+  })
+}
+
+fn rows_of(path: Str) -> List<List<Text>> {
+  lines_of(path)[1..].map(line => line.split(',').map(cell => "{cell}"))
+}
+
+fn number(cell: Str) -> F64 { cell.to_float() else panic("{cell} isn't a number") }
+
+// The channel has just these entries in the table: each one's kind or state, and a place in meters
+// that its peak is within 1.5 m of.
+fn expect_listed(path: Str, channel: Str, entries: [(Str, Int)]) {
+  rows = rows_of(path).filter(row => row[0] == channel)
+  expect rows.map(row => row[1]) == entries.map(entry => "{entry.0}")
+  for i, row in rows { expect (number(row[4]) - F64(entries[i].1)).abs() <= 1.5 }
+}
+
+// Level has the demo's three changes, and deteriorations at these places between its last two.
+fn expect_three_changes(more: [Int] = []) {
+  var changes: List<(Str, Int)> = [("deterioration", 250), ("deterioration", 1750)]
+  for at in more { changes.push(("deterioration", at)) }
+  changes.push(("improvement", 2600))
+  expect_listed("out/changes.csv", "level", changes)
+}
+
+fn is_ambiguous(from: Int, to: Int) -> Bool {
+  rows_of("out/ambiguous.csv").any(row => number(row[0]) <= F64(from) and F64(to) <= number(row[1]))
+}
+
+// Adds the amount to a channel of the new run, for 2 m from each of these places in meters.
+fn with_steps(survey: Survey, channel: Int, starts: [Int], amount: Amount) -> Survey {
+  new = helpers.altered(survey.new, channel, (at, reading) => {
+    is_inside = starts.any(start => start * 1000 < at < (start + 2) * 1000)
+    if is_inside { reading + amount } else { reading }
+  })
+
+  Survey { ..survey, new }
+}
+
+test "two new dips 30 m apart are both listed, and both due" with scenarios {
+  survey = with_steps(helpers.level_only(demo_survey()), 0, [1904, 1934], -6.0)
+  with_report(survey, ["level,0,3000,0,0,10"], "--days 60", _ => {
+    expect_three_changes([1890, 1920])
+    expect_listed("out/work.csv", "level", [
+      ("over", 450),
+      ("over", 250),
+      ("due", 1750),
+      ("due", 1890),
+      ("due", 1920),
+    ])
+
+    days = rows_of("out/work.csv")[3..].map(row => number(row[9]))
+    expect (days[0] - 25.0).abs() <= 2.0 and (days[1] - 30.0).abs() <= 2.0
+  })
+}
+
+test "two new defects are listed though every channel has them" with scenarios {
+  survey = with_steps(with_steps(demo_survey(), 0, [1904, 1934], -6.0), 1, [1904, 1934], 4.0)
+  with_report(survey, [], "", _ => {
+    expect_three_changes([1890, 1920])
+    expect_listed("out/changes.csv", "gauge", [("deterioration", 1890), ("deterioration", 1920)])
+  })
+}
+
+test "four new dips at rail joints are all listed" with scenarios {
+  survey = with_steps(helpers.level_only(demo_survey()), 0, [1904, 1922, 1940, 1958], -6.0)
+  with_report(survey, [], "", _ => expect_three_changes([1890, 1908, 1926, 1944]))
+}
+
+test "a new dip 20 m before a dropout is listed" with scenarios {
+  with_report(with_steps(helpers.level_only(demo_survey()), 0, [2194], -8.0), [], "", _ => {
+    expect_three_changes([2180])
+    expect is_ambiguous(2200, 2300)
+  })
+}
