@@ -1,3 +1,4 @@
+import random
 import ./aligner { Alignment, Options }
 import ./anchors { Limits }
 import ./design { Section }
@@ -249,4 +250,29 @@ test "a sensor that sticks, at any value, reports no repair" (
 
   expect all_changes(aligned(Survey { ..survey, new }))
     .all(change => change.peak.kind() == :deterioration)
+}
+
+// Up to five short dips, 12 to 30 m apart, each of which is new or has been repaired.
+fn drawn_group(edit rng: random.Rng, first: Int) -> List<Defect> {
+  var at = first
+  List.filled_by(rng.between(1, 5), _ => {
+    (width, depth) = (rng.between(1500, 4000), F64(rng.between(8, 20)))
+    defect = if rng.below(4) == 0 { dip(at, width, depth, 0.0) } else { dip(at, width, 0.0, depth) }
+    at += rng.between(12_000, 30_000)
+    defect
+  })
+}
+
+// The seeds are fixed, since this is statistical. README.md says how often it fails on others.
+test "a few short defects don't cost track its match, wherever they are, and each is listed" {
+  seed = each(0..60)
+  var rng = random.new(seed)
+  defects = drawn_group(edit rng, rng.between(2000, 70_000))
+  scenario = Scenario { seed, length: 200_000, anchor_spacing: 200_000, defects }
+  alignment = aligned(helpers.level_only(scenario.survey()))
+  expect alignment.coverage.ambiguous == []
+  expect helpers.is_honest(alignment, at => scenario.true_new(at))
+  for defect in defects {
+    expect all_changes(alignment).any(change => (change.peak.at - defect.at).abs() <= 1500)
+  }
 }
