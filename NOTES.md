@@ -75,6 +75,8 @@ None.
 - In a close call, such as a flat patch of 50 to 130 m with a dropout in it, the cause leans toward
   missing. If a dropout takes a flat stretch's one landmark, the stretch is missing if most of it
   would have matched, and otherwise flat.
+- Track keeps its match if the ordinary bumps between its defects still fit, whatever became of the
+  defects themselves.
 - Matching uses waves shorter than about a cell, so a signal with only long waves counts as flat.
 - A deterioration has moved by the threshold, and ends up no nearer the nominal at its mapped place.
   Outside a design's sections that's one number, so there a dip in a curve's cant is called an

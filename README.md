@@ -157,6 +157,9 @@ less than the margin where there's no room:
 
 ## Limits
 
+- Track keeps its match if the ordinary bumps between its defects still fit. That takes about half of
+  it: a dip of up to 4 m in every 10 m. Longer or closer defects, or a few on track that's hardly
+  rougher than the sensor's noise, can still be "no match", and then they aren't listed.
 - A lone landmark is taken for the same one in both runs. If a dip on smooth track is repaired and a
   like one forms within the anchors' reach, they're matched, and no change is listed.
 - Anchors alone never match flat track, even exact ones, so a new defect there is in an ambiguous
@@ -215,7 +218,8 @@ millimeters. The ranges in the answer then include it, and `alignment.margin` sa
 2. Each 10 m cell's short waves, with 20 m more on each side, are correlated with the new run at
    every offset in the corridor. A cell is pinned if one offset fits far better than chance and no
    separate one comes close, even in a part of that window (shapes.stet, matching.stet). Cells are
-   longer if rows are over 250 mm apart.
+   longer if rows are over 250 mm apart. One that doesn't fit is tried again, by the bumps between
+   its defects (background.stet).
 3. The mapping is fitted through the longest chain of pins that agree, less any few that another pin
    disputes (chain.stet, mapping.stet).
 4. The confidence measure is an uncertainty in meters: how far the plausible offsets reach from the
@@ -242,8 +246,8 @@ two gaps:
   ambiguous stretch that's a guess, so a reading may be held to the wrong section's limit, or to
   none, and be left off the work list.
 - Readings are only compared in matched track, and how much is matched is only tested. So it isn't
-  proved that every defect that has grown is listed. New defects close together can themselves make
-  their track ambiguous.
+  proved that every defect that has grown is listed. New defects that leave too little track
+  unchanged can themselves make it ambiguous.
 
 Proved of the match:
 - The mapping never reverses two points, in either direction, and its two directions agree.

@@ -273,6 +273,10 @@ test "a few short defects don't cost track its match, wherever they are, and eac
   expect alignment.coverage.ambiguous == []
   expect helpers.is_honest(alignment, at => scenario.true_new(at))
   for defect in defects {
-    expect all_changes(alignment).any(change => (change.peak.at - defect.at).abs() <= 1500)
+    // The repair of a narrow dip may only be possible.
+    possible = if defect.new_depth == 0.0 { all_possible(alignment) } else { [] }
+    expect (all_changes(alignment) + possible).any(
+      change => (change.peak.at - defect.at).abs() <= 1500
+    )
   }
 }

@@ -4,6 +4,7 @@
 import math
 import parallel
 import ./anchors { Corridor, Offsets }
+import ./background { Background }
 import ./runs { Run }
 import ./shapes { Grid, Target, cell_at, steps_per_cell, ticks_per_step }
 import ./units { Millimeters, Position }
@@ -102,6 +103,8 @@ const no_shifts = Shifts { low: 0, high: -1 }
 
 fn Shifts.has(self, shift: Int) -> Bool { @low <= shift <= @high }
 
+fn Shifts.size(self) -> Size { @high - @low + 1 }
+
 fn Search.offset_of(self, shift: Int) -> Millimeters {
   @new.start() - @earlier.start() + shift * @grid.tick
 }
@@ -134,25 +137,56 @@ fn Search.block(self, first: Int) -> List<Cell> {
   // A stray row far from any anchor has a vast corridor, and nothing to search it with.
   is_blank = earlier_shapes.all(shape => shape.all(value => value == 0.0))
   searched = if is_blank { no_shifts } else { @searched_shifts(first, allowed) }
-  rows = @score_rows(padded_first, padded_count, earlier_shapes, searched)
-  has_waves = List.filled_by(padded_count, i => {
-    earlier_shapes.any(shape => shapes.has_waves(cell_at(shape, i * steps_per_cell)))
-  })
+  var rows = @score_rows(padded_first, padded_count, earlier_shapes, searched)
+  var cells = List.filled_by(count, i => @cell(first + i, allowed[i], rows))
 
-  List.filled_by(count, i => {
-    window = Window {
-      rows: rows.totals[i..i + cells_per_window],
-      strongest: rows.strongest[i..i + cells_per_window],
-      has_waves: has_waves[i..i + cells_per_window],
-      allowed: Shifts {
-        low: max(allowed[i].low, searched.low) - searched.low,
-        high: min(allowed[i].high, searched.high) - searched.low,
-      },
-    }
+  // It takes more than a few defects to leave a whole block with no pin, so that's not worth the
+  // time.
+  if count == cells_per_block and cells.all(cell => cell.pin() is none) { return cells }
 
-    at = @middle_of(first + i)
-    Cell { at, finding: @finding_for(at, window, searched.low) }
-  })
+  is_spoiled = List.filled_by(count, i => @may_be_spoiled(cells, i, rows))
+  is_wanted =
+    List.filled_by(padded_count, i => near(is_spoiled, i - neighbors, neighbors).has(true))
+  @raise_by_backgrounds(edit rows, is_wanted)
+  for i in 0..count {
+    if not is_spoiled[i] { continue }
+    again = @cell(first + i, allowed[i], rows)
+    pin = again.pin() else continue
+    if cells[i].pin() is some(before) and before.looseness() <= pin.looseness() { continue }
+    cells[i] = again
+  }
+
+  cells
+}
+
+// A few defects can take most of a window's evidence. Then its cell isn't pinned, or is pinned too
+// loosely to bridge the one beside it, though the track has waves.
+fn Search.may_be_spoiled(self, cells: [Cell], i: Int, rows: Rows) -> Bool {
+  is_wavy = rows.has_waves[i..i + cells_per_window].count(has_waves => has_waves) > neighbors
+  match cells[i].finding {
+    :pinned(pin) => is_wavy
+      and pin.looseness() > @grid.step()
+      and near(cells, i, 1).any(cell => cell.pin() is none)
+    :flat => is_wavy
+    :repetitive => false
+    :mismatch => true
+  }
+}
+
+fn Search.cell(self, cell: Int, allowed: Shifts, rows: Rows) -> Cell {
+  (from, to) = (cell - neighbors - rows.first, cell + neighbors + 1 - rows.first)
+  window = Window {
+    rows: rows.totals[from..to],
+    strongest: rows.strongest[from..to],
+    has_waves: rows.has_waves[from..to],
+    allowed: Shifts {
+      low: max(allowed.low, rows.searched.low) - rows.searched.low,
+      high: min(allowed.high, rows.searched.high) - rows.searched.low,
+    },
+  }
+
+  at = @middle_of(cell)
+  Cell { at, finding: @finding_for(at, window, rows.searched.low) }
 }
 
 // A row of scores for each cell, and the part of a row that the anchors allow for the middle cell.
@@ -172,9 +206,21 @@ fn Search.searched_shifts(self, first: Int, allowed: [Shifts]) -> Shifts {
   }
 }
 
-// For each cell, its score at each shift: added up over the channels, and in the one that fits
-// best.
-data Rows { totals: List<List<F64>>, strongest: List<List<F64>> }
+// For each cell from `first` on, its score at each of the searched shifts: added up over the
+// channels, and in the one that fits best.
+data Rows {
+  first: Int,
+  searched: Shifts,
+  totals: List<List<F64>>,
+  strongest: List<List<F64>>,
+  has_waves: List<Bool>,
+}
+
+// The first step of the new run that the cells are slid along, and how many steps that takes.
+fn Rows.target_steps(self) -> (Int, Size) {
+  first = @first * steps_per_cell + @searched.low / ticks_per_step
+  (first, @totals.size * steps_per_cell + @searched.size() / ticks_per_step)
+}
 
 fn Search.score_rows(
   self,
@@ -183,26 +229,55 @@ fn Search.score_rows(
   earlier_shapes: [List<F64>],
   searched: Shifts,
 ) -> Rows {
-  width = searched.high - searched.low + 1
-  zeros = List.filled(width, 0.0)
-  var rows = Rows { totals: List.filled(count, zeros), strongest: List.filled(count, zeros) }
-  if width == 0 { return rows }
+  zeros = List.filled(searched.size(), 0.0)
+  var rows = Rows {
+    first,
+    searched,
+    totals: List.filled(count, zeros),
+    strongest: List.filled(count, zeros),
+    has_waves: List.filled(count, false),
+  }
 
-  target_start = first * steps_per_cell + searched.low / ticks_per_step
-  target_steps = count * steps_per_cell + width / ticks_per_step
+  (target_start, target_steps) = rows.target_steps()
   for c, channel in @channels {
     target = Target(shapes.shape(@new, channel.new, @grid, target_start, target_steps))
     for i in 0..count {
       cell = cell_at(earlier_shapes[c], i * steps_per_cell)
       if not shapes.has_shape(cell) { continue }
-      var scores = List.filled(width, 0.0)
+      var scores = copy zeros
       target.add_scores(cell, i * steps_per_cell, edit scores)
       add_to(edit rows.totals[i], scores)
       raise_to(edit rows.strongest[i], scores)
+      if shapes.has_waves(cell) { rows.has_waves[i] = true }
     }
   }
 
   rows
+}
+
+// Gives each wanted cell its background's score, at the shifts where that's the higher.
+fn Search.raise_by_backgrounds(self, edit rows: Rows, is_wanted: [Bool]) {
+  if not is_wanted.has(true) { return }
+
+  (first_step, steps) = (rows.first * steps_per_cell, is_wanted.size * steps_per_cell)
+  (target_start, target_steps) = rows.target_steps()
+  earlier =
+    @channels.map(pair => background.slopes(@earlier, pair.earlier, @grid, first_step, steps))
+  new = @channels.map(
+    pair => background.slopes(@new, pair.new, @grid, target_start, target_steps + 1)
+  )
+  for i in 0..is_wanted.size {
+    if not is_wanted[i] { continue }
+    var total = List.filled(rows.searched.size(), 0.0)
+    for c in 0..@channels.size {
+      cell = Background.of(cell_at(earlier[c], i * steps_per_cell)) else continue
+      scores = cell.scores(new[c][i * steps_per_cell..], total.size / ticks_per_step)
+      add_to(edit total, scores)
+      raise_to(edit rows.strongest[i], scores)
+    }
+
+    raise_to(edit rows.totals[i], total)
+  }
 }
 
 // For each shift of the middle cell, the best total of the window's cells, where the shift may
@@ -370,12 +445,14 @@ fn Search.finding_for(self, at: Position, window: Window, first_shift: Int) -> F
   }
 
   pin = Pin { at, offset, plausible }
-  if pin.uncertainty(offset) > @max_uncertainty { :flat } else { :pinned(pin) }
+  if pin.looseness() > @max_uncertainty { :flat } else { :pinned(pin) }
 }
 
 // How far this offset could be from the true one.
 pub fn Pin.uncertainty(self, offset: Millimeters) -> Millimeters {
   max(offset - @plausible.low, @plausible.high - offset)
 }
+
+fn Pin.looseness(self) -> Millimeters { @uncertainty(@offset) }
 
 fn mean(scores: [F64]) -> F64 { math.sum(scores) / F64(scores.size) }

@@ -42,14 +42,28 @@ pub fn Grid.cell(self) -> Millimeters { @step() * steps_per_cell }
 // slope, so a sensor's bias or a curve doesn't affect it. It's 0 where readings are missing, and
 // its unit is the channel's resolution.
 pub fn shape(run: Run, channel: Int, grid: Grid, first: Int, count: Size) -> List<F64> {
-  border = trend_steps + 1
-  samples = List.filled_by(count + 2 * border, i => {
+  around = samples(run, channel, grid, first, count, border: trend_steps + 1)
+  rough = List.filled_by(count + 2, i => without_trend(around[i..i + 2 * trend_steps + 1]))
+  smoothed(rough, F64(max(run.resolutions[channel].units, 1)))
+}
+
+// The samples at `count` steps from step `first`, with `border` more on each side.
+pub fn samples(
+  run: Run,
+  channel: Int,
+  grid: Grid,
+  first: Int,
+  count: Size,
+  border: Size,
+) -> List<Int?> {
+  List.filled_by(count + 2 * border, i => {
     sample(run, channel, run.start() + (first - border + i) * grid.step(), grid.step())
   })
+}
 
-  rough = List.filled_by(count + 2, i => without_trend(samples[i..i + 2 * trend_steps + 1]))
-  unit = F64(max(run.resolutions[channel].units, 1))
-  List.filled_by(count, i => (rough[i] + 2.0 * rough[i + 1] + rough[i + 2]) / (4.0 * unit))
+// Each value but the first and last, blended with its neighbors, and in this unit.
+pub fn smoothed(rough: [F64], unit: F64) -> List<F64> {
+  List.filled_by(rough.size - 2, i => (rough[i] + 2.0 * rough[i + 1] + rough[i + 2]) / (4.0 * unit))
 }
 
 // The mean reading over one step, in millionths. These are whole numbers, so that a level or
@@ -70,11 +84,11 @@ fn sample(run: Run, channel: Int, center: Millimeters, step: Millimeters) -> Int
 
 // How far the middle sample is above those around it. They're taken in pairs, one from each side,
 // so that a slope still cancels out next to a hole.
-fn without_trend(samples: [Int?]) -> F64 {
-  middle = samples[trend_steps] else return 0.0
+fn without_trend(around: [Int?]) -> F64 {
+  middle = around[trend_steps] else return 0.0
   var total = 0, pairs = 0
   for away in 1..=trend_steps {
-    if samples[trend_steps - away] is some(left) and samples[trend_steps + away] is some(right) {
+    if around[trend_steps - away] is some(left) and around[trend_steps + away] is some(right) {
       total += 2 * middle - left - right
       pairs += 1
     }
@@ -119,7 +133,7 @@ pub fn Target.new(take shape: List<F64>) -> Target {
 pub fn Target.add_scores(self, cell: [F64], first: Int, edit scores: [F64]) {
   require cell.size == steps_per_cell, scores.size % ticks_per_step == 0
 
-  cell_energy = max(dot(cell, cell), rounding_energy)
+  cell_energy = dot(cell, cell)
   var next_product = dot(cell, cell_at(@shape, first))
   for step in 0..scores.size / ticks_per_step {
     at = first + step
@@ -132,12 +146,19 @@ pub fn Target.add_scores(self, cell: [F64], first: Int, edit scores: [F64]) {
       if blended <= 0.0 { continue }
       energy =
         near * near * @energy[at] + 2.0 * near * far * @overlap[at] + far * far * @energy[at + 1]
-
-      // Rounding can leave a blend that cancels out with less energy than its product implies.
-      fit = blended * blended / max(cell_energy * max(energy, rounding_energy), blended * blended)
-      scores[step * ticks_per_step + tick] -= (1.0 - greatest_fit * min(fit, @fit_limit[at])).ln()
+      scores[step * ticks_per_step + tick] += score_of(blended, cell_energy, energy, @fit_limit[at])
     }
   }
+}
+
+// The score of two pieces, given their product and each one's product with itself.
+pub fn score_of(product: F64, one_energy: F64, other_energy: F64, fit_limit: F64 = 1.0) -> F64 {
+  if product <= 0.0 { return 0.0 }
+  energies = max(one_energy, rounding_energy) * max(other_energy, rounding_energy)
+
+  // Rounding can leave a blend that cancels out with less energy than its product implies.
+  fit = product * product / max(energies, product * product)
+  -(1.0 - greatest_fit * min(fit, fit_limit)).ln()
 }
 
 pub fn cell_at(shape: [F64], first: Int) -> [F64] { shape[first..first + steps_per_cell] }

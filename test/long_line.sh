@@ -47,10 +47,10 @@ if grep -m 3 '^level,improvement' faulty/changes.csv; then echo "faulty: false r
 [ "$(grep -c '^level,improvement,.*,stuck$' faulty/possible.csv)" -gt 1000 ] ||
   { echo "faulty: the lost bumps aren't listed"; exit 1; }
 
-# With only gauge to match by, 11 of the 195 defects make their own stretch ambiguous.
+# With only gauge to match by, all 195 defects are named. One smooth stretch is too flat for it.
 named=$(awk -F, '$1 == "gauge" && $9 > 12' faulty/changes.csv | wc -l)
 flagged=$(awk -F, 'NR > 1 && $1 > 5000' faulty/ambiguous.csv | wc -l)
-[ "$named" -eq 184 ] && [ "$flagged" -eq 11 ] ||
+[ "$named" -eq 195 ] && [ "$flagged" -eq 1 ] ||
   { echo "faulty: $named defects are named, and $flagged flagged"; exit 1; }
 
 # A design of 200,000 sections, in reverse order. With limits of 5, the four dips are listed, and
