@@ -115,6 +115,19 @@ pub fn with_channel(run: Run, name: Str, pieces: [Piece]) -> Run {
   Run(run.positions, run.channels + [Channel { name, readings }])
 }
 
+// Adds a channel to both runs. `signal` is given the run, a row and that row's distance.
+pub fn with_signal(survey: Survey, name: Str, signal: fn(Pass, Int, Int) -> F64) -> Survey {
+  both = [(Pass.earlier, survey.earlier), (Pass.new, survey.new)].map(((pass, run)) => {
+    readings = List.filled_by(run.positions.size, row => {
+      units.reading_from_float(signal(pass, row, run.positions[row]))
+    })
+
+    Run(run.positions, run.channels + [Channel { name, readings }])
+  })
+
+  Survey { ..survey, earlier: both[0], new: both[1] }
+}
+
 // Pieces of a few rows, in whole numbers so that ties are common, on either side of the start of an
 // ambiguous stretch at 70 m. A few are empty.
 pub fn drawn_pieces(edit rng: random.Rng) -> List<Piece> {

@@ -1,4 +1,5 @@
 // These tests run the real main on a simulated machine.
+import math { tau }
 import server/scenarios { CommandResult, read_file, run_command, write_file }
 import ./helpers { Dropout, Piece }
 import ./made_up { Defect, Patch, Scenario }
@@ -1012,5 +1013,36 @@ test "a new dip 20 m before a dropout is listed" with scenarios {
   with_report(with_steps(helpers.level_only(demo_survey()), 0, [2194], -8.0), [], "", _ => {
     expect_three_changes([2180])
     expect is_ambiguous(2200, 2300)
+  })
+}
+
+test "a ripple in twist doesn't hide a grown dip in level" with scenarios {
+  (from, to) = each((150_000, 350_000), (-1000, 3_001_000))
+  level = helpers.level_only(demo.scenario(1, 3_000_000, 0).survey())
+  survey = helpers.with_signal(level, "twist", (pass, _, at) => {
+    place = if pass == :new { at - 12_340 } else { at }
+    if from < place < to { (tau * F64(place) / 1500.0).sin() } else { 0.0 }
+  })
+
+  with_report(survey, [], "", _ => {
+    expect_three_changes()
+    expect_listed("out/changes.csv", "twist", [])
+  })
+}
+
+test "a frame counter neither moves the match, nor makes one of its own" with scenarios {
+  sensors = if each(false, true) { demo_survey() } else { helpers.level_only(demo_survey()) }
+
+  // The first row is on line 2.
+  survey = helpers.with_signal(sensors, "frame", (_, row, _) => F64((row + 2) % 16))
+  with_report(survey, [], "--threshold-for frame=100", _ => {
+    expect_three_changes()
+    expect [700, 1350, 2250].all(at => is_ambiguous(at, at))
+    truth = demo.scenario(1, 3_000_000, 3000)
+    for i, row in rows_of("out/resampled.csv") {
+      if row[2] == "matched" {
+        expect (number(row[1]) - F64(truth.true_new(i * 250)) / 1000.0).abs() <= number(row[3])
+      }
+    }
   })
 }
