@@ -1,3 +1,5 @@
+import math { tau }
+import random
 import ./coverage { Cause }
 import ./helpers { Dropout, Pass, Recording, is_honest, only_rows, with_columns, with_dropout }
 import ./made_up { Patch, PatchKind, Scenario, Survey }
@@ -568,4 +570,65 @@ test "a new run that starts late or stops short is mentioned, unless it's by two
   new = only_rows(whole.new, row => if is_late { row >= lost } else { row < size - lost })
   end = if is_late { whole.earlier.start() } else { whole.earlier.end() }
   expect is_mentioned(align(whole.earlier, new, whole.anchors), end, end) == (lost > 2)
+}
+
+// What repeats in a column. Only a ripple is in step with the track.
+type Repeater = ripple | wheel | counter
+
+// Adds a column that repeats, with a drawn period, height and phase.
+fn with_repeater(scenario: Scenario, survey: Survey, repeater: Repeater) -> Survey {
+  var rng = random.new(scenario.seed)
+  (wavelength, height) = (F64(rng.between(750, 4000)), 0.3 + 3.0 * rng.float())
+  (period, lag) = (rng.between(4, 100), rng.below(100))
+  helpers.with_signal(survey, "extra", (pass, row, at) => {
+    count = if pass == :new { row + lag } else { row }
+    place = if pass == :new { at - (scenario.true_new(at) - at) } else { at }
+    match repeater {
+      :ripple => height * (tau * F64(place) / wavelength).sin() + 0.1 * rng.normal()
+      :wheel => height * (tau * F64(count * 250) / wavelength).sin() + 0.1 * rng.normal()
+      :counter => F64(count % period)
+    }
+  })
+}
+
+// The seeds are fixed, since this is statistical.
+test "level is matched and flagged the same, whatever column repeats beside it" {
+  (seed, repeater, kind) = (each(0..6), each(Repeater.all), each(PatchKind.all))
+  scenario = Scenario {
+    ..in_step,
+    seed,
+    patches: [Patch { from: 150_000, to: 350_000, kind }],
+    defects: [
+      made_up.Defect { at: 50_000, width: 4000, earlier_depth: 6.0, new_depth: 11.0 },
+      made_up.Defect { at: 100_000, width: 3000, earlier_depth: 12.0, new_depth: 12.0 },
+    ],
+  }
+
+  survey = with_repeater(scenario, helpers.level_only(scenario.survey()), repeater)
+  alignment = align(survey.earlier, survey.new, survey.anchors, Options {
+    limits: Limits { anchor_tolerance: 3000 },
+  })
+
+  expect is_honest(alignment, at => scenario.true_new(at))
+  [stretch] = alignment.coverage.ambiguous else panic("there's one stretch")
+  expect 125_000 <= stretch.from <= 185_000 and 315_000 <= stretch.to <= 375_000
+  expect stretch.cause == if kind == :flat { :repetitive } else { cause_of(kind) }
+  [change] =
+    alignment.channels[0].changes.filter(each => each.to < 150_000) else panic("there's one change")
+  expect change.peak.kind() == :deterioration and change.from <= 50_000 <= change.to
+}
+
+test "a lone dip on smooth track is still a landmark, whatever column repeats beside it" {
+  scenario = Scenario {
+    ..in_step,
+    seed: each(0..4),
+    patches: [Patch { from: -10_000, to: 410_000, kind: :flat }],
+    defects: [made_up.Defect { at: 205_000, width: 3000, earlier_depth: 5.0, new_depth: 10.0 }],
+  }
+
+  survey = with_repeater(scenario, helpers.level_only(scenario.survey()), each(Repeater.all))
+  alignment = align(survey.earlier, survey.new, survey.anchors)
+  expect is_honest(alignment, at => scenario.true_new(at))
+  expect alignment.coverage.matched.all(span => 180_000 <= span.from and span.to <= 230_000)
+  expect alignment.channels[0].changes.map(change => change.peak.kind()) == [:deterioration]
 }
