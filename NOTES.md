@@ -11,7 +11,8 @@ None.
 3. If two of my anchors can't both be right, I'm told which two. Anchors that can all be right are
    never refused.
 4. Where flat, repetitive or missing signals leave several plausible matches, the stretch is
-   flagged as ambiguous.
+   flagged as ambiguous. Where one channel leaves just one, a channel that repeats doesn't spoil it
+   or move it.
 5. No change, or possible change, ever touches an ambiguous stretch.
 6. A defect that has really grown still shows after alignment, however narrow it is. A compared
    reading that differs by the threshold from the earlier run at its mapped place is in, or within
@@ -46,8 +47,8 @@ None.
   aligned.
 - Beyond its outermost knots the mapping keeps its offset. In an ambiguous stretch it's a guess.
 - A flat, repetitive or reshaped stretch that's short enough for the drift to leave one match (about
-  50 m by default) isn't ambiguous. Nor is repetitive track so near an anchor that only one repeat
-  fits. A longer repetitive stretch is flagged: its repeats aren't counted through. So is one where
+  50 m by default) isn't ambiguous. Nor is track that repeats in every channel, so near an anchor that
+  each leaves just one match, and the same one. A longer repetitive stretch is flagged: its repeats aren't counted through. So is one where
   more than five cells don't match, however little drift is allowed.
 - A hole that takes most of a cell from every channel is flagged as missing, with about a cell on
   each side. Rows that are lost to a smaller hole, or in one channel, are counted as not compared.
@@ -61,6 +62,8 @@ None.
   not compared, if they're more than two of the new run's spacings beyond it.
 - A repetitive stretch is flagged with about a cell on each side. Up to five cells that fit in one
   place aren't trusted if they're beside repeats, or if another cell's match contradicts them.
+- Track that repeats in one channel and is flat in the others is called repetitive. If the others
+  have lost their readings, it's called missing.
 - A signal that only flickers by its least step, as a rounded reading does, counts as flat.
 - A held stretch is measured on the new run's odometer, and may run on into an ambiguous stretch.
   It's judged after splitting, part by part. A changed reading that's put down to a stuck sensor

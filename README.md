@@ -160,6 +160,12 @@ less than the margin where there's no room:
 - Track keeps its match if the ordinary bumps between its defects still fit. That takes about half of
   it: a dip of up to 4 m in every 10 m. Longer or closer defects, or a few on track that's hardly
   rougher than the sensor's noise, can still be "no match", and then they aren't listed.
+- A channel is left out of the match where it repeats, since that may come from the car, as a frame
+  counter does. It's still compared. It repeats if it has much the same shape every 6 m or less, or
+  the very same every 64 m or less. If the other channels are flat or missing there, the track is
+  ambiguous, even beside an anchor.
+- Where every channel repeats, or the only one does, the track is matched just if the anchors leave
+  each channel one repeat, and they agree. That match is wrong if all the repeats come from the car.
 - A lone landmark is taken for the same one in both runs. If a dip on smooth track is repaired and a
   like one forms within the anchors' reach, they're matched, and no change is listed.
 - Anchors alone never match flat track, even exact ones, so a new defect there is in an ambiguous
@@ -219,7 +225,7 @@ millimeters. The ranges in the answer then include it, and `alignment.margin` sa
    every offset in the corridor. A cell is pinned if one offset fits far better than chance and no
    separate one comes close, even in a part of that window (shapes.stet, matching.stet). Cells are
    longer if rows are over 250 mm apart. One that doesn't fit is tried again, by the bumps between
-   its defects (background.stet).
+   its defects (background.stet). A channel is left out where it repeats (repeats.stet).
 3. The mapping is fitted through the longest chain of pins that agree, less any few that another pin
    disputes (chain.stet, mapping.stet).
 4. The confidence measure is an uncertainty in meters: how far the plausible offsets reach from the

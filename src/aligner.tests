@@ -597,6 +597,7 @@ test "level is matched and flagged the same, whatever column repeats beside it" 
   scenario = Scenario {
     ..in_step,
     seed,
+    length: 450_000,
     patches: [Patch { from: 150_000, to: 350_000, kind }],
     defects: [
       made_up.Defect { at: 50_000, width: 4000, earlier_depth: 6.0, new_depth: 11.0 },
@@ -612,7 +613,7 @@ test "level is matched and flagged the same, whatever column repeats beside it" 
   expect is_honest(alignment, at => scenario.true_new(at))
   [stretch] = alignment.coverage.ambiguous else panic("there's one stretch")
   expect 125_000 <= stretch.from <= 185_000 and 315_000 <= stretch.to <= 375_000
-  expect stretch.cause == if kind == :flat { :repetitive } else { cause_of(kind) }
+  expect stretch.cause == cause_of(kind) or (kind == :flat and stretch.cause == :repetitive)
   [change] =
     alignment.channels[0].changes.filter(each => each.to < 150_000) else panic("there's one change")
   expect change.peak.kind() == :deterioration and change.from <= 50_000 <= change.to

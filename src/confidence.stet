@@ -188,7 +188,7 @@ fn Evidence.cause_between(
 
 fn Evidence.cause_of(self, cell: Cell) -> Cause {
   if @lacks_readings(cell) { return :missing }
-  match cell.finding {
+  match cell.appearance() {
     :flat => :flat
     :repetitive => :repetitive
     :mismatch => :mismatch

@@ -49,7 +49,7 @@ pub fn real_causes(
     (first, end) = (causes.size, causes.size + group.size)
     if group[0] {
       beside = [first - 2, first - 1, end, end + 1].filter(i => is_in_doubt.get(i) == false)
-      sides = beside.map(i => cells[i].finding)
+      sides = beside.map(i => cells[i].appearance())
       for cause in causes_in_doubt(losses[first..end], sides) { causes.push(cause) }
     } else {
       causes.grow_to(end, none)
@@ -82,7 +82,8 @@ fn loss_in(cell: Cell, search: Search, channels: [ChannelPair], mapping: Mapping
   (from, to) = (cell.at - half, min(cell.at + half, search.earlier.end()))
   (new_from, new_to) = (mapping.to_new(from), mapping.to_new(to))
 
-  pairs = channels.map(pair => Pieces {
+  // A channel that repeats here can't make up for one that was lost.
+  pairs = channels.filter(pair => not cell.repeating.has(pair)).map(pair => Pieces {
     earlier: Piece { run: search.earlier, channel: pair.earlier, from, to },
     new: Piece { run: search.new, channel: pair.new, from: new_from, to: new_to },
   })

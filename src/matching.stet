@@ -5,6 +5,7 @@ import math
 import parallel
 import ./anchors { Corridor, Offsets }
 import ./background { Background }
+import ./repeats
 import ./runs { Run }
 import ./shapes { Grid, Target, cell_at, steps_per_cell, ticks_per_step }
 import ./units { Millimeters, Position }
@@ -57,7 +58,13 @@ pub type Finding =
   | repetitive  // separate offsets fit about equally well
   | mismatch    // there's shape, but nothing that the anchors allow fits it
 
-pub data Cell { at: Position, finding: Finding }
+// A channel that repeats in a cell is left out of the finding, unless every channel does.
+pub data Cell { at: Position, finding: Finding, repeating: List<ChannelPair> }
+
+// The finding as a person would put it: track isn't flat if a channel that was left out repeats.
+pub fn Cell.appearance(self) -> Finding {
+  if @finding is :flat and not @repeating.is_empty() { :repetitive } else { @finding }
+}
 
 pub fn Cell.pin(self) -> Pin? {
   if @finding is :pinned(pin) { pin } else { none }
@@ -130,7 +137,8 @@ fn Search.block(self, first: Int) -> List<Cell> {
 
   // The windows at the block's ends reach into the blocks beside it.
   (padded_first, padded_count) = (first - neighbors, count + 2 * neighbors)
-  (first_step, steps) = (padded_first * steps_per_cell, padded_count * steps_per_cell)
+  first_step = padded_first * steps_per_cell - repeats.reach
+  steps = padded_count * steps_per_cell + 2 * repeats.reach
   earlier_shapes =
     @channels.map(pair => shapes.shape(@earlier, pair.earlier, @grid, first_step, steps))
 
@@ -139,24 +147,46 @@ fn Search.block(self, first: Int) -> List<Cell> {
   searched = if is_blank { no_shifts } else { @searched_shifts(first, allowed) }
   var rows = @score_rows(padded_first, padded_count, earlier_shapes, searched)
   var cells = List.filled_by(count, i => @cell(first + i, allowed[i], rows))
+  @retry_without_defects(edit cells, allowed, edit rows)
 
+  // Where every channel repeats, none is any better than the others.
+  all_repeat = cells.map(cell => cell.repeating.size == @channels.size)
+  if all_repeat.has(true) {
+    alone = @channels.map(pair => Search { ..self, channels: [pair] }.block(first))
+    for i in 0..count {
+      if all_repeat[i] {
+        cells[i].finding = agreed_finding(alone.map(found => found[i]))
+      }
+    }
+  }
+
+  cells
+}
+
+// Takes what each channel found by itself. They all have to leave one match, and the same one.
+fn agreed_finding(cells: [Cell]) -> Finding {
+  pins = cells.filter_map(cell => cell.pin())
+  tightest = pins.min_by(pin => (pin.looseness(), pin.offset)) else return :repetitive
+  agreeing = pins.count(pin => pin.plausible.low <= tightest.offset <= pin.plausible.high)
+  if agreeing == cells.size { :pinned(tightest) } else { :repetitive }
+}
+
+fn Search.retry_without_defects(self, edit cells: [Cell], allowed: [Shifts], edit rows: Rows) {
   // It takes more than a few defects to leave a whole block with no pin, so that's not worth the
   // time.
-  if count == cells_per_block and cells.all(cell => cell.pin() is none) { return cells }
+  if cells.size == cells_per_block and cells.all(cell => cell.pin() is none) { return }
 
-  is_spoiled = List.filled_by(count, i => @may_be_spoiled(cells, i, rows))
+  is_spoiled = List.filled_by(cells.size, i => @may_be_spoiled(cells, i, rows))
   is_wanted =
-    List.filled_by(padded_count, i => near(is_spoiled, i - neighbors, neighbors).has(true))
+    List.filled_by(rows.totals.size, i => near(is_spoiled, i - neighbors, neighbors).has(true))
   @raise_by_backgrounds(edit rows, is_wanted)
-  for i in 0..count {
+  for i in 0..cells.size {
     if not is_spoiled[i] { continue }
-    again = @cell(first + i, allowed[i], rows)
+    again = @cell(rows.first + neighbors + i, allowed[i], rows)
     pin = again.pin() else continue
     if cells[i].pin() is some(before) and before.looseness() <= pin.looseness() { continue }
     cells[i] = again
   }
-
-  cells
 }
 
 // A few defects can take most of a window's evidence. Then its cell isn't pinned, or is pinned too
@@ -186,7 +216,11 @@ fn Search.cell(self, cell: Int, allowed: Shifts, rows: Rows) -> Cell {
   }
 
   at = @middle_of(cell)
-  Cell { at, finding: @finding_for(at, window, rows.searched.low) }
+  Cell {
+    at,
+    finding: @finding_for(at, window, rows.searched.low),
+    repeating: rows.repeating[cell - rows.first],
+  }
 }
 
 // A row of scores for each cell, and the part of a row that the anchors allow for the middle cell.
@@ -207,13 +241,14 @@ fn Search.searched_shifts(self, first: Int, allowed: [Shifts]) -> Shifts {
 }
 
 // For each cell from `first` on, its score at each of the searched shifts: added up over the
-// channels, and in the one that fits best.
+// channels, and in the one that fits best. The channels that repeat in it are left out.
 data Rows {
   first: Int,
   searched: Shifts,
   totals: List<List<F64>>,
   strongest: List<List<F64>>,
   has_waves: List<Bool>,
+  repeating: List<List<ChannelPair>>,
 }
 
 // The first step of the new run that the cells are slid along, and how many steps that takes.
@@ -222,6 +257,7 @@ fn Rows.target_steps(self) -> (Int, Size) {
   (first, @totals.size * steps_per_cell + @searched.size() / ticks_per_step)
 }
 
+// The earlier run's shapes begin `repeats.reach` steps before the first cell.
 fn Search.score_rows(
   self,
   first: Int,
@@ -236,19 +272,40 @@ fn Search.score_rows(
     totals: List.filled(count, zeros),
     strongest: List.filled(count, zeros),
     has_waves: List.filled(count, false),
+    repeating: List.filled(count, []),
   }
 
   (target_start, target_steps) = rows.target_steps()
   for c, channel in @channels {
     target = Target(shapes.shape(@new, channel.new, @grid, target_start, target_steps))
+    earlier = Target(earlier_shapes[c])
+    starts = List.filled_by(count, i => repeats.reach + i * steps_per_cell)
+    scores = List.filled_by(count, i => {
+      cell = earlier.cell(starts[i])
+      if not shapes.has_shape(cell) { return none }
+      var row = copy zeros
+      target.add_scores(cell, i * steps_per_cell, edit row)
+      some(row)
+    })
+
+    is_repeated = List.filled_by(count, i => {
+      @channels.size > 1
+        and scores[i] is some(row)
+        and repeats.is_repeated(earlier, starts[i], row.max() else 0.0)
+    })
+
     for i in 0..count {
-      cell = cell_at(earlier_shapes[c], i * steps_per_cell)
-      if not shapes.has_shape(cell) { continue }
-      var scores = copy zeros
-      target.add_scores(cell, i * steps_per_cell, edit scores)
-      add_to(edit rows.totals[i], scores)
-      raise_to(edit rows.strongest[i], scores)
-      if shapes.has_waves(cell) { rows.has_waves[i] = true }
+      row = scores[i] else continue
+
+      // The cell where repeats begin or end, as at a hole or the run's start, is like no other.
+      if near(is_repeated, i, 1).has(true) {
+        rows.repeating[i].push(channel)
+        continue
+      }
+
+      add_to(edit rows.totals[i], row)
+      raise_to(edit rows.strongest[i], row)
+      if shapes.has_waves(earlier.cell(starts[i])) { rows.has_waves[i] = true }
     }
   }
 
@@ -269,7 +326,8 @@ fn Search.raise_by_backgrounds(self, edit rows: Rows, is_wanted: [Bool]) {
   for i in 0..is_wanted.size {
     if not is_wanted[i] { continue }
     var total = List.filled(rows.searched.size(), 0.0)
-    for c in 0..@channels.size {
+    for c, channel in @channels {
+      if rows.repeating[i].has(channel) { continue }
       cell = Background.of(cell_at(earlier[c], i * steps_per_cell)) else continue
       scores = cell.scores(new[c][i * steps_per_cell..], total.size / ticks_per_step)
       add_to(edit total, scores)

@@ -105,7 +105,7 @@ pub fn has_waves(cell: [F64]) -> Bool {
   has_shape(cell) and dot(cell[2..], cell[..cell.size - 2]) > 0.4 * dot(cell, cell)
 }
 
-// A piece of the new run's shape, made ready for many cells to be slid along it.
+// A piece of a run's shape, made ready for many cells to be slid along it.
 pub type Target {
   shape: List<F64>,
   energy: List<F64>,   // of the cell that starts at each step
@@ -160,5 +160,17 @@ pub fn score_of(product: F64, one_energy: F64, other_energy: F64, fit_limit: F64
   fit = product * product / max(energies, product * product)
   -(1.0 - greatest_fit * min(fit, fit_limit)).ln()
 }
+
+// The squared correlation that has this score.
+pub fn fit_for(score: F64) -> F64 { (1.0 - (-score).exp()) / greatest_fit }
+
+// The squared correlation of the cells at two steps of this shape, with the correlation's sign.
+pub fn Target.fit_between(self, one: Int, other: Int) -> F64 {
+  product = dot(@cell(one), @cell(other))
+  energies = max(@energy[one], rounding_energy) * max(@energy[other], rounding_energy)
+  product * product.abs() / energies
+}
+
+pub fn Target.cell(self, first: Int) -> [F64] { cell_at(@shape, first) }
 
 pub fn cell_at(shape: [F64], first: Int) -> [F64] { shape[first..first + steps_per_cell] }
