@@ -29,6 +29,16 @@ pub fn altered(run: Run, channel: Int, alter: fn(Int, Reading) -> Reading?) -> R
   Run(run.positions, channels)
 }
 
+// Each row between the two distances has the readings of the row that's `rows` before it.
+pub fn with_slip(run: Run, from: Millimeters, to: Millimeters, rows: Int) -> Run {
+  Run(run.positions, run.channels.map(channel => Channel {
+    ..channel,
+    readings: List.filled_by(run.positions.size, row => {
+      channel.readings[if from < run.positions[row] < to { row - rows } else { row }]
+    }),
+  }))
+}
+
 pub type Pass = earlier | new
 
 // How a car records the track that it didn't measure.

@@ -1046,3 +1046,14 @@ test "a frame counter neither moves the match, nor makes one of its own" with sc
     }
   })
 }
+
+test "a slip that's made up 20 m later is flagged, and its old dip isn't due" with scenarios {
+  var survey = demo_survey()
+  survey.new = helpers.with_slip(survey.new, 455_000, 475_000, each(8, 4))
+  with_report(survey, ["level,0,3000,0,0,15"], "--days 60", report => {
+    expect is_ambiguous(445, 455)
+    expect report.count("no match within the allowed drift") == 1
+    expect_three_changes()
+    expect_listed("out/work.csv", "level", [("due", 1750), ("due", 250)])
+  })
+}
