@@ -280,3 +280,37 @@ test "a few short defects don't cost track its match, wherever they are, and eac
     )
   }
 }
+
+// The seeds are fixed, since this is statistical. README.md says how often it fails on others.
+test "track that has slipped for 15 m or more gives no change, and isn't matched out of place" {
+  seed = each(0..80)
+  var rng = random.new(seed)
+  (from, length) = (rng.between(60_000, 80_000), rng.between(15_000, 50_000))
+  rows = rng.between(3, 12) * if rng.below(2) == 0 { 1 } else { -1 }
+  depth = F64(rng.below(3) * 6)
+  defects: List<Defect> = [dip(from + rng.below(length), 3000, depth, depth)]
+  scenario = Scenario { seed, length: 200_000, anchor_spacing: 200_000, defects }
+  var survey = if rng.below(2) == 0 {
+    scenario.survey()
+  } else {
+    helpers.level_only(scenario.survey())
+  }
+
+  (new_from, new_to) = (scenario.true_new(from), scenario.true_new(from + length))
+  survey.new = helpers.with_slip(survey.new, new_from, new_to, rows)
+
+  alignment = aligned(survey)
+  expect all_changes(alignment) == []
+  [stretch] = alignment.coverage.ambiguous else panic("there's one stretch")
+  expect stretch.cause == :mismatch
+  expect from - 30_000 <= stretch.from <= from
+    and from + length <= stretch.to <= from + length + 30_000
+}
+
+test "a dip that's repaired as a like one forms beside it isn't taken for a slip" {
+  (seed, apart) = (each(1..4), each(2000, -3500, 6000))
+  defects: List<Defect> = [dip(200_000, 3000, 10.0, 0.0), dip(200_000 + apart, 3000, 0.0, 10.0)]
+  alignment = aligned(Scenario { ..short, seed, defects }.survey())
+  expect alignment.coverage.ambiguous == []
+  expect is_deterioration_near(alignment, 200_000 + apart)
+}
