@@ -19,8 +19,10 @@ None.
    1 m of, a change or a possible change. One that has clearly grown by the threshold is in a
    deterioration, never merely a possible one.
 7. A defect that hasn't changed isn't reported as a change just because the two runs are slightly
-   out of line. It may be a possible change. But a slip in a run's first or last 20 m, waves shorter
-   than about three rows, and an old defect narrower than the spacing can give false changes.
+   out of line. It may be a possible change. Track that plainly fits somewhere else than where the
+   mapping puts it is ambiguous. But a slip that's too short to show that, or in a run's first or last
+   20 m, can give false changes. So can waves shorter than about three rows, and an old defect
+   narrower than the spacing.
 8. A hole in either run, in track that the earlier run spans, is never passed over in silence: it's
    in an ambiguous stretch, or it's counted as not compared. Nor is track that the new run stopped
    short of.
@@ -50,6 +52,8 @@ None.
   50 m by default) isn't ambiguous. Nor is track that repeats in every channel, so near an anchor that
   each leaves just one match, and the same one. A longer repetitive stretch is flagged: its repeats aren't counted through. So is one where
   more than five cells don't match, however little drift is allowed.
+- Track that fits somewhere else is flagged with about a cell on each side, as no match. A slip that
+  lasts over 25 m may be called flat or repetitive instead.
 - A hole that takes most of a cell from every channel is flagged as missing, with about a cell on
   each side. Rows that are lost to a smaller hole, or in one channel, are counted as not compared.
 - A hole in the new run counts as the rows that would fill it: its length over the run's median

@@ -170,7 +170,10 @@ less than the margin where there's no room:
   like one forms within the anchors' reach, they're matched, and no change is listed.
 - Anchors alone never match flat track, even exact ones, so a new defect there is in an ambiguous
   stretch.
-- Three things can give false changes: a wheel slip in a run's first or last 20 m, waves shorter
+- A wheel slip that's soon made up is flagged if 10 m of track, with the bumps between its defects,
+  plainly fits up to 10 m from its mapped place. So it has to last for 10 to 15 m. A shorter one, or
+  one on smooth track, can't be told from a defect that has moved, and is listed as changes.
+- Three more things can give false changes: a wheel slip in a run's first or last 20 m, waves shorter
   than about three rows, and an old defect that's narrower than the spacing of the rows.
 - A stretch's cause is an estimate. About 1 in 100 short flat patches with a dropout in them is
   called flat, though it would just have matched.
@@ -230,6 +233,7 @@ millimeters. The ranges in the answer then include it, and `alignment.margin` sa
    disputes (chain.stet, mapping.stet).
 4. The confidence measure is an uncertainty in meters: how far the plausible offsets reach from the
    mapping, plus what the drift allows between pins. Too much is ambiguous (confidence.stet).
+   So is track that plainly fits somewhere else (slips.stet).
    The cause allows for what the cells in and beside a dropout would have shown (dropouts.stet).
 5. Each of the new run's own readings is compared with all the earlier ones that could be the same
    place. So slight misalignment isn't a change, and resampling can't blunt a spike (changes.stet).

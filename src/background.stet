@@ -86,13 +86,29 @@ pub fn Background.scores(self, target: [F64], steps: Size) -> List<F64> {
 // How well the cell fits this many ticks along the new run's slopes, on the scale of a shape's
 // score. It's a correlation in which a defect in either run has next to no weight.
 pub fn Background.score(self, target: [F64], ticks: Int) -> F64 {
+  new = @slopes_at(target, ticks) else return 0.0
+  @weighted_score(new, @weights(new))
+}
+
+// The same, but every slope counts alike.
+pub fn Background.score_with_defects(self, target: [F64], ticks: Int) -> F64 {
+  new = @slopes_at(target, ticks) else return 0.0
+  @weighted_score(new, [1.0; steps_per_cell])
+}
+
+pub fn Background.has_waves(self) -> Bool { shapes.has_waves(@slopes) }
+
+// A cell of the new run's slopes, measured from this one's ramp, or none if it has a hole.
+fn Background.slopes_at(self, target: [F64], ticks: Int) -> Slopes? {
   (step, far) = (ticks / ticks_per_step, F64(ticks % ticks_per_step) / F64(ticks_per_step))
   (here, next) = (cell_at(target, step), cell_at(target, step + 1))
-  if has_hole(here) { return 0.0 }
+  if has_hole(here) { return none }
   var new: Slopes = [0.0; steps_per_cell]
   for i in 0..steps_per_cell { new[i] = here[i] + far * (next[i] - here[i]) - @ramp }
+  new
+}
 
-  weights = @weights(new)
+fn Background.weighted_score(self, new: Slopes, weights: Slopes) -> F64 {
   var weighted_own = copy weights, weighted_new = copy weights
   for i in 0..steps_per_cell {
     weighted_own[i] *= @slopes[i]

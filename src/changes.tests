@@ -302,9 +302,13 @@ test "track that has slipped for 15 m or more gives no change, and isn't matched
   alignment = aligned(survey)
   expect all_changes(alignment) == []
   [stretch] = alignment.coverage.ambiguous else panic("there's one stretch")
-  expect stretch.cause == :mismatch
-  expect from - 30_000 <= stretch.from <= from
-    and from + length <= stretch.to <= from + length + 30_000
+  expect stretch.from <= from and from + length <= stretch.to
+
+  // A longer slip has pins of its own. They can put those beside it in dispute, and it can seem
+  // flat or repetitive.
+  if length <= 25_000 {
+    expect stretch.cause == :mismatch and stretch.to - stretch.from <= length + 50_000
+  }
 }
 
 test "a dip that's repaired as a like one forms beside it isn't taken for a slip" {

@@ -5,6 +5,7 @@ import ./coverage { Cause, Coverage, Span }
 import ./dropouts
 import ./mapping { Mapping }
 import ./matching { Cell, Pin, Search }
+import ./slips
 import ./units { Millimeters, Position }
 
 // A cell is probed at this many places to see whether it has readings.
@@ -30,9 +31,12 @@ pub fn assess(search: Search, cells: [Cell], pins: [Pin], mapping: Mapping) -> C
   evidence = Evidence { search, cells, mapping }
   fixes = pins.filter_map(pin => evidence.fix_at(pin))
   measured = evidence.trusted_spans(fixes).filter(span => evidence.has_readings(span))
-  matched = evidence.without_loose_ends(measured)
+  misplaced = slips.find(search, cells, mapping, measured)
+  slipped = measured.filter(span => evidence.has_slipped(span, misplaced))
+  matched =
+    evidence.without_loose_ends(measured.filter(span => not evidence.has_slipped(span, misplaced)))
 
-  real_causes = evidence.real_causes(fixes, matched)
+  real_causes = evidence.real_causes(fixes, matched, slipped)
   Coverage(
     search.earlier.start(),
     search.earlier.end(),
@@ -128,6 +132,14 @@ fn Evidence.has_readings(self, span: Span) -> Bool {
   has_every_cell and not cells.any(cell => @lacks_readings(cell))
 }
 
+// Whether the span overlaps a cell's length of track that fits somewhere else. Then the odometer
+// has broken the allowed drift, and the span's uncertainty means nothing.
+fn Evidence.has_slipped(self, span: Span, misplaced: [Millimeters]) -> Bool {
+  half = @search.grid.cell() / 2
+  misplaced.get(misplaced.partition_point(at => at + half <= span.from)) is some(at)
+    and at - half < span.to
+}
+
 // A cell can be pinned though a wheel slipped partway through it. So where matched track meets an
 // ambiguous stretch, the whole of the last pin's cell is given up.
 fn Evidence.without_loose_ends(self, spans: [Span]) -> List<Span> {
@@ -151,10 +163,10 @@ fn Evidence.without_loose_ends(self, spans: [Span]) -> List<Span> {
   kept
 }
 
-// For each cell, its real cause, or none if no dropout has hidden that. A dropout costs more track
-// than its own cells. So the spans are worked out again with a good fix for each pin that it
-// spoiled, and all the track that would then be matched is put down to missing readings.
-fn Evidence.real_causes(self, fixes: [Fix], matched: [Span]) -> List<Cause?> {
+// For each cell, its real cause, or none if no dropout or slip has hidden that. A dropout costs
+// more track than its own cells. So the spans are worked out again with a good fix for each pin
+// that it spoiled, and all the track that would then be matched is put down to missing readings.
+fn Evidence.real_causes(self, fixes: [Fix], matched: [Span], slipped: [Span]) -> List<Cause?> {
   var causes = dropouts.real_causes(@search, @cells, @mapping, matched), hoped_for = copy fixes
   for i, cell in @cells {
     if causes[i] == :missing {
@@ -165,6 +177,7 @@ fn Evidence.real_causes(self, fixes: [Fix], matched: [Span]) -> List<Cause?> {
   matchable = @without_loose_ends(@trusted_spans(hoped_for))
   for i, cell in @cells {
     if coverage.covers(matchable, cell.at) { causes[i] = :missing }
+    if coverage.covers(slipped, cell.at) { causes[i] = :mismatch }
   }
 
   causes

@@ -57,10 +57,13 @@ pub spec fn are_apart(stretches: [Stretch]) -> Bool {
   }
 }
 
-// Whether one of the spans, which are in order, includes this place.
-pub fn covers(spans: [Span], at: Millimeters) -> Bool {
-  spans.get(spans.partition_point(span => span.to < at)) is some(span) and span.from <= at
+// The first of the spans, which are in order, that includes this place.
+pub fn span_at(spans: [Span], at: Millimeters) -> Span? {
+  span = try spans.get(spans.partition_point(span => span.to < at))
+  if span.from <= at { span } else { none }
 }
+
+pub fn covers(spans: [Span], at: Millimeters) -> Bool { span_at(spans, at) is not none }
 
 // Whatever the spans leave uncovered between `from` and `to` is ambiguous.
 pub fn Coverage.new(

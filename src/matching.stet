@@ -83,11 +83,15 @@ pub data Search {
 pub fn Search.cells(self) -> List<Cell> {
   var blocks = List<Int>()
   for position in @earlier.positions {
-    block = (position - @earlier.start()) / (@grid.cell() * cells_per_block)
+    block = @block_at(position)
     if blocks.last() != block { blocks.push(block) }
   }
 
   parallel.map(blocks, block => @block(block * cells_per_block)).flat_map(cells => cells)
+}
+
+pub fn Search.block_at(self, at: Position) -> Int {
+  (at - @earlier.start()) / (@grid.cell() * cells_per_block)
 }
 
 // A window's worth of pins beside track that repeats are likely to be on more repeats. If those fit
