@@ -1057,3 +1057,42 @@ test "a slip that's made up 20 m later is flagged, and its old dip isn't due" wi
     expect_listed("out/work.csv", "level", [("due", 1750), ("due", 250)])
   })
 }
+
+test "a design in kilometers by mistake doesn't give an all-clear" with scenarios {
+  with_report(demo_survey(), ["level,0,3,0,0,8"], "", report => {
+    expect report.ends_with("""
+
+      Work list: 0 sites
+
+      No limit is set for:
+        level: 2997.000 m of 3000.000 m
+        gauge: 3000.000 m of 3000.000 m
+
+      """)
+  })
+}
+
+const whole_gauge = "gauge,0,3000,1435,1435,10"
+
+test "a gap and a section with no limit both count, but not track past the ends" with scenarios {
+  sections: List<Str> = [
+    "level,-50,1000,0,0,8",
+    "level,1000,1500,0,0,",
+    "level,2000,4000,0,0,8",
+    whole_gauge,
+  ]
+  with_report(demo_survey(), sections, "", report => {
+    expect report.contains("\nWork list: 2 sites\n")
+    expect report.ends_with("\n\nNo limit is set for:\n  level: 1000.000 m of 3000.000 m\n")
+  })
+}
+
+test "limits aren't mentioned if all the track has them, or there's no design" with scenarios {
+  sections: List<Str> = each(["level,0,3000,0,0,8", whole_gauge], [])
+  with_report(demo_survey(), sections, "", report => {
+    expect not report.contains("No limit")
+    if not sections.is_empty() {
+      expect report.lines().last_items(4)[0] == "Work list: 3 sites"
+    }
+  })
+}
