@@ -3,7 +3,7 @@ import math { tau }
 import server/scenarios { CommandResult, read_file, run_command, write_file }
 import ./helpers { Dropout, Piece }
 import ./made_up { Defect, Patch, Scenario }
-import ./units { Amount }
+import ./units { Amount, meters_text }
 
 // The machine has a.csv, b.csv and posts.csv: 300 m of track with a grown dip and a hole.
 fn with_tool(scene: fn()) {
@@ -1094,5 +1094,51 @@ test "limits aren't mentioned if all the track has them, or there's no design" w
     if not sections.is_empty() {
       expect report.lines().last_items(4)[0] == "Work list: 3 sites"
     }
+  })
+}
+
+// Two rows of each of these channels, which is too little to match.
+fn two_rows(from: Int, to: Int, names: [Str]) -> Run {
+  Run([from, to], names.map(name => runs.Channel { name, readings: [0.0, 0.0] }))
+}
+
+type FewMillimeters = Int where 0 <= it <= 6
+
+// A section, by the gap before it and its length less one.
+data Stride { gap: FewMillimeters, length: FewMillimeters, has_limit: Bool }
+type Strides = List<Stride> where it.size <= 5
+
+test "the report gives every millimeter that has no limit, in each compared channel" (
+  start: FewMillimeters,
+  length: FewMillimeters,
+  strides: (Strides, Strides),
+) with scenarios {
+  (from, to) = (start, start + 2 * length + 1)
+  var sections: List<Text> = ["cant,-1,-0.5,0,0,1"], expected = ""
+  for (name, own) in [("twist", strides.0), ("cant", strides.1)] {
+    var limited = Set<Int>(), at = 0
+    for stride in own {
+      (first, end) = (at + stride.gap / 3, at + stride.gap / 3 + stride.length + 1)
+      limit = if stride.has_limit { "5" } else { "" }
+      sections.insert(0, "{name},{meters_text(first)},{meters_text(end)},0,0,{limit}")
+      if stride.has_limit { limited.extend(List.filled_by(end - first, i => first + i)) }
+      at = end
+    }
+
+    lacking = List.filled_by(to - from, i => from + i).count(place => not limited.has(place))
+    if lacking > 0 {
+      expected.add("  {name}: {meters_text(lacking)} m of {meters_text(to - from)} m\n")
+    }
+  }
+
+  survey = Survey {
+    earlier: two_rows(from, to, ["twist", "wear", "cant"]),
+    new: two_rows(from, to + 9, ["cant", "speed", "twist"]),
+    anchors: [Anchor { name: "start", earlier: 0, new: 0 }],
+  }
+
+  ending = if expected.is_empty() { "" } else { "\nNo limit is set for:\n{expected}" }
+  with_report(survey, sections.map(section => section[..]), "", report => {
+    expect report.ends_with("Work list: 0 sites\n{ending}")
   })
 }
