@@ -34,6 +34,7 @@ None.
 13. A range with a margin takes in all of the range without one, and gains no more than the margin
     at either end.
 14. A margin never adds, drops or reorders an entry, or alters anything in it but its range.
+15. With a design, the report never passes over track that has no limit.
 
 ## Other rules that a user would notice
 - Distances are rounded to the millimeter and readings to six places. Distances must be within a

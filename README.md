@@ -126,7 +126,13 @@ site's most urgent reading is its peak, and all the channels' sites are ranked b
       level 699.578 to 700.329 m: -6.075 at 700.079 m (nominal 0) is over the limit of 5 (place uncertain)
       twist 200.000 to 200.000 m: 8 at 200.000 m (nominal 0) reaches the limit of 10 in 15 days
 
-work.csv has the same order, and the columns
+The list says nothing of track that has no limit. So the report ends with each compared channel that
+has some, and how much of the earlier run that is. If there's none, this is left out.
+
+    No limit is set for:
+      level: 1000.000 m of 3000.000 m
+
+work.csv has the list's order, and the columns
 `channel,state,from_m,to_m,peak_m,peak_new_m,new,nominal,limit,days,match`. `state` is `over` or
 `due`, `days` is empty if it's over, and `match` is `matched` or `uncertain`. The list has limits:
 - A forecast is a straight line through two noisy runs. Noise near a limit can be due, and a defect
@@ -314,6 +320,8 @@ These are proved of one step each. That the rest of the program keeps to them is
 - A channel's sections are refused just if two overlap, and then two that do are named. A place goes
   to the section that takes it in, or that begins there if two do. Its nominal is on that section's
   line, to the nearest millionth (design.stet).
+- A channel's length with no limit is 0 just if sections with limits cover all of the earlier run.
+  That it's otherwise exact is only tested (design.stet).
 - Track is only matched on the strength of a pin. Its uncertainty covers all of that pin's plausible
   offsets, plus twice the drift that's allowed from there (confidence.stet).
 - Without its margin, every possible change begins, peaks and ends at doubtful readings, or else at

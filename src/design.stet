@@ -77,6 +77,34 @@ pub fn Profile.section_at(self, at: Millimeters) -> Section? {
   if at <= section.to { section } else { none }
 }
 
+// How much of the track from `from` to `to` is in no section that has a limit.
+pub fn Profile.length_without_limit(self, from: Position, to: Position) -> Millimeters {
+  require from <= to
+
+  claim 0 <= result <= to - from
+  claim (result == 0) == every at in from..to { @has_limit_after(at) }
+
+  var length = 0, done = from
+  for i, section in @sections {
+    invariant from <= done <= to and 0 <= length <= done - from
+    invariant (length == 0) == every at in from..done { @has_limit_after(at) }
+    invariant done == to
+      or every k in 0..i { @sections[k].limit is none or @sections[k].to <= done }
+
+    if section.limit is none { continue }
+    start = section.from.clamp(done, to)
+    length += start - done
+    done = section.to.clamp(start, to)
+  }
+
+  length + (to - done)
+}
+
+// A section with a limit takes in the millimeter that begins at this place.
+spec fn Profile.has_limit_after(self, at: Int) -> Bool {
+  @sections.any(section => section.limit is not none and section.from <= at < section.to)
+}
+
 pub fn Section.nominal_at(self, at: Millimeters) -> Reading {
   require @from <= at <= @to
 

@@ -178,7 +178,8 @@ fn align(earlier: Run, new: Run, anchors: [Anchor], settings: Settings) -> align
 
 fn report_text(earlier: Run, new: Run, alignment: aligner.Alignment, settings: Settings) -> Text {
   summary = report.summary(earlier, new, alignment)
-  if settings.design is none { summary } else { summary + report.work_list(alignment.work) }
+  if settings.design is none { return summary }
+  summary + report.work_list(alignment.work) + report.missing_limits(earlier, alignment.channels)
 }
 
 fn compare_files(

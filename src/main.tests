@@ -517,12 +517,17 @@ fn with_shapes(earlier: Shape, new: Shape, scene: fn()) {
 
 const align_exactly = "align a.csv b.csv posts.csv --drift 0 --anchor-tolerance 0"
 
-// The report's lines for a design with these sections. The tables go in out/.
+// The report's lines, as far as the end of any work list.
+fn lines_to_work_list(report: Str) -> List<Text> {
+  report.cut_text("\nNo limit is set for:\n").0.lines().map(line => "{line}")
+}
+
+// Those lines for a design with these sections. The tables go in out/.
 fn judged(sections: [Str], options: Str = "") -> List<Text> {
   write_design("design.csv", sections)
   result = run_command("{align_exactly} --design design.csv --out out {options}".trim())
   expect result.exit_code == 0
-  result.stdout.lines().map(line => "{line}")
+  lines_to_work_list(result.stdout)
 }
 
 // Cant rises evenly from 0 at 400 m to 100 at 500 m, but the new run has a sag at 450 m.
@@ -587,7 +592,7 @@ test "--out never overwrites the design" with scenarios {
   })
 }
 
-// The work list's heading and sites, which end the report.
+// The work list's heading and sites.
 fn work_list(sections: [Str], options: Str = "") -> List<Text> {
   lines = judged(sections, options)
   heading = lines.find_where(line => line.starts_with("Work list")) else panic("there's a list")
@@ -694,31 +699,46 @@ test "a dip in an ambiguous stretch is listed, with its place uncertain" with sc
     expect run_command("demo --out made").exit_code == 0
     changes =
       run_command(align_made).stdout.replace("nominal 0.002", "nominal by design, else 0.002")
+    lacking = "\nNo limit is set for:\n  level: 2900.000 m of 3000.000 m\n  gauge: 3000.000 m of 3000.000 m\n"
     write_design("five.csv", ["level,650,750,0,0,5"])
-    expect run_command("{align_made} --design five.csv --days 60 --out out").stdout == changes + """
+    expect run_command("{align_made} --design five.csv --days 60 --out out").stdout
+      == changes
+        + """
 
-      Work list: 1 site
-        level 699.578 to 700.329 m: -6.075 at 700.079 m (nominal 0) is over the limit of 5 (place uncertain)
+          Work list: 1 site
+            level 699.578 to 700.329 m: -6.075 at 700.079 m (nominal 0) is over the limit of 5 (place uncertain)
 
-      """
+          """
+        + lacking
 
     expect lines_of("out/work.csv")[1..]
       == ["level,over,699.578,700.329,700.079,713.340,-6.075,0,5,,uncertain"]
 
     write_design("seven.csv", ["level,650,750,0,0,7"])
     expect run_command("{align_made} --design seven.csv --days 60").stdout
-      == changes + "\nWork list: 0 sites\n"
+      == changes + "\nWork list: 0 sites\n" + lacking
   })
 }
 
-test "a design with no sections only adds an empty list, before the demo's truth" with scenarios {
+test "an empty design only adds an empty list and its lack of limits, before the demo's truth"
+    with scenarios {
   scenarios.run(main, autostart: false, () => {
     write_design("design.csv", [])
     plain = run_command("demo --out out")
     expect read_file("out/work.csv") is none
     expect run_command("demo --design design.csv --out out").stdout == plain.stdout.replace(
       "1435.019)\n\nThe truth",
-      "1435.019)\n\nWork list: 0 sites\n\nThe truth",
+      """
+        1435.019)
+
+        Work list: 0 sites
+
+        No limit is set for:
+          level: 3000.000 m of 3000.000 m
+          gauge: 3000.000 m of 3000.000 m
+
+        The truth
+        """,
     )
 
     expect lines_of("out/work.csv") == [work_header]
@@ -819,7 +839,7 @@ fn twist_lines(survey: Survey, options: Str) -> List<Text> {
   write_file("posts.csv", inputs.anchors_text(survey.anchors))
   write_design("design.csv", ["twist,0,600,0,0,10"])
   result = run_command("{align_exactly} --out out {options}")
-  lines = result.stdout.lines().map(line => "{line}")
+  lines = lines_to_work_list(result.stdout)
   heading = lines.find_where(line => line.starts_with("twist: ")) else panic("{result.stderr}")
   copy lines[heading..]
 }

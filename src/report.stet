@@ -79,6 +79,20 @@ pub fn work_list(sites: [Site]) -> Text {
   text
 }
 
+// The track that the work list can't speak for. It's empty if there's none.
+pub fn missing_limits(earlier: Run, channels: [AlignedChannel]) -> Text {
+  whole = meters_text(earlier.end() - earlier.start())
+  var lines = ""
+  for channel in channels {
+    length = channel.rule.profile.length_without_limit(earlier.start(), earlier.end())
+    if length > 0 {
+      lines.add("  {replace_control_chars(channel.name)}: {meters_text(length)} m of {whole} m\n")
+    }
+  }
+
+  if lines.is_empty() { "" } else { "\nNo limit is set for:\n{lines}" }
+}
+
 fn fault_text(fault: Fault) -> Text {
   limit = "the limit of {amount_text(fault.limit)}"
   state = match fault.state {
