@@ -1162,3 +1162,38 @@ test "the report gives every millimeter that has no limit, in each compared chan
     expect report.ends_with("Work list: 0 sites\n{ending}")
   })
 }
+
+// Both runs are cut from the demo's earlier run, and the new one is from 0 to 550 m.
+fn cut_short(from: Int, to: Int) -> Survey {
+  track = demo_survey().earlier
+  Survey {
+    earlier: helpers.only_rows(track, row => from <= row * 250 <= to),
+    new: helpers.only_rows(track, row => row * 250 <= 550_000),
+    anchors: [Anchor { name: "post", earlier: 300_000, new: 300_000 }],
+  }
+}
+
+test "track that only the new run covers is mentioned, after the margin" with scenarios {
+  with_report(
+    cut_short(100_000, 500_000),
+    [],
+    "--drift 0 --anchor-tolerance 0 --margin 5",
+    report => {
+      expect report.starts_with("""
+        Matched 400.000 m of the earlier run's 400.000 m.
+        The new odometer's offset goes from 0.000 m to 0.000 m.
+        Changes and sites include a margin of up to 5.000 m at each end.
+        The new run begins 100.000 m before the earlier run, and that track isn't compared.
+        The new run ends 50.000 m past the earlier run, and that track isn't compared.
+
+        """)
+    },
+  )
+}
+
+test "a meter of it isn't mentioned, but any more is" with scenarios {
+  with_report(cut_short(1000, 548_750), [], "--drift 0 --anchor-tolerance 0", report => {
+    expect report.lines()[2..4]
+      == ["The new run ends 1.250 m past the earlier run, and that track isn't compared.", ""]
+  })
+}
