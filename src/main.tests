@@ -1197,3 +1197,35 @@ test "a meter of it isn't mentioned, but any more is" with scenarios {
       == ["The new run ends 1.250 m past the earlier run, and that track isn't compared.", ""]
   })
 }
+
+// How far the new run goes beyond an end of the earlier one. It's negative if it falls short.
+type Overrun = Int where -2000 <= it <= 2000
+
+// The odometers drift between the anchors, so each end has its own offset.
+test "the report gives any more than a meter that the new run has at either end" (
+  before: Overrun,
+  past: Overrun,
+  start_offset: i32,
+  drift: i8,
+) with scenarios {
+  (start, end) = (Int(start_offset), Int(start_offset) + 100_000 + drift)
+  survey = Survey {
+    earlier: two_rows(0, 100_000, ["level"]),
+    new: two_rows(start - before, end + past, ["level"]),
+    anchors: [
+      Anchor { name: "start", earlier: 0, new: start },
+      Anchor { name: "end", earlier: 100_000, new: end },
+    ],
+  }
+
+  var expected = ""
+  for (verb, length, side) in [("begins", before, "before"), ("ends", past, "past")] {
+    if length <= 1000 { continue }
+    expected.add("The new run {verb} {meters_text(length)} m {side} the earlier run, ")
+    expected.add("and that track isn't compared.\n")
+  }
+
+  with_report(survey, [], "", report => {
+    expect report.contains("to {meters_text(end - 100_000)} m.\n{expected}\nAmbiguous")
+  })
+}
