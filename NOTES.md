@@ -35,6 +35,7 @@ None.
     at either end.
 14. A margin never adds, drops or reorders an entry, or alters anything in it but its range.
 15. With a design, the report never passes over track that has no limit.
+16. Nor does it pass over more than 1 m that only the new run covers, at either end.
 
 ## Other rules that a user would notice
 - Distances are rounded to the millimeter and readings to six places. Distances must be within a

@@ -64,6 +64,11 @@ That includes the last few meters of a line, if the new run stopped short of the
 A stretch that's ambiguous only because of one says "readings are missing", so measure it again. One
 that's mostly flat, repetitive or mismatched anyway keeps that cause.
 
+Track that only the new run covers has nothing to be compared with. If there's more than 1 m of it
+at either end, the report says so, after the offset and any margin. A design's limits still apply.
+
+    The new run ends 50.000 m past the earlier run, and that track isn't compared.
+
 ## Changes and possible changes
 
 Each channel has two lists, in order along the track. Its heading only counts the first.

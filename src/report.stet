@@ -7,6 +7,9 @@ import ./runs { Run }
 import ./units { amount_text, meters_text }
 import ./work { Fault, Site }
 
+// Two runs never start or stop at quite the same place, so this many millimeters aren't mentioned.
+const usual_overrun = 1000
+
 pub fn summary(earlier: Run, new: Run, alignment: Alignment) -> Text {
   length = earlier.end() - earlier.start()
   matched = alignment.coverage.matched.sum(span => span.to - span.from)
@@ -23,6 +26,10 @@ pub fn summary(earlier: Run, new: Run, alignment: Alignment) -> Text {
     text.add("Changes and sites include a margin of up to {margin} m at each end.\n")
   }
 
+  before = earlier.start() - alignment.mapping.to_earlier(new.start())
+  past = alignment.mapping.to_earlier(new.end()) - earlier.end()
+  text.add(overrun_line("begins", before, "before") + overrun_line("ends", past, "past"))
+
   ambiguous = alignment.coverage.ambiguous
   if not ambiguous.is_empty() { text.add("\nAmbiguous, so no change is claimed:\n") }
   for stretch in ambiguous {
@@ -37,6 +44,11 @@ pub fn summary(earlier: Run, new: Run, alignment: Alignment) -> Text {
   }
 
   text
+}
+
+fn overrun_line(verb: Str, length: Int, side: Str) -> Text {
+  if length <= usual_overrun { return "" }
+  "The new run {verb} {meters_text(length)} m {side} the earlier run, and that track isn't compared.\n"
 }
 
 fn channel_summary(channel: AlignedChannel) -> Text {
