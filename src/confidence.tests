@@ -238,3 +238,22 @@ test "neither of two such dips is matched, wherever they are and whichever is le
   (repaired, grown) = each((Int(first), first + apart), (first + apart, Int(first)))
   expect aligned_twins(seed, repaired, grown, width).coverage.matched == []
 }
+
+// Smooth rails with a dip at each joint, and a second channel that's flat. The new run has lost
+// some.
+fn aligned_joints_and_flat(seed: Int) -> Alignment {
+  var rng = random.new(seed)
+  (rail, from, length) =
+    (rng.between(6000, 25_000), rng.between(50_000, 150_000), rng.below(100_000))
+  both = helpers.Pass.all.map(pass => measured(0, 300_000, 2, (c, at) => {
+    if c == 0 and pass == :new and from <= at <= from + length { return none }
+    0.1 * rng.normal() + if c == 0 { dip(at % rail, rail / 2, 3000, 5.0) } else { 0.0 }
+  }))
+
+  aligned(both[0], both[1], 26_000)
+}
+
+// Some of the joints are exact enough to be left out as repeats, and the others aren't.
+test "jointed track isn't matched at a wrong joint because a flat channel is beside it" {
+  expect aligned_joints_and_flat(each(0..120)).coverage.matched == []
+}

@@ -59,7 +59,12 @@ pub type Finding =
   | mismatch    // there's shape, but nothing that the anchors allow fits it
 
 // A channel that repeats in a cell is left out of the finding, unless every channel does.
-pub data Cell { at: Position, finding: Finding, repeating: List<ChannelPair> }
+pub data Cell {
+  at: Position,
+  finding: Finding,
+  repeating: List<ChannelPair>,
+  wavy: List<ChannelPair>,  // the other channels that have waves in it
+}
 
 // The finding as a person would put it: track isn't flat if a channel that was left out repeats.
 pub fn Cell.appearance(self) -> Finding {
@@ -97,9 +102,13 @@ pub fn Search.block_at(self, at: Position) -> Int {
 // A window's worth of pins beside track that repeats are likely to be on more repeats. If those fit
 // in only one place, the new run has lost the others, and their own may be among them.
 pub fn Pin.is_stray_repeat(self, cells: [Cell]) -> Bool {
-  around = near(cells, cells.partition_point(cell => cell.at < @at), cells_per_window)
-  around.any(cell => cell.finding is :repetitive)
-    and around.count(cell => cell.finding is :pinned(_)) <= cells_per_window
+  own = cells.partition_point(cell => cell.at < @at)
+  around = near(cells, own, cells_per_window)
+
+  // Repeats in a channel that was left out only count if the pin may rest on that channel.
+  around.any(
+    cell => cell.finding is :repetitive or cell.repeating.any(pair => cells[own].wavy.has(pair))
+  ) and around.count(cell => cell.finding is :pinned(_)) <= cells_per_window
 }
 
 // The items within `reach` of item i.
@@ -196,7 +205,7 @@ fn Search.retry_without_defects(self, edit cells: [Cell], allowed: [Shifts], edi
 // A few defects can take most of a window's evidence. Then its cell isn't pinned, or is pinned too
 // loosely to bridge the one beside it, though the track has waves.
 fn Search.may_be_spoiled(self, cells: [Cell], i: Int, rows: Rows) -> Bool {
-  is_wavy = rows.has_waves[i..i + cells_per_window].count(has_waves => has_waves) > neighbors
+  is_wavy = rows.has_waves(i).count(has_waves => has_waves) > neighbors
   match cells[i].finding {
     :pinned(pin) => is_wavy
       and pin.looseness() > @grid.step()
@@ -209,10 +218,11 @@ fn Search.may_be_spoiled(self, cells: [Cell], i: Int, rows: Rows) -> Bool {
 
 fn Search.cell(self, cell: Int, allowed: Shifts, rows: Rows) -> Cell {
   (from, to) = (cell - neighbors - rows.first, cell + neighbors + 1 - rows.first)
+  has_waves = rows.has_waves(from)
   window = Window {
     rows: rows.totals[from..to],
     strongest: rows.strongest[from..to],
-    has_waves: rows.has_waves[from..to],
+    has_waves,
     allowed: Shifts {
       low: max(allowed.low, rows.searched.low) - rows.searched.low,
       high: min(allowed.high, rows.searched.high) - rows.searched.low,
@@ -224,6 +234,7 @@ fn Search.cell(self, cell: Int, allowed: Shifts, rows: Rows) -> Cell {
     at,
     finding: @finding_for(at, window, rows.searched.low),
     repeating: rows.repeating[cell - rows.first],
+    wavy: rows.wavy[cell - rows.first],
   }
 }
 
@@ -251,8 +262,13 @@ data Rows {
   searched: Shifts,
   totals: List<List<F64>>,
   strongest: List<List<F64>>,
-  has_waves: List<Bool>,
   repeating: List<List<ChannelPair>>,
+  wavy: List<List<ChannelPair>>,
+}
+
+// Which cells have waves, in the window that begins at this row.
+fn Rows.has_waves(self, from: Int) -> List<Bool> {
+  @wavy[from..from + cells_per_window].map(channels => not channels.is_empty())
 }
 
 // The first step of the new run that the cells are slid along, and how many steps that takes.
@@ -275,8 +291,8 @@ fn Search.score_rows(
     searched,
     totals: List.filled(count, zeros),
     strongest: List.filled(count, zeros),
-    has_waves: List.filled(count, false),
     repeating: List.filled(count, []),
+    wavy: List.filled(count, []),
   }
 
   (target_start, target_steps) = rows.target_steps()
@@ -292,24 +308,19 @@ fn Search.score_rows(
       some(row)
     })
 
-    is_repeated = List.filled_by(count, i => {
-      @channels.size > 1
-        and scores[i] is some(row)
-        and repeats.is_repeated(earlier, starts[i], row.max() else 0.0)
-    })
-
+    // A lone channel is never left out.
+    best_fits = scores.map(row => if @channels.size > 1 { row?.max() } else { none })
+    is_repeated = repeats.find(earlier, best_fits)
     for i in 0..count {
       row = scores[i] else continue
-
-      // The cell where repeats begin or end, as at a hole or the run's start, is like no other.
-      if near(is_repeated, i, 1).has(true) {
+      if is_repeated[i] {
         rows.repeating[i].push(channel)
         continue
       }
 
       add_to(edit rows.totals[i], row)
       raise_to(edit rows.strongest[i], row)
-      if shapes.has_waves(earlier.cell(starts[i])) { rows.has_waves[i] = true }
+      if shapes.has_waves(earlier.cell(starts[i])) { rows.wavy[i].push(channel) }
     }
   }
 

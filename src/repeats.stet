@@ -17,19 +17,44 @@ const likeness_share = 0.5
 // between them tells them apart.
 const exact_score = 4.2
 
-// The least that an exact repeat scores at the nearest whole step.
-const exact_score_at_a_step = 2.0
+// A close likeness, which is the least that an exact one can be at the nearest whole step.
+const close_score = 2.0
 
-// Whether the cell at step `at` of this shape repeats. `best_fit` is its best score on the new run.
-pub fn is_repeated(shape: Target, at: Int, best_fit: F64) -> Bool {
+// A cell that's merely alike counts if it's beside one that's repeated. The repeats may begin or
+// end in it, as at a hole or the run's start.
+type Grade = unlike | alike | repeated
+
+// Which cells repeat. The first is `reach` steps into the shape. Each has its best score on the new
+// run, or none if it has no shape.
+pub fn find(shape: Target, best_fits: [F64?]) -> List<Bool> {
+  grades = List.filled_by(best_fits.size, i => {
+    best_fit = best_fits[i] else return Grade.unlike
+    grade(shape, reach + i * steps_per_cell, best_fit)
+  })
+
+  List.filled_by(grades.size, i => {
+    around = grades[max(i - 1, 0)..min(i + 2, grades.size)]
+    grades[i] != :unlike and around.has(:repeated)
+  })
+}
+
+fn grade(shape: Target, at: Int, best_fit: F64) -> Grade {
   fits = List.filled_by(2 * reach + 1, i => shape.fit_between(at, at - reach + i))
   near = fits[reach - 2 * steps_per_cell..reach + 2 * steps_per_cell + 1]
   likeness = max(least_likeness, likeness_share * best_fit)
-  if likenesses(near, likeness).size >= fewest_near_likenesses { return true }
+  if likenesses(near, likeness).size >= fewest_near_likenesses { return :repeated }
 
   // Two like defects aren't a repeat, and nor are three unless they're evenly spaced.
-  exact = likenesses(fits, exact_score_at_a_step).filter(lag => is_exact(shape, at, lag))
-  exact.any(lag => exact.any(other => (other + lag).abs() <= 1 or (other - 2 * lag).abs() <= 1))
+  close = likenesses(fits, close_score)
+  exact = close.filter(lag => is_exact(shape, at, lag))
+  if exact.any(
+    lag => exact.any(other => (other + lag).abs() <= 1 or (other - 2 * lag).abs() <= 1)
+  ) {
+    return :repeated
+  }
+
+  is_alike = close.size >= 2 or likenesses(near, least_likeness).size >= fewest_near_likenesses
+  if is_alike { :alike } else { :unlike }
 }
 
 // The lags, from the middle of `fits`, of the separate peaks that reach this score. The cell's own

@@ -5,8 +5,8 @@ import ./shapes { Grid }
 // The cells from 80 to 120 m that repeat in this channel, if each fits the new run as well as can
 // be.
 fn repeated_cells(survey: Survey, channel: Int) -> Int {
-  shape = Target(shapes.shape(survey.earlier, channel, Grid { tick: 50 }, 0, 800))
-  [320, 360, 400, 440].count(at => is_repeated(shape, at, 4.6))
+  shape = Target(shapes.shape(survey.earlier, channel, Grid { tick: 50 }, 320 - reach, 800))
+  find(shape, [4.6, 4.6, 4.6, 4.6]).count(repeats => repeats)
 }
 
 const line = Scenario { length: 200_000 }
