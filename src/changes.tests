@@ -318,3 +318,11 @@ test "a dip that's repaired as a like one forms beside it isn't taken for a slip
   expect alignment.coverage.ambiguous == []
   expect is_deterioration_near(alignment, 200_000 + apart)
 }
+
+test "new dips close together are listed though the anchors leave a wide search" {
+  defects = List.filled_by(4, i => dip(100_000 + i * 18_000, 3000, 0.0, 8.0))
+  survey = helpers.level_only(Scenario { length: 200_000, defects }.survey())
+  alignment = aligned(survey, Options { limits: Limits { anchor_tolerance: 60_000 } })
+  expect all_changes(alignment).map(change => change.peak.kind())
+    == List.filled(4, Kind.deterioration)
+}

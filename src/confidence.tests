@@ -257,3 +257,12 @@ fn aligned_joints_and_flat(seed: Int) -> Alignment {
 test "jointed track isn't matched at a wrong joint because a flat channel is beside it" {
   expect aligned_joints_and_flat(each(0..120)).coverage.matched == []
 }
+
+test "beside an anchor, repeats in every channel are matched just if the channels agree" {
+  lag = each(0, 750)
+  both = [0, lag].map(behind => measured(0, 100_000, 2, (c, at) => {
+    if c == 0 { (tau * F64(at) / 3000.0).sin() } else { (tau * F64(at - behind) / 3700.0).sin() }
+  }))
+
+  expect (aligned(both[0], both[1]).coverage.uncertainty_at(50_000) is not none) == (lag == 0)
+}

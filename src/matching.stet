@@ -161,27 +161,32 @@ fn Search.block(self, first: Int) -> List<Cell> {
   var rows = @score_rows(padded_first, padded_count, earlier_shapes, searched)
   var cells = List.filled_by(count, i => @cell(first + i, allowed[i], rows))
   @retry_without_defects(edit cells, allowed, edit rows)
-
-  // Where every channel repeats, none is any better than the others.
-  all_repeat = cells.map(cell => cell.repeating.size == @channels.size)
-  if all_repeat.has(true) {
-    alone = @channels.map(pair => Search { ..self, channels: [pair] }.block(first))
-    for i in 0..count {
-      if all_repeat[i] {
-        cells[i].finding = agreed_finding(alone.map(found => found[i]))
-      }
-    }
-  }
-
+  @settle_repeats(edit cells, first)
   cells
 }
 
-// Takes what each channel found by itself. They all have to leave one match, and the same one.
-fn agreed_finding(cells: [Cell]) -> Finding {
-  pins = cells.filter_map(cell => cell.pin())
-  tightest = pins.min_by(pin => (pin.looseness(), pin.offset)) else return :repetitive
-  agreeing = pins.count(pin => pin.plausible.low <= tightest.offset <= pin.plausible.high)
-  if agreeing == cells.size { :pinned(tightest) } else { :repetitive }
+// Where every channel repeats, none is any better than the others. So each by itself has to leave
+// one match, and the same one.
+fn Search.settle_repeats(self, edit cells: [Cell], first: Int) {
+  var open =
+    List.filled_by(cells.size, i => i).filter(i => cells[i].repeating.size == @channels.size)
+  for i in open { cells[i].finding = :repetitive }
+
+  var alone = List<List<Cell>>()
+  for pair in @channels {
+    if open.is_empty() { return }
+    found = Search { ..self, channels: [pair] }.block(first)
+    open.retain(i => found[i].pin() is not none)
+    alone.push(found)
+  }
+
+  for i in open {
+    pins = alone.filter_map(found => found[i].pin())
+    tightest = pins.min_by(pin => (pin.looseness(), pin.offset)) else panic("there's a channel")
+    if pins.all(pin => pin.plausible.low <= tightest.offset <= pin.plausible.high) {
+      cells[i].finding = :pinned(tightest)
+    }
+  }
 }
 
 fn Search.retry_without_defects(self, edit cells: [Cell], allowed: [Shifts], edit rows: Rows) {
@@ -192,13 +197,25 @@ fn Search.retry_without_defects(self, edit cells: [Cell], allowed: [Shifts], edi
   is_spoiled = List.filled_by(cells.size, i => @may_be_spoiled(cells, i, rows))
   is_wanted =
     List.filled_by(rows.totals.size, i => near(is_spoiled, i - neighbors, neighbors).has(true))
-  @raise_by_backgrounds(edit rows, is_wanted)
+  @raise_by_backgrounds(edit rows, is_wanted, @shifts_near_pins(cells, rows.searched))
   for i in 0..cells.size {
     if not is_spoiled[i] { continue }
     again = @cell(rows.first + neighbors + i, allowed[i], rows)
     pin = again.pin() else continue
     if cells[i].pin() is some(before) and before.looseness() <= pin.looseness() { continue }
     cells[i] = again
+  }
+}
+
+// The searched shifts, in whole steps, less any that are far from all of a block's pins.
+fn Search.shifts_near_pins(self, cells: [Cell], searched: Shifts) -> Shifts {
+  steps = cells
+    .filter_map(cell => cell.pin())
+    .map(pin => (pin.offset - @offset_of(0)).floor_div(@grid.step()))
+  (some(low), some(high)) = (steps.min(), steps.max()) else return searched
+  Shifts {
+    low: max(searched.low, low * ticks_per_step - 2 * spare_ticks),
+    high: min(searched.high, high * ticks_per_step + 2 * spare_ticks - 1),
   }
 }
 
@@ -272,9 +289,9 @@ fn Rows.has_waves(self, from: Int) -> List<Bool> {
 }
 
 // The first step of the new run that the cells are slid along, and how many steps that takes.
-fn Rows.target_steps(self) -> (Int, Size) {
-  first = @first * steps_per_cell + @searched.low / ticks_per_step
-  (first, @totals.size * steps_per_cell + @searched.size() / ticks_per_step)
+fn Rows.target_steps(self, shifts: Shifts) -> (Int, Size) {
+  first = @first * steps_per_cell + shifts.low / ticks_per_step
+  (first, @totals.size * steps_per_cell + shifts.size() / ticks_per_step)
 }
 
 // The earlier run's shapes begin `repeats.reach` steps before the first cell.
@@ -295,7 +312,7 @@ fn Search.score_rows(
     wavy: List.filled(count, []),
   }
 
-  (target_start, target_steps) = rows.target_steps()
+  (target_start, target_steps) = rows.target_steps(searched)
   for c, channel in @channels {
     target = Target(shapes.shape(@new, channel.new, @grid, target_start, target_steps))
     earlier = Target(earlier_shapes[c])
@@ -327,29 +344,30 @@ fn Search.score_rows(
   rows
 }
 
-// Gives each wanted cell its background's score, at the shifts where that's the higher.
-fn Search.raise_by_backgrounds(self, edit rows: Rows, is_wanted: [Bool]) {
+// Gives each wanted cell its background's score, at those of the shifts where that's the higher.
+fn Search.raise_by_backgrounds(self, edit rows: Rows, is_wanted: [Bool], shifts: Shifts) {
   if not is_wanted.has(true) { return }
 
   (first_step, steps) = (rows.first * steps_per_cell, is_wanted.size * steps_per_cell)
-  (target_start, target_steps) = rows.target_steps()
+  (target_start, target_steps) = rows.target_steps(shifts)
   earlier =
     @channels.map(pair => background.slopes(@earlier, pair.earlier, @grid, first_step, steps))
   new = @channels.map(
     pair => background.slopes(@new, pair.new, @grid, target_start, target_steps + 1)
   )
+  (from, to) = (shifts.low - rows.searched.low, shifts.high + 1 - rows.searched.low)
   for i in 0..is_wanted.size {
     if not is_wanted[i] { continue }
-    var total = List.filled(rows.searched.size(), 0.0)
+    var total = List.filled(shifts.size(), 0.0)
     for c, channel in @channels {
       if rows.repeating[i].has(channel) { continue }
       cell = Background.of(cell_at(earlier[c], i * steps_per_cell)) else continue
-      scores = cell.scores(new[c][i * steps_per_cell..], total.size / ticks_per_step)
+      scores = cell.scores(new[c][i * steps_per_cell..], shifts.size() / ticks_per_step)
       add_to(edit total, scores)
-      raise_to(edit rows.strongest[i], scores)
+      raise_to(edit rows.strongest[i][from..to], scores)
     }
 
-    raise_to(edit rows.totals[i], total)
+    raise_to(edit rows.totals[i][from..to], total)
   }
 }
 
