@@ -14,14 +14,15 @@ None.
    flagged as ambiguous. Where one channel leaves just one, a channel that repeats doesn't spoil it
    or move it.
 5. No change, or possible change, ever touches an ambiguous stretch.
-6. A defect that has really grown still shows after alignment, however narrow it is. A compared
-   reading that differs by the threshold from the earlier run at its mapped place is in, or within
-   1 m of, a change or a possible change. One that has clearly grown by the threshold is in a
-   deterioration, never merely a possible one.
+6. A defect that has really grown still shows after alignment, however narrow it is, and also with a
+   few others near it or a repeating column beside it. A compared reading that differs by the
+   threshold from the earlier run at its mapped place is in, or within 1 m of, a change or a possible
+   change. One that has clearly grown by the threshold is in a deterioration, never merely a possible
+   one.
 7. A defect that hasn't changed isn't reported as a change just because the two runs are slightly
    out of line. It may be a possible change. Track that plainly fits somewhere else than where the
-   mapping puts it is ambiguous. But a slip that's too short to show that, or in a run's first or last
-   20 m, can give false changes. So can waves shorter than about three rows, and an old defect
+   mapping puts it is ambiguous. But a slip that's too short to show that, or in a run's first or
+   last 20 m, can give false changes. So can waves shorter than about three rows, and an old defect
    narrower than the spacing.
 8. A hole in either run, in track that the earlier run spans, is never passed over in silence: it's
    in an ambiguous stretch, or it's counted as not compared. Nor is track that the new run stopped
@@ -35,7 +36,7 @@ None.
     at either end.
 14. A margin never adds, drops or reorders an entry, or alters anything in it but its range.
 15. With a design, the report never passes over track that has no limit.
-16. Nor does it pass over more than 1 m that only the new run covers, at either end.
+16. The report never passes over more than 1 m that only the new run covers, at either end.
 
 ## Other rules that a user would notice
 - Distances are rounded to the millimeter and readings to six places. Distances must be within a
@@ -51,9 +52,9 @@ None.
   aligned.
 - Beyond its outermost knots the mapping keeps its offset. In an ambiguous stretch it's a guess.
 - A flat, repetitive or reshaped stretch that's short enough for the drift to leave one match (about
-  50 m by default) isn't ambiguous. Nor is track that repeats in every channel, so near an anchor that
-  each leaves just one match, and the same one. A longer repetitive stretch is flagged: its repeats aren't counted through. So is one where
-  more than five cells don't match, however little drift is allowed.
+  50 m by default) isn't ambiguous. A longer repetitive stretch is flagged, unless README.md's rule
+  on anchors matches it: its repeats aren't counted through. So is one where more than five cells
+  don't match, however little drift is allowed.
 - Track that fits somewhere else is flagged with about a cell on each side, as no match. A slip that
   lasts over 25 m may be called flat or repetitive instead.
 - A hole that takes most of a cell from every channel is flagged as missing, with about a cell on
@@ -84,8 +85,6 @@ None.
 - In a close call, such as a flat patch of 50 to 130 m with a dropout in it, the cause leans toward
   missing. If a dropout takes a flat stretch's one landmark, the stretch is missing if most of it
   would have matched, and otherwise flat.
-- Track keeps its match if the ordinary bumps between its defects still fit, whatever became of the
-  defects themselves.
 - Matching uses waves shorter than about a cell, so a signal with only long waves counts as flat.
 - A deterioration has moved by the threshold, and ends up no nearer the nominal at its mapped place.
   Outside a design's sections that's one number, so there a dip in a curve's cant is called an

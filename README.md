@@ -169,8 +169,8 @@ less than the margin where there's no room:
 ## Limits
 
 - Track keeps its match if the ordinary bumps between its defects still fit. That takes about half of
-  it: a dip of up to 4 m in every 10 m. Longer or closer defects, or a few on track that's hardly
-  rougher than the sensor's noise, can still be "no match", and then they aren't listed.
+  it: a dip of 2 to 3 m in every 10 m. Longer or closer defects, or a few on track that's hardly
+  rougher than the sensor's noise, can still make it ambiguous, and then they aren't listed.
 - A channel is left out of the match where it repeats, since that may come from the car, as a frame
   counter does. It's still compared. It repeats if it has much the same shape every 6 m or less, or
   the very same every 64 m or less. If the other channels are flat or missing there, the track is
@@ -255,9 +255,9 @@ millimeters. The ranges in the answer then include it, and `alignment.margin` sa
    over or due are joined into sites and ranked (work.stet).
 8. Last, each listed range gains the margin, where there's room (margins.stet).
 
-On four cores, 1,000 km of two channels (4 million rows a run) takes about 6 s and 450 MB with an
+On four cores, 1,000 km of two channels (4 million rows a run) takes about 8 s and 450 MB with an
 anchor every kilometer. Time grows with the square of the distance from an anchor: with only one,
-100 km takes 2 s and 1,000 km takes 4 minutes and 1.1 GB. A design with a forecast adds about 2 s.
+100 km takes 3 s and 1,000 km takes 4 minutes and 1.6 GB. A design with a forecast adds about 2 s.
 
 ## What's proved, and what's only tested
 
@@ -344,6 +344,11 @@ Only tested:
   car's data. On 100,000 ordinary made-up lines, the error was always within the uncertainty. It was
   at most 158 mm at a run's ends, and 103 mm from 25 m in. A strong ripple with waves shorter than
   about three rows can still be matched at the wrong repeat, or be off by more than the uncertainty.
+- That a few defects, a channel that repeats and a brief slip are told apart. Of 1,000 made-up lines
+  with one channel, none lost any of four new dips 18 m apart. With gauge's roughness, 6 in 100 did.
+  A 2 m slip past an old dip gave false changes on 80 of 1,000 if it lasted 10 m, on 1 if it lasted
+  15 m, and on none at 20 m. A dip that was repaired as a like one formed within 9 m was flagged, as
+  if it had slipped, on 21 of 1,000.
 - The cause that's given for a stretch, which is statistical too.
 - That `align` doesn't panic.
 - A run's median spacing, which decides what a hole is, a channel's resolution, the default nominal,
