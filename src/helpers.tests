@@ -1,3 +1,4 @@
+import math { tau }
 import random
 import ./aligner { Alignment }
 import ./anchors { Anchor }
@@ -27,6 +28,21 @@ pub fn altered(run: Run, channel: Int, alter: fn(Int, Reading) -> Reading?) -> R
   }
 
   Run(run.positions, channels)
+}
+
+// A smooth dip in one channel, by its middle on the run's own odometer.
+pub fn with_dip(
+  run: Run,
+  channel: Int,
+  middle: Millimeters,
+  length: Millimeters,
+  depth: F64,
+) -> Run {
+  altered(run, channel, (at, reading) => {
+    if 2 * (at - middle).abs() >= length { return reading }
+    fall = depth * (1.0 + (tau * F64(at - middle) / F64(length)).cos()) / 2.0
+    units.reading_from_float((F64(reading.units) / 1e6 - fall).round_to(3))
+  })
 }
 
 // Each row between the two distances has the readings of the row that's `rows` before it.
@@ -77,13 +93,15 @@ pub fn with_columns(run: Run, names: [Str]) -> Run {
   }))
 }
 
-pub fn level_only(survey: Survey) -> Survey {
+pub fn with_only(survey: Survey, name: Str) -> Survey {
   Survey {
     ..survey,
-    earlier: with_columns(survey.earlier, ["level"]),
-    new: with_columns(survey.new, ["level"]),
+    earlier: with_columns(survey.earlier, [name]),
+    new: with_columns(survey.new, [name]),
   }
 }
+
+pub fn level_only(survey: Survey) -> Survey { with_only(survey, "level") }
 
 // Wherever the track counts as matched, the true place is within the stated uncertainty.
 pub fn is_honest(alignment: Alignment, true_new: fn(Int) -> Int) -> Bool {

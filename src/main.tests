@@ -946,7 +946,7 @@ test "a margin that's out of range, too fine or not a number is refused" with sc
   })
 }
 
-fn demo_survey() -> Survey { demo.scenario(1, 3_000_000, 3000).survey() }
+fn demo_survey(seed: Int = 1) -> Survey { demo.scenario(seed, 3_000_000, 3000).survey() }
 
 // Aligns the runs by a design with these sections, if there are any, and gives `check` the report.
 // The tables go in out/.
@@ -971,17 +971,21 @@ fn number(cell: Str) -> F64 { cell.to_float() else panic("{cell} isn't a number"
 
 // The channel has just these entries in the table: each one's kind or state, and a place in meters
 // that its peak is within 1.5 m of.
-fn expect_listed(path: Str, channel: Str, entries: [(Str, Int)]) {
+fn expect_listed(path: Str, channel: Str, entries: [(Str, F64)]) {
   rows = rows_of(path).filter(row => row[0] == channel)
   expect rows.map(row => row[1]) == entries.map(entry => "{entry.0}")
-  for i, row in rows { expect (number(row[4]) - F64(entries[i].1)).abs() <= 1.5 }
+  for i, row in rows { expect (number(row[4]) - entries[i].1).abs() <= 1.5 }
 }
 
-// Level has the demo's three changes, and deteriorations at these places between its last two.
-fn expect_three_changes(more: [Int] = []) {
-  var changes: List<(Str, Int)> = [("deterioration", 250), ("deterioration", 1750)]
+// Level has the demo's three changes, and deteriorations at these places.
+fn expect_three_changes(more: [F64] = []) {
+  var changes: List<(Str, F64)> = [
+    ("deterioration", 250),
+    ("deterioration", 1750),
+    ("improvement", 2600),
+  ]
   for at in more { changes.push(("deterioration", at)) }
-  changes.push(("improvement", 2600))
+  changes.sort_by(change => change.1)
   expect_listed("out/changes.csv", "level", changes)
 }
 
@@ -1075,6 +1079,43 @@ test "a slip that's made up 20 m later is flagged, and its old dip isn't due" wi
     expect report.count("no match within the allowed drift") == 1
     expect_three_changes()
     expect_listed("out/work.csv", "level", [("due", 1750), ("due", 250)])
+  })
+}
+
+// The only ambiguous stretches are the demo's own.
+fn expect_three_stretches() {
+  expect rows_of("out/ambiguous.csv").size == 3
+  expect [700, 1350, 2250].all(at => is_ambiguous(at, at))
+}
+
+test "two lone new dips are both listed, and aren't taken for slips" with scenarios {
+  var survey = helpers.level_only(demo_survey(135))
+  for middle in [174_000, 2_754_000] {
+    survey.new = helpers.with_dip(survey.new, 0, middle, 6000, 4.0)
+  }
+
+  with_report(survey, [], "", _ => {
+    expect_three_stretches()
+    expect_three_changes([161.5, 2738.5])
+  })
+}
+
+test "a lone new dip in level is listed, and isn't taken for a slip" with scenarios {
+  (seed, middle, peak) = each((88, 1_113_000, 1100.0), (5, 992_000, 979.0))
+  var survey = helpers.level_only(demo_survey(seed))
+  survey.new = helpers.with_dip(survey.new, 0, middle, 6000, 4.0)
+  with_report(survey, [], "", _ => {
+    expect_three_stretches()
+    expect_three_changes([peak])
+  })
+}
+
+test "a lone new dip in gauge is listed, and isn't taken for a slip" with scenarios {
+  var survey = helpers.with_only(demo_survey(21), "gauge")
+  survey.new = helpers.with_dip(survey.new, 0, 992_000, 4000, 4.0)
+  with_report(survey, [], "", _ => {
+    expect_three_stretches()
+    expect_listed("out/changes.csv", "gauge", [("deterioration", 979)])
   })
 }
 
