@@ -1119,6 +1119,47 @@ test "a lone new dip in gauge is listed, and isn't taken for a slip" with scenar
   })
 }
 
+// The new run loses its readings between two distances in meters, ends not included.
+fn with_lost(survey: Survey, recording: helpers.Recording, from: Int, to: Int) -> Survey {
+  helpers.with_dropout(survey, Dropout {
+    pass: :new,
+    recording,
+    from: from * 1000 + 1,
+    to: to * 1000 - 1,
+  })
+}
+
+const sixteen_rows = "  16 rows of matched track not compared, for lack of readings\n"
+
+test "a short dropout is counted, and isn't taken for a slip" with scenarios {
+  (seed, from) = each((10, 873), (56, 2459))
+  survey = with_lost(demo_survey(seed), each(helpers.Recording.all), from, from + 4)
+  with_report(survey, [], "", report => {
+    expect_three_stretches()
+    expect_three_changes()
+    expect report.count(sixteen_rows) == 2
+  })
+}
+
+test "a new dip beside a short dropout is listed" with scenarios {
+  var survey = with_lost(demo_survey(21), :no_rows, 992, 996)
+  survey.new = helpers.with_dip(survey.new, 0, 984_000, 3000, 8.0)
+  with_report(survey, [], "", report => {
+    expect_three_stretches()
+    expect_three_changes([971])
+    expect report.count(sixteen_rows) == 2
+  })
+}
+
+test "a slip is flagged though it has a dropout in it" with scenarios {
+  var survey = demo_survey()
+  survey.new = helpers.with_slip(survey.new, 455_000, 485_000, 8)
+  with_report(with_lost(survey, :no_rows, 476, 480), [], "", _ => {
+    expect is_ambiguous(445, 455)
+    expect_three_changes()
+  })
+}
+
 test "a design in kilometers by mistake doesn't give an all-clear" with scenarios {
   with_report(demo_survey(), ["level,0,3,0,0,8"], "", report => {
     expect report.ends_with("""
