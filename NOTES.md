@@ -15,10 +15,11 @@ None.
    or move it.
 5. No change, or possible change, ever touches an ambiguous stretch.
 6. A defect that has really grown still shows after alignment, however narrow it is, and also with a
-   few others near it or a repeating column beside it. A compared reading that differs by the
-   threshold from the earlier run at its mapped place is in, or within 1 m of, a change or a possible
-   change. One that has clearly grown by the threshold is in a deterioration, never merely a possible
-   one.
+   few others near it or a repeating column beside it. If the track around it still fits at its
+   mapped place, it isn't taken for a slip, within README.md's limits. A compared reading that
+   differs by the threshold from the earlier run at its mapped place is in, or within 1 m of, a
+   change or a possible change. One that has clearly grown by the threshold is in a deterioration,
+   never merely a possible one.
 7. A defect that hasn't changed isn't reported as a change just because the two runs are slightly
    out of line. It may be a possible change. Track that plainly fits somewhere else than where the
    mapping puts it is ambiguous. But a slip that's too short to show that, or in a run's first or
@@ -27,8 +28,9 @@ None.
 8. A hole in either run, in track that the earlier run spans, is never passed over in silence: it's
    in an ambiguous stretch, or it's counted as not compared. Nor is track that the new run stopped
    short of.
-9. Track that would match but for lost readings is called missing, and not flat, as far as that can
-   be told. The readings are gone, so a stretch's cause is an estimate.
+9. Track that would match but for lost readings is matched or called missing, and not flat or a
+   failure to match, as far as that can be told. The readings are gone, so a stretch's cause is an
+   estimate.
 10. Every new reading that's over its limit is in a site that's over, wherever it lies.
 11. Every due reading is in a site, and nothing is forecast in an ambiguous stretch.
 12. A design never alters the mapping, the ambiguous stretches or which readings have changed.

@@ -7,7 +7,7 @@ import ./shapes { Grid, cell_at, steps_per_cell, ticks_per_step }
 
 // A slope is the rise over this many steps. So a defect only disturbs the slopes that touch it,
 // where it disturbs the shape for meters on each side.
-const slope_steps = 4
+pub const slope_steps = 4
 
 // A slope counts half as much where the squared slopes and differences around it are this many
 // times the cell's usual squared slope.

@@ -68,7 +68,7 @@ pub fn smoothed(rough: [F64], unit: F64) -> List<F64> {
 
 // The mean reading over one step, in millionths. These are whole numbers, so that a level or
 // steadily rising signal has a shape of exactly 0.
-fn sample(run: Run, channel: Int, center: Millimeters, step: Millimeters) -> Int? {
+pub fn sample(run: Run, channel: Int, center: Millimeters, step: Millimeters) -> Int? {
   parts = (step / run.spacing).clamp(1, most_parts)
   var total: i128 = 0, found = 0
   for part in 0..parts {

@@ -5,6 +5,7 @@ import ./background { Background }
 import ./coverage { Span }
 import ./mapping { Mapping }
 import ./matching { Cell, ChannelPair, Search }
+import ./misfits { Misfit }
 import ./shapes { cell_at, steps_per_cell, ticks_per_step }
 import ./units { Millimeters }
 
@@ -27,6 +28,10 @@ const least_background_gain = 0.65
 
 // A plain fit scores at least this, with its defects, at the nearest whole step.
 const score_to_look_closer = 0.7
+
+// A piece that a new defect or a dropout has spoiled can have a likeness nearby by chance. So the
+// track where it's found has to fit the mapping this many times worse than it fits the piece.
+const times_worse = 1.5
 
 // A piece in matched track, by its middle.
 data Piece { at: Millimeters, uncertainty: Millimeters, repeating: [ChannelPair] }
@@ -82,14 +87,19 @@ fn misplaced(search: Search, mapping: Mapping, pieces: [Piece]) -> List<Millimet
       own = Background.of(cell_at(earlier, steps[i] - steps[0])) else continue
       place =
         place_of(own, new, ticks[i] - new_first * ticks_per_step, piece.uncertainty / grid.tick)
+      if place is :elsewhere(shift) and is_spoken_for(search, channel, steps[i], ticks[i], shift) {
+        continue
+      }
+
       if place != :unknown { places[i] = place }
     }
   }
 
-  List.filled_by(pieces.size, i => i).filter(i => places[i] == :elsewhere).map(i => pieces[i].at)
+  List.filled_by(pieces.size, i => i).filter(i => places[i] is :elsewhere(_)).map(i => pieces[i].at)
 }
 
-type Place = as_mapped | elsewhere | unknown
+// A shift is in ticks, from the mapped place.
+type Place = as_mapped | elsewhere(shift: Int) | unknown
 
 // The mapping puts the piece `mapped` ticks along the new run's slopes, give or take `uncertainty`.
 fn place_of(piece: Background, new: [F64], mapped: Int, uncertainty: Int) -> Place {
@@ -110,5 +120,21 @@ fn place_of(piece: Background, new: [F64], mapped: Int, uncertainty: Int) -> Pla
 
   is_plain = best_fit >= max(plain_fit, times_better * mapped_fit)
     and piece.score(new, best) - piece.score(new, mapped) >= least_background_gain
-  if is_plain and (best - mapped).abs() > uncertainty { :elsewhere } else { :unknown }
+  if is_plain and (best - mapped).abs() > uncertainty {
+    :elsewhere(best - mapped)
+  } else {
+    :unknown
+  }
+}
+
+// Whether the new run's track, where a piece was found, still fits the mapping well enough. The
+// piece begins at `step`, is mapped to `tick`, and was found `shift` ticks from there.
+fn is_spoken_for(search: Search, channel: ChannelPair, step: Int, tick: Int, shift: Int) -> Bool {
+  steps = (shift + ticks_per_step / 2).floor_div(ticks_per_step)
+  if Misfit.of(search, channel, step + steps, tick + steps * ticks_per_step) is some(mapped)
+      and Misfit.of(search, channel, step, tick + shift) is some(slipped) {
+    mapped.slopes < times_worse * slipped.slopes or mapped.bumps < times_worse * slipped.bumps
+  } else {
+    false
+  }
 }
