@@ -633,3 +633,14 @@ test "a lone dip on smooth track is still a landmark, whatever column repeats be
   expect alignment.coverage.matched.all(span => 180_000 <= span.from and span.to <= 230_000)
   expect alignment.channels[0].changes.map(change => change.peak.kind()) == [:deterioration]
 }
+
+// At each dropout, a channel is a little like five other places nearby.
+test "a dropout isn't made worse by track that faintly repeats" {
+  (seed, middle, length, causes): (Int, Int, Int, List<Cause>) =
+    each((4038, 65_081, 6000, []), (17_230, 61_787, 12_000, [Cause.missing]))
+
+  scenario = Scenario { seed, length: 130_000 }
+  from = scenario.true_new(middle) - length / 2
+  dropout = Dropout { pass: :new, recording: each(Recording.all), from, to: from + length }
+  expect causes_of(with_dropout(scenario.survey(), dropout)) == causes
+}
