@@ -1,8 +1,11 @@
+import random
 import ./anchors { Limits }
-import ./made_up { Patch, PatchKind, Scenario }
+import ./helpers { Dropout }
+import ./made_up { Patch, PatchKind, Scenario, Survey }
 
-fn cells_of(scenario: Scenario) -> List<Cell> {
-  survey = scenario.survey()
+fn cells_of(scenario: Scenario) -> List<Cell> { cells_in(scenario.survey()) }
+
+fn cells_in(survey: Survey) -> List<Cell> {
   corridor = Corridor(survey.anchors, Limits {})
   channels = [ChannelPair { earlier: 0, new: 0 }, ChannelPair { earlier: 1, new: 1 }]
   grid = Grid.of(survey.earlier, survey.new)
@@ -62,4 +65,22 @@ test "the best score spreads exactly as far as its reach" (numbers: List<u8>, re
     near = numbers[max(i - reach, 0)..min(i + reach + 1, numbers.size)]
     expect near.max().map(n => F64(n)) == score
   }
+}
+
+// The seeds are fixed, since this is statistical.
+test "no dropout makes a channel of ordinary track seem to repeat" {
+  (seed, pass) = (each(0..10), each(helpers.Pass.all))
+  var rng = random.new(seed), survey = Scenario { seed, length: 5_000_000 }.survey()
+  for start in 50_000..4_950_000 by 50_000 {
+    from = start + rng.below(10_000)
+    recording = helpers.Recording.all[rng.below(2)]
+    survey = helpers.with_dropout(survey, Dropout {
+      pass,
+      recording,
+      from,
+      to: from + rng.between(1000, 12_000),
+    })
+  }
+
+  expect cells_in(survey).filter(cell => not cell.repeating.is_empty()).map(cell => cell.at) == []
 }
