@@ -325,9 +325,7 @@ fn Search.score_rows(
       some(row)
     })
 
-    // A lone channel is never left out.
-    best_fits = scores.map(row => if @channels.size > 1 { row?.max() } else { none })
-    is_repeated = repeats.find(earlier, best_fits)
+    is_repeated = repeats.find(earlier, @best_fits(channel, scores, first, target_start))
     for i in 0..count {
       row = scores[i] else continue
       if is_repeated[i] {
@@ -342,6 +340,41 @@ fn Search.score_rows(
   }
 
   rows
+}
+
+// Each cell's best score, from cell `first` on. That one's scores begin at the new run's step
+// `new_first`. A cell that has lost readings fits poorly whatever its track is like, so it takes
+// the best score in its window.
+fn Search.best_fits(
+  self,
+  channel: ChannelPair,
+  scores: [List<F64>?],
+  first: Int,
+  new_first: Int,
+) -> List<F64?> {
+  // A lone channel is never left out.
+  if @channels.size == 1 { return List.filled(scores.size, none) }
+
+  peaks = scores.map(cell => {
+    row = try cell
+    shift = try row.find_max_by(score => score)
+    some((row[shift], shift))
+  })
+
+  List.filled_by(peaks.size, i => {
+    (own, _) = try peaks[i]
+    (best, shift) = try near(peaks, i, neighbors).filter_map(peak => peak).max_by(peak => peak.0)
+    has_lost = @has_hole(@earlier, channel.earlier, (first + i) * steps_per_cell)
+      or @has_hole(@new, channel.new, new_first + i * steps_per_cell + shift / ticks_per_step)
+    some(if has_lost { best } else { own })
+  })
+}
+
+// Whether the run has lost any readings in the cell's length from this step.
+fn Search.has_hole(self, run: Run, channel: Int, step: Int) -> Bool {
+  start = run.start() + step * @grid.step()
+  (from, to) = (max(start, run.start()), min(start + @grid.cell(), run.end()))
+  from < to and run.measured_length(channel, from, to) < to - from
 }
 
 // Gives each wanted cell its background's score, at those of the shifts where that's the higher.
