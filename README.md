@@ -184,6 +184,10 @@ less than the margin where there's no room:
 - A wheel slip that's soon made up is flagged if 10 m of track, with the bumps between its defects,
   plainly fits up to 10 m from its mapped place. So it has to last for 10 to 15 m. A shorter one, or
   one on smooth track, can't be told from a defect that has moved, and is listed as changes.
+- It's only a slip if the new run's track there has stopped fitting the mapping: it has to differ
+  from the track that's mapped to it half as much again as from those 10 m. Lost readings don't count
+  either way. So a lone new dip is taken for a slip 2 to 5 times in 100,000, or 8 in 10,000 if it's
+  beside an old one that's just like it. No dropout of 4 m was, in 180,000.
 - Three more things can give false changes: a wheel slip in a run's first or last 20 m, waves shorter
   than about three rows, and an old defect that's narrower than the spacing of the rows.
 - A stretch's cause is an estimate. About 1 in 100 short flat patches with a dropout in them is
@@ -244,7 +248,7 @@ millimeters. The ranges in the answer then include it, and `alignment.margin` sa
    disputes (chain.stet, mapping.stet).
 4. The confidence measure is an uncertainty in meters: how far the plausible offsets reach from the
    mapping, plus what the drift allows between pins. Too much is ambiguous (confidence.stet).
-   So is track that plainly fits somewhere else (slips.stet).
+   So is track that plainly fits somewhere else, and no longer as mapped (slips.stet, misfits.stet).
    The cause allows for what the cells in and beside a dropout would have shown (dropouts.stet).
 5. Each of the new run's own readings is compared with all the earlier ones that could be the same
    place. So slight misalignment isn't a change, and resampling can't blunt a spike (changes.stet).
@@ -346,9 +350,13 @@ Only tested:
   about three rows can still be matched at the wrong repeat, or be off by more than the uncertainty.
 - That a few defects, a channel that repeats and a brief slip are told apart. Of 1,000 made-up lines
   with one channel, none lost any of four new dips 18 m apart. With gauge's roughness, 6 in 100 did.
-  A 2 m slip past an old dip gave false changes on 80 of 1,000 if it lasted 10 m, on 1 if it lasted
-  15 m, and on none at 20 m. A dip that was repaired as a like one formed within 9 m was flagged, as
-  if it had slipped, on 21 of 1,000.
+  A lone dip, 6 m long and 4 mm deep, was taken for a slip on 2 of 100,000. With gauge's roughness
+  that was 5, but 1 in 100 went unlisted because such smooth track only just matches anyway.
+  A 2 m slip with an old dip in its middle gave false changes on 88 of 1,000 if it lasted 10 m, on 1
+  of 10,000 if it lasted 15 m, and on none at 20 m. With the dip anywhere in it, those were 234, 10
+  and 3 of 1,000, and 124 at 20 m if the slip also had a dropout of 4 m. A dip of 3 m that was
+  repaired as a like one formed within 9 m was flagged, as if it had slipped, on 4 of 1,000. With
+  dips of 3 to 6 m, that was 386.
 - The cause that's given for a stretch, which is statistical too.
 - That `align` doesn't panic.
 - A run's median spacing, which decides what a hole is, a channel's resolution, the default nominal,
