@@ -187,7 +187,8 @@ less than the margin where there's no room:
 - It's only a slip if the new run's track there has stopped fitting the mapping: it has to differ
   from the track that's mapped to it half as much again as from those 10 m. Lost readings don't count
   either way. So a lone new dip is taken for a slip 2 to 5 times in 100,000, or 8 in 10,000 if it's
-  beside an old one that's just like it. No dropout of 4 m was, in 180,000.
+  within 9 m of an old one that's just like it. No dropout of 4 m was, in 180,000. On track that's
+  nearly the same as track beside it, 1 in 2,000 dropouts of up to 10 m was called no match.
 - Three more things can give false changes: a wheel slip in a run's first or last 20 m, waves shorter
   than about three rows, and an old defect that's narrower than the spacing of the rows.
 - A stretch's cause is an estimate. About 1 in 100 short flat patches with a dropout in them is
