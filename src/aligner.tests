@@ -1,19 +1,14 @@
 import math { tau }
 import random
 import ./coverage { Cause }
-import ./helpers { Dropout, Pass, Recording, is_honest, only_rows, with_columns, with_dropout }
-import ./made_up { Patch, PatchKind, Scenario, Survey }
+import ./helpers { Dropout, Recording, aligned, is_honest, only_rows, with_columns, with_dropout }
+import ./made_up { Pass, Patch, PatchKind, Scenario, Survey }
 import ./runs { Channel }
 import ./units { Position }
 
-fn aligned(scenario: Scenario, options: Options = Options {}) -> Alignment {
-  survey = scenario.survey()
-  align(survey.earlier, survey.new, survey.anchors, options)
-}
-
 fn expect_close_match(seed: Int) {
   scenario = Scenario { seed, length: 400_000, anchor_spacing: 400_000 }
-  alignment = aligned(scenario)
+  alignment = aligned(scenario.survey())
   expect alignment.coverage.ambiguous == []
   expect is_honest(alignment, at => scenario.true_new(at))
   for at in 0..=400_000 by 1000 {
@@ -49,7 +44,7 @@ test "a flat, repetitive, missing or relaid patch is flagged, and little else" (
 ) {
   patches: List<Patch> = [Patch { from: 200_000, to: 400_000, kind }]
   scenario = Scenario { seed, length: 600_000, anchor_spacing: 600_000, patches }
-  alignment = aligned(scenario)
+  alignment = aligned(scenario.survey())
   expect alignment.coverage.ambiguous.size == 1
   stretch = alignment.coverage.ambiguous[0]
   expect stretch.cause == cause_of(kind)
@@ -68,7 +63,7 @@ test "a patch at either end of the run is flagged too, though it has an anchor i
   }
 
   // This tolerance leaves room for several repeats, even at the anchor.
-  alignment = aligned(scenario, Options { limits: Limits { anchor_tolerance: 3000 } })
+  alignment = aligned(scenario.survey(), Options { limits: Limits { anchor_tolerance: 3000 } })
   [stretch] = alignment.coverage.ambiguous else panic("there's one stretch")
   expect stretch.cause == cause_of(kind)
   expect stretch.from <= min(end, inside) and max(end, inside) <= stretch.to
@@ -77,7 +72,7 @@ test "a patch at either end of the run is flagged too, though it has an anchor i
 
 test "a short flat patch is bridged, since the drift leaves it only one match" {
   scenario = Scenario { patches: [Patch { from: 300_000, to: 330_000, kind: :flat }] }
-  alignment = aligned(scenario)
+  alignment = aligned(scenario.survey())
   expect alignment.coverage.ambiguous == []
   expect is_honest(alignment, at => scenario.true_new(at))
 }
@@ -86,21 +81,21 @@ test "a tighter limit on the uncertainty flags that patch, and a looser one brid
   (to, limit, stretches) =
     each((350_000, none, 0), (350_000, 330, 1), (450_000, none, 1), (450_000, 1500, 0))
   scenario = Scenario { patches: [Patch { from: 300_000, to, kind: :flat }] }
-  alignment = aligned(scenario, Options { max_uncertainty: limit })
+  alignment = aligned(scenario.survey(), Options { max_uncertainty: limit })
   expect alignment.coverage.ambiguous.size == stretches
   expect is_honest(alignment, at => scenario.true_new(at))
 }
 
 test "one anchor is enough, and a large drift is followed if it's allowed" {
   scenario = Scenario { drift: 40_000, length: 600_000 }
-  alignment = aligned(scenario, Options { limits: Limits { drift: 50_000 } })
+  alignment = aligned(scenario.survey(), Options { limits: Limits { drift: 50_000 } })
   expect alignment.coverage.ambiguous == []
   expect is_honest(alignment, at => scenario.true_new(at))
 }
 
 test "more drift than is allowed is flagged, and not passed off as a match" {
   scenario = Scenario { drift: 15_000, length: 600_000 }
-  alignment = aligned(scenario)
+  alignment = aligned(scenario.survey())
   expect alignment.coverage.ambiguous.any(
     stretch => stretch.cause == :mismatch and stretch.to - stretch.from > 300_000
   )
@@ -146,7 +141,7 @@ test "a wheel slip is flagged, wherever in a cell it comes" {
 test "the resampled run lies on the earlier one, and is empty where the match is ambiguous" {
   patches: List<Patch> = [Patch { from: 200_000, to: 400_000, kind: :flat }]
   survey = Scenario { length: 600_000, noise: 0.01, patches }.survey()
-  alignment = align(survey.earlier, survey.new, survey.anchors)
+  alignment = aligned(survey)
   for c, channel in alignment.channels {
     expect channel.resampled.size == 2401
     expect channel.resampled[900..1500].all(reading => reading is none)
@@ -310,8 +305,7 @@ test "a hole in the earlier run is counted once" {
     to: to + 12_340,
   })
 
-  expect align(both.earlier, both.new, both.anchors).channels.map(channel => channel.unjudged)
-    == [rows, rows]
+  expect aligned(both).channels.map(channel => channel.unjudged) == [rows, rows]
 
   // Here it has, so those are counted, as they are if the earlier run's cells are empty.
   blank = with_dropout(survey, Dropout {
@@ -321,8 +315,7 @@ test "a hole in the earlier run is counted once" {
     to: 99_000,
   })
 
-  expect align(cut.earlier, cut.new, cut.anchors).channels[0].unjudged
-    == align(blank.earlier, blank.new, blank.anchors).channels[0].unjudged
+  expect aligned(cut).channels[0].unjudged == aligned(blank).channels[0].unjudged
 }
 
 fn is_mentioned(alignment: Alignment, from: Int, to: Int) -> Bool {
@@ -358,13 +351,13 @@ test "no hole in either run is passed over in silence" (
   end = run.positions.size - 1 - place % 80
   (from, to) = (run.positions[end - rows - 2], run.positions[end])
   cut = with_dropout(survey, Dropout { pass, recording, from: from + 1, to: to - 1 })
-  alignment = align(cut.earlier, cut.new, cut.anchors, Options { limits: Limits { drift: 100 } })
+  alignment = aligned(cut, Options { limits: Limits { drift: 100 } })
   offset = if pass == :new { scenario.start_offset } else { 0 }
   expect is_mentioned(alignment, from - offset, to - offset)
 }
 
 fn causes_of(survey: Survey) -> List<Cause> {
-  align(survey.earlier, survey.new, survey.anchors).coverage.ambiguous.map(stretch => stretch.cause)
+  aligned(survey).coverage.ambiguous.map(stretch => stretch.cause)
 }
 
 // Both runs' odometers start together here, so a dropout's range means about the same in either.
@@ -494,7 +487,7 @@ test "the answer doesn't depend on the order of the columns, or on those that on
   survey = with_dropout(whole, dropout.after(100_000))
   earlier = with_columns(survey.earlier, ["twist", "cant", "gauge", "level"])
   new = with_columns(survey.new, ["level", "gauge", "speed", "wear"])
-  plain = align(survey.earlier, survey.new, survey.anchors)
+  plain = aligned(survey)
   shuffled = align(earlier, new, survey.anchors)
   expect shuffled.mapping == plain.mapping and shuffled.coverage == plain.coverage
   expect shuffled.channels.reversed() == plain.channels
@@ -559,7 +552,7 @@ test "a long hole in either run is flagged as missing, however far the limits co
   whole = Scenario { length: to + 60_000, drift: 0, start_offset: 0 }.survey()
   cut = with_dropout(whole, Dropout { pass, recording, from, to })
   options = Options { max_uncertainty: 100_000 }
-  expect align(cut.earlier, cut.new, cut.anchors, options).coverage.ambiguous
+  expect aligned(cut, options).coverage.ambiguous
     .any(stretch => stretch.cause == :missing and stretch.from <= from and to <= stretch.to)
 }
 
@@ -606,9 +599,7 @@ test "level is matched and flagged the same, whatever column repeats beside it" 
   }
 
   survey = with_repeater(scenario, helpers.level_only(scenario.survey()), repeater)
-  alignment = align(survey.earlier, survey.new, survey.anchors, Options {
-    limits: Limits { anchor_tolerance: 3000 },
-  })
+  alignment = aligned(survey, Options { limits: Limits { anchor_tolerance: 3000 } })
 
   expect is_honest(alignment, at => scenario.true_new(at))
   [stretch] = alignment.coverage.ambiguous else panic("there's one stretch")
@@ -628,7 +619,7 @@ test "a lone dip on smooth track is still a landmark, whatever column repeats be
   }
 
   survey = with_repeater(scenario, helpers.level_only(scenario.survey()), each(Repeater.all))
-  alignment = align(survey.earlier, survey.new, survey.anchors)
+  alignment = aligned(survey)
   expect is_honest(alignment, at => scenario.true_new(at))
   expect alignment.coverage.matched.all(span => 180_000 <= span.from and span.to <= 230_000)
   expect alignment.channels[0].changes.map(change => change.peak.kind()) == [:deterioration]

@@ -2,14 +2,10 @@ import random
 import ./aligner { Alignment, Options }
 import ./anchors { Limits }
 import ./design { Section }
-import ./helpers { Piece, altered, only_rows, twist_survey }
+import ./helpers { Piece, aligned, altered, exactly, only_rows, twist_survey }
 import ./made_up { Defect, Patch, PatchKind, Scenario, Survey }
 
 const short = Scenario { length: 400_000, anchor_spacing: 400_000 }
-
-fn aligned(survey: Survey, options: Options = Options {}) -> Alignment {
-  aligner.align(survey.earlier, survey.new, survey.anchors, options)
-}
 
 fn all_changes(alignment: Alignment) -> List<Change> {
   alignment.channels.flat_map(channel => channel.changes)
@@ -195,8 +191,6 @@ test "growth on either side of an old dip shows" (seed: Int, shift: Shift, side:
   defects: List<Defect> = [dip(at, 4000, 12.0, 12.0), dip(at + side, 1000, 0.0, 4.0)]
   expect is_deterioration_near(aligned(Scenario { ..short, seed, defects }.survey()), at + side)
 }
-
-const exactly = Options { limits: Limits { drift: 0, anchor_tolerance: 0 } }
 
 test "a design decides a change's kind and peak, inside its sections" {
   earlier: List<Piece> = [(100_000, 300_000, 50.0)]

@@ -5,7 +5,7 @@ import random
 import ./aligner { Alignment, Options }
 import ./anchors { Anchor, Tolerance }
 import ./helpers
-import ./made_up
+import ./made_up { Pass, Scenario, Survey }
 import ./runs { Channel, Run }
 
 // A run with a row every 250 mm. `height` is given a channel and a place.
@@ -18,9 +18,9 @@ fn measured(from: Position, to: Position, channels: Size, height: fn(Int, Int) -
 }
 
 // The anchor is right, but leaves room for any offset within `reach`.
-fn aligned(earlier: Run, new: Run, reach: Tolerance = 1000) -> Alignment {
-  options = Options { limits: Limits { anchor_tolerance: reach } }
-  aligner.align(earlier, new, [Anchor { name: "start", earlier: 0, new: 0 }], options)
+fn aligned_from_zero(earlier: Run, new: Run, reach: Tolerance = 1000) -> Alignment {
+  survey = Survey { earlier, new, anchors: [Anchor { name: "start", earlier: 0, new: 0 }] }
+  helpers.aligned(survey, Options { limits: Limits { anchor_tolerance: reach } })
 }
 
 // Flat track. `common` is the share of each channel's noise that they all have.
@@ -34,7 +34,7 @@ fn noise(edit rng: random.Rng, channels: Size, common: F64) -> Run {
 test "flat track isn't matched by noise that four channels share" {
   var rng = random.new(each(1..6))
   earlier = noise(edit rng, 4, 1.0)
-  expect aligned(earlier, noise(edit rng, 4, 1.0)).coverage.matched == []
+  expect aligned_from_zero(earlier, noise(edit rng, 4, 1.0)).coverage.matched == []
 }
 
 type Channels = Int where 1 <= it <= 24
@@ -47,12 +47,13 @@ test "flat track isn't matched, however many channels there are and however alik
 ) {
   var rng = random.new(seed)
   earlier = noise(edit rng, channels, F64(common) / 4.0)
-  expect aligned(earlier, noise(edit rng, channels, F64(common) / 4.0)).coverage.matched == []
+  expect aligned_from_zero(earlier, noise(edit rng, channels, F64(common) / 4.0)).coverage.matched
+    == []
 }
 
 // Ordinary track, which every channel measures alike.
 fn ordinary(seed: Int, channels: Size) -> Run {
-  run = made_up.Scenario { seed, length: 500_000 }.survey().earlier
+  run = Scenario { seed, length: 500_000 }.survey().earlier
   Run(run.positions, List.filled_by(channels, c => Channel {
     ..run.channels[0],
     name: "sensor {c}",
@@ -62,8 +63,8 @@ fn ordinary(seed: Int, channels: Size) -> Run {
 test "more channels of the same shape don't match unrelated track, and still match the same track" {
   (seed, channels) = (each(1..10), each(1, 2, 4, 8))
   earlier = ordinary(seed, channels)
-  expect aligned(earlier, ordinary(-seed, channels)).coverage.matched == []
-  expect aligned(earlier, earlier).coverage.ambiguous == []
+  expect aligned_from_zero(earlier, ordinary(-seed, channels)).coverage.matched == []
+  expect aligned_from_zero(earlier, earlier).coverage.ambiguous == []
 }
 
 fn dip(at: Int, middle: Int, width: Int, depth: F64) -> F64 {
@@ -78,7 +79,7 @@ test "a lone dip in one channel of many is still a landmark" {
     0.1 * rng.normal() + if c == 0 { dip(at, 105_000, width, depth) } else { 0.0 }
   }))
 
-  expect aligned(both[0], both[1]).channels[0].changes.map(change => change.peak.kind())
+  expect aligned_from_zero(both[0], both[1]).channels[0].changes.map(change => change.peak.kind())
     == [:deterioration]
 }
 
@@ -87,7 +88,7 @@ test "flat track isn't matched by a flicker in each run's last digit" {
     measured(0, 200_000, 1, (_, at) => if at == flicker { 1435.1 } else { 1435.0 })
   })
 
-  expect aligned(both[0], both[1]).coverage.matched == []
+  expect aligned_from_zero(both[0], both[1]).coverage.matched == []
 }
 
 // Flat track, whose readings are rounded to a multiple of `resolution`. The sensor's noise is the
@@ -115,11 +116,11 @@ test "flat track isn't matched, however its readings are rounded" (
   (channels, noisiness) = (each(1, 3), F64(percent) / 100.0)
   earlier = rounded(edit rng, channels, resolution.size, noisiness)
   new = rounded(edit rng, channels, resolution.size, noisiness)
-  expect aligned(earlier, new).coverage.matched == []
+  expect aligned_from_zero(earlier, new).coverage.matched == []
 }
 
 test "ordinary track is still matched if its readings are rounded" {
-  (survey, size) = (made_up.Scenario { length: 400_000 }.survey(), each(Resolution.all).size)
+  (survey, size) = (Scenario { length: 400_000 }.survey(), each(Resolution.all).size)
   both = [survey.earlier, survey.new].map(run => measured(run.start(), run.end(), 2, (c, at) => {
     (F64((try run.reading_at(c, at)).units) / 1e6 / size).round() * size
   }))
@@ -134,7 +135,7 @@ fn aligned_ripple(seed: Int, wavelength: Int, lag: u8, reach: Tolerance) -> Alig
     2.0 * (tau * F64(at) / F64(wavelength)).sin() + 0.03 * rng.normal()
   }))
 
-  aligned(both[0], both[1], reach)
+  aligned_from_zero(both[0], both[1], reach)
 }
 
 test "a ripple isn't matched at the repeat that happens to suit the rows" {
@@ -143,12 +144,12 @@ test "a ripple isn't matched at the repeat that happens to suit the rows" {
 
 // What became of some joints.
 type Fate = unmeasured | repaired | deepened
-data Mishap { pass: helpers.Pass, fate: Fate, from: Int, to: Int }
+data Mishap { pass: Pass, fate: Fate, from: Int, to: Int }
 
 // Smooth rails with a dip at each joint. The anchor leaves room for a rail's length each way.
 fn aligned_joints(seed: Int, rail: Tolerance, mishap: Mishap) -> Alignment {
   var rng = random.new(seed)
-  both = helpers.Pass.all.map(pass => {
+  both = Pass.all.map(pass => {
     beyond = if pass == :new { 50_100 } else { 0 }
     measured(-beyond, 300_000 + beyond, 1, (_, at) => {
       is_struck = pass == mishap.pass and mishap.from <= at <= mishap.to
@@ -163,7 +164,7 @@ fn aligned_joints(seed: Int, rail: Tolerance, mishap: Mishap) -> Alignment {
     })
   })
 
-  aligned(both[0], both[1], rail + 1000)
+  aligned_from_zero(both[0], both[1], rail + 1000)
 }
 
 test "a joint isn't matched to the next one because its own self is missing or repaired" {
@@ -196,7 +197,7 @@ type Meters = Int where 0 <= it <= 100
 test "no jointed track is either, whatever became of some of its joints" (
   seed: Int,
   rail: Rail,
-  pass: helpers.Pass,
+  pass: Pass,
   fate: Fate,
   start: Meters,
   length: Meters,
@@ -213,7 +214,7 @@ fn aligned_twins(seed: Int, repaired: Int, grown: Int, width: Int) -> Alignment 
     dip(at, repaired, width, depths.0) + dip(at, grown, width, depths.1) + 0.05 * rng.normal()
   }))
 
-  aligned(both[0], both[1], (grown - repaired).abs() + 1000)
+  aligned_from_zero(both[0], both[1], (grown - repaired).abs() + 1000)
 }
 
 test "a dip that could be either of two earlier ones isn't matched to the first" {
@@ -245,12 +246,12 @@ fn aligned_joints_and_flat(seed: Int) -> Alignment {
   var rng = random.new(seed)
   (rail, from, length) =
     (rng.between(6000, 25_000), rng.between(50_000, 150_000), rng.below(100_000))
-  both = helpers.Pass.all.map(pass => measured(0, 300_000, 2, (c, at) => {
+  both = Pass.all.map(pass => measured(0, 300_000, 2, (c, at) => {
     if c == 0 and pass == :new and from <= at <= from + length { return none }
     0.1 * rng.normal() + if c == 0 { dip(at % rail, rail / 2, 3000, 5.0) } else { 0.0 }
   }))
 
-  aligned(both[0], both[1], 26_000)
+  aligned_from_zero(both[0], both[1], 26_000)
 }
 
 // Some of the joints are exact enough to be left out as repeats, and the others aren't.
@@ -264,5 +265,6 @@ test "beside an anchor, repeats in every channel are matched just if the channel
     if c == 0 { (tau * F64(at) / 3000.0).sin() } else { (tau * F64(at - behind) / 3700.0).sin() }
   }))
 
-  expect (aligned(both[0], both[1]).coverage.uncertainty_at(50_000) is not none) == (lag == 0)
+  expect (aligned_from_zero(both[0], both[1]).coverage.uncertainty_at(50_000) is not none)
+    == (lag == 0)
 }

@@ -3,7 +3,9 @@
 import random
 import ./aligner { Alignment, Options }
 import ./design { Profile, Section }
-import ./helpers { Piece, designed_at, drawn_pieces, drawn_sections, only_rows, with_twist }
+import ./helpers {
+  Piece, aligned, designed_at, drawn_pieces, drawn_sections, only_rows, with_twist,
+}
 import ./made_up { Patch, Scenario, Survey }
 import ./units { Amount, Reading }
 
@@ -153,7 +155,7 @@ test "both lists agree with a plain model" (seed: Int, nominal: Nominal, is_in_s
     design: Map.of_pairs([("twist", Profile(sections))]),
   }
 
-  alignment = aligner.align(survey.earlier, survey.new, survey.anchors, options)
+  alignment = aligned(survey, options)
   found = alignment.channels[twist]
   expect (found.changes, found.possible)
     == Model { survey, alignment, nominal: Amount(nominal), sections }.lists()

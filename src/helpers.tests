@@ -1,12 +1,25 @@
+// What the tests share: ways to make up two runs, to spoil them and to align them.
 import math { tau }
 import random
-import ./aligner { Alignment }
-import ./anchors { Anchor }
+import ./aligner { Alignment, Options }
+import ./anchors { Anchor, Limits }
 import ./demo
 import ./design { Limit, Section }
-import ./made_up { Patch, Scenario, Survey }
+import ./made_up { Pass, Patch, Scenario, Survey }
 import ./runs { Channel, Run }
 import ./units { Amount, Millimeters, Reading }
+
+pub fn aligned(survey: Survey, options: Options = Options {}) -> Alignment {
+  aligner.align(survey.earlier, survey.new, survey.anchors, options)
+}
+
+// For runs whose odometers agree, so that each row is matched at its own distance.
+pub const exactly = Options { limits: Limits { drift: 0, anchor_tolerance: 0 } }
+
+// What the command `demo` makes up, with its usual length and drift.
+pub fn demo_line(seed: Int = 1) -> Scenario { demo.scenario(seed, 3_000_000, 3000) }
+
+pub fn demo_survey(seed: Int = 1) -> Survey { demo_line(seed).survey() }
 
 pub fn only_rows(run: Run, keep: fn(Int) -> Bool) -> Run {
   rows = List.filled_by(run.positions.size, row => row).filter(row => keep(row))
@@ -54,8 +67,6 @@ pub fn with_slip(run: Run, from: Millimeters, to: Millimeters, rows: Int) -> Run
     }),
   }))
 }
-
-pub type Pass = earlier | new
 
 // How a car records the track that it didn't measure.
 pub type Recording = empty_cells | no_rows
@@ -120,7 +131,7 @@ pub type Piece = (Millimeters, Millimeters, Reading?)
 // Both runs have the first 600 m of the demo's level, so they match exactly. A second channel,
 // twist, reads 0 but for these pieces.
 pub fn twist_survey(earlier: [Piece], new: [Piece]) -> Survey {
-  track = only_rows(demo.scenario(1, 3_000_000, 3000).survey().earlier, row => row <= 2400)
+  track = only_rows(demo_survey().earlier, row => row <= 2400)
   Survey {
     earlier: with_twist(track, earlier),
     new: with_twist(track, new),

@@ -41,7 +41,8 @@ table Sensor | design: F64 | roughness: F64 {
   gauge      | 1435.0      | 0.6
 }
 
-type Pass = earlier | new
+// One of the two runs.
+pub type Pass = earlier | new
 
 // Where a place really is on the new run's odometer, which is what alignment should find.
 pub fn Scenario.true_new(self, earlier: Millimeters) -> Millimeters {

@@ -1,7 +1,7 @@
 // These tests run the real main on a simulated machine.
 import math { tau }
 import server/scenarios { CommandResult, read_file, run_command, write_file }
-import ./helpers { Dropout, Piece }
+import ./helpers { Dropout, Piece, demo_survey }
 import ./made_up { Defect, Patch, Scenario }
 import ./units { Amount, meters_text }
 
@@ -192,7 +192,7 @@ test "the demo finds what it planted, and its files give the same answer again" 
 
 // Aligns the demo's runs after a dropout, and gives the report to `check`. The tables go in out/.
 fn with_demo_report(dropout: Dropout, check: fn(Str)) {
-  survey = helpers.with_dropout(demo.scenario(1, 3_000_000, 3000).survey(), dropout)
+  survey = helpers.with_dropout(demo_survey(), dropout)
   scenarios.run(main, autostart: false, () => {
     write_file("a.csv", inputs.run_text(survey.earlier))
     write_file("b.csv", inputs.run_text(survey.new))
@@ -946,8 +946,6 @@ test "a margin that's out of range, too fine or not a number is refused" with sc
   })
 }
 
-fn demo_survey(seed: Int = 1) -> Survey { demo.scenario(seed, 3_000_000, 3000).survey() }
-
 // Aligns the runs by a design with these sections, if there are any, and gives `check` the report.
 // The tables go in out/.
 fn with_report(survey: Survey, sections: [Str], options: Str, check: fn(Str)) {
@@ -1042,7 +1040,7 @@ test "a new dip 20 m before a dropout is listed" with scenarios {
 
 test "a ripple in twist doesn't hide a grown dip in level" with scenarios {
   (from, to) = each((150_000, 350_000), (-1000, 3_001_000))
-  level = helpers.level_only(demo.scenario(1, 3_000_000, 0).survey())
+  level = helpers.level_only(Scenario { ..helpers.demo_line(), drift: 0 }.survey())
   survey = helpers.with_signal(level, "twist", (pass, _, at) => {
     place = if pass == :new { at - 12_340 } else { at }
     if from < place < to { (tau * F64(place) / 1500.0).sin() } else { 0.0 }
@@ -1062,7 +1060,7 @@ test "a frame counter neither moves the match, nor makes one of its own" with sc
   with_report(survey, [], "--threshold-for frame=100", _ => {
     expect_three_changes()
     expect [700, 1350, 2250].all(at => is_ambiguous(at, at))
-    truth = demo.scenario(1, 3_000_000, 3000)
+    truth = helpers.demo_line()
     for i, row in rows_of("out/resampled.csv") {
       if row[2] == "matched" {
         expect (number(row[1]) - F64(truth.true_new(i * 250)) / 1000.0).abs() <= number(row[3])

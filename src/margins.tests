@@ -4,7 +4,7 @@ import ./changes { Difference }
 import ./coverage { Span }
 import ./design { Profile }
 import ./doubts { PossibleChange }
-import ./helpers { drawn_sections, drawn_survey }
+import ./helpers { aligned, drawn_sections, drawn_survey }
 import ./work { Fault, Forecast }
 
 // The track runs from 0 to 100 m, and is ambiguous from 40 to 50 m and from 70 to 80 m.
@@ -95,8 +95,8 @@ test "a margin widens the ranges as a plain model does, and alters nothing else"
   var options = Options { forecast }
   for name in ["twist", "cant"] { options.design[name] = Profile(drawn_sections(edit rng)) }
 
-  tight = aligner.align(survey.earlier, survey.new, survey.anchors, options)
-  wide = aligner.align(survey.earlier, survey.new, survey.anchors, Options { ..options, margin })
+  tight = aligned(survey, options)
+  wide = aligned(survey, Options { ..options, margin })
   expect wide.mapping == tight.mapping and wide.coverage == tight.coverage and wide.margin == margin
   expect wide.channels == tight.channels.map(channel => AlignedChannel {
     ..channel,

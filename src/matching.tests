@@ -1,7 +1,7 @@
 import random
 import ./anchors { Limits }
 import ./helpers { Dropout }
-import ./made_up { Patch, PatchKind, Scenario, Survey }
+import ./made_up { Pass, Patch, PatchKind, Scenario, Survey }
 
 fn cells_of(scenario: Scenario) -> List<Cell> { cells_in(scenario.survey()) }
 
@@ -69,7 +69,7 @@ test "the best score spreads exactly as far as its reach" (numbers: List<u8>, re
 
 // The seeds are fixed, since this is statistical.
 test "no dropout makes a channel of ordinary track seem to repeat" {
-  (seed, pass) = (each(0..10), each(helpers.Pass.all))
+  (seed, pass) = (each(0..10), each(Pass.all))
   var rng = random.new(seed), survey = Scenario { seed, length: 5_000_000 }.survey()
   for start in 50_000..4_950_000 by 50_000 {
     from = start + rng.below(10_000)

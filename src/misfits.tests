@@ -1,6 +1,6 @@
 import ./anchors { Corridor, Limits }
 import ./helpers { Dropout }
-import ./made_up { Scenario, Survey }
+import ./made_up { Pass, Scenario, Survey }
 import ./shapes { Grid }
 
 const line = Scenario { length: 50_000, start_offset: 0, drift: 0 }
@@ -35,7 +35,7 @@ test "a slip adds to both measures, but a short or a long dip leaves one of them
 }
 
 test "lost readings are left out, until there are none to compare" {
-  (survey, pass) = (line.survey(), each(helpers.Pass.all))
+  (survey, pass) = (line.survey(), each(Pass.all))
   cut = Dropout { pass, recording: each(helpers.Recording.all), from: 20_000, to: 24_000 }
   expect misfit_in(survey, 0) is some(whole)
     and misfit_in(helpers.with_dropout(survey, cut), 0) is some(part)

@@ -2,16 +2,12 @@
 // README.md says how often it fails on others.
 import random
 import ./aligner { Alignment }
-import ./helpers { Dropout, Pass, Recording }
-import ./made_up { Defect, Scenario, Survey }
+import ./helpers { Dropout, Recording, aligned }
+import ./made_up { Defect, Pass, Scenario, Survey }
 import ./runs { Channel, Run }
 
 // Both runs have their rows at the same places and distances.
 const line = Scenario { length: 130_000, start_offset: 0, drift: 0 }
-
-fn aligned(survey: Survey) -> Alignment {
-  aligner.align(survey.earlier, survey.new, survey.anchors)
-}
 
 fn is_listed(alignment: Alignment, at: Millimeters) -> Bool {
   alignment.channels[0].changes.any(change => change.from - 1000 <= at <= change.to + 1000)

@@ -4,7 +4,9 @@ import ./anchors { Limits }
 import ./changes { Rule }
 import ./coverage { Span }
 import ./design { Profile, Section }
-import ./helpers { Piece, designed_at, drawn_sections, drawn_survey, twist_survey, with_channel }
+import ./helpers {
+  Piece, aligned, designed_at, drawn_sections, drawn_survey, exactly, twist_survey, with_channel,
+}
 import ./made_up { Patch, Scenario, Survey }
 import ./matching { ChannelPair }
 import ./runs { Channel, Run }
@@ -116,8 +118,6 @@ test "over is more urgent than due, and due readings go by their whole days" {
     == [peak]
 }
 
-const exactly = Options { limits: Limits { drift: 0, anchor_tolerance: 0 } }
-
 test "ties go to the first along the track, and then to the channel that's reported first" {
   twist: List<Piece> = [
     (200_000, 200_000, 12.0),
@@ -215,7 +215,7 @@ test "the work list agrees with a plain model" (seed: Int, forecast: Forecast?, 
     forecast,
   }
 
-  alignment = aligner.align(survey.earlier, survey.new, survey.anchors, options)
+  alignment = aligned(survey, options)
   sites = Model { survey, alignment, channel: 2, sections: twist, forecast }.sites()
     + Model { survey, alignment, channel: 3, sections: cant, forecast }.sites()
   expect alignment.work == sites.sorted_by(site => rank(site.peak))
@@ -236,8 +236,8 @@ test "a design alters neither the match nor what has changed" (seed: Int, is_in_
     options.design[name] = Profile(drawn_sections(edit rng))
   }
 
-  plain = aligner.align(survey.earlier, survey.new, survey.anchors)
-  designed = aligner.align(survey.earlier, survey.new, survey.anchors, options)
+  plain = aligned(survey)
+  designed = aligned(survey, options)
   expect designed.mapping == plain.mapping and designed.coverage == plain.coverage
   expect designed.channels.map(channel => (extents(channel), channel.unjudged))
     == plain.channels.map(channel => (extents(channel), channel.unjudged))
