@@ -3,11 +3,13 @@ import math { tau }
 import random
 import ./aligner { Alignment, Options }
 import ./anchors { Anchor, Limits }
+import ./changes { Kind }
 import ./demo
-import ./design { Limit, Section }
+import ./design { Limit, Profile, Section }
 import ./made_up { Pass, Patch, Scenario, Survey }
 import ./runs { Channel, Run }
 import ./units { Amount, Millimeters, Reading }
+import ./work { Forecast }
 
 pub fn aligned(survey: Survey, options: Options = Options {}) -> Alignment {
   aligner.align(survey.earlier, survey.new, survey.anchors, options)
@@ -123,6 +125,62 @@ pub fn is_honest(alignment: Alignment, true_new: fn(Int) -> Int) -> Bool {
   }
 
   true
+}
+
+// One ambiguous stretch takes in all of this track. Both ends are in meters.
+pub fn is_ambiguous(alignment: Alignment, from: Int, to: Int) -> Bool {
+  alignment.coverage.ambiguous.any(
+    stretch => stretch.from <= from * 1000 and to * 1000 <= stretch.to
+  )
+}
+
+pub fn has_demo_stretches(alignment: Alignment) -> Bool {
+  [700, 1350, 2250].all(at => is_ambiguous(alignment, at, at))
+}
+
+// Each of the peaks is within 1.5 m of its place, which is in meters.
+fn are_near(peaks: [Millimeters], places: [F64]) -> Bool {
+  peaks.size == places.size
+    and List
+      .filled_by(peaks.size, i => F64(peaks[i]) / 1000.0 - places[i])
+      .all(error => error.abs() <= 1.5)
+}
+
+// The channel has just these changes, by their kinds and their peaks' places in meters.
+pub fn expect_changes(alignment: Alignment, name: Str, expected: [(Kind, F64)]) {
+  channel =
+    alignment.channels.first_where(each => each.name == name) else panic("there's no {name}")
+  expect channel.changes.map(change => change.peak.kind()) == expected.map(entry => entry.0)
+  expect are_near(channel.changes.map(change => change.peak.at), expected.map(entry => entry.1))
+}
+
+// Level has the demo's three changes, and deteriorations at these places.
+pub fn expect_demo_changes(alignment: Alignment, more: [F64] = []) {
+  var expected: List<(Kind, F64)> = [
+    (:deterioration, 250),
+    (:deterioration, 1750),
+    (:improvement, 2600),
+  ]
+  for at in more { expected.push((:deterioration, at)) }
+  expected.sort_by(entry => entry.1)
+  expect_changes(alignment, "level", expected)
+}
+
+// Limits the level along all of the demo's line, with 60 days between the runs.
+pub fn level_limited_to(limit: Limit) -> Options {
+  section = Section { from: 0, to: 3_000_000, start: 0.0, end: 0.0, limit }
+  Options {
+    design: Map.of_pairs([("level", Profile([section]))]),
+    forecast: Forecast { days: 60, ahead: 60 },
+  }
+}
+
+// The work list has just these sites in level, by their peaks' places in meters.
+pub fn expect_sites(alignment: Alignment, over: [F64], due: [F64]) {
+  expect alignment.work.all(site => site.channel == "level")
+  expect alignment.work.map(site => site.peak.state is :over)
+    == over.map(_ => true) + due.map(_ => false)
+  expect are_near(alignment.work.map(site => site.peak.at), over + due)
 }
 
 // What a channel reads from one place to another, inclusive. Where two overlap, the later counts.

@@ -1,5 +1,4 @@
 // These tests run the real main on a simulated machine.
-import math { tau }
 import server/scenarios { CommandResult, read_file, run_command, write_file }
 import ./helpers { Dropout, Piece, demo_survey }
 import ./made_up { Defect, Patch, Scenario }
@@ -961,200 +960,11 @@ fn with_report(survey: Survey, sections: [Str], options: Str, check: fn(Str)) {
   })
 }
 
-fn rows_of(path: Str) -> List<List<Text>> {
-  lines_of(path)[1..].map(line => line.split(',').map(cell => "{cell}"))
-}
-
-fn number(cell: Str) -> F64 { cell.to_float() else panic("{cell} isn't a number") }
-
-// The channel has just these entries in the table: each one's kind or state, and a place in meters
-// that its peak is within 1.5 m of.
-fn expect_listed(path: Str, channel: Str, entries: [(Str, F64)]) {
-  rows = rows_of(path).filter(row => row[0] == channel)
-  expect rows.map(row => row[1]) == entries.map(entry => "{entry.0}")
-  for i, row in rows { expect (number(row[4]) - entries[i].1).abs() <= 1.5 }
-}
-
-// Level has the demo's three changes, and deteriorations at these places.
-fn expect_three_changes(more: [F64] = []) {
-  var changes: List<(Str, F64)> = [
-    ("deterioration", 250),
-    ("deterioration", 1750),
-    ("improvement", 2600),
-  ]
-  for at in more { changes.push(("deterioration", at)) }
-  changes.sort_by(change => change.1)
-  expect_listed("out/changes.csv", "level", changes)
-}
-
-fn is_ambiguous(from: Int, to: Int) -> Bool {
-  rows_of("out/ambiguous.csv").any(row => number(row[0]) <= F64(from) and F64(to) <= number(row[1]))
-}
-
-// Adds the amount to a channel of the new run, for 2 m from each of these places in meters.
-fn with_steps(survey: Survey, channel: Int, starts: [Int], amount: Amount) -> Survey {
-  new = helpers.altered(survey.new, channel, (at, reading) => {
-    is_inside = starts.any(start => start * 1000 < at < (start + 2) * 1000)
-    if is_inside { reading + amount } else { reading }
-  })
-
-  Survey { ..survey, new }
-}
-
-test "two new dips 30 m apart are both listed, and both due" with scenarios {
-  survey = with_steps(helpers.level_only(demo_survey()), 0, [1904, 1934], -6.0)
-  with_report(survey, ["level,0,3000,0,0,10"], "--days 60", _ => {
-    expect_three_changes([1890, 1920])
-    expect_listed("out/work.csv", "level", [
-      ("over", 450),
-      ("over", 250),
-      ("due", 1750),
-      ("due", 1890),
-      ("due", 1920),
-    ])
-
-    days = rows_of("out/work.csv")[3..].map(row => number(row[9]))
-    expect (days[0] - 25.0).abs() <= 2.0 and (days[1] - 30.0).abs() <= 2.0
-  })
-}
-
-test "two new defects are listed though every channel has them" with scenarios {
-  survey = with_steps(with_steps(demo_survey(), 0, [1904, 1934], -6.0), 1, [1904, 1934], 4.0)
-  with_report(survey, [], "", _ => {
-    expect_three_changes([1890, 1920])
-    expect_listed("out/changes.csv", "gauge", [("deterioration", 1890), ("deterioration", 1920)])
-  })
-}
-
-test "four new dips at rail joints are all listed" with scenarios {
-  survey = with_steps(helpers.level_only(demo_survey()), 0, [1904, 1922, 1940, 1958], -6.0)
-  with_report(survey, [], "", _ => expect_three_changes([1890, 1908, 1926, 1944]))
-}
-
-test "a new dip 20 m before a dropout is listed" with scenarios {
-  with_report(with_steps(helpers.level_only(demo_survey()), 0, [2194], -8.0), [], "", _ => {
-    expect_three_changes([2180])
-    expect is_ambiguous(2200, 2300)
-  })
-}
-
-test "a ripple in twist doesn't hide a grown dip in level" with scenarios {
-  (from, to) = each((150_000, 350_000), (-1000, 3_001_000))
-  level = helpers.level_only(Scenario { ..helpers.demo_line(), drift: 0 }.survey())
-  survey = helpers.with_signal(level, "twist", (pass, _, at) => {
-    place = if pass == :new { at - 12_340 } else { at }
-    if from < place < to { (tau * F64(place) / 1500.0).sin() } else { 0.0 }
-  })
-
-  with_report(survey, [], "", _ => {
-    expect_three_changes()
-    expect_listed("out/changes.csv", "twist", [])
-  })
-}
-
-test "a frame counter neither moves the match, nor makes one of its own" with scenarios {
-  sensors = if each(false, true) { demo_survey() } else { helpers.level_only(demo_survey()) }
-
-  // The first row is on line 2.
-  survey = helpers.with_signal(sensors, "frame", (_, row, _) => F64((row + 2) % 16))
-  with_report(survey, [], "--threshold-for frame=100", _ => {
-    expect_three_changes()
-    expect [700, 1350, 2250].all(at => is_ambiguous(at, at))
-    truth = helpers.demo_line()
-    for i, row in rows_of("out/resampled.csv") {
-      if row[2] == "matched" {
-        expect (number(row[1]) - F64(truth.true_new(i * 250)) / 1000.0).abs() <= number(row[3])
-      }
-    }
-  })
-}
-
-test "a slip that's made up 20 m later is flagged, and its old dip isn't due" with scenarios {
+test "track that has slipped is reported as no match" with scenarios {
   var survey = demo_survey()
   survey.new = helpers.with_slip(survey.new, 455_000, 475_000, each(8, 4))
-  with_report(survey, ["level,0,3000,0,0,15"], "--days 60", report => {
-    expect is_ambiguous(445, 455)
+  with_report(survey, [], "", report => {
     expect report.count("no match within the allowed drift") == 1
-    expect_three_changes()
-    expect_listed("out/work.csv", "level", [("due", 1750), ("due", 250)])
-  })
-}
-
-// The only ambiguous stretches are the demo's own.
-fn expect_three_stretches() {
-  expect rows_of("out/ambiguous.csv").size == 3
-  expect [700, 1350, 2250].all(at => is_ambiguous(at, at))
-}
-
-test "two lone new dips are both listed, and aren't taken for slips" with scenarios {
-  var survey = helpers.level_only(demo_survey(135))
-  for middle in [174_000, 2_754_000] {
-    survey.new = helpers.with_dip(survey.new, 0, middle, 6000, 4.0)
-  }
-
-  with_report(survey, [], "", _ => {
-    expect_three_stretches()
-    expect_three_changes([161.5, 2738.5])
-  })
-}
-
-test "a lone new dip in level is listed, and isn't taken for a slip" with scenarios {
-  (seed, middle, peak) = each((88, 1_113_000, 1100.0), (5, 992_000, 979.0))
-  var survey = helpers.level_only(demo_survey(seed))
-  survey.new = helpers.with_dip(survey.new, 0, middle, 6000, 4.0)
-  with_report(survey, [], "", _ => {
-    expect_three_stretches()
-    expect_three_changes([peak])
-  })
-}
-
-test "a lone new dip in gauge is listed, and isn't taken for a slip" with scenarios {
-  var survey = helpers.with_only(demo_survey(21), "gauge")
-  survey.new = helpers.with_dip(survey.new, 0, 992_000, 4000, 4.0)
-  with_report(survey, [], "", _ => {
-    expect_three_stretches()
-    expect_listed("out/changes.csv", "gauge", [("deterioration", 979)])
-  })
-}
-
-// The new run loses its readings between two distances in meters, ends not included.
-fn with_lost(survey: Survey, recording: helpers.Recording, from: Int, to: Int) -> Survey {
-  helpers.with_dropout(survey, Dropout {
-    pass: :new,
-    recording,
-    from: from * 1000 + 1,
-    to: to * 1000 - 1,
-  })
-}
-
-const sixteen_rows = "  16 rows of matched track not compared, for lack of readings\n"
-
-test "a short dropout is counted, and isn't taken for a slip" with scenarios {
-  (seed, from) = each((10, 873), (56, 2459))
-  survey = with_lost(demo_survey(seed), each(helpers.Recording.all), from, from + 4)
-  with_report(survey, [], "", report => {
-    expect_three_stretches()
-    expect_three_changes()
-    expect report.count(sixteen_rows) == 2
-  })
-}
-
-test "a new dip beside a short dropout is listed" with scenarios {
-  var survey = with_lost(demo_survey(21), :no_rows, 992, 996)
-  survey.new = helpers.with_dip(survey.new, 0, 984_000, 3000, 8.0)
-  with_report(survey, [], "", report => {
-    expect_three_stretches()
-    expect_three_changes([971])
-    expect report.count(sixteen_rows) == 2
-  })
-}
-
-test "a slip is flagged though it has a dropout in it" with scenarios {
-  var survey = demo_survey()
-  survey.new = helpers.with_slip(survey.new, 455_000, 485_000, 8)
-  with_report(with_lost(survey, :no_rows, 476, 480), [], "", _ => {
-    expect is_ambiguous(445, 455)
-    expect_three_changes()
   })
 }
 

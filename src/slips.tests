@@ -1,10 +1,89 @@
-// What a slip mustn't be confused with. The seeds are fixed, since this is statistical, and
-// README.md says how often it fails on others.
+// Slips, and what they mustn't be confused with. The seeds are fixed, since this is statistical,
+// and README.md says how often it fails on others.
 import random
 import ./aligner { Alignment }
-import ./helpers { Dropout, Recording, aligned }
+import ./helpers {
+  Dropout, Recording, aligned, demo_survey, expect_demo_changes, is_ambiguous, level_only,
+}
 import ./made_up { Defect, Pass, Scenario, Survey }
 import ./runs { Channel, Run }
+
+// The new run loses its readings between two distances in meters, ends not included.
+fn with_lost(survey: Survey, recording: Recording, from: Int, to: Int) -> Survey {
+  helpers.with_dropout(survey, Dropout {
+    pass: :new,
+    recording,
+    from: from * 1000 + 1,
+    to: to * 1000 - 1,
+  })
+}
+
+test "a slip that's made up 20 m later is flagged, and its old dip isn't due" {
+  var survey = demo_survey()
+  survey.new = helpers.with_slip(survey.new, 455_000, 475_000, each(8, 4))
+  alignment = aligned(survey, helpers.level_limited_to(15.0))
+  expect is_ambiguous(alignment, 445, 455)
+  expect alignment.coverage.ambiguous.count(stretch => stretch.cause == :mismatch) == 1
+  expect_demo_changes(alignment)
+  helpers.expect_sites(alignment, over: [], due: [1750, 250])
+}
+
+test "a slip is flagged though it has a dropout in it" {
+  var survey = demo_survey()
+  survey.new = helpers.with_slip(survey.new, 455_000, 485_000, 8)
+  alignment = aligned(with_lost(survey, :no_rows, 476, 480))
+  expect is_ambiguous(alignment, 445, 455)
+  expect_demo_changes(alignment)
+}
+
+fn has_only_demo_stretches(alignment: Alignment) -> Bool {
+  alignment.coverage.ambiguous.size == 3 and helpers.has_demo_stretches(alignment)
+}
+
+test "two lone new dips are both listed, and aren't taken for slips" {
+  var survey = level_only(demo_survey(135))
+  for middle in [174_000, 2_754_000] {
+    survey.new = helpers.with_dip(survey.new, 0, middle, 6000, 4.0)
+  }
+
+  alignment = aligned(survey)
+  expect has_only_demo_stretches(alignment)
+  expect_demo_changes(alignment, [161.5, 2738.5])
+}
+
+test "a lone new dip in level is listed, and isn't taken for a slip" {
+  (seed, middle, peak) = each((88, 1_113_000, 1100.0), (5, 992_000, 979.0))
+  var survey = level_only(demo_survey(seed))
+  survey.new = helpers.with_dip(survey.new, 0, middle, 6000, 4.0)
+  alignment = aligned(survey)
+  expect has_only_demo_stretches(alignment)
+  expect_demo_changes(alignment, [peak])
+}
+
+test "a lone new dip in gauge is listed, and isn't taken for a slip" {
+  var survey = helpers.with_only(demo_survey(21), "gauge")
+  survey.new = helpers.with_dip(survey.new, 0, 992_000, 4000, 4.0)
+  alignment = aligned(survey)
+  expect has_only_demo_stretches(alignment)
+  helpers.expect_changes(alignment, "gauge", [(:deterioration, 979)])
+}
+
+test "a short dropout is counted, and isn't taken for a slip" {
+  (seed, from) = each((10, 873), (56, 2459))
+  alignment = aligned(with_lost(demo_survey(seed), each(Recording.all), from, from + 4))
+  expect has_only_demo_stretches(alignment)
+  expect_demo_changes(alignment)
+  expect alignment.channels.map(channel => channel.unjudged) == [16, 16]
+}
+
+test "a new dip beside a short dropout is listed" {
+  var survey = with_lost(demo_survey(21), :no_rows, 992, 996)
+  survey.new = helpers.with_dip(survey.new, 0, 984_000, 3000, 8.0)
+  alignment = aligned(survey)
+  expect has_only_demo_stretches(alignment)
+  expect_demo_changes(alignment, [971])
+  expect alignment.channels.map(channel => channel.unjudged) == [16, 16]
+}
 
 // Both runs have their rows at the same places and distances.
 const line = Scenario { length: 130_000, start_offset: 0, drift: 0 }
@@ -29,7 +108,7 @@ fn with_likeness(run: Run, middle: Millimeters, rows: Int, percent: Int) -> Run 
 // Ordinary track has such a likeness at about one place in 1,000.
 fn drawn_look_alike(edit rng: random.Rng, middle: Millimeters) -> Survey {
   whole = Scenario { ..line, seed: rng.below(1_000_000) }.survey()
-  survey = if rng.below(2) == 0 { whole } else { helpers.level_only(whole) }
+  survey = if rng.below(2) == 0 { whole } else { level_only(whole) }
   rows = rng.between(34, 40) * if rng.below(2) == 0 { 1 } else { -1 }
   percent = rng.between(70, 100)
   Survey {
@@ -74,6 +153,6 @@ test "a new dip keeps its track and is listed, though there's an old one just li
     Defect { at, width, earlier_depth: 0.0, new_depth: depth },
   ]
 
-  alignment = aligned(helpers.level_only(Scenario { ..line, seed, defects }.survey()))
+  alignment = aligned(level_only(Scenario { ..line, seed, defects }.survey()))
   expect alignment.coverage.ambiguous == [] and is_listed(alignment, at)
 }
