@@ -1,19 +1,14 @@
 // These tests run the real main on a simulated machine.
 import server/scenarios { CommandResult, read_file, run_command, write_file }
-import ./helpers { Dropout, Piece, demo_survey }
+import ./helpers { Dropout, Piece, demo_survey, twist_survey, with_dropout }
 import ./made_up { Defect, Patch, Scenario }
 import ./units { Amount, meters_text }
 
-// The machine has a.csv, b.csv and posts.csv: 300 m of track with a grown dip and a hole.
-fn with_tool(scene: fn()) {
-  survey = Scenario {
-    length: 300_000,
-    anchor_spacing: 300_000,
-    patches: [Patch { from: 150_000, to: 200_000, kind: :missing }],
-    defects: [Defect { at: 80_000, width: 4000, earlier_depth: 6.0, new_depth: 11.0 }],
-  }.survey()
+fn with_machine(scene: fn()) { scenarios.run(main, autostart: false, () => scene()) }
 
-  scenarios.run(main, autostart: false, () => {
+// The machine has the survey's two runs in a.csv and b.csv, and its anchors in posts.csv.
+fn with_files(survey: Survey, scene: fn()) {
+  with_machine(() => {
     write_file("a.csv", inputs.run_text(survey.earlier))
     write_file("b.csv", inputs.run_text(survey.new))
     write_file("posts.csv", inputs.anchors_text(survey.anchors))
@@ -21,12 +16,32 @@ fn with_tool(scene: fn()) {
   })
 }
 
+// Aligns those files, which has to succeed, and returns the report. The tables go in out/.
+fn report_with(options: Str = "") -> Text {
+  result = run_command("align a.csv b.csv posts.csv --out out {options}".trim())
+  expect result.exit_code == 0
+  result.stdout
+}
+
+// The options for the runs of `twist_survey`, whose odometers agree.
+const no_drift = "--drift 0 --anchor-tolerance 0"
+
+// 300 m of track with a grown dip and a hole.
+fn short_survey() -> Survey {
+  Scenario {
+    length: 300_000,
+    anchor_spacing: 300_000,
+    patches: [Patch { from: 150_000, to: 200_000, kind: :missing }],
+    defects: [Defect { at: 80_000, width: 4000, earlier_depth: 6.0, new_depth: 11.0 }],
+  }.survey()
+}
+
 fn refusal(message: Str) -> CommandResult {
   CommandResult { exit_code: 2, stderr: "railalign: {message}\n" }
 }
 
 test "align reports the offset, the ambiguous stretches and the changes" with scenarios {
-  with_tool(() => {
+  with_files(short_survey(), () => {
     expect run_command("align a.csv b.csv posts.csv") == CommandResult {
       stdout: """
         Matched 230.000 m of the earlier run's 300.000 m.
@@ -46,7 +61,7 @@ test "align reports the offset, the ambiguous stretches and the changes" with sc
 }
 
 test "the options reach the library" with scenarios {
-  with_tool(() => {
+  with_files(short_survey(), () => {
     expect run_command(
       "align a.csv b.csv posts.csv --threshold 9 --threshold-for gauge=3 --nominal level=0"
     ).stdout.contains("level: 0 changes of 9 or more (nominal 0)\n\ngauge: 0 changes of 3 or more")
@@ -79,7 +94,7 @@ test "the limits are converted exactly" {
 }
 
 test "anchors that contradict each other are reported" with scenarios {
-  with_tool(() => {
+  with_files(short_survey(), () => {
     write_file("bad.csv", "name,earlier_m,new_m\nbridge,0,12\nswitch,100,125\nsignal,110,122\n")
     expect run_command("align a.csv b.csv bad.csv") == CommandResult {
       exit_code: 1,
@@ -95,7 +110,7 @@ test "anchors that contradict each other are reported" with scenarios {
 }
 
 test "a channel that only one run has is named" with scenarios {
-  with_tool(() => {
+  with_files(short_survey(), () => {
     write_file("c.csv", "m,level,twist\n0,1,1\n0.25,2,2\n")
     expect run_command("align a.csv c.csv posts.csv").stdout.ends_with(
       "\ngauge: not compared, since only one run has it\n\ntwist: not compared, since only one run has it\n"
@@ -104,7 +119,7 @@ test "a channel that only one run has is named" with scenarios {
 }
 
 test "bad input is refused, with its file and line" with scenarios {
-  with_tool(() => {
+  with_files(short_survey(), () => {
     write_file("twist.csv", "m,twist\n0,1\n1,2\n")
     write_file("typo.csv", "m,level\n0,1\n1,x\n")
     write_file("none.csv", "name,earlier_m,new_m\n")
@@ -129,7 +144,7 @@ fn lines_of(path: Str) -> List<Text> {
 
 test "--out gets the mapping, the resampled run, the changes and the ambiguous stretches"
     with scenarios {
-  with_tool(() => {
+  with_files(short_survey(), () => {
     expect run_command("align a.csv b.csv posts.csv --out results").exit_code == 0
     expect lines_of("results/ambiguous.csv") == ["from_m,to_m,cause", "140.000,210.000,missing"]
     expect lines_of("results/changes.csv") == [
@@ -152,7 +167,7 @@ test "--out gets the mapping, the resampled run, the changes and the ambiguous s
 }
 
 test "a defect in a later channel reaches the report and the tables" with scenarios {
-  with_tool(() => {
+  with_files(short_survey(), () => {
     earlier = inputs.read_run(read_file("a.csv") else panic("a.csv is missing"))
     write_file("c.csv", inputs.run_text(helpers.with_columns(earlier, ["twist", "gauge", "level"])))
     expect run_command("align c.csv b.csv posts.csv --out results").stdout
@@ -165,7 +180,7 @@ test "a defect in a later channel reaches the report and the tables" with scenar
 }
 
 test "--out never overwrites an input, and says so if it can't be written" with scenarios {
-  with_tool(() => {
+  with_files(short_survey(), () => {
     name = each("mapping.csv", "possible.csv")
     write_file(name, "earlier_m,new_m\n0,12\n")
     expect run_command("align a.csv b.csv {name} --out .")
@@ -176,7 +191,7 @@ test "--out never overwrites an input, and says so if it can't be written" with 
 }
 
 test "the demo finds what it planted, and its files give the same answer again" with scenarios {
-  with_tool(() => {
+  with_files(short_survey(), () => {
     shown = run_command("demo --out made")
     expect lines_of("made/ambiguous.csv")[1..].filter_map(line => line.cut_last(',').1)
       == ["flat", "repetitive", "missing"]
@@ -189,20 +204,11 @@ test "the demo finds what it planted, and its files give the same answer again" 
   })
 }
 
-// Aligns the demo's runs after a dropout, and gives the report to `check`. The tables go in out/.
-fn with_demo_report(dropout: Dropout, check: fn(Str)) {
-  survey = helpers.with_dropout(demo_survey(), dropout)
-  scenarios.run(main, autostart: false, () => {
-    write_file("a.csv", inputs.run_text(survey.earlier))
-    write_file("b.csv", inputs.run_text(survey.new))
-    write_file("posts.csv", inputs.anchors_text(survey.anchors))
-    check(run_command("align a.csv b.csv posts.csv --out out").stdout)
-  })
-}
-
 test "rows that the new run lacks are counted, just as empty ones are" with scenarios {
   recording = each(helpers.Recording.all)
-  with_demo_report(Dropout { pass: :new, recording, from: 1_763_000, to: 1_767_000 }, report => {
+  dropout = Dropout { pass: :new, recording, from: 1_763_000, to: 1_767_000 }
+  with_files(with_dropout(demo_survey(), dropout), () => {
+    report = report_with()
     expect report == """
       Matched 2380.000 m of the earlier run's 3000.000 m.
       The new odometer's offset goes from 12.358 m to 15.907 m.
@@ -226,7 +232,9 @@ test "rows that the new run lacks are counted, just as empty ones are" with scen
 
 test "two lost rows are counted but one isn't, and the dip beside them still shows" with scenarios {
   (from, to, mentions) = each((1_763_000, 1_763_500, 2), (1_763_090, 1_763_090, 0))
-  with_demo_report(Dropout { pass: :new, recording: :no_rows, from, to }, report => {
+  dropout = Dropout { pass: :new, recording: :no_rows, from, to }
+  with_files(with_dropout(demo_survey(), dropout), () => {
+    report = report_with()
     expect report.count("not compared") == mentions
     expect report.count("  2 rows of matched track not compared, for lack of readings\n")
       == mentions
@@ -236,7 +244,8 @@ test "two lost rows are counted but one isn't, and the dip beside them still sho
 
 test "a single row of empty cells is mentioned" with scenarios {
   dropout = Dropout { pass: :new, recording: :empty_cells, from: 1_763_090, to: 1_763_090 }
-  with_demo_report(dropout, report => {
+  with_files(with_dropout(demo_survey(), dropout), () => {
+    report = report_with()
     expect report.count("  1 row of matched track not compared, for lack of readings\n") == 2
   })
 }
@@ -249,7 +258,8 @@ test "a short dropout is reported as missing readings, and not as flat track" wi
     (Dropout { pass: :new, recording: :empty_cells, from: 1_755_000, to: 1_775_000 }, 1730, 1770),
   )
 
-  with_demo_report(dropout, report => {
+  with_files(with_dropout(demo_survey(), dropout), () => {
+    report = report_with()
     expect report.contains("\n  {from}.000 to {to}.000 m: readings are missing\n")
     expect not report.contains("not compared")
     expect lines_of("out/ambiguous.csv")[1..] == [
@@ -263,7 +273,8 @@ test "a short dropout is reported as missing readings, and not as flat track" wi
 
 test "a flat patch with a dropout in it is still reported as flat" with scenarios {
   dropout = Dropout { pass: :new, recording: :empty_cells, from: 660_000, to: 672_000 }
-  with_demo_report(dropout, report => {
+  with_files(with_dropout(demo_survey(), dropout), () => {
+    report = report_with()
     expect report.contains("\n  610.000 to 790.000 m: the signals are too flat to match\n")
     expect not report.contains("not compared")
   })
@@ -271,26 +282,19 @@ test "a flat patch with a dropout in it is still reported as flat" with scenario
 
 test "matched track that the new run stopped short of is mentioned" with scenarios {
   dropout = Dropout { pass: :new, recording: :no_rows, from: 3_012_000, to: 3_020_000 }
-  with_demo_report(dropout, report => {
+  with_files(with_dropout(demo_survey(), dropout), () => {
+    report = report_with()
     expect report.count("  15 rows of matched track not compared, for lack of readings\n") == 2
   })
 }
 
-// Aligns two runs that differ only in twist, and gives `check` the end of the report, from twist's
-// heading on. The tables go in out/.
-fn with_twist_report(earlier: [Piece], new: [Piece], check: fn(List<Str>)) {
-  survey = helpers.twist_survey(earlier, new)
-  scenarios.run(main, autostart: false, () => {
-    write_file("a.csv", inputs.run_text(survey.earlier))
-    write_file("b.csv", inputs.run_text(survey.new))
-    write_file("posts.csv", inputs.anchors_text(survey.anchors))
-    report = run_command("align a.csv b.csv posts.csv --drift 0 --anchor-tolerance 0 --out out")
-    lines = report.stdout.lines()
-    expect lines[0] == "Matched 600.000 m of the earlier run's 600.000 m."
-    expect lines[1] == "The new odometer's offset goes from 0.000 m to 0.000 m."
-    expect lines[3].starts_with("level: 0 changes") and lines[4] == ""
-    check(copy lines[5..])
-  })
+// The end of the report, from twist's heading on, for two runs that differ only in twist.
+fn twist_lines() -> List<Text> {
+  lines = report_with(no_drift).lines().map(line => "{line}")
+  expect lines[0] == "Matched 600.000 m of the earlier run's 600.000 m."
+  expect lines[1] == "The new odometer's offset goes from 0.000 m to 0.000 m."
+  expect lines[3].starts_with("level: 0 changes") and lines[4] == ""
+  copy lines[5..]
 }
 
 const bump: List<Piece> = [
@@ -303,8 +307,8 @@ const bump: List<Piece> = [
 const possible_header = "channel,kind,from_m,to_m,peak_m,peak_new_m,earlier,new,change,doubt"
 
 test "growth on the side of a bump is a possible change" with scenarios {
-  with_twist_report(bump, bump + [(100_250, 100_250, 10.0)], lines => {
-    expect lines == [
+  with_files(twist_survey(bump, bump + [(100_250, 100_250, 10.0)]), () => {
+    expect twist_lines() == [
       "twist: 0 changes of 2 or more (nominal 0)",
       "  100.250 to 100.250 m: possible deterioration from 6 to 10 at 100.250 m (could be misalignment)",
     ]
@@ -318,34 +322,37 @@ test "growth on the side of a bump is a possible change" with scenarios {
 }
 
 test "a possible change is at least the threshold" with scenarios {
-  with_twist_report(bump, bump + [(100_250, 100_250, 8.0)], lines => {
-    expect lines[1..] == [
+  with_files(twist_survey(bump, bump + [(100_250, 100_250, 8.0)]), () => {
+    expect twist_lines()[1..] == [
       "  100.250 to 100.250 m: possible deterioration from 6 to 8 at 100.250 m (could be misalignment)",
     ]
   })
 }
 
 test "a little less than the threshold is in neither list" with scenarios {
-  with_twist_report(bump, bump + [(100_250, 100_250, 7.999)], lines => {
-    expect lines == ["twist: 0 changes of 2 or more (nominal 0)"]
+  with_files(twist_survey(bump, bump + [(100_250, 100_250, 7.999)]), () => {
+    expect twist_lines() == ["twist: 0 changes of 2 or more (nominal 0)"]
     expect lines_of("out/possible.csv") == [possible_header]
   })
 }
 
 test "a reading within a meter of a change that moved the same way isn't listed again"
     with scenarios {
-  with_twist_report(bump, bump + [(100_250, 100_250, 10.0), (101_250, 101_250, 20.0)], lines => {
-    expect lines == [
-      "twist: 1 change of 2 or more (nominal 0)",
-      "  101.250 to 101.250 m: deterioration from 9 to 20 at 101.250 m",
-    ]
-  })
+  with_files(
+    twist_survey(bump, bump + [(100_250, 100_250, 10.0), (101_250, 101_250, 20.0)]),
+    () => {
+      expect twist_lines() == [
+        "twist: 1 change of 2 or more (nominal 0)",
+        "  101.250 to 101.250 m: deterioration from 9 to 20 at 101.250 m",
+      ]
+    },
+  )
 }
 
 test "possible changes come after the changes, and before the rows not compared" with scenarios {
   new = bump + [(100_250, 100_250, 10.0), (101_500, 101_500, 20.0), (50_000, 50_000, none)]
-  with_twist_report(bump, new, lines => {
-    expect lines == [
+  with_files(twist_survey(bump, new), () => {
+    expect twist_lines() == [
       "twist: 1 change of 2 or more (nominal 0)",
       "  101.500 to 101.500 m: deterioration from 6 to 20 at 101.500 m",
       "  100.250 to 100.250 m: possible deterioration from 6 to 10 at 100.250 m (could be misalignment)",
@@ -355,7 +362,7 @@ test "possible changes come after the changes, and before the rows not compared"
 }
 
 test "the demo's report has no possible changes" with scenarios {
-  scenarios.run(main, autostart: false, () => {
+  with_machine(() => {
     expect run_command("demo") == CommandResult {
       stdout: """
         Matched 2380.000 m of the earlier run's 3000.000 m.
@@ -391,7 +398,7 @@ test "the demo's report has no possible changes" with scenarios {
 
 test "the demo's possible.csv is empty, even if a reading in an ambiguous stretch moves"
     with scenarios {
-  with_tool(() => {
+  with_files(short_survey(), () => {
     shown = run_command("demo --out made")
     expect lines_of("made/possible.csv") == [possible_header]
 
@@ -407,8 +414,8 @@ test "the demo's possible.csv is empty, even if a reading in an ambiguous stretc
 const spread: List<Piece> = [(300_000, 500_000, 4.0), (350_000, 350_000, 16.0)]
 
 test "each of two defects in a long change is named" with scenarios {
-  with_twist_report([], spread + [(450_000, 450_000, 13.0)], lines => {
-    expect lines == [
+  with_files(twist_survey([], spread + [(450_000, 450_000, 13.0)]), () => {
+    expect twist_lines() == [
       "twist: 2 changes of 2 or more (nominal 0)",
       "  300.000 to 350.250 m: deterioration from 0 to 16 at 350.000 m",
       "  350.500 to 500.000 m: deterioration from 0 to 13 at 450.000 m",
@@ -417,8 +424,8 @@ test "each of two defects in a long change is named" with scenarios {
 }
 
 test "a second defect is named if it stands out by the threshold" with scenarios {
-  with_twist_report([], spread + [(450_000, 450_000, 6.0)], lines => {
-    expect lines == [
+  with_files(twist_survey([], spread + [(450_000, 450_000, 6.0)]), () => {
+    expect twist_lines() == [
       "twist: 2 changes of 2 or more (nominal 0)",
       "  300.000 to 350.250 m: deterioration from 0 to 16 at 350.000 m",
       "  350.500 to 500.000 m: deterioration from 0 to 6 at 450.000 m",
@@ -427,8 +434,8 @@ test "a second defect is named if it stands out by the threshold" with scenarios
 }
 
 test "a long change isn't split for less than the threshold" with scenarios {
-  with_twist_report([], spread + [(450_000, 450_000, 5.999)], lines => {
-    expect lines == [
+  with_files(twist_survey([], spread + [(450_000, 450_000, 5.999)]), () => {
+    expect twist_lines() == [
       "twist: 1 change of 2 or more (nominal 0)",
       "  300.000 to 500.000 m: deterioration from 0 to 16 at 350.000 m",
     ]
@@ -438,8 +445,8 @@ test "a long change isn't split for less than the threshold" with scenarios {
 test "a possible change is split in the same way" with scenarios {
   earlier: List<Piece> = [(100_000, 100_000, 9.0), (100_500, 100_500, 9.0), (101_000, 101_000, 9.0)]
   new = earlier + [(99_750, 99_750, 6.0), (100_250, 100_250, 3.0), (100_750, 100_750, 5.0)]
-  with_twist_report(earlier, new, lines => {
-    expect lines[1..] == [
+  with_files(twist_survey(earlier, new), () => {
+    expect twist_lines()[1..] == [
       "  99.750 to 100.250 m: possible deterioration from 0 to 6 at 99.750 m (could be misalignment)",
       "  100.750 to 100.750 m: possible deterioration from 0 to 5 at 100.750 m (could be misalignment)",
     ]
@@ -449,8 +456,8 @@ test "a possible change is split in the same way" with scenarios {
 const old_dip: List<Piece> = [(200_000, 202_000, 8.0)]
 
 test "an improvement is only possible where the sensor reads one value for 10 m" with scenarios {
-  with_twist_report(old_dip, [(194_750, 194_750, 0.1), (205_250, 205_250, 0.1)], lines => {
-    expect lines == [
+  with_files(twist_survey(old_dip, [(194_750, 194_750, 0.1), (205_250, 205_250, 0.1)]), () => {
+    expect twist_lines() == [
       "twist: 0 changes of 2 or more (nominal 0)",
       "  200.250 to 201.750 m: possible improvement from 8 to 0 at 200.250 m (the sensor may be stuck)",
     ]
@@ -462,8 +469,8 @@ test "an improvement is only possible where the sensor reads one value for 10 m"
 }
 
 test "an improvement is believed where the sensor reads one value for less" with scenarios {
-  with_twist_report(old_dip, [(194_750, 194_750, 0.1), (205_000, 205_000, 0.1)], lines => {
-    expect lines == [
+  with_files(twist_survey(old_dip, [(194_750, 194_750, 0.1), (205_000, 205_000, 0.1)]), () => {
+    expect twist_lines() == [
       "twist: 1 change of 2 or more (nominal 0)",
       "  200.250 to 201.750 m: improvement from 8 to 0 at 200.250 m",
     ]
@@ -471,8 +478,8 @@ test "an improvement is believed where the sensor reads one value for less" with
 }
 
 test "a deterioration is a change, though the sensor reads one value" with scenarios {
-  with_twist_report([], [(300_000, 320_000, 5.0)], lines => {
-    expect lines == [
+  with_files(twist_survey([], [(300_000, 320_000, 5.0)]), () => {
+    expect twist_lines() == [
       "twist: 1 change of 2 or more (nominal 0)",
       "  300.000 to 320.000 m: deterioration from 0 to 5 at 300.000 m",
     ]
@@ -482,8 +489,8 @@ test "a deterioration is a change, though the sensor reads one value" with scena
 test "possible changes are in order along the track, whichever list they came from" with scenarios {
   earlier = bump + old_dip + [(50_000, 50_000, 7.0), (400_000, 400_000, 7.0)]
   new = bump + [(100_250, 100_250, 10.0), (400_000, 400_000, 1.0)]
-  with_twist_report(earlier, new, lines => {
-    expect lines == [
+  with_files(twist_survey(earlier, new), () => {
+    expect twist_lines() == [
       "twist: 0 changes of 2 or more (nominal 0)",
       "  50.000 to 50.000 m: possible improvement from 7 to 0 at 50.000 m (the sensor may be stuck)",
       "  100.250 to 100.250 m: possible deterioration from 6 to 10 at 100.250 m (could be misalignment)",
@@ -500,50 +507,48 @@ fn write_design(path: Str, sections: [Str]) {
   )
 }
 
+// The report, by a design with these sections.
+fn report_by(sections: [Str], options: Str = "") -> Text {
+  write_design("design.csv", sections)
+  report_with("--design design.csv {options}")
+}
+
 // What the two channels after level read in one run.
 data Shape { twist: List<Piece> = [], cant: List<Piece> = [] }
 
-// The machine has two runs with these shapes, which match exactly, for `judged`.
-fn with_shapes(earlier: Shape, new: Shape, scene: fn()) {
-  survey = helpers.twist_survey(earlier.twist, new.twist)
-  scenarios.run(main, autostart: false, () => {
-    write_file("a.csv", inputs.run_text(helpers.with_channel(survey.earlier, "cant", earlier.cant)))
-    write_file("b.csv", inputs.run_text(helpers.with_channel(survey.new, "cant", new.cant)))
-    write_file("posts.csv", inputs.anchors_text(survey.anchors))
-    scene()
-  })
+// Two runs with these shapes, which match exactly.
+fn shaped(earlier: Shape, new: Shape) -> Survey {
+  survey = twist_survey(earlier.twist, new.twist)
+  Survey {
+    ..survey,
+    earlier: helpers.with_channel(survey.earlier, "cant", earlier.cant),
+    new: helpers.with_channel(survey.new, "cant", new.cant),
+  }
 }
 
-const align_exactly = "align a.csv b.csv posts.csv --drift 0 --anchor-tolerance 0"
-
-// The report's lines, as far as the end of any work list.
-fn lines_to_work_list(report: Str) -> List<Text> {
-  report.cut_text("\nNo limit is set for:\n").0.lines().map(line => "{line}")
-}
-
-// Those lines for a design with these sections. The tables go in out/.
-fn judged(sections: [Str], options: Str = "") -> List<Text> {
-  write_design("design.csv", sections)
-  result = run_command("{align_exactly} --design design.csv --out out {options}".trim())
-  expect result.exit_code == 0
-  lines_to_work_list(result.stdout)
+// The report's lines from the one that begins so, as far as the end of any work list.
+fn lines_from(heading: Str, report: Str) -> List<Text> {
+  lines = report.cut_text("\nNo limit is set for:\n").0.lines().map(line => "{line}")
+  first = lines.find_where(line => line.starts_with(heading)) else panic("there's no {heading}")
+  expect lines[first - 1] == ""
+  copy lines[first..]
 }
 
 // Cant rises evenly from 0 at 400 m to 100 at 500 m, but the new run has a sag at 450 m.
-fn with_sagging_curve(scene: fn()) {
+fn sagging_curve() -> Survey {
   var cant: List<Piece> = [(500_000, 600_000, 100.0)]
   for row in 0..400 {
     cant.push((400_000 + row * 250, 400_000 + row * 250, Amount.units(row * 250_000)))
   }
 
-  with_shapes(Shape { cant }, Shape { cant: cant + [(450_000, 450_000, 42.0)] }, () => scene())
+  shaped(Shape { cant }, Shape { cant: cant + [(450_000, 450_000, 42.0)] })
 }
 
 test "a sag in a curve's cant is a deterioration, by the design" with scenarios {
-  with_sagging_curve(() => {
-    expect run_command(align_exactly).stdout.contains("improvement from 49.75 to 42 at 450.000 m")
+  with_files(sagging_curve(), () => {
+    expect report_with(no_drift).contains("improvement from 49.75 to 42 at 450.000 m")
     for limit in ["5", "8", ""] {
-      expect judged(["cant,400,500,0,100,{limit}"])[5..9] == [
+      expect report_by(["cant,400,500,0,100,{limit}"], no_drift).lines()[5..9] == [
         "twist: 0 changes of 2 or more (nominal 0)",
         "",
         "cant: 1 change of 2 or more (nominal by design, else 0)",
@@ -564,7 +569,7 @@ test "a bad design is refused by its line, and nothing is written" with scenario
     ("cant,0,100,0,0,5", `line 2: channel "cant" is not in both runs`),
   )
 
-  with_tool(() => {
+  with_files(short_survey(), () => {
     write_design("design.csv", [sections])
     for command in ["demo", "align a.csv b.csv posts.csv"] {
       expect run_command("{command} --design design.csv --out out")
@@ -582,7 +587,7 @@ test "--out never overwrites the design" with scenarios {
     ("demo", "made_up_anchors.csv"),
   )
 
-  with_tool(() => {
+  with_files(short_survey(), () => {
     write_design(name, ["level,0,100,0,0,5"])
     before = read_file(name)
     expect run_command("{command} --design {name} --out .")
@@ -591,17 +596,14 @@ test "--out never overwrites the design" with scenarios {
   })
 }
 
-// The work list's heading and sites.
+// The work list's heading and sites, for runs that match exactly.
 fn work_list(sections: [Str], options: Str = "") -> List<Text> {
-  lines = judged(sections, options)
-  heading = lines.find_where(line => line.starts_with("Work list")) else panic("there's a list")
-  expect lines[heading - 1] == ""
-  copy lines[heading..]
+  lines_from("Work list", report_by(sections, "{no_drift} {options}"))
 }
 
 test "a sag is listed if it's further from the design than its limit" with scenarios {
-  with_sagging_curve(() => {
-    expect judged(["cant,400,500,0,100,5"])[9..] == [
+  with_files(sagging_curve(), () => {
+    expect lines_from("cant: ", report_by(["cant,400,500,0,100,5"], no_drift))[2..] == [
       "",
       "Work list: 1 site",
       "  cant 450.000 to 450.000 m: 42 at 450.000 m (nominal 50) is over the limit of 5",
@@ -613,7 +615,7 @@ test "a sag is listed if it's further from the design than its limit" with scena
 }
 
 test "a bump that hasn't changed is listed, by the section that has each place" with scenarios {
-  with_shapes(Shape { twist: bump }, Shape { twist: bump }, () => {
+  with_files(shaped(Shape { twist: bump }, Shape { twist: bump }), () => {
     expect work_list(["twist,0,600,0,0,8"], "--days 60")[1..]
       == ["  twist 100.500 to 101.000 m: 12 at 100.750 m (nominal 0) is over the limit of 8"]
     expect work_list(["twist,0,600,0,0,12"], "--days 60") == ["Work list: 0 sites"]
@@ -623,20 +625,23 @@ test "a bump that hasn't changed is listed, by the section that has each place" 
 }
 
 test "growth that's too little for a change is still forecast" with scenarios {
-  with_shapes(Shape { twist: bump }, Shape { twist: bump + [(100_750, 100_750, 13.0)] }, () => {
-    expect work_list(["twist,0,600,0,0,14.51"], "--days 60 --ahead 90")[1..] == [
-      "  twist 100.750 to 100.750 m: 13 at 100.750 m (nominal 0) reaches the limit of 14.51 in 90 days",
-    ]
+  with_files(
+    shaped(Shape { twist: bump }, Shape { twist: bump + [(100_750, 100_750, 13.0)] }),
+    () => {
+      expect work_list(["twist,0,600,0,0,14.51"], "--days 60 --ahead 90")[1..] == [
+        "  twist 100.750 to 100.750 m: 13 at 100.750 m (nominal 0) reaches the limit of 14.51 in 90 days",
+      ]
 
-    expect work_list(["twist,0,600,0,0,14.51"], "--days 60 --ahead 89") == ["Work list: 0 sites"]
-    expect work_list(["twist,0,600,0,0,14.51"], "--days 60") == ["Work list: 0 sites"]
-    expect work_list(["twist,0,600,0,0,14.51"], "--days 1")[1].ends_with(" of 14.51 in 1 day")
-  })
+      expect work_list(["twist,0,600,0,0,14.51"], "--days 60 --ahead 89") == ["Work list: 0 sites"]
+      expect work_list(["twist,0,600,0,0,14.51"], "--days 60") == ["Work list: 0 sites"]
+      expect work_list(["twist,0,600,0,0,14.51"], "--days 1")[1].ends_with(" of 14.51 in 1 day")
+    },
+  )
 }
 
 test "a bump that's a row out of line isn't forecast" with scenarios {
   later: List<Piece> = bump.map(((from, to, reading)) => (from + 250, to + 250, reading))
-  with_shapes(Shape { twist: bump }, Shape { twist: later }, () => {
+  with_files(shaped(Shape { twist: bump }, Shape { twist: later }), () => {
     expect work_list(["twist,0,600,0,0,14.51"], "--days 60 --ahead 90") == ["Work list: 0 sites"]
   })
 }
@@ -656,7 +661,7 @@ const six_sites = Shape {
 }
 
 test "all the channels' sites make one list, most urgent first" with scenarios {
-  with_shapes(Shape {}, six_sites, () => {
+  with_files(shaped(Shape {}, six_sites), () => {
     sites = work_list(["twist,0,600,0,0,10", "cant,0,600,0,0,4"], "--days 60")
     expect sites == [
       "Work list: 6 sites",
@@ -685,16 +690,19 @@ test "all the channels' sites make one list, most urgent first" with scenarios {
 
 test "a reading that wasn't compared can be over, but not due" with scenarios {
   earlier = Shape { twist: [(200_000, 200_000, none), (300_000, 300_000, none)] }
-  with_shapes(earlier, Shape { twist: [(200_000, 200_000, 8.0), (300_000, 300_000, 15.0)] }, () => {
-    expect work_list(["twist,0,600,0,0,10"], "--days 60")[1..]
-      == ["  twist 300.000 to 300.000 m: 15 at 300.000 m (nominal 0) is over the limit of 10"]
-  })
+  with_files(
+    shaped(earlier, Shape { twist: [(200_000, 200_000, 8.0), (300_000, 300_000, 15.0)] }),
+    () => {
+      expect work_list(["twist,0,600,0,0,10"], "--days 60")[1..]
+        == ["  twist 300.000 to 300.000 m: 15 at 300.000 m (nominal 0) is over the limit of 10"]
+    },
+  )
 }
 
 const align_made = "align made/made_up_earlier.csv made/made_up_new.csv made/made_up_anchors.csv"
 
 test "a dip in an ambiguous stretch is listed, with its place uncertain" with scenarios {
-  scenarios.run(main, autostart: false, () => {
+  with_machine(() => {
     expect run_command("demo --out made").exit_code == 0
     changes =
       run_command(align_made).stdout.replace("nominal 0.002", "nominal by design, else 0.002")
@@ -721,7 +729,7 @@ test "a dip in an ambiguous stretch is listed, with its place uncertain" with sc
 
 test "an empty design only adds an empty list and its lack of limits, before the demo's truth"
     with scenarios {
-  scenarios.run(main, autostart: false, () => {
+  with_machine(() => {
     write_design("design.csv", [])
     plain = run_command("demo --out out")
     expect read_file("out/work.csv") is none
@@ -755,7 +763,7 @@ test "days that are out of range, or have nothing to go with, are refused" with 
     ("--design design.csv --days 60 --ahead 100001", "--ahead"),
   )
 
-  scenarios.run(main, autostart: false, () => {
+  with_machine(() => {
     write_design("design.csv", ["level,0,100,0,0,5"])
     result = run_command("demo {options} --out out")
     expect result.exit_code == 2 and result.stdout == "" and read_file("out/mapping.csv") is none
@@ -764,7 +772,7 @@ test "days that are out of range, or have nothing to go with, are refused" with 
 }
 
 test "an input named work.csv is only in the way if there's a design" with scenarios {
-  with_tool(() => {
+  with_files(short_survey(), () => {
     write_file("work.csv", "earlier_m,new_m\n0,12\n")
     write_design("design.csv", [])
     expect run_command("align a.csv b.csv work.csv --out . --design design.csv")
@@ -781,7 +789,7 @@ const files_without_ranges: List<Text> = [
 ]
 
 test "a margin widens the demo's changes, says so, and alters nothing else" with scenarios {
-  scenarios.run(main, autostart: false, () => {
+  with_machine(() => {
     plain = run_command("demo --out plain").stdout
     expect run_command("demo --margin 10 --out wide") == CommandResult {
       stdout: plain
@@ -800,7 +808,7 @@ test "a margin widens the demo's changes, says so, and alters nothing else" with
 }
 
 test "a margin of 0 is the same as none" with scenarios {
-  scenarios.run(main, autostart: false, () => {
+  with_machine(() => {
     expect run_command("demo --margin 0 --out zero") == run_command("demo --out plain")
     for name in files_without_ranges + ["changes", "possible"] {
       expect lines_of("zero/{name}.csv") == lines_of("plain/{name}.csv")
@@ -809,14 +817,14 @@ test "a margin of 0 is the same as none" with scenarios {
 }
 
 test "the report gives the margin even if it lists nothing" with scenarios {
-  scenarios.run(main, autostart: false, () => {
+  with_machine(() => {
     report = run_command("demo --margin 10 --threshold 50").stdout
     expect report.lines()[2] == margin_of_ten and report.count(": 0 changes") == 2
   })
 }
 
 test "a margin widens the demo's sites" with scenarios {
-  scenarios.run(main, autostart: false, () => {
+  with_machine(() => {
     write_design("design.csv", ["level,0,3000,0,0,8"])
     expect run_command("demo --design design.csv --margin 2.5 --out out").stdout.contains("""
       Work list: 3 sites
@@ -830,28 +838,16 @@ test "a margin widens the demo's sites" with scenarios {
   })
 }
 
-// The report's lines from twist's heading on. design.csv limits twist to 10, and the tables go in
-// out/.
-fn twist_lines(survey: Survey, options: Str) -> List<Text> {
-  write_file("a.csv", inputs.run_text(survey.earlier))
-  write_file("b.csv", inputs.run_text(survey.new))
-  write_file("posts.csv", inputs.anchors_text(survey.anchors))
-  write_design("design.csv", ["twist,0,600,0,0,10"])
-  result = run_command("{align_exactly} --out out {options}")
-  lines = lines_to_work_list(result.stdout)
-  heading = lines.find_where(line => line.starts_with("twist: ")) else panic("{result.stderr}")
-  copy lines[heading..]
-}
-
 // The new run's twist has these readings, each on one row, and the earlier run's is 0.
 fn spiked(spikes: [(Int, Reading)]) -> Survey {
-  helpers.twist_survey([], spikes.map(((at, reading)) => (at, at, reading)))
+  twist_survey([], spikes.map(((at, reading)) => (at, at, reading)))
 }
 
 test "ranges that overlap with their margins stay separate, and in their order" with scenarios {
-  scenarios.run(main, autostart: false, () => {
-    survey = spiked([(200_000, 8.0), (300_000, 15.0), (301_250, -11.0)])
-    expect twist_lines(survey, "--design design.csv --days 60 --margin 5") == [
+  survey = spiked([(200_000, 8.0), (300_000, 15.0), (301_250, -11.0)])
+  with_files(survey, () => {
+    report = report_by(["twist,0,600,0,0,10"], "{no_drift} --days 60 --margin 5")
+    expect lines_from("twist: ", report) == [
       "twist: 3 changes of 2 or more (nominal by design, else 0)",
       "  195.000 to 205.000 m: deterioration from 0 to 8 at 200.000 m",
       "  295.000 to 305.000 m: deterioration from 0 to 15 at 300.000 m",
@@ -866,9 +862,9 @@ test "ranges that overlap with their margins stay separate, and in their order" 
 }
 
 test "a possible change gains the margin too" with scenarios {
-  scenarios.run(main, autostart: false, () => {
-    survey = helpers.twist_survey(bump, bump + [(100_250, 100_250, 10.0)])
-    expect twist_lines(survey, "--margin 0.5") == [
+  survey = twist_survey(bump, bump + [(100_250, 100_250, 10.0)])
+  with_files(survey, () => {
+    expect lines_from("twist: ", report_with("{no_drift} --margin 0.5")) == [
       "twist: 0 changes of 2 or more (nominal 0)",
       "  99.750 to 100.750 m: possible deterioration from 6 to 10 at 100.250 m (could be misalignment)",
     ]
@@ -884,9 +880,10 @@ test "a margin stops at the earlier run's ends" with scenarios {
     (1000, "0.000 to 600.000 m", "0.000 to 600.000 m"),
   )
 
-  scenarios.run(main, autostart: false, () => {
-    survey = spiked([(2000, 15.0), (599_000, 12.0)])
-    expect twist_lines(survey, "--design design.csv --margin {margin}") == [
+  survey = spiked([(2000, 15.0), (599_000, 12.0)])
+  with_files(survey, () => {
+    report = report_by(["twist,0,600,0,0,10"], "{no_drift} --margin {margin}")
+    expect lines_from("twist: ", report) == [
       "twist: 2 changes of 2 or more (nominal by design, else 0)",
       "  {first}: deterioration from 0 to 15 at 2.000 m",
       "  {second}: deterioration from 0 to 12 at 599.000 m",
@@ -899,10 +896,11 @@ test "a margin stops at the earlier run's ends" with scenarios {
 }
 
 test "a site beyond the earlier run's end only gains the margin on its near side" with scenarios {
-  scenarios.run(main, autostart: false, () => {
-    var survey = spiked([(598_000, 15.0)])
-    survey.earlier = helpers.only_rows(survey.earlier, row => row * 250 <= 590_000)
-    expect twist_lines(survey, "--design design.csv --margin 10") == [
+  var survey = spiked([(598_000, 15.0)])
+  survey.earlier = helpers.only_rows(survey.earlier, row => row * 250 <= 590_000)
+  with_files(survey, () => {
+    report = report_by(["twist,0,600,0,0,10"], "{no_drift} --margin 10")
+    expect lines_from("twist: ", report) == [
       "twist: 0 changes of 2 or more (nominal by design, else 0)",
       "",
       "Work list: 1 site",
@@ -913,7 +911,7 @@ test "a site beyond the earlier run's end only gains the margin on its near side
 
 // The demo is ambiguous from 610 to 790 m, from 1190 to 1510 m and from 2190 to 2310 m.
 test "only an uncertain site's margin touches an ambiguous stretch" with scenarios {
-  scenarios.run(main, autostart: false, () => {
+  with_machine(() => {
     write_design("design.csv", [
       "level,200,300,0,0,12", "level,650,750,0,0,5", "level,1700,1800,0,0,8",
     ])
@@ -936,7 +934,7 @@ fn ranges_in(path: Str) -> List<Text> {
 
 test "a margin that's out of range, too fine or not a number is refused" with scenarios {
   margin = each("-1", "1000.001", "0.0005", "wide")
-  with_tool(() => {
+  with_files(short_survey(), () => {
     for command in ["demo", "align a.csv b.csv posts.csv"] {
       result = run_command("{command} --margin {margin} --out out")
       expect result.exit_code == 2 and result.stdout == "" and read_file("out/mapping.csv") is none
@@ -945,31 +943,17 @@ test "a margin that's out of range, too fine or not a number is refused" with sc
   })
 }
 
-// Aligns the runs by a design with these sections, if there are any, and gives `check` the report.
-// The tables go in out/.
-fn with_report(survey: Survey, sections: [Str], options: Str, check: fn(Str)) {
-  scenarios.run(main, autostart: false, () => {
-    write_file("a.csv", inputs.run_text(survey.earlier))
-    write_file("b.csv", inputs.run_text(survey.new))
-    write_file("posts.csv", inputs.anchors_text(survey.anchors))
-    write_design("design.csv", sections)
-    design = if sections.is_empty() { "" } else { "--design design.csv " }
-    result = run_command("align a.csv b.csv posts.csv {design}--out out {options}".trim())
-    expect result.exit_code == 0
-    check(result.stdout)
-  })
-}
-
 test "track that has slipped is reported as no match" with scenarios {
   var survey = demo_survey()
   survey.new = helpers.with_slip(survey.new, 455_000, 475_000, each(8, 4))
-  with_report(survey, [], "", report => {
-    expect report.count("no match within the allowed drift") == 1
+  with_files(survey, () => {
+    expect report_with().count("no match within the allowed drift") == 1
   })
 }
 
 test "a design in kilometers by mistake doesn't give an all-clear" with scenarios {
-  with_report(demo_survey(), ["level,0,3,0,0,8"], "", report => {
+  with_files(demo_survey(), () => {
+    report = report_by(["level,0,3,0,0,8"])
     expect report.ends_with("""
 
       Work list: 0 sites
@@ -991,19 +975,18 @@ test "a gap and a section with no limit both count, but not track past the ends"
     "level,2000,4000,0,0,8",
     whole_gauge,
   ]
-  with_report(demo_survey(), sections, "", report => {
+  with_files(demo_survey(), () => {
+    report = report_by(sections)
     expect report.contains("\nWork list: 2 sites\n")
     expect report.ends_with("\n\nNo limit is set for:\n  level: 1000.000 m of 3000.000 m\n")
   })
 }
 
 test "limits aren't mentioned if all the track has them, or there's no design" with scenarios {
-  sections: List<Str> = each(["level,0,3000,0,0,8", whole_gauge], [])
-  with_report(demo_survey(), sections, "", report => {
-    expect not report.contains("No limit")
-    if not sections.is_empty() {
-      expect report.lines().last_items(4)[0] == "Work list: 3 sites"
-    }
+  with_files(demo_survey(), () => {
+    report = report_by(["level,0,3000,0,0,8", whole_gauge])
+    expect not report.contains("No limit") and not report_with().contains("No limit")
+    expect report.lines().last_items(4)[0] == "Work list: 3 sites"
   })
 }
 
@@ -1048,7 +1031,8 @@ test "the report gives every millimeter that has no limit, in each compared chan
   }
 
   ending = if expected.is_empty() { "" } else { "\nNo limit is set for:\n{expected}" }
-  with_report(survey, sections.map(section => section[..]), "", report => {
+  with_files(survey, () => {
+    report = report_by(sections.map(section => section[..]))
     expect report.ends_with("Work list: 0 sites\n{ending}")
   })
 }
@@ -1064,26 +1048,21 @@ fn cut_short(from: Int, to: Int) -> Survey {
 }
 
 test "track that only the new run covers is mentioned, after the margin" with scenarios {
-  with_report(
-    cut_short(100_000, 500_000),
-    [],
-    "--drift 0 --anchor-tolerance 0 --margin 5",
-    report => {
-      expect report.starts_with("""
-        Matched 400.000 m of the earlier run's 400.000 m.
-        The new odometer's offset goes from 0.000 m to 0.000 m.
-        Changes and sites include a margin of up to 5.000 m at each end.
-        The new run begins 100.000 m before the earlier run, and that track isn't compared.
-        The new run ends 50.000 m past the earlier run, and that track isn't compared.
+  with_files(cut_short(100_000, 500_000), () => {
+    expect report_with("{no_drift} --margin 5").starts_with("""
+      Matched 400.000 m of the earlier run's 400.000 m.
+      The new odometer's offset goes from 0.000 m to 0.000 m.
+      Changes and sites include a margin of up to 5.000 m at each end.
+      The new run begins 100.000 m before the earlier run, and that track isn't compared.
+      The new run ends 50.000 m past the earlier run, and that track isn't compared.
 
-        """)
-    },
-  )
+      """)
+  })
 }
 
 test "a meter of it isn't mentioned, but any more is" with scenarios {
-  with_report(cut_short(1000, 548_750), [], "--drift 0 --anchor-tolerance 0", report => {
-    expect report.lines()[2..4]
+  with_files(cut_short(1000, 548_750), () => {
+    expect report_with(no_drift).lines()[2..4]
       == ["The new run ends 1.250 m past the earlier run, and that track isn't compared.", ""]
   })
 }
@@ -1115,7 +1094,7 @@ test "the report gives any more than a meter that the new run has at either end"
     expected.add("and that track isn't compared.\n")
   }
 
-  with_report(survey, [], "", report => {
-    expect report.contains("to {meters_text(end - 100_000)} m.\n{expected}\nAmbiguous")
+  with_files(survey, () => {
+    expect report_with().contains("to {meters_text(end - 100_000)} m.\n{expected}\nAmbiguous")
   })
 }
