@@ -116,6 +116,11 @@ pub fn with_only(survey: Survey, name: Str) -> Survey {
 
 pub fn level_only(survey: Survey) -> Survey { with_only(survey, "level") }
 
+// Two rows of each of these channels, which is too little to match.
+pub fn two_rows(from: Int, to: Int, names: [Str]) -> Run {
+  Run([from, to], names.map(name => Channel { name, readings: [0.0, 0.0] }))
+}
+
 // Wherever the track counts as matched, the true place is within the stated uncertainty.
 pub fn is_honest(alignment: Alignment, true_new: fn(Int) -> Int) -> Bool {
   for span in alignment.coverage.matched {
