@@ -1,23 +1,12 @@
-import random
-import ./aligner { Alignment, Options }
-import ./anchors { Limits }
+import ./aligner { Options }
 import ./design { Section }
-import ./helpers { Piece, aligned, altered, exactly, only_rows, twist_survey }
+import ./helpers {
+  Piece, aligned, all_changes, all_possible, altered, dip, exactly, is_deterioration_near,
+  only_rows, twist_survey,
+}
 import ./made_up { Defect, Patch, PatchKind, Scenario, Survey }
 
 const short = Scenario { length: 400_000, anchor_spacing: 400_000 }
-
-fn all_changes(alignment: Alignment) -> List<Change> {
-  alignment.channels.flat_map(channel => channel.changes)
-}
-
-fn all_possible(alignment: Alignment) -> List<Change> {
-  alignment.channels.flat_map(channel => channel.possible.map(possible => possible.change))
-}
-
-fn dip(at: Int, width: Int, earlier_depth: F64, new_depth: F64) -> Defect {
-  Defect { at, width, earlier_depth, new_depth }
-}
 
 test nearest_if_changed {
   [1.0, 3.1, 2.0], 5.1, 2.0      => 3.1
@@ -114,17 +103,6 @@ test "a dead sensor is counted, and doesn't hide a defect in another channel" {
   expect alignment.channels[0].unjudged == 0 and alignment.channels[1].unjudged > 1590
 }
 
-test "empty cells in the earlier run count in their own channel, though the new run has ended" {
-  survey = Scenario { length: 100_000, drift: 0 }.survey()
-  earlier =
-    altered(survey.earlier, 1, (at, reading) => if 98_000 <= at <= 99_000 { none } else { reading })
-  alignment = aligned(Survey { ..survey, earlier, new: only_rows(survey.new, row => row < 388) })
-  expect alignment.coverage.ambiguous == []
-
-  // The new run didn't reach the last 11 rows, of which 5 are the empty ones.
-  expect alignment.channels.map(channel => channel.unjudged) == [11, 6 + 5]
-}
-
 test "a channel can have its own threshold and nominal" {
   survey = Scenario { ..short, defects: [dip(200_000, 4000, 6.0, 12.0)] }.survey()
   expect all_changes(aligned(survey, Options { thresholds: Map.of_pairs([("level", 7.0)]) })) == []
@@ -173,12 +151,6 @@ test "growth on the steep side of an old dip is a possible change, and is in the
 type Shift = Int where 0 <= it <= 10_000
 type Widening = Int where 1000 <= it <= 2000
 type Side = Int where 600 <= it.abs() <= 1400
-
-fn is_deterioration_near(alignment: Alignment, at: Int) -> Bool {
-  (all_changes(alignment) + all_possible(alignment)).any(
-    change => change.peak.kind() == :deterioration and change.from - 2000 <= at <= change.to + 2000
-  )
-}
 
 test "a dip that has widened shows" (seed: Int, shift: Shift, widening: Widening) {
   at = 200_000 + shift
@@ -244,79 +216,4 @@ test "a sensor that sticks, at any value, reports no repair" (
 
   expect all_changes(aligned(Survey { ..survey, new }))
     .all(change => change.peak.kind() == :deterioration)
-}
-
-// Up to five short dips, 12 to 30 m apart, each of which is new or has been repaired.
-fn drawn_group(edit rng: random.Rng, first: Int) -> List<Defect> {
-  var at = first
-  List.filled_by(rng.between(1, 5), _ => {
-    (width, depth) = (rng.between(1500, 4000), F64(rng.between(8, 20)))
-    defect = if rng.below(4) == 0 { dip(at, width, depth, 0.0) } else { dip(at, width, 0.0, depth) }
-    at += rng.between(12_000, 30_000)
-    defect
-  })
-}
-
-// The seeds are fixed, since this is statistical. README.md says how often it fails on others.
-test "a few short defects don't cost track its match, wherever they are, and each is listed" {
-  seed = each(0..60)
-  var rng = random.new(seed)
-  defects = drawn_group(edit rng, rng.between(2000, 70_000))
-  scenario = Scenario { seed, length: 200_000, anchor_spacing: 200_000, defects }
-  alignment = aligned(helpers.level_only(scenario.survey()))
-  expect alignment.coverage.ambiguous == []
-  expect helpers.is_honest(alignment, at => scenario.true_new(at))
-  for defect in defects {
-    // The repair of a narrow dip may only be possible.
-    possible = if defect.new_depth == 0.0 { all_possible(alignment) } else { [] }
-    expect (all_changes(alignment) + possible).any(
-      change => (change.peak.at - defect.at).abs() <= 1500
-    )
-  }
-}
-
-// The seeds are fixed, since this is statistical. README.md says how often it fails on others.
-test "track that has slipped for 15 m or more gives no change, and isn't matched out of place" {
-  seed = each(0..80)
-  var rng = random.new(seed)
-  (from, length) = (rng.between(60_000, 80_000), rng.between(15_000, 50_000))
-  rows = rng.between(3, 12) * if rng.below(2) == 0 { 1 } else { -1 }
-  depth = F64(rng.below(3) * 6)
-  defects: List<Defect> = [dip(from + rng.below(length), 3000, depth, depth)]
-  scenario = Scenario { seed, length: 200_000, anchor_spacing: 200_000, defects }
-  var survey = if rng.below(2) == 0 {
-    scenario.survey()
-  } else {
-    helpers.level_only(scenario.survey())
-  }
-
-  (new_from, new_to) = (scenario.true_new(from), scenario.true_new(from + length))
-  survey.new = helpers.with_slip(survey.new, new_from, new_to, rows)
-
-  alignment = aligned(survey)
-  expect all_changes(alignment) == []
-  [stretch] = alignment.coverage.ambiguous else panic("there's one stretch")
-  expect stretch.from <= from and from + length <= stretch.to
-
-  // A longer slip has pins of its own. They can put those beside it in dispute, and it can seem
-  // flat or repetitive.
-  if length <= 25_000 {
-    expect stretch.cause == :mismatch and stretch.to - stretch.from <= length + 50_000
-  }
-}
-
-test "a dip that's repaired as a like one forms beside it isn't taken for a slip" {
-  (seed, apart) = (each(1..4), each(2000, -3500, 6000))
-  defects: List<Defect> = [dip(200_000, 3000, 10.0, 0.0), dip(200_000 + apart, 3000, 0.0, 10.0)]
-  alignment = aligned(Scenario { ..short, seed, defects }.survey())
-  expect alignment.coverage.ambiguous == []
-  expect is_deterioration_near(alignment, 200_000 + apart)
-}
-
-test "new dips close together are listed though the anchors leave a wide search" {
-  defects = List.filled_by(4, i => dip(100_000 + i * 18_000, 3000, 0.0, 8.0))
-  survey = helpers.level_only(Scenario { length: 200_000, defects }.survey())
-  alignment = aligned(survey, Options { limits: Limits { anchor_tolerance: 60_000 } })
-  expect all_changes(alignment).map(change => change.peak.kind())
-    == List.filled(4, Kind.deterioration)
 }

@@ -3,10 +3,11 @@ import math { tau }
 import random
 import ./aligner { Alignment, Options }
 import ./anchors { Anchor, Limits }
-import ./changes { Kind }
+import ./changes { Change, Kind }
+import ./coverage { Cause }
 import ./demo
 import ./design { Limit, Profile, Section }
-import ./made_up { Pass, Patch, Scenario, Survey }
+import ./made_up { Defect, Pass, Patch, PatchKind, Scenario, Survey }
 import ./runs { Channel, Run }
 import ./units { Amount, Millimeters, Reading }
 import ./work { Forecast }
@@ -22,6 +23,13 @@ pub const exactly = Options { limits: Limits { drift: 0, anchor_tolerance: 0 } }
 pub fn demo_line(seed: Int = 1) -> Scenario { demo.scenario(seed, 3_000_000, 3000) }
 
 pub fn demo_survey(seed: Int = 1) -> Survey { demo_line(seed).survey() }
+
+pub fn dip(at: Int, width: Int, earlier_depth: F64, new_depth: F64) -> Defect {
+  Defect { at, width, earlier_depth, new_depth }
+}
+
+// Both runs' odometers start together here, so a dropout's range means about the same in either.
+pub const in_step = Scenario { length: 400_000, anchor_spacing: 400_000, start_offset: 0 }
 
 pub fn only_rows(run: Run, keep: fn(Int) -> Bool) -> Run {
   rows = List.filled_by(run.positions.size, row => row).filter(row => keep(row))
@@ -97,6 +105,15 @@ fn Dropout.cut(self, run: Run) -> Run {
   }))
 }
 
+pub type Decimeters = Int where 0 <= it <= 600
+pub data AnyDropout { pass: Pass, recording: Recording, start: Decimeters, length: Decimeters }
+pub type AnyDropouts = List<AnyDropout> where it.size <= 5
+
+pub fn AnyDropout.after(self, place: Int) -> Dropout {
+  from = place + @start * 100
+  Dropout { pass: @pass, recording: @recording, from, to: from + @length * 100 }
+}
+
 // The run with these channels, in this order. One that it doesn't have is added with no readings.
 pub fn with_columns(run: Run, names: [Str]) -> Run {
   Run(run.positions, names.map(name => if run.find_channel(name) is some(i) {
@@ -130,6 +147,28 @@ pub fn is_honest(alignment: Alignment, true_new: fn(Int) -> Int) -> Bool {
   }
 
   true
+}
+
+pub fn all_changes(alignment: Alignment) -> List<Change> {
+  alignment.channels.flat_map(channel => channel.changes)
+}
+
+pub fn all_possible(alignment: Alignment) -> List<Change> {
+  alignment.channels.flat_map(channel => channel.possible.map(possible => possible.change))
+}
+
+pub fn is_deterioration_near(alignment: Alignment, at: Int) -> Bool {
+  (all_changes(alignment) + all_possible(alignment)).any(
+    change => change.peak.kind() == :deterioration and change.from - 2000 <= at <= change.to + 2000
+  )
+}
+
+// The cause that a long patch should be given.
+pub table cause_of(kind: PatchKind) -> Cause {
+  :flat       => :flat
+  :repetitive => :repetitive
+  :missing    => :missing
+  :relaid     => :mismatch
 }
 
 // One ambiguous stretch takes in all of this track. Both ends are in meters.

@@ -1,6 +1,12 @@
 // A few new defects close together mustn't cost track its match, or they'd hide each other.
-import ./helpers { aligned, demo_survey, expect_demo_changes, level_only }
-import ./made_up { Survey }
+import random
+import ./aligner { Options }
+import ./anchors { Limits }
+import ./changes { Kind }
+import ./helpers {
+  aligned, all_changes, all_possible, demo_survey, dip, expect_demo_changes, level_only,
+}
+import ./made_up { Defect, Scenario, Survey }
 import ./units { Amount }
 
 // Adds the amount to a channel of the new run, for 2 m from each of these places in meters.
@@ -38,4 +44,41 @@ test "a new dip 20 m before a dropout is listed" {
   alignment = aligned(with_steps(level_only(demo_survey()), 0, [2194], -8.0))
   expect_demo_changes(alignment, [2180])
   expect helpers.is_ambiguous(alignment, 2200, 2300)
+}
+
+// Up to five short dips, 12 to 30 m apart, each of which is new or has been repaired.
+fn drawn_group(edit rng: random.Rng, first: Int) -> List<Defect> {
+  var at = first
+  List.filled_by(rng.between(1, 5), _ => {
+    (width, depth) = (rng.between(1500, 4000), F64(rng.between(8, 20)))
+    defect = if rng.below(4) == 0 { dip(at, width, depth, 0.0) } else { dip(at, width, 0.0, depth) }
+    at += rng.between(12_000, 30_000)
+    defect
+  })
+}
+
+// The seeds are fixed, since this is statistical. README.md says how often it fails on others.
+test "a few short defects don't cost track its match, wherever they are, and each is listed" {
+  seed = each(0..60)
+  var rng = random.new(seed)
+  defects = drawn_group(edit rng, rng.between(2000, 70_000))
+  scenario = Scenario { seed, length: 200_000, anchor_spacing: 200_000, defects }
+  alignment = aligned(level_only(scenario.survey()))
+  expect alignment.coverage.ambiguous == []
+  expect helpers.is_honest(alignment, at => scenario.true_new(at))
+  for defect in defects {
+    // The repair of a narrow dip may only be possible.
+    possible = if defect.new_depth == 0.0 { all_possible(alignment) } else { [] }
+    expect (all_changes(alignment) + possible).any(
+      change => (change.peak.at - defect.at).abs() <= 1500
+    )
+  }
+}
+
+test "new dips close together are listed though the anchors leave a wide search" {
+  defects = List.filled_by(4, i => dip(100_000 + i * 18_000, 3000, 0.0, 8.0))
+  survey = level_only(Scenario { length: 200_000, defects }.survey())
+  alignment = aligned(survey, Options { limits: Limits { anchor_tolerance: 60_000 } })
+  expect all_changes(alignment).map(change => change.peak.kind())
+    == List.filled(4, Kind.deterioration)
 }

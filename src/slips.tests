@@ -3,7 +3,8 @@
 import random
 import ./aligner { Alignment }
 import ./helpers {
-  Dropout, Recording, aligned, demo_survey, expect_demo_changes, is_ambiguous, level_only,
+  Dropout, Recording, aligned, all_changes, demo_survey, dip, expect_demo_changes, is_ambiguous,
+  is_deterioration_near, level_only,
 }
 import ./made_up { Defect, Pass, Scenario, Survey }
 import ./runs { Channel, Run }
@@ -34,6 +35,31 @@ test "a slip is flagged though it has a dropout in it" {
   alignment = aligned(with_lost(survey, :no_rows, 476, 480))
   expect is_ambiguous(alignment, 445, 455)
   expect_demo_changes(alignment)
+}
+
+test "track that has slipped for 15 m or more gives no change, and isn't matched out of place" {
+  seed = each(0..80)
+  var rng = random.new(seed)
+  (from, length) = (rng.between(60_000, 80_000), rng.between(15_000, 50_000))
+  rows = rng.between(3, 12) * if rng.below(2) == 0 { 1 } else { -1 }
+  depth = F64(rng.below(3) * 6)
+  defects: List<Defect> = [dip(from + rng.below(length), 3000, depth, depth)]
+  scenario = Scenario { seed, length: 200_000, anchor_spacing: 200_000, defects }
+  var survey = if rng.below(2) == 0 { scenario.survey() } else { level_only(scenario.survey()) }
+
+  (new_from, new_to) = (scenario.true_new(from), scenario.true_new(from + length))
+  survey.new = helpers.with_slip(survey.new, new_from, new_to, rows)
+
+  alignment = aligned(survey)
+  expect all_changes(alignment) == []
+  [stretch] = alignment.coverage.ambiguous else panic("there's one stretch")
+  expect stretch.from <= from and from + length <= stretch.to
+
+  // A longer slip has pins of its own. They can put those beside it in dispute, and it can seem
+  // flat or repetitive.
+  if length <= 25_000 {
+    expect stretch.cause == :mismatch and stretch.to - stretch.from <= length + 50_000
+  }
 }
 
 fn has_only_demo_stretches(alignment: Alignment) -> Bool {
@@ -155,4 +181,12 @@ test "a new dip keeps its track and is listed, though there's an old one just li
 
   alignment = aligned(level_only(Scenario { ..line, seed, defects }.survey()))
   expect alignment.coverage.ambiguous == [] and is_listed(alignment, at)
+}
+
+test "a dip that's repaired as a like one forms beside it isn't taken for a slip" {
+  (seed, apart) = (each(1..4), each(2000, -3500, 6000))
+  defects: List<Defect> = [dip(200_000, 3000, 10.0, 0.0), dip(200_000 + apart, 3000, 0.0, 10.0)]
+  alignment = aligned(Scenario { seed, length: 400_000, anchor_spacing: 400_000, defects }.survey())
+  expect alignment.coverage.ambiguous == []
+  expect is_deterioration_near(alignment, 200_000 + apart)
 }

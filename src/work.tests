@@ -7,7 +7,7 @@ import ./design { Profile, Section }
 import ./helpers {
   Piece, aligned, designed_at, drawn_sections, drawn_survey, exactly, twist_survey, with_channel,
 }
-import ./made_up { Patch, Scenario, Survey }
+import ./made_up { Survey }
 import ./matching { ChannelPair }
 import ./runs { Channel, Run }
 import ./mapping
