@@ -1,7 +1,7 @@
 // Runs the real main on a simulated machine. These tests are about its arguments, files and exit
 // codes. Those in test/ are about what it reports, and share the helpers that come first here.
 import server/scenarios { CommandResult, read_file, run_command, write_file }
-import ./helpers { Piece }
+import ./helpers { Piece, demo_survey }
 import ./made_up { Defect, Patch, Scenario }
 
 pub fn with_machine(scene: fn()) { scenarios.run(main, autostart: false, () => scene()) }
@@ -47,10 +47,9 @@ pub fn lines_from(heading: Str, report: Str) -> List<Text> {
   copy lines[first..]
 }
 
-pub fn lines_of(path: Str) -> List<Text> {
-  text = read_file(path) else panic("{path} is missing")
-  text.lines().map(line => "{line}")
-}
+fn text_of(path: Str) -> Text { read_file(path) else panic("{path} is missing") }
+
+pub fn lines_of(path: Str) -> List<Text> { text_of(path).lines().map(line => "{line}") }
 
 pub fn refusal(message: Str) -> CommandResult {
   CommandResult { exit_code: 2, stderr: "railalign: {message}\n" }
@@ -146,6 +145,19 @@ test "the limits are converted exactly" {
   }
 }
 
+test "each file may have its own separator" with scenarios {
+  with_machine(() => {
+    expect run_command("demo --out made").exit_code == 0
+    with_commas = run_command(align_made)
+    for (name, separator) in [("earlier", "\t"), ("new", "|"), ("anchors", ";")] {
+      path = "made/made_up_{name}.csv"
+      write_file(path, text_of(path).replace(",", separator))
+    }
+
+    expect with_commas.exit_code == 0 and run_command(align_made) == with_commas
+  })
+}
+
 // The demo
 
 test "the demo's report has no possible changes" with scenarios {
@@ -202,7 +214,7 @@ test "the demo's possible.csv is empty, even if a reading in an ambiguous stretc
     shown = run_command("demo --out made")
     expect lines_of("made/possible.csv") == [possible_header]
 
-    new = read_file("made/made_up_new.csv") else panic("the new run is missing")
+    new = text_of("made/made_up_new.csv")
     expect new.count("\n713.090,-6.051,") == 1
     write_file("c.csv", new.replace("\n713.090,-6.051,", "\n713.090,-9.051,"))
     edited = run_command("align made/made_up_earlier.csv c.csv made/made_up_anchors.csv --out out")
@@ -239,7 +251,7 @@ test "--out gets the mapping, the resampled run, the changes and the ambiguous s
 
 test "a defect in a later channel reaches the report and the tables" with scenarios {
   with_files(short_survey(), () => {
-    earlier = inputs.read_run(read_file("a.csv") else panic("a.csv is missing"))
+    earlier = inputs.read_run(text_of("a.csv"))
     write_file("c.csv", inputs.run_text(helpers.with_columns(earlier, ["twist", "gauge", "level"])))
     expect run_command("align c.csv b.csv posts.csv --out results").stdout
       .contains("level: 1 change of 2 or more (nominal 0.02)\n  79.534 to 80.782 m: deterioration")
@@ -307,6 +319,47 @@ test "anchors that contradict each other are reported" with scenarios {
   })
 }
 
+fn write_anchors(rows: [Str]) {
+  write_file("other.csv", "name,earlier_m,new_m\n" + rows.map(row => "{row}\n").join(""))
+}
+
+test "anchors may swap places by what the tolerance and the drift explain" with scenarios {
+  with_files(demo_survey(), () => {
+    write_anchors(["a,0,13", "b,1,11.995"])
+    expect run_command("align a.csv b.csv other.csv").exit_code == 0
+
+    write_anchors(["a,0,13", "b,1,11.994"])
+    result = run_command("align a.csv b.csv other.csv")
+    expect result.exit_code == 1
+    expect result.stdout.contains(
+      "a (0.000 m) and b (1.000 m) are in opposite orders in the two runs"
+    )
+  })
+}
+
+fn tables_in_out() -> List<Text> { Output.all.map(output => text_of("out/{output.name}.csv")) }
+
+test "a contradiction leaves the old files in --out, and no design leaves the old work.csv"
+    with scenarios {
+  with_files(demo_survey(), () => {
+    _ = report_by(["level,0,3000,0,0,8"])
+    (before, work_before) = (tables_in_out(), lines_of("out/work.csv"))
+    expect lines_of("out/changes.csv").size == 4 and work_before.size == 4
+
+    write_anchors(["post,0,12", "post,100,125"])
+    result = run_command("align a.csv b.csv other.csv --out out")
+    expect result.exit_code == 1 and tables_in_out() == before
+    expect result.stdout.contains(
+      "post (0.000 m) and post (100.000 m) are 100.000 m apart in the earlier run, but 113.000 m in the new"
+    )
+
+    _ = report_with("--threshold 50")
+    expect lines_of("out/changes.csv")
+      == ["channel,kind,from_m,to_m,peak_m,peak_new_m,earlier,new,change"]
+    expect lines_of("out/work.csv") == work_before
+  })
+}
+
 // Bad input
 
 test "bad input is refused, with its file and line" with scenarios {
@@ -346,6 +399,15 @@ test "a bad design is refused by its line, and nothing is written" with scenario
         == refusal("design.csv: {problem}")
       expect read_file("out/mapping.csv") is none
     }
+  })
+}
+
+test "only a design's first fault is reported, and before any contradiction" with scenarios {
+  with_files(demo_survey(), () => {
+    write_anchors(["post,0,12", "post,100,125"])
+    write_design("design.csv", ["level,0,100,0,0,0", "level,200,100,0,0,5"])
+    expect run_command("align a.csv b.csv other.csv --design design.csv")
+      == refusal(`design.csv: line 2: limit "0" is not above 0`)
   })
 }
 

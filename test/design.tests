@@ -8,7 +8,7 @@ import /src/main {
   align_made, bump, lines_from, lines_of, no_drift, report_by, report_with, with_files,
   with_machine, work_header, write_design,
 }
-import /src/units { Amount, meters_text }
+import /src/units { Amount, Reading, amount_text, meters_text }
 
 // What the two channels after level read in one run.
 data Shape { twist: List<Piece> = [], cant: List<Piece> = [] }
@@ -146,6 +146,42 @@ test "a reading that wasn't compared can be over, but not due" with scenarios {
         == ["  twist 300.000 to 300.000 m: 15 at 300.000 m (nominal 0) is over the limit of 10"]
     },
   )
+}
+
+// The report from twist's heading on, if twist is limited to 10 and the runs are 60 days apart.
+fn twist_and_sites() -> List<Text> {
+  lines_from("twist: ", report_by(["twist,0,600,0,0,10"], "{no_drift} --days 60"))
+}
+
+test "a reading that swings through the nominal can be an improvement, and isn't due"
+    with scenarios {
+  earlier: List<Piece> = [(198_000, 202_000, -8.0)]
+  with_files(twist_survey(earlier, earlier + [(200_000, 200_000, 7.0)]), () => {
+    expect twist_and_sites()[1..]
+      == ["  200.000 to 200.000 m: improvement from -8 to 7 at 200.000 m", "", "Work list: 0 sites"]
+  })
+}
+
+test "a logger's -9999 is believed" with scenarios {
+  with_files(twist_survey([], [(200_000, 200_000, -9999.0)]), () => {
+    expect twist_and_sites()[1..] == [
+      "  200.000 to 200.000 m: deterioration from 0 to -9999 at 200.000 m",
+      "",
+      "Work list: 1 site",
+      "  twist 200.000 to 200.000 m: -9999 at 200.000 m (nominal 0) is over the limit of 10",
+    ]
+  })
+}
+
+test "a held reading can be over or due, like any other" with scenarios {
+  (reading, state): (Reading, Str) =
+    each((12.0, "is over the limit of 10"), (8.0, "reaches the limit of 10 in 15 days"))
+  with_files(twist_survey([], [(300_000, 320_000, reading)]), () => {
+    expect twist_and_sites().last_items(2) == [
+      "Work list: 1 site",
+      "  twist 300.000 to 320.000 m: {amount_text(reading)} at 300.000 m (nominal 0) {state}",
+    ]
+  })
 }
 
 test "a dip in an ambiguous stretch is listed, with its place uncertain" with scenarios {

@@ -42,6 +42,15 @@ test "a margin of 0 is the same as none" with scenarios {
   })
 }
 
+test "a margin is judged by its value, and not by its digits" with scenarios {
+  with_machine(() => {
+    result = run_command("demo --margin 1.5000")
+    expect result == run_command("demo --margin 1.5")
+    expect result.stdout.lines()[2]
+      == "Changes and sites include a margin of up to 1.500 m at each end."
+  })
+}
+
 test "the report gives the margin even if it lists nothing" with scenarios {
   with_machine(() => {
     report = run_command("demo --margin 10 --threshold 50").stdout
