@@ -12,9 +12,9 @@ import ./doubts { PossibleChange }
 import ./holes { Aligned }
 import ./mapping { Mapping }
 import ./margins { Margin }
-import ./matching { ChannelPair, Search }
+import ./matching { Search }
 import ./resampling
-import ./runs { Run }
+import ./runs { ChannelPair, Run }
 import ./shapes { Grid }
 import ./units { Millimeters, Reading }
 import ./work { Forecast, Site }

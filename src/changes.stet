@@ -7,8 +7,7 @@ import ./design { Profile }
 import ./doubts { PossibleChange, are_in_order }
 import ./joining { shows }
 import ./mapping { Mapping, order_is_kept }
-import ./matching { ChannelPair }
-import ./runs { Run }
+import ./runs { ChannelPair, Run }
 import ./units { Amount, Millimeters, Position, Reading }
 
 pub type Threshold = Amount where it > 0

@@ -2,9 +2,10 @@
 // would have shown, whichever run lost the readings, and whether its rows are empty or absent.
 import parallel
 import ./coverage { Cause, Span }
+import ./lists { near }
 import ./mapping { Mapping }
-import ./matching { Cell, ChannelPair, Search, neighbors }
-import ./runs { Run }
+import ./matching { Cell, Search, neighbors }
+import ./runs { ChannelPair, Run }
 import ./shapes { Grid, steps_per_cell }
 import ./units { Millimeters }
 
@@ -40,7 +41,7 @@ pub fn real_causes(
 
   // A cell can fail for a loss anywhere in its window, and then seems flat if it has no waves.
   is_in_doubt = List.filled_by(cells.size, i => {
-    window = losses[max(i - neighbors, 0)..min(i + neighbors + 1, losses.size)]
+    window = near(losses, i, neighbors)
     losses[i] != :harmless or (cells[i].finding is :flat and window.any(loss => loss != :harmless))
   })
 

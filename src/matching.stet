@@ -5,8 +5,9 @@ import math
 import parallel
 import ./anchors { Corridor, Offsets }
 import ./background { Background }
+import ./lists { near }
 import ./repeats
-import ./runs { Run }
+import ./runs { ChannelPair, Run }
 import ./shapes { Grid, Target, cell_at, steps_per_cell, ticks_per_step }
 import ./units { Millimeters, Position }
 
@@ -45,9 +46,6 @@ const repeat_share = 0.5
 
 // Such cells make that repeat a rival, if they have this share of the best shift's evidence.
 const rival_share = 0.33
-
-// The same channel in each run, by index.
-pub data ChannelPair { earlier: Int, new: Int }
 
 // The best offset for the middle of a cell, and the range of the plausible ones.
 pub data Pin { at: Position, offset: Millimeters, plausible: Offsets }
@@ -109,11 +107,6 @@ pub fn Pin.is_stray_repeat(self, cells: [Cell]) -> Bool {
   around.any(
     cell => cell.finding is :repetitive or cell.repeating.any(pair => cells[own].wavy.has(pair))
   ) and around.count(cell => cell.finding is :pinned(_)) <= cells_per_window
-}
-
-// The items within `reach` of item i.
-fn near<T>(items: [T], i: Int, reach: Int) -> [T] {
-  items[max(i - reach, 0)..min(i + reach + 1, items.size)]
 }
 
 // Shifts, in ticks, from `low` to `high`. At a shift of 0 the two runs start together.

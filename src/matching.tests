@@ -62,8 +62,8 @@ test "the best score spreads exactly as far as its reach" (numbers: List<u8>, re
   var scores = numbers.map(n => F64(n))
   spread_best(edit scores, reach)
   for i, score in scores {
-    near = numbers[max(i - reach, 0)..min(i + reach + 1, numbers.size)]
-    expect near.max().map(n => F64(n)) == score
+    within = numbers[max(i - reach, 0)..min(i + reach + 1, numbers.size)]
+    expect within.max().map(n => F64(n)) == score
   }
 }
 

@@ -1,6 +1,7 @@
 // Tells whether a channel repeats itself along the earlier run. Such a channel can't be trusted
 // even where the anchors leave room for only one repeat, since it may come from the car and not
 // from the track, as a frame counter or an out-of-round wheel does.
+import ./lists { near }
 import ./shapes { Target, steps_per_cell, ticks_per_step }
 
 // A cell is compared with the track this many steps to each side, which takes in an 8-bit counter.
@@ -32,17 +33,14 @@ pub fn find(shape: Target, best_fits: [F64?]) -> List<Bool> {
     grade(shape, reach + i * steps_per_cell, best_fit)
   })
 
-  List.filled_by(grades.size, i => {
-    around = grades[max(i - 1, 0)..min(i + 2, grades.size)]
-    grades[i] != :unlike and around.has(:repeated)
-  })
+  List.filled_by(grades.size, i => grades[i] != :unlike and near(grades, i, 1).has(:repeated))
 }
 
 fn grade(shape: Target, at: Int, best_fit: F64) -> Grade {
   fits = List.filled_by(2 * reach + 1, i => shape.fit_between(at, at - reach + i))
-  near = fits[reach - 2 * steps_per_cell..reach + 2 * steps_per_cell + 1]
+  near_fits = near(fits, reach, 2 * steps_per_cell)
   likeness = max(least_likeness, likeness_share * best_fit)
-  if likenesses(near, likeness).size >= fewest_near_likenesses { return :repeated }
+  if likenesses(near_fits, likeness).size >= fewest_near_likenesses { return :repeated }
 
   // Two like defects aren't a repeat, and nor are three unless they're evenly spaced.
   close = likenesses(fits, close_score)
@@ -53,7 +51,7 @@ fn grade(shape: Target, at: Int, best_fit: F64) -> Grade {
     return :repeated
   }
 
-  is_alike = close.size >= 2 or likenesses(near, least_likeness).size >= fewest_near_likenesses
+  is_alike = close.size >= 2 or likenesses(near_fits, least_likeness).size >= fewest_near_likenesses
   if is_alike { :alike } else { :unlike }
 }
 

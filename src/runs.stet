@@ -12,6 +12,9 @@ const held_length = 10_000
 // sensor gave nothing.
 pub data Channel { name: Text, readings: List<Reading?> }
 
+// The same channel in the earlier run and the new, by index.
+pub data ChannelPair { earlier: Int, new: Int }
+
 pub type Run {
   pub readonly positions: List<Position>,
   pub readonly channels: List<Channel>,

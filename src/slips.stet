@@ -4,8 +4,9 @@ import parallel
 import ./background { Background }
 import ./coverage { Span }
 import ./mapping { Mapping }
-import ./matching { Cell, ChannelPair, Search }
+import ./matching { Cell, Search }
 import ./misfits { Misfit }
+import ./runs { ChannelPair }
 import ./shapes { cell_at, steps_per_cell, ticks_per_step }
 import ./units { Millimeters }
 

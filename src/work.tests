@@ -8,8 +8,7 @@ import ./helpers {
   Piece, aligned, designed_at, drawn_sections, drawn_survey, exactly, twist_survey, with_channel,
 }
 import ./made_up { Survey }
-import ./matching { ChannelPair }
-import ./runs { Channel, Run }
+import ./runs { Channel, ChannelPair, Run }
 import ./mapping
 
 fn limited_to(limit: Limit, from: Position = -10_000, to: Position = 600_000) -> Section {
