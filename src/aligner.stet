@@ -3,6 +3,7 @@
 import ./anchors {
   Anchor, Contradictions, Corridor, Limits, Tolerance, are_the_contradictions, can_all_hold,
 }
+import ./cells { cells_per_window }
 import ./chain
 import ./changes { Change, Comparison, Rule, Threshold }
 import ./confidence
@@ -423,7 +424,7 @@ fn common_channels(earlier: Run, new: Run) -> List<ChannelPair> {
 // This leaves room to bridge a whole window that has no pins, as where a new defect has changed
 // the track's shape.
 fn default_max_uncertainty(grid: Grid, limits: Limits) -> Millimeters {
-  window = matching.cells_per_window * grid.cell()
+  window = cells_per_window * grid.cell()
   grid.step() + max(
     grid.step(),
     window.mul_div(limits.drift, 1_000_000, :ceiling) else panic("the drift is at most 100%"),

@@ -1,7 +1,7 @@
 // Turns pins, each of which was found by itself, into one mapping.
 import ./anchors { Corridor, Limits }
+import ./cells { Pin, cells_per_window }
 import ./mapping { Mapping, Wish }
-import ./matching { Pin, cells_per_window }
 import ./units { Millimeters }
 
 // The longest chain, less the pins that are in dispute. Those in one window may all rest on one

@@ -1,10 +1,11 @@
 // Decides where the mapping can be trusted: between pins that it passes close to, as long as the
 // allowed drift leaves it no room to stray between them.
 import ./anchors { Limits }
+import ./cells { Cell, Pin, cells_per_window }
 import ./coverage { Cause, Coverage, Span }
 import ./dropouts
 import ./mapping { Mapping }
-import ./matching { Cell, Pin, Search }
+import ./matching { Search }
 import ./slips
 import ./units { Millimeters, Position }
 
@@ -121,7 +122,7 @@ fn Evidence.span_beyond(self, fix: Fix, end: Position) -> Span? {
 fn Evidence.is_trusted(self, span: Span) -> Bool {
   if span.uncertainty > @search.max_uncertainty { return false }
   mismatches = @cells_between(span.from, span.to).count(cell => @cause_of(cell) == :mismatch)
-  mismatches <= matching.cells_per_window
+  mismatches <= cells_per_window
 }
 
 fn Evidence.has_readings(self, span: Span) -> Bool {

@@ -1,10 +1,11 @@
 // A dropout misleads matching, in its own cells and in those beside them. This works out what they
 // would have shown, whichever run lost the readings, and whether its rows are empty or absent.
 import parallel
+import ./cells { Cell, Finding, neighbors }
 import ./coverage { Cause, Span }
 import ./lists { near }
 import ./mapping { Mapping }
-import ./matching { Cell, Search, neighbors }
+import ./matching { Search }
 import ./runs { ChannelPair, Run }
 import ./shapes { Grid, steps_per_cell }
 import ./units { Millimeters }
@@ -62,7 +63,7 @@ pub fn real_causes(
 
 // Takes the cells of a dropout, with any that seem flat beside it, and what was found in the two
 // cells on each side of those, unless they're in doubt too.
-fn causes_in_doubt(losses: [Loss], sides: [matching.Finding]) -> List<Cause> {
+fn causes_in_doubt(losses: [Loss], sides: [Finding]) -> List<Cause> {
   repeats = sides.any(side => side is :repetitive)
 
   // Track that fails to match on both sides of a dropout wouldn't have matched inside it either.

@@ -5,15 +5,12 @@ import math
 import parallel
 import ./anchors { Corridor, Offsets }
 import ./background { Background }
+import ./cells { Cell, Finding, Pin, cells_per_window, neighbors }
 import ./lists { near }
 import ./repeats
 import ./runs { ChannelPair, Run }
 import ./shapes { Grid, Target, cell_at, steps_per_cell, ticks_per_step }
 import ./units { Millimeters, Position }
-
-// A cell's window is itself and this many cells on each side.
-pub const neighbors = 2
-pub const cells_per_window = 2 * neighbors + 1
 
 // Cells are worked on in blocks, which bounds the memory and lets the cores share them.
 const cells_per_block = 64
@@ -47,32 +44,6 @@ const repeat_share = 0.5
 // Such cells make that repeat a rival, if they have this share of the best shift's evidence.
 const rival_share = 0.33
 
-// The best offset for the middle of a cell, and the range of the plausible ones.
-pub data Pin { at: Position, offset: Millimeters, plausible: Offsets }
-
-pub type Finding =
-  | pinned(Pin)
-  | flat        // too little shape to tell one offset from the next
-  | repetitive  // separate offsets fit about equally well
-  | mismatch    // there's shape, but nothing that the anchors allow fits it
-
-// A channel that repeats in a cell is left out of the finding, unless every channel does.
-pub data Cell {
-  at: Position,
-  finding: Finding,
-  repeating: List<ChannelPair>,
-  wavy: List<ChannelPair>,  // the other channels that have waves in it
-}
-
-// The finding as a person would put it: track isn't flat if a channel that was left out repeats.
-pub fn Cell.appearance(self) -> Finding {
-  if @finding is :flat and not @repeating.is_empty() { :repetitive } else { @finding }
-}
-
-pub fn Cell.pin(self) -> Pin? {
-  if @finding is :pinned(pin) { pin } else { none }
-}
-
 pub data Search {
   earlier: read Run,
   new: read Run,
@@ -95,18 +66,6 @@ pub fn Search.cells(self) -> List<Cell> {
 
 pub fn Search.block_at(self, at: Position) -> Int {
   (at - @earlier.start()) / (@grid.cell() * cells_per_block)
-}
-
-// A window's worth of pins beside track that repeats are likely to be on more repeats. If those fit
-// in only one place, the new run has lost the others, and their own may be among them.
-pub fn Pin.is_stray_repeat(self, cells: [Cell]) -> Bool {
-  own = cells.partition_point(cell => cell.at < @at)
-  around = near(cells, own, cells_per_window)
-
-  // Repeats in a channel that was left out only count if the pin may rest on that channel.
-  around.any(
-    cell => cell.finding is :repetitive or cell.repeating.any(pair => cells[own].wavy.has(pair))
-  ) and around.count(cell => cell.finding is :pinned(_)) <= cells_per_window
 }
 
 // Shifts, in ticks, from `low` to `high`. At a shift of 0 the two runs start together.
@@ -564,12 +523,5 @@ fn Search.finding_for(self, at: Position, window: Window, first_shift: Int) -> F
   pin = Pin { at, offset, plausible }
   if pin.looseness() > @max_uncertainty { :flat } else { :pinned(pin) }
 }
-
-// How far this offset could be from the true one.
-pub fn Pin.uncertainty(self, offset: Millimeters) -> Millimeters {
-  max(offset - @plausible.low, @plausible.high - offset)
-}
-
-fn Pin.looseness(self) -> Millimeters { @uncertainty(@offset) }
 
 fn mean(scores: [F64]) -> F64 { math.sum(scores) / F64(scores.size) }

@@ -2,9 +2,10 @@
 // slips and soon makes that up. To matching, that's just a few spoiled cells, like a new defect.
 import parallel
 import ./background { Background }
+import ./cells { Cell }
 import ./coverage { Span }
 import ./mapping { Mapping }
-import ./matching { Cell, Search }
+import ./matching { Search }
 import ./misfits { Misfit }
 import ./runs { ChannelPair }
 import ./shapes { cell_at, steps_per_cell, ticks_per_step }
