@@ -1,15 +1,15 @@
 // Decides, for each cell of the earlier run, whether its surroundings fit the new run in just one
 // place. Each cell is judged on nearby track alone, so a sure match never vouches for a distant
 // one.
-import math
 import parallel
 import ./anchors { Corridor, Offsets }
 import ./background { Background }
 import ./cells { Cell, Finding, Pin, cells_per_window, neighbors }
-import ./lists { near }
+import ./lists { add_to, near, raise_to }
+import ./peaks { Window }
 import ./repeats
 import ./runs { ChannelPair, Run }
-import ./shapes { Grid, Target, cell_at, steps_per_cell, ticks_per_step }
+import ./shapes { Grid, Shifts, Target, cell_at, no_shifts, steps_per_cell, ticks_per_step }
 import ./units { Millimeters, Position }
 
 // Cells are worked on in blocks, which bounds the memory and lets the cores share them.
@@ -19,30 +19,6 @@ const ticks_per_cell = steps_per_cell * ticks_per_step
 // The search goes this far outside the corridor. That shows how well track fits by chance, and
 // whether it fits better somewhere that the anchors rule out.
 const spare_ticks = ticks_per_cell
-
-// How far above chance a window's score must be to count as a match. Each cell with waves gives
-// chance another try, so less is asked of a lone dip on smooth track.
-const evidence_per_wavy_cell = 1.0
-const least_window_evidence = 2.5
-
-// Chance grows with the channels, and fastest if they're alike, as the two rails' levels are. So if
-// it takes several to make up that evidence, it must be this many of chance's standard deviations.
-// It's so many because chance has a long tail: noise can reach 13.
-const deviations_to_match = 16.0
-
-// How far above chance the middle cell's own score must be.
-const cell_evidence = 0.5
-
-// A shift is plausible if its score is within a fixed margin, plus a share, of the best one's.
-const fixed_margin = 1.5
-const margin_share = 0.1
-
-// A cell fits another repeat as well if it scores this share there. Exact repeats can differ by
-// nearly that much, according to where the rows fall on them.
-const repeat_share = 0.5
-
-// Such cells make that repeat a rival, if they have this share of the best shift's evidence.
-const rival_share = 0.33
 
 pub data Search {
   earlier: read Run,
@@ -68,15 +44,7 @@ pub fn Search.block_at(self, at: Position) -> Int {
   (at - @earlier.start()) / (@grid.cell() * cells_per_block)
 }
 
-// Shifts, in ticks, from `low` to `high`. At a shift of 0 the two runs start together.
-data Shifts { low: Int, high: Int }
-
-const no_shifts = Shifts { low: 0, high: -1 }
-
-fn Shifts.has(self, shift: Int) -> Bool { @low <= shift <= @high }
-
-fn Shifts.size(self) -> Size { @high - @low + 1 }
-
+// At a shift of 0 the two runs start together.
 fn Search.offset_of(self, shift: Int) -> Millimeters {
   @new.start() - @earlier.start() + shift * @grid.tick
 }
@@ -189,13 +157,14 @@ fn Search.cell(self, cell: Int, allowed: Shifts, rows: Rows) -> Cell {
   (from, to) = (cell - neighbors - rows.first, cell + neighbors + 1 - rows.first)
   has_waves = rows.has_waves(from)
   window = Window {
-    rows: rows.totals[from..to],
+    totals: rows.totals[from..to],
     strongest: rows.strongest[from..to],
     has_waves,
     allowed: Shifts {
       low: max(allowed.low, rows.searched.low) - rows.searched.low,
       high: min(allowed.high, rows.searched.high) - rows.searched.low,
     },
+    drift: (@corridor.limits.drift * ticks_per_cell).ceil_div(1_000_000),
   }
 
   at = @middle_of(cell)
@@ -206,9 +175,6 @@ fn Search.cell(self, cell: Int, allowed: Shifts, rows: Rows) -> Cell {
     wavy: rows.wavy[cell - rows.first],
   }
 }
-
-// A row of scores for each cell, and the part of a row that the anchors allow for the middle cell.
-data Window { rows: [List<F64>], strongest: [List<F64>], has_waves: [Bool], allowed: Shifts }
 
 // The shifts to try for a block, in whole steps. Those that miss the new run altogether are left
 // out, so a short run can be placed on a long one.
@@ -356,159 +322,12 @@ fn Search.raise_by_backgrounds(self, edit rows: Rows, is_wanted: [Bool], shifts:
   }
 }
 
-// For each shift of the middle cell, the best total of the window's cells, where the shift may
-// change by `drift` from one cell to the next.
-fn window_scores(rows: [List<F64>], drift: Int) -> List<F64> {
-  var before = List.filled(rows[0].size, 0.0), after = List.filled(rows[0].size, 0.0)
-  for away in 0..neighbors {
-    add_to(edit before, rows[away])
-    spread_best(edit before, drift)
-    add_to(edit after, rows[rows.size - 1 - away])
-    spread_best(edit after, drift)
-  }
-
-  add_to(edit before, rows[neighbors])
-  add_to(edit before, after)
-  before
-}
-
-fn add_to(edit totals: [F64], scores: [F64]) {
-  for i in 0..totals.size { totals[i] += scores[i] }
-}
-
-fn raise_to(edit highest: [F64], scores: [F64]) {
-  for i in 0..highest.size { highest[i] = max(highest[i], scores[i]) }
-}
-
-// Replaces each score with the best one within `reach` of it. The reach doubles on each round.
-fn spread_best(edit scores: [F64], reach: Int) {
-  var done = 0
-  while done < reach {
-    jump = min(done + 1, reach - done)
-    for i in jump..scores.size { scores[i - jump] = max(scores[i - jump], scores[i]) }
-    for i in reverse jump..scores.size { scores[i] = max(scores[i], scores[i - jump]) }
-    done += jump
-  }
-}
-
-// The plausible shifts around the best one, as indexes into the scores.
-data Peak { center: F64, plausible: Shifts, has_rival: Bool }
-
-// Returns none unless a shift inside the corridor fits much better than chance, and no shift
-// outside it fits clearly better still.
-fn find_peak(window: Window, drift: Int) -> Peak? {
-  inside = window.allowed
-  if inside.low > inside.high { return none }
-
-  scores = window_scores(window.rows, drift)
-  own_scores = window.rows[neighbors]
-  allowed = scores[inside.low..inside.high + 1]
-  best = inside.low + (allowed.find_max_by(score => score) else panic("some shift is allowed"))
-  wavy_cells = F64(window.has_waves.count(has_waves => has_waves))
-  needed = max(evidence_per_wavy_cell * wavy_cells, least_window_evidence)
-  chance = mean(scores)
-  evidence = scores[best] - chance
-  if evidence < needed { return none }
-
-  margin = fixed_margin + margin_share * scores[best]
-  if scores.any(score => score > scores[best] + margin) { return none }
-
-  floor = scores[best] - margin
-  plausible = shifts_around(best, scores, floor)
-  peak = Peak { center: plausible.center(scores, floor), plausible, has_rival: false }
-  var next_best = 0.0
-  for i in inside.low..=inside.high {
-    if not plausible.has(i) { next_best = max(next_best, scores[i]) }
-  }
-
-  // If a shift that's no match comes close, then the best one is weak, and nothing repeats.
-  if next_best >= floor {
-    if next_best - chance < least_window_evidence { return none }
-    return Peak { ..peak, has_rival: true }
-  }
-
-  hill = shifts_around(best, scores, chance)
-  if window.strongest_evidence(best, drift) < needed
-      and evidence < deviations_to_match * window.deviation_beside(hill) {
-    return none
-  }
-
-  // Its neighbors can't speak for a cell that doesn't fit, since a wheel may have slipped there.
-  if own_scores[best] - mean(own_scores) < cell_evidence { return none }
-
-  rival_floor = chance + max(least_window_evidence, rival_share * evidence)
-  for i in inside.low..=inside.high {
-    if scores[i] < rival_floor or hill.has(i) { continue }
-    if window.repeated_score(best, i, drift) >= rival_floor {
-      return Peak { ..peak, has_rival: true }
-    }
-  }
-
-  peak
-}
-
-// The mean of the shifts, weighted by how far each one scores above `floor`.
-fn Shifts.center(self, scores: [F64], floor: F64) -> F64 {
-  var weighted = 0.0, weight = 0.0
-  for i in @low..=@high {
-    weighted += F64(i) * (scores[i] - floor)
-    weight += scores[i] - floor
-  }
-
-  weighted / weight
-}
-
-// The score at shift `other` of the cells that fit about as well there as at `best`. The rest don't
-// rule that shift out, since a dropout or a repair may have taken what they would have fitted.
-fn Window.repeated_score(self, best: Int, other: Int, drift: Int) -> F64 {
-  var total = 0.0
-  for i, row in @rows {
-    reach = (i - neighbors).abs() * drift
-    score = best_near(row, other, reach)
-    if score >= repeat_share * best_near(row, best, reach) { total += score }
-  }
-
-  total
-}
-
-fn best_near(scores: [F64], shift: Int, reach: Int) -> F64 {
-  var best = scores[shift]
-  for score in near(scores, shift, reach) { best = max(best, score) }
-  best
-}
-
-// The unbroken range of shifts around the best one that score at least `floor`.
-fn shifts_around(best: Int, scores: [F64], floor: F64) -> Shifts {
-  var low = best, high = best
-  while low > 0 and scores[low - 1] >= floor { low -= 1 }
-  while high + 1 < scores.size and scores[high + 1] >= floor { high += 1 }
-  Shifts { low, high }
-}
-
-// How far above chance a shift scores, if each cell only counts its best channel.
-fn Window.strongest_evidence(self, shift: Int, drift: Int) -> F64 {
-  scores = window_scores(@strongest, drift)
-  scores[shift] - mean(scores)
-}
-
-// The standard deviation of the window's score by chance, going by the shifts that aren't
-// `skipped`.
-fn Window.deviation_beside(self, skipped: Shifts) -> F64 {
-  var variance = 0.0
-  for row in @rows {
-    others = row[..skipped.low] + row[skipped.high + 1..]
-    usual = mean(others)
-    variance += mean(others.map(score => (score - usual) * (score - usual)))
-  }
-
-  variance.sqrt()
-}
-
 fn Search.finding_for(self, at: Position, window: Window, first_shift: Int) -> Finding {
-  ticks_of_drift = (@corridor.limits.drift * ticks_per_cell).ceil_div(1_000_000)
-  peak = find_peak(window, ticks_of_drift)
-    else return if window.has_waves[neighbors] { :mismatch } else { :flat }
-  if peak.has_rival { return :repetitive }
+  peak = match window.find_peak() {
+    :found(found) => found
+    :rivaled => return :repetitive
+    :unfit(_) => return if window.has_waves[neighbors] { :mismatch } else { :flat }
+  }
 
   center = (peak.center * F64(@grid.tick)).round().to_int() else panic("a peak has some weight")
   offset = @offset_of(first_shift) + center
@@ -523,5 +342,3 @@ fn Search.finding_for(self, at: Position, window: Window, first_shift: Int) -> F
   pin = Pin { at, offset, plausible }
   if pin.looseness() > @max_uncertainty { :flat } else { :pinned(pin) }
 }
-
-fn mean(scores: [F64]) -> F64 { math.sum(scores) / F64(scores.size) }

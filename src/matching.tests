@@ -43,30 +43,6 @@ test "flat, repetitive and relaid track isn't pinned" {
   expect not findings_in_patch(each(PatchKind.all)).any(finding => finding is :pinned(_))
 }
 
-// The best of shifts 10 to 20, if each cell scores 2 at shift 15 and `elsewhere` at shift 50.
-fn peak_beside(elsewhere: F64) -> Peak? {
-  var scores = List.filled(100, 0.0)
-  scores[15] = 2.0
-  scores[50] = elsewhere
-  rows = List.filled(cells_per_window, scores)
-  has_waves = List.filled(cells_per_window, true)
-  find_peak(Window { rows, strongest: rows, has_waves, allowed: Shifts { low: 10, high: 20 } }, 0)
-}
-
-test "a match doesn't count if there's a clearly better one that the anchors rule out" {
-  expect peak_beside(2.2)?.center == 15.0
-  expect peak_beside(3.0) is none
-}
-
-test "the best score spreads exactly as far as its reach" (numbers: List<u8>, reach: u8) {
-  var scores = numbers.map(n => F64(n))
-  spread_best(edit scores, reach)
-  for i, score in scores {
-    within = numbers[max(i - reach, 0)..min(i + reach + 1, numbers.size)]
-    expect within.max().map(n => F64(n)) == score
-  }
-}
-
 // The seeds are fixed, since this is statistical.
 test "no dropout makes a channel of ordinary track seem to repeat" {
   (seed, pass) = (each(0..10), each(Pass.all))

@@ -38,6 +38,15 @@ pub fn Grid.step(self) -> Millimeters { @tick * ticks_per_step }
 
 pub fn Grid.cell(self) -> Millimeters { @step() * steps_per_cell }
 
+// Shifts, in ticks, from `low` to `high`.
+pub data Shifts { low: Int, high: Int }
+
+pub const no_shifts = Shifts { low: 0, high: -1 }
+
+pub fn Shifts.has(self, shift: Int) -> Bool { @low <= shift <= @high }
+
+pub fn Shifts.size(self) -> Size { @high - @low + 1 }
+
 // A channel's shape at `count` steps, from step `first` after the run's start. It has no level or
 // slope, so a sensor's bias or a curve doesn't affect it. It's 0 where readings are missing, and
 // its unit is the channel's resolution.
