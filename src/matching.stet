@@ -62,6 +62,13 @@ fn Search.allowed_shifts(self, cell: Int) -> Shifts {
 }
 
 fn Search.block(self, first: Int) -> List<Cell> {
+  var cells = @judge_block(first)
+  @settle_repeats(edit cells, first)
+  cells
+}
+
+// Judges each cell by the channels that don't repeat in it.
+fn Search.judge_block(self, first: Int) -> List<Cell> {
   whole_run = (@earlier.end() - @middle_of(0)).floor_div(@grid.cell()) + 1
   count = min(cells_per_block, whole_run - first)
   if count <= 0 { return [] }
@@ -81,7 +88,6 @@ fn Search.block(self, first: Int) -> List<Cell> {
   var rows = @score_rows(padded_first, padded_count, earlier_shapes, searched)
   var cells = List.filled_by(count, i => @cell(first + i, allowed[i], rows))
   @retry_without_defects(edit cells, allowed, edit rows)
-  @settle_repeats(edit cells, first)
   cells
 }
 
@@ -95,7 +101,7 @@ fn Search.settle_repeats(self, edit cells: [Cell], first: Int) {
   var alone = List<List<Cell>>()
   for pair in @channels {
     if open.is_empty() { return }
-    found = Search { ..self, channels: [pair] }.block(first)
+    found = Search { ..self, channels: [pair] }.judge_block(first)
     open.retain(i => found[i].pin() is not none)
     alone.push(found)
   }
@@ -243,10 +249,16 @@ fn Search.score_rows(
       some(row)
     })
 
-    is_repeated = repeats.find(earlier, @best_fits(channel, scores, first, target_start))
+    // A lone channel is never left out, since there's no other to go by.
+    is_left_out = if @channels.size == 1 {
+      List.filled(count, false)
+    } else {
+      repeats.find(earlier, @best_fits(channel, scores, first, target_start))
+    }
+
     for i in 0..count {
       row = scores[i] else continue
-      if is_repeated[i] {
+      if is_left_out[i] {
         rows.repeating[i].push(channel)
         continue
       }
@@ -270,9 +282,6 @@ fn Search.best_fits(
   first: Int,
   new_first: Int,
 ) -> List<F64?> {
-  // A lone channel is never left out.
-  if @channels.size == 1 { return List.filled(scores.size, none) }
-
   peaks = scores.map(cell => {
     row = try cell
     shift = try row.find_max_by(score => score)
