@@ -13,9 +13,10 @@ import ./doubts { PossibleChange }
 import ./holes { Aligned }
 import ./mapping { Mapping }
 import ./margins { Margin }
-import ./matching { Search }
+import ./matching
 import ./resampling
 import ./runs { ChannelPair, Run }
+import ./search { Search }
 import ./shapes { Grid }
 import ./units { Millimeters, Reading }
 import ./work { Forecast, Site }
@@ -270,7 +271,7 @@ fn match_runs(
   max_uncertainty = limit else default_max_uncertainty(grid, corridor.limits)
   channels = common_channels(earlier, new)
   search = Search { earlier, new, channels, corridor, grid, max_uncertainty }
-  cells = search.cells()
+  cells = matching.find_cells(search)
   pins = chain.sure_pins(cells.filter_map(cell => cell.pin()), corridor.limits)
     .filter(pin => not pin.is_stray_repeat(cells))
   fitted = chain.mapping_through(pins, corridor, pin_reach: 2 * grid.cell())

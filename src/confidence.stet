@@ -5,7 +5,7 @@ import ./cells { Cell, Pin, cells_per_window }
 import ./coverage { Cause, Coverage, Span }
 import ./dropouts
 import ./mapping { Mapping }
-import ./matching { Search }
+import ./search { Search }
 import ./slips
 import ./units { Millimeters, Position }
 

@@ -5,8 +5,8 @@ import ./cells { Cell, Finding, neighbors }
 import ./coverage { Cause, Span }
 import ./lists { near }
 import ./mapping { Mapping }
-import ./matching { Search }
 import ./runs { ChannelPair, Run }
+import ./search { Search }
 import ./shapes { Grid, steps_per_cell }
 import ./units { Millimeters }
 

@@ -1,7 +1,9 @@
 import random
-import ./anchors { Limits }
+import ./anchors { Corridor, Limits }
 import ./helpers { Dropout }
 import ./made_up { Pass, Patch, PatchKind, Scenario, Survey }
+import ./runs { ChannelPair }
+import ./shapes { Grid }
 
 fn cells_of(scenario: Scenario) -> List<Cell> { cells_in(scenario.survey()) }
 
@@ -9,14 +11,14 @@ fn cells_in(survey: Survey) -> List<Cell> {
   corridor = Corridor(survey.anchors, Limits {})
   channels = [ChannelPair { earlier: 0, new: 0 }, ChannelPair { earlier: 1, new: 1 }]
   grid = Grid.of(survey.earlier, survey.new)
-  Search {
+  find_cells(Search {
     earlier: survey.earlier,
     new: survey.new,
     channels,
     corridor,
     grid,
     max_uncertainty: 500,
-  }.cells()
+  })
 }
 
 test "ordinary track is pinned at its true offset" {

@@ -1,8 +1,8 @@
 // How much a cell's length of the two runs differs, in two ways that a slip adds more to than a
 // lone new defect does. Lost readings are left out, since they say nothing either way.
 import ./background { slope_steps }
-import ./matching { Search }
 import ./runs { ChannelPair }
+import ./search { Search }
 import ./shapes { steps_per_cell }
 
 // Both are means, of the size of the difference between the runs.

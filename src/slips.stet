@@ -5,9 +5,9 @@ import ./background { Background }
 import ./cells { Cell }
 import ./coverage { Span }
 import ./mapping { Mapping }
-import ./matching { Search }
 import ./misfits { Misfit }
 import ./runs { ChannelPair }
+import ./search { Search }
 import ./shapes { cell_at, steps_per_cell, ticks_per_step }
 import ./units { Millimeters }
 
