@@ -1,5 +1,6 @@
 import random
 import ./anchors { Corridor, Limits }
+import ./cells { Finding }
 import ./helpers { Dropout }
 import ./made_up { Pass, Patch, PatchKind, Scenario, Survey }
 import ./runs { ChannelPair }
