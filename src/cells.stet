@@ -32,13 +32,13 @@ pub data Cell {
   wavy: List<ChannelPair>,  // the other channels that have waves in it
 }
 
-// The finding as a person would put it: track isn't flat if a channel that was left out repeats.
-pub fn Cell.appearance(self) -> Finding {
-  if @finding is :flat and not @repeating.is_empty() { :repetitive } else { @finding }
-}
-
 pub fn Cell.pin(self) -> Pin? {
   if @finding is :pinned(pin) { pin } else { none }
+}
+
+// The indexes of the cells whose middles are between two places: the first, and one past the last.
+pub fn indexes_between(cells: [Cell], from: Millimeters, to: Millimeters) -> (Int, Int) {
+  (cells.partition_point(cell => cell.at <= from), cells.partition_point(cell => cell.at < to))
 }
 
 // A window's worth of pins beside track that repeats are likely to be on more repeats. If those fit

@@ -1,16 +1,14 @@
 // Decides where the mapping can be trusted: between pins that it passes close to, as long as the
 // allowed drift leaves it no room to stray between them.
 import ./anchors { Limits }
-import ./cells { Cell, Pin, cells_per_window }
+import ./causes { Clues }
+import ./cells { Cell, Pin, cells_per_window, indexes_between }
 import ./coverage { Cause, Coverage, Span }
 import ./dropouts
 import ./mapping { Mapping }
 import ./search { Search }
 import ./slips
 import ./units { Millimeters, Position }
-
-// A cell is probed at this many places to see whether it has readings.
-const probes_per_cell = 8
 
 // A pin near the end of a run vouches for this many cells beyond it, as its own window does.
 const cells_beyond_last_pin = 2
@@ -32,17 +30,17 @@ pub fn assess(search: Search, cells: [Cell], pins: [Pin], mapping: Mapping) -> C
   evidence = Evidence { search, cells, mapping }
   fixes = pins.filter_map(pin => evidence.fix_at(pin))
   measured = evidence.trusted_spans(fixes).filter(span => evidence.has_readings(span))
-  misplaced = slips.find(search, cells, mapping, measured)
-  slipped = measured.filter(span => evidence.has_slipped(span, misplaced))
-  matched =
-    evidence.without_loose_ends(measured.filter(span => not evidence.has_slipped(span, misplaced)))
+  (in_place, slipped) = evidence.split_by_slips(measured)
+  matched = evidence.without_loose_ends(in_place)
 
-  real_causes = evidence.real_causes(fixes, matched, slipped)
+  hidden = causes.hidden_by_dropouts(search, cells, mapping, matched)
+  matchable = evidence.spans_but_for_dropouts(fixes, hidden)
+  clues = Clues { search, cells, mapping, slipped, matchable, hidden }
   Coverage(
     search.earlier.start(),
     search.earlier.end(),
     matched,
-    (from, to) => evidence.cause_between(from, to, real_causes),
+    (from, to) => clues.cause_between(from, to),
   )
 }
 
@@ -75,7 +73,7 @@ fn Evidence.with_flat_neighbors(self, fixes: [Fix]) -> List<Fix> {
     invariant every found in all { @follows(fixes, found.at, found.uncertainty) }
 
     for cell in @cells_between(fix.at - 2 * @search.grid.cell(), fix.at + 2 * @search.grid.cell()) {
-      if cell.finding is :flat and not @lacks_readings(cell) {
+      if cell.finding is :flat and not dropouts.lacks_readings(@search, @mapping, cell) {
         all.push(Fix {
           at: cell.at,
           uncertainty: fix.uncertainty + 2 * @allowance(fix.at, cell.at),
@@ -121,16 +119,30 @@ fn Evidence.span_beyond(self, fix: Fix, end: Position) -> Span? {
 // than it's allowed to, and then the span's uncertainty means nothing.
 fn Evidence.is_trusted(self, span: Span) -> Bool {
   if span.uncertainty > @search.max_uncertainty { return false }
-  mismatches = @cells_between(span.from, span.to).count(cell => @cause_of(cell) == :mismatch)
+  mismatches = @cells_between(span.from, span.to)
+    .count(cell => causes.apparent(@search, @mapping, cell) == :mismatch)
   mismatches <= cells_per_window
 }
 
 fn Evidence.has_readings(self, span: Span) -> Bool {
   cells = @cells_between(span.from, span.to)
 
-  // A long gap in the earlier run's rows has no cells at all.
+  // A long hole in the earlier run has no cells at all.
   has_every_cell = span.to - span.from <= (cells.size + 1) * @search.grid.cell()
-  has_every_cell and not cells.any(cell => @lacks_readings(cell))
+  has_every_cell and not cells.any(cell => dropouts.lacks_readings(@search, @mapping, cell))
+}
+
+// The spans whose track is where the mapping puts it, and those that have slipped.
+fn Evidence.split_by_slips(self, spans: [Span]) -> (List<Span>, List<Span>) {
+  claim result.0.all(span => spans.has(span))
+
+  misplaced = slips.find(@search, @cells, @mapping, spans)
+  var in_place = List<Span>(), slipped = List<Span>()
+  for span in spans {
+    if @has_slipped(span, misplaced) { slipped.push(span) } else { in_place.push(span) }
+  }
+
+  (in_place, slipped)
 }
 
 // Whether the span overlaps a cell's length of track that fits somewhere else. Then the odometer
@@ -164,75 +176,22 @@ fn Evidence.without_loose_ends(self, spans: [Span]) -> List<Span> {
   kept
 }
 
-// For each cell, its real cause, or none if no dropout or slip has hidden that. A dropout costs
-// more track than its own cells. So the spans are worked out again with a good fix for each pin
-// that it spoiled, and all the track that would then be matched is put down to missing readings.
-fn Evidence.real_causes(self, fixes: [Fix], matched: [Span], slipped: [Span]) -> List<Cause?> {
-  var causes = dropouts.real_causes(@search, @cells, @mapping, matched), hoped_for = copy fixes
+// A dropout costs more track than its own cells. So this works out the spans again, with a good fix
+// for each pin that it spoiled.
+fn Evidence.spans_but_for_dropouts(self, fixes: [Fix], hidden: [Cause?]) -> List<Span> {
+  var hoped_for = copy fixes
   for i, cell in @cells {
-    if causes[i] == :missing {
+    if hidden[i] == :missing {
       hoped_for.push(Fix { at: cell.at, uncertainty: @search.grid.step() / 2 })
     }
   }
 
-  matchable = @without_loose_ends(@trusted_spans(hoped_for))
-  for i, cell in @cells {
-    if coverage.covers(matchable, cell.at) { causes[i] = :missing }
-    if coverage.covers(slipped, cell.at) { causes[i] = :mismatch }
-  }
-
-  causes
-}
-
-fn Evidence.cause_between(
-  self,
-  from: Millimeters,
-  to: Millimeters,
-  real_causes: [Cause?],
-) -> Cause {
-  first = @cells.partition_point(cell => cell.at <= from)
-  cells = @cells_between(from, to)
-  causes = List.filled_by(cells.size, i => real_causes[first + i] else @cause_of(cells[i]))
-  cells_without_rows = max((to - from) / @search.grid.cell() - causes.size, 0)
-  Cause.all.max_by(
-    cause => causes.count(each => each == cause)
-      + if cause == :missing { cells_without_rows } else { 0 }
-  ) else panic("there are causes")
-}
-
-fn Evidence.cause_of(self, cell: Cell) -> Cause {
-  if @lacks_readings(cell) { return :missing }
-  match cell.appearance() {
-    :flat => :flat
-    :repetitive => :repetitive
-    :mismatch => :mismatch
-    :pinned(pin) => {
-      is_followed = pin.plausible.low <= @mapping.to_new(pin.at) - pin.at <= pin.plausible.high
-      if is_followed { :flat } else { :mismatch }
-    }
-  }
-}
-
-// Whether most of the cell has no channel that both runs measured.
-fn Evidence.lacks_readings(self, cell: Cell) -> Bool {
-  var measured = 0
-  for probe in 0..probes_per_cell {
-    at = cell.at + (2 * probe + 1 - probes_per_cell) * @search.grid.cell() / (2 * probes_per_cell)
-    if @search.channels.any(
-      channel => @search.earlier.reading_at(channel.earlier, at) is not none
-        and @search.new.reading_at(channel.new, @mapping.to_new(at)) is not none
-    ) {
-      measured += 1
-    }
-  }
-
-  2 * measured < probes_per_cell
+  @without_loose_ends(@trusted_spans(hoped_for))
 }
 
 fn Evidence.cells_between(self, from: Millimeters, to: Millimeters) -> [Cell] {
-  @cells[
-    @cells.partition_point(cell => cell.at <= from)..@cells.partition_point(cell => cell.at < to)
-  ]
+  (first, end) = indexes_between(@cells, from, to)
+  @cells[first..end]
 }
 
 fn Evidence.allowance(self, from: Position, to: Position) -> Millimeters {

@@ -1,9 +1,8 @@
-// A dropout misleads matching, in its own cells and in those beside them. This works out what they
-// would have shown, whichever run lost the readings, and whether its rows are empty or absent.
+// Works out what each cell has lost to a dropout, whichever run lost the readings, and whether its
+// rows are empty or absent.
 import parallel
-import ./cells { Cell, Finding, neighbors }
-import ./coverage { Cause, Span }
-import ./lists { near }
+import ./cells { Cell }
+import ./coverage { Span }
 import ./mapping { Mapping }
 import ./runs { ChannelPair, Run }
 import ./search { Search }
@@ -16,65 +15,42 @@ const percent_to_match = 80
 // If it has no waves, this much is enough to show that there was nothing to match.
 const percent_to_be_flat = 60
 
-type Loss =
+// A cell is probed at this many places to see whether it has readings.
+const probes_per_cell = 8
+
+// Whether most of the cell has no channel that both runs measured.
+pub fn lacks_readings(search: Search, mapping: Mapping, cell: Cell) -> Bool {
+  var measured = 0
+  for probe in 0..probes_per_cell {
+    at = cell.at + (2 * probe + 1 - probes_per_cell) * search.grid.cell() / (2 * probes_per_cell)
+    if search.channels.any(
+      channel => search.earlier.reading_at(channel.earlier, at) is not none
+        and search.new.reading_at(channel.new, mapping.to_new(at)) is not none
+    ) {
+      measured += 1
+    }
+  }
+
+  2 * measured < probes_per_cell
+}
+
+pub type Loss =
   | harmless  // what's left is enough to judge the cell by
   | quiet     // the run that has the lost readings shows no waves in them
   | telling   // the lost readings had waves, or may have had
 
-// For each cell, the cause that it really has, or none if matching wasn't misled there. A cell is
-// `:missing` if it would probably have been pinned.
-pub fn real_causes(
-  search: Search,
-  cells: [Cell],
-  mapping: Mapping,
-  matched: [Span],
-) -> List<Cause?> {
+// What each cell has lost. That only matters outside the matched spans.
+pub fn losses(search: Search, cells: [Cell], mapping: Mapping, matched: [Span]) -> List<Loss> {
   // A column that's empty in both runs has lost nothing.
   channels = search.channels.filter(
     pair => search.earlier.has_readings(pair.earlier) or search.new.has_readings(pair.new)
   )
 
-  losses = parallel.map(cells, cell => {
+  parallel.map(cells, cell => {
     // No dropout makes ordinary track seem to repeat.
     is_sure = cell.finding is :repetitive or coverage.covers(matched, cell.at)
     if is_sure { Loss.harmless } else { loss_in(cell, search, channels, mapping) }
   })
-
-  // A cell can fail for a loss anywhere in its window, and then seems flat if it has no waves.
-  is_in_doubt = List.filled_by(cells.size, i => {
-    window = near(losses, i, neighbors)
-    losses[i] != :harmless or (cells[i].finding is :flat and window.any(loss => loss != :harmless))
-  })
-
-  var causes = List<Cause?>()
-  for group in is_in_doubt.chunks_by(doubt => doubt) {
-    (first, end) = (causes.size, causes.size + group.size)
-    if group[0] {
-      beside = [first - 2, first - 1, end, end + 1].filter(i => is_in_doubt.get(i) == false)
-      sides = beside.map(i => cells[i].appearance())
-      for cause in causes_in_doubt(losses[first..end], sides) { causes.push(cause) }
-    } else {
-      causes.grow_to(end, none)
-    }
-  }
-
-  causes
-}
-
-// Takes the cells of a dropout, with any that seem flat beside it, and what was found in the two
-// cells on each side of those, unless they're in doubt too.
-fn causes_in_doubt(losses: [Loss], sides: [Finding]) -> List<Cause> {
-  repeats = sides.any(side => side is :repetitive)
-
-  // Track that fails to match on both sides of a dropout wouldn't have matched inside it either.
-  if sides.count(side => side is :repetitive | :mismatch) > 2 {
-    return List.filled(losses.size, if repeats { Cause.repetitive } else { :mismatch })
-  }
-
-  // One run can't tell short ripples from a sensor's noise, so that's judged by the track beside.
-  is_beside_flat = losses.count(loss => loss == :harmless) + sides.count(side => side is :flat) >= 2
-  if_quiet: Cause = if repeats { :repetitive } else if is_beside_flat { :flat } else { :missing }
-  losses.map(loss => if loss == :telling { :missing } else { if_quiet })
 }
 
 fn loss_in(cell: Cell, search: Search, channels: [ChannelPair], mapping: Mapping) -> Loss {
