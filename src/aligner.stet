@@ -10,9 +10,10 @@ import ./confidence
 import ./coverage { Coverage }
 import ./design { Profile }
 import ./doubts { PossibleChange }
-import ./holes { Aligned }
+import ./holes
 import ./mapping { Mapping }
 import ./margins { Margin }
+import ./matched { MatchedRuns }
 import ./matching
 import ./resampling
 import ./runs { ChannelPair, Run }
@@ -194,17 +195,15 @@ fn compare(
   claim every site in result.work { result.channels.any(channel => channel.name == site.channel) }
 
   channels = common_channels(earlier, new)
-  aligned = Aligned { earlier, new, mapping: fitted, coverage }
-  lost_rows = aligned.lost_rows()
+  runs = MatchedRuns { earlier, new, mapping: fitted, coverage }
+  lost_rows = holes.lost_rows(runs)
   var found = List<AlignedChannel>(), sites = List<Site>()
   for c, channel in channels {
     invariant found.size == c
     invariant every i in 0..c { found[i].name == earlier.channels[channels[i].earlier].name }
     invariant every done in found { options.asks_for(done.rule, done.name) }
-    invariant every done in found { is_faithful(done, earlier, new, fitted, coverage) }
-    invariant every done in found {
-      has_its_work(done, sites, earlier, new, fitted, coverage, options.forecast)
-    }
+    invariant every done in found { is_faithful(done, runs) }
+    invariant every done in found { has_its_work(done, sites, runs, options.forecast) }
 
     invariant every site in sites {
       any i in 0..c { found[i].name == site.channel }
@@ -213,7 +212,7 @@ fn compare(
     invariant work.are_honest(sites, coverage)
 
     rule = options.rule_for(earlier, channel.earlier)
-    comparison = Comparison { earlier, new, channel, mapping: fitted, coverage, rule }
+    comparison = Comparison { runs, channel, rule }
     findings = comparison.changes()
     proof holes.none_is_silent(comparison)
     name = earlier.channels[channel.earlier].name
@@ -226,15 +225,13 @@ fn compare(
       possible: findings.possible,
       unjudged: findings.unjudged
         + lost_rows
-        + aligned.blank_rows(channel.earlier)
+        + holes.blank_rows(runs, channel.earlier)
         + holes.unreached_rows(comparison),
     })
   }
 
   ranked = work.ranked(sites)
-  prove every done in found {
-    has_its_work(done, ranked, earlier, new, fitted, coverage, options.forecast)
-  }
+  prove every done in found { has_its_work(done, ranked, runs, options.forecast) }
 
   Alignment { mapping: fitted, coverage, channels: found, work: ranked, margin: 0 }
 }
@@ -335,23 +332,18 @@ spec fn Options.asks_for(self, rule: Rule, name: Text) -> Bool {
 }
 
 spec fn Alignment.is_true_to(self, earlier: Run, new: Run, forecast: Forecast?) -> Bool {
+  runs = MatchedRuns { earlier, new, mapping: @mapping, coverage: @coverage }
   every channel in @channels {
-    is_faithful(channel, earlier, new, @mapping, @coverage)
-      and has_its_work(channel, @work, earlier, new, @mapping, @coverage, forecast)
+    is_faithful(channel, runs) and has_its_work(channel, @work, runs, forecast)
   }
 }
 
 // The answer is true to the two runs' channels that have its name.
-spec fn is_faithful(
-  found: AlignedChannel,
-  earlier: Run,
-  new: Run,
-  mapping: Mapping,
-  coverage: Coverage,
-) -> Bool {
+spec fn is_faithful(found: AlignedChannel, runs: MatchedRuns) -> Bool {
   every channel: ChannelPair {
-    if earlier.is_named(channel.earlier, found.name) and new.is_named(channel.new, found.name) {
-      comparison = Comparison { earlier, new, channel, mapping, coverage, rule: found.rule }
+    if runs.earlier.is_named(channel.earlier, found.name)
+        and runs.new.is_named(channel.new, found.name) {
+      comparison = Comparison { runs, channel, rule: found.rule }
       comparison.all_show_in(found.changes, found.possible)
         and comparison.are_real(found.changes)
         and comparison.all_doubts_show_in(found.possible)
@@ -359,7 +351,7 @@ spec fn is_faithful(
         and comparison.doubts_held_readings(found.changes, found.possible)
         and found.unjudged
           == holes.count_uncompared(comparison)
-            + holes.count_unreached(comparison, earlier.positions.size)
+            + holes.count_unreached(comparison, runs.earlier.positions.size)
         and (found.unjudged > 0 or holes.are_all_flagged(comparison))
         and (found.unjudged > 0 or holes.is_all_reached(comparison))
     }
@@ -370,15 +362,13 @@ spec fn is_faithful(
 spec fn has_its_work(
   found: AlignedChannel,
   sites: [Site],
-  earlier: Run,
-  new: Run,
-  mapping: Mapping,
-  coverage: Coverage,
+  runs: MatchedRuns,
   forecast: Forecast?,
 ) -> Bool {
   every channel: ChannelPair {
-    if earlier.is_named(channel.earlier, found.name) and new.is_named(channel.new, found.name) {
-      comparison = Comparison { earlier, new, channel, mapping, coverage, rule: found.rule }
+    if runs.earlier.is_named(channel.earlier, found.name)
+        and runs.new.is_named(channel.new, found.name) {
+      comparison = Comparison { runs, channel, rule: found.rule }
       work.is_faithful(sites, found.name, comparison, forecast)
     }
   }

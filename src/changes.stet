@@ -6,8 +6,9 @@ import ./coverage { Coverage }
 import ./design { Profile }
 import ./doubts { PossibleChange, are_in_order }
 import ./joining { shows }
-import ./mapping { Mapping, order_is_kept }
-import ./runs { ChannelPair, Run }
+import ./mapping { order_is_kept }
+import ./matched { MatchedRuns }
+import ./runs { ChannelPair }
 import ./units { Amount, Millimeters, Position, Reading }
 
 pub type Threshold = Amount where it > 0
@@ -80,14 +81,8 @@ pub fn growth(earlier: Reading, new: Reading, nominal: Reading) -> Amount {
   (new - nominal).abs() - (earlier - nominal).abs()
 }
 
-pub data Comparison {
-  earlier: read Run,
-  new: read Run,
-  channel: ChannelPair,
-  mapping: read Mapping,
-  coverage: read Coverage,
-  rule: Rule,
-}
+// One channel of the matched runs, and what it's judged by.
+pub data Comparison { runs: MatchedRuns, channel: ChannelPair, rule: Rule }
 
 // Why a reading of the new run wasn't judged, or else what it showed.
 pub type Verdict =
@@ -99,7 +94,7 @@ pub type Verdict =
 
 pub fn Comparison.judge(self, row: Int) -> Verdict {
   claim if result is :changed(difference) | :differs(difference) {
-    @coverage.is_clear(difference.at, difference.at)
+    @runs.coverage.is_clear(difference.at, difference.at)
   }
 
   claim (result is :missing) == @is_unjudged(row)
@@ -110,10 +105,10 @@ pub fn Comparison.judge(self, row: Int) -> Verdict {
 
   // A reading in matched track is always called changed if it's clear of the earlier ones around
   // it.
-  spec place = @mapping.to_earlier(@new.positions[row])
-  claim if @coverage.uncertainty_at(place) is some(uncertainty)
-      and @new.channels[@channel.new].readings[row] is some(reading)
-      and @earlier.readings_around(@channel.earlier, place - uncertainty, place + uncertainty)
+  spec place = @runs.mapping.to_earlier(@runs.new.positions[row])
+  claim if @runs.coverage.uncertainty_at(place) is some(uncertainty)
+      and @runs.new.channels[@channel.new].readings[row] is some(reading)
+      and @runs.earlier.readings_around(@channel.earlier, place - uncertainty, place + uncertainty)
         is some(around)
       and is_clear_of(around, reading, @rule.threshold) {
     result is :changed(difference)
@@ -126,20 +121,20 @@ pub fn Comparison.judge(self, row: Int) -> Verdict {
 
   // A reading isn't called changed if the earlier run had a similar one that may be the same place.
   claim if result is :changed(difference) {
-    @coverage.uncertainty_at(difference.at) is some(uncertainty)
-      and every i in 0..@earlier.positions.size {
-        if (@earlier.positions[i] - difference.at).abs() <= uncertainty {
-          @earlier.channels[@channel.earlier].readings[i] is some(other)
+    @runs.coverage.uncertainty_at(difference.at) is some(uncertainty)
+      and every i in 0..@runs.earlier.positions.size {
+        if (@runs.earlier.positions[i] - difference.at).abs() <= uncertainty {
+          @runs.earlier.channels[@channel.earlier].readings[i] is some(other)
             and (difference.new - other).abs() >= @rule.threshold
         }
       }
   }
 
-  new_at = @new.positions[row]
-  at = @mapping.to_earlier(new_at)
-  uncertainty = @coverage.uncertainty_at(at) else return :not_matched
-  new = @new.channels[@channel.new].readings[row] else return :missing
-  nearby = @earlier.readings_around(@channel.earlier, at - uncertainty, at + uncertainty)
+  new_at = @runs.new.positions[row]
+  at = @runs.mapping.to_earlier(new_at)
+  uncertainty = @runs.coverage.uncertainty_at(at) else return :not_matched
+  new = @runs.new.channels[@channel.new].readings[row] else return :missing
+  nearby = @runs.earlier.readings_around(@channel.earlier, at - uncertainty, at + uncertainty)
     else return :missing
 
   // This is the usual case, and saves looking up the value at the mapped place, which is among
@@ -147,7 +142,8 @@ pub fn Comparison.judge(self, row: Int) -> Verdict {
   if nearby.all(other => (new - other).abs() < @rule.threshold) { return :same }
 
   nearest = nearest_if_changed(nearby, new, @rule.threshold)
-  earlier = nearest else @earlier.reading_at(@channel.earlier, at) else panic("none is missing")
+  earlier =
+    nearest else @runs.earlier.reading_at(@channel.earlier, at) else panic("none is missing")
   if (new - earlier).abs() < @rule.threshold { return :same }
   nominal = @rule.nominal_at(at)
   difference = Difference { at, new_at, earlier, new, growth: growth(earlier, new, nominal) }
@@ -172,9 +168,10 @@ pub fn Comparison.changes(self) -> Findings {
   claim @all_doubts_show_in(result.possible) and @are_possible(result.possible)
   claim @all_are_near(result.changes, result.possible)
   claim @doubts_held_readings(result.changes, result.possible)
-  claim result.unjudged == @count_unjudged(@new.positions.size)
-  claim are_clear(result.changes, @coverage) and doubts.are_clear(result.possible, @coverage)
-  claim every row in 0..@new.positions.size {
+  claim result.unjudged == @count_unjudged(@runs.new.positions.size)
+  claim are_clear(result.changes, @runs.coverage)
+    and doubts.are_clear(result.possible, @runs.coverage)
+  claim every row in 0..@runs.new.positions.size {
     if @judge(row) returns :changed(difference) {
       shows(result.changes, difference, @rule.threshold)
         or (difference.growth < @rule.threshold and is_in_stuck(result.possible, difference.at))
@@ -182,12 +179,12 @@ pub fn Comparison.changes(self) -> Findings {
   }
 
   verdicts = @verdicts()
-  changed = joining.join(verdicts.changed, @coverage, @rule.threshold)
-  prove every row in 0..@new.positions.size {
+  changed = joining.join(verdicts.changed, @runs.coverage, @rule.threshold)
+  prove every row in 0..@runs.new.positions.size {
     if @has_changed(row) { @shows_in(changed, row) }
   }
 
-  doubtful = joining.join(@doubtful(verdicts), @coverage, @rule.threshold)
+  doubtful = joining.join(@doubtful(verdicts), @runs.coverage, @rule.threshold)
   (changes, possible) = @sort_out(changed, doubtful)
   prove @all_show_in(changes, possible)
   prove @are_real(changes)
@@ -249,22 +246,22 @@ fn Comparison.sort_out(
 fn Comparison.may_be_stuck(self, change: Change) -> Bool {
   claim result == @is_held_improvement(change)
 
-  change.peak.kind() == :improvement and @new.is_held_at(@channel.new, change.peak.new_at)
+  change.peak.kind() == :improvement and @runs.new.is_held_at(@channel.new, change.peak.new_at)
 }
 
 // What all of the new run's rows showed, in their order.
 data Verdicts { changed: List<Difference>, differing: List<Difference>, unjudged: Int }
 
 fn Comparison.verdicts(self) -> Verdicts {
-  claim @are_the_changed(result.changed, @new.positions.size) and are_in_order(result.changed)
-  claim @are_the_differing(result.differing, @new.positions.size)
-  claim result.unjudged == @count_unjudged(@new.positions.size)
-  claim every row in 0..@new.positions.size {
+  claim @are_the_changed(result.changed, @runs.new.positions.size) and are_in_order(result.changed)
+  claim @are_the_differing(result.differing, @runs.new.positions.size)
+  claim result.unjudged == @count_unjudged(@runs.new.positions.size)
+  claim every row in 0..@runs.new.positions.size {
     if @judge(row) returns :changed(difference) { result.changed.has(difference) }
   }
 
   var changed = List<Difference>(), differing = List<Difference>(), unjudged = 0
-  for row in 0..@new.positions.size {
+  for row in 0..@runs.new.positions.size {
     invariant @are_the_changed(changed, row) and are_in_order(changed)
     invariant @are_the_differing(differing, row)
     invariant every done in 0..row {
@@ -277,7 +274,7 @@ fn Comparison.verdicts(self) -> Verdicts {
       :differs(difference) => differing.push(difference)
       :changed(difference) => {
         prove every done in 0..row { @place(done) <= @place(row) } by {
-          order_is_kept(@mapping, @new.positions[done], @new.positions[row])
+          order_is_kept(@runs.mapping, @runs.new.positions[done], @runs.new.positions[row])
         }
 
         changed.push(difference)
@@ -289,16 +286,16 @@ fn Comparison.verdicts(self) -> Verdicts {
 }
 
 fn Comparison.doubtful(self, verdicts: Verdicts) -> List<Difference> {
-  proved require @are_the_changed(verdicts.changed, @new.positions.size)
-  proved require @are_the_differing(verdicts.differing, @new.positions.size)
+  proved require @are_the_changed(verdicts.changed, @runs.new.positions.size)
+  proved require @are_the_differing(verdicts.differing, @runs.new.positions.size)
   proved require are_in_order(verdicts.changed)
 
   claim every difference in result { @is_doubt(difference) }
-  claim every row in 0..@new.positions.size {
+  claim every row in 0..@runs.new.positions.size {
     if @is_doubtful(row) { result.any(difference => difference.at == @place(row)) }
   }
 
-  prove every row in 0..@new.positions.size {
+  prove every row in 0..@runs.new.positions.size {
     every difference in verdicts.differing {
       if @differs(row) and not @has_changed(row) and @is_mapped_difference_at(row, difference) {
         @is_doubtful(row)
@@ -327,7 +324,7 @@ fn Comparison.doubtful(self, verdicts: Verdicts) -> List<Difference> {
 
 // Where a row of the new run is in the earlier one.
 pub spec fn Comparison.place(self, row: Int) -> Int {
-  @mapping.to_earlier(@new.positions.get(row) else 0)
+  @runs.mapping.to_earlier(@runs.new.positions.get(row) else 0)
 }
 
 // What the row, and the earlier values that it's compared with, are measured from.
@@ -336,19 +333,19 @@ pub spec fn Comparison.nominal(self, row: Int) -> Reading { @rule.nominal_at(@pl
 // This row of the earlier run could be the same place as that one of the new run: it's within the
 // uncertainty, or is the next row beyond it.
 pub spec fn Comparison.could_be(self, earlier_row: Int, row: Int) -> Bool {
-  @coverage.uncertainty_at(@place(row)) is some(reach)
-    and @earlier.is_around(earlier_row, @place(row) - reach, @place(row) + reach)
+  @runs.coverage.uncertainty_at(@place(row)) is some(reach)
+    and @runs.earlier.is_around(earlier_row, @place(row) - reach, @place(row) + reach)
 }
 
 // The row is in matched track, and neither run lacks a reading that it's judged by.
 pub spec fn Comparison.can_judge(self, row: Int) -> Bool {
-  @coverage.uncertainty_at(@place(row)) is some(reach)
-    and @new.reading(@channel.new, row) is not none
-    and not @earlier.lacks_readings(@channel.earlier, @place(row) - reach, @place(row) + reach)
+  @runs.coverage.uncertainty_at(@place(row)) is some(reach)
+    and @runs.new.reading(@channel.new, row) is not none
+    and not @runs.earlier.lacks_readings(@channel.earlier, @place(row) - reach, @place(row) + reach)
 }
 
 pub spec fn Comparison.is_unjudged(self, row: Int) -> Bool {
-  @coverage.is_matched(@place(row)) and not @can_judge(row)
+  @runs.coverage.is_matched(@place(row)) and not @can_judge(row)
 }
 
 pub spec fn Comparison.count_unjudged(self, rows: Int) -> Int {
@@ -361,18 +358,18 @@ pub spec fn Comparison.has_changed(self, row: Int) -> Bool {
 }
 
 spec fn Comparison.is_above_all(self, row: Int) -> Bool {
-  new = @new.reading(@channel.new, row) else return false
-  every i in 0..@earlier.positions.size {
-    if @could_be(i, row) and @earlier.reading(@channel.earlier, i) is some(other) {
+  new = @runs.new.reading(@channel.new, row) else return false
+  every i in 0..@runs.earlier.positions.size {
+    if @could_be(i, row) and @runs.earlier.reading(@channel.earlier, i) is some(other) {
       new - other >= @rule.threshold
     }
   }
 }
 
 spec fn Comparison.is_below_all(self, row: Int) -> Bool {
-  new = @new.reading(@channel.new, row) else return false
-  every i in 0..@earlier.positions.size {
-    if @could_be(i, row) and @earlier.reading(@channel.earlier, i) is some(other) {
+  new = @runs.new.reading(@channel.new, row) else return false
+  every i in 0..@runs.earlier.positions.size {
+    if @could_be(i, row) and @runs.earlier.reading(@channel.earlier, i) is some(other) {
       other - new >= @rule.threshold
     }
   }
@@ -380,9 +377,9 @@ spec fn Comparison.is_below_all(self, row: Int) -> Bool {
 
 // The reading is the threshold further from the nominal than all the earlier ones that it could be.
 pub spec fn Comparison.has_grown(self, row: Int) -> Bool {
-  new = @new.reading(@channel.new, row) else return false
-  every i in 0..@earlier.positions.size {
-    if @could_be(i, row) and @earlier.reading(@channel.earlier, i) is some(other) {
+  new = @runs.new.reading(@channel.new, row) else return false
+  every i in 0..@runs.earlier.positions.size {
+    if @could_be(i, row) and @runs.earlier.reading(@channel.earlier, i) is some(other) {
       (new - @nominal(row)).abs() - (other - @nominal(row)).abs() >= @rule.threshold
     }
   }
@@ -393,16 +390,16 @@ pub spec fn Comparison.has_grown(self, row: Int) -> Bool {
 spec fn Comparison.is_from_row(self, row: Int, difference: Difference) -> Bool {
   growth = (difference.new - @nominal(row)).abs() - (difference.earlier - @nominal(row)).abs()
   difference.at == @place(row)
-    and @new.positions.get(row) == difference.new_at
-    and @new.reading(@channel.new, row) == difference.new
+    and @runs.new.positions.get(row) == difference.new_at
+    and @runs.new.reading(@channel.new, row) == difference.new
     and difference.growth == growth
     and (difference.kind() == :improvement) == (growth < 0)
 }
 
 // The difference is between this row and an earlier reading that it could be.
 pub spec fn Comparison.is_difference_at(self, row: Int, difference: Difference) -> Bool {
-  @is_from_row(row, difference) and any i in 0..@earlier.positions.size {
-    @could_be(i, row) and @earlier.reading(@channel.earlier, i) == difference.earlier
+  @is_from_row(row, difference) and any i in 0..@runs.earlier.positions.size {
+    @could_be(i, row) and @runs.earlier.reading(@channel.earlier, i) == difference.earlier
   }
 }
 
@@ -421,7 +418,7 @@ spec fn Comparison.are_the_changed(self, differences: [Difference], rows: Int) -
 // Each reading that has changed is part of a change, which is a deterioration if it has grown. If
 // it hasn't grown, it may instead be put down to a stuck sensor.
 pub spec fn Comparison.all_show_in(self, changes: [Change], possible: [PossibleChange]) -> Bool {
-  every row in 0..@new.positions.size {
+  every row in 0..@runs.new.positions.size {
     if @has_changed(row) {
       @shows_in(changes, row) or (not @has_grown(row) and is_in_stuck(possible, @place(row)))
     }
@@ -446,11 +443,13 @@ spec fn Comparison.is_of_changed(self, change: Change) -> Bool {
 }
 
 spec fn Comparison.has_change_at(self, at: Int) -> Bool {
-  any row in 0..@new.positions.size { @has_changed(row) and @place(row) == at }
+  any row in 0..@runs.new.positions.size { @has_changed(row) and @place(row) == at }
 }
 
 spec fn Comparison.is_real(self, difference: Difference) -> Bool {
-  any row in 0..@new.positions.size { @has_changed(row) and @is_difference_at(row, difference) }
+  any row in 0..@runs.new.positions.size {
+    @has_changed(row) and @is_difference_at(row, difference)
+  }
 }
 
 // Of the rule, only the threshold decides which readings have changed, so a design can't.

@@ -48,31 +48,31 @@ fn Fault.is_more_urgent_than(self, other: Fault) -> Bool {
 // One channel's sites, in order along the track.
 pub fn sites(channel: Str, comparison: Comparison, forecast: Forecast?) -> List<Site> {
   claim is_faithful(result, channel, comparison, forecast)
-  claim are_honest(result, comparison.coverage) and result.all(site => site.channel == channel)
+  claim are_honest(result, comparison.runs.coverage) and result.all(site => site.channel == channel)
 
   var sites = List<Site>()
   if comparison.rule.profile.sections.is_empty() { return sites }
-  for row in 0..comparison.new.positions.size {
+  for row in 0..comparison.runs.new.positions.size {
     invariant every done in 0..row { is_listed(sites, channel, comparison, done, forecast) }
     invariant every site in sites {
       site.channel == channel and is_real(site, comparison, forecast)
     }
 
-    invariant are_honest(sites, comparison.coverage)
+    invariant are_honest(sites, comparison.runs.coverage)
     invariant sites.is_empty()
       or any done in 0..row { sites[sites.size - 1].to == comparison.place(done) }
 
     prove every done in 0..row { comparison.place(done) <= comparison.place(row) } by {
       order_is_kept(
-        comparison.mapping,
-        comparison.new.positions[done],
-        comparison.new.positions[row],
+        comparison.runs.mapping,
+        comparison.runs.new.positions[done],
+        comparison.runs.new.positions[row],
       )
     }
 
     fault = fault_at(comparison, row, forecast) else continue
     last = sites.size - 1
-    if last >= 0 and sites[last].carries_on_to(fault, comparison.coverage) {
+    if last >= 0 and sites[last].carries_on_to(fault, comparison.runs.coverage) {
       sites[last].to = fault.at
       if fault.is_more_urgent_than(sites[last].peak) { sites[last].peak = fault }
     } else {
@@ -87,9 +87,9 @@ fn fault_at(comparison: Comparison, row: Int, forecast: Forecast?) -> Fault? {
   claim (result is not none) == (is_over(comparison, row) or is_due(comparison, row, forecast))
   claim if result is some(fault) { is_fault_at(comparison, row, forecast, fault) }
 
-  new = try comparison.new.channels[comparison.channel.new].readings[row]
-  new_at = comparison.new.positions[row]
-  at = comparison.mapping.to_earlier(new_at)
+  new = try comparison.runs.new.channels[comparison.channel.new].readings[row]
+  new_at = comparison.runs.new.positions[row]
+  at = comparison.runs.mapping.to_earlier(new_at)
   section = try comparison.rule.profile.section_at(at)
   limit = try section.limit
   nominal = section.nominal_at(at)
@@ -109,26 +109,26 @@ fn fault_at(comparison: Comparison, row: Int, forecast: Forecast?) -> Fault? {
     :due(days_left)
   }
 
-  is_matched = comparison.coverage.uncertainty_at(at) is not none
+  is_matched = comparison.runs.coverage.uncertainty_at(at) is not none
   Fault { at, new_at, new, nominal, limit, state, is_matched }
 }
 
 // The furthest from the nominal that the earlier run could have been here, so that misalignment
 // isn't taken for growth. Returns none outside matched track, or if a reading is missing.
 fn earlier_distance(comparison: Comparison, at: Millimeters, nominal: Reading) -> Amount? {
-  claim every row in 0..comparison.new.positions.size {
+  claim every row in 0..comparison.runs.new.positions.size {
     if at == comparison.place(row)
         and nominal == comparison.nominal(row)
-        and comparison.new.reading(comparison.channel.new, row) is not none {
+        and comparison.runs.new.reading(comparison.channel.new, row) is not none {
       (result is not none) == comparison.can_judge(row)
         and (result is none
           or (result is some(furthest) and was_at_most(comparison, row, furthest.units)))
     }
   }
 
-  reach = try comparison.coverage.uncertainty_at(at)
+  reach = try comparison.runs.coverage.uncertainty_at(at)
   nearby =
-    try comparison.earlier.readings_around(comparison.channel.earlier, at - reach, at + reach)
+    try comparison.runs.earlier.readings_around(comparison.channel.earlier, at - reach, at + reach)
   furthest = nearby.max_by(reading => (reading - nominal).abs()) else panic("there's a reading")
   (furthest - nominal).abs()
 }

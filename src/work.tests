@@ -8,8 +8,9 @@ import ./helpers {
   Piece, aligned, designed_at, drawn_sections, drawn_survey, exactly, twist_survey, with_channel,
 }
 import ./made_up { Survey }
-import ./runs { Channel, ChannelPair, Run }
 import ./mapping
+import ./matched { MatchedRuns }
+import ./runs { Channel, ChannelPair, Run }
 
 fn limited_to(limit: Limit, from: Position = -10_000, to: Position = 600_000) -> Section {
   Section { from, to, start: 0.0, end: 0.0, limit }
@@ -34,11 +35,8 @@ fn sites_of(
   sites(
     "twist",
     Comparison {
-      earlier: runs[0],
-      new: runs[1],
+      runs: MatchedRuns { earlier: runs[0], new: runs[1], mapping: fitted, coverage },
       channel: ChannelPair { earlier: 0, new: 0 },
-      mapping: fitted,
-      coverage,
       rule: Rule { threshold: 2.0, nominal: 0.0, profile: Profile(sections) },
     },
     forecast,

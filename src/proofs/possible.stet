@@ -7,20 +7,20 @@ spec fn Comparison.is_mapped_difference_at(self, row: Int, difference: Differenc
 }
 
 spec fn Comparison.mapped_value(self, row: Int) -> Reading? {
-  @earlier.reading_at(@channel.earlier, @place(row))
+  @runs.earlier.reading_at(@channel.earlier, @place(row))
 }
 
 // The reading was compared, and is the threshold from the earlier run at its mapped place.
 pub spec fn Comparison.differs(self, row: Int) -> Bool {
   @can_judge(row)
-    and @new.reading(@channel.new, row) is some(new)
+    and @runs.new.reading(@channel.new, row) is some(new)
     and @mapped_value(row) is some(value)
     and (new - value).abs() >= @rule.threshold
 }
 
 // Whoever visits both lists comes within a meter of every reading that differs.
 pub spec fn Comparison.all_are_near(self, changes: [Change], possible: [PossibleChange]) -> Bool {
-  every row in 0..@new.positions.size {
+  every row in 0..@runs.new.positions.size {
     if @differs(row) {
       changes.any(change => change.from - 1000 <= @place(row) <= change.to + 1000)
         or possible.any(each => each.change.from - 1000 <= @place(row) <= each.change.to + 1000)
@@ -30,7 +30,7 @@ pub spec fn Comparison.all_are_near(self, changes: [Change], possible: [Possible
 
 // The reading differs but hasn't changed, and no changed one within a meter moved the same way.
 spec fn Comparison.is_doubtful(self, row: Int) -> Bool {
-  @differs(row) and not @has_changed(row) and every other in 0..@new.positions.size {
+  @differs(row) and not @has_changed(row) and every other in 0..@runs.new.positions.size {
     if @has_changed(other) and (@place(other) - @place(row)).abs() <= 1000 {
       @is_above_all(other) != @is_above_mapped_value(row)
     }
@@ -38,12 +38,14 @@ spec fn Comparison.is_doubtful(self, row: Int) -> Bool {
 }
 
 spec fn Comparison.is_above_mapped_value(self, row: Int) -> Bool {
-  @new.reading(@channel.new, row) is some(new) and @mapped_value(row) is some(value) and new > value
+  @runs.new.reading(@channel.new, row) is some(new)
+    and @mapped_value(row) is some(value)
+    and new > value
 }
 
 // Each doubtful reading is part of a possible change.
 pub spec fn Comparison.all_doubts_show_in(self, possible: [PossibleChange]) -> Bool {
-  every row in 0..@new.positions.size {
+  every row in 0..@runs.new.positions.size {
     if @is_doubtful(row) {
       possible.any(each => each.change.from <= @place(row) <= each.change.to)
     }
@@ -63,18 +65,18 @@ spec fn Comparison.is_of_doubtful(self, change: Change) -> Bool {
 }
 
 spec fn Comparison.has_doubt_at(self, at: Int) -> Bool {
-  any row in 0..@new.positions.size { @is_doubtful(row) and @place(row) == at }
+  any row in 0..@runs.new.positions.size { @is_doubtful(row) and @place(row) == at }
 }
 
 spec fn Comparison.is_doubt(self, difference: Difference) -> Bool {
-  any row in 0..@new.positions.size {
+  any row in 0..@runs.new.positions.size {
     @is_doubtful(row) and @is_mapped_difference_at(row, difference)
   }
 }
 
 // The change is an improvement that a stuck sensor could have given.
 spec fn Comparison.is_held_improvement(self, change: Change) -> Bool {
-  change.peak.kind() == :improvement and @new.holds_at(@channel.new, change.peak.new_at)
+  change.peak.kind() == :improvement and @runs.new.holds_at(@channel.new, change.peak.new_at)
 }
 
 // No improvement is taken on the word of a sensor that may be stuck, and nothing else is put down
@@ -110,7 +112,7 @@ proof fn doubtful_unless_flank(
   row: Int,
   difference: Difference,
 ) {
-  require comparison.are_the_changed(changed, comparison.new.positions.size)
+  require comparison.are_the_changed(changed, comparison.runs.new.positions.size)
   require comparison.differs(row) and not comparison.has_changed(row)
   require comparison.is_mapped_difference_at(row, difference)
 
@@ -118,7 +120,7 @@ proof fn doubtful_unless_flank(
     == not any other in changed { doubts.go_together(difference, other) }
 
   // A changed reading is above all the earlier ones just if it's above the nearest of them.
-  prove every other_row in 0..comparison.new.positions.size {
+  prove every other_row in 0..comparison.runs.new.positions.size {
     every other in changed {
       if comparison.has_changed(other_row) and comparison.is_difference_at(other_row, other) {
         comparison.is_above_all(other_row) == (other.new > other.earlier)

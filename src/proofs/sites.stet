@@ -12,22 +12,22 @@ spec fn distance_of(comparison: Comparison, row: Int, reading: Reading) -> Int {
 }
 
 spec fn is_over(comparison: Comparison, row: Int) -> Bool {
-  comparison.new.reading(comparison.channel.new, row) is some(new)
+  comparison.runs.new.reading(comparison.channel.new, row) is some(new)
     and limit_of(comparison, row) is some(limit)
     and distance_of(comparison, row, new) > limit.units
 }
 
 // Of the earlier readings that could be this row's place, the furthest from the nominal is so far.
 spec fn was_at_most(comparison: Comparison, row: Int, distance: Int) -> Bool {
-  (every i in 0..comparison.earlier.positions.size {
+  (every i in 0..comparison.runs.earlier.positions.size {
     if comparison.could_be(i, row)
-        and comparison.earlier.reading(comparison.channel.earlier, i) is some(other) {
+        and comparison.runs.earlier.reading(comparison.channel.earlier, i) is some(other) {
       distance_of(comparison, row, other) <= distance
     }
   })
-    and any i in 0..comparison.earlier.positions.size {
+    and any i in 0..comparison.runs.earlier.positions.size {
       comparison.could_be(i, row)
-        and comparison.earlier.reading(comparison.channel.earlier, i) is some(other)
+        and comparison.runs.earlier.reading(comparison.channel.earlier, i) is some(other)
         and distance_of(comparison, row, other) == distance
     }
 }
@@ -35,7 +35,7 @@ spec fn was_at_most(comparison: Comparison, row: Int, distance: Int) -> Bool {
 // The row was compared, has grown, and has so many whole days left, which are within the forecast.
 spec fn is_due_in(comparison: Comparison, row: Int, forecast: Forecast?, days_left: Int) -> Bool {
   plan = forecast else return false
-  new = comparison.new.reading(comparison.channel.new, row) else return false
+  new = comparison.runs.new.reading(comparison.channel.new, row) else return false
   limit = limit_of(comparison, row) else return false
   distance = distance_of(comparison, row, new)
   comparison.can_judge(row)
@@ -55,11 +55,11 @@ spec fn is_due(comparison: Comparison, row: Int, forecast: Forecast?) -> Bool {
 // All that the fault says is true of this row.
 spec fn is_fault_at(comparison: Comparison, row: Int, forecast: Forecast?, fault: Fault) -> Bool {
   fault.at == comparison.place(row)
-    and comparison.new.positions.get(row) == fault.new_at
-    and comparison.new.reading(comparison.channel.new, row) == fault.new
+    and comparison.runs.new.positions.get(row) == fault.new_at
+    and comparison.runs.new.reading(comparison.channel.new, row) == fault.new
     and fault.nominal == comparison.nominal(row)
     and limit_of(comparison, row) == fault.limit
-    and fault.is_matched == comparison.coverage.is_matched(fault.at)
+    and fault.is_matched == comparison.runs.coverage.is_matched(fault.at)
     and match fault.state {
       :over => is_over(comparison, row)
       :due(days_left) => is_due_in(comparison, row, forecast, days_left)
@@ -67,7 +67,7 @@ spec fn is_fault_at(comparison: Comparison, row: Int, forecast: Forecast?, fault
 }
 
 spec fn has_fault_at(comparison: Comparison, forecast: Forecast?, at: Int) -> Bool {
-  any row in 0..comparison.new.positions.size {
+  any row in 0..comparison.runs.new.positions.size {
     comparison.place(row) == at and (is_over(comparison, row) or is_due(comparison, row, forecast))
   }
 }
@@ -76,7 +76,7 @@ spec fn has_fault_at(comparison: Comparison, forecast: Forecast?, at: Int) -> Bo
 spec fn is_real(site: Site, comparison: Comparison, forecast: Forecast?) -> Bool {
   has_fault_at(comparison, forecast, site.from)
     and has_fault_at(comparison, forecast, site.to)
-    and any row in 0..comparison.new.positions.size {
+    and any row in 0..comparison.runs.new.positions.size {
       is_fault_at(comparison, row, forecast, site.peak)
     }
 }
@@ -103,7 +103,7 @@ pub spec fn is_faithful(
   comparison: Comparison,
   forecast: Forecast?,
 ) -> Bool {
-  (every row in 0..comparison.new.positions.size {
+  (every row in 0..comparison.runs.new.positions.size {
     is_listed(sites, channel, comparison, row, forecast)
   })
     and every site in sites {
