@@ -20,6 +20,7 @@ import ./runs { ChannelPair, Run }
 import ./search { Search }
 import ./shapes { Grid }
 import ./units { Millimeters, Reading }
+import ./unjudged
 import ./work { Forecast, Site }
 
 pub data Options {
@@ -147,7 +148,7 @@ pub fn align(
 
   // The answer is the one without a margin, but for its wider ranges. In that one, every reading
   // that has changed, or is doubtful, over or due, shows, and every entry is made of such readings.
-  // The rows that weren't compared are counted exactly, and no hole is passed over in silence.
+  // The unjudged rows are counted exactly, and no hole is passed over in silence.
   claim if succeeds {
     tight = compare(earlier, new, result.mapping, result.coverage, options)
     result.is_wider_than(tight, options.margin) and tight.is_true_to(earlier, new, options.forecast)
@@ -214,7 +215,6 @@ fn compare(
     rule = options.rule_for(earlier, channel.earlier)
     comparison = Comparison { runs, channel, rule }
     findings = comparison.changes()
-    proof holes.none_is_silent(comparison)
     name = earlier.channels[channel.earlier].name
     sites.append(work.sites(name, comparison, options.forecast))
     found.push(AlignedChannel {
@@ -223,10 +223,7 @@ fn compare(
       resampled: resampling.resample(new, channel.new, earlier.positions, fitted, coverage),
       changes: findings.changes,
       possible: findings.possible,
-      unjudged: findings.unjudged
-        + lost_rows
-        + holes.blank_rows(runs, channel.earlier)
-        + holes.unreached_rows(comparison),
+      unjudged: unjudged.count(comparison, findings.missing, lost_rows),
     })
   }
 
@@ -349,11 +346,8 @@ spec fn is_faithful(found: AlignedChannel, runs: MatchedRuns) -> Bool {
         and comparison.all_doubts_show_in(found.possible)
         and comparison.all_are_near(found.changes, found.possible)
         and comparison.doubts_held_readings(found.changes, found.possible)
-        and found.unjudged
-          == holes.count_uncompared(comparison)
-            + holes.count_unreached(comparison, runs.earlier.positions.size)
-        and (found.unjudged > 0 or holes.are_all_flagged(comparison))
-        and (found.unjudged > 0 or holes.is_all_reached(comparison))
+        and found.unjudged == unjudged.true_count(comparison)
+        and (found.unjudged > 0 or unjudged.is_nothing_passed_over(comparison))
     }
   }
 }

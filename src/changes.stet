@@ -97,7 +97,7 @@ pub fn Comparison.judge(self, row: Int) -> Verdict {
     @runs.coverage.is_clear(difference.at, difference.at)
   }
 
-  claim (result is :missing) == @is_unjudged(row)
+  claim (result is :missing) == @is_missing(row)
   claim (result is :changed(_)) == @has_changed(row)
   claim if result is :changed(difference) { @is_difference_at(row, difference) }
   claim (result is :differs(_)) == (@differs(row) and not @has_changed(row))
@@ -154,7 +154,7 @@ pub fn Comparison.judge(self, row: Int) -> Verdict {
 pub data Findings {
   changes: List<Change>,
   possible: List<PossibleChange>,
-  unjudged: Int,  // the new readings in matched track that had a reading missing in either run
+  missing: Int,  // the new readings in matched track that had a reading missing in either run
 }
 
 pub spec fn are_clear(changes: [Change], coverage: Coverage) -> Bool {
@@ -168,7 +168,7 @@ pub fn Comparison.changes(self) -> Findings {
   claim @all_doubts_show_in(result.possible) and @are_possible(result.possible)
   claim @all_are_near(result.changes, result.possible)
   claim @doubts_held_readings(result.changes, result.possible)
-  claim result.unjudged == @count_unjudged(@runs.new.positions.size)
+  claim result.missing == @count_missing(@runs.new.positions.size)
   claim are_clear(result.changes, @runs.coverage)
     and doubts.are_clear(result.possible, @runs.coverage)
   claim every row in 0..@runs.new.positions.size {
@@ -191,7 +191,7 @@ pub fn Comparison.changes(self) -> Findings {
   prove @all_doubts_show_in(possible)
   prove @are_possible(possible)
   proof differing_is_near(self, changes, possible)
-  Findings { changes, possible, unjudged: verdicts.unjudged }
+  Findings { changes, possible, missing: verdicts.missing }
 }
 
 // Makes the two lists, from the joined readings that have changed and those that are doubtful.
@@ -250,17 +250,17 @@ fn Comparison.may_be_stuck(self, change: Change) -> Bool {
 }
 
 // What all of the new run's rows showed, in their order.
-data Verdicts { changed: List<Difference>, differing: List<Difference>, unjudged: Int }
+data Verdicts { changed: List<Difference>, differing: List<Difference>, missing: Int }
 
 fn Comparison.verdicts(self) -> Verdicts {
   claim @are_the_changed(result.changed, @runs.new.positions.size) and are_in_order(result.changed)
   claim @are_the_differing(result.differing, @runs.new.positions.size)
-  claim result.unjudged == @count_unjudged(@runs.new.positions.size)
+  claim result.missing == @count_missing(@runs.new.positions.size)
   claim every row in 0..@runs.new.positions.size {
     if @judge(row) returns :changed(difference) { result.changed.has(difference) }
   }
 
-  var changed = List<Difference>(), differing = List<Difference>(), unjudged = 0
+  var changed = List<Difference>(), differing = List<Difference>(), missing = 0
   for row in 0..@runs.new.positions.size {
     invariant @are_the_changed(changed, row) and are_in_order(changed)
     invariant @are_the_differing(differing, row)
@@ -270,7 +270,7 @@ fn Comparison.verdicts(self) -> Verdicts {
 
     match @judge(row) {
       :not_matched | :same => {}
-      :missing => unjudged += 1
+      :missing => missing += 1
       :differs(difference) => differing.push(difference)
       :changed(difference) => {
         prove every done in 0..row { @place(done) <= @place(row) } by {
@@ -282,7 +282,7 @@ fn Comparison.verdicts(self) -> Verdicts {
     }
   }
 
-  Verdicts { changed, differing, unjudged }
+  Verdicts { changed, differing, missing }
 }
 
 fn Comparison.doubtful(self, verdicts: Verdicts) -> List<Difference> {
@@ -344,12 +344,12 @@ pub spec fn Comparison.can_judge(self, row: Int) -> Bool {
     and not @runs.earlier.lacks_readings(@channel.earlier, @place(row) - reach, @place(row) + reach)
 }
 
-pub spec fn Comparison.is_unjudged(self, row: Int) -> Bool {
+pub spec fn Comparison.is_missing(self, row: Int) -> Bool {
   @runs.coverage.is_matched(@place(row)) and not @can_judge(row)
 }
 
-pub spec fn Comparison.count_unjudged(self, rows: Int) -> Int {
-  range_list(0, rows).count(row => @is_unjudged(row))
+pub spec fn Comparison.count_missing(self, rows: Int) -> Int {
+  range_list(0, rows).count(row => @is_missing(row))
 }
 
 // The reading is the threshold above all the earlier ones that it could be, or below them all.

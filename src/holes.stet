@@ -1,18 +1,16 @@
-// Counts the rows that holes have cost in matched track. Comparing the runs goes by the new run's
-// rows, so it can't notice track that has none.
+// Counts the rows that holes have cost in matched track, for unjudged.stet. Comparing the runs goes
+// by the new run's rows, so it can't notice track that has none.
 part proofs/counts
 
-import ./changes { Comparison }
 import ./coverage { Stretch }
 import ./mapping
 import ./matched { MatchedRuns }
-import ./runs { Hole, Run }
+import ./runs { Hole }
 import ./units { Millimeters }
 
 // The rows that are absent from either run, which every channel has lost.
 pub fn lost_rows(runs: MatchedRuns) -> Int {
-  claim result
-    == count_in_new(runs, runs.new.holes()) + count_in_earlier(runs, runs.earlier.holes())
+  claim result == count_lost(runs)
 
   runs.new.holes().sum(hole => matched_rows(runs, hole))
     + unmentioned_rows(runs, runs.earlier.holes())
@@ -27,23 +25,21 @@ pub fn blank_rows(runs: MatchedRuns, channel: Int) -> Int {
 
 // A channel's earlier readings in matched track that are further from the new run than a hole is
 // long. Any two runs end a little apart, so the nearer ones aren't worth a mention.
-pub fn unreached_rows(comparison: Comparison) -> Int {
-  claim result == count_unreached(comparison, comparison.runs.earlier.positions.size)
-  claim result > 0 or (result == 0 and is_all_reached(comparison))
+pub fn unreached_rows(runs: MatchedRuns, channel: Int) -> Int {
+  claim result == count_unreached(runs, channel, runs.earlier.positions.size)
+  claim result > 0 or (result == 0 and is_all_reached(runs, channel))
 
-  earlier = comparison.runs.earlier
-  new = comparison.runs.new
-  from = comparison.runs.mapping.to_earlier(new.start()) - 2 * new.spacing
-  to = comparison.runs.mapping.to_earlier(new.end()) + 2 * new.spacing
+  from = runs.mapping.to_earlier(runs.new.start()) - 2 * runs.new.spacing
+  to = runs.mapping.to_earlier(runs.new.end()) + 2 * runs.new.spacing
   var count = 0
-  for row, at in earlier.positions {
-    invariant count == count_unreached(comparison, row)
+  for row, at in runs.earlier.positions {
+    invariant count == count_unreached(runs, channel, row)
     invariant count > 0
-      or (count == 0 and every done in 0..row { not is_unreached(comparison, done) })
+      or (count == 0 and every done in 0..row { not is_unreached(runs, channel, done) })
 
     if not (from <= at <= to)
-        and comparison.runs.coverage.uncertainty_at(at) is not none
-        and earlier.channels[comparison.channel.earlier].readings[row] is not none {
+        and runs.coverage.uncertainty_at(at) is not none
+        and runs.earlier.channels[channel].readings[row] is not none {
       count += 1
     }
   }
@@ -106,83 +102,43 @@ fn mentions(runs: MatchedRuns, hole: Hole) -> Bool {
   false
 }
 
-// No hole is passed over in silence. In particular, one that's left out as mentioned really is.
-pub proof fn none_is_silent(comparison: Comparison) {
-  require 0 <= comparison.channel.earlier < comparison.runs.earlier.channels.size
-
-  claim if count_uncompared(comparison) returns count {
-    count > 0 or (count == 0 and are_all_flagged(comparison))
-  }
-
-  if comparison.runs.new.holes() returns new_holes
-      and comparison.runs.earlier.holes() returns earlier_holes
-      and comparison.runs.earlier.blanks(comparison.channel.earlier) returns blanks {
-    runs = comparison.runs
-    new_holes_show(runs, new_holes)
-    earlier_holes_are_mentioned(runs, earlier_holes)
-    earlier_holes_are_mentioned(runs, blanks)
-    if count_uncompared(comparison) == 0 {
-      no_row_mentions(comparison, new_holes, earlier_holes, blanks)
-    }
-  }
-}
-
 // What follows says what's counted, for claims. It takes the lost rows one at a time.
 
-// What one channel should report as not compared, apart from track that the new run didn't reach.
-pub spec fn count_uncompared(comparison: Comparison) -> Int {
-  runs = comparison.runs
-  comparison.count_unjudged(comparison.runs.new.positions.size)
-    + count_in_new(runs, comparison.runs.new.holes())
-    + count_in_earlier(runs, comparison.runs.earlier.holes())
-    + count_in_earlier(runs, comparison.runs.earlier.blanks(comparison.channel.earlier))
-}
-
-// Wherever either run lacks readings in this channel, there's an ambiguous stretch, unless it's
-// off the ends of the earlier run.
-pub spec fn are_all_flagged(comparison: Comparison) -> Bool {
-  runs = comparison.runs
-  flags_in_new(runs, comparison.runs.new.holes())
-    and flags_in_earlier(runs, comparison.runs.earlier.holes())
-    and flags_in_earlier(runs, comparison.runs.earlier.blanks(comparison.channel.earlier))
-    and every row in 0..comparison.runs.new.positions.size {
-      if comparison.runs.new.reading(comparison.channel.new, row) is none {
-        not comparison.runs.coverage.is_matched(comparison.place(row))
-      }
-    }
+pub spec fn count_lost(runs: MatchedRuns) -> Int {
+  count_in_new(runs, runs.new.holes()) + count_in_earlier(runs, runs.earlier.holes())
 }
 
 // The new run comes within two of its spacings of every earlier reading in matched track.
-pub spec fn is_all_reached(comparison: Comparison) -> Bool {
-  every row in 0..comparison.runs.earlier.positions.size { not is_unreached(comparison, row) }
+pub spec fn is_all_reached(runs: MatchedRuns, channel: Int) -> Bool {
+  every row in 0..runs.earlier.positions.size { not is_unreached(runs, channel, row) }
 }
 
-pub spec fn count_unreached(comparison: Comparison, rows: Int) -> Int {
-  range_list(0, rows).count(row => is_unreached(comparison, row))
+pub spec fn count_unreached(runs: MatchedRuns, channel: Int, rows: Int) -> Int {
+  range_list(0, rows).count(row => is_unreached(runs, channel, row))
 }
 
-spec fn is_unreached(comparison: Comparison, row: Int) -> Bool {
-  at = comparison.runs.earlier.positions.get(row) else return false
-  slack = 2 * comparison.runs.new.spacing
-  comparison.runs.coverage.is_matched(at)
-    and comparison.runs.earlier.reading(comparison.channel.earlier, row) is not none
-    and (at < comparison.runs.mapping.to_earlier(comparison.runs.new.start()) - slack
-      or comparison.runs.mapping.to_earlier(comparison.runs.new.end()) + slack < at)
+spec fn is_unreached(runs: MatchedRuns, channel: Int, row: Int) -> Bool {
+  at = runs.earlier.positions.get(row) else return false
+  slack = 2 * runs.new.spacing
+  runs.coverage.is_matched(at)
+    and runs.earlier.reading(channel, row) is not none
+    and (at < runs.mapping.to_earlier(runs.new.start()) - slack
+      or runs.mapping.to_earlier(runs.new.end()) + slack < at)
 }
 
 // The rows that would fill these holes in the new run, and would be in matched track.
-spec fn count_in_new(runs: MatchedRuns, holes: [Hole]) -> Int {
+pub spec fn count_in_new(runs: MatchedRuns, holes: [Hole]) -> Int {
   holes.sum(hole => count_matched(runs, hole))
 }
 
 // The rows of these holes in the earlier run, leaving out the holes that are mentioned anyway.
-spec fn count_in_earlier(runs: MatchedRuns, holes: [Hole]) -> Int {
+pub spec fn count_in_earlier(runs: MatchedRuns, holes: [Hole]) -> Int {
   holes.sum(hole => if is_mentioned(runs, hole) { 0 } else { hole.rows })
 }
 
 // Each of these holes in the new run has lost no row of matched track. So if the earlier run spans
 // it, it touches an ambiguous stretch.
-spec fn flags_in_new(runs: MatchedRuns, holes: [Hole]) -> Bool {
+pub spec fn flags_in_new(runs: MatchedRuns, holes: [Hole]) -> Bool {
   every hole in holes { is_flagged(runs, hole) }
 }
 
@@ -193,11 +149,11 @@ spec fn is_flagged(runs: MatchedRuns, hole: Hole) -> Bool {
 }
 
 // Each of these holes in the earlier run overlaps an ambiguous stretch.
-spec fn flags_in_earlier(runs: MatchedRuns, holes: [Hole]) -> Bool {
+pub spec fn flags_in_earlier(runs: MatchedRuns, holes: [Hole]) -> Bool {
   every hole in holes { not runs.coverage.is_clear(hole.from + 1, hole.to - 1) }
 }
 
-spec fn count_matched(runs: MatchedRuns, hole: Hole) -> Int {
+pub spec fn count_matched(runs: MatchedRuns, hole: Hole) -> Int {
   range_list(0, hole.rows).count(row => runs.coverage.is_matched(lost_place(runs, hole, row)))
 }
 
@@ -206,14 +162,14 @@ spec fn lost_place(runs: MatchedRuns, hole: Hole, row: Int) -> Int {
   runs.mapping.to_earlier(if 0 <= row < hole.rows { hole.position(row) } else { hole.from })
 }
 
-spec fn is_mentioned(runs: MatchedRuns, hole: Hole) -> Bool {
+pub spec fn is_mentioned(runs: MatchedRuns, hole: Hole) -> Bool {
   not runs.coverage.is_clear(hole.from + 1, hole.to - 1)
     or any row in 0..runs.new.positions.size { row_mentions(runs, row, hole) }
 }
 
 // This row of the new run is around a hole in the earlier one. Either its uncertainty reaches into
 // that hole, or it begins a hole of its own that overlaps that one, and is counted.
-spec fn row_mentions(runs: MatchedRuns, row: Int, hole: Hole) -> Bool {
+pub spec fn row_mentions(runs: MatchedRuns, row: Int, hole: Hole) -> Bool {
   (from, to) = (runs.mapping.to_new(hole.from), runs.mapping.to_new(hole.to))
   if not runs.new.is_around(row, from, to) { return false }
   at = runs.mapping.to_earlier(runs.new.positions[row])

@@ -101,7 +101,7 @@ proof fn stretches_subtract(runs: MatchedRuns, hole: Hole, stretches: [Stretch])
   }
 }
 
-proof fn new_holes_show(runs: MatchedRuns, holes: [Hole]) {
+pub proof fn new_holes_show(runs: MatchedRuns, holes: [Hole]) {
   claim count_in_new(runs, holes) >= 0
   claim if count_in_new(runs, holes) == 0 {
     flags_in_new(runs, holes) and every hole in holes { count_matched(runs, hole) == 0 }
@@ -113,33 +113,13 @@ proof fn new_holes_show(runs: MatchedRuns, holes: [Hole]) {
   }
 }
 
-proof fn earlier_holes_are_mentioned(runs: MatchedRuns, holes: [Hole]) {
+pub proof fn earlier_holes_are_mentioned(runs: MatchedRuns, holes: [Hole]) {
   claim count_in_earlier(runs, holes) >= 0
   claim if count_in_earlier(runs, holes) == 0 {
     every hole in holes { is_mentioned(runs, hole) }
   }
 
   if holes.size > 0 { earlier_holes_are_mentioned(runs, holes[..holes.size - 1]) }
-}
-
-// Track that overlaps a blank has one of its empty cells around it.
-proof fn blank_is_noticed(run: Run, channel: Int, blank: Hole, from: Int, to: Int) {
-  require from <= to,
-    any first in 0..run.positions.size { run.is_blank_from(channel, first, blank) }
-
-  claim if blank.from < to and from < blank.to { run.lacks_readings(channel, from, to) }
-
-  prove every first in 0..run.positions.size {
-    if run.is_blank_from(channel, first, blank) and blank.from < to and from < blank.to {
-      run.lacks_readings(channel, from, to)
-    }
-  } by {
-    row = min(
-      max(run.positions.partition_point(at => at <= from) - 1, first),
-      first + blank.rows - 1,
-    )
-    prove run.is_around(row, from, to) and run.reading(channel, row) is none
-  }
 }
 
 proof fn uncounted_hole_is_flagged(runs: MatchedRuns, hole: Hole) {
@@ -155,52 +135,5 @@ proof fn uncounted_hole_is_flagged(runs: MatchedRuns, hole: Hole) {
     prove not runs.coverage.is_matched(lost_place(runs, hole, 0))
     mapping.order_is_kept(runs.mapping, hole.from, hole.position(0))
     mapping.order_is_kept(runs.mapping, hole.position(0), hole.to)
-  }
-}
-
-// A row of the new run only mentions a hole or a blank if something is counted for it.
-proof fn no_row_mentions(
-  comparison: Comparison,
-  new_holes: [Hole],
-  earlier_holes: [Hole],
-  blanks: [Hole],
-) {
-  require new_holes == comparison.runs.new.holes(), earlier_holes == comparison.runs.earlier.holes()
-  require blanks == comparison.runs.earlier.blanks(comparison.channel.earlier)
-  require comparison.count_unjudged(comparison.runs.new.positions.size) == 0
-  require every hole in new_holes { count_matched(comparison.runs, hole) == 0 }
-
-  spec runs = comparison.runs
-  spec rows = comparison.runs.new.positions.size
-  claim every row in 0..rows { not comparison.is_unjudged(row) }
-  claim every hole in earlier_holes {
-    every row in 0..rows { not row_mentions(runs, row, hole) }
-  }
-
-  claim every hole in blanks {
-    every row in 0..rows { not row_mentions(runs, row, hole) }
-  }
-
-  prove every row in 0..rows { not comparison.is_unjudged(row) } by {
-    prove range_list(0, rows)[row] == row
-  }
-
-  prove every row in 0..rows - 1 {
-    if comparison.runs.new.hole_after(row) is some(hole) { new_holes.has(hole) }
-  }
-
-  prove every hole in blanks {
-    every row in 0..rows { not row_mentions(runs, row, hole) }
-  } by {
-    at = comparison.place(row)
-    if comparison.runs.coverage.uncertainty_at(at) is some(reach) {
-      blank_is_noticed(
-        comparison.runs.earlier,
-        comparison.channel.earlier,
-        hole,
-        at - reach,
-        at + reach,
-      )
-    }
   }
 }
