@@ -103,33 +103,6 @@ pub fn Comparison.judge(self, row: Int) -> Verdict {
   claim (result is :differs(_)) == (@differs(row) and not @has_changed(row))
   claim if result is :differs(difference) { @is_mapped_difference_at(row, difference) }
 
-  // A reading in matched track is always called changed if it's clear of the earlier ones around
-  // it.
-  spec place = @runs.mapping.to_earlier(@runs.new.positions[row])
-  claim if @runs.coverage.uncertainty_at(place) is some(uncertainty)
-      and @runs.new.channels[@channel.new].readings[row] is some(reading)
-      and @runs.earlier.readings_around(@channel.earlier, place - uncertainty, place + uncertainty)
-        is some(around)
-      and is_clear_of(around, reading, @rule.threshold) {
-    result is :changed(difference)
-      and difference.at == place
-      and difference.new == reading
-      and around.has(difference.earlier)
-      and difference.growth
-        == (reading - @nominal(row)).abs() - (difference.earlier - @nominal(row)).abs()
-  }
-
-  // A reading isn't called changed if the earlier run had a similar one that may be the same place.
-  claim if result is :changed(difference) {
-    @runs.coverage.uncertainty_at(difference.at) is some(uncertainty)
-      and every i in 0..@runs.earlier.positions.size {
-        if (@runs.earlier.positions[i] - difference.at).abs() <= uncertainty {
-          @runs.earlier.channels[@channel.earlier].readings[i] is some(other)
-            and (difference.new - other).abs() >= @rule.threshold
-        }
-      }
-  }
-
   new_at = @runs.new.positions[row]
   at = @runs.mapping.to_earlier(new_at)
   uncertainty = @runs.coverage.uncertainty_at(at) else return :not_matched
@@ -171,6 +144,10 @@ pub fn Comparison.changes(self) -> Findings {
   claim result.missing == @count_missing(@runs.new.positions.size)
   claim are_clear(result.changes, @runs.coverage)
     and doubts.are_clear(result.possible, @runs.coverage)
+
+  // `all_show_in` only asks for a deterioration where a reading has grown from every earlier one
+  // that it could be. This asks for one where it has grown from the nearest, and that the peak has
+  // grown at least as much.
   claim every row in 0..@runs.new.positions.size {
     if @judge(row) returns :changed(difference) {
       shows(result.changes, difference, @rule.threshold)
@@ -256,6 +233,9 @@ fn Comparison.verdicts(self) -> Verdicts {
   claim @are_the_changed(result.changed, @runs.new.positions.size) and are_in_order(result.changed)
   claim @are_the_differing(result.differing, @runs.new.positions.size)
   claim result.missing == @count_missing(@runs.new.positions.size)
+
+  // `are_the_changed` allows a difference from any earlier reading that could be the same place.
+  // This says that it's the one that `judge` gave, which is from the nearest.
   claim every row in 0..@runs.new.positions.size {
     if @judge(row) returns :changed(difference) { result.changed.has(difference) }
   }
