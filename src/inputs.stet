@@ -1,9 +1,9 @@
-// Runs, anchors and designs as CSV text, with distances in meters.
+// Reads runs, anchors and designs from CSV text, with distances in meters.
 import csv
 import ./anchors { Anchor }
 import ./design { Limit, Profile, Section }
 import ./runs { Channel, Run }
-import ./units { Position, Reading, amount_text, meters_text }
+import ./units { Position, Reading, meters_text }
 
 // What's wrong with a file, and the line that it's on, if it's on one.
 pub data InvalidInput { line: Int?, message: Text }
@@ -95,36 +95,6 @@ fn profile_of(channel: Str, rows: [NumberedSection]) -> Profile {
       message: "this section of {channel} overlaps the one on line {rows[overlap.first].line}",
     }
   }
-}
-
-pub fn run_text(run: Run) -> Text {
-  var out = writer(["distance_m"] + run.channel_names())
-  for row, position in run.positions {
-    out.write_cell(meters_text(position))
-    for channel in run.channels { out.write_cell(cell_text(channel.readings[row])) }
-    out.end_row()
-  }
-
-  out.take_text()
-}
-
-pub fn anchors_text(anchors: [Anchor]) -> Text {
-  var out = writer(["name", "earlier_m", "new_m"])
-  for anchor in anchors {
-    out.write_row([anchor.name, meters_text(anchor.earlier), meters_text(anchor.new)])
-  }
-
-  out.take_text()
-}
-
-pub fn writer(header: [Text]) -> csv.Writer {
-  var out = csv.Writer.for_programs(',', line_ending: :lf)
-  out.write_row(header)
-  out
-}
-
-pub fn cell_text(amount: units.Amount?) -> Text {
-  if amount is some(value) { amount_text(value) } else { "" }
 }
 
 fn open(text: Str) -> csv.Reader {

@@ -1,4 +1,5 @@
 import ./made_up { Patch, Scenario }
+import ./outputs { anchors_text, run_text }
 
 test "a run is read with its missing readings, in any common style" {
   run = read_run(

@@ -131,9 +131,9 @@ type MadeUp = made_up_earlier | made_up_new | made_up_anchors
 fn save_made_up(folder: Path, survey: Survey) {
   for file in MadeUp.all {
     text = match file {
-      :made_up_earlier => inputs.run_text(survey.earlier)
-      :made_up_new => inputs.run_text(survey.new)
-      :made_up_anchors => inputs.anchors_text(survey.anchors)
+      :made_up_earlier => outputs.run_text(survey.earlier)
+      :made_up_new => outputs.run_text(survey.new)
+      :made_up_anchors => outputs.anchors_text(survey.anchors)
     }
 
     io.save("{folder}/{file.name}.csv", text)

@@ -9,9 +9,9 @@ pub fn with_machine(scene: fn()) { scenarios.run(main, autostart: false, () => s
 // The machine has the survey's two runs in a.csv and b.csv, and its anchors in posts.csv.
 pub fn with_files(survey: Survey, scene: fn()) {
   with_machine(() => {
-    write_file("a.csv", inputs.run_text(survey.earlier))
-    write_file("b.csv", inputs.run_text(survey.new))
-    write_file("posts.csv", inputs.anchors_text(survey.anchors))
+    write_file("a.csv", outputs.run_text(survey.earlier))
+    write_file("b.csv", outputs.run_text(survey.new))
+    write_file("posts.csv", outputs.anchors_text(survey.anchors))
     scene()
   })
 }
@@ -252,7 +252,9 @@ test "--out gets the mapping, the resampled run, the changes and the ambiguous s
 test "a defect in a later channel reaches the report and the tables" with scenarios {
   with_files(short_survey(), () => {
     earlier = inputs.read_run(text_of("a.csv"))
-    write_file("c.csv", inputs.run_text(helpers.with_columns(earlier, ["twist", "gauge", "level"])))
+    write_file("c.csv", outputs.run_text(helpers.with_columns(earlier, [
+      "twist", "gauge", "level",
+    ])))
     expect run_command("align c.csv b.csv posts.csv --out results").stdout
       .contains("level: 1 change of 2 or more (nominal 0.02)\n  79.534 to 80.782 m: deterioration")
     expect lines_of("results/changes.csv")[1..]

@@ -1,7 +1,8 @@
-// An alignment as CSV tables, for other programs to read. Distances are in meters.
+// Writes an alignment, a run or anchors as CSV text, for programs to read. Distances are in meters.
+import csv
 import ./aligner { Alignment }
+import ./anchors { Anchor }
 import ./changes { Change }
-import ./inputs { cell_text, writer }
 import ./runs { Run }
 import ./units { Amount, amount_text, meters_text }
 
@@ -114,4 +115,35 @@ pub fn ambiguous_text(alignment: Alignment) -> Text {
   }
 
   out.take_text()
+}
+
+// A run and its anchors, as inputs.stet reads them.
+pub fn run_text(run: Run) -> Text {
+  var out = writer(["distance_m"] + run.channel_names())
+  for row, position in run.positions {
+    out.write_cell(meters_text(position))
+    for channel in run.channels { out.write_cell(cell_text(channel.readings[row])) }
+    out.end_row()
+  }
+
+  out.take_text()
+}
+
+pub fn anchors_text(anchors: [Anchor]) -> Text {
+  var out = writer(["name", "earlier_m", "new_m"])
+  for anchor in anchors {
+    out.write_row([anchor.name, meters_text(anchor.earlier), meters_text(anchor.new)])
+  }
+
+  out.take_text()
+}
+
+fn writer(header: [Text]) -> csv.Writer {
+  var out = csv.Writer.for_programs(',', line_ending: :lf)
+  out.write_row(header)
+  out
+}
+
+fn cell_text(amount: Amount?) -> Text {
+  if amount is some(value) { amount_text(value) } else { "" }
 }
