@@ -35,80 +35,105 @@ const score_to_look_closer = 0.7
 // track where it's found has to fit the mapping this many times worse than it fits the piece.
 const times_worse = 1.5
 
-// A piece in matched track, by its middle.
-data Piece { at: Millimeters, uncertainty: Millimeters, repeating: [ChannelPair] }
+// A piece of matched track.
+data Piece {
+  at: Millimeters,  // its middle
+  step: Int,        // where it begins in the earlier run
+  tick: Int,        // where the mapping has it begin in the new run
+  uncertainty: Millimeters,
+  repeating: [ChannelPair],
+}
 
 // The middles of the pieces in these spans that fit somewhere else, in order.
 pub fn find(search: Search, cells: [Cell], mapping: Mapping, spans: [Span]) -> List<Millimeters> {
   blocks = cells.chunks_by(cell => search.block_at(cell.at))
   parallel
-    .map(blocks, block => misplaced(search, mapping, pieces_in(search, block, spans)))
+    .map(blocks, block => misplaced(search, pieces_in(search, mapping, block, spans)))
     .flat_map(places => places)
 }
 
-fn pieces_in(search: Search, cells: [Cell], spans: [Span]) -> List<Piece> {
+fn pieces_in(search: Search, mapping: Mapping, cells: [Cell], spans: [Span]) -> List<Piece> {
+  (grid, half) = (search.grid, search.grid.cell() / 2)
   var pieces = List<Piece>()
   for cell in cells {
     for step in 0..steps_per_cell by steps_between_pieces {
-      at = cell.at + (step - steps_per_cell / 2) * search.grid.step()
-      if coverage.span_at(spans, at) is some(span) {
-        pieces.push(Piece { at, uncertainty: span.uncertainty, repeating: cell.repeating })
-      }
+      at = cell.at + (step - steps_per_cell / 2) * grid.step()
+      span = coverage.span_at(spans, at) else continue
+      pieces.push(Piece {
+        at,
+        step: (at - half - search.earlier.start()).floor_div(grid.step()),
+        tick: (mapping.to_new(at) - half - search.new.start() + grid.tick / 2).floor_div(grid.tick),
+        uncertainty: span.uncertainty,
+        repeating: cell.repeating,
+      })
     }
   }
 
   pieces
 }
 
-fn misplaced(search: Search, mapping: Mapping, pieces: [Piece]) -> List<Millimeters> {
+fn misplaced(search: Search, pieces: [Piece]) -> List<Millimeters> {
   if pieces.is_empty() { return [] }
 
-  // Where each piece begins: at a step of the earlier run, and at a tick of the new one.
-  (grid, half) = (search.grid, search.grid.cell() / 2)
-  steps = pieces.map(piece => (piece.at - half - search.earlier.start()).floor_div(grid.step()))
-  ticks = pieces.map(piece => {
-    (mapping.to_new(piece.at) - half - search.new.start() + grid.tick / 2).floor_div(grid.tick)
-  })
-
-  last = pieces.size - 1
-  new_first = ticks[0].floor_div(ticks_per_step) - reach - 1
-  new_end = ticks[last].ceil_div(ticks_per_step) + reach + steps_per_cell + 2
   var places = List.filled(pieces.size, Place.unknown)
   for channel in search.channels {
     if places.all(place => place == :as_mapped) { break }
-    earlier = background.slopes(
-      search.earlier,
-      channel.earlier,
-      grid,
-      steps[0],
-      steps[last] - steps[0] + steps_per_cell,
-    )
-    new = background.slopes(search.new, channel.new, grid, new_first, new_end - new_first)
+    slopes = Strip.under(pieces, search, channel)
     for i, piece in pieces {
       if places[i] == :as_mapped or piece.repeating.has(channel) { continue }
-      own = Background.of(cell_at(earlier, steps[i] - steps[0])) else continue
-      place =
-        place_of(own, new, ticks[i] - new_first * ticks_per_step, piece.uncertainty / grid.tick)
-      if place is :elsewhere(shift) and is_spoken_for(search, channel, steps[i], ticks[i], shift) {
-        continue
-      }
-
+      place = slopes.place_of(piece)
       if place != :unknown { places[i] = place }
     }
   }
 
-  List.filled_by(pieces.size, i => i).filter(i => places[i] is :elsewhere(_)).map(i => pieces[i].at)
+  List.filled_by(pieces.size, i => i).filter(i => places[i] == :elsewhere).map(i => pieces[i].at)
 }
 
-// A shift is in ticks, from the mapped place.
-type Place = as_mapped | elsewhere(shift: Int) | unknown
+type Place = as_mapped | elsewhere | unknown
 
-// The mapping puts the piece `mapped` ticks along the new run's slopes, give or take `uncertainty`.
-fn place_of(piece: Background, new: [F64], mapped: Int, uncertainty: Int) -> Place {
-  var mapped_fit = piece.score_with_defects(new, mapped)
-  if mapped_fit < fit_in_place { mapped_fit += piece.score(new, mapped) }
+// One channel's slopes along some track. Each run's begin at a step of its own.
+data Strip {
+  search: read Search,
+  channel: ChannelPair,
+  earlier: List<F64>,
+  earlier_first: Int,
+  new: List<F64>,
+  new_first: Int,
+}
+
+// It takes in these pieces, which are in order, and everywhere that they're looked for.
+fn Strip.under(pieces: [Piece], search: Search, channel: ChannelPair) -> Strip {
+  (first, last) = (pieces[0], pieces[pieces.size - 1])
+  steps = last.step - first.step + steps_per_cell
+  new_first = first.tick.floor_div(ticks_per_step) - reach - 1
+  new_end = last.tick.ceil_div(ticks_per_step) + reach + steps_per_cell + 2
+  Strip {
+    search,
+    channel,
+    earlier: background.slopes(search.earlier, channel.earlier, search.grid, first.step, steps),
+    earlier_first: first.step,
+    new: background.slopes(search.new, channel.new, search.grid, new_first, new_end - new_first),
+    new_first,
+  }
+}
+
+fn Strip.place_of(self, piece: Piece) -> Place {
+  own = Background.of(cell_at(@earlier, piece.step - @earlier_first)) else return :unknown
+  mapped = piece.tick - @new_first * ticks_per_step
+  var mapped_fit = own.score_with_defects(@new, mapped)
+  if mapped_fit < fit_in_place { mapped_fit += own.score(@new, mapped) }
   if mapped_fit >= fit_in_place { return :as_mapped }
-  if not piece.has_waves() { return :unknown }
+
+  shift = plain_shift(own, @new, mapped, mapped_fit) else return :unknown
+  has_slipped = shift.abs() > piece.uncertainty / @search.grid.tick
+    and not still_fits_mapping(@search, @channel, piece, shift)
+  if has_slipped { :elsewhere } else { :unknown }
+}
+
+// How many ticks from its mapped place the piece plainly fits, if it does anywhere. That place is
+// `mapped` ticks along the new run's slopes.
+fn plain_shift(piece: Background, new: [F64], mapped: Int, mapped_fit: F64) -> Int? {
+  if not piece.has_waves() { return none }
 
   var best = mapped, best_fit = mapped_fit
   for step in -reach..=reach {
@@ -122,21 +147,15 @@ fn place_of(piece: Background, new: [F64], mapped: Int, uncertainty: Int) -> Pla
 
   is_plain = best_fit >= max(plain_fit, times_better * mapped_fit)
     and piece.score(new, best) - piece.score(new, mapped) >= least_background_gain
-  if is_plain and (best - mapped).abs() > uncertainty {
-    :elsewhere(best - mapped)
-  } else {
-    :unknown
-  }
+  if is_plain { best - mapped } else { none }
 }
 
-// Whether the new run's track, where a piece was found, still fits the mapping well enough. The
-// piece begins at `step`, is mapped to `tick`, and was found `shift` ticks from there.
-fn is_spoken_for(search: Search, channel: ChannelPair, step: Int, tick: Int, shift: Int) -> Bool {
+// Whether the new run's track, where the piece was found, still fits the track that's mapped to it
+// well enough. That's `shift` ticks from the piece's own mapped place.
+fn still_fits_mapping(search: Search, channel: ChannelPair, piece: Piece, shift: Int) -> Bool {
   steps = (shift + ticks_per_step / 2).floor_div(ticks_per_step)
-  if Misfit.of(search, channel, step + steps, tick + steps * ticks_per_step) is some(mapped)
-      and Misfit.of(search, channel, step, tick + shift) is some(slipped) {
-    mapped.slopes < times_worse * slipped.slopes or mapped.bumps < times_worse * slipped.bumps
-  } else {
-    false
-  }
+  mapped = Misfit.of(search, channel, piece.step + steps, piece.tick + steps * ticks_per_step)
+    else return false
+  slipped = Misfit.of(search, channel, piece.step, piece.tick + shift) else return false
+  mapped.slopes < times_worse * slipped.slopes or mapped.bumps < times_worse * slipped.bumps
 }
