@@ -40,11 +40,11 @@ type Slopes = [F64; steps_per_cell]
 // `usual` is the median of their squares. A defect hardly moves either.
 pub type Background { slopes: Slopes, ramp: F64, usual: F64 }
 
-// Returns none if the cell has a hole, or if most of it has no bumps at all.
+// Returns none if much of the cell is lost, or if most of it has no bumps at all.
 pub fn Background.of(cell: [F64]) -> Background? {
   require cell.size == steps_per_cell
 
-  if has_hole(cell) { return none }
+  if is_much_lost(cell) { return none }
   ramp = median(copy cell)
   var bumps: Slopes = [0.0; steps_per_cell]
   for i, slope in cell { bumps[i] = slope - ramp }
@@ -52,8 +52,9 @@ pub fn Background.of(cell: [F64]) -> Background? {
   if usual == 0.0 { none } else { Background { slopes: bumps, ramp, usual } }
 }
 
-// A hole mustn't be left out as if it were a defect. One of a few rows does no harm.
-fn has_hole(cell: [F64]) -> Bool { 4 * cell.count(slope => slope == 0.0) > cell.size }
+// Whether over a quarter of the slopes are 0, as lost ones are. A hole mustn't be left out as if it
+// were a defect, but one of a few rows does no harm.
+fn is_much_lost(cell: [F64]) -> Bool { 4 * cell.count(slope => slope == 0.0) > cell.size }
 
 fn median(take values: List<F64>) -> F64 {
   middle = values.size / 2
@@ -98,11 +99,11 @@ pub fn Background.score_with_defects(self, target: [F64], ticks: Int) -> F64 {
 
 pub fn Background.has_waves(self) -> Bool { shapes.has_waves(@slopes) }
 
-// A cell of the new run's slopes, measured from this one's ramp, or none if it has a hole.
+// A cell of the new run's slopes, measured from this one's ramp, or none if much of it is lost.
 fn Background.slopes_at(self, target: [F64], ticks: Int) -> Slopes? {
   (step, far) = (ticks / ticks_per_step, F64(ticks % ticks_per_step) / F64(ticks_per_step))
   (here, next) = (cell_at(target, step), cell_at(target, step + 1))
-  if has_hole(here) { return none }
+  if is_much_lost(here) { return none }
   var new: Slopes = [0.0; steps_per_cell]
   for i in 0..steps_per_cell { new[i] = here[i] + far * (next[i] - here[i]) - @ramp }
   new

@@ -1,7 +1,7 @@
 import ./aligner { Options }
 import ./design { Section }
 import ./helpers {
-  Piece, aligned, all_changes, all_possible, altered, dip, exactly, is_deterioration_near,
+  Plateau, aligned, all_changes, all_possible, altered, dip, exactly, is_deterioration_near,
   only_rows, twist_survey,
 }
 import ./made_up { Defect, Patch, PatchKind, Scenario, Survey }
@@ -165,8 +165,12 @@ test "growth on either side of an old dip shows" (seed: Int, shift: Shift, side:
 }
 
 test "a design decides a change's kind and peak, inside its sections" {
-  earlier: List<Piece> = [(100_000, 300_000, 50.0)]
-  sags: List<Piece> = [(150_000, 150_000, 44.0), (150_250, 150_250, 42.0), (250_000, 250_000, 42.0)]
+  earlier: List<Plateau> = [(100_000, 300_000, 50.0)]
+  sags: List<Plateau> = [
+    (150_000, 150_000, 44.0),
+    (150_250, 150_250, 42.0),
+    (250_000, 250_000, 42.0),
+  ]
   survey = twist_survey(earlier, earlier + sags)
   curve = Profile([Section { from: 150_000, to: 150_250, start: 50.0, end: 45.0 }])
   designed = Options { ..exactly, design: Map.of_pairs([("twist", curve)]) }
@@ -185,14 +189,14 @@ type Spikes = List<(Rows, Height)> where 1 <= it.size <= 8
 
 test "every new defect in a long change is named" (base: Height, spikes: Spikes, is_fall: Bool) {
   sign = if is_fall { -1 } else { 1 }
-  var pieces: List<Piece> = [(100_000, 400_000, Amount(sign * base))], at = 100_000
+  var plateaus: List<Plateau> = [(100_000, 400_000, Amount(sign * base))], at = 100_000
   for (rows, height) in spikes {
     at += rows * 250
-    pieces.push((at, at, Amount(sign * (base + height))))
+    plateaus.push((at, at, Amount(sign * (base + height))))
   }
 
-  expect all_changes(aligned(twist_survey([], pieces), exactly)).map(change => change.peak.at)
-    == pieces[1..].map(piece => piece.0)
+  expect all_changes(aligned(twist_survey([], plateaus), exactly)).map(change => change.peak.at)
+    == plateaus[1..].map(plateau => plateau.0)
 }
 
 type Start = Int where 200 <= it <= 600

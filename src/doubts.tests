@@ -4,7 +4,7 @@ import random
 import ./aligner { Alignment, Options }
 import ./design { Profile, Section }
 import ./helpers {
-  Piece, aligned, designed_at, drawn_pieces, drawn_sections, only_rows, with_twist,
+  Plateau, aligned, designed_at, drawn_plateaus, drawn_sections, only_rows, with_twist,
 }
 import ./made_up { Patch, Scenario, Survey }
 import ./units { Amount, Reading }
@@ -138,15 +138,15 @@ test "both lists agree with a plain model" (seed: Int, nominal: Nominal, is_in_s
   }.survey()
 
   // The new run keeps some of the old shape, and has a stretch of one value and a few lost rows.
-  before = drawn_pieces(edit rng)
+  before = drawn_plateaus(edit rng)
   (stuck_at, lost) = (30_000 + rng.below(30_000), 120 + rng.below(160))
-  stuck: Piece = (stuck_at, stuck_at + 9500 + rng.below(1500), Amount(rng.between(-1, 1)))
-  pieces = before[..rng.below(before.size + 1)] + drawn_pieces(edit rng) + [stuck]
+  stuck: Plateau = (stuck_at, stuck_at + 9500 + rng.below(1500), Amount(rng.between(-1, 1)))
+  plateaus = before[..rng.below(before.size + 1)] + drawn_plateaus(edit rng) + [stuck]
   holed = only_rows(track.new, row => not (lost <= row < lost + seed.floor_mod(3)))
   survey = Survey {
     ..track,
     earlier: with_twist(track.earlier, before),
-    new: with_twist(holed, pieces),
+    new: with_twist(holed, plateaus),
   }
 
   sections = drawn_sections(edit rng)

@@ -61,9 +61,9 @@ fn loss_in(cell: Cell, search: Search, channels: [ChannelPair], mapping: Mapping
   (new_from, new_to) = (mapping.to_new(from), mapping.to_new(to))
 
   // A channel that repeats here can't make up for one that was lost.
-  pairs = channels.filter(pair => not cell.repeating.has(pair)).map(pair => Pieces {
-    earlier: Piece { run: search.earlier, channel: pair.earlier, from, to },
-    new: Piece { run: search.new, channel: pair.new, from: new_from, to: new_to },
+  pairs = channels.filter(pair => not cell.repeating.has(pair)).map(pair => Excerpts {
+    earlier: Excerpt { run: search.earlier, channel: pair.earlier, from, to },
+    new: Excerpt { run: search.new, channel: pair.new, from: new_from, to: new_to },
   })
 
   if pairs.all(pair => pair.both_have(percent_to_match)) { return :harmless }
@@ -77,23 +77,23 @@ fn loss_in(cell: Cell, search: Search, channels: [ChannelPair], mapping: Mapping
   if pairs.any(pair => pair.both_have(percent_to_be_flat)) { :harmless } else { :quiet }
 }
 
-data Pieces { earlier: Piece, new: Piece }
+data Excerpts { earlier: Excerpt, new: Excerpt }
 
-fn Pieces.both_have(self, percent: Int) -> Bool { @earlier.has(percent) and @new.has(percent) }
+fn Excerpts.both_have(self, percent: Int) -> Bool { @earlier.has(percent) and @new.has(percent) }
 
-fn Pieces.may_have_waves(self, grid: Grid) -> Bool {
-  measured = [@earlier, @new].filter(piece => piece.has(percent_to_match))
-  measured.is_empty() or measured.any(piece => piece.has_waves(grid))
+fn Excerpts.may_have_waves(self, grid: Grid) -> Bool {
+  measured = [@earlier, @new].filter(excerpt => excerpt.has(percent_to_match))
+  measured.is_empty() or measured.any(excerpt => excerpt.has_waves(grid))
 }
 
 // One channel of one run, over one cell, on that run's own odometer.
-data Piece { run: read Run, channel: Int, from: Millimeters, to: Millimeters }
+data Excerpt { run: read Run, channel: Int, from: Millimeters, to: Millimeters }
 
-fn Piece.has(self, percent: Int) -> Bool {
+fn Excerpt.has(self, percent: Int) -> Bool {
   100 * @run.measured_length(@channel, @from, @to) >= percent * (@to - @from)
 }
 
-fn Piece.has_waves(self, grid: Grid) -> Bool {
+fn Excerpt.has_waves(self, grid: Grid) -> Bool {
   first = (@from - @run.start()).floor_div(grid.step())
   shapes.has_waves(shapes.shape(@run, @channel, grid, first, steps_per_cell))
 }

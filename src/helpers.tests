@@ -228,11 +228,11 @@ pub fn expect_sites(alignment: Alignment, over: [F64], due: [F64]) {
 }
 
 // What a channel reads from one place to another, inclusive. Where two overlap, the later counts.
-pub type Piece = (Millimeters, Millimeters, Reading?)
+pub type Plateau = (Millimeters, Millimeters, Reading?)
 
 // Both runs have the first 600 m of the demo's level, so they match exactly. A second channel,
-// twist, reads 0 but for these pieces.
-pub fn twist_survey(earlier: [Piece], new: [Piece]) -> Survey {
+// twist, reads 0 but for these plateaus.
+pub fn twist_survey(earlier: [Plateau], new: [Plateau]) -> Survey {
   track = only_rows(demo_survey().earlier, row => row <= 2400)
   Survey {
     earlier: with_twist(track, earlier),
@@ -241,16 +241,16 @@ pub fn twist_survey(earlier: [Piece], new: [Piece]) -> Survey {
   }
 }
 
-pub fn with_twist(run: Run, pieces: [Piece]) -> Run {
-  with_channel(Run(run.positions, [run.channels[0]]), "twist", pieces)
+pub fn with_twist(run: Run, plateaus: [Plateau]) -> Run {
+  with_channel(Run(run.positions, [run.channels[0]]), "twist", plateaus)
 }
 
-// Adds a channel that reads 0 but for these pieces.
-pub fn with_channel(run: Run, name: Str, pieces: [Piece]) -> Run {
+// Adds a channel that reads 0 but for these plateaus.
+pub fn with_channel(run: Run, name: Str, plateaus: [Plateau]) -> Run {
   var readings = List<Reading?>()
   for at in run.positions {
-    piece = pieces.last_where(((from, to, _)) => from <= at <= to)
-    readings.push(if piece is some(found) { found.2 } else { 0.0 })
+    plateau = plateaus.last_where(((from, to, _)) => from <= at <= to)
+    readings.push(if plateau is some(found) { found.2 } else { 0.0 })
   }
 
   Run(run.positions, run.channels + [Channel { name, readings }])
@@ -269,9 +269,9 @@ pub fn with_signal(survey: Survey, name: Str, signal: fn(Pass, Int, Int) -> F64)
   Survey { ..survey, earlier: both[0], new: both[1] }
 }
 
-// Pieces of a few rows, in whole numbers so that ties are common, on either side of the start of an
-// ambiguous stretch at 70 m. A few are empty.
-pub fn drawn_pieces(edit rng: random.Rng) -> List<Piece> {
+// Plateaus of a few rows, in whole numbers so that ties are common, on either side of the start of
+// an ambiguous stretch at 70 m. A few are empty.
+pub fn drawn_plateaus(edit rng: random.Rng) -> List<Plateau> {
   List.filled_by(rng.below(50), _ => {
     from = 30_000 + rng.below(45_000)
     reading: Reading? = if rng.below(20) == 0 { none } else { Amount(rng.between(-9, 9)) }
@@ -290,8 +290,8 @@ pub fn drawn_survey(edit rng: random.Rng, is_in_step: Bool) -> Survey {
   }.survey()
 
   for name in ["twist", "cant"] {
-    before = drawn_pieces(edit rng)
-    after = before[..rng.below(before.size + 1)] + drawn_pieces(edit rng)
+    before = drawn_plateaus(edit rng)
+    after = before[..rng.below(before.size + 1)] + drawn_plateaus(edit rng)
     survey.earlier = with_channel(survey.earlier, name, before)
     survey.new = with_channel(survey.new, name, after)
   }

@@ -1,7 +1,7 @@
 // Runs the real main on a simulated machine. These tests are about its arguments, files and exit
 // codes. Those in test/ are about what it reports, and share the helpers that come first here.
 import server/scenarios { CommandResult, read_file, run_command, write_file }
-import ./helpers { Piece, demo_survey }
+import ./helpers { Plateau, demo_survey }
 import ./made_up { Defect, Patch, Scenario }
 
 pub fn with_machine(scene: fn()) { scenarios.run(main, autostart: false, () => scene()) }
@@ -66,7 +66,7 @@ pub fn short_survey() -> Survey {
 }
 
 // A steep old defect in twist.
-pub const bump: List<Piece> = [
+pub const bump: List<Plateau> = [
   (100_000, 101_500, 3.0),
   (100_250, 101_250, 6.0),
   (100_500, 101_000, 9.0),

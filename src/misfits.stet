@@ -15,12 +15,12 @@ pub data Misfit {
 // there are too few readings to compare.
 pub fn Misfit.of(search: Search, channel: ChannelPair, step: Int, tick: Int) -> Misfit? {
   border = slope_steps + slope_steps / 2 + 1
-  gaps = List.filled_by(steps_per_cell + 2 * border, i => {
-    gap_at(search, channel, step - border + i, tick + (i - border) * shapes.ticks_per_step)
+  differences = List.filled_by(steps_per_cell + 2 * border, i => {
+    difference_at(search, channel, step - border + i, tick + (i - border) * shapes.ticks_per_step)
   })
 
-  rises = List.filled_by(gaps.size - slope_steps, i => {
-    some((try gaps[i + slope_steps]) - (try gaps[i]))
+  rises = List.filled_by(differences.size - slope_steps, i => {
+    some((try differences[i + slope_steps]) - (try differences[i]))
   })
 
   slopes = List.filled_by(rises.size - 2, i => {
@@ -42,7 +42,7 @@ pub fn Misfit.of(search: Search, channel: ChannelPair, step: Int, tick: Int) -> 
 }
 
 // The new run's sample at a tick, less the earlier run's at a step.
-fn gap_at(search: Search, channel: ChannelPair, step: Int, tick: Int) -> Int? {
+fn difference_at(search: Search, channel: ChannelPair, step: Int, tick: Int) -> Int? {
   (earlier, new, grid) = (search.earlier, search.new, search.grid)
   before =
     try shapes.sample(earlier, channel.earlier, earlier.start() + step * grid.step(), grid.step())

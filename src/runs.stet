@@ -3,7 +3,7 @@ import sorted
 import ./units { Amount, Millimeters, Position, Reading }
 
 // Two rows that are more than this many usual spacings apart have lost the rows between them.
-const gap_in_spacings = 2
+const hole_in_spacings = 2
 
 // A channel that reads one value for this far may have a stuck sensor.
 const held_length = 10_000
@@ -145,7 +145,7 @@ pub fn Run.reading_at(self, channel: Int, at: Millimeters) -> Reading? {
   row = @last_row_up_to(at)
   left = try readings[row]
   if @positions[row] == at { return left }
-  if @has_gap_after(row) { return none }
+  if @is_before_hole(row) { return none }
 
   right = try readings[row + 1]
   prove not @lacks_readings(channel, at, at)
@@ -204,7 +204,7 @@ pub fn Run.readings_around(
       @channels[channel].readings[done] is some(reading) and found.has(reading)
     }
 
-    if row < last and @has_gap_after(row) { return none }
+    if row < last and @is_before_hole(row) { return none }
     found.push(try @channels[channel].readings[row])
   }
 
@@ -263,7 +263,7 @@ pub fn Run.measured_length(self, channel: Int, from: Millimeters, to: Millimeter
   (first, last) = @rows_around(from, to)
   var length = 0
   for row in first..last {
-    if readings[row] is not none and readings[row + 1] is not none and not @has_gap_after(row) {
+    if readings[row] is not none and readings[row + 1] is not none and not @is_before_hole(row) {
       length += min(@positions[row + 1], to) - max(@positions[row], from)
     }
   }
@@ -280,12 +280,12 @@ pub fn Run.is_held_at(self, channel: Int, at: Millimeters) -> Bool {
   while @positions[last] - @positions[first] < held_length {
     invariant 0 <= first <= last < @positions.size and @positions[first] <= at
     invariant last + 1 == @positions.size or at < @positions[last + 1]
-    invariant first == last or at <= @positions[last] or not @repeats_after(channel, last)
-    invariant every row in first..last { @repeats_after(channel, row) }
+    invariant first == last or at <= @positions[last] or not @holds_after(channel, last)
+    invariant every row in first..last { @holds_after(channel, row) }
 
-    if @is_steady_after(channel, last) {
+    if @is_held_after(channel, last) {
       last += 1
-    } else if @is_steady_after(channel, first - 1) {
+    } else if @is_held_after(channel, first - 1) {
       first -= 1
     } else {
       return false
@@ -295,14 +295,14 @@ pub fn Run.is_held_at(self, channel: Int, at: Millimeters) -> Bool {
   at <= @positions[last]
 }
 
-fn Run.is_steady_after(self, channel: Int, row: Int) -> Bool {
-  claim result == @repeats_after(channel, row)
+fn Run.is_held_after(self, channel: Int, row: Int) -> Bool {
+  claim result == @holds_after(channel, row)
 
   readings = @channels[channel].readings
   0 <= row < readings.size - 1
     and readings[row] is not none
     and readings[row] == readings[row + 1]
-    and not @has_gap_after(row)
+    and not @is_before_hole(row)
 }
 
 // The place is among consecutive rows, with no hole or empty cell, that read exactly one value over
@@ -312,12 +312,12 @@ pub spec fn Run.holds_at(self, channel: Int, at: Int) -> Bool {
     any first in 0..last {
       @positions[first] <= at <= @positions[last]
         and @positions[last] - @positions[first] >= 10_000
-        and every row in first..last { @repeats_after(channel, row) }
+        and every row in first..last { @holds_after(channel, row) }
     }
   }
 }
 
-spec fn Run.repeats_after(self, channel: Int, row: Int) -> Bool {
+spec fn Run.holds_after(self, channel: Int, row: Int) -> Bool {
   @reading(channel, row) is some(value)
     and @reading(channel, row + 1) == value
     and not @has_hole_after(row)
@@ -417,7 +417,7 @@ pub fn Run.hole_after(self, row: Int) -> Hole? {
   claim (result is not none) == @has_hole_after(row)
   claim if result is some(hole) { @is_hole_after(row, hole) }
 
-  if not @has_gap_after(row) { return none }
+  if not @is_before_hole(row) { return none }
   (from, to) = (@positions[row], @positions[row + 1])
 
   // The number of spacings is rounded to the nearest, with a half going up.
@@ -428,8 +428,8 @@ fn Run.last_row_up_to(self, at: Millimeters) -> Int {
   @positions.partition_point(position => position <= at) - 1
 }
 
-fn Run.has_gap_after(self, row: Int) -> Bool {
-  @positions[row + 1] - @positions[row] > gap_in_spacings * @spacing
+fn Run.is_before_hole(self, row: Int) -> Bool {
+  @positions[row + 1] - @positions[row] > hole_in_spacings * @spacing
 }
 
 fn median(take numbers: List<Int>) -> Int {

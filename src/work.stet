@@ -133,18 +133,21 @@ fn earlier_distance(comparison: Comparison, at: Millimeters, nominal: Reading) -
   (furthest - nominal).abs()
 }
 
-// The whole days until the margin is used up, if it's shrinking and they're within the forecast.
-fn Forecast.days_if_due(self, margin: Amount, growth: Amount) -> Int? {
-  require margin >= 0
+// The whole days until the headroom below the limit is used up, if it's shrinking and they're
+// within the forecast.
+fn Forecast.days_if_due(self, headroom: Amount, growth: Amount) -> Int? {
+  require headroom >= 0
 
   claim (result is not none)
-    == (growth > 0 and (margin.units * @days).floor_div(growth.units) <= @ahead)
-  claim if result is some(days_left) { days_left == (margin.units * @days).floor_div(growth.units) }
+    == (growth > 0 and (headroom.units * @days).floor_div(growth.units) <= @ahead)
+  claim if result is some(days_left) {
+    days_left == (headroom.units * @days).floor_div(growth.units)
+  }
 
   if growth <= 0 { return none }
 
   // More days than an Int can hold are beyond any forecast.
-  days_left = try margin.units.mul_div(@days, growth.units, :floor)
+  days_left = try headroom.units.mul_div(@days, growth.units, :floor)
   if days_left <= @ahead { days_left } else { none }
 }
 

@@ -5,7 +5,7 @@ import ./changes { Rule }
 import ./coverage { Span }
 import ./design { Profile, Section }
 import ./helpers {
-  Piece, aligned, designed_at, drawn_sections, drawn_survey, exactly, twist_survey, with_channel,
+  Plateau, aligned, designed_at, drawn_sections, drawn_survey, exactly, twist_survey, with_channel,
 }
 import ./made_up { Survey }
 import ./mapping
@@ -79,8 +79,8 @@ test "a site's peak is furthest past its own limit, compared exactly" {
     == [(0, peak, 250)]
 }
 
-fn days_until(margin: Amount, growth: Amount, days: Days, ahead: Days) -> Int? {
-  Forecast { days, ahead }.days_if_due(margin, growth)
+fn days_until(headroom: Amount, growth: Amount, days: Days, ahead: Days) -> Int? {
+  Forecast { days, ahead }.days_if_due(headroom, growth)
 }
 
 test days_until {
@@ -116,12 +116,12 @@ test "over is more urgent than due, and due readings go by their whole days" {
 }
 
 test "ties go to the first along the track, and then to the channel that's reported first" {
-  twist: List<Piece> = [
+  twist: List<Plateau> = [
     (200_000, 200_000, 12.0),
     (300_000, 300_000, 12.0),
     (400_000, 400_000, 13.0),
   ]
-  cant: List<Piece> = [(100_000, 100_000, -6.0), (199_750, 199_750, 5.5), (200_000, 200_000, 6.0)]
+  cant: List<Plateau> = [(100_000, 100_000, -6.0), (199_750, 199_750, 5.5), (200_000, 200_000, 6.0)]
   survey = twist_survey(twist, twist)
   run = with_channel(survey.new, "cant", cant)
   design: Map<Text, Profile> =

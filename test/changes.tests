@@ -1,6 +1,6 @@
 // The changes and possible changes that the command lists.
 import server/scenarios
-import /src/helpers { Piece, twist_survey }
+import /src/helpers { Plateau, twist_survey }
 import /src/main { bump, lines_of, no_drift, possible_header, report_with, with_files }
 
 // The end of the report, from twist's heading on, for two runs that differ only in twist.
@@ -67,7 +67,7 @@ test "possible changes come after the changes, and before the rows not compared"
   })
 }
 
-const spread: List<Piece> = [(300_000, 500_000, 4.0), (350_000, 350_000, 16.0)]
+const spread: List<Plateau> = [(300_000, 500_000, 4.0), (350_000, 350_000, 16.0)]
 
 test "each of two defects in a long change is named" with scenarios {
   with_files(twist_survey([], spread + [(450_000, 450_000, 13.0)]), () => {
@@ -99,7 +99,11 @@ test "a long change isn't split for less than the threshold" with scenarios {
 }
 
 test "a possible change is split in the same way" with scenarios {
-  earlier: List<Piece> = [(100_000, 100_000, 9.0), (100_500, 100_500, 9.0), (101_000, 101_000, 9.0)]
+  earlier: List<Plateau> = [
+    (100_000, 100_000, 9.0),
+    (100_500, 100_500, 9.0),
+    (101_000, 101_000, 9.0),
+  ]
   new = earlier + [(99_750, 99_750, 6.0), (100_250, 100_250, 3.0), (100_750, 100_750, 5.0)]
   with_files(twist_survey(earlier, new), () => {
     expect twist_lines()[1..] == [
@@ -109,7 +113,7 @@ test "a possible change is split in the same way" with scenarios {
   })
 }
 
-const old_dip: List<Piece> = [(200_000, 202_000, 8.0)]
+const old_dip: List<Plateau> = [(200_000, 202_000, 8.0)]
 
 test "an improvement is only possible where the sensor reads one value for 10 m" with scenarios {
   with_files(twist_survey(old_dip, [(194_750, 194_750, 0.1), (205_250, 205_250, 0.1)]), () => {

@@ -2,7 +2,7 @@
 // limit.
 import server/scenarios { read_file, run_command }
 import /src/anchors { Anchor }
-import /src/helpers { Piece, demo_survey, twist_survey, two_rows }
+import /src/helpers { Plateau, demo_survey, twist_survey, two_rows }
 import /src/made_up { Survey }
 import /src/main {
   align_made, bump, lines_from, lines_of, no_drift, report_by, report_with, with_files,
@@ -11,7 +11,7 @@ import /src/main {
 import /src/units { Amount, Reading, amount_text, meters_text }
 
 // What the two channels after level read in one run.
-data Shape { twist: List<Piece> = [], cant: List<Piece> = [] }
+data Shape { twist: List<Plateau> = [], cant: List<Plateau> = [] }
 
 // Two runs with these shapes, which match exactly.
 fn shaped(earlier: Shape, new: Shape) -> Survey {
@@ -30,7 +30,7 @@ fn work_list(sections: [Str], options: Str = "") -> List<Text> {
 
 // Cant rises evenly from 0 at 400 m to 100 at 500 m, but the new run has a sag at 450 m.
 fn sagging_curve() -> Survey {
-  var cant: List<Piece> = [(500_000, 600_000, 100.0)]
+  var cant: List<Plateau> = [(500_000, 600_000, 100.0)]
   for row in 0..400 {
     cant.push((400_000 + row * 250, 400_000 + row * 250, Amount.units(row * 250_000)))
   }
@@ -91,7 +91,7 @@ test "growth that's too little for a change is still forecast" with scenarios {
 }
 
 test "a bump that's a row out of line isn't forecast" with scenarios {
-  later: List<Piece> = bump.map(((from, to, reading)) => (from + 250, to + 250, reading))
+  later: List<Plateau> = bump.map(((from, to, reading)) => (from + 250, to + 250, reading))
   with_files(shaped(Shape { twist: bump }, Shape { twist: later }), () => {
     expect work_list(["twist,0,600,0,0,14.51"], "--days 60 --ahead 90") == ["Work list: 0 sites"]
   })
@@ -155,7 +155,7 @@ fn twist_and_sites() -> List<Text> {
 
 test "a reading that swings through the nominal can be an improvement, and isn't due"
     with scenarios {
-  earlier: List<Piece> = [(198_000, 202_000, -8.0)]
+  earlier: List<Plateau> = [(198_000, 202_000, -8.0)]
   with_files(twist_survey(earlier, earlier + [(200_000, 200_000, 7.0)]), () => {
     expect twist_and_sites()[1..]
       == ["  200.000 to 200.000 m: improvement from -8 to 7 at 200.000 m", "", "Work list: 0 sites"]
