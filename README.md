@@ -101,7 +101,7 @@ The anchors file has a row for each landmark that both runs recorded, and needs 
 | `--design FILE` | | Sections with their own nominal and limit. It adds the work list |
 | `--days N` | | The days between the runs, from 1 to 100,000, to forecast by. It needs `--design` |
 | `--ahead DAYS` | N | How far to forecast, from 1 to 100,000. It needs `--days` |
-| `--margin METERS` | 0 | What each listed range gains at each end, from 0 to 1,000, in whole millimeters |
+| `--margin METERS` | 0 | What each listed range gains at each end, from 0 to 1,000. It has to come to whole millimeters, as `1.5000` does |
 | `--out FOLDER` | | Also write mapping.csv, resampled.csv, changes.csv, possible.csv, ambiguous.csv and, with a design, work.csv |
 
 The exit code is 0 if the runs were compared, whatever was found. It's 1 if anchors contradict each

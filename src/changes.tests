@@ -54,7 +54,7 @@ test "a defect in a single reading shows" {
     == [(spike_at, :deterioration)]
 }
 
-// This is one of the limits in rule 7 of NOTES.md. The new run's rows are halfway between the old.
+// This is one of the limits in README.md. The new run's rows are halfway between the old.
 test "an old defect that the earlier run's rows stepped over can't be told from a new one" {
   survey =
     Scenario { ..short, spacing: 125, drift: 0, defects: [dip(200_125, 200, 6.0, 6.0)] }.survey()
